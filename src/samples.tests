@@ -1,0 +1,27 @@
+// Short ways to write schedules in tests. Times are hours since Monday 2027-03-01, 00:00 UTC.
+import time
+import ./schedule { ByRole, Override, Role, Rotation, Schedule, Span }
+
+pub fn hour(hours: Int) -> Moment {
+  (time.parse("2027-03-01T00:00:00Z") else panic("that's a time")) + 1h * hours
+}
+
+pub fn hours(start: Int, end: Int) -> Span { Span { start: hour(start), end: hour(end) } }
+
+// Returns a rotation of the people in `names`, such as "ann bob", that begins at hour 0.
+pub fn rotation(names: Str, shift: Duration = 24h) -> Rotation {
+  Rotation { start: hour(0), shift, people: names.words().map(name => "{name}") }
+}
+
+// Returns a schedule whose shifts last a day.
+pub fn daily(primary: Str, backup: Str, take overrides: List<Override> = []) -> Schedule {
+  Schedule { rotations: ByRole { primary: rotation(primary), backup: rotation(backup) }, overrides }
+}
+
+pub fn cover(role: Role, person: Str, start: Int, end: Int) -> Override {
+  Override { role, person, span: hours(start, end), is_cover: true }
+}
+
+pub fn by_hand(role: Role, person: Str, start: Int, end: Int) -> Override {
+  Override { role, person, span: hours(start, end), is_cover: false }
+}

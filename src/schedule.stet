@@ -1,0 +1,107 @@
+// The paging server's schedule, and who it puts on call at each moment.
+
+// A stretch of time, which includes its start and not its end.
+pub data Span { start: Moment, end: Moment } where start < end
+
+pub fn Span.has(self, time: Moment) -> Bool { @start <= time < @end }
+
+pub fn Span.length(self) -> Duration { @end - @start }
+
+pub type Role = primary | backup
+
+pub fn Role.other(self) -> Role {
+  match self {
+    :primary => :backup
+    :backup => :primary
+  }
+}
+
+// One value for each role.
+pub data ByRole<T> { primary: T, backup: T }
+
+pub fn ByRole.of(self, role: Role) -> edit T {
+  match role {
+    :primary => @primary
+    :backup => @backup
+  }
+}
+
+// The people take one shift each, in turn. The first of them begins at `start`, and the pattern
+// repeats before that as it does after, so there's no time that it leaves empty.
+pub data Rotation { start: Moment, shift: Duration, people: List<Text> }
+  where shift > 0s, people.size > 0
+
+fn Rotation.shift_number(self, time: Moment) -> Int {
+  (time - @start).micros().floor_div(@shift.micros())
+}
+
+pub fn Rotation.person_at(self, time: Moment) -> Str {
+  @people[@shift_number(time).floor_mod(@people.size)]
+}
+
+// Returns the end of the shift that `time` is in.
+pub fn Rotation.next_handoff(self, time: Moment) -> Moment {
+  @start + @shift * (@shift_number(time) + 1)
+}
+
+// `is_cover` marks an override that this command made. Any other was entered by hand.
+pub data Override { role: Role, person: Text, span: Span, is_cover: Bool }
+
+pub fn Override.applies(self, role: Role, time: Moment) -> Bool {
+  @role == role and @span.has(time)
+}
+
+// Who holds a role, and why.
+pub data Duty { person: Text, source: Source }
+pub type Source = rotation | hand | cover
+
+fn Override.duty(self) -> Duty {
+  Duty { person: @person, source: if @is_cover { :cover } else { :hand } }
+}
+
+// The overrides are listed oldest first, and where they overlap, the newest wins.
+pub data Schedule { rotations: ByRole<Rotation>, overrides: List<Override> = [] }
+
+// Returns the position of the override that's in effect, or none if the rotation is.
+pub fn Schedule.winner(self, role: Role, time: Moment) -> Size? {
+  @overrides.find_last_where(override => override.applies(role, time))
+}
+
+// Returns who is really on call.
+pub fn Schedule.duty(self, role: Role, time: Moment) -> Duty {
+  match @winner(role, time) {
+    some(at) => @overrides[at].duty()
+    none => Duty { person: @rotations.of(role).person_at(time), source: :rotation }
+  }
+}
+
+pub fn Schedule.duties(self, time: Moment) -> ByRole<Duty> {
+  ByRole { primary: @duty(:primary, time), backup: @duty(:backup, time) }
+}
+
+// Whether one person is both primary and backup.
+pub fn is_clash(duties: ByRole<Duty>) -> Bool { duties.primary.person == duties.backup.person }
+
+// Returns the first moment after `time` at which a shift or an override starts or ends.
+pub fn Schedule.next_change(self, time: Moment) -> Moment {
+  var next = min(@rotations.primary.next_handoff(time), @rotations.backup.next_handoff(time))
+  for override in @overrides {
+    if time < override.span.start < next { next = override.span.start }
+    if time < override.span.end < next { next = override.span.end }
+  }
+
+  next
+}
+
+// Returns the schedule as it would be if this command had never run.
+pub fn Schedule.without_cover(self) -> Schedule {
+  Schedule {
+    rotations: @rotations,
+    overrides: @overrides.filter(override => not override.is_cover),
+  }
+}
+
+// Returns everyone who is in a rotation, by name. These are the people who can be asked to cover.
+pub fn Schedule.team(self) -> List<Text> {
+  Set.of(@rotations.primary.people + @rotations.backup.people).keys().sorted()
+}
