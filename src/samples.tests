@@ -1,5 +1,6 @@
 // Short ways to write schedules in tests. Times are hours since Monday 2027-03-01, 00:00 UTC.
 import time
+import ./leave { Absence }
 import ./schedule { ByRole, Override, Role, Rotation, Schedule, Span }
 
 pub fn hour(hours: Int) -> Moment {
@@ -24,4 +25,8 @@ pub fn cover(role: Role, person: Str, start: Int, end: Int) -> Override {
 
 pub fn by_hand(role: Role, person: Str, start: Int, end: Int) -> Override {
   Override { role, person, span: hours(start, end), is_cover: false }
+}
+
+pub fn away(person: Str, start: Int, end: Int) -> Absence {
+  Absence { person, span: hours(start, end) }
 }
