@@ -1,0 +1,158 @@
+// Decides who should be on call: where cover is needed, which cover stays, and who takes the rest.
+import ./leave { Leave }
+import ./schedule { ByRole, Duty, Role, Schedule, Span, is_clash }
+import ./timeline { Slot, Tally }
+
+pub data Assignment { slot: Slot, planned: ByRole<Duty> }
+
+// Returns who should hold each role in each slot of `window`. `rest` is the time off call that a
+// substitute should have on each side of their cover.
+pub fn assign(schedule: Schedule, leave: Leave, window: Span, rest: Duration) -> List<Assignment> {
+  team = schedule.team()
+  past = timeline.survey(schedule, leave, timeline.history(window))
+  slots = timeline.survey(schedule, leave, window)
+
+  // Duty just outside the window can't be changed, but it can cut a substitute's rest short.
+  later = timeline.survey(schedule, leave, Span { start: window.end, end: window.end + rest + 1m })
+  drafts = past.map(slot => unchanged(slot))
+    + slots.map(slot => keep_good_cover(slot, team))
+    + later.map(slot => unchanged(slot))
+
+  var board = Board { drafts, team, rest, tally: timeline.tally(past) }
+  first = past.size
+  end = first + slots.size
+  for draft in board.drafts[first..end] {
+    for role in Role.all {
+      if draft.duties.of(role) is some(duty) { board.tally.add(duty, draft.slot.span) }
+    }
+  }
+
+  // The primary goes first, since it matters more when only one person is free.
+  for role in Role.all { board.fill(role, schedule.rotations.of(role)) }
+
+  board.drafts[first..end].map(draft => Assignment { slot: draft.slot, planned: settle(draft) })
+}
+
+// A slot that's being planned. A duty is none while it needs a substitute.
+data Draft { slot: Slot, duties: ByRole<Duty?> }
+
+fn unchanged(slot: Slot) -> Draft {
+  Draft { slot, duties: ByRole { primary: slot.current.primary, backup: slot.current.backup } }
+}
+
+fn Draft.has_on_call(self, person: Str) -> Bool {
+  Role.all.any(role => @duties.of(role) is some(duty) and duty.person == person)
+}
+
+fn Draft.is_free(self, person: Str) -> Bool {
+  not @slot.away.has(person) and not @has_on_call(person)
+}
+
+// Only a rotation's turn is ever covered, since an override entered by hand stays in effect.
+fn needs_cover(slot: Slot, role: Role) -> Bool {
+  regular = slot.regular.of(role)
+  if regular.source is not :rotation { return false }
+  if slot.away.has(regular.person) { return true }
+
+  // Someone who has both roles gives up the backup, unless that was entered by hand.
+  is_clash(slot.regular) and (role is :backup or slot.regular.backup.source is :hand)
+}
+
+// Cover stays with its substitute while it's needed and they can still do it, even if someone else
+// would now be a fairer choice. People plan around it, and this is why a rerun changes nothing.
+fn keep_good_cover(slot: Slot, team: [Text]) -> Draft {
+  var draft = Draft { slot, duties: ByRole { primary: none, backup: none } }
+  for role in Role.all {
+    if not needs_cover(slot, role) { draft.duties.of(role) = slot.regular.of(role) }
+  }
+
+  for role in Role.all {
+    current = slot.current.of(role)
+    is_good =
+      current.source is :cover and team.has(current.person) and draft.is_free(current.person)
+    if needs_cover(slot, role) and is_good { draft.duties.of(role) = current }
+  }
+
+  draft
+}
+
+// Gives each role that found no substitute back to its regular, unless they'd then have both.
+fn settle(draft: Draft) -> ByRole<Duty> {
+  slot = draft.slot
+  var planned = ByRole {
+    primary: draft.duties.primary else slot.regular.primary,
+    backup: draft.duties.backup else slot.regular.backup,
+  }
+
+  if is_clash(planned) and not is_clash(slot.current) {
+    role: Role = if slot.current.backup.person != planned.primary.person {
+      :backup
+    } else {
+      :primary
+    }
+
+    planned.of(role) = slot.current.of(role)
+  }
+
+  planned
+}
+
+data Board { drafts: List<Draft>, team: List<Text>, rest: Duration, tally: Tally }
+
+// What one person could do about a gap: cover the drafts from its start up to `end`.
+data Offer { person: Text, end: Size, rest: Duration, covered: Duration }
+
+// Finds substitutes for a role, in order of time. Each shift is handed out separately, so that long
+// leave is shared.
+fn Board.fill(edit self, role: Role, rotation: schedule.Rotation) {
+  var at = 0
+  while at < @drafts.size {
+    handoff = rotation.next_handoff(@drafts[at].slot.span.start)
+    best = @team
+      .filter_map(person => @offer(person, role, at, handoff))
+      .min_by(offer => (-offer.rest, -offer.end, offer.covered, offer.person[..]))
+    chosen = best else {
+      at += 1
+      continue
+    }
+
+    duty = Duty { person: chosen.person, source: :cover }
+    for edit draft in @drafts[at..chosen.end] {
+      draft.duties.of(role) = duty
+      @tally.add(duty, draft.slot.span)
+    }
+
+    at = chosen.end
+  }
+}
+
+// Returns none if there's no gap at `first`, or if this person can't take its start.
+fn Board.offer(self, person: Str, role: Role, first: Size, handoff: Moment) -> Offer? {
+  var end = first
+  while @drafts.get(end) is some(draft) and draft.slot.span.start < handoff {
+    if draft.duties.of(role) is not none or not draft.is_free(person) { break }
+    end += 1
+  }
+
+  if end == first { return none }
+  Offer { person, end, rest: @rest_around(person, first, end), covered: @tally.of(person) }
+}
+
+// Returns the shorter of the person's breaks before and after the drafts from `first` up to `end`.
+// Any that's as long as `@rest` is as good as any other.
+fn Board.rest_around(self, person: Str, first: Size, end: Size) -> Duration {
+  var rest = @rest
+  for draft in reverse @drafts[..first] {
+    gap = @drafts[first].slot.span.start - draft.slot.span.end
+    if gap >= rest { break }
+    if draft.has_on_call(person) { rest = gap }
+  }
+
+  for draft in @drafts[end..] {
+    gap = draft.slot.span.start - @drafts[end - 1].slot.span.end
+    if gap >= rest { break }
+    if draft.has_on_call(person) { rest = gap }
+  }
+
+  rest
+}
