@@ -19,6 +19,16 @@ pub fn daily(primary: Str, backup: Str, take overrides: List<Override> = []) -> 
   Schedule { rotations: ByRole { primary: rotation(primary), backup: rotation(backup) }, overrides }
 }
 
+// Ann is primary and Bob is backup for 100 days on each side of hour 0. Cat, Dan and Eve are free.
+pub fn quiet(take overrides: List<Override> = []) -> Schedule {
+  rotations = ByRole {
+    primary: Rotation { ..rotation("ann cat dan eve", 4800h), start: hour(-2400) },
+    backup: Rotation { ..rotation("bob ann ann ann", 4800h), start: hour(-2400) },
+  }
+
+  Schedule { rotations, overrides }
+}
+
 pub fn cover(role: Role, person: Str, start: Int, end: Int) -> Override {
   Override { role, person, span: hours(start, end), is_cover: true }
 }

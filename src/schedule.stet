@@ -105,3 +105,17 @@ pub fn Schedule.without_cover(self) -> Schedule {
 pub fn Schedule.team(self) -> List<Text> {
   Set.of(@rotations.primary.people + @rotations.backup.people).keys().sorted()
 }
+
+// One change, as the server makes it. `at` is a position in the overrides at that time.
+pub type Write =
+  | add(Override)              // becomes the newest
+  | cut(at: Size, keep: Span)  // keeps its place in the order
+  | remove(at: Size)
+
+pub fn Schedule.apply(edit self, write: Write) {
+  match write {
+    :add(override) => @overrides.push(override)
+    :cut(at, keep) => @overrides[at].span = keep
+    :remove(at) => _ = @overrides.remove(at)
+  }
+}

@@ -1,16 +1,5 @@
 import ./leave { Absence }
-import ./samples { away, by_hand, cover, daily, hour, hours, rotation }
-import ./schedule { Override, Rotation }
-
-// Ann is primary and Bob is backup for the first 100 days, which leaves the others rested.
-fn quiet(take overrides: List<Override> = []) -> Schedule {
-  rotations = ByRole {
-    primary: Rotation { ..rotation("ann cat dan eve", 4800h), start: hour(-2400) },
-    backup: Rotation { ..rotation("bob ann ann ann", 4800h), start: hour(-2400) },
-  }
-
-  Schedule { rotations, overrides }
-}
+import ./samples { away, by_hand, cover, daily, hour, hours, quiet }
 
 // Lists the cover that's planned for the first six days, as in "primary cat 0-24".
 fn planned_cover(schedule: Schedule, take absences: List<Absence>, rest: Duration = 12h) -> Text {

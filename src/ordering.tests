@@ -1,0 +1,56 @@
+import ./leave { Absence, Leave }
+import ./samples { away, by_hand, cover, hour, hours, quiet }
+
+fn writes_for(schedule: Schedule, take absences: List<Absence>) -> List<Write> {
+  window = hours(0, 144)
+  writes(schedule, substitutes.assign(schedule, Leave { absences }, window, 0s), window)
+}
+
+test "new cover is one override, however many slots it fills" {
+  expect writes_for(quiet(), [away("ann", 0, 72), away("eve", 24, 48)])
+    == [:add(cover(:primary, "cat", 0, 72))]
+}
+
+test "cover for canceled leave is removed, apart from what has been served" {
+  expect writes_for(quiet([cover(:primary, "cat", 0, 72)]), []) == [:remove(0)]
+  expect writes_for(quiet([cover(:primary, "cat", -5, 72)]), []) == [:cut(0, hours(-5, 0))]
+  expect writes_for(quiet([cover(:primary, "cat", -5, 0)]), []).is_empty()
+}
+
+test "the end of a cover is copied before its middle is cut out" {
+  expect writes_for(quiet([cover(:primary, "cat", 0, 72)]), [
+    away("ann", 0, 24),
+    away("ann", 48, 72),
+  ]) == [:add(cover(:primary, "cat", 48, 72)), :cut(0, hours(0, 24))]
+}
+
+test "a replacement goes in before the old cover comes out" {
+  expect writes_for(quiet([cover(:primary, "cat", 0, 72)]), [
+    away("ann", 0, 72),
+    away("cat", 0, 72),
+  ]) == [:add(cover(:primary, "dan", 0, 72)), :remove(0)]
+}
+
+test "cover is cut away from under an override entered by hand" {
+  schedule = quiet([cover(:primary, "cat", 0, 72), by_hand(:primary, "eve", 48, 99)])
+  expect writes_for(schedule, [away("ann", 0, 72)]) == [:cut(0, hours(0, 48))]
+}
+
+test "hidden cover is removed before the cover that hides it" {
+  schedule = quiet([cover(:primary, "bob", 0, 24), cover(:primary, "cat", 0, 24)])
+  expect writes_for(schedule, []) == [:remove(0), :remove(0)]
+}
+
+test "whoever is moving to the other role leaves their own first" {
+  ann_is_backup = quiet([cover(:primary, "cat", 0, 24), cover(:backup, "ann", 0, 24)])
+  expect writes_for(ann_is_backup, []) == [:remove(1), :remove(0)]
+  bob_is_primary = quiet([cover(:backup, "cat", 0, 24), cover(:primary, "bob", 0, 24)])
+  expect writes_for(bob_is_primary, []) == [:remove(1), :remove(0)]
+}
+
+test "two people swap roles by way of a third, or not at all" {
+  swapped = quiet([cover(:primary, "bob", 0, 24), cover(:backup, "ann", 0, 24)])
+  expect writes_for(swapped, [away("cat", 0, 24)])
+    == [:add(cover(:backup, "dan", 0, 24)), :remove(0), :remove(0), :remove(0)]
+  expect writes_for(swapped, ["cat", "dan", "eve"].map(name => away(name, 0, 24))).is_empty()
+}
