@@ -77,6 +77,7 @@ fn keep_good_cover(slot: Slot, team: [Text]) -> Draft {
 }
 
 // Gives each role that found no substitute back to its regular, unless they'd then have both.
+// In that case, whatever cover is keeping them from it stays.
 fn settle(draft: Draft) -> ByRole<Duty> {
   slot = draft.slot
   var planned = ByRole {
@@ -84,14 +85,8 @@ fn settle(draft: Draft) -> ByRole<Duty> {
     backup: draft.duties.backup else slot.regular.backup,
   }
 
-  if is_clash(planned) and not is_clash(slot.current) {
-    role: Role = if slot.current.backup.person != planned.primary.person {
-      :backup
-    } else {
-      :primary
-    }
-
-    planned.of(role) = slot.current.of(role)
+  for role in reverse Role.all {
+    if is_clash(planned) { planned.of(role) = slot.current.of(role) }
   }
 
   planned

@@ -113,3 +113,8 @@ test "cover that nobody can take over stays if it keeps the roles apart" {
   schedule = daily("ann", "ann", [cover(:primary, "zed", 0, 24)])
   expect planned_cover(schedule, []) == "primary zed 0-24"
 }
+
+test "a clash between two covers isn't traded for one between the regulars" {
+  schedule = daily("ann", "ann", [cover(:primary, "zed", 0, 24), cover(:backup, "zed", 0, 24)])
+  expect planned_cover(schedule, []) == "backup zed 0-24"
+}

@@ -1,0 +1,195 @@
+// Checks the planner against the rules in NOTES.md, hour by hour, in small generated teams. The
+// model here works out who is on call for itself, and calls none of the program's helpers.
+import random
+import ./leave { Absence, Leave }
+import ./ordering
+import ./samples { hour, hours }
+import ./schedule { ByRole, Override, Role, Rotation, Schedule, Write }
+import ./substitutes
+import ./timeline
+
+const names: List<Text> = ["ann", "bob", "cat", "dan", "eve"]
+const first_hour = -4
+const end_hour = 12
+
+pub data World { schedule: Schedule, leave: Leave, rest: Duration }
+
+// The teams are small and busy, so that clashes, swaps and shortages are all common.
+pub fn random_world(seed: u64) -> World {
+  var rng = random.new(seed)
+  people = names[..2 + rng.below(4)]
+  rotations = ByRole {
+    primary: random_rotation(edit rng, people),
+    backup: random_rotation(edit rng, people),
+  }
+
+  overrides = List.filled_by(rng.below(7), _ => Override {
+    role: Role.all[rng.below(2)],
+    person: people[rng.below(people.size)],
+    span: random_span(edit rng),
+    is_cover: rng.below(4) > 0,
+  })
+
+  absences = List.filled_by(rng.below(5), _ => Absence {
+    person: people[rng.below(people.size)],
+    span: random_span(edit rng),
+  })
+
+  World {
+    schedule: Schedule { rotations, overrides },
+    leave: Leave { absences },
+    rest: 1h * rng.below(4),
+  }
+}
+
+fn random_rotation(edit rng: random.Rng, people: [Text]) -> Rotation {
+  Rotation {
+    start: hour(rng.below(9) - 4),
+    shift: 1h * (2 + rng.below(6)),
+    people: List.filled_by(1 + rng.below(4), _ => people[rng.below(people.size)]),
+  }
+}
+
+pub fn random_span(edit rng: random.Rng) -> schedule.Span {
+  start = first_hour + rng.below(end_hour - first_hour)
+  hours(start, start + 1 + rng.below(end_hour - start))
+}
+
+// ## The model
+
+pub data Holder { person: Text, is_cover: Bool = false, is_by_hand: Bool = false }
+
+pub fn holder(schedule: Schedule, role: Role, at: Int, skips_cover: Bool = false) -> Holder {
+  rotation = if role is :primary { schedule.rotations.primary } else { schedule.rotations.backup }
+  var shift_start = rotation.start - rotation.shift * rotation.people.size * 5, turn = 0
+  while shift_start + rotation.shift <= hour(at) {
+    shift_start += rotation.shift
+    turn = (turn + 1) % rotation.people.size
+  }
+
+  var found = Holder { person: rotation.people[turn] }
+  for each in schedule.overrides {
+    if each.is_cover and skips_cover { continue }
+    if each.role == role and each.span.start <= hour(at) < each.span.end {
+      found = Holder { person: each.person, is_cover: each.is_cover, is_by_hand: not each.is_cover }
+    }
+  }
+
+  found
+}
+
+fn is_sound(schedule: Schedule, at: Int) -> Bool {
+  holder(schedule, :primary, at).person != holder(schedule, :backup, at).person
+}
+
+fn on_leave(world: World, person: Str, at: Int) -> Bool {
+  world.leave.absences.any(
+    each => each.person == person and each.span.start <= hour(at) < each.span.end
+  )
+}
+
+fn has_free_person(world: World, schedule: Schedule, at: Int) -> Bool {
+  (schedule.rotations.primary.people + schedule.rotations.backup.people).any(
+    person => not on_leave(world, person, at)
+      and Role.all.all(role => holder(schedule, role, at).person != person)
+  )
+}
+
+// Whether one write, which took `before` to `after`, kept rules 1, 2, 3 and 6.
+pub fn keeps_rules(world: World, before: Schedule, after: Schedule) -> Bool {
+  if before.overrides.filter(each => not each.is_cover)
+      != after.overrides.filter(each => not each.is_cover) {
+    return false
+  }
+
+  for at in first_hour..end_hour {
+    if is_sound(before, at) and not is_sound(after, at) { return false }
+    for role in Role.all {
+      was = holder(before, role, at)
+      now = holder(after, role, at)
+      if now == was { continue }
+      if at < 0 or was.is_by_hand or (now.is_cover and on_leave(world, now.person, at)) {
+        return false
+      }
+    }
+  }
+
+  true
+}
+
+// ## Running the planner
+
+fn plan(world: World, schedule: Schedule) -> List<Write> {
+  window = hours(0, end_hour)
+  ordering.writes(schedule, substitutes.assign(schedule, world.leave, window, world.rest), window)
+}
+
+// Returns the schedule before the first write and after each one.
+fn states(world: World, start: Schedule) -> List<Schedule> {
+  var schedule = copy start, all: List<Schedule> = [start]
+  for write in plan(world, start) {
+    schedule.apply(write)
+    all.push(schedule)
+  }
+
+  all
+}
+
+fn check_run(world: World, start: Schedule) {
+  all = states(world, start)
+  end = all[all.size - 1]
+  for i in 1..all.size { expect keeps_rules(world, all[i - 1], all[i]) }
+  expect plan(world, end).is_empty()
+
+  for at in 0..end_hour {
+    for role in Role.all {
+      last = holder(end, role, at)
+      regular = holder(end, role, at, skips_cover: true)
+
+      // Nobody on leave is paged on the way, unless they were at the start or are at the end.
+      if not on_leave(world, holder(start, role, at).person, at)
+          and not on_leave(world, last.person, at) {
+        expect all.all(state => not on_leave(world, holder(state, role, at).person, at))
+      }
+
+      // No cover is left duplicated or hidden.
+      copies = end.overrides.count(
+        each => each.is_cover and each.role == role and each.span.start <= hour(at) < each.span.end
+      )
+      expect copies == if last.is_cover { 1 } else { 0 }
+
+      // While anyone is free, everything that can be mended is, and no other cover is left.
+      if not has_free_person(world, end, at) { continue }
+      other_regular = holder(end, role.other(), at, skips_cover: true)
+      is_needed = on_leave(world, regular.person, at) or regular.person == other_regular.person
+      if regular.is_by_hand and other_regular.is_by_hand and is_needed { continue }
+      expect is_sound(end, at)
+      expect last.is_by_hand or not on_leave(world, last.person, at)
+      expect not last.is_cover or (is_needed and not regular.is_by_hand)
+    }
+  }
+
+  tally = timeline.tally(timeline.survey(end, world.leave, hours(first_hour, end_hour)))
+  for person in names {
+    var covered = 0h
+    for at in first_hour..end_hour {
+      covered += 1h
+        * Role.all.count(role => holder(end, role, at) == Holder { person, is_cover: true })
+    }
+
+    expect tally.of(person) == covered
+  }
+}
+
+test "a run keeps the rules, and so does a rerun from wherever it was stopped" (seed: u64) {
+  world = random_world(seed)
+  for stopped in states(world, world.schedule) { check_run(world, stopped) }
+}
+
+test "the rules hold in the same 2,000 teams every time" {
+  set_time_limit(120s)
+  for seed in 0..2000 {
+    world = random_world(u64(seed))
+    check_run(world, world.schedule)
+  }
+}
