@@ -58,6 +58,11 @@ pub fn Leave.people_away(self, at: Moment) -> List<Text> {
 // Returns the first moment after `at` at which someone leaves or comes back, or `limit` if that's
 // sooner.
 pub fn Leave.next_change(self, at: Moment, limit: Moment) -> Moment {
+  claim result <= limit
+  claim every absence in @absences {
+    not at < absence.span.start < result and not at < absence.span.end < result
+  }
+
   var next = limit
   for absence in @absences {
     if at < absence.span.start < next { next = absence.span.start }

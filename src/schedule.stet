@@ -41,6 +41,10 @@ pub fn Rotation.person_at(self, time: Moment) -> Str {
 
 // Returns the end of the shift that `time` is in.
 pub fn Rotation.next_handoff(self, time: Moment) -> Moment {
+  claim every later: Moment {
+    if time <= later < result { @shift_number(later) == @shift_number(time) }
+  }
+
   @start + @shift * (@shift_number(time) + 1)
 }
 
@@ -64,6 +68,13 @@ pub data Schedule { rotations: ByRole<Rotation>, overrides: List<Override> = [] 
 
 // Returns the position of the override that's in effect, or none if the rotation is.
 pub fn Schedule.winner(self, role: Role, time: Moment) -> Size? {
+  claim if result is some(at) { at < @overrides.size and @overrides[at].applies(role, time) }
+  claim every other, override in @overrides {
+    if override.role == role and override.span.start <= time < override.span.end {
+      result is some(at) and at >= other
+    }
+  }
+
   @overrides.find_last_where(override => override.applies(role, time))
 }
 
@@ -84,6 +95,12 @@ pub fn is_clash(duties: ByRole<Duty>) -> Bool { duties.primary.person == duties.
 
 // Returns the first moment after `time` at which a shift or an override starts or ends.
 pub fn Schedule.next_change(self, time: Moment) -> Moment {
+  claim result <= @rotations.primary.next_handoff(time)
+  claim result <= @rotations.backup.next_handoff(time)
+  claim every override in @overrides {
+    not time < override.span.start < result and not time < override.span.end < result
+  }
+
   var next = min(@rotations.primary.next_handoff(time), @rotations.backup.next_handoff(time))
   for override in @overrides {
     if time < override.span.start < next { next = override.span.start }
@@ -91,6 +108,18 @@ pub fn Schedule.next_change(self, time: Moment) -> Moment {
   }
 
   next
+}
+
+pub proof fn duty_lasts(schedule: Schedule, role: Role, time: Moment, later: Moment) {
+  require time <= later < schedule.next_change(time)
+  claim schedule.duty(role, later) == schedule.duty(role, time)
+
+  prove every override in schedule.overrides {
+    override.applies(role, later) == override.applies(role, time)
+  }
+
+  prove schedule.winner(role, later) == schedule.winner(role, time)
+  prove schedule.rotations.of(role).person_at(later) == schedule.rotations.of(role).person_at(time)
 }
 
 // Returns the schedule as it would be if this command had never run.

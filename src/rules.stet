@@ -1,0 +1,133 @@
+// The last check on a write before it's sent. It knows nothing of how the write was planned.
+import ./leave { Leave }
+import ./schedule { Override, Role, Schedule, Span, Write }
+
+// Whether the rules hold at one moment, when a write takes the schedule from `before` to `after`.
+spec fn is_safe_at(
+  before: Schedule,
+  after: Schedule,
+  leave: Leave,
+  now: Moment,
+  at: Moment,
+) -> Bool {
+  was_sound = before.duty(:primary, at).person != before.duty(:backup, at).person
+  is_sound = after.duty(:primary, at).person != after.duty(:backup, at).person
+  (is_sound or not was_sound) and every role: Role {
+    if after.duty(role, at) != before.duty(role, at) {
+      at >= now
+        and before.duty(role, at).source is not :hand
+        and not (after.duty(role, at).source is :cover
+          and is_on_leave(leave, after.duty(role, at).person, at))
+    }
+  }
+}
+
+spec fn is_on_leave(leave: Leave, person: Str, at: Moment) -> Bool {
+  any absence in leave.absences {
+    absence.person == person and absence.span.start <= at < absence.span.end
+  }
+}
+
+spec fn entered_by_hand(schedule: Schedule) -> [Override] {
+  schedule.overrides.filter(override => not override.is_cover)
+}
+
+pub fn allows(before: Schedule, write: Write, leave: Leave, now: Moment) -> Bool {
+  claim if result {
+    entered_by_hand(applied(before, write)) == entered_by_hand(before)
+  }
+
+  claim if result {
+    every at: Moment { is_safe_at(before, applied(before, write), leave, now, at) }
+  }
+
+  span = cover_written(before, write) else return false
+  after = applied(before, write)
+
+  // Nothing differs outside the span, and inside it one moment stands for all up to the next
+  // change.
+  var at = span.start
+  while at < span.end {
+    invariant every earlier: Moment {
+      if span.start <= earlier < at { is_safe_at(before, after, leave, now, earlier) }
+    }
+
+    if not passes_at(before, after, leave, now, at) { return false }
+    next = leave.next_change(at, limit: min(before.next_change(at), after.next_change(at)))
+    prove every later: Moment {
+      if at <= later < next { is_safe_at(before, after, leave, now, later) }
+    } by {
+      safety_lasts(before, after, leave, now, at, later)
+    }
+
+    at = next
+  }
+
+  prove every outside: Moment {
+    if not span.has(outside) { is_safe_at(before, after, leave, now, outside) }
+  } by {
+    unchanged_outside(before, write, span, :primary, outside)
+    unchanged_outside(before, write, span, :backup, outside)
+  }
+
+  true
+}
+
+fn applied(before: Schedule, write: Write) -> Schedule {
+  var after = copy before
+  after.apply(write)
+  after
+}
+
+// Returns the span of the cover that a write adds, shortens or removes. Returns none if it does
+// anything else.
+fn cover_written(schedule: Schedule, write: Write) -> Span? {
+  override = match write {
+    :add(added) => added
+    :cut(at, _) | :remove(at) => try schedule.overrides.get(at)
+  }
+
+  span = override.span
+  if write is :cut(_, keep) and (keep.start < span.start or keep.end > span.end) { return none }
+  if override.is_cover { span } else { none }
+}
+
+fn passes_at(before: Schedule, after: Schedule, leave: Leave, now: Moment, at: Moment) -> Bool {
+  claim result == is_safe_at(before, after, leave, now, at)
+
+  was = before.duties(at)
+  becomes = after.duties(at)
+  if schedule.is_clash(becomes) and not schedule.is_clash(was) { return false }
+
+  Role.all.all(role => {
+    duty = becomes.of(role)
+    is_on_own_leave = duty.source is :cover and leave.is_away(duty.person, at)
+    duty == was.of(role) or (at >= now and was.of(role).source is not :hand and not is_on_own_leave)
+  })
+}
+
+// ## Lemmas
+
+proof fn safety_lasts(
+  before: Schedule,
+  after: Schedule,
+  leave: Leave,
+  now: Moment,
+  at: Moment,
+  later: Moment,
+) {
+  require is_safe_at(before, after, leave, now, at)
+  require at <= later < before.next_change(at), later < after.next_change(at)
+  require every absence in leave.absences { not at < absence.span.start <= later }
+  claim is_safe_at(before, after, leave, now, later)
+
+  schedule.duty_lasts(before, :primary, at, later)
+  schedule.duty_lasts(before, :backup, at, later)
+  schedule.duty_lasts(after, :primary, at, later)
+  schedule.duty_lasts(after, :backup, at, later)
+}
+
+proof fn unchanged_outside(before: Schedule, write: Write, span: Span, role: Role, at: Moment) {
+  require cover_written(before, write) == span, not span.has(at)
+  claim if applied(before, write) returns after { after.duty(role, at) == before.duty(role, at) }
+}
