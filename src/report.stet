@@ -1,0 +1,116 @@
+// What the command prints. Times are shown in the team's time zone.
+import printf
+import unicode
+import zone
+import ./leave { Leave }
+import ./schedule { Override, Role, Schedule, Span, Write, is_clash }
+import ./timeline { Slot }
+
+// Describes a write that's about to be applied to `schedule`.
+pub fn change(schedule: Schedule, write: Write, team_zone: zone.Zone) -> Text {
+  line = match write {
+    :add(cover) => "Add {describe(cover, team_zone)}"
+    :cut(at, keep) =>
+      "Cut {describe(schedule.overrides[at], team_zone)}, keeping {times(keep, team_zone)}"
+    :remove(at) => "Remove {describe(schedule.overrides[at], team_zone)}"
+  }
+
+  printf.replace_control_chars(line)
+}
+
+fn describe(cover: Override, team_zone: zone.Zone) -> Text {
+  "{cover.person} as {cover.role.name}, {times(cover.span, team_zone)}"
+}
+
+fn times(span: Span, team_zone: zone.Zone) -> Text {
+  "{local_time(span.start, team_zone)} to {local_time(span.end, team_zone)}"
+}
+
+// The zone's abbreviation tells apart the two times that look alike when the clocks go back.
+fn local_time(at: Moment, team_zone: zone.Zone) -> Text {
+  team_zone.format(if at.round_down(1m) == at { "%a %F %H:%M %Z" } else { "%a %F %T %Z" }, at)
+}
+
+pub data Summary { text: Text, needs_attention: Bool }
+
+// Returns the timeline, the tallies, and anything that a person still has to sort out.
+pub fn summary(schedule: Schedule, leave: Leave, window: Span, team_zone: zone.Zone) -> Summary {
+  slots = timeline.survey(schedule, leave, window)
+  past = timeline.survey(schedule, leave, timeline.history(window))
+  var text = "Timeline\n{timeline_table(slots, team_zone)}"
+  if leave.absences.any(absence => absence.span.end > window.end) {
+    text.add("Leave after {local_time(window.end, team_zone)} is left for a later run.\n")
+  }
+
+  text.add("\nCover\n{tally_table(schedule.team(), past, slots)}")
+  rows = problems(slots, team_zone)
+  if not rows.is_empty() {
+    text.add("\nNeeds attention\n{unicode.format_table(rows, [])}")
+  }
+
+  Summary { text, needs_attention: not rows.is_empty() }
+}
+
+// Returns a row's first two cells, which say when a run of slots starts and ends.
+fn from_and_to(run: [Slot], team_zone: zone.Zone) -> List<Text> {
+  [local_time(run[0].span.start, team_zone), local_time(run[run.size - 1].span.end, team_zone)]
+}
+
+fn timeline_table(slots: [Slot], team_zone: zone.Zone) -> Text {
+  var rows: List<List<Text>> = [["From", "To", "Primary", "Backup"]]
+  for run in slots.chunks_by(slot => (label(slot, :primary), label(slot, :backup))) {
+    rows.push(from_and_to(run, team_zone) + [label(run[0], :primary), label(run[0], :backup)])
+  }
+
+  unicode.format_table(rows, [])
+}
+
+fn label(slot: Slot, role: Role) -> Text {
+  duty = slot.current.of(role)
+  why = match duty.source {
+    :rotation => ""
+    :hand => " (by hand)"
+    :cover => " (for {slot.regular.of(role).person})"
+  }
+
+  "{duty.person}{why}{if slot.away.has(duty.person) { " ON LEAVE" } else { "" }}"
+}
+
+fn tally_table(team: [Text], past: [Slot], planned: [Slot]) -> Text {
+  served = timeline.tally(past)
+  to_come = timeline.tally(planned)
+  var rows: List<List<Text>> = [["Person", "Last {timeline.history_days} days", "Planned", "Total"]]
+  for person in Set.of(team + served.people() + to_come.people()).keys().sorted() {
+    (before, after) = (served.of(person), to_come.of(person))
+    rows.push([person, hours_text(before), hours_text(after), hours_text(before + after)])
+  }
+
+  unicode.format_table(rows, [:left, :right, :right, :right])
+}
+
+fn hours_text(length: Duration) -> Text { "{length / 1h}h{(length / 1m % 60).zero_pad(2)}" }
+
+fn problems(slots: [Slot], team_zone: zone.Zone) -> List<List<Text>> {
+  var rows = List<List<Text>>()
+  for run in slots.chunks_by(slot => problems_in(slot)) {
+    for problem in problems_in(run[0]) { rows.push(from_and_to(run, team_zone) + [problem]) }
+  }
+
+  rows
+}
+
+fn problems_in(slot: Slot) -> List<Text> {
+  var found = List<Text>()
+  if is_clash(slot.current) {
+    found.push("{slot.current.primary.person} is both primary and backup")
+  }
+
+  for role in Role.all {
+    duty = slot.current.of(role)
+    if not slot.away.has(duty.person) { continue }
+    why = if duty.source is :hand { "by an override entered by hand" } else { "and nobody is free" }
+    found.push("{duty.person} is {role.name} while on leave, {why}")
+  }
+
+  found
+}
