@@ -1,1 +1,48 @@
-fn main() {}
+// leave-cover LEAVE_FILE [--dry-run] [--days N] [--rest HOURS]
+//
+// PAGER_URL says where the paging server is, and PAGER_TOKEN is its token.
+import cli
+import error
+import io
+import ./leave
+import ./pager
+import ./sync
+import ./timeline
+
+// Turns approved leave into on-call cover, on the paging server at PAGER_URL.
+data Options {
+  file: cli.File,    // a CSV file with the columns person, first_day, last_day and status
+  days: Days = 90,   // plan this many days ahead
+  rest: Hours = 12,  // hours off call that a substitute should have before and after
+}
+
+Options is cli.Cli { file as "LEAVE_FILE", rest as "--rest HOURS" }
+
+type Days = Int where 1 <= it <= 36_600
+
+// Rest is measured in the history, so it can't be any longer than that.
+type Hours = Int where 0 <= it <= 24 * timeline.history_days
+
+const needs_attention: u8 = 1
+const bad_input: u8 = 2
+const server_trouble: u8 = 3
+
+fn main() -> u8 {
+  options = cli.read<Options>("leave-cover") catch e { return cli.report(e) }
+  server = pager.from_env() catch e { return io.report(bad_input, "leave-cover: {e}") }
+  requests = leave.parse(io.read_text(options.file.path())) catch e {
+    return io.report(bad_input, "leave-cover: can't read the leave: {e}")
+  }
+
+  job = sync.Job { requests, days: options.days, rest: 1h * options.rest }
+  summary = sync.preview(server, job) catch failure {
+    return match failure {
+      sync.UnknownPerson(person) =>
+        io.report(bad_input, "leave-cover: {person.name} has leave, but isn't on the schedule")
+      error.Error(e) => io.report(server_trouble, "leave-cover: can't read the schedule: {e}")
+    }
+  }
+
+  Console.print(summary.text.trim_end())
+  if summary.needs_attention { needs_attention } else { 0 }
+}
