@@ -1,8 +1,10 @@
-// A paging server for scenario tests. Its rotations change daily, from hour 0.
+// A paging server for scenario tests. Its rotations change daily, from hour 0. It accepts any
+// override, as a real one would, but fails the test if a write breaks a rule.
 import json { Json }
 import server/scenarios { FakeResponse, PeerRequest, Peers }
 import ./samples { daily, hour }
 import ./schedule { Override, Role, Schedule, Span }
+import ./worlds { holder }
 
 pub data Row is Json {
   id: Text = "",
@@ -18,6 +20,11 @@ pub shared type FakePager {
   pub backup: Text = "cat dan eve ann bob",
   pub rows: List<Row> = [],
   pub version: Int = 1,
+  pub writes: Int = 0,
+  pub is_forgetful: Bool = false,
+
+  // Someone enters this by hand just after the schedule is next read.
+  pub next_by_hand: Row? = none,
 }
 
 pub FakePager is Peers {
@@ -26,9 +33,69 @@ pub FakePager is Peers {
       return FakeResponse { status: 401 }
     }
 
-    if request.route == ["GET", "schedule"] { return FakeResponse { body: @schedule_json() } }
-    FakeResponse { status: 404 }
+    if request.route == ["GET", "schedule"] {
+      body = @schedule_json()
+      if @next_by_hand.take() is some(row) { @add_by_hand(row) }
+      return FakeResponse { body }
+    }
+
+    if request.header("if-match") != "\"{@version}\"" { return FakeResponse { status: 412 } }
+    before = @schedule()
+    new_id = "cover/{@version}"
+    match request.route {
+      ["POST", "overrides"] => @rows.push(sent_row(request, new_id))
+      ["PUT", "overrides", id] => @rows[@position(id)] = sent_row(request, id)
+      ["DELETE", "overrides", id] => _ = @rows.remove(@position(id))
+      else => panic("no such route")
+    }
+
+    check_write(before, @schedule())
+    @version += 1
+    @writes += 1
+    if @is_forgetful { @rows.clear() }
+    FakeResponse { body: json.object().put("id", new_id).put("version", @version).finish() }
   }
+}
+
+fn sent_row(request: PeerRequest, id: Str) -> Row {
+  Row { ..json.try_decode<Row>(request.body) else panic("the body is an override"), id }
+}
+
+fn FakePager.position(self, id: Str) -> Size {
+  expect id.starts_with("cover")
+  @rows.find_where(row => row.id == id) else panic("the override exists")
+}
+
+fn check_write(before: Schedule, after: Schedule) {
+  for at in 0..240 by 3 {
+    if holder(before, :primary, at).person != holder(before, :backup, at).person {
+      expect holder(after, :primary, at).person != holder(after, :backup, at).person
+    }
+
+    for role in Role.all {
+      was = holder(before, role, at)
+      if was.is_by_hand or at < 9 { expect holder(after, role, at) == was }
+    }
+  }
+}
+
+pub fn FakePager.schedule(self) -> Schedule {
+  daily(@primary, @backup, @rows.map(row => Override {
+    role: row.role,
+    person: row.person,
+    span: Span { start: row.start, end: row.end },
+    is_cover: row.id.starts_with("cover"),
+  }))
+}
+
+// Lists the overrides in order of time, as in "primary ann 24-48".
+pub fn FakePager.listing(self) -> Text {
+  @rows
+    .sorted_by(row => (row.start, row.role.name))
+    .map(
+      row => "{row.role.name} {row.person} {(row.start - hour(0)) / 1h}-{(row.end - hour(0)) / 1h}"
+    )
+    .join(", ")
 }
 
 fn FakePager.schedule_json(self) -> Text {
@@ -47,7 +114,11 @@ fn rotation_json(names: Str) -> RotationJson {
   RotationJson { start: hour(0), shift_minutes: 1440, people: names.words().map(name => "{name}") }
 }
 
-pub fn FakePager.enter_by_hand(edit self, role: Role, person: Str, start: Int, end: Int) {
+pub fn row(role: Role, person: Str, start: Int, end: Int) -> Row {
+  Row { role, person, start: hour(start), end: hour(end) }
+}
+
+pub fn FakePager.add_by_hand(edit self, entered: Row) {
   @version += 1
-  @rows.push(Row { id: "hand{@version}", role, person, start: hour(start), end: hour(end) })
+  @rows.push(Row { ..entered, id: "hand{@version}" })
 }

@@ -2,16 +2,17 @@
 //
 // PAGER_URL says where the paging server is, and PAGER_TOKEN is its token.
 import cli
-import error
 import io
 import ./leave
 import ./pager
+import ./report
 import ./sync
 import ./timeline
 
 // Turns approved leave into on-call cover, on the paging server at PAGER_URL.
 data Options {
   file: cli.File,    // a CSV file with the columns person, first_day, last_day and status
+  dry_run: Bool,     // show what would change, and change nothing
   days: Days = 90,   // plan this many days ahead
   rest: Hours = 12,  // hours off call that a substitute should have before and after
 }
@@ -27,6 +28,10 @@ const needs_attention: u8 = 1
 const bad_input: u8 = 2
 const server_trouble: u8 = 3
 
+// Every write goes through the check in rules.stet, and nothing else reaches the server.
+claim never uses pager.Pager.write except [sync.checked_write]
+claim never uses network except [pager.Pager.read, pager.Pager.write]
+
 fn main() -> u8 {
   options = cli.read<Options>("leave-cover") catch e { return cli.report(e) }
   server = pager.from_env() catch e { return io.report(bad_input, "leave-cover: {e}") }
@@ -35,14 +40,26 @@ fn main() -> u8 {
   }
 
   job = sync.Job { requests, days: options.days, rest: 1h * options.rest }
-  summary = sync.preview(server, job) catch failure {
-    return match failure {
-      sync.UnknownPerson(person) =>
-        io.report(bad_input, "leave-cover: {person.name} has leave, but isn't on the schedule")
-      error.Error(e) => io.report(server_trouble, "leave-cover: can't read the schedule: {e}")
-    }
-  }
-
+  summary = run(server, job, options.dry_run) catch failure { return report_failure(failure) }
   Console.print(summary.text.trim_end())
   if summary.needs_attention { needs_attention } else { 0 }
+}
+
+fn run(server: pager.Pager, job: sync.Job, is_dry_run: Bool) -> report.Summary {
+  claim if is_dry_run { pager.Pager.write never called }
+
+  if is_dry_run { sync.preview(server, job) } else { sync.apply(server, job) }
+}
+
+fn report_failure(failure: sync.Failure) -> u8 {
+  match failure {
+    :unknown_person(name) =>
+      io.report(bad_input, "leave-cover: {name} has leave, but isn't on the schedule")
+    :unreadable(e) => io.report(server_trouble, "leave-cover: can't read the schedule: {e}")
+    :refused(e) => io.report(server_trouble, "leave-cover: the server refused a change: {e}")
+    :stalled => io.report(
+      server_trouble,
+      "leave-cover: the changes aren't getting through. It's safe to run this again.",
+    )
+  }
 }

@@ -1,8 +1,10 @@
 // These tests run the real main against a fake paging server. Each begins at hour 9, which is
 // 09:00 UTC on Monday 2027-03-01. From that day on, the primary is Ann, Bob, Cat, Dan, Eve, and the
 // backup is Cat, Dan, Eve, Ann, Bob.
-import server/scenarios { Peers, peer_address, run_command, set_peer, write_file }
-import ./fake_pager { FakePager }
+import server/scenarios {
+  Behavior, Peers, peer_address, run_command, set_peer, set_peer_behavior, wait, write_file,
+}
+import ./fake_pager { FakePager, row }
 
 with scenarios
 with Peers = FakePager {}
@@ -27,7 +29,7 @@ fn approve(entries: [(Str, Int, Int)]) {
 test "a dry run shows the changes and their result" {
   with_pager(() => {
     approve([("bob", 2, 2)])
-    run = run_command("leave.csv --days 2")
+    run = run_command("leave.csv --days 2 --dry-run")
     expect run.exit_code == 0 and run.stderr == "" and Peers.rows.is_empty()
     expect run.stdout == """
       Add ann as primary, Tue 2027-03-02 00:00 UTC to Wed 2027-03-03 00:00 UTC
@@ -53,7 +55,7 @@ test "a dry run shows the changes and their result" {
 
 test "an override entered by hand is reported if it puts someone on call during leave" {
   with_pager(() => {
-    Peers.enter_by_hand(:primary, "zed", 30, 40)
+    Peers.add_by_hand(row(:primary, "zed", 30, 40))
     approve([("zed", 2, 2)])
     run = run_command("leave.csv")
     expect run.exit_code == 1 and run.stdout.contains("zed is primary while on leave")
@@ -85,5 +87,91 @@ test "a server that can't be read is reported" {
     expect run.exit_code == 3
       and run.stdout == ""
       and run.stderr.contains("can't read the schedule")
+  })
+}
+
+// ## Writing
+
+test "leave is covered as the dry run said, and a rerun changes nothing" {
+  with_pager(() => {
+    approve([("bob", 2, 5)])
+    preview = run_command("leave.csv --dry-run")
+    first = run_command("leave.csv")
+    expect first.exit_code == 0 and first.stderr == ""
+    expect first.stdout == preview.stdout.replace("Dry run: 2 changes needed.\n", "")
+    expect Peers.listing() == "primary ann 24-48, backup cat 96-120"
+
+    second = run_command("leave.csv")
+    expect second.exit_code == 0 and second.stdout.starts_with("No changes needed.\n")
+    expect second.stdout.cut_text("Timeline").1 == first.stdout.cut_text("Timeline").1
+    expect Peers.writes == 2
+  })
+}
+
+test "canceled leave loses its cover, but the hours that were served still count" {
+  with_pager(() => {
+    approve([("bob", 2, 5)])
+    expect run_command("leave.csv").exit_code == 0
+    wait(21h)
+    write_file("leave.csv", "person,first_day,last_day,status\nbob,2027-03-02,2027-03-05,canceled")
+    run = run_command("leave.csv")
+    expect run.exit_code == 0 and Peers.listing() == "primary ann 24-30"
+    expect run.stdout.contains("ann             6h00     0h00   6h00")
+  })
+}
+
+test "leave that has begun is covered from this minute" {
+  with_pager(() => {
+    approve([("ann", 1, 1)])
+    expect run_command("leave.csv").exit_code == 0 and Peers.listing() == "primary eve 9-24"
+  })
+}
+
+test "if nobody is free, that's reported and the rest is still covered" {
+  with_pager(() => {
+    approve([("bob", 2, 5), ("ann", 2, 2), ("cat", 2, 2), ("eve", 2, 2)])
+    run = run_command("leave.csv")
+    expect run.exit_code == 1 and run.stdout.contains("bob is primary while on leave, and nobody")
+    expect Peers.listing() == "backup ann 96-120"
+  })
+}
+
+test "an override that's entered by hand during a run is planned around" {
+  with_pager(() => {
+    approve([("bob", 2, 2)])
+    Peers.next_by_hand = row(:backup, "ann", 24, 48)
+    expect run_command("leave.csv").exit_code == 0
+    expect Peers.listing() == "backup ann 24-48, primary dan 24-48"
+  })
+}
+
+test "a run stops if its writes are refused or keep failing" {
+  with_pager(() => {
+    approve([("bob", 2, 2)])
+    (behavior, message) = each(
+      (Behavior { response: :status(403) }, "the server refused a change"),
+      (Behavior { response: :status(412) }, "aren't getting through"),
+      (Behavior { response: :stall }, "aren't getting through"),
+    )
+    set_peer_behavior("pager", Behavior { ..behavior, path: "/overrides" })
+    run = run_command("leave.csv")
+    expect run.exit_code == 3 and run.stderr.contains(message)
+  })
+}
+
+test "a run stops if the server confirms writes and then forgets them" {
+  with_pager(() => {
+    approve([("bob", 2, 2)])
+    Peers.is_forgetful = true
+    run = run_command("leave.csv")
+    expect run.exit_code == 3 and run.stderr.contains("aren't getting through")
+  })
+}
+
+test "a write that's confirmed by an unreadable reply isn't made twice" {
+  with_pager(() => {
+    approve([("bob", 2, 2)])
+    set_peer_behavior("pager", Behavior { path: "/overrides", body: "<html>" })
+    expect run_command("leave.csv").exit_code == 0 and Peers.writes == 1
   })
 }

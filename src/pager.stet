@@ -5,7 +5,7 @@ import time { Timestamp }
 import tzdata
 import web
 import zone
-import ./schedule { ByRole, Override, Role, Rotation, Schedule, Span }
+import ./schedule { ByRole, Override, Role, Rotation, Schedule, Span, Write }
 
 pub type Pager { api: web.Client }
 
@@ -33,6 +33,61 @@ pub fn Pager.read(self) -> Snapshot {
   rotations = ByRole { primary: body.primary.rotation(), backup: body.backup.rotation() }
   overrides = body.overrides.map(each => each.override())
   Snapshot { schedule: Schedule { rotations, overrides }, team_zone, version: body.version, ids }
+}
+
+// Makes one write, and brings the snapshot up to date. The server refuses it unless the schedule is
+// still at the snapshot's version. So a write only ever lands on the schedule that it was checked
+// against, however late it arrives or however often it's sent.
+//
+// If this fails, the write may still have been made, and the snapshot is of no more use.
+pub fn Pager.write(self, edit snapshot: Snapshot, write: Write) {
+  headers: [(Str, Str)] = [("if-match", "\"{snapshot.version}\"")]
+  call = web.Request { headers, effect: :repeatable }
+  receipt = match write {
+    :add(cover) => {
+      body = cover_json(cover)
+      response =
+        @api.request("/overrides", web.Request { ..call, method: "POST", body: :json(body) })
+      snapshot.ids.push(response.parse_json<Created>().id)
+      response
+    }
+    :cut(at, keep) => {
+      body = cover_json(Override { ..snapshot.schedule.overrides[at], span: keep })
+      id = snapshot.ids[at]
+      @api.request("/overrides/{id}", web.Request { ..call, method: "PUT", body: :json(body) })
+    }
+    :remove(at) => {
+      id = snapshot.ids[at]
+      response = @api.request("/overrides/{id}", web.Request { ..call, method: "DELETE" })
+      _ = snapshot.ids.remove(at)
+      response
+    }
+  }
+
+  snapshot.version = receipt.parse_json<Receipt>().version
+  snapshot.schedule.apply(write)
+}
+
+// Whether the server turned a write down for a reason that reading the schedule again won't mend.
+pub fn is_refusal(failure: error.Error) -> Bool {
+  failure.code.to_int() is some(status)
+    and 400 <= status < 500
+    and status is not 404 | 408 | 409 | 412 | 429
+}
+
+data Receipt is Json { version: Int }
+data Created is Json { id: Text }
+
+data OverrideBody is Json { role: Role, person: Text, start: Timestamp, end: Timestamp, note: Text }
+
+fn cover_json(cover: Override) -> Text {
+  json.encode(OverrideBody {
+    role: cover.role,
+    person: cover.person,
+    start: Timestamp.of(cover.span.start),
+    end: Timestamp.of(cover.span.end),
+    note: cover_note(cover.role, cover.person, cover.span),
+  })
 }
 
 // The note that marks an override as this command's. It repeats the other fields, so a cover that

@@ -1,4 +1,6 @@
-// One run: reads the schedule, plans the cover, and shows the result.
+// One run: reads the schedule, plans the cover, and makes or previews the writes.
+import error
+import tasks
 import ./leave { Leave, Request }
 import ./ordering
 import ./pager { Pager, Snapshot }
@@ -11,11 +13,62 @@ import ./timeline
 // What the user asked for.
 pub data Job { requests: List<Request>, days: Size, rest: Duration }
 
-pub data UnknownPerson { name: Text }
+pub type Failure = unknown_person(Text) | unreadable(error.Error) | refused(error.Error) | stalled
+
+// A run gives up after this many plans in a row that are no shorter than an earlier one.
+const max_stalls = 5
+
+// Makes writes until the server's schedule needs no more, and returns a summary of it.
+//
+// Nothing is remembered between plans, or between runs. After any doubt, the schedule is read again
+// and planned afresh, so a write whose reply was lost is found there and isn't made twice.
+pub fn apply(server: Pager, job: Job) -> Summary {
+  var shortest: Int? = none, stalls = 0
+  loop {
+    var snapshot = server.read() catch e { fail Failure.unreadable(e) }
+    plan = make_plan(snapshot, job, Clock.now())
+    if plan.writes.is_empty() {
+      Console.print(if shortest is none { "No changes needed.\n" } else { "" })
+      return report.summary(snapshot.schedule, plan.leave, plan.window, snapshot.team_zone)
+    }
+
+    if shortest is some(size) and plan.writes.size >= size {
+      stalls += 1
+      if stalls == max_stalls { fail Failure.stalled }
+    } else {
+      shortest = plan.writes.size
+      stalls = 0
+    }
+
+    for write in plan.writes {
+      line = report.change(snapshot.schedule, write, snapshot.team_zone)
+      checked_write(server, edit snapshot, write, plan) catch e {
+        if pager.is_refusal(e) { fail Failure.refused(e) }
+        Log.line("leave-cover: a change wasn't confirmed, so the schedule will be read again: {e}")
+        _ = tasks.sleep(1s * (stalls + 1))
+        break
+      }
+
+      Console.print(line)
+    }
+  }
+}
+
+fn checked_write(server: Pager, edit snapshot: Snapshot, write: Write, plan: Plan) {
+  claim before Pager.write(_, seen, sent) {
+    rules.allows(seen.schedule, sent, plan.leave, plan.window.start)
+  }
+
+  if not rules.allows(snapshot.schedule, write, plan.leave, plan.window.start) {
+    panic(unsafe_write)
+  }
+
+  server.write(edit snapshot, write)
+}
 
 // Prints the writes that are needed, and returns what they'd lead to.
-pub fn preview(pager: Pager, job: Job) -> Summary {
-  snapshot = pager.read()
+pub fn preview(server: Pager, job: Job) -> Summary {
+  snapshot = server.read() catch e { fail Failure.unreadable(e) }
   plan = make_plan(snapshot, job, Clock.now())
   var schedule = copy snapshot.schedule
   for write in plan.writes {
@@ -47,7 +100,7 @@ fn check_names(schedule: Schedule, approved: Leave, now: Moment) {
   known = Set.of(schedule.team() + schedule.overrides.map(override => override.person))
   for absence in approved.absences {
     if absence.span.end > now and not known.has(absence.person) {
-      fail UnknownPerson { name: absence.person }
+      fail Failure.unknown_person(absence.person)
     }
   }
 }
