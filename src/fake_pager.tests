@@ -23,6 +23,9 @@ pub shared type FakePager {
   pub writes: Int = 0,
   pub is_forgetful: Bool = false,
 
+  // People on leave, and the hours in which no write may put them back on call.
+  pub must_stay_covered: List<(Text, Int, Int)> = [],
+
   // Someone enters this by hand just after the schedule is next read.
   pub next_by_hand: Row? = none,
 }
@@ -49,7 +52,14 @@ pub FakePager is Peers {
       else => panic("no such route")
     }
 
-    check_write(before, @schedule())
+    after = @schedule()
+    check_write(before, after)
+    for (person, start, end) in @must_stay_covered {
+      for at in start..end {
+        expect Role.all.all(role => holder(after, role, at).person != person)
+      }
+    }
+
     @version += 1
     @writes += 1
     if @is_forgetful { @rows.clear() }

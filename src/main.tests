@@ -1,6 +1,7 @@
 // These tests run the real main against a fake paging server. Each begins at hour 9, which is
 // 09:00 UTC on Monday 2027-03-01. From that day on, the primary is Ann, Bob, Cat, Dan, Eve, and the
 // backup is Cat, Dan, Eve, Ann, Bob.
+import tasks
 import server/scenarios {
   Behavior, Peers, peer_address, run_command, set_peer, set_peer_behavior, wait, write_file,
 }
@@ -173,5 +174,47 @@ test "a write that's confirmed by an unreadable reply isn't made twice" {
     approve([("bob", 2, 2)])
     set_peer_behavior("pager", Behavior { path: "/overrides", body: "<html>" })
     expect run_command("leave.csv").exit_code == 0 and Peers.writes == 1
+  })
+}
+
+// ## Failures and races
+
+// Sets up a run that has to add, copy, cut and remove. Dan's four days as primary are covered by
+// Ann. Then he cancels the second, Ann takes leave on the fourth, and Bob cancels his own leave.
+fn prepare_tangle() {
+  Peers.primary = "dan"
+  Peers.backup = "bob bob bob bob bob bob bob bob bob bob bob bob ann cat eve"
+  approve([("dan", 2, 5), ("cat", 2, 5), ("eve", 2, 5), ("bob", 7, 7)])
+  expect run_command("leave.csv --days 9").exit_code == 0
+  Peers.add_by_hand(row(:backup, "eve", 192, 198))
+  expect Peers.listing() == "primary ann 24-120, backup cat 144-168, backup eve 192-198"
+
+  approve([("dan", 2, 2), ("dan", 4, 5), ("ann", 5, 5)])
+  Peers.must_stay_covered = [("dan", 24, 48), ("dan", 72, 120)]
+}
+
+const untangled = "primary ann 24-48, primary ann 72-96, primary cat 96-120, backup eve 192-198"
+
+test "whatever fails, the rules hold, and a rerun finishes the job" {
+  with_pager(() => {
+    prepare_tangle()
+    _ = simulate(() => run_command("leave.csv --days 9"))
+    expect run_command("leave.csv --days 9").exit_code == 0
+    wait(1m)  // Any write that's still on its way arrives now.
+    expect Peers.listing() == untangled
+  })
+}
+
+test "several runs at once, on a flaky server, make each change once" {
+  with_pager(() => {
+    prepare_tangle()
+    writes_before = Peers.writes
+    set_peer("pager", :flaky(each(0, 30)))
+    _ = simulate(only: [], () => tasks.map_index(3, _ => run_command("leave.csv --days 9")))
+
+    set_peer("pager", :ok)
+    expect run_command("leave.csv --days 9").exit_code == 0
+    wait(1m)
+    expect Peers.listing() == untangled and Peers.writes - writes_before == 4
   })
 }
