@@ -1,0 +1,68 @@
+#!/usr/bin/env python3
+# Runs the built command over a real socket, for a team of 50 with two shifts a day and three years of leave.
+import datetime
+import os
+import pathlib
+import random
+import subprocess
+import sys
+import time
+
+sys.dont_write_bytecode = True
+sys.path.insert(0, str(pathlib.Path(__file__).resolve().parent.parent / "demo"))
+import pager
+
+DAYS = int(os.environ.get("DAYS", 3 * 365))
+rng = random.Random(1)
+today = datetime.datetime.now(datetime.timezone.utc).date()
+day = lambda n: today + datetime.timedelta(days=n)
+people = [f"p{n:02}" for n in range(50)]
+
+schedule = pager.rotations(f"{today}T00:00:00Z", 12 * 60, people)
+by_hand = [
+    {"id": f"h{n}", "role": "backup", "person": "guest", "start": f"{day(n)}T06:00:00Z", "end": f"{day(n)}T18:00:00Z"}
+    for n in range(2, DAYS, 7)
+]
+schedule["overrides"] = [dict(each) for each in by_hand]
+pager.serve(int(os.environ["PORT"]), schedule)
+
+
+def random_leave():
+    starts = [rng.randrange(2, DAYS - 14) for _ in range(DAYS * 2 // 3)]
+    return [(rng.choice(people), start, start + rng.randrange(14)) for start in starts]
+
+
+def run(leave):
+    rows = [f"{person},{day(first)},{day(last)},approved\n" for person, first, last in leave]
+    pathlib.Path("leave.csv").write_text("person,first_day,last_day,status\n" + "".join(rows))
+    settings = {"PAGER_URL": os.environ["URL"], "PAGER_TOKEN": "placeholder-token"}
+    version, began = schedule["version"], time.monotonic()
+    command = [os.environ["PROGRAM"], "leave.csv", "--days", str(DAYS)]
+    subprocess.run(command, env={**os.environ, **settings}, check=True, stdout=subprocess.DEVNULL)
+    writes = schedule["version"] - version
+    print(f"{len(leave)} rows of leave, {writes} writes, {time.monotonic() - began:.1f} s")
+    return writes
+
+
+def check(leave):
+    # Everything starts and ends on a multiple of six hours, so those steps stand for every minute.
+    midnight = datetime.datetime.fromisoformat(f"{today}T00:00:00+00:00")
+    step = lambda text: (datetime.datetime.fromisoformat(text[:-1] + "+00:00") - midnight) // datetime.timedelta(hours=6)
+    on_call = {role: [schedule[role]["people"][at // 2 % 50] for at in range(DAYS * 4)] for role in ["primary", "backup"]}
+    for each in schedule["overrides"]:
+        for at in range(step(each["start"]), step(each["end"])):
+            on_call[each["role"]][at] = each["person"]
+
+    away = {(person, n) for person, first, last in leave for n in range(first, last + 1)}
+    for at, (primary, backup) in enumerate(zip(on_call["primary"], on_call["backup"])):
+        assert primary != backup and (primary, at // 4) not in away and (backup, at // 4) not in away, at
+    assert all(on_call["backup"][step(each["start"])] == "guest" for each in by_hand)
+
+
+first = random_leave()
+for leave in [first, first[::2] + random_leave()[::2], []]:
+    assert run(leave) > 0
+    check(leave)
+    assert run(leave) == 0
+
+assert schedule["overrides"] == by_hand
