@@ -137,6 +137,17 @@ test "if nobody is free, that's reported and the rest is still covered" {
   })
 }
 
+test "leave for a substitute who has left the team is refused before anything is written" {
+  with_pager(() => {
+    approve([("bob", 2, 2), ("ann", 30, 30)])
+    expect run_command("leave.csv --days 9").exit_code == 0
+      and Peers.listing() == "primary ann 24-48"
+    Peers.primary = "zed bob cat dan eve"
+    Peers.backup = "cat dan eve zed bob"
+    expect run_command("leave.csv --days 9").exit_code == 2 and Peers.writes == 1
+  })
+}
+
 test "an override that's entered by hand during a run is planned around" {
   with_pager(() => {
     approve([("bob", 2, 2)])

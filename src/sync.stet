@@ -97,7 +97,8 @@ fn make_plan(snapshot: Snapshot, job: Job, now: Moment) -> Plan {
 // Skipping a misspelled name would remove that person's cover, and could choose them while they're
 // away. Leave that's over may well belong to someone who has since left the team.
 fn check_names(schedule: Schedule, approved: Leave, now: Moment) {
-  known = Set.of(schedule.team() + schedule.overrides.map(override => override.person))
+  by_hand = schedule.without_cover().overrides
+  known = Set.of(schedule.team() + by_hand.map(override => override.person))
   for absence in approved.absences {
     if absence.span.end > now and not known.has(absence.person) {
       fail Failure.unknown_person(absence.person)
