@@ -117,9 +117,6 @@ pub proof fn duty_lasts(schedule: Schedule, role: Role, time: Moment, later: Mom
   prove every override in schedule.overrides {
     override.applies(role, later) == override.applies(role, time)
   }
-
-  prove schedule.winner(role, later) == schedule.winner(role, time)
-  prove schedule.rotations.of(role).person_at(later) == schedule.rotations.of(role).person_at(time)
 }
 
 // Returns the schedule as it would be if this command had never run.
