@@ -18,6 +18,28 @@
 2. I'm never chosen to cover during my own leave.
 3. An override that I entered by hand is never changed, removed or hidden.
 4. Running the command again changes nothing, and never counts my cover twice.
-5. While my cover is being cut or replaced, the pager never falls back to me, even if the command
-   dies halfway.
-6. The record of who was on call in the past never changes.
+5. While the cover for my leave passes from one substitute to another, the pager never falls back to
+   me, even if the command dies halfway.
+6. The record of who was on call before this minute never changes.
+
+## Other rules
+- Each row of leave stands alone. A canceled row doesn't undo an approved one for the same days.
+- Approved leave that isn't over has to name someone in a rotation or in an override entered by hand,
+  spelled as the server does. Otherwise the run is refused, since the name may be a typo.
+- Cover that someone edits on the server is from then on an override entered by hand.
+- Overrides entered by hand count as duty when rest is measured, but not as hours covered, since they
+  may be swaps.
+- Cover is cut away from under an override entered by hand. If that's deleted, the next run covers
+  the time again.
+- Rest is a preference. Someone with none is chosen if nobody has more.
+- The primary gets a new substitute before the backup does, but doesn't take one who is already
+  covering the backup.
+- Someone who has both roles gives up the backup, unless that was entered by hand.
+- A substitute who is no longer in either rotation loses their future cover.
+- Cover that should go is kept if removing it would give one person both roles and nobody else is free.
+- When two people have to swap roles, a third stands in as backup for a few writes. If there's none,
+  the two stay as they are.
+- Shifts have a fixed length, so a handoff's local time moves when the clocks change. A rotation
+  repeats before its `start` as it does after.
+- After a write that isn't confirmed, the schedule is read and planned again. A run gives up after
+  five plans in a row that get no shorter, or at once if the server refuses a write outright.
