@@ -3,9 +3,9 @@ import time
 import ./leave { Absence }
 import ./schedule { ByRole, Override, Role, Rotation, Schedule, Span }
 
-pub fn hour(hours: Int) -> Moment {
-  (time.parse("2027-03-01T00:00:00Z") else panic("that's a time")) + 1h * hours
-}
+const hour_zero: Moment = time.parse("2027-03-01T00:00:00Z") else panic("that's a time")
+
+pub fn hour(hours: Int) -> Moment { hour_zero + 1h * hours }
 
 pub fn hours(start: Int, end: Int) -> Span { Span { start: hour(start), end: hour(end) } }
 

@@ -8,11 +8,18 @@ import ./schedule { ByRole, Override, Role, Rotation, Schedule, Write }
 import ./substitutes
 import ./timeline
 
-const names: List<Text> = ["ann", "bob", "cat", "dan", "eve"]
-const first_hour = -4
+pub const names: List<Text> = ["ann", "bob", "cat", "dan", "eve"]
+pub const first_hour = -4
 const end_hour = 12
 
-pub data World { schedule: Schedule, leave: Leave, rest: Duration }
+// A run plans the hours from `now` up to `end`.
+pub data World {
+  schedule: Schedule,
+  leave: Leave,
+  rest: Duration,
+  now: Int = 0,
+  end: Int = end_hour,
+}
 
 // The teams are small and busy, so that clashes, swaps and shortages are all common.
 pub fn random_world(seed: u64) -> World {
@@ -42,7 +49,7 @@ pub fn random_world(seed: u64) -> World {
   }
 }
 
-fn random_rotation(edit rng: random.Rng, people: [Text]) -> Rotation {
+pub fn random_rotation(edit rng: random.Rng, people: [Text]) -> Rotation {
   Rotation {
     start: hour(rng.below(9) - 4),
     shift: 1h * (2 + rng.below(6)),
@@ -95,6 +102,22 @@ fn has_free_person(world: World, schedule: Schedule, at: Int) -> Bool {
   )
 }
 
+pub fn hours_covered(schedule: Schedule, person: Str, start: Int, end: Int) -> Int {
+  var covered = 0
+  for at in start..end {
+    covered += Role.all.count(
+      role => holder(schedule, role, at) == Holder { person, is_cover: true }
+    )
+  }
+
+  covered
+}
+
+// Returns an hour from which no override applies.
+fn last_hour(schedule: Schedule) -> Int {
+  schedule.overrides.map(each => (each.span.end - hour(0)) / 1h).max() else first_hour
+}
+
 // Whether one write, which took `before` to `after`, kept rules 1, 2, 3 and 6.
 pub fn keeps_rules(world: World, before: Schedule, after: Schedule) -> Bool {
   if before.overrides.filter(each => not each.is_cover)
@@ -102,13 +125,13 @@ pub fn keeps_rules(world: World, before: Schedule, after: Schedule) -> Bool {
     return false
   }
 
-  for at in first_hour..end_hour {
+  for at in first_hour..max(last_hour(before), last_hour(after)) {
     if is_sound(before, at) and not is_sound(after, at) { return false }
     for role in Role.all {
       was = holder(before, role, at)
       now = holder(after, role, at)
       if now == was { continue }
-      if at < 0 or was.is_by_hand or (now.is_cover and on_leave(world, now.person, at)) {
+      if at < world.now or was.is_by_hand or (now.is_cover and on_leave(world, now.person, at)) {
         return false
       }
     }
@@ -119,13 +142,13 @@ pub fn keeps_rules(world: World, before: Schedule, after: Schedule) -> Bool {
 
 // ## Running the planner
 
-fn plan(world: World, schedule: Schedule) -> List<Write> {
-  window = hours(0, end_hour)
+pub fn plan(world: World, schedule: Schedule) -> List<Write> {
+  window = hours(world.now, world.end)
   ordering.writes(schedule, substitutes.assign(schedule, world.leave, window, world.rest), window)
 }
 
 // Returns the schedule before the first write and after each one.
-fn states(world: World, start: Schedule) -> List<Schedule> {
+pub fn states(world: World, start: Schedule) -> List<Schedule> {
   var schedule = copy start, all: List<Schedule> = [start]
   for write in plan(world, start) {
     schedule.apply(write)
@@ -135,13 +158,16 @@ fn states(world: World, start: Schedule) -> List<Schedule> {
   all
 }
 
-fn check_run(world: World, start: Schedule) {
-  all = states(world, start)
-  end = all[all.size - 1]
+// Checks a whole run, given its `states`.
+pub fn check_run(world: World, all: [Schedule]) {
+  (start, end) = (all[0], all[all.size - 1])
   for i in 1..all.size { expect keeps_rules(world, all[i - 1], all[i]) }
   expect plan(world, end).is_empty()
+  expect all.all(
+    state => state.overrides.all(each => not each.is_cover or each.span.end <= hour(world.end))
+  )
 
-  for at in 0..end_hour {
+  for at in world.now..world.end {
     for role in Role.all {
       last = holder(end, role, at)
       regular = holder(end, role, at, skips_cover: true)
@@ -169,27 +195,21 @@ fn check_run(world: World, start: Schedule) {
     }
   }
 
-  tally = timeline.tally(timeline.survey(end, world.leave, hours(first_hour, end_hour)))
+  tally = timeline.tally(timeline.survey(end, world.leave, hours(first_hour, world.end)))
   for person in names {
-    var covered = 0h
-    for at in first_hour..end_hour {
-      covered += 1h
-        * Role.all.count(role => holder(end, role, at) == Holder { person, is_cover: true })
-    }
-
-    expect tally.of(person) == covered
+    expect tally.of(person) == 1h * hours_covered(end, person, first_hour, world.end)
   }
 }
 
 test "a run keeps the rules, and so does a rerun from wherever it was stopped" (seed: u64) {
   world = random_world(seed)
-  for stopped in states(world, world.schedule) { check_run(world, stopped) }
+  for stopped in states(world, world.schedule) { check_run(world, states(world, stopped)) }
 }
 
 test "the rules hold in the same 2,000 teams every time" {
   set_time_limit(120s)
   for seed in 0..2000 {
     world = random_world(u64(seed))
-    check_run(world, world.schedule)
+    check_run(world, states(world, world.schedule))
   }
 }
