@@ -41,5 +41,6 @@
   the two stay as they are.
 - Shifts have a fixed length, so a handoff's local time moves when the clocks change. A rotation
   repeats before its `start` as it does after.
+- A run reports on all of the time that it planned, even past `--days` where it removed the last cover.
 - After a write that isn't confirmed, the schedule is read and planned again. A run gives up after
   five plans in a row that get no shorter, or at once if the server refuses a write outright.

@@ -137,6 +137,20 @@ test "if nobody is free, that's reported and the rest is still covered" {
   })
 }
 
+test "leave that loses its cover is reported, even if that cover was what the window reached to" {
+  with_pager(() => {
+    approve([("bob", 7, 7)])
+    expect run_command("leave.csv").exit_code == 0 and Peers.listing() == "primary ann 144-168"
+
+    approve([("bob", 7, 7), ("ann", 7, 7), ("cat", 7, 7), ("eve", 7, 7)])
+    preview = run_command("leave.csv --days 2 --dry-run")
+    run = run_command("leave.csv --days 2")
+    expect Peers.rows.is_empty()
+    expect run.exit_code == 1 and run.stdout.contains("bob is primary while on leave, and nobody")
+    expect run.stdout == preview.stdout.replace("Dry run: 1 change needed.\n", "")
+  })
+}
+
 test "leave for a substitute who has left the team is refused before anything is written" {
   with_pager(() => {
     approve([("bob", 2, 2), ("ann", 30, 30)])

@@ -20,13 +20,14 @@ const max_stalls = 5
 
 // Makes writes until the server's schedule needs no more, and returns a summary of it.
 //
-// Nothing is remembered between plans, or between runs. After any doubt, the schedule is read again
-// and planned afresh, so a write whose reply was lost is found there and isn't made twice.
+// No write is remembered between plans, or between runs. After any doubt, the schedule is read
+// again and planned afresh, so a write whose reply was lost is found there and isn't made twice.
 pub fn apply(server: Pager, job: Job) -> Summary {
-  var shortest: Int? = none, stalls = 0
+  var shortest: Int? = none, stalls = 0, planned_until: Moment? = none
   loop {
     var snapshot = server.read() catch e { fail Failure.unreadable(e) }
-    plan = make_plan(snapshot, job, Clock.now())
+    plan = make_plan(snapshot, job, Clock.now(), planned_until)
+    planned_until = plan.window.end
     if plan.writes.is_empty() {
       Console.print(if shortest is none { "No changes needed.\n" } else { "" })
       return report.summary(snapshot.schedule, plan.leave, plan.window, snapshot.team_zone)
@@ -85,10 +86,13 @@ const unsafe_write = "a planned write would break a rule, so it wasn't sent"
 
 data Plan { leave: Leave, window: Span, writes: List<Write> }
 
-fn make_plan(snapshot: Snapshot, job: Job, now: Moment) -> Plan {
+// The window reaches at least to `planned_until`, where this run's last one ended. Removing cover
+// would otherwise shorten it, and leave that had just lost its cover could go unreported.
+fn make_plan(snapshot: Snapshot, job: Job, now: Moment, planned_until: Moment? = none) -> Plan {
   schedule = snapshot.schedule
   approved = leave.approved(job.requests, snapshot.team_zone)
-  window = timeline.window(schedule, now, job.days)
+  ahead = timeline.window(schedule, now, job.days)
+  window = Span { ..ahead, end: max(ahead.end, planned_until else ahead.end) }
   check_names(schedule, approved, window.start)
   assignments = substitutes.assign(schedule, approved, window, job.rest)
   Plan { leave: approved, window, writes: ordering.writes(schedule, assignments, window) }
