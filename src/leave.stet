@@ -47,6 +47,12 @@ fn end_of_day(day: time.Date, team_zone: zone.Zone) -> Moment {
   }
 }
 
+pub spec fn is_on_leave(leave: Leave, person: Str, at: Moment) -> Bool {
+  any absence in leave.absences {
+    absence.person == person and absence.span.start <= at < absence.span.end
+  }
+}
+
 pub fn Leave.is_away(self, person: Str, at: Moment) -> Bool {
   @absences.any(absence => absence.span.has(at) and absence.person == person)
 }

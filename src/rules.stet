@@ -1,5 +1,6 @@
-// The last check on a write before it's sent. It knows nothing of how the write was planned.
-import ./leave { Leave }
+// The last check on a write before it's sent. It knows nothing of how the write was planned, apart
+// from the `goal`, which is the schedule as the last of the plan's writes will leave it.
+import ./leave { Leave, is_on_leave }
 import ./schedule { Override, Role, Schedule, Span, Write }
 
 // Whether the rules hold at one moment, when a write takes the schedule from `before` to `after`.
@@ -22,9 +23,31 @@ spec fn is_safe_at(
   }
 }
 
-spec fn is_on_leave(leave: Leave, person: Str, at: Moment) -> Bool {
-  any absence in leave.absences {
-    absence.person == person and absence.span.start <= at < absence.span.end
+// Whether rule 5 holds at one moment. A write may only put someone on call during their leave if
+// the goal has them there too, and either that was entered by hand or nobody is free.
+spec fn has_no_fallback_at(
+  before: Schedule,
+  after: Schedule,
+  goal: Schedule,
+  leave: Leave,
+  at: Moment,
+) -> Bool {
+  every role: Role {
+    if after.duty(role, at) != before.duty(role, at)
+        and is_on_leave(leave, after.duty(role, at).person, at) {
+      after.duty(role, at) == goal.duty(role, at)
+        and (after.duty(role, at).source is :hand or is_nobody_free(goal, leave, at))
+    }
+  }
+}
+
+spec fn is_nobody_free(schedule: Schedule, leave: Leave, at: Moment) -> Bool {
+  every role: Role {
+    every person in schedule.rotations.of(role).people {
+      is_on_leave(leave, person, at)
+        or person == schedule.duty(:primary, at).person
+        or person == schedule.duty(:backup, at).person
+    }
   }
 }
 
@@ -32,13 +55,19 @@ spec fn entered_by_hand(schedule: Schedule) -> [Override] {
   schedule.overrides.filter(override => not override.is_cover)
 }
 
-pub fn allows(before: Schedule, write: Write, leave: Leave, now: Moment) -> Bool {
+pub fn allows(before: Schedule, write: Write, goal: Schedule, leave: Leave, now: Moment) -> Bool {
   claim if result {
     entered_by_hand(applied(before, write)) == entered_by_hand(before)
   }
 
   claim if result {
     every at: Moment { is_safe_at(before, applied(before, write), leave, now, at) }
+  }
+
+  claim if result {
+    every at: Moment {
+      has_no_fallback_at(before, applied(before, write), goal, leave, at)
+    }
   }
 
   span = cover_written(before, write) else return false
@@ -52,19 +81,34 @@ pub fn allows(before: Schedule, write: Write, leave: Leave, now: Moment) -> Bool
       if span.start <= earlier < at { is_safe_at(before, after, leave, now, earlier) }
     }
 
+    invariant every earlier: Moment {
+      if span.start <= earlier < at { has_no_fallback_at(before, after, goal, leave, earlier) }
+    }
+
     if not passes_at(before, after, leave, now, at) { return false }
-    next = leave.next_change(at, limit: min(before.next_change(at), after.next_change(at)))
+    if falls_back_at(before, after, goal, leave, at) { return false }
+    limit = min(min(before.next_change(at), after.next_change(at)), goal.next_change(at))
+    next = leave.next_change(at, limit)
     prove every later: Moment {
       if at <= later < next { is_safe_at(before, after, leave, now, later) }
     } by {
       safety_lasts(before, after, leave, now, at, later)
     }
 
+    prove every later: Moment {
+      if at <= later < next { has_no_fallback_at(before, after, goal, leave, later) }
+    } by {
+      no_fallback_lasts(before, after, goal, leave, at, later)
+    }
+
     at = next
   }
 
   prove every outside: Moment {
-    if not span.has(outside) { is_safe_at(before, after, leave, now, outside) }
+    if not span.has(outside) {
+      is_safe_at(before, after, leave, now, outside)
+        and has_no_fallback_at(before, after, goal, leave, outside)
+    }
   } by {
     unchanged_outside(before, write, span, :primary, outside)
     unchanged_outside(before, write, span, :backup, outside)
@@ -106,6 +150,35 @@ fn passes_at(before: Schedule, after: Schedule, leave: Leave, now: Moment, at: M
   })
 }
 
+fn falls_back_at(
+  before: Schedule,
+  after: Schedule,
+  goal: Schedule,
+  leave: Leave,
+  at: Moment,
+) -> Bool {
+  claim result == not has_no_fallback_at(before, after, goal, leave, at)
+
+  Role.all.any(role => {
+    duty = after.duty(role, at)
+    if duty == before.duty(role, at) or not leave.is_away(duty.person, at) { return false }
+    duty != goal.duty(role, at) or (duty.source is not :hand and has_free_person(goal, leave, at))
+  })
+}
+
+fn has_free_person(schedule: Schedule, leave: Leave, at: Moment) -> Bool {
+  claim result == not is_nobody_free(schedule, leave, at)
+
+  on_call = schedule.duties(at)
+  Role.all.any(
+    role => schedule.rotations.of(role).people.any(
+      person => not leave.is_away(person, at)
+        and person != on_call.primary.person
+        and person != on_call.backup.person
+    )
+  )
+}
+
 // ## Lemmas
 
 proof fn safety_lasts(
@@ -125,6 +198,31 @@ proof fn safety_lasts(
   schedule.duty_lasts(before, :backup, at, later)
   schedule.duty_lasts(after, :primary, at, later)
   schedule.duty_lasts(after, :backup, at, later)
+}
+
+proof fn no_fallback_lasts(
+  before: Schedule,
+  after: Schedule,
+  goal: Schedule,
+  leave: Leave,
+  at: Moment,
+  later: Moment,
+) {
+  require has_no_fallback_at(before, after, goal, leave, at)
+  require at <= later < before.next_change(at), later < after.next_change(at)
+  require later < goal.next_change(at)
+  require every absence in leave.absences {
+    not at < absence.span.start <= later and not at < absence.span.end <= later
+  }
+
+  claim has_no_fallback_at(before, after, goal, leave, later)
+
+  schedule.duty_lasts(before, :primary, at, later)
+  schedule.duty_lasts(before, :backup, at, later)
+  schedule.duty_lasts(after, :primary, at, later)
+  schedule.duty_lasts(after, :backup, at, later)
+  schedule.duty_lasts(goal, :primary, at, later)
+  schedule.duty_lasts(goal, :backup, at, later)
 }
 
 proof fn unchanged_outside(before: Schedule, write: Write, span: Span, role: Role, at: Moment) {

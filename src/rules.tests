@@ -1,10 +1,12 @@
 import random
+import ./leave { Absence }
 import ./samples { away, by_hand, cover, daily, hour, hours }
 import ./worlds
 
 fn is_allowed(take overrides: List<Override>, write: Write) -> Bool {
   leave = Leave { absences: [away("eve", 10, 11)] }
-  allows(daily("ann", "bob cat", overrides), write, leave, hour(0))
+  before = daily("ann", "bob cat", overrides)
+  allows(before, write, goal: before, leave, hour(0))
 }
 
 test "a write mustn't give one person both roles, even for a moment" {
@@ -21,6 +23,36 @@ test "a write mustn't have someone cover during their leave" {
   expect is_allowed([], :add(cover(:primary, "eve", 0, 10)))
   expect not is_allowed([], :add(cover(:primary, "eve", 0, 12)))
   expect not is_allowed([cover(:primary, "eve", 0, 12), cover(:primary, "dan", 0, 12)], :remove(1))
+}
+
+// Ann is primary and Bob is backup. Cat is covering for Ann, who is on leave.
+fn may_remove_cover(
+  take goal: List<Override>,
+  take others: List<Absence>,
+  take under: List<Override> = [],
+) -> Bool {
+  before = daily("ann", "bob cat dan", under + [cover(:primary, "cat", 0, 24)])
+  leave = Leave { absences: others + [away("ann", 0, 24)] }
+  allows(before, :remove(under.size), Schedule { ..before, overrides: goal }, leave, hour(0))
+}
+
+test "cover mustn't come out before its replacement goes in" {
+  expect not may_remove_cover([cover(:primary, "dan", 0, 24)], [away("cat", 0, 24)])
+  expect not may_remove_cover(
+    [cover(:primary, "dan", 23, 24)],
+    [away("cat", 0, 24), away("dan", 0, 23)],
+  )
+}
+
+test "the pager only falls back to someone on leave while nobody is free" {
+  expect may_remove_cover([], [away("cat", 0, 24), away("dan", 0, 24)])
+  expect not may_remove_cover([], [away("cat", 0, 24), away("dan", 0, 23)])
+  expect not may_remove_cover([], [])
+}
+
+test "an override entered by hand may come back into effect during leave" {
+  entered = by_hand(:primary, "ann", 0, 24)
+  expect may_remove_cover([entered], [], under: [entered])
 }
 
 test "a write mustn't change, hide or imitate an override entered by hand" {
@@ -63,7 +95,10 @@ test "the check allows exactly the writes that the model does" (seed: u64) {
   }
 
   for write in writes {
-    expect allows(world.schedule, write, world.leave, hour(0))
-      == worlds.keeps_rules(world, world.schedule, applied(world.schedule, write))
+    after = applied(world.schedule, write)
+    for goal in [world.schedule, after, world.schedule.without_cover()] {
+      expect allows(world.schedule, write, goal, world.leave, hour(0))
+        == worlds.keeps_rules(world, world.schedule, after, goal)
+    }
   }
 }

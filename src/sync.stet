@@ -57,10 +57,10 @@ pub fn apply(server: Pager, job: Job) -> Summary {
 
 fn checked_write(server: Pager, edit snapshot: Snapshot, write: Write, plan: Plan) {
   claim before Pager.write(_, seen, sent) {
-    rules.allows(seen.schedule, sent, plan.leave, plan.window.start)
+    rules.allows(seen.schedule, sent, plan.goal, plan.leave, plan.window.start)
   }
 
-  if not rules.allows(snapshot.schedule, write, plan.leave, plan.window.start) {
+  if not rules.allows(snapshot.schedule, write, plan.goal, plan.leave, plan.window.start) {
     panic(unsafe_write)
   }
 
@@ -73,7 +73,10 @@ pub fn preview(server: Pager, job: Job) -> Summary {
   plan = make_plan(snapshot, job, Clock.now())
   var schedule = copy snapshot.schedule
   for write in plan.writes {
-    if not rules.allows(schedule, write, plan.leave, plan.window.start) { panic(unsafe_write) }
+    if not rules.allows(schedule, write, plan.goal, plan.leave, plan.window.start) {
+      panic(unsafe_write)
+    }
+
     Console.print(report.change(schedule, write, snapshot.team_zone))
     schedule.apply(write)
   }
@@ -84,7 +87,8 @@ pub fn preview(server: Pager, job: Job) -> Summary {
 
 const unsafe_write = "a planned write would break a rule, so it wasn't sent"
 
-data Plan { leave: Leave, window: Span, writes: List<Write> }
+// `goal` is the schedule as the last of the writes will leave it.
+data Plan { leave: Leave, window: Span, writes: List<Write>, goal: Schedule }
 
 // The window reaches at least to `planned_until`, where this run's last one ended. Removing cover
 // would otherwise shorten it, and leave that had just lost its cover could go unreported.
@@ -95,7 +99,10 @@ fn make_plan(snapshot: Snapshot, job: Job, now: Moment, planned_until: Moment? =
   window = Span { ..ahead, end: max(ahead.end, planned_until else ahead.end) }
   check_names(schedule, approved, window.start)
   assignments = substitutes.assign(schedule, approved, window, job.rest)
-  Plan { leave: approved, window, writes: ordering.writes(schedule, assignments, window) }
+  writes = ordering.writes(schedule, assignments, window)
+  var goal = copy schedule
+  for write in writes { goal.apply(write) }
+  Plan { leave: approved, window, writes, goal }
 }
 
 // Skipping a misspelled name would remove that person's cover, and could choose them while they're

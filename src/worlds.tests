@@ -1,8 +1,10 @@
 // Checks the planner against the rules in NOTES.md, hour by hour, in small generated teams. The
-// model here works out who is on call for itself, and calls none of the program's helpers.
+// model here works out who is on call for itself, and calls none of the program's helpers. Each
+// planned write also has to pass the program's own check, or a real run would stop at it.
 import random
 import ./leave { Absence, Leave }
 import ./ordering
+import ./rules
 import ./samples { hour, hours }
 import ./schedule { ByRole, Override, Role, Rotation, Schedule, Write }
 import ./substitutes
@@ -118,8 +120,9 @@ fn last_hour(schedule: Schedule) -> Int {
   schedule.overrides.map(each => (each.span.end - hour(0)) / 1h).max() else first_hour
 }
 
-// Whether one write, which took `before` to `after`, kept rules 1, 2, 3 and 6.
-pub fn keeps_rules(world: World, before: Schedule, after: Schedule) -> Bool {
+// Whether one write, which took `before` to `after` on the way to `goal`, kept rules 1, 2, 3, 5
+// and 6.
+pub fn keeps_rules(world: World, before: Schedule, after: Schedule, goal: Schedule) -> Bool {
   if before.overrides.filter(each => not each.is_cover)
       != after.overrides.filter(each => not each.is_cover) {
     return false
@@ -134,6 +137,10 @@ pub fn keeps_rules(world: World, before: Schedule, after: Schedule) -> Bool {
       if at < world.now or was.is_by_hand or (now.is_cover and on_leave(world, now.person, at)) {
         return false
       }
+
+      if not on_leave(world, now.person, at) { continue }
+      if now != holder(goal, role, at) { return false }
+      if not now.is_by_hand and has_free_person(world, goal, at) { return false }
     }
   }
 
@@ -161,7 +168,11 @@ pub fn states(world: World, start: Schedule) -> List<Schedule> {
 // Checks a whole run, given its `states`.
 pub fn check_run(world: World, all: [Schedule]) {
   (start, end) = (all[0], all[all.size - 1])
-  for i in 1..all.size { expect keeps_rules(world, all[i - 1], all[i]) }
+  for i, write in plan(world, start) {
+    expect keeps_rules(world, all[i], all[i + 1], end)
+    expect rules.allows(all[i], write, end, world.leave, hour(world.now))
+  }
+
   expect plan(world, end).is_empty()
   expect all.all(
     state => state.overrides.all(each => not each.is_cover or each.span.end <= hour(world.end))
