@@ -58,6 +58,8 @@ pub fn Leave.is_away(self, person: Str, at: Moment) -> Bool {
 }
 
 pub fn Leave.people_away(self, at: Moment) -> List<Text> {
+  claim every person: Text { result.has(person) == is_on_leave(self, person, at) }
+
   @absences.filter(absence => absence.span.has(at)).map(absence => absence.person)
 }
 

@@ -1,6 +1,6 @@
 // Cuts time into slots within which nothing changes, and adds up the cover in them.
-import ./leave { Leave }
-import ./schedule { ByRole, Duty, Role, Schedule, Span }
+import ./leave { Leave, is_on_leave }
+import ./schedule { ByRole, Duty, Role, Schedule, Span, duty_lasts }
 
 // Cover counts toward someone's tally for this long. Without a limit, a newcomer would be given all
 // of the cover until they had caught up with years of it.
@@ -13,19 +13,56 @@ pub data Slot {
   regular: ByRole<Duty>,  // who would be on call without any cover
 }
 
+// Whether what a slot says of who is on call and who is away is true at one moment.
+pub spec fn is_true_at(slot: Slot, schedule: Schedule, leave: Leave, at: Moment) -> Bool {
+  slot.current.primary == schedule.duty(:primary, at)
+    and slot.current.backup == schedule.duty(:backup, at)
+    and every person: Text { slot.away.has(person) == is_on_leave(leave, person, at) }
+}
+
+// Whether the slots run from `start` to `end`, with no gap and no overlap.
+pub spec fn runs_between(slots: [Slot], start: Moment, end: Moment) -> Bool {
+  if slots.is_empty() { return start == end }
+  slots[0].span.start == start
+    and slots[slots.size - 1].span.end == end
+    and every i in 1..slots.size { slots[i - 1].span.end == slots[i].span.start }
+}
+
 // Returns slots that fill `span`, in order.
 pub fn survey(schedule: Schedule, leave: Leave, span: Span) -> List<Slot> {
+  claim runs_between(result, span.start, span.end)
+  claim every slot in result {
+    every at: Moment {
+      if slot.span.has(at) { is_true_at(slot, schedule, leave, at) }
+    }
+  }
+
   uncovered = schedule.without_cover()
   var slots = List<Slot>(), start = span.start
   while start < span.end {
+    invariant start <= span.end and runs_between(slots, span.start, start)
+    invariant every slot in slots {
+      every at: Moment {
+        if slot.span.has(at) { is_true_at(slot, schedule, leave, at) }
+      }
+    }
+
     end = leave.next_change(start, limit: min(schedule.next_change(start), span.end))
-    slots.push(Slot {
+    slot = Slot {
       span: Span { start, end },
       away: leave.people_away(start),
       current: schedule.duties(start),
       regular: uncovered.duties(start),
-    })
+    }
 
+    prove every at: Moment {
+      if slot.span.has(at) { is_true_at(slot, schedule, leave, at) }
+    } by {
+      duty_lasts(schedule, :primary, start, at)
+      duty_lasts(schedule, :backup, start, at)
+    }
+
+    slots.push(slot)
     start = end
   }
 
@@ -36,6 +73,11 @@ pub fn survey(schedule: Schedule, leave: Leave, span: Span) -> List<Slot> {
 // ahead. It goes on to the end of that primary shift, or a daily run would hand out the shift a day
 // at a time. It also takes in all of the cover that exists, in case that's no longer needed.
 pub fn window(schedule: Schedule, now: Moment, days: Size) -> Span {
+  claim result.start <= now and now - result.start < 1m
+  claim every override in schedule.overrides {
+    not override.is_cover or override.span.end <= result.end
+  }
+
   start = now.round_down(1m)
   var end = schedule.rotations.primary.next_handoff(start + 24h * days)
   for override in schedule.overrides {
