@@ -4,6 +4,7 @@ import unicode
 import zone
 import ./leave { Leave }
 import ./schedule { Override, Role, Schedule, Span, Write, is_clash }
+import ./tally { Tally, capped, time_on_cover }
 import ./timeline { Slot }
 
 // Describes a write that's about to be applied to `schedule`.
@@ -35,14 +36,25 @@ pub data Summary { text: Text, needs_attention: Bool }
 
 // Returns the timeline, the tallies, and anything that a person still has to sort out.
 pub fn summary(schedule: Schedule, leave: Leave, window: Span, team_zone: zone.Zone) -> Summary {
+  // The two columns meet at the start of the window, so no moment is in both.
+  claim before tally_table(_, served, to_come) {
+    every person: Text {
+      served.of(person).micros()
+          == capped(time_on_cover(schedule, person, window.start - 24h * 90, window.start))
+        and to_come.of(person).micros()
+          == capped(time_on_cover(schedule, person, window.start, window.end))
+    }
+  }
+
   slots = timeline.survey(schedule, leave, window)
-  past = timeline.survey(schedule, leave, timeline.history(window))
+  served = tally.within(schedule, timeline.history(window))
+  to_come = tally.within(schedule, window)
   var text = "Timeline\n{timeline_table(slots, team_zone)}"
   if leave.absences.any(absence => absence.span.end > window.end) {
     text.add("Leave after {local_time(window.end, team_zone)} is left for a later run.\n")
   }
 
-  text.add("\nCover\n{tally_table(schedule.team(), past, slots)}")
+  text.add("\nCover\n{tally_table(schedule.team(), served, to_come)}")
   rows = problems(slots, team_zone)
   if not rows.is_empty() {
     text.add("\nNeeds attention\n{unicode.format_table(rows, [])}")
@@ -76,9 +88,7 @@ fn label(slot: Slot, role: Role) -> Text {
   "{duty.person}{why}{if slot.away.has(duty.person) { " ON LEAVE" } else { "" }}"
 }
 
-fn tally_table(team: [Text], past: [Slot], planned: [Slot]) -> Text {
-  served = timeline.tally(past)
-  to_come = timeline.tally(planned)
+fn tally_table(team: [Text], served: Tally, to_come: Tally) -> Text {
   var rows: List<List<Text>> = [["Person", "Last {timeline.history_days} days", "Planned", "Total"]]
   for person in Set.of(team + served.people() + to_come.people()).keys().sorted() {
     (before, after) = (served.of(person), to_come.of(person))

@@ -1,7 +1,8 @@
 // Decides who should be on call: where cover is needed, which cover stays, and who takes the rest.
 import ./leave { Leave }
 import ./schedule { ByRole, Duty, Role, Schedule, Span, is_clash }
-import ./timeline { Slot, Tally }
+import ./tally { Tally, capped, credit }
+import ./timeline { Slot }
 
 pub data Assignment { slot: Slot, planned: ByRole<Duty> }
 
@@ -14,18 +15,9 @@ pub fn assign(schedule: Schedule, leave: Leave, window: Span, rest: Duration) ->
 
   // Duty just outside the window can't be changed, but it can cut a substitute's rest short.
   later = timeline.survey(schedule, leave, Span { start: window.end, end: window.end + rest + 1m })
-  drafts = past.map(slot => unchanged(slot))
-    + slots.map(slot => keep_good_cover(slot, team))
-    + later.map(slot => unchanged(slot))
-
-  var board = Board { drafts, team, rest, tally: timeline.tally(past) }
+  var board = Board.new(first_drafts(past, slots, later, team), team, rest)
   first = past.size
   end = first + slots.size
-  for draft in board.drafts[first..end] {
-    for role in Role.all {
-      if draft.duties.of(role) is some(duty) { board.tally.add(duty, draft.slot.span) }
-    }
-  }
 
   // The primary goes first, since it matters more when only one person is free.
   for role in Role.all { board.fill(role, schedule.rotations.of(role)) }
@@ -35,6 +27,24 @@ pub fn assign(schedule: Schedule, leave: Leave, window: Span, rest: Duration) ->
 
 // A slot that's being planned. A duty is none while it needs a substitute.
 data Draft { slot: Slot, duties: ByRole<Duty?> }
+
+fn first_drafts(past: [Slot], open: [Slot], later: [Slot], team: [Text]) -> List<Draft> {
+  claim result.size == past.size + open.size + later.size
+  claim every i, draft in result {
+    draft.slot
+      == if i < past.size {
+        past[i]
+      } else if i < past.size + open.size {
+        open[i - past.size]
+      } else {
+        later[i - past.size - open.size]
+      }
+  }
+
+  past.map(slot => unchanged(slot))
+    + open.map(slot => keep_good_cover(slot, team))
+    + later.map(slot => unchanged(slot))
+}
 
 fn unchanged(slot: Slot) -> Draft {
   Draft { slot, duties: ByRole { primary: slot.current.primary, backup: slot.current.backup } }
@@ -61,6 +71,8 @@ fn needs_cover(slot: Slot, role: Role) -> Bool {
 // Cover stays with its substitute while it's needed and they can still do it, even if someone else
 // would now be a fairer choice. People plan around it, and this is why a rerun changes nothing.
 fn keep_good_cover(slot: Slot, team: [Text]) -> Draft {
+  claim result.slot == slot
+
   var draft = Draft { slot, duties: ByRole { primary: none, backup: none } }
   for role in Role.all {
     if not needs_cover(slot, role) { draft.duties.of(role) = slot.regular.of(role) }
@@ -92,7 +104,40 @@ fn settle(draft: Draft) -> ByRole<Duty> {
   planned
 }
 
-data Board { drafts: List<Draft>, team: List<Text>, rest: Duration, tally: Tally }
+type Board { drafts: List<Draft>, team: List<Text>, rest: Duration, tally: Tally }
+  // The hours that substitutes are chosen by count each duty once, whether it has been served, is
+  // kept from an earlier run or has just been handed out.
+  claim counts_once(@tally, @drafts)
+  claim every i in 1..@drafts.size { @drafts[i - 1].slot.span.end == @drafts[i].slot.span.start }
+
+spec fn counts_once(hours: Tally, drafts: [Draft]) -> Bool {
+  every person: Text {
+    hours.of(person).micros() == capped(drafts.sum(draft => draft_credit(draft, person)))
+  }
+}
+
+spec fn draft_credit(draft: Draft, person: Str) -> Int {
+  claim result >= 0
+
+  (if draft.duties.primary is some(duty) { credit(duty, draft.slot.span, person) } else { 0 })
+    + (if draft.duties.backup is some(duty) { credit(duty, draft.slot.span, person) } else { 0 })
+}
+
+fn Board.new(take drafts: List<Draft>, take team: List<Text>, rest: Duration) -> Board {
+  proved require every i in 1..drafts.size {
+    drafts[i - 1].slot.span.end == drafts[i].slot.span.start
+  }
+
+  var hours = Tally.new()
+  for done, draft in drafts {
+    invariant counts_once(hours, drafts[..done])
+
+    if draft.duties.primary is some(duty) { hours.add(duty, draft.slot.span) }
+    if draft.duties.backup is some(duty) { hours.add(duty, draft.slot.span) }
+  }
+
+  Board { drafts, team, rest, tally: hours }
+}
 
 // What one person could do about a gap: cover the drafts from its start up to `end`.
 data Offer { person: Text, end: Size, rest: Duration, covered: Duration }
@@ -111,14 +156,17 @@ fn Board.fill(edit self, role: Role, rotation: schedule.Rotation) {
       continue
     }
 
-    duty = Duty { person: chosen.person, source: :cover }
-    for edit draft in @drafts[at..chosen.end] {
-      draft.duties.of(role) = duty
-      @tally.add(duty, draft.slot.span)
-    }
-
+    for gap in at..chosen.end { @give(gap, role, chosen.person) }
     at = chosen.end
   }
+}
+
+fn Board.give(edit self, at: Size, role: Role, person: Str) {
+  require @drafts[at].duties.of(role) is none
+
+  duty = Duty { person, source: :cover }
+  @tally.add(duty, @drafts[at].slot.span)
+  @drafts[at].duties.of(role) = duty
 }
 
 // Returns none if there's no gap at `first`, or if this person can't take its start.

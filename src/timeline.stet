@@ -1,6 +1,6 @@
-// Cuts time into slots within which nothing changes, and adds up the cover in them.
+// Cuts time into slots within which nothing changes.
 import ./leave { Leave, is_on_leave }
-import ./schedule { ByRole, Duty, Role, Schedule, Span, duty_lasts }
+import ./schedule { ByRole, Duty, Schedule, Span, duty_lasts }
 
 // Cover counts toward someone's tally for this long. Without a limit, a newcomer would be given all
 // of the cover until they had caught up with years of it.
@@ -91,28 +91,3 @@ pub fn window(schedule: Schedule, now: Moment, days: Size) -> Span {
 pub fn history(window: Span) -> Span {
   Span { start: window.start - 24h * history_days, end: window.start }
 }
-
-// How long each person covers for.
-pub type Tally { by_person: Map<Text, Duration> = Map() }
-
-// This counts time on call, and not overrides. So cover counts once however many overrides hold it,
-// and not at all where another override hides it.
-pub fn tally(slots: [Slot]) -> Tally {
-  var total = Tally.new()
-  for slot in slots {
-    for role in Role.all { total.add(slot.current.of(role), slot.span) }
-  }
-
-  total
-}
-
-pub fn Tally.new() -> Tally { Tally {} }
-
-// Counts the duty if it's cover.
-pub fn Tally.add(edit self, duty: Duty, span: Span) {
-  if duty.source is :cover { @by_person.get_or_insert(duty.person, 0s) += span.length() }
-}
-
-pub fn Tally.of(self, person: Str) -> Duration { @by_person.get(person) else 0s }
-
-pub fn Tally.people(self) -> List<Text> { @by_person.keys() }

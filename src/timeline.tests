@@ -15,14 +15,3 @@ test "the window runs from this minute to the end of a shift, or of the last cov
   expect window(daily("ann", "bob", [by_hand(:backup, "cat", 0, 500)]), now, 2) == hours(5, 72)
   expect window(daily("ann", "bob", [cover(:backup, "cat", 400, 500)]), now, 2) == hours(5, 500)
 }
-
-test "cover that's duplicated counts once, and cover that's hidden doesn't count" {
-  overrides = [
-    cover(:primary, "cat", 0, 10),
-    cover(:primary, "cat", 5, 10),
-    by_hand(:primary, "dan", 2, 4),
-    cover(:backup, "cat", 20, 21),
-  ]
-  total = tally(survey(daily("ann", "bob", copy overrides), Leave {}, hours(0, 48)))
-  expect total.of("cat") == 9h and total.of("dan") == 0s and total.people() == ["cat"]
-}

@@ -8,7 +8,7 @@ import ./rules
 import ./samples { hour, hours }
 import ./schedule { ByRole, Override, Role, Rotation, Schedule, Write }
 import ./substitutes
-import ./timeline
+import ./tally
 
 pub const names: List<Text> = ["ann", "bob", "cat", "dan", "eve"]
 pub const first_hour = -4
@@ -206,9 +206,9 @@ pub fn check_run(world: World, all: [Schedule]) {
     }
   }
 
-  tally = timeline.tally(timeline.survey(end, world.leave, hours(first_hour, world.end)))
+  total = tally.within(end, hours(first_hour, world.end))
   for person in names {
-    expect tally.of(person) == 1h * hours_covered(end, person, first_hour, world.end)
+    expect total.of(person) == 1h * hours_covered(end, person, first_hour, world.end)
   }
 }
 
