@@ -33,6 +33,27 @@ pub fn writes(schedule: Schedule, assignments: [Assignment], window: Span) -> Li
 data Route { span: Span, interim_backup: Duty, planned: ByRole<Duty> }
 
 fn route(assignment: Assignment, team: [Text]) -> Route {
+  // It ends at the plan, or stays where it is because nobody can stand in.
+  claim result.span == assignment.slot.span
+  claim result.planned == assignment.planned
+    or (result.planned == assignment.slot.current and every person in team {
+      assignment.slot.away.has(person)
+        or person == result.planned.primary.person
+        or person == result.planned.backup.person
+    })
+
+  // A stand-in is in the team, and isn't on leave.
+  claim result.interim_backup == assignment.slot.current.backup
+    or result.interim_backup == result.planned.backup
+    or (team.has(result.interim_backup.person)
+      and not assignment.slot.away.has(result.interim_backup.person))
+
+  // The interim backup is neither the old primary nor the new one.
+  claim if not is_clash(assignment.slot.current) and not is_clash(assignment.planned) {
+    result.interim_backup.person != assignment.slot.current.primary.person
+      and result.interim_backup.person != result.planned.primary.person
+  }
+
   Assignment { slot, planned } = assignment
   current = slot.current
   direct = Route { span: slot.span, interim_backup: current.backup, planned }

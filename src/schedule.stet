@@ -42,6 +42,10 @@ pub fn Rotation.person_at(self, time: Moment) -> Str {
 // Returns the end of the shift that `time` is in.
 pub fn Rotation.next_handoff(self, time: Moment) -> Moment {
   claim every later: Moment {
+    if time < later { time < result }
+  }
+
+  claim every later: Moment {
     if time <= later < result { @shift_number(later) == @shift_number(time) }
   }
 
@@ -121,14 +125,22 @@ pub proof fn duty_lasts(schedule: Schedule, role: Role, time: Moment, later: Mom
 
 // Returns the schedule as it would be if this command had never run.
 pub fn Schedule.without_cover(self) -> Schedule {
+  claim every override in result.overrides { not override.is_cover }
+
   Schedule {
     rotations: @rotations,
     overrides: @overrides.filter(override => not override.is_cover),
   }
 }
 
+pub spec fn is_in_rotation(schedule: Schedule, person: Str) -> Bool {
+  schedule.rotations.primary.people.has(person) or schedule.rotations.backup.people.has(person)
+}
+
 // Returns everyone who is in a rotation, by name. These are the people who can be asked to cover.
 pub fn Schedule.team(self) -> List<Text> {
+  claim every person: Text { result.has(person) == is_in_rotation(self, person) }
+
   Set.of(@rotations.primary.people + @rotations.backup.people).keys().sorted()
 }
 

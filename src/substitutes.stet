@@ -1,14 +1,59 @@
 // Decides who should be on call: where cover is needed, which cover stays, and who takes the rest.
-import ./leave { Leave }
-import ./schedule { ByRole, Duty, Role, Schedule, Span, is_clash }
+part proofs/substitutes
+
+import ./leave { Leave, is_on_leave }
+import ./schedule { ByRole, Duty, Role, Schedule, Span, is_clash, is_in_rotation }
 import ./tally { Tally, capped, credit }
-import ./timeline { Slot }
+import ./timeline { Slot, has_regulars, is_true_at }
 
 pub data Assignment { slot: Slot, planned: ByRole<Duty> }
+
+// Whoever is newly chosen as cover is in a rotation, and isn't on leave. And the plan only gives
+// one person both roles where it changes nothing.
+spec fn is_safe_choice(
+  planned: ByRole<Duty>,
+  schedule: Schedule,
+  leave: Leave,
+  at: Moment,
+) -> Bool {
+  (planned.primary.person != planned.backup.person or planned == schedule.duties(at))
+    and every role: Role {
+      if planned.of(role).source is :cover and planned.of(role) != schedule.duty(role, at) {
+        is_in_rotation(schedule, planned.of(role).person)
+          and not is_on_leave(leave, planned.of(role).person, at)
+      }
+    }
+}
 
 // Returns who should hold each role in each slot of `window`. `rest` is the time off call that a
 // substitute should have on each side of their cover.
 pub fn assign(schedule: Schedule, leave: Leave, window: Span, rest: Duration) -> List<Assignment> {
+  claim timeline.runs_between(result.map(each => each.slot), window.start, window.end)
+  claim every each in result {
+    every at: Moment {
+      if each.slot.span.has(at) { is_safe_choice(each.planned, schedule, leave, at) }
+    }
+  }
+
+  // A turn in a rotation is only left with someone on leave if nobody is free.
+  claim every each in result {
+    every at: Moment {
+      every role: Role {
+        if each.slot.span.has(at)
+            and each.slot.regular.of(role).source is :rotation
+            and is_on_leave(leave, each.planned.of(role).person, at) {
+          every person: Text {
+            if is_in_rotation(schedule, person) {
+              is_on_leave(leave, person, at)
+                or person == each.planned.primary.person
+                or person == each.planned.backup.person
+            }
+          }
+        }
+      }
+    }
+  }
+
   team = schedule.team()
   past = timeline.survey(schedule, leave, timeline.history(window))
   slots = timeline.survey(schedule, leave, window)
@@ -20,9 +65,30 @@ pub fn assign(schedule: Schedule, leave: Leave, window: Span, rest: Duration) ->
   end = first + slots.size
 
   // The primary goes first, since it matters more when only one person is free.
-  for role in Role.all { board.fill(role, schedule.rotations.of(role)) }
+  spec kept = board.drafts
+  board.fill(:primary, schedule.rotations.primary)
+  spec half = board.drafts
+  board.fill(:backup, schedule.rotations.backup)
 
-  board.drafts[first..end].map(draft => Assignment { slot: draft.slot, planned: settle(draft) })
+  prove every i in first..end {
+    board.drafts[i].slot == slots[i - first] and is_finished(board.drafts[i], board.team)
+  } by {
+    prove is_sound(kept[i], board.team) and has_regulars(kept[i].slot)
+    prove is_filled(kept[i], half[i], :primary, board.team)
+    prove is_filled(half[i], board.drafts[i], :backup, board.team)
+    filling_finishes(kept[i], half[i], board.drafts[i], board.team)
+  }
+
+  assignments =
+    board.drafts[first..end].map(draft => Assignment { slot: draft.slot, planned: settle(draft) })
+  prove assignments.map(each => each.slot) == slots
+  prove every i, each in assignments {
+    each.slot == slots[i] and is_good_plan(each.slot, each.planned, board.team)
+  } by {
+    settling_is_good(board.drafts[first + i], board.team)
+  }
+
+  assignments
 }
 
 // A slot that's being planned. A duty is none while it needs a substitute.
@@ -40,6 +106,8 @@ fn first_drafts(past: [Slot], open: [Slot], later: [Slot], team: [Text]) -> List
         later[i - past.size - open.size]
       }
   }
+
+  claim every i in past.size..past.size + open.size { is_sound(result[i], team) }
 
   past.map(slot => unchanged(slot))
     + open.map(slot => keep_good_cover(slot, team))
@@ -71,7 +139,7 @@ fn needs_cover(slot: Slot, role: Role) -> Bool {
 // Cover stays with its substitute while it's needed and they can still do it, even if someone else
 // would now be a fairer choice. People plan around it, and this is why a rerun changes nothing.
 fn keep_good_cover(slot: Slot, team: [Text]) -> Draft {
-  claim result.slot == slot
+  claim result.slot == slot and is_sound(result, team)
 
   var draft = Draft { slot, duties: ByRole { primary: none, backup: none } }
   for role in Role.all {
@@ -110,19 +178,6 @@ type Board { drafts: List<Draft>, team: List<Text>, rest: Duration, tally: Tally
   claim counts_once(@tally, @drafts)
   claim every i in 1..@drafts.size { @drafts[i - 1].slot.span.end == @drafts[i].slot.span.start }
 
-spec fn counts_once(hours: Tally, drafts: [Draft]) -> Bool {
-  every person: Text {
-    hours.of(person).micros() == capped(drafts.sum(draft => draft_credit(draft, person)))
-  }
-}
-
-spec fn draft_credit(draft: Draft, person: Str) -> Int {
-  claim result >= 0
-
-  (if draft.duties.primary is some(duty) { credit(duty, draft.slot.span, person) } else { 0 })
-    + (if draft.duties.backup is some(duty) { credit(duty, draft.slot.span, person) } else { 0 })
-}
-
 fn Board.new(take drafts: List<Draft>, take team: List<Text>, rest: Duration) -> Board {
   proved require every i in 1..drafts.size {
     drafts[i - 1].slot.span.end == drafts[i].slot.span.start
@@ -145,34 +200,77 @@ data Offer { person: Text, end: Size, rest: Duration, covered: Duration }
 // Finds substitutes for a role, in order of time. Each shift is handed out separately, so that long
 // leave is shared.
 fn Board.fill(edit self, role: Role, rotation: schedule.Rotation) {
+  claim @team == old @team and @drafts.size == old @drafts.size
+  claim every i, draft in @drafts { is_filled((old @drafts)[i], draft, role, @team) }
+
   var at = 0
   while at < @drafts.size {
+    invariant @team == old @team and @drafts.size == old @drafts.size and 0 <= at <= @drafts.size
+    invariant every i in 0..at { is_filled((old @drafts)[i], @drafts[i], role, @team) }
+    invariant every i in at..@drafts.size { @drafts[i] == (old @drafts)[i] }
+
     handoff = rotation.next_handoff(@drafts[at].slot.span.start)
-    best = @team
-      .filter_map(person => @offer(person, role, at, handoff))
-      .min_by(offer => (-offer.rest, -offer.end, offer.covered, offer.person[..]))
-    chosen = best else {
+    chosen = @best_offer(role, at, handoff) else {
       at += 1
       continue
     }
 
-    for gap in at..chosen.end { @give(gap, role, chosen.person) }
+    for gap in at..chosen.end {
+      invariant @team == old @team and @drafts.size == old @drafts.size
+      invariant every i in 0..gap { is_filled((old @drafts)[i], @drafts[i], role, @team) }
+      invariant every i in gap..@drafts.size { @drafts[i] == (old @drafts)[i] }
+
+      @give(gap, role, chosen.person)
+    }
+
     at = chosen.end
   }
 }
 
 fn Board.give(edit self, at: Size, role: Role, person: Str) {
   require @drafts[at].duties.of(role) is none
+  claim @team == old @team and @drafts.size == old @drafts.size
+  claim every i, draft in @drafts { i == at or draft == (old @drafts)[i] }
+  claim @drafts[at].slot == (old @drafts)[at].slot
+  claim @drafts[at].duties.of(role.other()) == (old @drafts)[at].duties.of(role.other())
+  claim @drafts[at].duties.of(role) is some(given)
+    and given.person == person
+    and given.source is :cover
 
   duty = Duty { person, source: :cover }
   @tally.add(duty, @drafts[at].slot.span)
   @drafts[at].duties.of(role) = duty
 }
 
+fn Board.best_offer(self, role: Role, first: Size, handoff: Moment) -> Offer? {
+  proved require first < @drafts.size and @drafts[first].slot.span.start < handoff
+  claim if result is some(best) {
+    @team.has(best.person) and can_take(@drafts, best.person, role, first, best.end)
+  }
+
+  claim if result is none {
+    every person in @team { not can_fill(@drafts[first], role, person) }
+  }
+
+  @team
+    .filter_map(person => @offer(person, role, first, handoff))
+    .min_by(offer => (-offer.rest, -offer.end, offer.covered, offer.person[..]))
+}
+
 // Returns none if there's no gap at `first`, or if this person can't take its start.
 fn Board.offer(self, person: Str, role: Role, first: Size, handoff: Moment) -> Offer? {
+  claim if result is some(made) {
+    made.person == person and can_take(@drafts, person, role, first, made.end)
+  }
+
+  claim if result is none and first < @drafts.size and @drafts[first].slot.span.start < handoff {
+    not can_fill(@drafts[first], role, person)
+  }
+
   var end = first
   while @drafts.get(end) is some(draft) and draft.slot.span.start < handoff {
+    invariant end == first or can_take(@drafts, person, role, first, end)
+
     if draft.duties.of(role) is not none or not draft.is_free(person) { break }
     end += 1
   }

@@ -20,6 +20,10 @@ pub spec fn is_true_at(slot: Slot, schedule: Schedule, leave: Leave, at: Moment)
     and every person: Text { slot.away.has(person) == is_on_leave(leave, person, at) }
 }
 
+pub spec fn has_regulars(slot: Slot) -> Bool {
+  slot.regular.primary.source is not :cover and slot.regular.backup.source is not :cover
+}
+
 // Whether the slots run from `start` to `end`, with no gap and no overlap.
 pub spec fn runs_between(slots: [Slot], start: Moment, end: Moment) -> Bool {
   if slots.is_empty() { return start == end }
@@ -31,6 +35,7 @@ pub spec fn runs_between(slots: [Slot], start: Moment, end: Moment) -> Bool {
 // Returns slots that fill `span`, in order.
 pub fn survey(schedule: Schedule, leave: Leave, span: Span) -> List<Slot> {
   claim runs_between(result, span.start, span.end)
+  claim every slot in result { has_regulars(slot) }
   claim every slot in result {
     every at: Moment {
       if slot.span.has(at) { is_true_at(slot, schedule, leave, at) }
@@ -40,6 +45,7 @@ pub fn survey(schedule: Schedule, leave: Leave, span: Span) -> List<Slot> {
   uncovered = schedule.without_cover()
   var slots = List<Slot>(), start = span.start
   while start < span.end {
+    invariant every slot in slots { has_regulars(slot) }
     invariant start <= span.end and runs_between(slots, span.start, start)
     invariant every slot in slots {
       every at: Moment {
