@@ -54,6 +54,14 @@ pub fn assign(schedule: Schedule, leave: Leave, window: Span, rest: Duration) ->
     }
   }
 
+  // These two are what `rerun_changes_nothing` rests on.
+  claim every each in result { is_settled(each.slot, each.planned, schedule.team()) }
+  claim every each in result {
+    if is_settled(each.slot, each.slot.current, schedule.team()) {
+      each.planned == each.slot.current
+    }
+  }
+
   team = schedule.team()
   past = timeline.survey(schedule, leave, timeline.history(window))
   slots = timeline.survey(schedule, leave, window)
@@ -88,7 +96,42 @@ pub fn assign(schedule: Schedule, leave: Leave, window: Span, rest: Duration) ->
     settling_is_good(board.drafts[first + i], board.team)
   }
 
+  prove every i, each in assignments {
+    is_settled(each.slot, each.planned, board.team)
+      and (not is_settled(each.slot, each.slot.current, board.team)
+        or each.planned == each.slot.current)
+  } by {
+    prove kept[first + i].duties == kept_duties(each.slot, each.slot.current, board.team)
+    prove is_filled(kept[first + i], half[first + i], :primary, board.team)
+    prove is_filled(half[first + i], board.drafts[first + i], :backup, board.team)
+    plan_is_settled(board.drafts[first + i], board.team)
+    settled_stays(kept[first + i], half[first + i], board.drafts[first + i], board.team)
+  }
+
   assignments
+}
+
+// Where one plan has been carried out, and the team, the regulars and the leave are as they were,
+// another plan changes nothing. That's so whatever its window, its `rest` and the hours covered.
+pub proof fn rerun_changes_nothing(
+  first: Schedule,
+  second: Schedule,
+  leave: Leave,
+  first_window: Span,
+  second_window: Span,
+  first_rest: Duration,
+  second_rest: Duration,
+) {
+  require first.rotations == second.rotations
+  claim every earlier in assign(first, leave, first_window, first_rest) {
+    every later in assign(second, leave, second_window, second_rest) {
+      if later.slot.current == earlier.planned
+          and later.slot.regular == earlier.slot.regular
+          and later.slot.away == earlier.slot.away {
+        later.planned == later.slot.current
+      }
+    }
+  }
 }
 
 // A slot that's being planned. A duty is none while it needs a substitute.
@@ -107,7 +150,10 @@ fn first_drafts(past: [Slot], open: [Slot], later: [Slot], team: [Text]) -> List
       }
   }
 
-  claim every i in past.size..past.size + open.size { is_sound(result[i], team) }
+  claim every i in past.size..past.size + open.size {
+    is_sound(result[i], team)
+      and result[i].duties == kept_duties(result[i].slot, result[i].slot.current, team)
+  }
 
   past.map(slot => unchanged(slot))
     + open.map(slot => keep_good_cover(slot, team))
@@ -140,6 +186,7 @@ fn needs_cover(slot: Slot, role: Role) -> Bool {
 // would now be a fairer choice. People plan around it, and this is why a rerun changes nothing.
 fn keep_good_cover(slot: Slot, team: [Text]) -> Draft {
   claim result.slot == slot and is_sound(result, team)
+  claim result.duties == kept_duties(slot, slot.current, team)
 
   var draft = Draft { slot, duties: ByRole { primary: none, backup: none } }
   for role in Role.all {

@@ -81,6 +81,53 @@ spec fn is_good_plan(slot: Slot, planned: ByRole<Duty>, team: [Text]) -> Bool {
     }
 }
 
+// The duties that a plan would start from, if `current` were in effect.
+spec fn kept_duties(slot: Slot, current: ByRole<Duty>, team: [Text]) -> ByRole<Duty?> {
+  regular_backup: Duty? = if needs_cover(slot, :backup) { none } else { slot.regular.backup }
+  primary = kept_duty(slot, :primary, current.primary, regular_backup, team)
+  ByRole { primary, backup: kept_duty(slot, :backup, current.backup, primary, team) }
+}
+
+spec fn kept_duty(slot: Slot, role: Role, current: Duty, other: Duty?, team: [Text]) -> Duty? {
+  if not needs_cover(slot, role) { return slot.regular.of(role) }
+  is_fit = team.has(current.person) and not slot.away.has(current.person)
+  if current.source is :cover and is_fit and not holds(other, current.person) {
+    current
+  } else {
+    none
+  }
+}
+
+// Whether a plan would find nothing to do, if `current` were in effect.
+spec fn is_settled(slot: Slot, current: ByRole<Duty>, team: [Text]) -> Bool {
+  kept = kept_duties(slot, current, team)
+  primary = kept.primary else slot.regular.primary
+  backup = kept.backup else slot.regular.backup
+  is_left_alone = if primary.person != backup.person {
+    current.primary == primary and current.backup == backup
+  } else {
+    current.primary == primary or current.backup.person == primary.person
+  }
+
+  is_left_alone and every person in team {
+    slot.away.has(person)
+      or holds(kept.primary, person)
+      or holds(kept.backup, person)
+      or (kept.primary is not none and kept.backup is not none)
+  }
+}
+
+proof fn plan_is_settled(draft: Draft, team: [Text]) {
+  require is_finished(draft, team)
+  claim is_settled(draft.slot, settle(draft), team)
+}
+
+proof fn settled_stays(kept: Draft, half: Draft, full: Draft, team: [Text]) {
+  require kept.duties == kept_duties(kept.slot, kept.slot.current, team)
+  require is_filled(kept, half, :primary, team), is_filled(half, full, :backup, team)
+  claim if is_settled(kept.slot, kept.slot.current, team) { settle(full) == kept.slot.current }
+}
+
 proof fn filling_finishes(kept: Draft, half: Draft, full: Draft, team: [Text]) {
   require has_regulars(kept.slot), is_sound(kept, team)
   require is_filled(kept, half, :primary, team), is_filled(half, full, :backup, team)
