@@ -5,7 +5,7 @@ import time { Timestamp }
 import tzdata
 import web
 import zone
-import ./schedule { ByRole, Override, Role, Rotation, Schedule, Span, Write }
+import ./schedule { ByRole, Override, Role, Rotation, Schedule, Span, Write, applied, is_of_cover }
 
 pub type Pager { api: web.Client }
 
@@ -21,10 +21,49 @@ pub type Snapshot {
   pub readonly team_zone: zone.Zone,
   version: Int,
   ids: List<Text>,
+  by_hand_ids: ProofOnly<List<Text>>,  // as the server listed them
 }
+  claim @ids.size == @schedule.overrides.size
+  claim every j in 0..@ids.size {
+    every i in 0..j { @ids[i] != @ids[j] }
+  }
+
+  // However the positions shift, no cover ever has the id of an override entered by hand.
+  claim every id in @by_hand_ids { @ids.has(id) }
+  claim every i, id in @ids {
+    not (@schedule.overrides[i].is_cover and @by_hand_ids.has(id))
+  }
 
 pub fn Pager.read(self) -> Snapshot {
-  body = @api.get_json<ScheduleBody>("/schedule")
+  claim never uses network except [web.Client.get_json]
+  claim if succeeds {
+    any web.Client.get_json<ScheduleBody>(_, _) returned body { is_snapshot_of(result, body) }
+  }
+
+  snapshot_of(@api.get_json<ScheduleBody>("/schedule"))
+}
+
+// Whether each position has the id and the override of the same row of the server's list.
+spec fn is_snapshot_of(snapshot: Snapshot, body: ScheduleBody) -> Bool {
+  snapshot.version == body.version
+    and snapshot.ids.size == body.overrides.size
+    and every i, row in body.overrides {
+      snapshot.ids[i] == row.id
+        and is_read_from(snapshot.schedule.overrides[i], row)
+        and (snapshot.schedule.overrides[i].is_cover or snapshot.by_hand_ids.has(row.id))
+    }
+}
+
+spec fn is_read_from(override: Override, row: StoredOverride) -> Bool {
+  override.role == row.role
+    and override.person == row.person
+    and override.span.start == row.start.moment()
+    and override.span.end == row.end.moment()
+}
+
+fn snapshot_of(body: ScheduleBody) -> Snapshot {
+  claim if succeeds { is_snapshot_of(result, body) }
+
   team_zone =
     tzdata.load(body.time_zone) else fail error.other("unknown time zone {body.time_zone}")
   ids = body.overrides.map(each => each.id)
@@ -32,7 +71,14 @@ pub fn Pager.read(self) -> Snapshot {
 
   rotations = ByRole { primary: body.primary.rotation(), backup: body.backup.rotation() }
   overrides = body.overrides.map(each => each.override())
-  Snapshot { schedule: Schedule { rotations, overrides }, team_zone, version: body.version, ids }
+  spec by_hand = range_list(0, ids.size).filter(i => not overrides[i].is_cover).map(i => ids[i])
+  Snapshot {
+    schedule: Schedule { rotations, overrides },
+    team_zone,
+    version: body.version,
+    ids,
+    by_hand_ids: proof_only(by_hand),
+  }
 }
 
 // Makes one write, and brings the snapshot up to date. The server refuses it unless the schedule is
@@ -41,31 +87,97 @@ pub fn Pager.read(self) -> Snapshot {
 //
 // If this fails, the write may still have been made, and the snapshot is of no more use.
 pub fn Pager.write(self, edit snapshot: Snapshot, write: Write) {
-  headers: [(Str, Str)] = [("if-match", "\"{snapshot.version}\"")]
-  call = web.Request { headers, effect: :repeatable }
-  receipt = match write {
+  proved require is_of_cover(write, snapshot.schedule)
+  claim never uses network except [Pager.send]
+  claim never uses Pager.send except [Pager.post, Pager.put, Pager.delete]
+
+  // No request names an override entered by hand.
+  claim before Pager.put(_, _, id, _) { not (old snapshot).by_hand_ids.has(id) }
+  claim before Pager.delete(_, _, id) { not (old snapshot).by_hand_ids.has(id) }
+  claim snapshot.by_hand_ids == (old snapshot).by_hand_ids
+
+  // The request is the write that was asked for, on the version that it was checked against.
+  claim before Pager.post(_, version, cover) {
+    version == (old snapshot).version and write == :add(cover)
+  }
+
+  claim before Pager.put(_, version, id, cover) {
+    version == (old snapshot).version
+      and write is :cut(at, keep)
+      and id == (old snapshot).ids[at]
+      and cover == Override { ..(old snapshot).schedule.overrides[at], span: keep }
+  }
+
+  claim before Pager.delete(_, version, id) {
+    version == (old snapshot).version and write is :remove(at) and id == (old snapshot).ids[at]
+  }
+
+  // The ids move with their overrides.
+  claim if succeeds { snapshot.schedule == applied((old snapshot).schedule, write) }
+  claim if succeeds and write is :add(_) {
+    any Pager.post(_, _, _) returned created { snapshot.ids == (old snapshot).ids + [created.id] }
+  }
+
+  claim if succeeds and write is :cut(_, _) { snapshot.ids == (old snapshot).ids }
+  claim if succeeds and write is :remove(at) { snapshot.ids == (old snapshot).ids.without(at) }
+
+  match write {
     :add(cover) => {
-      body = cover_json(cover)
-      response =
-        @api.request("/overrides", web.Request { ..call, method: "POST", body: :json(body) })
-      snapshot.ids.push(response.parse_json<Created>().id)
-      response
+      created = @post(snapshot.version, cover)
+      if snapshot.ids.has(created.id) {
+        fail error.other("the new override's id is already in use")
+      }
+
+      snapshot.version = created.version
+      snapshot.ids.push(created.id)
     }
     :cut(at, keep) => {
-      body = cover_json(Override { ..snapshot.schedule.overrides[at], span: keep })
-      id = snapshot.ids[at]
-      @api.request("/overrides/{id}", web.Request { ..call, method: "PUT", body: :json(body) })
+      cover = Override { ..snapshot.schedule.overrides[at], span: keep }
+      snapshot.version = @put(snapshot.version, snapshot.ids[at], cover).version
     }
     :remove(at) => {
-      id = snapshot.ids[at]
-      response = @api.request("/overrides/{id}", web.Request { ..call, method: "DELETE" })
+      snapshot.version = @delete(snapshot.version, snapshot.ids[at]).version
       _ = snapshot.ids.remove(at)
-      response
     }
   }
 
-  snapshot.version = receipt.parse_json<Receipt>().version
   snapshot.schedule.apply(write)
+}
+
+fn Pager.post(self, version: Int, cover: Override) -> Created {
+  claim before Pager.send(_, method, path, sent_version, _) {
+    method == "POST" and path == "/overrides" and sent_version == version
+  }
+
+  @send("POST", "/overrides", version, :json(cover_json(cover))).parse_json<Created>()
+}
+
+fn Pager.put(self, version: Int, id: Str, cover: Override) -> Receipt {
+  claim before Pager.send(_, method, path, sent_version, _) {
+    method == "PUT" and path == path_of(id) and sent_version == version
+  }
+
+  @send("PUT", path_of(id), version, :json(cover_json(cover))).parse_json<Receipt>()
+}
+
+fn Pager.delete(self, version: Int, id: Str) -> Receipt {
+  claim before Pager.send(_, method, path, sent_version, _) {
+    method == "DELETE" and path == path_of(id) and sent_version == version
+  }
+
+  @send("DELETE", path_of(id), version, :empty).parse_json<Receipt>()
+}
+
+fn path_of(id: Str) -> Url { "/overrides/{id}" }
+
+fn Pager.send(self, method: Str, path: Url, version: Int, body: web.Body) -> web.Response {
+  claim never uses network except [web.Client.request]
+  claim before web.Client.request(_, sent_path, call) {
+    sent_path == path and call.method == method and call.headers == [("if-match", "\"{version}\"")]
+  }
+
+  headers: [(Str, Str)] = [("if-match", "\"{version}\"")]
+  @api.request(path, web.Request { method, headers, body, effect: :repeatable })
 }
 
 // Whether the server turned a write down for a reason that reading the schedule again won't mend.
@@ -76,7 +188,7 @@ pub fn is_refusal(failure: error.Error) -> Bool {
 }
 
 data Receipt is Json { version: Int }
-data Created is Json { id: Text }
+data Created is Json { id: Text, version: Int }
 
 data OverrideBody is Json { role: Role, person: Text, start: Timestamp, end: Timestamp, note: Text }
 
@@ -126,6 +238,8 @@ data StoredOverride is Json {
 }
 
 fn StoredOverride.override(self) -> Override {
+  claim if succeeds { is_read_from(result, self) }
+
   (start, end) = (@start.moment(), @end.moment())
   if start >= end {
     fail error.other("override {@id} doesn't end after it starts")

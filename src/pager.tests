@@ -1,4 +1,4 @@
-import ./samples { by_hand, cover, daily }
+import ./samples { by_hand, cover, daily, hours }
 
 const sample = `
   {"version": 7, "time_zone": "UTC",
@@ -46,4 +46,33 @@ test "a schedule that makes no sense is refused" {
     (`"overrides"`, `"others"`),
   )
   expect read_from(sample.replace(was, becomes)) fails error.Error { .. }
+}
+
+// Makes the writes on the sample, and lists the requests. The server gives each new override `id`.
+fn requests_for(writes: [Write], id: Str) -> List<Text> {
+  var snapshot = read_from(sample)
+  replies = List.filled_by(
+    writes.size,
+    i => web.reply(200, json.object().put("id", id).put("version", 20 + i).finish()),
+  )
+  with Http = web.FakeHttp { replies } {
+    for write in writes { test_pager().write(edit snapshot, write) }
+    Http.sent.map(sent => "{sent.method} {sent.url} {sent.header("if-match") else ""}")
+  }
+}
+
+test "a write names the right id after the positions have shifted" {
+  expect requests_for([:add(cover(:backup, "eve", 6, 9)), :remove(1), :cut(1, hours(6, 7))], "c/1")
+    == [
+      `POST https://pager.example/overrides "7"`,
+      `DELETE https://pager.example/overrides/b "20"`,
+      `PUT https://pager.example/overrides/c%2F1 "21"`,
+    ]
+}
+
+test "new cover isn't trusted with the id of another override" {
+  expect requests_for(
+    [:add(cover(:backup, "eve", 6, 9)), :remove(2)],
+    each("a", "b"),
+  ) fails error.Error { .. }
 }

@@ -1,7 +1,7 @@
 // The last check on a write before it's sent. It knows nothing of how the write was planned, apart
 // from the `goal`, which is the schedule as the last of the plan's writes will leave it.
 import ./leave { Leave, is_on_leave }
-import ./schedule { Override, Role, Schedule, Span, Write }
+import ./schedule { Override, Role, Schedule, Span, Write, applied, is_of_cover }
 
 // Whether the rules hold at one moment, when a write takes the schedule from `before` to `after`.
 spec fn is_safe_at(
@@ -56,6 +56,7 @@ spec fn entered_by_hand(schedule: Schedule) -> [Override] {
 }
 
 pub fn allows(before: Schedule, write: Write, goal: Schedule, leave: Leave, now: Moment) -> Bool {
+  claim if result { is_of_cover(write, before) }
   claim if result {
     entered_by_hand(applied(before, write)) == entered_by_hand(before)
   }
@@ -115,12 +116,6 @@ pub fn allows(before: Schedule, write: Write, goal: Schedule, leave: Leave, now:
   }
 
   true
-}
-
-fn applied(before: Schedule, write: Write) -> Schedule {
-  var after = copy before
-  after.apply(write)
-  after
 }
 
 // Returns the span of the cover that a write adds, shortens or removes. Returns none if it does

@@ -157,3 +157,17 @@ pub fn Schedule.apply(edit self, write: Write) {
     :remove(at) => _ = @overrides.remove(at)
   }
 }
+
+pub fn applied(before: Schedule, write: Write) -> Schedule {
+  var after = copy before
+  after.apply(write)
+  after
+}
+
+// Whether a write adds cover, or names cover that exists.
+pub spec fn is_of_cover(write: Write, schedule: Schedule) -> Bool {
+  match write {
+    :add(added) => added.is_cover
+    :cut(at, _) | :remove(at) => at < schedule.overrides.size and schedule.overrides[at].is_cover
+  }
+}
