@@ -53,7 +53,7 @@ pub FakePager is Peers {
     }
 
     after = @schedule()
-    check_write(before, after)
+    check_write(before, after, this_hour())
     for (person, start, end) in @must_stay_covered {
       for at in start..end {
         expect Role.all.all(role => holder(after, role, at).person != person)
@@ -76,7 +76,9 @@ fn FakePager.position(self, id: Str) -> Size {
   @rows.find_where(row => row.id == id) else panic("the override exists")
 }
 
-fn check_write(before: Schedule, after: Schedule) {
+pub fn this_hour() -> Int { (Clock.now() - hour(0)) / 1h }
+
+fn check_write(before: Schedule, after: Schedule, now: Int) {
   for at in 0..240 by 3 {
     if holder(before, :primary, at).person != holder(before, :backup, at).person {
       expect holder(after, :primary, at).person != holder(after, :backup, at).person
@@ -84,7 +86,7 @@ fn check_write(before: Schedule, after: Schedule) {
 
     for role in Role.all {
       was = holder(before, role, at)
-      if was.is_by_hand or at < 9 { expect holder(after, role, at) == was }
+      if was.is_by_hand or at < now { expect holder(after, role, at) == was }
     }
   }
 }

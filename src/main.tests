@@ -1,11 +1,14 @@
 // These tests run the real main against a fake paging server. Each begins at hour 9, which is
 // 09:00 UTC on Monday 2027-03-01. From that day on, the primary is Ann, Bob, Cat, Dan, Eve, and the
 // backup is Cat, Dan, Eve, Ann, Bob.
+import random
 import tasks
 import server/scenarios {
   Behavior, Peers, peer_address, run_command, set_peer, set_peer_behavior, wait, write_file,
 }
-import ./fake_pager { FakePager, row }
+import ./fake_pager { FakePager, row, this_hour }
+import ./schedule { Role }
+import ./worlds { holder, hours_covered, names }
 
 with scenarios
 with Peers = FakePager {}
@@ -199,6 +202,71 @@ test "a write that's confirmed by an unreadable reply isn't made twice" {
     approve([("bob", 2, 2)])
     set_peer_behavior("pager", Behavior { path: "/overrides", body: "<html>" })
     expect run_command("leave.csv").exit_code == 0 and Peers.writes == 1
+  })
+}
+
+// ## Time passing
+
+// Checks the schedule and the printed tallies against the model, after a run.
+fn check_result(stdout: Str, leave: [(Str, Int, Int)], days: Int) {
+  (schedule, now) = (Peers.schedule(), this_hour())
+  for at in now..now + 24 * days {
+    busy = Role.all.map(role => holder(schedule, role, at).person)
+    absent = names.filter(
+      name => leave.any(((person, first, last)) => person == name and first <= 1 + at / 24 <= last)
+    )
+    if names.all(name => busy.has(name) or absent.has(name)) { continue }
+    for role in Role.all {
+      expect holder(schedule, role, at).is_by_hand
+        or not absent.has(holder(schedule, role, at).person)
+    }
+  }
+
+  for person in names {
+    served = hours_covered(schedule, person, 0, now)
+    planned = hours_covered(schedule, person, now, 24 * 14)
+    expected = "{person} {served}h00 {planned}h00 {served + planned}h00"
+    expect stdout.lines().any(line => line.words().list().join(" ") == expected)
+  }
+}
+
+test "as days pass and leave changes, each run covers what it sees and counts it once" (seed: u64) {
+  with_pager(() => {
+    var rng = random.new(seed), leave = List<(Str, Int, Int)>()
+    for _ in 0..4 {
+      leave.retain(_ => rng.below(3) > 0)
+      for _ in 0..rng.below(4) {
+        first = 1 + this_hour() / 24 + rng.below(3)
+        leave.push((names[rng.below(5)], first, first + rng.below(3)))
+      }
+
+      approve(leave)
+      start = this_hour() + rng.below(48)
+      Peers.add_by_hand(row(Role.all[rng.below(2)], names[rng.below(5)], start, start + 6))
+      by_hand = Peers.rows.filter(each => each.id.starts_with("hand"))
+
+      days = 1 + rng.below(3)
+      run = run_command("leave.csv --days {days}")
+      expect run.stderr == ""
+        and run.exit_code == if run.stdout.contains("Needs attention") { 1 } else { 0 }
+      expect Peers.rows.filter(each => each.id.starts_with("hand")) == by_hand
+      check_result(run.stdout, leave, days)
+
+      rerun = run_command("leave.csv --days {days}")
+      expect rerun.stdout.starts_with("No changes needed.\n")
+      check_result(rerun.stdout, leave, days)
+      wait(1h * rng.below(40))
+    }
+  })
+}
+
+test "hours that were served drop out of the tally after 90 days" {
+  with_pager(() => {
+    approve([("bob", 2, 2)])
+    expect run_command("leave.csv").exit_code == 0 and Peers.listing() == "primary ann 24-48"
+    wait(24h * 90 + 21h)
+    expect run_command("leave.csv").stdout.contains("ann            18h00     0h00  18h00")
+    expect Peers.writes == 1
   })
 }
 
