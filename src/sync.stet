@@ -93,6 +93,15 @@ data Plan { leave: Leave, window: Span, writes: List<Write>, goal: Schedule }
 // The window reaches at least to `planned_until`, where this run's last one ended. Removing cover
 // would otherwise shorten it, and leave that had just lost its cover could go unreported.
 fn make_plan(snapshot: Snapshot, job: Job, now: Moment, planned_until: Moment? = none) -> Plan {
+  // The check on each write takes the leave and the end of the past from here.
+  claim if succeeds {
+    result.leave == leave.approved(job.requests, snapshot.team_zone)
+  }
+
+  claim if succeeds {
+    result.window.start <= now and now - result.window.start < 1m
+  }
+
   schedule = snapshot.schedule
   approved = leave.approved(job.requests, snapshot.team_zone)
   ahead = timeline.window(schedule, now, job.days)
