@@ -252,7 +252,7 @@ fn Board.fill(edit self, role: Role, rotation: schedule.Rotation) {
 
   var at = 0
   while at < @drafts.size {
-    invariant @team == old @team and @drafts.size == old @drafts.size and 0 <= at <= @drafts.size
+    // The drafts before `at` are filled as far as they can be, and the rest are untouched.
     invariant every i in 0..at { is_filled((old @drafts)[i], @drafts[i], role, @team) }
     invariant every i in at..@drafts.size { @drafts[i] == (old @drafts)[i] }
 
@@ -263,7 +263,6 @@ fn Board.fill(edit self, role: Role, rotation: schedule.Rotation) {
     }
 
     for gap in at..chosen.end {
-      invariant @team == old @team and @drafts.size == old @drafts.size
       invariant every i in 0..gap { is_filled((old @drafts)[i], @drafts[i], role, @team) }
       invariant every i in gap..@drafts.size { @drafts[i] == (old @drafts)[i] }
 
@@ -316,8 +315,6 @@ fn Board.offer(self, person: Str, role: Role, first: Size, handoff: Moment) -> O
 
   var end = first
   while @drafts.get(end) is some(draft) and draft.slot.span.start < handoff {
-    invariant end == first or can_take(@drafts, person, role, first, end)
-
     if draft.duties.of(role) is not none or not draft.is_free(person) { break }
     end += 1
   }

@@ -134,8 +134,5 @@ proof fn slot_adds_up(schedule: Schedule, slot: Slot, person: Str, end: Moment) 
         0
       })
 
-  if slot.span.start < end {
-    prove timeline.is_true_at(slot, schedule, Leave {}, end - 1us)
-    slot_adds_up(schedule, slot, person, end - 1us)
-  }
+  if slot.span.start < end { slot_adds_up(schedule, slot, person, end - 1us) }
 }

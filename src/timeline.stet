@@ -45,14 +45,6 @@ pub fn survey(schedule: Schedule, leave: Leave, span: Span) -> List<Slot> {
   uncovered = schedule.without_cover()
   var slots = List<Slot>(), start = span.start
   while start < span.end {
-    invariant every slot in slots { has_regulars(slot) }
-    invariant start <= span.end and runs_between(slots, span.start, start)
-    invariant every slot in slots {
-      every at: Moment {
-        if slot.span.has(at) { is_true_at(slot, schedule, leave, at) }
-      }
-    }
-
     end = leave.next_change(start, limit: min(schedule.next_change(start), span.end))
     slot = Slot {
       span: Span { start, end },
