@@ -125,11 +125,27 @@ pub proof fn duty_lasts(schedule: Schedule, role: Role, time: Moment, later: Mom
 
 // Returns the schedule as it would be if this command had never run.
 pub fn Schedule.without_cover(self) -> Schedule {
-  claim every override in result.overrides { not override.is_cover }
+  claim result.rotations == @rotations
+  claim every override: Override {
+    result.overrides.has(override) == (@overrides.has(override) and not override.is_cover)
+  }
 
   Schedule {
     rotations: @rotations,
     overrides: @overrides.filter(override => not override.is_cover),
+  }
+}
+
+pub proof fn regular_lasts(schedule: Schedule, role: Role, time: Moment, later: Moment) {
+  require time <= later < schedule.next_change(time)
+  claim if schedule.without_cover() returns uncovered {
+    uncovered.duty(role, later) == uncovered.duty(role, time)
+  }
+
+  prove if schedule.without_cover() returns uncovered {
+    every override in uncovered.overrides {
+      override.applies(role, later) == override.applies(role, time)
+    }
   }
 }
 

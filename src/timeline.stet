@@ -1,6 +1,6 @@
 // Cuts time into slots within which nothing changes.
 import ./leave { Leave, is_on_leave }
-import ./schedule { ByRole, Duty, Schedule, Span, duty_lasts }
+import ./schedule { ByRole, Duty, Schedule, Span, duty_lasts, regular_lasts }
 
 // Cover counts toward someone's tally for this long. Without a limit, a newcomer would be given all
 // of the cover until they had caught up with years of it.
@@ -42,6 +42,12 @@ pub fn survey(schedule: Schedule, leave: Leave, span: Span) -> List<Slot> {
     }
   }
 
+  claim every slot in result {
+    every at: Moment {
+      if slot.span.has(at) { slot.regular == schedule.without_cover().duties(at) }
+    }
+  }
+
   uncovered = schedule.without_cover()
   var slots = List<Slot>(), start = span.start
   while start < span.end {
@@ -58,6 +64,13 @@ pub fn survey(schedule: Schedule, leave: Leave, span: Span) -> List<Slot> {
     } by {
       duty_lasts(schedule, :primary, start, at)
       duty_lasts(schedule, :backup, start, at)
+    }
+
+    prove every at: Moment {
+      if slot.span.has(at) { slot.regular == uncovered.duties(at) }
+    } by {
+      regular_lasts(schedule, :primary, start, at)
+      regular_lasts(schedule, :backup, start, at)
     }
 
     slots.push(slot)
