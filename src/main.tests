@@ -6,7 +6,7 @@ import tasks
 import server/scenarios {
   Behavior, Peers, peer_address, run_command, set_peer, set_peer_behavior, wait, write_file,
 }
-import ./fake_pager { FakePager, row, this_hour }
+import ./fake_pager { FakePager, Row, row, this_hour }
 import ./schedule { Role }
 import ./worlds { holder, hours_covered, names }
 
@@ -151,6 +151,24 @@ test "leave that loses its cover is reported, even if that cover was what the wi
     expect Peers.rows.is_empty()
     expect run.exit_code == 1 and run.stdout.contains("bob is primary while on leave, and nobody")
     expect run.stdout == preview.stdout.replace("Dry run: 1 change needed.\n", "")
+  })
+}
+
+test "cover that keeps two overrides entered by hand apart stays, and the report says why" {
+  with_pager(() => {
+    Peers.add_by_hand(row(:primary, "eve", 200, 210))
+    approve([("bob", 2, 2)])
+    expect run_command("leave.csv").exit_code == 0
+
+    // The older override is moved under Ann's cover, and Eve is made backup too.
+    Peers.rows[0] = Row { ..row(:primary, "eve", 24, 48), id: Peers.rows[0].id }
+    Peers.add_by_hand(row(:backup, "eve", 24, 48))
+    approve([("bob", 2, 2), ("ann", 2, 2)])
+    run = run_command("leave.csv")
+    expect run.exit_code == 1 and Peers.writes == 1
+    expect run.stdout.contains(
+      "ann is primary while on leave, since overrides entered by hand would"
+    )
   })
 }
 

@@ -3,7 +3,7 @@ import printf
 import unicode
 import zone
 import ./leave { Leave }
-import ./schedule { Override, Role, Schedule, Span, Write, is_clash }
+import ./schedule { Duty, Override, Role, Schedule, Span, Write, is_clash }
 import ./tally { Tally, capped, time_on_cover }
 import ./timeline { Slot }
 
@@ -118,9 +118,17 @@ fn problems_in(slot: Slot) -> List<Text> {
   for role in Role.all {
     duty = slot.current.of(role)
     if not slot.away.has(duty.person) { continue }
-    why = if duty.source is :hand { "by an override entered by hand" } else { "and nobody is free" }
-    found.push("{duty.person} is {role.name} while on leave, {why}")
+    found.push("{duty.person} is {role.name} while on leave, {why_not_covered(slot, duty)}")
   }
 
   found
+}
+
+fn why_not_covered(slot: Slot, duty: Duty) -> Text {
+  if duty.source is :hand { return "by an override entered by hand" }
+  if is_clash(slot.regular) and Role.all.all(role => slot.regular.of(role).source is :hand) {
+    return "since overrides entered by hand would give {slot.regular.primary.person} both roles"
+  }
+
+  "and nobody is free"
 }
