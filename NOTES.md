@@ -11,8 +11,8 @@
   minute before the first is sent, so rule 1 is about the minutes that were sound. The others get a
   substitute, as leave does, and are reported if that can't be done.
 - **What if nobody is free?** The person on leave stays on call, and that's reported. The rest of
-  the leave is still covered. If a substitute takes leave and nobody can replace them, the pager goes
-  back to the regular, so rule 5 only holds while someone is free.
+  the leave is still covered. If a substitute takes leave and nobody can replace them, the pager
+  goes back to whoever's turn it is, since there's no other substitute for it to pass to (rule 5).
 - **What if two overrides entered by hand would give one person both roles, but cover hides
   one of them?** Removing that cover would break rule 1, and replacing it would hide the override
   afresh. So it stays, even if its substitute takes leave, which is then reported.

@@ -77,22 +77,33 @@ schedule has changed since. The command knows its own overrides by their `note`.
 
 - give one person both roles at a moment when they didn't have both
 - newly put someone on cover during their own leave
+- let the pager fall back to someone on leave, unless the finished plan has them there too, because
+  nobody is free or by an override entered by hand
 - change, remove or hide an override entered by hand
 - change who was on call before the minute in which the plan was made
 
-**Proved:** a write that passes the check does none of those at any moment, though the check only
-looks at a few. No write is sent without passing it, and a dry run sends none. The override that's
-taken to be in effect is the newest that applies. These proofs are about the schedule and the leave
-as the program holds them, and they rely on the server keeping to the API above.
+**Proved,** and where each proof stops:
 
-**Only tested:**
+| What | Proved | Only tested |
+|-|-|-|
+| The check | A write that passes does none of those at any moment, though the check only looks at a few. No write is sent without passing it, and a dry run sends none. | That the planned writes pass it, and working out the finished plan that it's given. |
+| Who is on call | It's the newest override that applies. | Whose turn it is in a rotation. |
+| Who is chosen | A new substitute is in a rotation, and is neither on leave nor in the other role at any moment of their cover. The same goes for a stand-in during a swap. The plan only leaves a rotation's turn with someone on leave if nobody is free. | Where else cover is needed, who is preferred, and that the writes carry the plan out. |
+| Reruns | Where a plan is in effect, and the rotations, the overrides entered by hand and the leave are as they were, another plan changes nobody's duty, whatever the time, `--days` or `--rest`. | That such a rerun sends no writes. |
+| Tallies | "Last 90 days" and "Planned" are each person's exact time on call as cover, however many overrides hold it, and no moment is in both. The hours that substitutes are chosen by count no duty twice. | Printing them and their total, and that the hours used for choosing leave none out. |
+| Requests | Each one has the method, id and version of the write that was checked. None has the id of an override that was read as entered by hand, however the list has shifted since. That an id from the server isn't already in use is checked at run time. | Telling cover by its note, putting an id in a URL, and the JSON that's read and sent. |
 
-- reading the leave file and the server's JSON, whose turn it is in a rotation, telling cover from
-  overrides entered by hand, and the requests that carry the writes
-- that the planned writes pass the check, cover all that can be covered, and don't fall back to
-  someone on leave along the way
-- the choice of substitutes, the tallies, and that a rerun changes nothing and counts nothing twice
+These proofs are about the schedule and the leave as the program holds them, and about calls that
+return. They rely on the server keeping to the API above.
+
+**Also only tested:**
+
+- reading the leave file, and turning its days into times
+- the timeline, the list of what needs attention, and the exit codes
 - runs that are killed, lose replies or race each other
+- runs that come hours or days apart, while leave, rotations and overrides change
+
+Generated teams are compared hour by hour with a model, in src/worlds.tests and src/histories.tests.
 
 With 50 people, two shifts a day and 30 years of leave, a run of 4,000 writes to a local server took
-about 4 seconds.
+about 5 seconds.
