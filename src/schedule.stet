@@ -142,6 +142,7 @@ pub proof fn regular_lasts(schedule: Schedule, role: Role, time: Moment, later: 
     uncovered.duty(role, later) == uncovered.duty(role, time)
   }
 
+  // Each override that's left is one of the schedule's, so none starts or ends in between.
   prove if schedule.without_cover() returns uncovered {
     every override in uncovered.overrides {
       override.applies(role, later) == override.applies(role, time)
