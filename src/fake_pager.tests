@@ -22,6 +22,7 @@ pub shared type FakePager {
   pub version: Int = 1,
   pub writes: Int = 0,
   pub is_forgetful: Bool = false,
+  pub reply_delay: Duration = 0s,
 
   // People on leave, and the hours in which no write may put them back on call.
   pub must_stay_covered: List<(Text, Int, Int)> = [],
@@ -39,7 +40,7 @@ pub FakePager is Peers {
     if request.route == ["GET", "schedule"] {
       body = @schedule_json()
       if @next_by_hand.take() is some(row) { @add_by_hand(row) }
-      return FakeResponse { body }
+      return FakeResponse { body, delay_ms: @reply_delay.ms() }
     }
 
     if request.header("if-match") != "\"{@version}\"" { return FakeResponse { status: 412 } }
@@ -63,7 +64,8 @@ pub FakePager is Peers {
     @version += 1
     @writes += 1
     if @is_forgetful { @rows.clear() }
-    FakeResponse { body: json.object().put("id", new_id).put("version", @version).finish() }
+    body = json.object().put("id", new_id).put("version", @version).finish()
+    FakeResponse { body, delay_ms: @reply_delay.ms() }
   }
 }
 

@@ -7,6 +7,7 @@ import server/scenarios {
   Behavior, Peers, peer_address, run_command, set_peer, set_peer_behavior, wait, write_file,
 }
 import ./fake_pager { FakePager, Row, row, this_hour }
+import ./samples { hour }
 import ./schedule { Role }
 import ./worlds { holder, hours_covered, names }
 
@@ -285,6 +286,22 @@ test "hours that were served drop out of the tally after 90 days" {
     wait(24h * 90 + 21h)
     expect run_command("leave.csv").stdout.contains("ann            18h00     0h00  18h00")
     expect Peers.writes == 1
+  })
+}
+
+test "cover that's served while a slow run is under way stays on the record" {
+  with_pager(() => {
+    Peers.primary = "bob"
+    Peers.backup = "cat dan eve ann"
+    approve([("cat", 1, 1), ("bob", 2, 9)])
+    expect run_command("leave.csv").exit_code == 0
+
+    // Bob's eight days of cover go first, so the run reaches Cat's at about 09:01:12.
+    approve([])
+    Peers.reply_delay = 8s
+    run = run_command("leave.csv")
+    expect run.exit_code == 0 and run.stderr == ""
+    expect Peers.rows.map(each => (each.start, each.end)) == [(hour(9), hour(9) + 1m)]
   })
 }
 
