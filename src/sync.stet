@@ -56,8 +56,10 @@ pub fn apply(server: Pager, job: Job) -> Summary {
 }
 
 fn checked_write(server: Pager, edit snapshot: Snapshot, write: Write, plan: Plan) {
+  // However old the plan is, the past is what the clock says for this write.
   claim before Pager.write(_, seen, sent) {
-    rules.allows(seen.schedule, sent, plan.goal, plan.leave, plan.window.start)
+    last current_minute(plan.window.start) returned now
+      and rules.allows(seen.schedule, sent, plan.goal, plan.leave, now)
   }
 
   if not rules.allows(snapshot.schedule, write, plan.goal, plan.leave, plan.window.start) {
@@ -65,6 +67,15 @@ fn checked_write(server: Pager, edit snapshot: Snapshot, write: Write, plan: Pla
   }
 
   server.write(edit snapshot, write)
+}
+
+// A minute that has passed stays in the past, even if the clock is set back.
+fn current_minute(earliest: Moment) -> Moment {
+  claim last Clock.now() returned now
+    and now - result < 1m
+    and earliest <= result <= max(now, earliest)
+
+  max(Clock.now().round_down(1m), earliest)
 }
 
 // Prints the writes that are needed, and returns what they'd lead to.
