@@ -16,6 +16,10 @@
 - **What if two overrides entered by hand would give one person both roles, but cover hides
   one of them?** Removing that cover would break rule 1, and replacing it would hide the override
   afresh. So it stays, even if its substitute takes leave, which is then reported.
+- **May a write arrive in a later minute than it was sent in?** Changes start at the current minute,
+  so a write that's slow or retried can be backdated by the time that it took, despite rule 6. Only
+  the server could refuse that. Starting a few minutes ahead would make it rare, but would leave
+  someone on leave with the pager for those minutes.
 
 ## Rules that must always hold
 1. After each write, every minute has exactly one primary and a different backup.

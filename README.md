@@ -80,7 +80,10 @@ schedule has changed since. The command knows its own overrides by their `note`.
 - let the pager fall back to someone on leave, unless the finished plan has them there too, because
   nobody is free or by an override entered by hand
 - change, remove or hide an override entered by hand
-- change who was on call before the minute in which the plan was made
+- change who was on call before this minute
+
+If a write only fails the check because time has passed since it was planned, the run plans again.
+The clock is read before a write is first sent, so one that's slow or retried can still arrive late.
 
 **Proved,** and where each proof stops:
 

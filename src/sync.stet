@@ -43,30 +43,40 @@ pub fn apply(server: Pager, job: Job) -> Summary {
 
     for write in plan.writes {
       line = report.change(snapshot.schedule, write, snapshot.team_zone)
-      checked_write(server, edit snapshot, write, plan) catch e {
+      outcome = checked_write(server, edit snapshot, write, plan) catch e {
         if pager.is_refusal(e) { fail Failure.refused(e) }
         Log.line("leave-cover: a change wasn't confirmed, so the schedule will be read again: {e}")
         _ = tasks.sleep(1s * (stalls + 1))
         break
       }
 
+      if outcome is :too_late { break }
       Console.print(line)
     }
   }
 }
 
-fn checked_write(server: Pager, edit snapshot: Snapshot, write: Write, plan: Plan) {
+// A write is too late if it would change a minute that has passed since it was planned.
+type Outcome = made | too_late
+
+fn checked_write(server: Pager, edit snapshot: Snapshot, write: Write, plan: Plan) -> Outcome {
   // However old the plan is, the past is what the clock says for this write.
   claim before Pager.write(_, seen, sent) {
     last current_minute(plan.window.start) returned now
       and rules.allows(seen.schedule, sent, plan.goal, plan.leave, now)
   }
 
+  minute = current_minute(plan.window.start)
+  if rules.allows(snapshot.schedule, write, plan.goal, plan.leave, minute) {
+    server.write(edit snapshot, write)
+    return :made
+  }
+
   if not rules.allows(snapshot.schedule, write, plan.goal, plan.leave, plan.window.start) {
     panic(unsafe_write)
   }
 
-  server.write(edit snapshot, write)
+  :too_late
 }
 
 // A minute that has passed stays in the past, even if the clock is set back.
@@ -104,7 +114,7 @@ data Plan { leave: Leave, window: Span, writes: List<Write>, goal: Schedule }
 // The window reaches at least to `planned_until`, where this run's last one ended. Removing cover
 // would otherwise shorten it, and leave that had just lost its cover could go unreported.
 fn make_plan(snapshot: Snapshot, job: Job, now: Moment, planned_until: Moment? = none) -> Plan {
-  // The check on each write takes the leave and the end of the past from here.
+  // The check on each write takes the leave and the plan's own minute from here.
   claim if succeeds {
     result.leave == leave.approved(job.requests, snapshot.team_zone)
   }
