@@ -4,7 +4,8 @@
 import random
 import tasks
 import server/scenarios {
-  Behavior, Peers, peer_address, run_command, set_peer, set_peer_behavior, wait, write_file,
+  Behavior, CommandResult, Peers, peer_address, run_command, set_peer, set_peer_behavior, wait,
+  write_file,
 }
 import ./fake_pager { FakePager, Row, row, this_hour }
 import ./samples { hour }
@@ -344,5 +345,32 @@ test "several runs at once, on a flaky server, make each change once" {
     expect run_command("leave.csv --days 9").exit_code == 0
     wait(1m)
     expect Peers.listing() == untangled and Peers.writes - writes_before == 4
+  })
+}
+
+// Starts a run on a slow server. After `head_start` the server speeds up, and `meanwhile` happens.
+fn run_overtaken(head_start: Duration, meanwhile: fn()) -> CommandResult {
+  Peers.reply_delay = 5s
+  (run, _) = tasks.all(
+    () => run_command("leave.csv --days 9"),
+    () => {
+      wait(head_start)
+      Peers.reply_delay = 0s
+      meanwhile()
+    },
+  )
+  run
+}
+
+test "a run that began before my leave was approved doesn't remove its cover" {
+  with_pager(() => {
+    approve([("bob", 2, 2)])
+    older = run_overtaken(1s, () => {
+      approve([("bob", 2, 5)])
+      expect run_command("leave.csv --days 9").exit_code == 0
+    })
+
+    expect Peers.listing() == "primary ann 24-48, backup cat 96-120"
+    expect older.exit_code == 3 and older.stderr.contains("the leave may have changed")
   })
 }
