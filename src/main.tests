@@ -349,28 +349,67 @@ test "several runs at once, on a flaky server, make each change once" {
 }
 
 // Starts a run on a slow server. After `head_start` the server speeds up, and `meanwhile` happens.
-fn run_overtaken(head_start: Duration, meanwhile: fn()) -> CommandResult {
+// Returns the run's result, and how many writes it made after that.
+fn run_overtaken(head_start: Duration, meanwhile: fn()) -> (CommandResult, Int) {
   Peers.reply_delay = 5s
-  (run, _) = tasks.all(
+  (run, writes) = tasks.all(
     () => run_command("leave.csv --days 9"),
     () => {
       wait(head_start)
       Peers.reply_delay = 0s
       meanwhile()
+      Peers.writes
     },
   )
-  run
+  (run, Peers.writes - writes)
 }
 
 test "a run that began before my leave was approved doesn't remove its cover" {
   with_pager(() => {
     approve([("bob", 2, 2)])
-    older = run_overtaken(1s, () => {
+    (older, _) = run_overtaken(1s, () => {
       approve([("bob", 2, 5)])
       expect run_command("leave.csv --days 9").exit_code == 0
     })
 
     expect Peers.listing() == "primary ann 24-48, backup cat 96-120"
     expect older.exit_code == 3 and older.stderr.contains("the leave may have changed")
+  })
+}
+
+fn random_leave(edit rng: random.Rng) -> List<(Str, Int, Int)> {
+  List.filled_by(rng.below(4), _ => {
+    first = 1 + rng.below(6)
+    (names[rng.below(5)][..], first, first + rng.below(3))
+  })
+}
+
+test "whenever the leave changes, no run goes on to write or report by the old leave" (seed: u64) {
+  with_pager(() => {
+    var rng = random.new(seed)
+    (earlier, later) = (random_leave(edit rng), random_leave(edit rng))
+    approve(earlier)
+
+    // The change comes during any one of the run's requests.
+    plan = run_command("leave.csv --days 9 --dry-run").stdout
+    adds = plan.lines().count(line => line.starts_with("Add "))
+    requests = if adds == 0 { 1 } else { adds + 2 }
+    head_start = 5s * rng.below(requests) + 1s
+    has_newer_run = rng.below(2) == 0
+    (older, later_writes) = run_overtaken(head_start, () => {
+      approve(later)
+      if has_newer_run { expect run_command("leave.csv --days 9").stderr == "" }
+    })
+
+    if later == earlier {
+      expect older.stdout.contains("Timeline")
+    } else {
+      expect later_writes == 0
+      expect older.exit_code == 3 and not older.stdout.contains("Timeline")
+    }
+
+    if has_newer_run or later == earlier {
+      expect run_command("leave.csv --days 9").stdout.starts_with("No changes needed.\n")
+    }
   })
 }
