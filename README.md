@@ -27,7 +27,7 @@ after ten minutes.
 | 0 | Everything is covered, as far ahead as it planned. |
 | 1 | It did what it could, and lists the rest under "Needs attention". |
 | 2 | An option, a setting or the leave file is wrong. |
-| 3 | The server couldn't be read, or didn't take the changes. Some may have been made. |
+| 3 | The server couldn't be read or didn't take the changes, or the leave file changed during the run. Some changes may have been made. |
 
 ## The leave file
 
@@ -37,6 +37,9 @@ after ten minutes.
 Both days are included, from midnight to midnight in the schedule's time zone. The status is
 `approved`, `pending`, `declined` or `canceled`, and only approved leave counts. The file has to list
 all of the leave, because cover that no approved row calls for is removed.
+
+If the file changes during a run, the run stops before its next write, so that it doesn't undo a
+newer run's work. Leave from a pipe is only read once, so don't let such runs overlap.
 
 ## Who covers
 

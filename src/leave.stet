@@ -1,5 +1,6 @@
 // The leave file, and the times at which it says that people are away.
 import csv
+import io
 import time
 import zone
 import ./schedule { Span }
@@ -18,7 +19,20 @@ pub data Absence { person: Text, span: Span }
 // All of the approved leave. Absences may overlap, and are in no order.
 pub data Leave { absences: List<Absence> = [] }
 
-pub fn parse(text: Str) -> List<Request> {
+// The file as it was read. `text` is none for a pipe, which can't be read again to compare.
+pub type File { pub readonly requests: List<Request>, path: Path, text: Text? }
+
+pub fn read(path: Path) -> File {
+  text = io.read_text(path)
+  is_pipe = io.stat(path) is some(found) and found.kind is not :file
+  File { requests: parse(text), path, text: if is_pipe { none } else { text } }
+}
+
+pub fn File.check_unchanged(self) {
+  if @text is some(text) and io.read_text(@path) != text { fail io.error(@path, :changed) }
+}
+
+fn parse(text: Str) -> List<Request> {
   csv.decode<Request>(text, ',', csv.RecordOptions { trim_cells: true })
 }
 

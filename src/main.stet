@@ -26,7 +26,7 @@ type Hours = Int where 0 <= it <= 24 * timeline.history_days
 
 const needs_attention: u8 = 1
 const bad_input: u8 = 2
-const server_trouble: u8 = 3
+const unfinished: u8 = 3
 
 // Every write goes through the check in rules.stet, and nothing else reaches the server.
 claim never uses pager.Pager.write except [sync.checked_write]
@@ -35,11 +35,11 @@ claim never uses network except [pager.Pager.read, pager.Pager.write]
 fn main() -> u8 {
   options = cli.read<Options>("leave-cover") catch e { return cli.report(e) }
   server = pager.from_env() catch e { return io.report(bad_input, "leave-cover: {e}") }
-  requests = leave.parse(io.read_text(options.file.path())) catch e {
+  leave_file = leave.read(options.file.path()) catch e {
     return io.report(bad_input, "leave-cover: can't read the leave: {e}")
   }
 
-  job = sync.Job { requests, days: options.days, rest: 1h * options.rest }
+  job = sync.Job { leave_file, days: options.days, rest: 1h * options.rest }
   summary = run(server, job, options.dry_run) catch failure { return report_failure(failure) }
   Console.print(summary.text.trim_end())
   if summary.needs_attention { needs_attention } else { 0 }
@@ -55,10 +55,12 @@ fn report_failure(failure: sync.Failure) -> u8 {
   match failure {
     :unknown_person(name) =>
       io.report(bad_input, "leave-cover: {name} has leave, but isn't on the schedule")
-    :unreadable(e) => io.report(server_trouble, "leave-cover: can't read the schedule: {e}")
-    :refused(e) => io.report(server_trouble, "leave-cover: the server refused a change: {e}")
+    :stale_leave(e) =>
+      io.report(unfinished, "leave-cover: the leave may have changed, so run this again: {e}")
+    :unreadable(e) => io.report(unfinished, "leave-cover: can't read the schedule: {e}")
+    :refused(e) => io.report(unfinished, "leave-cover: the server refused a change: {e}")
     :stalled => io.report(
-      server_trouble,
+      unfinished,
       "leave-cover: the changes aren't getting through. It's safe to run this again.",
     )
   }

@@ -1,7 +1,8 @@
 // One run: reads the schedule, plans the cover, and makes or previews the writes.
 import error
+import io
 import tasks
-import ./leave { Leave, Request }
+import ./leave { Leave }
 import ./ordering
 import ./pager { Pager, Snapshot }
 import ./report { Summary }
@@ -11,9 +12,14 @@ import ./substitutes
 import ./timeline
 
 // What the user asked for.
-pub data Job { requests: List<Request>, days: Size, rest: Duration }
+pub data Job { leave_file: leave.File, days: Size, rest: Duration }
 
-pub type Failure = unknown_person(Text) | unreadable(error.Error) | refused(error.Error) | stalled
+pub type Failure =
+  | unknown_person(Text)
+  | stale_leave(io.Error)
+  | unreadable(error.Error)
+  | refused(error.Error)
+  | stalled
 
 // A run gives up after this many plans in a row that are no shorter than an earlier one.
 const max_stalls = 5
@@ -29,6 +35,7 @@ pub fn apply(server: Pager, job: Job) -> Summary {
     plan = make_plan(snapshot, job, Clock.now(), planned_until)
     planned_until = plan.window.end
     if plan.writes.is_empty() {
+      check_leave(job)
       Console.print(if shortest is none { "No changes needed.\n" } else { "" })
       return report.summary(snapshot.schedule, plan.leave, plan.window, snapshot.team_zone)
     }
@@ -42,6 +49,7 @@ pub fn apply(server: Pager, job: Job) -> Summary {
     }
 
     for write in plan.writes {
+      check_leave(job)
       line = report.change(snapshot.schedule, write, snapshot.team_zone)
       outcome = checked_write(server, edit snapshot, write, plan) catch e {
         if pager.is_refusal(e) { fail Failure.refused(e) }
@@ -54,6 +62,12 @@ pub fn apply(server: Pager, job: Job) -> Summary {
       Console.print(line)
     }
   }
+}
+
+// With old leave, a run would take a newer run's cover for canceled, and remove it. It doesn't go
+// on with the new leave either, since the file may be only half written.
+fn check_leave(job: Job) {
+  job.leave_file.check_unchanged() catch e { fail Failure.stale_leave(e) }
 }
 
 // A write is too late if it would change a minute that has passed since it was planned.
@@ -116,7 +130,7 @@ data Plan { leave: Leave, window: Span, writes: List<Write>, goal: Schedule }
 fn make_plan(snapshot: Snapshot, job: Job, now: Moment, planned_until: Moment? = none) -> Plan {
   // The check on each write takes the leave and the plan's own minute from here.
   claim if succeeds {
-    result.leave == leave.approved(job.requests, snapshot.team_zone)
+    result.leave == leave.approved(job.leave_file.requests, snapshot.team_zone)
   }
 
   claim if succeeds {
@@ -124,7 +138,7 @@ fn make_plan(snapshot: Snapshot, job: Job, now: Moment, planned_until: Moment? =
   }
 
   schedule = snapshot.schedule
-  approved = leave.approved(job.requests, snapshot.team_zone)
+  approved = leave.approved(job.leave_file.requests, snapshot.team_zone)
   ahead = timeline.window(schedule, now, job.days)
   window = Span { ..ahead, end: max(ahead.end, planned_until else ahead.end) }
   check_names(schedule, approved, window.start)

@@ -32,13 +32,14 @@ def random_leave():
     return [(rng.choice(people), start, start + rng.randrange(14)) for start in starts]
 
 
-def run(leave):
+def run(leave, is_piped=False):
     rows = [f"{person},{day(first)},{day(last)},approved\n" for person, first, last in leave]
-    pathlib.Path("leave.csv").write_text("person,first_day,last_day,status\n" + "".join(rows))
+    text = "person,first_day,last_day,status\n" + "".join(rows)
+    pathlib.Path("leave.csv").write_text(text)
     settings = {"PAGER_URL": os.environ["URL"], "PAGER_TOKEN": "placeholder-token"}
     version, began = schedule["version"], time.monotonic()
-    command = [os.environ["PROGRAM"], "leave.csv", "--days", str(DAYS)]
-    subprocess.run(command, env={**os.environ, **settings}, check=True, stdout=subprocess.DEVNULL)
+    command = [os.environ["PROGRAM"], "/dev/stdin" if is_piped else "leave.csv", "--days", str(DAYS)]
+    subprocess.run(command, input=text.encode(), env={**os.environ, **settings}, check=True, stdout=subprocess.DEVNULL)
     writes = schedule["version"] - version
     print(f"{len(leave)} rows of leave, {writes} writes, {time.monotonic() - began:.1f} s")
     return writes
@@ -64,5 +65,6 @@ for leave in [first, first[::2] + random_leave()[::2], []]:
     assert run(leave) > 0
     check(leave)
     assert run(leave) == 0
+    assert run(leave, is_piped=True) == 0
 
 assert schedule["overrides"] == by_hand
