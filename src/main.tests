@@ -174,6 +174,30 @@ test "cover that keeps two overrides entered by hand apart stays, and the report
   })
 }
 
+test "cover that should go, but can't, is reported even if its substitute isn't on leave" {
+  with_pager(() => {
+    Peers.primary = "ann"
+    Peers.backup = "bob bob cat"
+    Peers.add_by_hand(row(:primary, "eve", 200, 210))
+    approve([("ann", 2, 2)])
+    expect run_command("leave.csv").exit_code == 0
+
+    approve([("bob", 2, 2)])
+    message = if each(true, false) {
+      // Cat leaves the team, and Ann now has both turns on that day.
+      Peers.backup = "bob ann bob bob"
+      "cat is still primary, though in neither rotation"
+    } else {
+      Peers.rows[0] = Row { ..row(:primary, "eve", 24, 48), id: Peers.rows[0].id }
+      Peers.add_by_hand(row(:backup, "eve", 24, 48))
+      "cat is still primary, though eve was entered by hand"
+    }
+
+    run = run_command("leave.csv --days 2")
+    expect run.exit_code == 1 and run.stdout.contains(message) and Peers.writes == 1
+  })
+}
+
 test "leave for a substitute who has left the team is refused before anything is written" {
   with_pager(() => {
     approve([("bob", 2, 2), ("ann", 30, 30)])

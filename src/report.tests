@@ -40,6 +40,16 @@ test "whatever is still wrong is listed" {
     """
 }
 
+test "cover for canceled leave is listed if two people couldn't swap back" {
+  schedule = daily("ann", "bob", [cover(:primary, "bob", 1, 2), cover(:backup, "ann", 1, 2)])
+  expect summary(schedule, Leave {}, hours(0, 48), utc()).text.cut_text("Needs attention\n").1
+    == """
+      Mon 2027-03-01 01:00 UTC  Mon 2027-03-01 02:00 UTC  bob is still primary, though ann isn't on leave, so that nobody has both roles
+      Mon 2027-03-01 01:00 UTC  Mon 2027-03-01 02:00 UTC  ann is still backup, though bob isn't on leave, so that nobody has both roles
+
+      """
+}
+
 test "a change is one line, in local time" {
   berlin = tzdata.load("Europe/Berlin") else panic("that's a zone")
   schedule = daily("ann", "bob", [cover(:primary, "cat", 0, 720)])
