@@ -2,8 +2,10 @@
 // model here works out who is on call for itself, and calls none of the program's helpers. Each
 // planned write also has to pass the program's own check, or a real run would stop at it.
 import random
+import zone
 import ./leave { Absence, Leave }
 import ./ordering
+import ./report
 import ./rules
 import ./samples { hour, hours }
 import ./schedule { ByRole, Override, Role, Rotation, Schedule, Write }
@@ -102,6 +104,19 @@ fn has_free_person(world: World, schedule: Schedule, at: Int) -> Bool {
     person => not on_leave(world, person, at)
       and Role.all.all(role => holder(schedule, role, at).person != person)
   )
+}
+
+// Whether an hour leaves nothing for a person to sort out.
+fn is_all_well(world: World, schedule: Schedule, at: Int) -> Bool {
+  team = schedule.rotations.primary.people + schedule.rotations.backup.people
+  is_sound(schedule, at) and Role.all.all(role => {
+    on_call = holder(schedule, role, at)
+    regular = holder(schedule, role, at, skips_cover: true)
+    other_regular = holder(schedule, role.other(), at, skips_cover: true)
+    is_needed = on_leave(world, regular.person, at) or regular.person == other_regular.person
+    is_good_cover = is_needed and not regular.is_by_hand and team.has(on_call.person)
+    not on_leave(world, on_call.person, at) and (not on_call.is_cover or is_good_cover)
+  })
 }
 
 pub fn hours_covered(schedule: Schedule, person: Str, start: Int, end: Int) -> Int {
@@ -205,6 +220,14 @@ pub fn check_run(world: World, all: [Schedule]) {
       expect not last.is_cover or (is_needed and not regular.is_by_hand)
     }
   }
+
+  var needs_attention = false
+  for at in world.now..world.end {
+    if not is_all_well(world, end, at) { needs_attention = true }
+  }
+
+  shown = report.summary(end, world.leave, hours(world.now, world.end), zone.Zone.new_utc())
+  expect shown.needs_attention == needs_attention
 
   total = tally.within(end, hours(first_hour, world.end))
   for person in names {
