@@ -15,7 +15,7 @@
   goes back to whoever's turn it is, since there's no other substitute for it to pass to (rule 5).
 - **What if two overrides entered by hand would give one person both roles, but cover hides
   one of them?** Removing that cover would break rule 1, and replacing it would hide the override
-  afresh. So it stays, even if its substitute takes leave, which is then reported.
+  afresh. So it stays, even if its substitute takes leave, and is reported either way.
 - **May a write arrive in a later minute than it was sent in?** Changes start at the current minute,
   so a write that's slow or retried can be backdated by the time that it took, despite rule 6. Only
   the server could refuse that. Starting a few minutes ahead would make it rare, but would leave
@@ -45,8 +45,9 @@
 - Someone who has both roles gives up the backup, unless that was entered by hand.
 - A substitute who is no longer in either rotation loses their future cover.
 - Cover that should go is kept if removing it would give one person both roles and nobody else is free.
+  It's listed under "Needs attention".
 - When two people have to swap roles, a third stands in as backup for a few writes. If there's none,
-  the two stay as they are.
+  the two stay as they are, and any cover that should go is listed too.
 - Shifts have a fixed length, so a handoff's local time moves when the clocks change. A rotation
   repeats before its `start` as it does after.
 - A run reports on all of the time that it planned, even past `--days` where it removed the last cover.

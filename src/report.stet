@@ -55,7 +55,7 @@ pub fn summary(schedule: Schedule, leave: Leave, window: Span, team_zone: zone.Z
   }
 
   text.add("\nCover\n{tally_table(schedule.team(), served, to_come)}")
-  rows = problems(slots, team_zone)
+  rows = problems(slots, schedule.team(), team_zone)
   if not rows.is_empty() {
     text.add("\nNeeds attention\n{unicode.format_table(rows, [])}")
   }
@@ -100,16 +100,16 @@ fn tally_table(team: [Text], served: Tally, to_come: Tally) -> Text {
 
 fn hours_text(length: Duration) -> Text { "{length / 1h}h{(length / 1m % 60).zero_pad(2)}" }
 
-fn problems(slots: [Slot], team_zone: zone.Zone) -> List<List<Text>> {
+fn problems(slots: [Slot], team: [Text], team_zone: zone.Zone) -> List<List<Text>> {
   var rows = List<List<Text>>()
-  for run in slots.chunks_by(slot => problems_in(slot)) {
-    for problem in problems_in(run[0]) { rows.push(from_and_to(run, team_zone) + [problem]) }
+  for run in slots.chunks_by(slot => problems_in(slot, team)) {
+    for problem in problems_in(run[0], team) { rows.push(from_and_to(run, team_zone) + [problem]) }
   }
 
   rows
 }
 
-fn problems_in(slot: Slot) -> List<Text> {
+fn problems_in(slot: Slot, team: [Text]) -> List<Text> {
   var found = List<Text>()
   if is_clash(slot.current) {
     found.push("{slot.current.primary.person} is both primary and backup")
@@ -117,8 +117,11 @@ fn problems_in(slot: Slot) -> List<Text> {
 
   for role in Role.all {
     duty = slot.current.of(role)
-    if not slot.away.has(duty.person) { continue }
-    found.push("{duty.person} is {role.name} while on leave, {why_not_covered(slot, duty)}")
+    if slot.away.has(duty.person) {
+      found.push("{duty.person} is {role.name} while on leave, {why_not_covered(slot, duty)}")
+    } else if why_cover_should_go(slot, role, team) is some(why) {
+      found.push("{duty.person} is still {role.name}, though {why}, so that nobody has both roles")
+    }
   }
 
   found
@@ -131,4 +134,15 @@ fn why_not_covered(slot: Slot, duty: Duty) -> Text {
   }
 
   "and nobody is free"
+}
+
+fn why_cover_should_go(slot: Slot, role: Role, team: [Text]) -> Text? {
+  (duty, regular) = (slot.current.of(role), slot.regular.of(role))
+  if duty.source is not :cover { return none }
+  if regular.source is :hand { return "{regular.person} was entered by hand" }
+  if not slot.away.has(regular.person) and not is_clash(slot.regular) {
+    return "{regular.person} isn't on leave"
+  }
+
+  if team.has(duty.person) { none } else { "in neither rotation" }
 }
