@@ -92,9 +92,9 @@ The clock is read before a write is first sent, so one that's slow or retried ca
 
 | What | Proved | Only tested |
 |-|-|-|
-| The check | A write that passes does none of those at any moment, though the check only looks at a few. No write is sent without passing it, and a dry run sends none. | That the planned writes pass it, and working out the finished plan that it's given. |
+| The check | A write that passes does none of those at any moment, though the check only looks at a few. No write is sent without passing it on a fresh reading of the clock, and a dry run sends none. | That a write has the effect on the schedule that the check supposes, that the planned writes pass it, and working out the finished plan that it's given. |
 | Who is on call | It's the newest override that applies. | Whose turn it is in a rotation. |
-| Who is chosen | A new substitute is in a rotation, and is neither on leave nor in the other role at any moment of their cover. The same goes for a stand-in during a swap. The plan only leaves a rotation's turn with someone on leave if nobody is free. | Where else cover is needed, who is preferred, and that the writes carry the plan out. |
+| Who is chosen | A new substitute is in a rotation, and is neither on leave nor in the other role at any moment of their cover. The same goes for a stand-in during a swap, if that step is given the right team. The plan only leaves a rotation's turn with someone on leave if nobody is free. | That it's given that team, where else cover is needed, who is preferred, and that the writes carry the plan out. |
 | Reruns | Where a plan is in effect, and the rotations, the overrides entered by hand and the leave are as they were, another plan changes nobody's duty, whatever the time, `--days` or `--rest`. | That such a rerun sends no writes. |
 | Tallies | "Last 90 days" and "Planned" are each person's exact time on call as cover, however many overrides hold it, and no moment is in both. The hours that substitutes are chosen by count no duty twice. | Printing them and their total, and that the hours used for choosing leave none out. |
 | Requests | Each one has the method, id and version of the write that was checked. None has the id of an override that was read as entered by hand, however the list has shifted since. That an id from the server isn't already in use is checked at run time. | Telling cover by its note, putting an id in a URL, and the JSON that's read and sent. |
@@ -104,7 +104,7 @@ return. They rely on the server keeping to the API above.
 
 **Also only tested:**
 
-- reading the leave file, and turning its days into times
+- reading the leave file, turning its days into times, and stopping if it changes
 - the timeline, the list of what needs attention, and the exit codes
 - runs that are killed, lose replies or race each other
 - runs that come hours or days apart, while leave, rotations and overrides change

@@ -72,7 +72,12 @@ pub data Schedule { rotations: ByRole<Rotation>, overrides: List<Override> = [] 
 
 // Returns the position of the override that's in effect, or none if the rotation is.
 pub fn Schedule.winner(self, role: Role, time: Moment) -> Size? {
-  claim if result is some(at) { at < @overrides.size and @overrides[at].applies(role, time) }
+  claim if result is some(at) {
+    at < @overrides.size
+      and @overrides[at].role == role
+      and @overrides[at].span.start <= time < @overrides[at].span.end
+  }
+
   claim every other, override in @overrides {
     if override.role == role and override.span.start <= time < override.span.end {
       result is some(at) and at >= other
@@ -84,6 +89,13 @@ pub fn Schedule.winner(self, role: Role, time: Moment) -> Size? {
 
 // Returns who is really on call.
 pub fn Schedule.duty(self, role: Role, time: Moment) -> Duty {
+  claim if @winner(role, time) is some(at) {
+    result.person == @overrides[at].person
+      and if @overrides[at].is_cover { result.source is :cover } else { result.source is :hand }
+  } else {
+    result.source is :rotation
+  }
+
   match @winner(role, time) {
     some(at) => @overrides[at].duty()
     none => Duty { person: @rotations.of(role).person_at(time), source: :rotation }

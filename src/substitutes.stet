@@ -35,6 +35,16 @@ pub fn assign(schedule: Schedule, leave: Leave, window: Span, rest: Duration) ->
     }
   }
 
+  // The claims below speak of slots, so each slot has to be true of this schedule and leave.
+  claim every each in result {
+    every at: Moment {
+      if each.slot.span.has(at) {
+        is_true_at(each.slot, schedule, leave, at)
+          and each.slot.regular == schedule.without_cover().duties(at)
+      }
+    }
+  }
+
   // A turn in a rotation is only left with someone on leave if nobody is free.
   claim every each in result {
     every at: Moment {
@@ -127,7 +137,9 @@ pub proof fn rerun_changes_nothing(
     every later in assign(second, leave, second_window, second_rest) {
       if later.slot.current == earlier.planned
           and later.slot.regular == earlier.slot.regular
-          and later.slot.away == earlier.slot.away {
+          and (every person: Text {
+            later.slot.away.has(person) == earlier.slot.away.has(person)
+          }) {
         later.planned == later.slot.current
       }
     }
