@@ -109,7 +109,8 @@ return. They rely on the server keeping to the API above.
 - runs that are killed, lose replies or race each other
 - runs that come hours or days apart, while leave, rotations and overrides change
 
-Generated teams are compared hour by hour with a model, in src/worlds.tests and src/histories.tests.
+Generated teams are compared hour by hour with a model, in src/worlds.tests, src/histories.tests and
+src/fairness.tests.
 
 With 50 people, two shifts a day and 30 years of leave, a run of 4,000 writes to a local server took
 about 5 seconds.

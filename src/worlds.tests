@@ -93,7 +93,7 @@ fn is_sound(schedule: Schedule, at: Int) -> Bool {
   holder(schedule, :primary, at).person != holder(schedule, :backup, at).person
 }
 
-fn on_leave(world: World, person: Str, at: Int) -> Bool {
+pub fn on_leave(world: World, person: Str, at: Int) -> Bool {
   world.leave.absences.any(
     each => each.person == person and each.span.start <= hour(at) < each.span.end
   )

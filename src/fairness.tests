@@ -1,0 +1,94 @@
+// Checks who is chosen against "Who covers" in README.md, with a model that goes hour by hour.
+import ./samples { hour, hours }
+import ./schedule { Role }
+import ./substitutes
+import ./worlds { Holder, World, first_hour, holder, names, on_leave }
+
+// Who holds each role in each hour. An hour that still needs a substitute has no entry.
+type Roster { world: World, holders: Map<(Role, Int), Holder> = Map() }
+
+fn needs_cover(world: World, role: Role, at: Int) -> Bool {
+  regular = holder(world.schedule, role, at, skips_cover: true)
+  other = holder(world.schedule, role.other(), at, skips_cover: true)
+  gives_way = regular.person == other.person and (role is :backup or other.is_by_hand)
+  not regular.is_by_hand and (gives_way or on_leave(world, regular.person, at))
+}
+
+fn Roster.is_free(self, person: Str, at: Int) -> Bool {
+  Role.all.any(role => @world.schedule.rotations.of(role).people.has(person))
+    and not on_leave(@world, person, at)
+    and not Role.all.any(role => @holders.get((role, at)) is some(held) and held.person == person)
+}
+
+// Enters the duties that need no new substitute.
+fn Roster.keep(edit self, at: Int) {
+  is_planned = @world.now <= at < @world.end
+  for role in Role.all {
+    if is_planned and needs_cover(@world, role, at) { continue }
+    @holders[(role, at)] = holder(@world.schedule, role, at, skips_cover: is_planned)
+  }
+
+  for role in Role.all {
+    current = holder(@world.schedule, role, at)
+    if not @holders.has((role, at)) and current.is_cover and @is_free(current.person, at) {
+      @holders[(role, at)] = current
+    }
+  }
+}
+
+// Returns the hour up to which a person could cover, within the shift that `start` is in.
+fn Roster.reach(self, person: Str, role: Role, start: Int) -> Int {
+  rotation = @world.schedule.rotations.of(role)
+  var end = start
+  while not @holders.has((role, end)) and @is_free(person, end) {
+    end += 1
+    if (hour(end) - rotation.start) / 1h % (rotation.shift / 1h) == 0 { break }
+  }
+
+  end
+}
+
+// The lowest rank is chosen.
+fn Roster.rank(self, person: Str, role: Role, start: Int) -> (Int, Int, Int) {
+  end = @reach(person, role, start)
+  var rest = @world.rest / 1h, covered = 0
+  for (_, at), held in @holders {
+    if held.person != person { continue }
+    rest = min(rest, if at < start { start - at - 1 } else { at - end })
+    if held.is_cover { covered += 1 }
+  }
+
+  (-rest, -end, covered)
+}
+
+fn Roster.fill(edit self, role: Role, start: Int) {
+  able = names.filter(person => @reach(person, role, start) > start)
+  person = able.min_by(each => (@rank(each, role, start), each[..])) else return
+  end = @reach(person, role, start)
+  for at in start..end { @holders[(role, at)] = Holder { person, is_cover: true } }
+}
+
+fn check_choices(seed: u64) {
+  world = worlds.random_world(seed)
+  var roster = Roster { world }
+  for at in first_hour..=world.end + world.rest / 1h { roster.keep(at) }
+  for role in Role.all {
+    for at in world.now..world.end { roster.fill(role, at) }
+  }
+
+  window = hours(world.now, world.end)
+  for each in substitutes.assign(world.schedule, world.leave, window, world.rest) {
+    for (role, at), expected in roster.holders {
+      if expected.is_cover and each.slot.span.has(hour(at)) {
+        expect each.planned.of(role).person == expected.person
+      }
+    }
+  }
+}
+
+test "substitutes are chosen in the order of preference" (seed: u64) { check_choices(seed) }
+
+test "the order of preference holds in the same 2,000 teams every time" {
+  set_time_limit(120s)
+  for seed in 0..2000 { check_choices(u64(seed)) }
+}
