@@ -20,6 +20,15 @@
   so a write that's slow or retried can be backdated by the time that it took, despite rule 6. Only
   the server could refuse that. Starting a few minutes ahead would make it rare, but would leave
   someone on leave with the pager for those minutes.
+- **Should rest always come before hours covered?** It does, so the people whose turns adjoin mine
+  may never cover for me, however much the others have. A cap on the difference in hours would share
+  it out, at the cost of back-to-back shifts. So does `--rest 0`.
+- **Should a backup shift that's only partly in view be handed out?** It is, since planning stops at
+  a primary handoff. With a daily primary and a weekly backup, daily runs split the backup's week
+  among several people. Planning each role to its own handoff would keep it whole.
+- **Should leave for someone who has left the team stop the whole run?** It does, as a typo would,
+  so they keep any cover that they had until that row is taken out of the file. The run could warn
+  and go on, but a real typo would then cost someone their cover.
 
 ## Rules that must always hold
 1. After each write, every minute has exactly one primary and a different backup.
@@ -52,4 +61,6 @@
   repeats before its `start` as it does after.
 - A run reports on all of the time that it planned, even past `--days` where it removed the last cover.
 - After a write that isn't confirmed, the schedule is read and planned again. A run gives up after
-  five plans in a row that get no shorter, or at once if the server refuses a write outright.
+  five plans in a row that are no shorter than its shortest, even if some writes got through, or at
+  once if the server refuses a write outright.
+- A write whose reply was lost isn't in the printed list of changes, though the timeline shows it.

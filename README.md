@@ -28,6 +28,7 @@ after ten minutes.
 | 1 | It did what it could, and lists the rest under "Needs attention". |
 | 2 | An option, a setting or the leave file is wrong. |
 | 3 | The server couldn't be read or didn't take the changes, or the leave file changed during the run. Some changes may have been made. |
+| 101 | The output couldn't be written, or a write failed the check below. Some changes may have been made. |
 
 ## The leave file
 
