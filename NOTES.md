@@ -1,34 +1,12 @@
 # Notes
 
 ## Open questions
-- **Which paging server?** SPEC.md names none, so README.md defines a small API. Two things in it
-  matter. The newest override wins where several overlap, which lets a replacement go in before the
-  old cover comes out. And a write is refused if the schedule has changed since it was read, without
-  which no client could keep rule 1 while people edit by hand.
-- **What if an override entered by hand puts someone on call during their leave?** "Preserved" is
-  taken to mean that it stays in effect. It's reported, and isn't covered.
-- **What if one person is already both primary and backup?** No write can have mended every such
-  minute before the first is sent, so rule 1 is about the minutes that were sound. The others get a
-  substitute, as leave does, and are reported if that can't be done.
-- **What if nobody is free?** The person on leave stays on call, and that's reported. The rest of
-  the leave is still covered. If a substitute takes leave and nobody can replace them, the pager
-  goes back to whoever's turn it is, since there's no other substitute for it to pass to (rule 5).
-- **What if two overrides entered by hand would give one person both roles, but cover hides
-  one of them?** Removing that cover would break rule 1, and replacing it would hide the override
-  afresh. So it stays, even if its substitute takes leave, and is reported either way.
-- **May a write arrive in a later minute than it was sent in?** Changes start at the current minute,
-  so a write that's slow or retried can be backdated by the time that it took, despite rule 6. Only
-  the server could refuse that. Starting a few minutes ahead would make it rare, but would leave
-  someone on leave with the pager for those minutes.
-- **Should rest always come before hours covered?** It does, so the people whose turns adjoin mine
-  may never cover for me, however much the others have. A cap on the difference in hours would share
-  it out, at the cost of back-to-back shifts. So does `--rest 0`.
-- **Should a backup shift that's only partly in view be handed out?** It is, since planning stops at
-  a primary handoff. With a daily primary and a weekly backup, daily runs split the backup's week
-  among several people. Planning each role to its own handoff would keep it whole.
-- **Should leave for someone who has left the team stop the whole run?** It does, as a typo would,
-  so they keep any cover that they had until that row is taken out of the file. The run could warn
-  and go on, but a real typo would then cost someone their cover.
+- **Should two people who are both at the cap trade the hours that each is busy for?** They don't,
+  since cover counts toward its holder's cap until it has passed on. Whoever took the other's first
+  would be over the cap, and would stay so if the second write then fell through. Both are listed as
+  covering while busy.
+- **If only one person is free, should they relieve a busy primary or cover the backup's leave?** The
+  primary goes first, as it does for leave, so the backup stays on call while on leave, and is listed.
 
 ## Rules that must always hold
 1. After each write, every minute has exactly one primary and a different backup.
@@ -38,11 +16,28 @@
 5. While the cover for my leave passes from one substitute to another, the pager never falls back to
    me, even if the command dies halfway.
 6. The record of who was on call before this minute never changes.
+7. A finished run never gives me cover that takes me over the cap in any 168 hours.
+8. No write newly puts me on cover while I'm busy, or on leave for even part of a day.
 
 ## Other rules
+- The paging server is one that keeps to the API in README.md.
+- An override entered by hand stays in effect during its person's leave. It's reported, and isn't covered.
+- Rule 1 is about the minutes that were sound. One in which someone already has both roles gets a
+  substitute, as leave does, and is reported if that can't be done.
+- If nobody is free, the person on leave stays on call, and that's reported. The rest of the leave is
+  still covered. If a substitute takes leave and nobody can replace them, the pager goes back to
+  whoever's turn it is.
+- Cover that hides one of two overrides entered by hand, which would give one person both roles, stays
+  even if its substitute takes leave. It's reported either way.
+- Changes start at the current minute, so a write that's slow or retried can be backdated by the time
+  that it took, despite rule 6.
+- Rest always comes before hours covered, so the people whose turns adjoin mine may never cover for me.
+- Planning stops at a primary handoff, and a backup shift that's only partly in view is handed out
+  that far.
+- Leave for someone who has left the team stops the whole run, as a typo would.
 - Each row of leave stands alone. A canceled row doesn't undo an approved one for the same days.
-- Approved leave that isn't over has to name someone in a rotation or in an override entered by hand,
-  spelled as the server does. Otherwise the run is refused, since the name may be a typo.
+- An approved or busy row that isn't over has to name someone in a rotation or in an override entered
+  by hand, spelled as the server does. Otherwise the run is refused, since the name may be a typo.
 - Cover that someone edits on the server is from then on an override entered by hand.
 - Overrides entered by hand count as duty when rest is measured, but not as hours covered, since they
   may be swaps.
@@ -57,6 +52,15 @@
   It's listed under "Needs attention".
 - When two people have to swap roles, a third stands in as backup for a few writes. If there's none,
   the two stay as they are, and any cover that should go is listed too.
+- A row that lies wholly in time that the clocks skip is accepted, and has no effect.
+- Cover that its holder is busy for counts toward their rest and hours once it's clear that nobody can
+  take it.
+- Cover that may have to stay, because its holder is busy or may be part of a swap, counts toward their
+  cap until it has passed on. Cover that's simply no longer needed doesn't count.
+- Time in which one person covers both roles counts once toward the cap.
+- Someone whom the cap leaves less than a minute isn't chosen.
+- Under a cap, a swap's stand-in is whoever can take the most of it, and a long swap is made in parts.
+  If the cap keeps one of the two from changing roles and nobody else is free, they stay as they are.
 - Shifts have a fixed length, so a handoff's local time moves when the clocks change. A rotation
   repeats before its `start` as it does after.
 - A run reports on all of the time that it planned, even past `--days` where it removed the last cover.
