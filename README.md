@@ -34,10 +34,16 @@ after ten minutes.
 
     person,first_day,last_day,status
     bob,2027-01-13,2027-01-15,approved
+    eve,2027-02-02 13:00,2027-02-02,approved
 
-Both days are included, from midnight to midnight in the schedule's time zone. The status is
-`approved`, `pending`, `declined` or `canceled`, and only approved leave counts. The file has to list
-all of the leave, because cover that no approved row calls for is removed.
+Both days are included, from midnight to midnight in the schedule's time zone. Either day may also
+have a time in that zone, written exactly as `2027-02-02 18:00`, from 00:00 to 23:59. The row starts
+at the first time and ends just before the last, and it has to end after it starts. Where the clocks
+show a time twice, a start takes the earlier and an end the later. A time that they skip means the
+moment that they jump.
+
+The status is `approved`, `pending`, `declined` or `canceled`, and only approved leave counts. The
+file has to list all of the leave, because cover that no approved row calls for is removed.
 
 If the file changes during a run, the run stops before its next write, so that it doesn't undo a
 newer run's work. Leave from a pipe is only read once, so don't let such runs overlap.

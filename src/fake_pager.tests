@@ -1,9 +1,9 @@
-// A paging server for scenario tests. Its rotations change daily, from hour 0. It accepts any
-// override, as a real one would, but fails the test if a write breaks a rule.
+// A paging server for scenario tests. By default its rotations change daily, from hour 0. It
+// accepts any override, as a real one would, but fails the test if a write breaks a rule.
 import json { Json }
 import server/scenarios { FakeResponse, PeerRequest, Peers }
-import ./samples { daily, hour }
-import ./schedule { Override, Role, Schedule, Span }
+import ./samples { hour, rotation }
+import ./schedule { ByRole, Override, Role, Rotation, Schedule, Span }
 import ./worlds { holder }
 
 pub data Row is Json {
@@ -18,6 +18,9 @@ pub data Row is Json {
 pub shared type FakePager {
   pub primary: Text = "ann bob cat dan eve",
   pub backup: Text = "cat dan eve ann bob",
+  pub time_zone: Text = "UTC",
+  pub first_hour: Int = 0,
+  pub shift_hours: Int = 24,
   pub rows: List<Row> = [],
   pub version: Int = 1,
   pub writes: Int = 0,
@@ -54,7 +57,7 @@ pub FakePager is Peers {
     }
 
     after = @schedule()
-    check_write(before, after, this_hour())
+    @check_write(before, after, this_hour())
     for (person, start, end) in @must_stay_covered {
       for at in start..end {
         expect Role.all.all(role => holder(after, role, at).person != person)
@@ -80,8 +83,8 @@ fn FakePager.position(self, id: Str) -> Size {
 
 pub fn this_hour() -> Int { (Clock.now() - hour(0)) / 1h }
 
-fn check_write(before: Schedule, after: Schedule, now: Int) {
-  for at in 0..240 by 3 {
+fn FakePager.check_write(self, before: Schedule, after: Schedule, now: Int) {
+  for at in @first_hour..@first_hour + 10 * @shift_hours by 3 {
     if holder(before, :primary, at).person != holder(before, :backup, at).person {
       expect holder(after, :primary, at).person != holder(after, :backup, at).person
     }
@@ -94,12 +97,19 @@ fn check_write(before: Schedule, after: Schedule, now: Int) {
 }
 
 pub fn FakePager.schedule(self) -> Schedule {
-  daily(@primary, @backup, @rows.map(row => Override {
+  rotations = ByRole { primary: @rotation_of(@primary), backup: @rotation_of(@backup) }
+  overrides = @rows.map(row => Override {
     role: row.role,
     person: row.person,
     span: Span { start: row.start, end: row.end },
     is_cover: row.id.starts_with("cover"),
-  }))
+  })
+
+  Schedule { rotations, overrides }
+}
+
+fn FakePager.rotation_of(self, names: Str) -> Rotation {
+  Rotation { ..rotation(names, 1h * @shift_hours), start: hour(@first_hour) }
 }
 
 // Lists the overrides in order of time, as in "primary ann 24-48".
@@ -115,17 +125,17 @@ pub fn FakePager.listing(self) -> Text {
 fn FakePager.schedule_json(self) -> Text {
   json.object()
     .put("version", @version)
-    .put("time_zone", "UTC")
-    .put("primary", rotation_json(@primary))
-    .put("backup", rotation_json(@backup))
+    .put("time_zone", @time_zone)
+    .put("primary", rotation_json(@rotation_of(@primary)))
+    .put("backup", rotation_json(@rotation_of(@backup)))
     .put("overrides", @rows)
     .finish()
 }
 
 data RotationJson is Json { start: Moment, shift_minutes: Int, people: List<Text> }
 
-fn rotation_json(names: Str) -> RotationJson {
-  RotationJson { start: hour(0), shift_minutes: 1440, people: names.words().map(name => "{name}") }
+fn rotation_json(turns: Rotation) -> RotationJson {
+  RotationJson { start: turns.start, shift_minutes: turns.shift / 1m, people: turns.people }
 }
 
 pub fn row(role: Role, person: Str, start: Int, end: Int) -> Row {

@@ -8,9 +8,38 @@ import ./schedule { Span }
 // Any other word is refused, since taking a misspelled "approved" as canceled would remove cover.
 type Status = approved | pending | declined | canceled
 
-// A row of the file. Both days are days of leave.
-pub data Request { person: Text, first_day: time.Date, last_day: time.Date, status: Status }
-  where first_day <= last_day, "last_day is before first_day"
+// A day, and perhaps a time on it, as the team's clocks show it.
+pub data Day { date: time.Date, clock: time.TimeOfDay? = none }
+
+Day is Shown {
+  fn text(self) -> Text {
+    clock = @clock else return "{@date}"
+    "{@date} {clock.hour.zero_pad(2)}:{clock.minute.zero_pad(2)}"
+  }
+}
+
+Day is FromText {
+  misfit = "must be a date, such as 2026-01-02, or a time, such as 2026-01-02 18:00"
+
+  fn read(text: Str) -> Day? {
+    (date_text, rest) = text.cut(' ')
+    date = try time.Date.read(date_text)
+    clock_text = rest else return Day { date }
+    if clock_text.size != "18:00".size { return none }
+    Day { date, clock: try time.TimeOfDay.parse(clock_text) }
+  }
+}
+
+// A row of the file. A day that has no time is included whole.
+pub data Request { person: Text, first_day: Day, last_day: Day, status: Status }
+  where first_day.date <= last_day.date, "last_day is before first_day",
+    first_day.date < last_day.date or is_earlier_in_day(first_day, last_day),
+    "the row doesn't end after it starts"
+
+fn is_earlier_in_day(first: Day, last: Day) -> Bool {
+  end = last.clock else return true
+  (first.clock?.ms_since_midnight() else 0) < end.ms_since_midnight()
+}
 
 Request is csv.Csv
 
@@ -36,15 +65,15 @@ fn parse(text: Str) -> List<Request> {
   csv.decode<Request>(text, ',', csv.RecordOptions { trim_cells: true })
 }
 
-// A day of leave runs from midnight to midnight in the team's time zone.
+// Days and times are in the team's time zone, and a whole day runs from midnight to midnight.
 pub fn approved(requests: [Request], team_zone: zone.Zone) -> Leave {
   var absences = List<Absence>()
   for request in requests {
     if request.status is not :approved { continue }
-    start = team_zone.start_of_day(request.first_day)
-    end = end_of_day(request.last_day, team_zone)
+    start = start_of(request.first_day, team_zone)
+    end = end_of(request.last_day, team_zone)
 
-    // A day has no length if the zone skipped it, by crossing the date line.
+    // A row has no length if the zone's clocks skipped all of it.
     if start < end {
       absences.push(Absence { person: request.person, span: Span { start, end } })
     }
@@ -53,11 +82,30 @@ pub fn approved(requests: [Request], team_zone: zone.Zone) -> Leave {
   Leave { absences }
 }
 
-fn end_of_day(day: time.Date, team_zone: zone.Zone) -> Moment {
-  match day.plus_days(1) {
+fn start_of(day: Day, team_zone: zone.Zone) -> Moment {
+  clock = day.clock else return team_zone.start_of_day(day.date)
+  moments_at(day.date, clock, team_zone).0
+}
+
+fn end_of(day: Day, team_zone: zone.Zone) -> Moment {
+  if day.clock is some(clock) { return moments_at(day.date, clock, team_zone).1 }
+  match day.date.plus_days(1) {
     some(next) => team_zone.start_of_day(next)
     // 9999-12-31 often stands for "until further notice".
-    none => team_zone.start_of_day(day) + 24h
+    none => team_zone.start_of_day(day.date) + 24h
+  }
+}
+
+// Returns the first and the last moment at which the clocks show a time. If they skip it, both are
+// the moment that they jump.
+fn moments_at(date: time.Date, clock: time.TimeOfDay, team_zone: zone.Zone) -> (Moment, Moment) {
+  match team_zone.to_moment(zone.LocalTime { date, time: clock }) {
+    :unique(at) => (at, at)
+    :ambiguous(earlier, later) => (earlier, later)
+    :skipped(before, _) => {
+      jump = team_zone.next_change(before) else panic("a time is only skipped by a change")
+      (jump, jump)
+    }
   }
 }
 

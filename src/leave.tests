@@ -36,8 +36,48 @@ test "days are the team's own, even when the clocks change" {
   expect read_in("Pacific/Apia", "ann,2011-12-30,2011-12-30,approved").absences.is_empty()
 }
 
+// Returns when a row starts and ends in UTC.
+fn utc_times(zone_name: Str, days: Str) -> Text {
+  absence = read_in(zone_name, "ann,{days},approved").absences.first() else return "never"
+  "{zone.format("%m-%d %R", absence.span.start)} to {zone.format("%m-%d %R", absence.span.end)}"
+}
+
+test utc_times {
+  "Europe/Berlin", "2027-02-02 13:00,2027-02-02"             => "02-02 12:00 to 02-02 23:00"
+  "Europe/Berlin", "2027-02-02,2027-02-02 00:01"             => "02-01 23:00 to 02-01 23:01"
+  "Europe/Berlin", "2027-02-02 23:59,2027-02-03 00:00"       => "02-02 22:59 to 02-02 23:00"
+  "Europe/Berlin", "2027-10-31 02:30,2027-10-31 02:45"       => "10-31 00:30 to 10-31 01:45"
+  "Europe/Berlin", "2027-03-28 02:30,2027-03-28"             => "03-28 01:00 to 03-28 22:00"
+  "Europe/Berlin", "2027-03-28 01:30,2027-03-28 02:00"       => "03-28 00:30 to 03-28 01:00"
+  "Europe/Berlin", "2027-03-28 02:00,2027-03-28 02:59"       => "never"
+  "Europe/Berlin", "2100-03-28 02:59,2100-03-28 03:01"       => "03-28 01:00 to 03-28 01:01"
+  "Australia/Lord_Howe", "2027-10-03 02:10,2027-10-03 03:00" => "10-02 15:30 to 10-02 16:00"
+  "Pacific/Apia", "2011-12-30 12:00,2011-12-31 01:00"        => "12-30 10:00 to 12-30 11:00"
+}
+
+test "a time in any other form, or that doesn't end the row after it starts, is refused" {
+  days = each(
+    "2027-02-02 13:00,2027-02-02 13:00",
+    "2027-02-02 13:00,2027-02-02 12:59",
+    "2027-02-02,2027-02-02 00:00",
+    "2027-02-03 00:00,2027-02-02",
+    "2027-10-31 02:45,2027-10-31 02:30",
+    "2027-02-02 13:00,2027-02-02 24:00",
+    "2027-02-02 13:00,2027-02-02 6pm",
+    "2027-02-02 13:60,2027-02-03",
+    "2027-02-02 9:00,2027-02-03",
+    "2027-02-02 +9:00,2027-02-03",
+    "2027-02-02  9:00,2027-02-03",
+    "2027-02-02 13:00:00,2027-02-03",
+    "2027-02-02 13.00,2027-02-03",
+    "2027-02-02T13:00,2027-02-03",
+  )
+  expect complaint("{header}ann,{days},{each("approved", "canceled")}").contains("line 2")
+}
+
 test "leave can run until further notice" {
-  leave = read_in(each("UTC", "America/Adak"), "ann,2027-03-02,9999-12-31,approved")
+  days = each("2027-03-02,9999-12-31", "0000-01-01 00:00,9999-12-31 23:59")
+  leave = read_in(each("UTC", "America/Adak", "Asia/Tokyo"), "ann,{days},approved")
   expect leave.is_away("ann", hour(24 * 365 * 7000))
 }
 

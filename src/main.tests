@@ -249,6 +249,59 @@ test "a write that's confirmed by an unreadable reply isn't made twice" {
   })
 }
 
+// ## Times and limits
+
+// It's 2027-01-20, and shifts last a week from Monday 09:00 in Berlin. From February 1, Bob is
+// primary and Ann is backup. From February 8, Cat is primary and Bob is backup.
+fn in_berlin(story: fn()) {
+  with_pager(() => {
+    scenarios.move_clock(-24h * 40)
+    Peers.time_zone = "Europe/Berlin"
+    Peers.first_hour = -35 * 24 + 8
+    Peers.shift_hours = 168
+    Peers.primary = "ann bob cat dan eve fay"
+    Peers.backup = "fay ann bob cat dan eve"
+    story()
+  })
+}
+
+// What a run did. `changes` and `attention` leave out the year, the month and the zone.
+data Outcome { exit_code: Int = 0, changes: List<Text> = [], attention: List<Text> = [] }
+
+// Runs the command on these rows. A dry run has to show the same, and a rerun has to write nothing.
+fn outcome_of(rows: Str, options: Str = "") -> Outcome {
+  write_file("leave.csv", "person,first_day,last_day,status\n{rows}")
+  writes_before = Peers.writes
+  preview = run_command("leave.csv --dry-run {options}")
+  run = run_command("leave.csv {options}")
+  rerun = run_command("leave.csv {options}")
+  for other in [preview, rerun] {
+    expect other.exit_code == run.exit_code
+    expect other.stdout.cut_text("Timeline").1 == run.stdout.cut_text("Timeline").1
+  }
+
+  changes = short_lines(run.stdout.cut_text("Timeline").0.trim_prefix("No changes needed."))
+  expect short_lines(preview.stdout.cut_text("Dry run").0) == changes
+  expect Peers.writes - writes_before == changes.size
+  attention = short_lines(run.stdout.cut_text("Needs attention").1 else "")
+  Outcome { exit_code: run.exit_code, changes, attention }
+}
+
+fn short_lines(text: Str) -> List<Text> {
+  text.trim().lines().map(line => line.replace("2027-02-", "").replace(" CET", ""))
+}
+
+test "leave for part of a day is covered for just that time, and a bad time writes nothing" {
+  in_berlin(() => {
+    expect outcome_of("bob,2027-02-02 13:00,2027-02-02 13:45,approved")
+      == Outcome { changes: ["Add cat as primary, Tue 02 13:00 to Tue 02 13:45"] }
+    for end in ["13:00", "24:00", "6pm"] {
+      expect outcome_of("bob,2027-02-02 13:00,2027-02-02 {end},approved")
+        == Outcome { exit_code: 2 }
+    }
+  })
+}
+
 // ## Time passing
 
 // Checks the schedule and the printed tallies against the model, after a run.
