@@ -35,6 +35,7 @@ after ten minutes.
     person,first_day,last_day,status
     bob,2027-01-13,2027-01-15,approved
     eve,2027-02-02 13:00,2027-02-02,approved
+    cat,2027-02-02 18:00,2027-02-02 21:00,busy
 
 Both days are included, from midnight to midnight in the schedule's time zone. Either day may also
 have a time in that zone, written exactly as `2027-02-02 18:00`, from 00:00 to 23:59. The row starts
@@ -42,15 +43,19 @@ at the first time and ends just before the last, and it has to end after it star
 show a time twice, a start takes the earlier and an end the later. A time that they skip means the
 moment that they jump.
 
-The status is `approved`, `pending`, `declined` or `canceled`, and only approved leave counts. The
-file has to list all of the leave, because cover that no approved row calls for is removed.
+The status is `approved`, `busy`, `pending`, `declined` or `canceled`, and the last three have no
+effect. The file has to list all of the leave, because cover that no approved row calls for is removed.
+
+`busy` means "don't choose me then". You keep your own turns and any overrides entered by hand. Cover
+that you already hold passes to someone else, for just that time. If nobody can take it, it stays with
+you, and is listed under "Needs attention". Where you're both busy and on leave, you're on leave.
 
 If the file changes during a run, the run stops before its next write, so that it doesn't undo a
 newer run's work. Leave from a pipe is only read once, so don't let such runs overlap.
 
 ## Who covers
 
-Cover is handed out a shift at a time, to someone in either rotation who is neither on leave nor in
+Cover is handed out a shift at a time, to someone in either rotation who isn't on leave, busy or in
 the other role. Among those, it prefers, in this order:
 
 1. the longest break from duty on the shorter side, where any of `--rest` or more is as good as another

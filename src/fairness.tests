@@ -2,7 +2,7 @@
 import ./samples { hour, hours }
 import ./schedule { Role }
 import ./substitutes
-import ./worlds { Holder, World, first_hour, holder, names, on_leave }
+import ./worlds { Holder, World, first_hour, holder, is_busy, names, on_leave }
 
 // Who holds each role in each hour. An hour that still needs a substitute has no entry.
 type Roster { world: World, holders: Map<(Role, Int), Holder> = Map() }
@@ -15,6 +15,10 @@ fn needs_cover(world: World, role: Role, at: Int) -> Bool {
 }
 
 fn Roster.is_free(self, person: Str, at: Int) -> Bool {
+  @could_stay(person, at) and not is_busy(@world, person, at)
+}
+
+fn Roster.could_stay(self, person: Str, at: Int) -> Bool {
   Role.all.any(role => @world.schedule.rotations.of(role).people.has(person))
     and not on_leave(@world, person, at)
     and not Role.all.any(role => @holders.get((role, at)) is some(held) and held.person == person)
@@ -33,6 +37,18 @@ fn Roster.keep(edit self, at: Int) {
     if not @holders.has((role, at)) and current.is_cover and @is_free(current.person, at) {
       @holders[(role, at)] = current
     }
+  }
+}
+
+// Cover that nobody can take stays with its busy holder.
+fn Roster.keep_busy(edit self, role: Role, at: Int) {
+  current = holder(@world.schedule, role, at)
+  if @holders.has((role, at)) or not current.is_cover or not is_busy(@world, current.person, at) {
+    return
+  }
+
+  if @could_stay(current.person, at) and names.all(person => @reach(person, role, at) == at) {
+    @holders[(role, at)] = current
   }
 }
 
@@ -68,11 +84,14 @@ fn Roster.fill(edit self, role: Role, start: Int) {
   for at in start..end { @holders[(role, at)] = Holder { person, is_cover: true } }
 }
 
-fn check_choices(seed: u64) {
-  world = worlds.random_world(seed)
+fn check_choices(world: World) {
   var roster = Roster { world }
   for at in first_hour..=world.end + world.rest / 1h { roster.keep(at) }
   for role in Role.all {
+    for at in world.now..world.end {
+      for either in Role.all { roster.keep_busy(either, at) }
+    }
+
     for at in world.now..world.end { roster.fill(role, at) }
   }
 
@@ -86,9 +105,15 @@ fn check_choices(seed: u64) {
   }
 }
 
-test "substitutes are chosen in the order of preference" (seed: u64) { check_choices(seed) }
+test "substitutes are chosen in the order of preference" (seed: u64) {
+  check_choices(worlds.random_world(seed))
+  check_choices(worlds.limited_world(seed))
+}
 
 test "the order of preference holds in the same 2,000 teams every time" {
   set_time_limit(120s)
-  for seed in 0..2000 { check_choices(u64(seed)) }
+  for seed in 0..2000 {
+    check_choices(worlds.random_world(u64(seed)))
+    check_choices(worlds.limited_world(u64(seed)))
+  }
 }

@@ -1,4 +1,4 @@
-// The leave file, and the times at which it says that people are away.
+// The leave file, and the times at which it says that people are away or busy.
 import csv
 import io
 import time
@@ -6,7 +6,7 @@ import zone
 import ./schedule { Span }
 
 // Any other word is refused, since taking a misspelled "approved" as canceled would remove cover.
-type Status = approved | pending | declined | canceled
+type Status = approved | busy | pending | declined | canceled
 
 // A day, and perhaps a time on it, as the team's clocks show it.
 pub data Day { date: time.Date, clock: time.TimeOfDay? = none }
@@ -45,8 +45,9 @@ Request is csv.Csv
 
 pub data Absence { person: Text, span: Span }
 
-// All of the approved leave. Absences may overlap, and are in no order.
-pub data Leave { absences: List<Absence> = [] }
+// All of the approved leave, and the times at which people aren't to be chosen. They may overlap,
+// and are in no order.
+pub data Leave { absences: List<Absence> = [], busy: List<Absence> = [] }
 
 // The file as it was read. `text` is none for a pipe, which can't be read again to compare.
 pub type File { pub readonly requests: List<Request>, path: Path, text: Text? }
@@ -67,19 +68,20 @@ fn parse(text: Str) -> List<Request> {
 
 // Days and times are in the team's time zone, and a whole day runs from midnight to midnight.
 pub fn approved(requests: [Request], team_zone: zone.Zone) -> Leave {
-  var absences = List<Absence>()
+  var leave = Leave {}
   for request in requests {
-    if request.status is not :approved { continue }
+    if request.status is not :approved | :busy { continue }
     start = start_of(request.first_day, team_zone)
     end = end_of(request.last_day, team_zone)
 
     // A row has no length if the zone's clocks skipped all of it.
     if start < end {
-      absences.push(Absence { person: request.person, span: Span { start, end } })
+      edit rows = if request.status is :busy { leave.busy } else { leave.absences }
+      rows.push(Absence { person: request.person, span: Span { start, end } })
     }
   }
 
-  Leave { absences }
+  leave
 }
 
 fn start_of(day: Day, team_zone: zone.Zone) -> Moment {
@@ -125,16 +127,38 @@ pub fn Leave.people_away(self, at: Moment) -> List<Text> {
   @absences.filter(absence => absence.span.has(at)).map(absence => absence.person)
 }
 
-// Returns the first moment after `at` at which someone leaves or comes back, or `limit` if that's
-// sooner.
+pub spec fn is_marked_busy(leave: Leave, person: Str, at: Moment) -> Bool {
+  any row in leave.busy { row.person == person and row.span.start <= at < row.span.end }
+}
+
+pub fn Leave.people_busy(self, at: Moment) -> List<Text> {
+  claim every person: Text { result.has(person) == is_marked_busy(self, person, at) }
+
+  @busy.filter(row => row.span.has(at)).map(row => row.person)
+}
+
+// Whether someone is neither on leave nor busy.
+pub fn Leave.is_available(self, person: Str, at: Moment) -> Bool {
+  not @is_away(person, at) and not @busy.any(row => row.span.has(at) and row.person == person)
+}
+
+// Returns the first moment after `at` at which a row starts or ends, or `limit` if that's sooner.
 pub fn Leave.next_change(self, at: Moment, limit: Moment) -> Moment {
   claim result <= limit
   claim every absence in @absences {
     not at < absence.span.start < result and not at < absence.span.end < result
   }
 
+  claim every row in @busy {
+    not at < row.span.start < result and not at < row.span.end < result
+  }
+
+  next_edge(@busy, at, next_edge(@absences, at, limit))
+}
+
+fn next_edge(absences: [Absence], at: Moment, limit: Moment) -> Moment {
   var next = limit
-  for absence in @absences {
+  for absence in absences {
     if at < absence.span.start < next { next = absence.span.start }
     if at < absence.span.end < next { next = absence.span.end }
   }

@@ -302,6 +302,65 @@ test "leave for part of a day is covered for just that time, and a bad time writ
   })
 }
 
+test "cover passes on for just the time that its holder is busy, or stays and is listed" {
+  in_berlin(() => {
+    var rows = "bob,2027-02-02 13:00,2027-02-02,approved\n"
+    expect outcome_of(rows)
+      == Outcome { changes: ["Add cat as primary, Tue 02 13:00 to Wed 03 00:00"] }
+
+    for name in ["ann", "cat"] { rows.add("{name},2027-02-02 18:00,2027-02-02 21:00,busy\n") }
+    expect outcome_of(rows) == Outcome {
+      changes: [
+        "Add dan as primary, Tue 02 18:00 to Tue 02 21:00",
+        "Add cat as primary, Tue 02 21:00 to Wed 03 00:00",
+        "Cut cat as primary, Tue 02 13:00 to Wed 03 00:00, keeping Tue 02 13:00 to Tue 02 18:00",
+      ],
+    }
+
+    for name in ["dan", "eve", "fay"] {
+      rows.add("{name},2027-02-02 18:00,2027-02-02 21:00,busy\n")
+    }
+
+    expect outcome_of(rows) == Outcome {
+      exit_code: 1,
+      attention: ["Tue 02 18:00  Tue 02 21:00  dan is covering primary while busy"],
+    }
+  })
+}
+
+test "a busy person keeps their turns and overrides entered by hand, unless they're on leave too" {
+  in_berlin(() => {
+    Peers.add_by_hand(row(:backup, "eve", -27 * 24, -26 * 24))
+    busy = "bob,2027-02-01,2027-12-31,busy\neve,2027-02-01,2027-02-07,busy\n"
+    expect outcome_of(busy) == Outcome {}
+    expect outcome_of("{busy}bob,2027-02-04,2027-02-04,approved")
+      == Outcome { changes: ["Add cat as primary, Thu 04 00:00 to Fri 05 00:00"] }
+  })
+}
+
+test "limits are only blamed if they alone held someone back" {
+  in_berlin(() => {
+    rows = ["bob", "cat", "dan", "eve"]
+        .map(name => "{name},2027-02-02,2027-02-02,approved\n")
+        .join("")
+      + "ann,2027-02-02,2027-02-02,busy\nfay,2027-02-02,2027-02-02,busy\n"
+    expect outcome_of("{rows}fay,2027-02-02 12:00,2027-02-02,approved") == Outcome {
+      exit_code: 1,
+      attention: [
+        "Tue 02 00:00  Tue 02 12:00  bob is primary while on leave, and nobody is free within their limits",
+        "Tue 02 12:00  Wed 03 00:00  bob is primary while on leave, and nobody is free",
+      ],
+    }
+  })
+}
+
+test "a busy row that isn't over has to name someone on the schedule" {
+  in_berlin(() => {
+    expect outcome_of("Cat,2027-02-02,2027-02-02,busy") == Outcome { exit_code: 2 }
+    expect outcome_of("gone,2027-01-02,2027-01-19,busy") == Outcome {}
+  })
+}
+
 // ## Time passing
 
 // Checks the schedule and the printed tallies against the model, after a run.

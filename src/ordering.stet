@@ -38,15 +38,17 @@ fn route(assignment: Assignment, team: [Text]) -> Route {
   claim result.planned == assignment.planned
     or (result.planned == assignment.slot.current and every person in team {
       assignment.slot.away.has(person)
+        or assignment.slot.busy.has(person)
         or person == result.planned.primary.person
         or person == result.planned.backup.person
     })
 
-  // A stand-in is in the team, and isn't on leave.
+  // A stand-in is in the team, and is neither on leave nor busy.
   claim result.interim_backup == assignment.slot.current.backup
     or result.interim_backup == result.planned.backup
     or (team.has(result.interim_backup.person)
-      and not assignment.slot.away.has(result.interim_backup.person))
+      and not assignment.slot.away.has(result.interim_backup.person)
+      and not assignment.slot.busy.has(result.interim_backup.person))
 
   // The interim backup is neither the old primary nor the new one.
   claim if not is_clash(assignment.slot.current) and not is_clash(assignment.planned) {
@@ -65,7 +67,7 @@ fn route(assignment: Assignment, team: [Text]) -> Route {
   // The two are swapping roles, and whichever moved first would have both. A third person has to
   // stand in as backup, and if there's none, the two stay as they are.
   stand_in = team.first_where(
-    person => not slot.away.has(person)
+    person => slot.is_available(person)
       and person != current.primary.person
       and person != current.backup.person
   )

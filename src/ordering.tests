@@ -1,9 +1,13 @@
 import ./leave { Absence, Leave }
 import ./samples { away, by_hand, cover, hour, hours, quiet }
 
-fn writes_for(schedule: Schedule, take absences: List<Absence>) -> List<Write> {
+fn writes_for(
+  schedule: Schedule,
+  take absences: List<Absence>,
+  take busy: List<Absence> = [],
+) -> List<Write> {
   window = hours(0, 144)
-  writes(schedule, substitutes.assign(schedule, Leave { absences }, window, 0s), window)
+  writes(schedule, substitutes.assign(schedule, Leave { absences, busy }, window, 0s), window)
 }
 
 test "new cover is one override, however many slots it fills" {
@@ -53,4 +57,21 @@ test "two people swap roles by way of a third, or not at all" {
   expect writes_for(swapped, [away("cat", 0, 24)])
     == [:add(cover(:backup, "dan", 0, 24)), :remove(0), :remove(0), :remove(0)]
   expect writes_for(swapped, ["cat", "dan", "eve"].map(name => away(name, 0, 24))).is_empty()
+}
+
+test "someone who is busy doesn't stand in" {
+  swapped = quiet([cover(:primary, "bob", 0, 24), cover(:backup, "ann", 0, 24)])
+  expect writes_for(swapped, [], busy: [away("cat", 0, 24)])[0]
+    == :add(cover(:backup, "dan", 0, 24))
+  expect writes_for(swapped, [], busy: ["cat", "dan", "eve"].map(name => away(name, 0, 24)))
+    .is_empty()
+}
+
+test "cover that stays with someone who is busy still counts toward their hours" {
+  busy = ["cat", "dan", "eve"].map(name => away(name, 48, 72))
+  expect writes_for(
+    quiet([cover(:primary, "cat", 48, 72)]),
+    [away("ann", 0, 24), away("ann", 48, 72)],
+    busy,
+  ) == [:add(cover(:primary, "dan", 0, 24))]
 }

@@ -118,22 +118,31 @@ fn problems_in(slot: Slot, team: [Text]) -> List<Text> {
   for role in Role.all {
     duty = slot.current.of(role)
     if slot.away.has(duty.person) {
-      found.push("{duty.person} is {role.name} while on leave, {why_not_covered(slot, duty)}")
+      found.push("{duty.person} is {role.name} while on leave, {why_not_covered(slot, duty, team)}")
     } else if why_cover_should_go(slot, role, team) is some(why) {
       found.push("{duty.person} is still {role.name}, though {why}, so that nobody has both roles")
+    }
+
+    if duty.source is :cover and slot.busy.has(duty.person) and not slot.away.has(duty.person) {
+      found.push("{duty.person} is covering {role.name} while busy")
     }
   }
 
   found
 }
 
-fn why_not_covered(slot: Slot, duty: Duty) -> Text {
+fn why_not_covered(slot: Slot, duty: Duty, team: [Text]) -> Text {
   if duty.source is :hand { return "by an override entered by hand" }
   if is_clash(slot.regular) and Role.all.all(role => slot.regular.of(role).source is :hand) {
     return "since overrides entered by hand would give {slot.regular.primary.person} both roles"
   }
 
-  "and nobody is free"
+  is_anyone_held_back = team.any(
+    person => not slot.away.has(person)
+      and Role.all.all(role => slot.current.of(role).person != person)
+      and slot.busy.has(person)
+  )
+  if is_anyone_held_back { "and nobody is free within their limits" } else { "and nobody is free" }
 }
 
 fn why_cover_should_go(slot: Slot, role: Role, team: [Text]) -> Text? {

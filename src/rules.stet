@@ -1,6 +1,6 @@
 // The last check on a write before it's sent. It knows nothing of how the write was planned, apart
 // from the `goal`, which is the schedule as the last of the plan's writes will leave it.
-import ./leave { Leave, is_on_leave }
+import ./leave { Leave, is_marked_busy, is_on_leave }
 import ./schedule { Override, Role, Schedule, Span, Write, applied, is_of_cover }
 
 // Whether the rules hold at one moment, when a write takes the schedule from `before` to `after`.
@@ -18,7 +18,8 @@ spec fn is_safe_at(
       at >= now
         and before.duty(role, at).source is not :hand
         and not (after.duty(role, at).source is :cover
-          and is_on_leave(leave, after.duty(role, at).person, at))
+          and (is_on_leave(leave, after.duty(role, at).person, at)
+            or is_marked_busy(leave, after.duty(role, at).person, at)))
     }
   }
 }
@@ -45,6 +46,7 @@ spec fn is_nobody_free(schedule: Schedule, leave: Leave, at: Moment) -> Bool {
   every role: Role {
     every person in schedule.rotations.of(role).people {
       is_on_leave(leave, person, at)
+        or is_marked_busy(leave, person, at)
         or person == schedule.duty(:primary, at).person
         or person == schedule.duty(:backup, at).person
     }
@@ -140,8 +142,8 @@ fn passes_at(before: Schedule, after: Schedule, leave: Leave, now: Moment, at: M
 
   Role.all.all(role => {
     duty = becomes.of(role)
-    is_on_own_leave = duty.source is :cover and leave.is_away(duty.person, at)
-    duty == was.of(role) or (at >= now and was.of(role).source is not :hand and not is_on_own_leave)
+    is_unavailable = duty.source is :cover and not leave.is_available(duty.person, at)
+    duty == was.of(role) or (at >= now and was.of(role).source is not :hand and not is_unavailable)
   })
 }
 
@@ -167,7 +169,7 @@ fn has_free_person(schedule: Schedule, leave: Leave, at: Moment) -> Bool {
   on_call = schedule.duties(at)
   Role.all.any(
     role => schedule.rotations.of(role).people.any(
-      person => not leave.is_away(person, at)
+      person => leave.is_available(person, at)
         and person != on_call.primary.person
         and person != on_call.backup.person
     )
@@ -187,6 +189,7 @@ proof fn safety_lasts(
   require is_safe_at(before, after, leave, now, at)
   require at <= later < before.next_change(at), later < after.next_change(at)
   require every absence in leave.absences { not at < absence.span.start <= later }
+  require every row in leave.busy { not at < row.span.start <= later }
   claim is_safe_at(before, after, leave, now, later)
 
   schedule.duty_lasts(before, :primary, at, later)
@@ -210,6 +213,7 @@ proof fn no_fallback_lasts(
     not at < absence.span.start <= later and not at < absence.span.end <= later
   }
 
+  require every row in leave.busy { not at < row.span.end <= later }
   claim has_no_fallback_at(before, after, goal, leave, later)
 
   schedule.duty_lasts(before, :primary, at, later)

@@ -25,6 +25,14 @@ test "a write mustn't have someone cover during their leave" {
   expect not is_allowed([cover(:primary, "eve", 0, 12), cover(:primary, "dan", 0, 12)], :remove(1))
 }
 
+test "a write mustn't newly have someone cover while they're busy" {
+  leave = Leave { busy: [away("eve", 10, 11)] }
+  write = Write.add(cover(:primary, "eve", 0, 12))
+  before = daily("ann", "bob cat")
+  expect not allows(before, write, goal: before, leave, hour(0))
+  expect allows(applied(before, write), write, goal: before, leave, hour(0))
+}
+
 // Ann is primary and Bob is backup. Cat is covering for Ann, who is on leave.
 fn may_remove_cover(
   take goal: List<Override>,
@@ -79,7 +87,7 @@ test "a cut mustn't lengthen a cover, and a write has to name one that exists" {
 }
 
 test "the check allows exactly the writes that the model does" (seed: u64) {
-  world = worlds.random_world(seed)
+  world = each(worlds.random_world(seed), worlds.limited_world(seed))
   var rng = random.new(~seed), writes = List<Write>()
   for person in world.schedule.team() {
     span = worlds.random_span(edit rng)

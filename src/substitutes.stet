@@ -1,15 +1,15 @@
 // Decides who should be on call: where cover is needed, which cover stays, and who takes the rest.
 part proofs/substitutes
 
-import ./leave { Leave, is_on_leave }
+import ./leave { Leave, is_marked_busy, is_on_leave }
 import ./schedule { ByRole, Duty, Role, Schedule, Span, is_clash, is_in_rotation }
 import ./tally { Tally, capped, credit }
 import ./timeline { Slot, has_regulars, is_true_at }
 
 pub data Assignment { slot: Slot, planned: ByRole<Duty> }
 
-// Whoever is newly chosen as cover is in a rotation, and isn't on leave. And the plan only gives
-// one person both roles where it changes nothing.
+// Whoever is newly chosen as cover is in a rotation, and is neither on leave nor busy. And the plan
+// only gives one person both roles where it changes nothing.
 spec fn is_safe_choice(
   planned: ByRole<Duty>,
   schedule: Schedule,
@@ -21,6 +21,7 @@ spec fn is_safe_choice(
       if planned.of(role).source is :cover and planned.of(role) != schedule.duty(role, at) {
         is_in_rotation(schedule, planned.of(role).person)
           and not is_on_leave(leave, planned.of(role).person, at)
+          and not is_marked_busy(leave, planned.of(role).person, at)
       }
     }
 }
@@ -55,6 +56,7 @@ pub fn assign(schedule: Schedule, leave: Leave, window: Span, rest: Duration) ->
           every person: Text {
             if is_in_rotation(schedule, person) {
               is_on_leave(leave, person, at)
+                or is_marked_busy(leave, person, at)
                 or person == each.planned.primary.person
                 or person == each.planned.backup.person
             }
@@ -97,8 +99,11 @@ pub fn assign(schedule: Schedule, leave: Leave, window: Span, rest: Duration) ->
     filling_finishes(kept[i], half[i], board.drafts[i], board.team)
   }
 
-  assignments =
-    board.drafts[first..end].map(draft => Assignment { slot: draft.slot, planned: settle(draft) })
+  assignments = board.drafts[first..end].map(draft => Assignment {
+    slot: draft.slot,
+    planned: settle(draft, team),
+  })
+
   prove assignments.map(each => each.slot) == slots
   prove every i, each in assignments {
     each.slot == slots[i] and is_good_plan(each.slot, each.planned, board.team)
@@ -139,6 +144,7 @@ pub proof fn rerun_changes_nothing(
           and later.slot.regular == earlier.slot.regular
           and (every person: Text {
             later.slot.away.has(person) == earlier.slot.away.has(person)
+              and later.slot.busy.has(person) == earlier.slot.busy.has(person)
           }) {
         later.planned == later.slot.current
       }
@@ -181,7 +187,18 @@ fn Draft.has_on_call(self, person: Str) -> Bool {
 }
 
 fn Draft.is_free(self, person: Str) -> Bool {
-  not @slot.away.has(person) and not @has_on_call(person)
+  @slot.is_available(person) and not @has_on_call(person)
+}
+
+// Whether a role only has a gap because the person who is covering it is busy.
+fn Draft.has_busy_holder(self, role: Role, team: [Text]) -> Bool {
+  Duty { person, source } = @slot.current.of(role)
+  @duties.of(role) is none
+    and source is :cover
+    and @slot.busy.has(person)
+    and team.has(person)
+    and not @slot.away.has(person)
+    and not @has_on_call(person)
 }
 
 // Only a rotation's turn is ever covered, since an override entered by hand stays in effect.
@@ -215,9 +232,14 @@ fn keep_good_cover(slot: Slot, team: [Text]) -> Draft {
   draft
 }
 
-// Gives each role that found no substitute back to its regular, unless they'd then have both.
-// In that case, whatever cover is keeping them from it stays.
-fn settle(draft: Draft) -> ByRole<Duty> {
+// A role that found no substitute stays with its holder, if they're only busy. Otherwise it goes
+// back to its regular, unless they'd then have both. In that case, whatever cover is keeping them
+// from it stays.
+fn settle(take draft: Draft, team: [Text]) -> ByRole<Duty> {
+  for role in Role.all {
+    if draft.has_busy_holder(role, team) { draft.duties.of(role) = draft.slot.current.of(role) }
+  }
+
   slot = draft.slot
   var planned = ByRole {
     primary: draft.duties.primary else slot.regular.primary,
@@ -262,6 +284,10 @@ fn Board.fill(edit self, role: Role, rotation: schedule.Rotation) {
   claim @team == old @team and @drafts.size == old @drafts.size
   claim every i, draft in @drafts { is_filled((old @drafts)[i], draft, role, @team) }
 
+  for at in 0..@drafts.size {
+    for either in Role.all { @keep_busy_cover(at, either) }
+  }
+
   var at = 0
   while at < @drafts.size {
     // The drafts before `at` are filled as far as they can be, and the rest are untouched.
@@ -282,6 +308,15 @@ fn Board.fill(edit self, role: Role, rotation: schedule.Rotation) {
     }
 
     at = chosen.end
+  }
+}
+
+// Leaves cover with its busy holder if nobody can take it. `settle` would do that too, but too late
+// for it to count toward their rest and hours when other gaps are handed out.
+fn Board.keep_busy_cover(edit self, at: Size, role: Role) {
+  draft = @drafts[at]
+  if draft.has_busy_holder(role, @team) and not @team.any(person => draft.is_free(person)) {
+    @give(at, role, draft.slot.current.of(role).person)
   }
 }
 

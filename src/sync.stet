@@ -154,7 +154,7 @@ fn make_plan(snapshot: Snapshot, job: Job, now: Moment, planned_until: Moment? =
 fn check_names(schedule: Schedule, approved: Leave, now: Moment) {
   by_hand = schedule.without_cover().overrides
   known = Set.of(schedule.team() + by_hand.map(override => override.person))
-  for absence in approved.absences {
+  for absence in approved.absences + approved.busy {
     if absence.span.end > now and not known.has(absence.person) {
       fail Failure.unknown_person(absence.person)
     }

@@ -1,5 +1,5 @@
 // Cuts time into slots within which nothing changes.
-import ./leave { Leave, is_on_leave }
+import ./leave { Leave, is_marked_busy, is_on_leave }
 import ./schedule { ByRole, Duty, Schedule, Span, duty_lasts, regular_lasts }
 
 // Cover counts toward someone's tally for this long. Without a limit, a newcomer would be given all
@@ -9,15 +9,21 @@ pub const history_days = 90
 pub data Slot {
   span: Span,
   away: List<Text>,
+  busy: List<Text>,
   current: ByRole<Duty>,
   regular: ByRole<Duty>,  // who would be on call without any cover
 }
 
-// Whether what a slot says of who is on call and who is away is true at one moment.
+pub fn Slot.is_available(self, person: Str) -> Bool {
+  not @away.has(person) and not @busy.has(person)
+}
+
+// Whether what a slot says of who is on call, away and busy is true at one moment.
 pub spec fn is_true_at(slot: Slot, schedule: Schedule, leave: Leave, at: Moment) -> Bool {
   slot.current.primary == schedule.duty(:primary, at)
     and slot.current.backup == schedule.duty(:backup, at)
     and every person: Text { slot.away.has(person) == is_on_leave(leave, person, at) }
+    and every person: Text { slot.busy.has(person) == is_marked_busy(leave, person, at) }
 }
 
 pub spec fn has_regulars(slot: Slot) -> Bool {
@@ -55,6 +61,7 @@ pub fn survey(schedule: Schedule, leave: Leave, span: Span) -> List<Slot> {
     slot = Slot {
       span: Span { start, end },
       away: leave.people_away(start),
+      busy: leave.people_busy(start),
       current: schedule.duties(start),
       regular: uncovered.duties(start),
     }

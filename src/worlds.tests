@@ -53,6 +53,18 @@ pub fn random_world(seed: u64) -> World {
   }
 }
 
+// Returns the same team, with limits on who can be chosen.
+pub fn limited_world(seed: u64) -> World {
+  var world = random_world(seed), rng = random.new(seed ^ 0x5555_5555)
+  team = world.schedule.team()
+  world.leave.busy = List.filled_by(rng.below(5), _ => Absence {
+    person: team[rng.below(team.size)],
+    span: random_span(edit rng),
+  })
+
+  world
+}
+
 pub fn random_rotation(edit rng: random.Rng, people: [Text]) -> Rotation {
   Rotation {
     start: hour(rng.below(9) - 4),
@@ -99,9 +111,16 @@ pub fn on_leave(world: World, person: Str, at: Int) -> Bool {
   )
 }
 
+pub fn is_busy(world: World, person: Str, at: Int) -> Bool {
+  world.leave.busy.any(
+    each => each.person == person and each.span.start <= hour(at) < each.span.end
+  )
+}
+
 fn has_free_person(world: World, schedule: Schedule, at: Int) -> Bool {
   (schedule.rotations.primary.people + schedule.rotations.backup.people).any(
     person => not on_leave(world, person, at)
+      and not is_busy(world, person, at)
       and Role.all.all(role => holder(schedule, role, at).person != person)
   )
 }
@@ -114,7 +133,10 @@ fn is_all_well(world: World, schedule: Schedule, at: Int) -> Bool {
     regular = holder(schedule, role, at, skips_cover: true)
     other_regular = holder(schedule, role.other(), at, skips_cover: true)
     is_needed = on_leave(world, regular.person, at) or regular.person == other_regular.person
-    is_good_cover = is_needed and not regular.is_by_hand and team.has(on_call.person)
+    is_good_cover = is_needed
+      and not regular.is_by_hand
+      and team.has(on_call.person)
+      and not is_busy(world, on_call.person, at)
     not on_leave(world, on_call.person, at) and (not on_call.is_cover or is_good_cover)
   })
 }
@@ -135,8 +157,8 @@ fn last_hour(schedule: Schedule) -> Int {
   schedule.overrides.map(each => (each.span.end - hour(0)) / 1h).max() else first_hour
 }
 
-// Whether one write, which took `before` to `after` on the way to `goal`, kept rules 1, 2, 3, 5
-// and 6.
+// Whether one write, which took `before` to `after` on the way to `goal`, kept all of the rules
+// but 4.
 pub fn keeps_rules(world: World, before: Schedule, after: Schedule, goal: Schedule) -> Bool {
   if before.overrides.filter(each => not each.is_cover)
       != after.overrides.filter(each => not each.is_cover) {
@@ -153,6 +175,7 @@ pub fn keeps_rules(world: World, before: Schedule, after: Schedule, goal: Schedu
         return false
       }
 
+      if now.is_cover and is_busy(world, now.person, at) { return false }
       if not on_leave(world, now.person, at) { continue }
       if now != holder(goal, role, at) { return false }
       if not now.is_by_hand and has_free_person(world, goal, at) { return false }
@@ -204,6 +227,17 @@ pub fn check_run(world: World, all: [Schedule]) {
         expect all.all(state => not on_leave(world, holder(state, role, at).person, at))
       }
 
+      // Being busy never hands the pager back to someone on leave.
+      first = holder(start, role, at)
+      if first.is_cover
+          and not last.is_cover
+          and not last.is_by_hand
+          and on_leave(world, last.person, at) {
+        expect on_leave(world, first.person, at)
+          or not start.team().has(first.person)
+          or holder(end, role.other(), at).person == first.person
+      }
+
       // No cover is left duplicated or hidden.
       copies = end.overrides.count(
         each => each.is_cover and each.role == role and each.span.start <= hour(at) < each.span.end
@@ -246,4 +280,20 @@ test "the rules hold in the same 2,000 teams every time" {
     world = random_world(u64(seed))
     check_run(world, states(world, world.schedule))
   }
+}
+
+fn check_limited(seed: u64) {
+  world = limited_world(seed)
+  for stopped in states(world, world.schedule) { check_run(world, states(world, stopped)) }
+}
+
+test "with limits, a run keeps the rules, and so does a rerun from wherever it stopped" (
+  seed: u64,
+) {
+  check_limited(seed)
+}
+
+test "with limits, the rules hold in the same 1,000 teams every time" {
+  set_time_limit(120s)
+  for seed in 0..1000 { check_limited(u64(seed)) }
 }

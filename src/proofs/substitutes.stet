@@ -119,13 +119,15 @@ spec fn is_settled(slot: Slot, current: ByRole<Duty>, team: [Text]) -> Bool {
 
 proof fn plan_is_settled(draft: Draft, team: [Text]) {
   require is_finished(draft, team)
-  claim is_settled(draft.slot, settle(draft), team)
+  claim is_settled(draft.slot, settle(draft, team), team)
 }
 
 proof fn settled_stays(kept: Draft, half: Draft, full: Draft, team: [Text]) {
   require kept.duties == kept_duties(kept.slot, kept.slot.current, team)
   require is_filled(kept, half, :primary, team), is_filled(half, full, :backup, team)
-  claim if is_settled(kept.slot, kept.slot.current, team) { settle(full) == kept.slot.current }
+  claim if is_settled(kept.slot, kept.slot.current, team) {
+    settle(full, team) == kept.slot.current
+  }
 }
 
 proof fn filling_finishes(kept: Draft, half: Draft, full: Draft, team: [Text]) {
@@ -136,5 +138,5 @@ proof fn filling_finishes(kept: Draft, half: Draft, full: Draft, team: [Text]) {
 
 proof fn settling_is_good(draft: Draft, team: [Text]) {
   require is_finished(draft, team)
-  claim is_good_plan(draft.slot, settle(draft), team)
+  claim is_good_plan(draft.slot, settle(draft, team), team)
 }
