@@ -1,0 +1,148 @@
+// When each person is on cover, and how much more the cap lets them take.
+import ./leave { Leave }
+import ./schedule { ByRole, Duty, Schedule, Span }
+import ./timeline
+
+// Nobody is given more than `limit` of cover in any `period`, whenever that begins.
+pub data Cap { limit: Duration, period: Duration = 168h } where 1m <= limit <= period
+
+// A person's spans are in no order, and don't overlap.
+pub type Ledger { pub readonly cap: Cap, by_person: Map<Text, List<Span>> = Map() }
+
+pub fn Ledger.new(cap: Cap) -> Ledger { Ledger { cap } }
+
+// Returns the cover that a schedule has in effect, in every period that touches a minute of `span`.
+pub fn around(schedule: Schedule, span: Span, cap: Cap) -> Ledger {
+  margin = cap.period + 1m
+  within(schedule, Span { start: span.start - margin, end: span.end + margin }, cap)
+}
+
+pub fn within(schedule: Schedule, span: Span, cap: Cap) -> Ledger {
+  var ledger = Ledger.new(cap)
+  for slot in timeline.survey(schedule, Leave {}, span) {
+    for person in people_covering(slot.current) { ledger.push(person, slot.span) }
+  }
+
+  ledger
+}
+
+// Someone who covers both roles is only listed once.
+pub fn people_covering(duties: ByRole<Duty>) -> List<Text> {
+  var people = List<Text>()
+  if duties.primary.source is :cover { people.push(duties.primary.person) }
+  if duties.backup.source is :cover and duties.backup != duties.primary {
+    people.push(duties.backup.person)
+  }
+
+  people
+}
+
+fn Ledger.push(edit self, person: Str, span: Span) {
+  @by_person.get_or_insert(person, []).push(span)
+}
+
+// Time that the person already has isn't counted again.
+pub fn Ledger.add(edit self, person: Str, span: Span) {
+  @remove(person, span)
+  @push(person, span)
+}
+
+pub fn Ledger.remove(edit self, person: Str, span: Span) {
+  edit spans = @by_person.get(person) else return
+  var kept = List<Span>()
+  for held in spans {
+    if held.start < span.start { kept.push(Span { ..held, end: min(held.end, span.start) }) }
+    if held.end > span.end { kept.push(Span { ..held, start: max(held.start, span.end) }) }
+  }
+
+  spans = kept
+}
+
+// Returns the person's cover in the periods that begin from `first` to `last`.
+fn Ledger.near(self, person: Str, first: Moment, last: Moment) -> List<Span> {
+  spans = @by_person.get(person) else return []
+  end = last + @cap.period
+  spans.filter(held => held.end > first and held.start < end)
+}
+
+// Returns the microseconds of cover in the period that begins at `start`.
+fn Cap.total(self, spans: [Span], start: Moment) -> Int {
+  end = start + @period
+  spans.sum(held => max((min(held.end, end) - max(held.start, start)).micros(), 0))
+}
+
+// Looks at the periods that begin from `first` to `last`, and returns the start of one in which the
+// person has more than `limit`. It prefers a late one, so that callers can skip further.
+fn Ledger.period_over(self, person: Str, first: Moment, last: Moment, limit: Duration) -> Moment? {
+  spans = @near(person, first, last)
+
+  // As a period slides, its total only stops rising where it starts or ends with some cover.
+  starts = [first, last] + spans.map(held => held.start) + spans.map(held => held.end - @cap.period)
+  starts.filter(start => first <= start <= last and @cap.total(spans, start) > limit.micros()).max()
+}
+
+// Whether the person is over the cap in any period that touches `span`.
+pub fn Ledger.is_over(self, person: Str, span: Span) -> Bool {
+  @period_over(person, span.start - @cap.period, span.end, @cap.limit) is not none
+}
+
+// Returns the moment up to which the person could cover `span` from its start, without passing the
+// cap. That's its start if they have less than a minute left.
+pub fn Ledger.reach(self, person: Str, span: Span) -> Moment {
+  claim span.start <= result <= span.end
+
+  first = span.start - @cap.period
+  spans = @near(person, first, span.start).sorted_by(held => held.start)
+  var end = max(span.end, span.start + 1m)
+
+  // Moving a period to begin where some cover does never lowers its total.
+  for start in [first, span.start] + spans.map(held => held.start) {
+    if not first <= start <= span.start { continue }
+    room = @cap.limit - 1us * @cap.total(spans, start)
+    if room < 0s { return span.start }
+    full = after_adding(spans, span.start, room)
+    if full < start + @cap.period { end = min(end, full) }
+  }
+
+  if end - span.start < 1m { span.start } else { min(end, span.end) }
+}
+
+// Returns the latest end for new cover from `start` that adds only `amount` to the sorted `spans`.
+fn after_adding(spans: [Span], start: Moment, amount: Duration) -> Moment {
+  var end = start + amount
+  for held in spans {
+    if held.end > start and held.start <= end { end += held.end - max(held.start, start) }
+  }
+
+  end
+}
+
+// Returns the first moment at which any of the people could begin to cover, which is the start of
+// `span` or a whole minute in it. Returns its end if there's none.
+pub fn Ledger.first_room(self, people: [Text], span: Span) -> Moment {
+  claim result <= span.end
+
+  var first = span.end
+  for person in people {
+    var at = span.start
+    while at < first and @reach(person, Span { start: at, end: first }) == at {
+      at = max(at + 1m, @full_until(person, at)).round_down(1m)
+    }
+
+    first = min(first, at)
+  }
+
+  first
+}
+
+// Returns how far a search for room can skip from `at`. A period that's full has none, except in
+// cover that the person already holds.
+fn Ledger.full_until(self, person: Str, at: Moment) -> Moment {
+  start = @period_over(person, at - @cap.period, at, @cap.limit - 1m) else return at
+  var end = start + @cap.period
+  for held in @near(person, at, at) {
+    if held.start > at { end = min(end, held.start) }
+  }
+
+  end
+}
