@@ -9,6 +9,33 @@ pub data Cap { limit: Duration, period: Duration = 168h } where 1m <= limit <= p
 // A person's spans are in no order, and don't overlap.
 pub type Ledger { pub readonly cap: Cap, by_person: Map<Text, List<Span>> = Map() }
 
+// The microseconds from `start` up to `end` for which the ledger has a person on cover.
+pub spec fn Ledger.time_held(self, person: Str, start: Moment, end: Moment) -> Int {
+  spans = @by_person.get(person) else return 0
+  spans.sum(held => overlap(held, start, end))
+}
+
+spec fn overlap(held: Span, start: Moment, end: Moment) -> Int {
+  max(min(held.end.micros(), end.micros()) - max(held.start.micros(), start.micros()), 0)
+}
+
+// Whether the person is within the cap in every period that includes `at`.
+pub spec fn Ledger.is_within_at(self, person: Str, at: Moment) -> Bool {
+  every start: Moment {
+    if start <= at < start + @cap.period {
+      @time_held(person, start, start + @cap.period) <= @cap.limit.micros()
+    }
+  }
+}
+
+// Whether the minute of `at` touches a period in which the person has less than a minute left.
+pub spec fn Ledger.is_full_at(self, person: Str, at: Moment) -> Bool {
+  any start: Moment {
+    at.round_down(1m) - @cap.period <= start <= at.round_down(1m) + 1m
+      and @time_held(person, start, start + @cap.period) > (@cap.limit - 1m).micros()
+  }
+}
+
 pub fn Ledger.new(cap: Cap) -> Ledger { Ledger { cap } }
 
 // Returns the cover that a schedule has in effect, in every period that touches a minute of `span`.
@@ -83,7 +110,27 @@ fn Ledger.period_over(self, person: Str, first: Moment, last: Moment, limit: Dur
 
 // Whether the person is over the cap in any period that touches `span`.
 pub fn Ledger.is_over(self, person: Str, span: Span) -> Bool {
+  claim every at: Moment {
+    if not result and span.has(at) { @is_within_at(person, at) }
+  }
+
   @period_over(person, span.start - @cap.period, span.end, @cap.limit) is not none
+}
+
+// Whether the cap leaves the person no room anywhere in `span`.
+pub fn Ledger.is_full(self, person: Str, span: Span) -> Bool {
+  claim every at: Moment {
+    if result and span.has(at) { @is_full_at(person, at) }
+  }
+
+  var minute = span.start.round_down(1m)
+  while minute < span.end {
+    start =
+      @period_over(person, minute - @cap.period, minute + 1m, @cap.limit - 1m) else return false
+    minute = max(minute + 1m, (start + @cap.period).round_down(1m))
+  }
+
+  true
 }
 
 // Returns the moment up to which the person could cover `span` from its start, without passing the

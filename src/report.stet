@@ -3,6 +3,7 @@ import printf
 import unicode
 import zone
 import ./leave { Leave }
+import ./ledger { Cap, Ledger }
 import ./schedule { Duty, Override, Role, Schedule, Span, Write, is_clash }
 import ./tally { Tally, capped, time_on_cover }
 import ./timeline { Slot }
@@ -35,7 +36,13 @@ fn local_time(at: Moment, team_zone: zone.Zone) -> Text {
 pub data Summary { text: Text, needs_attention: Bool }
 
 // Returns the timeline, the tallies, and anything that a person still has to sort out.
-pub fn summary(schedule: Schedule, leave: Leave, window: Span, team_zone: zone.Zone) -> Summary {
+pub fn summary(
+  schedule: Schedule,
+  leave: Leave,
+  window: Span,
+  team_zone: zone.Zone,
+  cap: Cap? = none,
+) -> Summary {
   // The two columns meet at the start of the window, so no moment is in both.
   claim before tally_table(_, served, to_come) {
     every person: Text {
@@ -55,7 +62,8 @@ pub fn summary(schedule: Schedule, leave: Leave, window: Span, team_zone: zone.Z
   }
 
   text.add("\nCover\n{tally_table(schedule.team(), served, to_come)}")
-  rows = problems(slots, schedule.team(), team_zone)
+  held = cap.map(each => ledger.around(schedule, window, each))
+  rows = problems(slots, schedule.team(), held, team_zone)
   if not rows.is_empty() {
     text.add("\nNeeds attention\n{unicode.format_table(rows, [])}")
   }
@@ -100,16 +108,23 @@ fn tally_table(team: [Text], served: Tally, to_come: Tally) -> Text {
 
 fn hours_text(length: Duration) -> Text { "{length / 1h}h{(length / 1m % 60).zero_pad(2)}" }
 
-fn problems(slots: [Slot], team: [Text], team_zone: zone.Zone) -> List<List<Text>> {
+fn problems(
+  slots: [Slot],
+  team: [Text],
+  ledger: Ledger?,
+  team_zone: zone.Zone,
+) -> List<List<Text>> {
   var rows = List<List<Text>>()
-  for run in slots.chunks_by(slot => problems_in(slot, team)) {
-    for problem in problems_in(run[0], team) { rows.push(from_and_to(run, team_zone) + [problem]) }
+  for run in slots.chunks_by(slot => problems_in(slot, team, ledger)) {
+    for problem in problems_in(run[0], team, ledger) {
+      rows.push(from_and_to(run, team_zone) + [problem])
+    }
   }
 
   rows
 }
 
-fn problems_in(slot: Slot, team: [Text]) -> List<Text> {
+fn problems_in(slot: Slot, team: [Text], ledger: Ledger?) -> List<Text> {
   var found = List<Text>()
   if is_clash(slot.current) {
     found.push("{slot.current.primary.person} is both primary and backup")
@@ -118,29 +133,36 @@ fn problems_in(slot: Slot, team: [Text]) -> List<Text> {
   for role in Role.all {
     duty = slot.current.of(role)
     if slot.away.has(duty.person) {
-      found.push("{duty.person} is {role.name} while on leave, {why_not_covered(slot, duty, team)}")
+      reason = why_not_covered(slot, duty, team, has_cap: ledger is not none)
+      found.push("{duty.person} is {role.name} while on leave, {reason}")
     } else if why_cover_should_go(slot, role, team) is some(why) {
       found.push("{duty.person} is still {role.name}, though {why}, so that nobody has both roles")
     }
 
-    if duty.source is :cover and slot.busy.has(duty.person) and not slot.away.has(duty.person) {
+    if duty.source is not :cover { continue }
+    if slot.busy.has(duty.person) and not slot.away.has(duty.person) {
       found.push("{duty.person} is covering {role.name} while busy")
+    }
+
+    if ledger is some(held) and held.is_over(duty.person, slot.span) {
+      found.push("{duty.person} is covering {role.name} over the cap")
     }
   }
 
   found
 }
 
-fn why_not_covered(slot: Slot, duty: Duty, team: [Text]) -> Text {
+fn why_not_covered(slot: Slot, duty: Duty, team: [Text], has_cap: Bool) -> Text {
   if duty.source is :hand { return "by an override entered by hand" }
   if is_clash(slot.regular) and Role.all.all(role => slot.regular.of(role).source is :hand) {
     return "since overrides entered by hand would give {slot.regular.primary.person} both roles"
   }
 
+  // The plan is finished, so someone who could cover and isn't busy has to be at the cap.
   is_anyone_held_back = team.any(
     person => not slot.away.has(person)
       and Role.all.all(role => slot.current.of(role).person != person)
-      and slot.busy.has(person)
+      and (has_cap or slot.busy.has(person))
   )
   if is_anyone_held_back { "and nobody is free within their limits" } else { "and nobody is free" }
 }

@@ -1,5 +1,5 @@
 import tzdata
-import ./samples { away, by_hand, cover, daily, hour, hours }
+import ./samples { away, by_hand, cover, daily, hour, hours, quiet }
 
 fn utc() -> zone.Zone { zone.Zone.new_utc() }
 
@@ -48,6 +48,19 @@ test "cover for canceled leave is listed if two people couldn't swap back" {
       Mon 2027-03-01 01:00 UTC  Mon 2027-03-01 02:00 UTC  ann is still backup, though bob isn't on leave, so that nobody has both roles
 
       """
+}
+
+test "cover still to come is listed if it's in any 168 hours that are over the cap" {
+  schedule = quiet([
+    cover(:primary, "cat", -24, 0),
+    cover(:backup, "cat", 143, 145),
+    cover(:primary, "cat", 200, 210),
+  ])
+  leave = Leave { absences: [away("bob", 143, 145), away("ann", 200, 210)] }
+  expect not summary(schedule, leave, hours(0, 240), utc(), Cap { limit: 25h }).needs_attention
+  shown = summary(schedule, leave, hours(0, 240), utc(), Cap { limit: 24h })
+  expect shown.text.cut_text("Needs attention\n").1
+    == "Sat 2027-03-06 23:00 UTC  Sun 2027-03-07 01:00 UTC  cat is covering backup over the cap\n"
 }
 
 test "a change is one line, in local time" {

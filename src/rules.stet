@@ -1,6 +1,8 @@
 // The last check on a write before it's sent. It knows nothing of how the write was planned, apart
-// from the `goal`, which is the schedule as the last of the plan's writes will leave it.
+// from the `goal`, which is the schedule as the last of the plan's writes will leave it. If there's
+// a cap, `ledger` has the goal's cover.
 import ./leave { Leave, is_marked_busy, is_on_leave }
+import ./ledger { Ledger }
 import ./schedule { Override, Role, Schedule, Span, Write, applied, is_of_cover }
 
 // Whether the rules hold at one moment, when a write takes the schedule from `before` to `after`.
@@ -31,24 +33,36 @@ spec fn has_no_fallback_at(
   after: Schedule,
   goal: Schedule,
   leave: Leave,
+  ledger: Ledger?,
   at: Moment,
 ) -> Bool {
   every role: Role {
     if after.duty(role, at) != before.duty(role, at)
         and is_on_leave(leave, after.duty(role, at).person, at) {
       after.duty(role, at) == goal.duty(role, at)
-        and (after.duty(role, at).source is :hand or is_nobody_free(goal, leave, at))
+        and (after.duty(role, at).source is :hand or is_nobody_free(goal, leave, ledger, at))
     }
   }
 }
 
-spec fn is_nobody_free(schedule: Schedule, leave: Leave, at: Moment) -> Bool {
+spec fn is_nobody_free(schedule: Schedule, leave: Leave, ledger: Ledger?, at: Moment) -> Bool {
   every role: Role {
     every person in schedule.rotations.of(role).people {
       is_on_leave(leave, person, at)
         or is_marked_busy(leave, person, at)
+        or (ledger is some(held) and held.is_full_at(person, at))
         or person == schedule.duty(:primary, at).person
         or person == schedule.duty(:backup, at).person
+    }
+  }
+}
+
+// Whether rule 7 holds at one moment.
+spec fn keeps_cap_at(before: Schedule, after: Schedule, ledger: Ledger?, at: Moment) -> Bool {
+  held = ledger else return true
+  every role: Role {
+    if after.duty(role, at) != before.duty(role, at) and after.duty(role, at).source is :cover {
+      held.is_within_at(after.duty(role, at).person, at)
     }
   }
 }
@@ -57,7 +71,14 @@ spec fn entered_by_hand(schedule: Schedule) -> [Override] {
   schedule.overrides.filter(override => not override.is_cover)
 }
 
-pub fn allows(before: Schedule, write: Write, goal: Schedule, leave: Leave, now: Moment) -> Bool {
+pub fn allows(
+  before: Schedule,
+  write: Write,
+  goal: Schedule,
+  leave: Leave,
+  now: Moment,
+  ledger: Ledger? = none,
+) -> Bool {
   claim if result { is_of_cover(write, before) }
   claim if result {
     entered_by_hand(applied(before, write)) == entered_by_hand(before)
@@ -69,8 +90,12 @@ pub fn allows(before: Schedule, write: Write, goal: Schedule, leave: Leave, now:
 
   claim if result {
     every at: Moment {
-      has_no_fallback_at(before, applied(before, write), goal, leave, at)
+      has_no_fallback_at(before, applied(before, write), goal, leave, ledger, at)
     }
+  }
+
+  claim if result {
+    every at: Moment { keeps_cap_at(before, applied(before, write), ledger, at) }
   }
 
   span = cover_written(before, write) else return false
@@ -85,13 +110,17 @@ pub fn allows(before: Schedule, write: Write, goal: Schedule, leave: Leave, now:
     }
 
     invariant every earlier: Moment {
-      if span.start <= earlier < at { has_no_fallback_at(before, after, goal, leave, earlier) }
+      if span.start <= earlier < at {
+        has_no_fallback_at(before, after, goal, leave, ledger, earlier)
+      }
     }
 
-    if not passes_at(before, after, leave, now, at) { return false }
-    if falls_back_at(before, after, goal, leave, at) { return false }
     limit = min(min(before.next_change(at), after.next_change(at)), goal.next_change(at))
     next = leave.next_change(at, limit)
+    part = Span { start: at, end: next }
+    if not passes_at(before, after, leave, now, at) { return false }
+    if falls_back_in(before, after, goal, leave, ledger, part) { return false }
+    if breaks_cap_in(before, after, ledger, part) { return false }
     prove every later: Moment {
       if at <= later < next { is_safe_at(before, after, leave, now, later) }
     } by {
@@ -99,9 +128,11 @@ pub fn allows(before: Schedule, write: Write, goal: Schedule, leave: Leave, now:
     }
 
     prove every later: Moment {
-      if at <= later < next { has_no_fallback_at(before, after, goal, leave, later) }
+      if at <= later < next {
+        has_no_fallback_at(before, after, goal, leave, ledger, later)
+      }
     } by {
-      no_fallback_lasts(before, after, goal, leave, at, later)
+      no_fallback_lasts(before, after, goal, leave, ledger, at, later)
     }
 
     at = next
@@ -110,7 +141,7 @@ pub fn allows(before: Schedule, write: Write, goal: Schedule, leave: Leave, now:
   prove every outside: Moment {
     if not span.has(outside) {
       is_safe_at(before, after, leave, now, outside)
-        and has_no_fallback_at(before, after, goal, leave, outside)
+        and has_no_fallback_at(before, after, goal, leave, ledger, outside)
     }
   } by {
     unchanged_outside(before, write, span, :primary, outside)
@@ -147,33 +178,52 @@ fn passes_at(before: Schedule, after: Schedule, leave: Leave, now: Moment, at: M
   })
 }
 
-fn falls_back_at(
+// This and the next two look at a `part` of the time in which no duty and no leave changes.
+fn falls_back_in(
   before: Schedule,
   after: Schedule,
   goal: Schedule,
   leave: Leave,
-  at: Moment,
+  ledger: Ledger?,
+  part: Span,
 ) -> Bool {
-  claim result == not has_no_fallback_at(before, after, goal, leave, at)
+  claim if ledger is none {
+    result == not has_no_fallback_at(before, after, goal, leave, ledger, part.start)
+  }
 
+  at = part.start
   Role.all.any(role => {
     duty = after.duty(role, at)
     if duty == before.duty(role, at) or not leave.is_away(duty.person, at) { return false }
-    duty != goal.duty(role, at) or (duty.source is not :hand and has_free_person(goal, leave, at))
+    duty != goal.duty(role, at)
+      or (duty.source is not :hand and has_free_person(goal, leave, ledger, part))
   })
 }
 
-fn has_free_person(schedule: Schedule, leave: Leave, at: Moment) -> Bool {
-  claim result == not is_nobody_free(schedule, leave, at)
+fn has_free_person(schedule: Schedule, leave: Leave, ledger: Ledger?, part: Span) -> Bool {
+  claim if ledger is none {
+    result == not is_nobody_free(schedule, leave, ledger, part.start)
+  }
 
-  on_call = schedule.duties(at)
+  on_call = schedule.duties(part.start)
   Role.all.any(
     role => schedule.rotations.of(role).people.any(
-      person => leave.is_available(person, at)
+      person => leave.is_available(person, part.start)
         and person != on_call.primary.person
         and person != on_call.backup.person
+        and not (ledger is some(held) and held.is_full(person, part))
     )
   )
+}
+
+fn breaks_cap_in(before: Schedule, after: Schedule, ledger: Ledger?, part: Span) -> Bool {
+  held = ledger else return false
+  Role.all.any(role => {
+    duty = after.duty(role, part.start)
+    duty != before.duty(role, part.start)
+      and duty.source is :cover
+      and held.is_over(duty.person, part)
+  })
 }
 
 // ## Lemmas
@@ -203,10 +253,11 @@ proof fn no_fallback_lasts(
   after: Schedule,
   goal: Schedule,
   leave: Leave,
+  ledger: Ledger?,
   at: Moment,
   later: Moment,
 ) {
-  require has_no_fallback_at(before, after, goal, leave, at)
+  require has_no_fallback_at(before, after, goal, leave, ledger, at)
   require at <= later < before.next_change(at), later < after.next_change(at)
   require later < goal.next_change(at)
   require every absence in leave.absences {
@@ -214,7 +265,7 @@ proof fn no_fallback_lasts(
   }
 
   require every row in leave.busy { not at < row.span.end <= later }
-  claim has_no_fallback_at(before, after, goal, leave, later)
+  claim has_no_fallback_at(before, after, goal, leave, ledger, later)
 
   schedule.duty_lasts(before, :primary, at, later)
   schedule.duty_lasts(before, :backup, at, later)

@@ -1,5 +1,6 @@
 import random
 import ./leave { Absence }
+import ./ledger { Cap }
 import ./samples { away, by_hand, cover, daily, hour, hours }
 import ./worlds
 
@@ -56,6 +57,43 @@ test "the pager only falls back to someone on leave while nobody is free" {
   expect may_remove_cover([], [away("cat", 0, 24), away("dan", 0, 24)])
   expect not may_remove_cover([], [away("cat", 0, 24), away("dan", 0, 23)])
   expect not may_remove_cover([], [])
+}
+
+fn is_allowed_by_cap(before: Schedule, write: Write, goal: Schedule) -> Bool {
+  leave = Leave { absences: [away("ann", 0, 400)] }
+  allows(
+    before,
+    write,
+    goal,
+    leave,
+    hour(0),
+    ledger.around(goal, hours(0, 400), Cap { limit: 24h }),
+  )
+}
+
+test "a write mustn't give cover that leaves someone over the cap when the plan is finished" {
+  before = daily("ann", "bob", [cover(:backup, "cat", 168, 192)])
+  for (start, end, is_within) in [
+    (0, 24, true),
+    (24, 25, false),
+    (335, 336, false),
+    (336, 360, true),
+  ] {
+    write = Write.add(cover(:primary, "cat", start, end))
+    expect is_allowed_by_cap(before, write, applied(before, write)) == is_within
+    expect is_allowed_by_cap(before, write, applied(applied(before, write), :remove(0)))
+  }
+}
+
+test "under a cap, the pager only falls back until somebody has room" {
+  (end, is_allowed_to) = each((168, true), (169, false))
+  before = samples.quiet([
+    cover(:primary, "cat", 0, 24),
+    cover(:primary, "dan", 24, 48),
+    cover(:primary, "eve", 48, 72),
+    cover(:primary, "zed", 72, end),
+  ])
+  expect is_allowed_by_cap(before, :remove(3), applied(before, :remove(3))) == is_allowed_to
 }
 
 test "an override entered by hand may come back into effect during leave" {
