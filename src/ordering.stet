@@ -3,34 +3,106 @@
 // Within a role, new cover goes on top of the old before the old is cut away, so each moment passes
 // straight from one person to the next. Between the roles, the backup first makes way wherever
 // they're about to become primary. Then the primary changes, and then the rest of the backup.
-import ./schedule { ByRole, Duty, Override, Role, Schedule, Span, Write, is_clash }
+import ./leave { Leave }
+import ./ledger { Cap, Ledger }
+import ./schedule { ByRole, Duty, Override, Role, Schedule, Span, Write, is_clash, is_swap }
 import ./substitutes { Assignment }
+import ./timeline { Slot }
 
-// Returns the writes that take `schedule` to `assignments`, which fill `window`.
-pub fn writes(schedule: Schedule, assignments: [Assignment], window: Span) -> List<Write> {
-  team = schedule.team()
-  routes = assignments.map(assignment => route(assignment, team))
+// Plans the cover for `window`, and returns the writes that take `schedule` there.
+pub fn writes(
+  schedule: Schedule,
+  leave: Leave,
+  window: Span,
+  rest: Duration,
+  cap: Cap?,
+) -> List<Write> {
   var editor = Editor { schedule, now: window.start }
+  var assignments = substitutes.assign(schedule, leave, window, rest, cap)
 
-  making_way = routes.map(each => Goal { span: each.span, duty: each.interim_backup })
-  editor.add_cover(:backup, making_way)
-
-  // This cut is put off if it can be, since it may copy cover that's about to be replaced.
-  if making_way.any(goal => not editor.has_reached(:backup, goal)) {
-    editor.cut_cover(:backup, making_way)
+  // Under a cap, cover that passes on leaves its old holder with room for more. So cover is added
+  // until nobody can take any more, and only then does the pager go back to anyone on leave.
+  while cap is not none {
+    made = editor.writes.size
+    editor.follow(
+      routes(editor.schedule, assignments.map(each => only_adding(each)), window, cap),
+      is_last: false,
+    )
+    if editor.writes.size == made { break }
+    assignments = substitutes.assign(editor.schedule, leave, window, rest, cap)
   }
 
-  for role in Role.all {
-    goals = routes.map(each => Goal { span: each.span, duty: each.planned.of(role) })
-    editor.add_cover(role, goals)
-    editor.cut_cover(role, goals)
-  }
-
+  editor.follow(routes(editor.schedule, assignments, window, cap), is_last: true)
   editor.writes
+}
+
+// Puts off giving a role back to its regular, unless a swap or the new cover depends on that.
+fn only_adding(assignment: Assignment) -> Assignment {
+  Assignment { slot, planned } = assignment
+  var added = copy slot.current
+  for role in Role.all {
+    if planned.of(role).source is :cover { added.of(role) = planned.of(role) }
+  }
+
+  cant_wait = is_swap(slot.current, planned) or (is_clash(added) and added != slot.current)
+  Assignment { slot, planned: if cant_wait { planned } else { added } }
 }
 
 // How one slot gets to its plan. `interim_backup` is the backup while the primary changes.
 data Route { span: Span, interim_backup: Duty, planned: ByRole<Duty> }
+
+fn routes(schedule: Schedule, assignments: [Assignment], window: Span, cap: Cap?) -> List<Route> {
+  team = schedule.team()
+  limit = cap else return assignments.map(assignment => route(assignment, team))
+
+  // A stand-in may keep the role if the run stops, so it has to fit with all else that they may
+  // hold.
+  var held = ledger.within(schedule, timeline.history(window), limit)
+  for assignment in assignments {
+    for person in assignment.people_counted(team) { held.add(person, assignment.slot.span) }
+  }
+
+  var all = List<Route>()
+  for assignment in assignments {
+    if is_swap(assignment.slot.current, assignment.planned) {
+      all += swap_in_parts(assignment, team, edit held)
+    } else {
+      all.push(route(assignment, team))
+    }
+  }
+
+  all
+}
+
+// Gives each part of a swap to the stand-in whom the cap lets take the most of it.
+fn swap_in_parts(assignment: Assignment, team: [Text], edit held: Ledger) -> List<Route> {
+  slot = assignment.slot
+  able = team.filter(person => can_stand_in(slot, person))
+  var parts = List<Route>(), start = slot.span.start
+  while start < slot.span.end {
+    left = Span { start, end: slot.span.end }
+    var stand_ins = able.filter(person => held.reach(person, left) > start)
+    stand_ins.sort_by(person => left.end - held.reach(person, left))
+    end = match stand_ins.first() {
+      some(person) => held.reach(person, left)
+      none => held.first_room(able, left)
+    }
+
+    var part = copy assignment
+    part.slot.span = Span { start, end }
+    if stand_ins.first() is some(person) { held.add(person, part.slot.span) }
+    parts.push(route(part, stand_ins.first_items(1)))
+    start = end
+  }
+
+  parts
+}
+
+fn can_stand_in(slot: Slot, person: Str) -> Bool {
+  slot.is_available(person)
+    and person != slot.current.primary.person
+    and person != slot.current.backup.person
+}
 
 fn route(assignment: Assignment, team: [Text]) -> Route {
   // It ends at the plan, or stays where it is because nobody can stand in.
@@ -66,11 +138,7 @@ fn route(assignment: Assignment, team: [Text]) -> Route {
 
   // The two are swapping roles, and whichever moved first would have both. A third person has to
   // stand in as backup, and if there's none, the two stay as they are.
-  stand_in = team.first_where(
-    person => slot.is_available(person)
-      and person != current.primary.person
-      and person != current.backup.person
-  )
+  stand_in = team.first_where(person => can_stand_in(slot, person))
   match stand_in {
     some(person) => Route { ..direct, interim_backup: Duty { person, source: :cover } }
     none => Route { ..direct, planned: current }
@@ -86,6 +154,20 @@ data Editor { schedule: Schedule, now: Moment, writes: List<Write> = [] }
 fn Editor.write(edit self, take write: Write) {
   @schedule.apply(write)
   @writes.push(write)
+}
+
+// Takes each slot along its route. Cutting away cover that's only hidden is put off until the last
+// step, since it may copy cover that's about to be replaced.
+fn Editor.follow(edit self, all: [Route], is_last: Bool) {
+  @reach(:backup, all.map(each => Goal { span: each.span, duty: each.interim_backup }), false)
+  for role in Role.all {
+    @reach(role, all.map(each => Goal { span: each.span, duty: each.planned.of(role) }), is_last)
+  }
+}
+
+fn Editor.reach(edit self, role: Role, goals: [Goal], is_last: Bool) {
+  @add_cover(role, goals)
+  if is_last or goals.any(goal => not @has_reached(role, goal)) { @cut_cover(role, goals) }
 }
 
 fn Editor.has_reached(self, role: Role, goal: Goal) -> Bool {

@@ -5,9 +5,9 @@ fn writes_for(
   schedule: Schedule,
   take absences: List<Absence>,
   take busy: List<Absence> = [],
+  cap: Duration? = none,
 ) -> List<Write> {
-  window = hours(0, 144)
-  writes(schedule, substitutes.assign(schedule, Leave { absences, busy }, window, 0s), window)
+  writes(schedule, Leave { absences, busy }, hours(0, 144), 0s, cap.map(limit => Cap { limit }))
 }
 
 test "new cover is one override, however many slots it fills" {
@@ -74,4 +74,37 @@ test "cover that stays with someone who is busy still counts toward their hours"
     [away("ann", 0, 24), away("ann", 48, 72)],
     busy,
   ) == [:add(cover(:primary, "dan", 0, 24))]
+}
+
+// ## Under a cap
+
+test "cover that's no longer needed leaves room, and cover that has to stay doesn't" {
+  schedule = quiet([cover(:primary, "cat", 48, 72)])
+  leave = [away("ann", 0, 24), away("dan", 0, 99), away("eve", 0, 99)]
+  expect writes_for(schedule, copy leave, cap: 24h)
+    == [:add(cover(:primary, "cat", 0, 24)), :remove(0)]
+  expect writes_for(schedule, leave + [away("ann", 48, 72)], [away("cat", 48, 72)], 24h).is_empty()
+}
+
+test "room that's left by passing cover on is used before the pager falls back" {
+  schedule = quiet([cover(:primary, "eve", 0, 24), cover(:primary, "cat", 48, 72)])
+  leave = [away("ann", 0, 24), away("ann", 48, 72), away("dan", 0, 24), away("eve", 0, 99)]
+  expect writes_for(schedule, copy leave, [away("cat", 48, 72)], 24h) == [
+    :add(cover(:primary, "dan", 48, 72)),
+    :add(cover(:primary, "cat", 0, 24)),
+    :remove(0),
+    :remove(0),
+  ]
+}
+
+test "stand-ins share a swap that's longer than the cap, and those at the cap don't stand in" {
+  swapped = [cover(:primary, "bob", 0, 24), cover(:backup, "ann", 0, 24)]
+  served = [
+    cover(:primary, "cat", -12, 0),
+    cover(:primary, "dan", -24, -12),
+    cover(:backup, "eve", -12, 0),
+  ]
+  expect writes_for(quiet(swapped + served[..1]), [], cap: 12h)[..2]
+    == [:add(cover(:backup, "dan", 0, 12)), :add(cover(:backup, "eve", 12, 24))]
+  expect writes_for(quiet(swapped[..] + served), [], cap: 12h).is_empty()
 }

@@ -143,8 +143,14 @@ test "the check allows exactly the writes that the model does" (seed: u64) {
   for write in writes {
     after = applied(world.schedule, write)
     for goal in [world.schedule, after, world.schedule.without_cover()] {
-      expect allows(world.schedule, write, goal, world.leave, hour(0))
-        == worlds.keeps_rules(world, world.schedule, after, goal)
+      expect allows(
+        world.schedule,
+        write,
+        goal,
+        world.leave,
+        hour(0),
+        worlds.ledger_of(world, goal),
+      ) == worlds.keeps_rules(world, world.schedule, after, goal)
     }
   }
 }

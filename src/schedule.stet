@@ -109,6 +109,13 @@ pub fn Schedule.duties(self, time: Moment) -> ByRole<Duty> {
 // Whether one person is both primary and backup.
 pub fn is_clash(duties: ByRole<Duty>) -> Bool { duties.primary.person == duties.backup.person }
 
+// Whether two people exchange roles.
+pub fn is_swap(before: ByRole<Duty>, after: ByRole<Duty>) -> Bool {
+  not is_clash(before)
+    and after.primary.person == before.backup.person
+    and after.backup.person == before.primary.person
+}
+
 // Returns the first moment after `time` at which a shift or an override starts or ends.
 pub fn Schedule.next_change(self, time: Moment) -> Moment {
   claim result <= @rotations.primary.next_handoff(time)

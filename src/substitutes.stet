@@ -2,7 +2,8 @@
 part proofs/substitutes
 
 import ./leave { Leave, is_marked_busy, is_on_leave }
-import ./schedule { ByRole, Duty, Role, Schedule, Span, is_clash, is_in_rotation }
+import ./ledger { Cap, Ledger, people_covering }
+import ./schedule { ByRole, Duty, Role, Schedule, Span, is_clash, is_in_rotation, is_swap }
 import ./tally { Tally, capped, credit }
 import ./timeline { Slot, has_regulars, is_true_at }
 
@@ -28,7 +29,16 @@ spec fn is_safe_choice(
 
 // Returns who should hold each role in each slot of `window`. `rest` is the time off call that a
 // substitute should have on each side of their cover.
-pub fn assign(schedule: Schedule, leave: Leave, window: Span, rest: Duration) -> List<Assignment> {
+//
+// Under a cap, cover that passes on can leave its old holder with room for a gap that has already
+// been passed over, so planning again may fill more.
+pub fn assign(
+  schedule: Schedule,
+  leave: Leave,
+  window: Span,
+  rest: Duration,
+  cap: Cap? = none,
+) -> List<Assignment> {
   claim timeline.runs_between(result.map(each => each.slot), window.start, window.end)
   claim every each in result {
     every at: Moment {
@@ -80,9 +90,8 @@ pub fn assign(schedule: Schedule, leave: Leave, window: Span, rest: Duration) ->
 
   // Duty just outside the window can't be changed, but it can cut a substitute's rest short.
   later = timeline.survey(schedule, leave, Span { start: window.end, end: window.end + rest + 1m })
-  var board = Board.new(first_drafts(past, slots, later, team), team, rest)
+  var board = Board.new(first_drafts(past, slots, later, team), team, rest, cap)
   first = past.size
-  end = first + slots.size
 
   // The primary goes first, since it matters more when only one person is free.
   spec kept = board.drafts
@@ -90,6 +99,7 @@ pub fn assign(schedule: Schedule, leave: Leave, window: Span, rest: Duration) ->
   spec half = board.drafts
   board.fill(:backup, schedule.rotations.backup)
 
+  end = board.drafts.size - later.size
   prove every i in first..end {
     board.drafts[i].slot == slots[i - first] and is_finished(board.drafts[i], board.team)
   } by {
@@ -201,6 +211,29 @@ fn Draft.has_busy_holder(self, role: Role, team: [Text]) -> Bool {
     and not @has_on_call(person)
 }
 
+// Whether two people would swap roles, if the cap let one of them take the gap. Nobody else could
+// take it either, so there's no stand-in, and the two stay as they are.
+fn Draft.is_half_a_swap(self, team: [Text]) -> Bool {
+  Role.all.any(role => {
+    (leaving, coming) = (@slot.current.of(role).person, @slot.current.of(role.other()).person)
+    @duties.of(role) is none and @has_on_call(leaving) and team.has(coming) and @is_free(coming)
+  })
+}
+
+// Returns those whom the cap counts as on cover: everyone who may be, if the draft's gaps stay open
+// and a swap finds no stand-in. Filling a gap only ever adds the person who takes it.
+fn Draft.people_counted(self, team: [Text]) -> List<Text> {
+  planned = settle(self, team)
+  var people = people_covering(planned)
+  if is_swap(@slot.current, planned) { people += people_covering(@slot.current) }
+  people
+}
+
+// Returns everyone whom the cap counted as on cover in this slot, at any stage of the planning.
+pub fn Assignment.people_counted(self, team: [Text]) -> List<Text> {
+  keep_good_cover(@slot, team).people_counted(team) + people_covering(@planned)
+}
+
 // Only a rotation's turn is ever covered, since an override entered by hand stays in effect.
 fn needs_cover(slot: Slot, role: Role) -> Bool {
   regular = slot.regular.of(role)
@@ -236,6 +269,7 @@ fn keep_good_cover(slot: Slot, team: [Text]) -> Draft {
 // back to its regular, unless they'd then have both. In that case, whatever cover is keeping them
 // from it stays.
 fn settle(take draft: Draft, team: [Text]) -> ByRole<Duty> {
+  if draft.is_half_a_swap(team) { return draft.slot.current }
   for role in Role.all {
     if draft.has_busy_holder(role, team) { draft.duties.of(role) = draft.slot.current.of(role) }
   }
@@ -253,13 +287,13 @@ fn settle(take draft: Draft, team: [Text]) -> ByRole<Duty> {
   planned
 }
 
-type Board { drafts: List<Draft>, team: List<Text>, rest: Duration, tally: Tally }
+type Board { drafts: List<Draft>, team: List<Text>, rest: Duration, tally: Tally, ledger: Ledger? }
   // The hours that substitutes are chosen by count each duty once, whether it has been served, is
   // kept from an earlier run or has just been handed out.
   claim counts_once(@tally, @drafts)
   claim every i in 1..@drafts.size { @drafts[i - 1].slot.span.end == @drafts[i].slot.span.start }
 
-fn Board.new(take drafts: List<Draft>, take team: List<Text>, rest: Duration) -> Board {
+fn Board.new(take drafts: List<Draft>, take team: List<Text>, rest: Duration, cap: Cap?) -> Board {
   proved require every i in 1..drafts.size {
     drafts[i - 1].slot.span.end == drafts[i].slot.span.start
   }
@@ -272,11 +306,22 @@ fn Board.new(take drafts: List<Draft>, take team: List<Text>, rest: Duration) ->
     if draft.duties.backup is some(duty) { hours.add(duty, draft.slot.span) }
   }
 
-  Board { drafts, team, rest, tally: hours }
+  ledger = cap.map(each => ledger_of(drafts, team, each))
+  Board { drafts, team, rest, tally: hours, ledger }
 }
 
-// What one person could do about a gap: cover the drafts from its start up to `end`.
-data Offer { person: Text, end: Size, rest: Duration, covered: Duration }
+fn ledger_of(drafts: [Draft], team: [Text], cap: Cap) -> Ledger {
+  var ledger = Ledger.new(cap)
+  for draft in drafts {
+    for person in draft.people_counted(team) { ledger.add(person, draft.slot.span) }
+  }
+
+  ledger
+}
+
+// What one person could do about a gap: cover the drafts from its start up to `end`. They'd stop
+// at `until`, which the cap may put partway through the last of those.
+data Offer { person: Text, end: Size, until: Moment, rest: Duration, covered: Duration }
 
 // Finds substitutes for a role, in order of time. Each shift is handed out separately, so that long
 // leave is shared.
@@ -296,10 +341,16 @@ fn Board.fill(edit self, role: Role, rotation: schedule.Rotation) {
 
     handoff = rotation.next_handoff(@drafts[at].slot.span.start)
     chosen = @best_offer(role, at, handoff) else {
+      if @drafts[at].duties.of(role) is none {
+        @split(at, @first_room(at))
+        @keep_busy_cover(at, role)
+      }
+
       at += 1
       continue
     }
 
+    @split(chosen.end - 1, chosen.until)
     for gap in at..chosen.end {
       invariant every i in 0..gap { is_filled((old @drafts)[i], @drafts[i], role, @team) }
       invariant every i in gap..@drafts.size { @drafts[i] == (old @drafts)[i] }
@@ -315,9 +366,28 @@ fn Board.fill(edit self, role: Role, rotation: schedule.Rotation) {
 // for it to count toward their rest and hours when other gaps are handed out.
 fn Board.keep_busy_cover(edit self, at: Size, role: Role) {
   draft = @drafts[at]
-  if draft.has_busy_holder(role, @team) and not @team.any(person => draft.is_free(person)) {
+  if draft.has_busy_holder(role, @team) and @first_room(at) == draft.slot.span.end {
     @give(at, role, draft.slot.current.of(role).person)
   }
+}
+
+// Returns the first moment of a draft from which somebody could cover, or its end if there's none.
+fn Board.first_room(self, at: Size) -> Moment {
+  span = @drafts[at].slot.span
+  free = @team.filter(person => @drafts[at].is_free(person))
+  if @ledger is some(ledger) { return ledger.first_room(free, span) }
+  if free.is_empty() { span.end } else { span.start }
+}
+
+// Cuts a draft in two, if `moment` is inside it.
+fn Board.split(edit self, at: Size, moment: Moment) {
+  Span { start, end } = @drafts[at].slot.span
+  if not start < moment < end { return }
+
+  var second = copy @drafts[at]
+  second.slot.span = Span { start: moment, end }
+  @drafts[at].slot.span = Span { start, end: moment }
+  @drafts.insert(at + 1, second)
 }
 
 fn Board.give(edit self, at: Size, role: Role, person: Str) {
@@ -331,8 +401,16 @@ fn Board.give(edit self, at: Size, role: Role, person: Str) {
     and given.source is :cover
 
   duty = Duty { person, source: :cover }
-  @tally.add(duty, @drafts[at].slot.span)
+  span = @drafts[at].slot.span
+  if edit @ledger is some(ledger) {
+    for counted in @drafts[at].people_counted(@team) { ledger.remove(counted, span) }
+  }
+
+  @tally.add(duty, span)
   @drafts[at].duties.of(role) = duty
+  if edit @ledger is some(ledger) {
+    for counted in @drafts[at].people_counted(@team) { ledger.add(counted, span) }
+  }
 }
 
 fn Board.best_offer(self, role: Role, first: Size, handoff: Moment) -> Offer? {
@@ -347,7 +425,7 @@ fn Board.best_offer(self, role: Role, first: Size, handoff: Moment) -> Offer? {
 
   @team
     .filter_map(person => @offer(person, role, first, handoff))
-    .min_by(offer => (-offer.rest, -offer.end, offer.covered, offer.person[..]))
+    .min_by(offer => (-offer.rest, -offer.until.micros(), offer.covered, offer.person[..]))
 }
 
 // Returns none if there's no gap at `first`, or if this person can't take its start.
@@ -367,12 +445,26 @@ fn Board.offer(self, person: Str, role: Role, first: Size, handoff: Moment) -> O
   }
 
   if end == first { return none }
-  Offer { person, end, rest: @rest_around(person, first, end), covered: @tally.of(person) }
+  start = @drafts[first].slot.span.start
+  var until = @drafts[end - 1].slot.span.end
+  if @ledger is some(ledger) {
+    until = ledger.reach(person, Span { start, end: until })
+    if until == start { return none }
+    while @drafts[end - 1].slot.span.start >= until { end -= 1 }
+  }
+
+  Offer {
+    person,
+    end,
+    until,
+    rest: @rest_around(person, first, end, until),
+    covered: @tally.of(person),
+  }
 }
 
-// Returns the shorter of the person's breaks before and after the drafts from `first` up to `end`.
+// Returns the shorter of the person's breaks before and after their offer for the gap at `first`.
 // Any that's as long as `@rest` is as good as any other.
-fn Board.rest_around(self, person: Str, first: Size, end: Size) -> Duration {
+fn Board.rest_around(self, person: Str, first: Size, end: Size, until: Moment) -> Duration {
   var rest = @rest
   for draft in reverse @drafts[..first] {
     gap = @drafts[first].slot.span.start - draft.slot.span.end
@@ -381,7 +473,7 @@ fn Board.rest_around(self, person: Str, first: Size, end: Size) -> Duration {
   }
 
   for draft in @drafts[end..] {
-    gap = draft.slot.span.start - @drafts[end - 1].slot.span.end
+    gap = draft.slot.span.start - until
     if gap >= rest { break }
     if draft.has_on_call(person) { rest = gap }
   }

@@ -8,7 +8,6 @@ import ./pager { Pager, Snapshot }
 import ./report { Summary }
 import ./rules
 import ./schedule { Schedule, Span, Write }
-import ./substitutes
 import ./timeline
 
 // What the user asked for.
@@ -142,8 +141,7 @@ fn make_plan(snapshot: Snapshot, job: Job, now: Moment, planned_until: Moment? =
   ahead = timeline.window(schedule, now, job.days)
   window = Span { ..ahead, end: max(ahead.end, planned_until else ahead.end) }
   check_names(schedule, approved, window.start)
-  assignments = substitutes.assign(schedule, approved, window, job.rest)
-  writes = ordering.writes(schedule, assignments, window)
+  writes = ordering.writes(schedule, approved, window, job.rest, cap: none)
   var goal = copy schedule
   for write in writes { goal.apply(write) }
   Plan { leave: approved, window, writes, goal }

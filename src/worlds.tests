@@ -4,12 +4,12 @@
 import random
 import zone
 import ./leave { Absence, Leave }
+import ./ledger { Cap, Ledger }
 import ./ordering
 import ./report
 import ./rules
 import ./samples { hour, hours }
 import ./schedule { ByRole, Override, Role, Rotation, Schedule, Write }
-import ./substitutes
 import ./tally
 
 pub const names: List<Text> = ["ann", "bob", "cat", "dan", "eve"]
@@ -21,6 +21,7 @@ pub data World {
   schedule: Schedule,
   leave: Leave,
   rest: Duration,
+  cap: Cap? = none,
   now: Int = 0,
   end: Int = end_hour,
 }
@@ -61,6 +62,12 @@ pub fn limited_world(seed: u64) -> World {
     person: team[rng.below(team.size)],
     span: random_span(edit rng),
   })
+
+  // The period is short, so that several fit in a world.
+  period = 3 + rng.below(8)
+  if rng.below(4) > 0 {
+    world.cap = Cap { limit: 1h * (1 + rng.below(period)), period: 1h * period }
+  }
 
   world
 }
@@ -117,11 +124,30 @@ pub fn is_busy(world: World, person: Str, at: Int) -> Bool {
   )
 }
 
+// Whether covering this hour would be, or is, part of a period that's over the cap.
+fn passes_cap(world: World, schedule: Schedule, person: Str, at: Int) -> Bool {
+  cap = world.cap else return false
+  period = cap.period / 1h
+  var is_covering = List<Bool>()
+  for other in at - period + 1..at + period {
+    is_covering.push(
+      other == at or (other >= first_hour and hours_covered(schedule, person, other, other + 1) > 0)
+    )
+  }
+
+  for start in 0..period {
+    if 1h * is_covering[start..start + period].count(each => each) > cap.limit { return true }
+  }
+
+  false
+}
+
 fn has_free_person(world: World, schedule: Schedule, at: Int) -> Bool {
   (schedule.rotations.primary.people + schedule.rotations.backup.people).any(
     person => not on_leave(world, person, at)
       and not is_busy(world, person, at)
       and Role.all.all(role => holder(schedule, role, at).person != person)
+      and not passes_cap(world, schedule, person, at)
   )
 }
 
@@ -137,7 +163,9 @@ fn is_all_well(world: World, schedule: Schedule, at: Int) -> Bool {
       and not regular.is_by_hand
       and team.has(on_call.person)
       and not is_busy(world, on_call.person, at)
-    not on_leave(world, on_call.person, at) and (not on_call.is_cover or is_good_cover)
+    not on_leave(world, on_call.person, at)
+      and (not on_call.is_cover
+        or (is_good_cover and not passes_cap(world, schedule, on_call.person, at)))
   })
 }
 
@@ -176,6 +204,7 @@ pub fn keeps_rules(world: World, before: Schedule, after: Schedule, goal: Schedu
       }
 
       if now.is_cover and is_busy(world, now.person, at) { return false }
+      if now.is_cover and passes_cap(world, goal, now.person, at) { return false }
       if not on_leave(world, now.person, at) { continue }
       if now != holder(goal, role, at) { return false }
       if not now.is_by_hand and has_free_person(world, goal, at) { return false }
@@ -188,8 +217,11 @@ pub fn keeps_rules(world: World, before: Schedule, after: Schedule, goal: Schedu
 // ## Running the planner
 
 pub fn plan(world: World, schedule: Schedule) -> List<Write> {
-  window = hours(world.now, world.end)
-  ordering.writes(schedule, substitutes.assign(schedule, world.leave, window, world.rest), window)
+  ordering.writes(schedule, world.leave, hours(world.now, world.end), world.rest, world.cap)
+}
+
+pub fn ledger_of(world: World, goal: Schedule) -> Ledger? {
+  world.cap.map(cap => ledger.around(goal, hours(world.now, world.end), cap))
 }
 
 // Returns the schedule before the first write and after each one.
@@ -208,7 +240,7 @@ pub fn check_run(world: World, all: [Schedule]) {
   (start, end) = (all[0], all[all.size - 1])
   for i, write in plan(world, start) {
     expect keeps_rules(world, all[i], all[i + 1], end)
-    expect rules.allows(all[i], write, end, world.leave, hour(world.now))
+    expect rules.allows(all[i], write, end, world.leave, hour(world.now), ledger_of(world, end))
   }
 
   expect plan(world, end).is_empty()
@@ -260,7 +292,8 @@ pub fn check_run(world: World, all: [Schedule]) {
     if not is_all_well(world, end, at) { needs_attention = true }
   }
 
-  shown = report.summary(end, world.leave, hours(world.now, world.end), zone.Zone.new_utc())
+  shown =
+    report.summary(end, world.leave, hours(world.now, world.end), zone.Zone.new_utc(), world.cap)
   expect shown.needs_attention == needs_attention
 
   total = tally.within(end, hours(first_hour, world.end))
@@ -284,7 +317,14 @@ test "the rules hold in the same 2,000 teams every time" {
 
 fn check_limited(seed: u64) {
   world = limited_world(seed)
-  for stopped in states(world, world.schedule) { check_run(world, states(world, stopped)) }
+  for stopped in states(world, world.schedule) {
+    rerun = states(world, stopped)
+    check_run(world, rerun)
+
+    // A run that loses a reply plans again, and the two plans together have to keep the cap.
+    end = rerun[rerun.size - 1]
+    expect keeps_rules(world, world.schedule, end, end)
+  }
 }
 
 test "with limits, a run keeps the rules, and so does a rerun from wherever it stopped" (
