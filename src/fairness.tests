@@ -52,11 +52,36 @@ fn Roster.keep_busy(edit self, role: Role, at: Int) {
   }
 }
 
+// Whether the cap counts this hour. Cover that a person is busy for counts until it has passed on.
+fn Roster.is_counted(self, person: Str, at: Int) -> Bool {
+  at >= first_hour and Role.all.any(role => match @holders.get((role, at)) {
+    some(held) => held == Holder { person, is_cover: true }
+    none => holder(@world.schedule, role, at) == Holder { person, is_cover: true }
+      and @could_stay(person, at)
+  })
+}
+
+// Whether a person who took the hours from `start` could take the hour `at` as well.
+fn Roster.has_room(self, person: Str, start: Int, at: Int) -> Bool {
+  cap = @world.cap else return true
+  period = cap.period / 1h
+  for first in at - period + 1..=at {
+    var total = 0s
+    for other in first..first + period {
+      if start <= other <= at or @is_counted(person, other) { total += 1h }
+    }
+
+    if total > cap.limit { return false }
+  }
+
+  true
+}
+
 // Returns the hour up to which a person could cover, within the shift that `start` is in.
 fn Roster.reach(self, person: Str, role: Role, start: Int) -> Int {
   rotation = @world.schedule.rotations.of(role)
   var end = start
-  while not @holders.has((role, end)) and @is_free(person, end) {
+  while not @holders.has((role, end)) and @is_free(person, end) and @has_room(person, start, end) {
     end += 1
     if (hour(end) - rotation.start) / 1h % (rotation.shift / 1h) == 0 { break }
   }
@@ -79,7 +104,11 @@ fn Roster.rank(self, person: Str, role: Role, start: Int) -> (Int, Int, Int) {
 
 fn Roster.fill(edit self, role: Role, start: Int) {
   able = names.filter(person => @reach(person, role, start) > start)
-  person = able.min_by(each => (@rank(each, role, start), each[..])) else return
+  person = able.min_by(each => (@rank(each, role, start), each[..])) else {
+    @keep_busy(role, start)
+    return
+  }
+
   end = @reach(person, role, start)
   for at in start..end { @holders[(role, at)] = Holder { person, is_cover: true } }
 }
@@ -96,7 +125,7 @@ fn check_choices(world: World) {
   }
 
   window = hours(world.now, world.end)
-  for each in substitutes.assign(world.schedule, world.leave, window, world.rest) {
+  for each in substitutes.assign(world.schedule, world.leave, window, world.rest, world.cap) {
     for (role, at), expected in roster.holders {
       if expected.is_cover and each.slot.span.has(hour(at)) {
         expect each.planned.of(role).person == expected.person
@@ -105,15 +134,32 @@ fn check_choices(world: World) {
   }
 }
 
+// The model doesn't know which cover may have to stay to keep the roles apart, and the cap counts
+// that. So a team with a cap starts with none, and worlds.tests checks the teams that have some.
+fn untangled_world(seed: u64) -> World {
+  var world = worlds.limited_world(seed)
+  if world.cap is none { return world }
+  for at in world.now..world.end {
+    regulars = Role.all.map(role => holder(world.schedule, role, at, skips_cover: true).person)
+    world.schedule.overrides.retain(
+      each => not (each.is_cover
+        and each.span.has(hour(at))
+        and (regulars[0] == regulars[1] or regulars.has(each.person)))
+    )
+  }
+
+  world
+}
+
 test "substitutes are chosen in the order of preference" (seed: u64) {
   check_choices(worlds.random_world(seed))
-  check_choices(worlds.limited_world(seed))
+  check_choices(untangled_world(seed))
 }
 
 test "the order of preference holds in the same 2,000 teams every time" {
   set_time_limit(120s)
   for seed in 0..2000 {
     check_choices(worlds.random_world(u64(seed)))
-    check_choices(worlds.limited_world(u64(seed)))
+    check_choices(untangled_world(u64(seed)))
   }
 }

@@ -2,6 +2,7 @@
 // and each run plans the window that the clock, its `--days` and the existing cover give it.
 import random
 import ./leave { Absence }
+import ./ledger { Cap }
 import ./samples { hour, hours }
 import ./schedule { Override, Role, Schedule, Span }
 import ./timeline
@@ -35,6 +36,21 @@ fn happen(edit world: World, event: Event, edit rng: random.Rng) {
   }
 }
 
+fn change_limits(edit world: World, edit rng: random.Rng) {
+  team = world.schedule.team()
+  world.leave.busy.retain(_ => rng.below(3) > 0)
+  for _ in 0..rng.below(3) {
+    world.leave.busy.push(Absence {
+      person: team[rng.below(team.size)],
+      span: soon(world.now, edit rng),
+    })
+  }
+
+  if rng.below(2) == 0 {
+    world.cap = Cap { limit: 1h * (1 + rng.below(12)), period: 16h }
+  }
+}
+
 // Returns a span that may have begun, and may reach past any window.
 fn soon(now: Int, edit rng: random.Rng) -> Span {
   start = now - 4 + rng.below(60)
@@ -56,7 +72,7 @@ fn start_run(edit world: World, days: Size, edit rng: random.Rng) {
   expect timeline.window(world.schedule, clock, days) == hours(world.now, world.end)
 }
 
-fn check_history(seed: u64) {
+fn check_history(seed: u64, has_limits: Bool = false) {
   var world = worlds.random_world(seed), rng = random.new(~seed)
 
   // A run has finished the hours before this one, and nothing but the clock has changed since.
@@ -65,6 +81,7 @@ fn check_history(seed: u64) {
     for _ in 0..rng.below(3) {
       happen(edit world, :approve, edit rng)
       happen(edit world, Event.all[rng.below(Event.all.size)], edit rng)
+      if has_limits { change_limits(edit world, edit rng) }
       settled_until = 0
     }
 
@@ -98,4 +115,9 @@ test "runs that come hours or days apart keep the rules" (seed: u64) { check_his
 test "the rules hold in the same 200 histories every time" {
   set_time_limit(120s)
   for seed in 0..200 { check_history(u64(seed)) }
+}
+
+test "runs keep the rules as busy rows and the cap change too" (seed: u64) {
+  set_time_limit(120s)
+  check_history(seed, has_limits: true)
 }

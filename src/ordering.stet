@@ -18,40 +18,44 @@ pub fn writes(
   cap: Cap?,
 ) -> List<Write> {
   var editor = Editor { schedule, now: window.start }
-  var assignments = substitutes.assign(schedule, leave, window, rest, cap)
+  var all = routes(schedule, leave, window, rest, cap)
 
   // Under a cap, cover that passes on leaves its old holder with room for more. So cover is added
   // until nobody can take any more, and only then does the pager go back to anyone on leave.
   while cap is not none {
     made = editor.writes.size
-    editor.follow(
-      routes(editor.schedule, assignments.map(each => only_adding(each)), window, cap),
-      is_last: false,
-    )
+    editor.follow(all.map(each => each.only_adding()), is_last: false)
     if editor.writes.size == made { break }
-    assignments = substitutes.assign(editor.schedule, leave, window, rest, cap)
+    all = routes(editor.schedule, leave, window, rest, cap)
   }
 
-  editor.follow(routes(editor.schedule, assignments, window, cap), is_last: true)
+  editor.follow(all, is_last: true)
   editor.writes
 }
 
+// How one slot gets to its plan. `interim_backup` is the backup while the primary changes.
+data Route { span: Span, current: ByRole<Duty>, interim_backup: Duty, planned: ByRole<Duty> }
+
 // Puts off giving a role back to its regular, unless a swap or the new cover depends on that.
-fn only_adding(assignment: Assignment) -> Assignment {
-  Assignment { slot, planned } = assignment
-  var added = copy slot.current
+fn Route.only_adding(self) -> Route {
+  var added = copy @current
   for role in Role.all {
-    if planned.of(role).source is :cover { added.of(role) = planned.of(role) }
+    if @planned.of(role).source is :cover { added.of(role) = @planned.of(role) }
   }
 
-  cant_wait = is_swap(slot.current, planned) or (is_clash(added) and added != slot.current)
-  Assignment { slot, planned: if cant_wait { planned } else { added } }
+  cant_wait = is_swap(@current, @planned) or (is_clash(added) and added != @current)
+  if cant_wait or added == @planned { return self }
+  Route { ..self, interim_backup: @current.backup, planned: added }
 }
 
-// How one slot gets to its plan. `interim_backup` is the backup while the primary changes.
-data Route { span: Span, interim_backup: Duty, planned: ByRole<Duty> }
-
-fn routes(schedule: Schedule, assignments: [Assignment], window: Span, cap: Cap?) -> List<Route> {
+fn routes(
+  schedule: Schedule,
+  leave: Leave,
+  window: Span,
+  rest: Duration,
+  cap: Cap?,
+) -> List<Route> {
+  assignments = substitutes.assign(schedule, leave, window, rest, cap)
   team = schedule.team()
   limit = cap else return assignments.map(assignment => route(assignment, team))
 
@@ -130,7 +134,7 @@ fn route(assignment: Assignment, team: [Text]) -> Route {
 
   Assignment { slot, planned } = assignment
   current = slot.current
-  direct = Route { span: slot.span, interim_backup: current.backup, planned }
+  direct = Route { span: slot.span, current, interim_backup: current.backup, planned }
   if is_clash(current) or planned.primary.person != current.backup.person { return direct }
   if planned.backup.person != current.primary.person {
     return Route { ..direct, interim_backup: planned.backup }

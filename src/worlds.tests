@@ -63,6 +63,16 @@ pub fn limited_world(seed: u64) -> World {
     span: random_span(edit rng),
   })
 
+  // Swaps are where limits are hardest to keep, so some teams get cover that may lead to one.
+  if rng.below(3) == 0 {
+    (role, span) = (Role.all[rng.below(2)], random_span(edit rng))
+    regular = holder(world.schedule, role, (span.start - hour(0)) / 1h, skips_cover: true).person
+    world.schedule.overrides += [
+      Override { role, person: team[rng.below(team.size)], span, is_cover: true },
+      Override { role: role.other(), person: regular, span, is_cover: true },
+    ]
+  }
+
   // The period is short, so that several fit in a world.
   period = 3 + rng.below(8)
   if rng.below(4) > 0 {
@@ -124,19 +134,18 @@ pub fn is_busy(world: World, person: Str, at: Int) -> Bool {
   )
 }
 
-// Whether covering this hour would be, or is, part of a period that's over the cap.
-fn passes_cap(world: World, schedule: Schedule, person: Str, at: Int) -> Bool {
+fn is_covering(schedule: Schedule, person: Str, at: Int) -> Bool {
+  at >= first_hour and hours_covered(schedule, person, at, at + 1) > 0
+}
+
+// Whether any of an hour is in a period that's over the cap. One that only touches the hour stands
+// for one that's shifted a little to overlap it.
+fn is_over_cap(world: World, at: Int, is_cover: fn(Int) -> Bool) -> Bool {
   cap = world.cap else return false
   period = cap.period / 1h
-  var is_covering = List<Bool>()
-  for other in at - period + 1..at + period {
-    is_covering.push(
-      other == at or (other >= first_hour and hours_covered(schedule, person, other, other + 1) > 0)
-    )
-  }
-
-  for start in 0..period {
-    if 1h * is_covering[start..start + period].count(each => each) > cap.limit { return true }
+  around = List.filled_by(2 * period + 1, i => is_cover(at - period + i))
+  for start in 0..=period + 1 {
+    if 1h * around[start..start + period].count(each => each) > cap.limit { return true }
   }
 
   false
@@ -147,7 +156,7 @@ fn has_free_person(world: World, schedule: Schedule, at: Int) -> Bool {
     person => not on_leave(world, person, at)
       and not is_busy(world, person, at)
       and Role.all.all(role => holder(schedule, role, at).person != person)
-      and not passes_cap(world, schedule, person, at)
+      and not is_over_cap(world, at, other => other == at or is_covering(schedule, person, other))
   )
 }
 
@@ -165,7 +174,8 @@ fn is_all_well(world: World, schedule: Schedule, at: Int) -> Bool {
       and not is_busy(world, on_call.person, at)
     not on_leave(world, on_call.person, at)
       and (not on_call.is_cover
-        or (is_good_cover and not passes_cap(world, schedule, on_call.person, at)))
+        or (is_good_cover
+          and not is_over_cap(world, at, other => is_covering(schedule, on_call.person, other))))
   })
 }
 
@@ -204,7 +214,10 @@ pub fn keeps_rules(world: World, before: Schedule, after: Schedule, goal: Schedu
       }
 
       if now.is_cover and is_busy(world, now.person, at) { return false }
-      if now.is_cover and passes_cap(world, goal, now.person, at) { return false }
+      if now.is_cover and is_over_cap(world, at, other => is_covering(goal, now.person, other)) {
+        return false
+      }
+
       if not on_leave(world, now.person, at) { continue }
       if now != holder(goal, role, at) { return false }
       if not now.is_by_hand and has_free_person(world, goal, at) { return false }
@@ -268,6 +281,19 @@ pub fn check_run(world: World, all: [Schedule]) {
         expect on_leave(world, first.person, at)
           or not start.team().has(first.person)
           or holder(end, role.other(), at).person == first.person
+      }
+
+      // A stand-in is within the cap, along with the cover that they hold then and go on to keep.
+      for state in all {
+        if world.cap is none or role is :primary { break }
+        held = holder(state, role, at)
+        if not held.is_cover or held == first or held == last { continue }
+        expect not is_over_cap(
+          world,
+          at,
+          other => other == at
+            or (is_covering(state, held.person, other) and is_covering(end, held.person, other)),
+        )
       }
 
       // No cover is left duplicated or hidden.
@@ -335,5 +361,13 @@ test "with limits, a run keeps the rules, and so does a rerun from wherever it s
 
 test "with limits, the rules hold in the same 1,000 teams every time" {
   set_time_limit(120s)
-  for seed in 0..1000 { check_limited(u64(seed)) }
+  first = 100 * each(0..10)
+  for seed in first..first + 100 { check_limited(u64(seed)) }
 }
+
+// In these, a stand-in only has room because other cover of theirs is about to be removed.
+test "room that's left by a swap is used in the same run" {
+  check_limited(each<u64>(6584, 11930, 20763, 21326))
+}
+
+test "a stand-in's room can be used again once the swap is over" { check_limited(103_612) }
