@@ -21,6 +21,7 @@ after ten minutes.
 | `--dry-run` | Show what would change, and change nothing. |
 | `--days N` | Plan N days ahead, 90 by default, and on to the end of that primary shift and of any existing cover. |
 | `--rest HOURS` | The time off call that a substitute should have before and after, 12 by default. |
+| `--cap HOURS` | The most cover to give anyone in any 168 hours in a row, as a whole number from 1 to 168. There's no cap by default. |
 
 | Exit code | Meaning |
 |-|-|
@@ -64,6 +65,16 @@ the other role. Among those, it prefers, in this order:
 4. the first name in order
 
 Cover then stays with its substitute for as long as it's needed and they can do it.
+
+With `--cap`, what someone can take of a gap ends where they'd pass the cap in any 168 hours in a row,
+and the remainder is handed out in the same way. The cap counts cover in both roles, served or planned,
+before or after the gap. Your own turns and overrides entered by hand don't count. It takes away no
+existing cover, but lists under "Needs attention" any that's still to come in 168 hours that are over it.
+The cap isn't remembered, so give it on every run.
+
+Busy rows and the cap also bind the third person who stands in while two others swap roles. Where they
+leave nobody, the person on leave stays on call until the first minute that somebody can cover, and
+that's listed with "nobody is free within their limits".
 
 ## The paging server
 

@@ -1,9 +1,10 @@
-// leave-cover LEAVE_FILE [--dry-run] [--days N] [--rest HOURS]
+// leave-cover LEAVE_FILE [--dry-run] [--days N] [--rest HOURS] [--cap HOURS]
 //
 // PAGER_URL says where the paging server is, and PAGER_TOKEN is its token.
 import cli
 import io
 import ./leave
+import ./ledger { Cap }
 import ./pager
 import ./report
 import ./sync
@@ -15,11 +16,15 @@ data Options {
   dry_run: Bool,     // show what would change, and change nothing
   days: Days = 90,   // plan this many days ahead
   rest: Hours = 12,  // hours off call that a substitute should have before and after
+  cap: CapHours?,    // the most hours of cover to give anyone in any 168 hours in a row
 }
 
-Options is cli.Cli { file as "LEAVE_FILE", rest as "--rest HOURS" }
+Options is cli.Cli {
+  file as "LEAVE_FILE", rest as "--rest HOURS", cap as "--cap HOURS"
+}
 
 type Days = Int where 1 <= it <= 36_600
+type CapHours = Int where 1 <= it <= 168
 
 // Rest is measured in the history, so it can't be any longer than that.
 type Hours = Int where 0 <= it <= 24 * timeline.history_days
@@ -39,7 +44,8 @@ fn main() -> u8 {
     return io.report(bad_input, "leave-cover: can't read the leave: {e}")
   }
 
-  job = sync.Job { leave_file, days: options.days, rest: 1h * options.rest }
+  cap = options.cap.map(hours => Cap { limit: 1h * hours })
+  job = sync.Job { leave_file, days: options.days, rest: 1h * options.rest, cap }
   summary = run(server, job, options.dry_run) catch failure { return report_failure(failure) }
   Console.print(summary.text.trim_end())
   if summary.needs_attention { needs_attention } else { 0 }

@@ -361,6 +361,85 @@ test "a busy row that isn't over has to name someone on the schedule" {
   })
 }
 
+test "the cap is a whole number of hours from 1 to 168" {
+  scenarios.run(main, autostart: false, scene: () => {
+    approve([("bob", 1, 7)])
+    for (cap, blamed) in [
+      ("0", "--cap"),
+      ("169", "--cap"),
+      ("1.5", "--cap"),
+      ("1", "PAGER_URL"),
+      ("168", "PAGER_URL"),
+    ] {
+      run = run_command("leave.csv --cap {cap}")
+      expect run.exit_code == 2 and run.stdout == "" and run.stderr.contains(blamed)
+    }
+  })
+}
+
+test "a cap shares out a gap, and a lower one takes nothing away" {
+  in_berlin(() => {
+    rows = "bob,2027-02-01,2027-02-07,approved"
+    expect outcome_of(rows, "--cap 48") == Outcome {
+      changes: [
+        "Add cat as primary, Mon 01 09:00 to Wed 03 09:00",
+        "Add dan as primary, Wed 03 09:00 to Fri 05 09:00",
+        "Add eve as primary, Fri 05 09:00 to Sun 07 09:00",
+        "Add fay as primary, Sun 07 09:00 to Mon 08 00:00",
+      ],
+    }
+
+    expect outcome_of(rows, "--cap 24") == Outcome {
+      exit_code: 1,
+      attention: [
+        "Mon 01 09:00  Wed 03 09:00  cat is covering primary over the cap",
+        "Wed 03 09:00  Fri 05 09:00  dan is covering primary over the cap",
+        "Fri 05 09:00  Sun 07 09:00  eve is covering primary over the cap",
+      ],
+    }
+  })
+}
+
+test "where the cap leaves nobody, cover resumes at the first minute that somebody has room" {
+  in_berlin(() => {
+    rows = "bob,2027-02-01,2027-02-10,approved\nann,2027-02-08,2027-02-14,busy"
+    why = "while on leave, and nobody is free within their limits"
+    expect outcome_of(rows, "--cap 24") == Outcome {
+      exit_code: 1,
+      changes: [
+        "Add cat as primary, Mon 01 09:00 to Tue 02 09:00",
+        "Add dan as primary, Tue 02 09:00 to Wed 03 09:00",
+        "Add eve as primary, Wed 03 09:00 to Thu 04 09:00",
+        "Add fay as primary, Thu 04 09:00 to Fri 05 09:00",
+        "Add dan as backup, Tue 09 09:00 to Wed 10 09:00",
+        "Add eve as backup, Wed 10 09:00 to Thu 11 00:00",
+      ],
+      attention: [
+        "Fri 05 09:00  Mon 08 09:00  bob is primary {why}",
+        "Mon 08 09:00  Tue 09 09:00  bob is backup {why}",
+      ],
+    }
+
+    // The first four still count once they've been served.
+    scenarios.move_clock(24h * 17)
+    expect outcome_of(rows, "--cap 24").changes.is_empty()
+  })
+}
+
+test "if a substitute takes leave and the rest are at the cap, the pager goes back" {
+  in_berlin(() => {
+    rows = "bob,2027-02-01,2027-02-05 09:00,approved\n"
+    expect outcome_of(rows, "--cap 24").exit_code == 0
+    expect outcome_of("{rows}dan,2027-02-02,2027-02-03,approved", "--cap 24") == Outcome {
+      exit_code: 1,
+      changes: ["Remove dan as primary, Tue 02 09:00 to Wed 03 09:00"],
+      attention: [
+        "Tue 02 09:00  Wed 03 09:00  bob is primary while on leave, and nobody is free within their limits",
+      ],
+    }
+  })
+}
+
 // ## Time passing
 
 // Checks the schedule and the printed tallies against the model, after a run.
@@ -481,6 +560,37 @@ test "several runs at once, on a flaky server, make each change once" {
     expect run_command("leave.csv --days 9").exit_code == 0
     wait(1m)
     expect Peers.listing() == untangled and Peers.writes - writes_before == 4
+  })
+}
+
+test "runs with limits that fail or race keep the rules, and end as one run would" {
+  with_pager(() => {
+    Peers.primary = "dan"
+    Peers.backup = "bob bob bob bob bob bob bob bob bob bob bob bob ann cat eve"
+    rows = "person,first_day,last_day,status\ndan,2027-03-02,2027-03-03,approved\n"
+    command = "leave.csv --days 9 --cap 24"
+    write_file("leave.csv", rows)
+    expect run_command(command).exit_code == 0
+    expect Peers.listing() == "primary ann 24-48, primary cat 48-72"
+
+    // Only Cat can replace Ann, and she only has room once Eve has taken her busy hours.
+    changes = """
+      ann,2027-03-02,2027-03-02 12:00,approved
+      eve,2027-03-02,2027-03-02,busy
+      cat,2027-03-03 12:00,2027-03-03,busy
+      """
+    write_file("leave.csv", rows + changes)
+    Peers.must_stay_covered = [("dan", 24, 72)]
+    if each(true, false) {
+      _ = simulate(() => run_command(command))
+    } else {
+      _ = simulate(only: [], () => tasks.map_index(3, _ => run_command(command)))
+    }
+
+    expect run_command(command).exit_code == 0
+    wait(1m)
+    expect Peers.listing()
+      == "primary cat 24-36, primary ann 36-48, primary cat 48-60, primary eve 60-72"
   })
 }
 

@@ -3,6 +3,7 @@ import error
 import io
 import tasks
 import ./leave { Leave }
+import ./ledger { Cap, Ledger }
 import ./ordering
 import ./pager { Pager, Snapshot }
 import ./report { Summary }
@@ -11,7 +12,7 @@ import ./schedule { Schedule, Span, Write }
 import ./timeline
 
 // What the user asked for.
-pub data Job { leave_file: leave.File, days: Size, rest: Duration }
+pub data Job { leave_file: leave.File, days: Size, rest: Duration, cap: Cap? }
 
 pub type Failure =
   | unknown_person(Text)
@@ -36,7 +37,7 @@ pub fn apply(server: Pager, job: Job) -> Summary {
     if plan.writes.is_empty() {
       check_leave(job)
       Console.print(if shortest is none { "No changes needed.\n" } else { "" })
-      return report.summary(snapshot.schedule, plan.leave, plan.window, snapshot.team_zone)
+      return report.summary(snapshot.schedule, plan.leave, plan.window, snapshot.team_zone, job.cap)
     }
 
     if shortest is some(size) and plan.writes.size >= size {
@@ -76,16 +77,18 @@ fn checked_write(server: Pager, edit snapshot: Snapshot, write: Write, plan: Pla
   // However old the plan is, the past is what the clock says for this write.
   claim before Pager.write(_, seen, sent) {
     last current_minute(plan.window.start) returned now
-      and rules.allows(seen.schedule, sent, plan.goal, plan.leave, now)
+      and rules.allows(seen.schedule, sent, plan.goal, plan.leave, now, plan.ledger)
   }
 
   minute = current_minute(plan.window.start)
-  if rules.allows(snapshot.schedule, write, plan.goal, plan.leave, minute) {
+  if rules.allows(snapshot.schedule, write, plan.goal, plan.leave, minute, plan.ledger) {
     server.write(edit snapshot, write)
     return :made
   }
 
-  if not rules.allows(snapshot.schedule, write, plan.goal, plan.leave, plan.window.start) {
+  if not rules.allows(
+    snapshot.schedule, write, plan.goal, plan.leave, plan.window.start, plan.ledger,
+  ) {
     panic(unsafe_write)
   }
 
@@ -107,7 +110,7 @@ pub fn preview(server: Pager, job: Job) -> Summary {
   plan = make_plan(snapshot, job, Clock.now())
   var schedule = copy snapshot.schedule
   for write in plan.writes {
-    if not rules.allows(schedule, write, plan.goal, plan.leave, plan.window.start) {
+    if not rules.allows(schedule, write, plan.goal, plan.leave, plan.window.start, plan.ledger) {
       panic(unsafe_write)
     }
 
@@ -116,18 +119,18 @@ pub fn preview(server: Pager, job: Job) -> Summary {
   }
 
   Console.print("Dry run: {plan.writes.size.with_noun("change", "changes")} needed.\n")
-  report.summary(schedule, plan.leave, plan.window, snapshot.team_zone)
+  report.summary(schedule, plan.leave, plan.window, snapshot.team_zone, job.cap)
 }
 
 const unsafe_write = "a planned write would break a rule, so it wasn't sent"
 
-// `goal` is the schedule as the last of the writes will leave it.
-data Plan { leave: Leave, window: Span, writes: List<Write>, goal: Schedule }
+// `goal` is the schedule as the last of the writes will leave it, and `ledger` has its cover.
+data Plan { leave: Leave, window: Span, writes: List<Write>, goal: Schedule, ledger: Ledger? }
 
 // The window reaches at least to `planned_until`, where this run's last one ended. Removing cover
 // would otherwise shorten it, and leave that had just lost its cover could go unreported.
 fn make_plan(snapshot: Snapshot, job: Job, now: Moment, planned_until: Moment? = none) -> Plan {
-  // The check on each write takes the leave and the plan's own minute from here.
+  // The check on each write takes the leave, the cap and the plan's own minute from here.
   claim if succeeds {
     result.leave == leave.approved(job.leave_file.requests, snapshot.team_zone)
   }
@@ -136,15 +139,24 @@ fn make_plan(snapshot: Snapshot, job: Job, now: Moment, planned_until: Moment? =
     result.window.start <= now and now - result.window.start < 1m
   }
 
+  claim if succeeds {
+    match job.cap {
+      some(cap) => result.ledger is some(held)
+        and identical(held, ledger.around(result.goal, result.window, cap))
+      none => result.ledger is none
+    }
+  }
+
   schedule = snapshot.schedule
   approved = leave.approved(job.leave_file.requests, snapshot.team_zone)
   ahead = timeline.window(schedule, now, job.days)
   window = Span { ..ahead, end: max(ahead.end, planned_until else ahead.end) }
   check_names(schedule, approved, window.start)
-  writes = ordering.writes(schedule, approved, window, job.rest, cap: none)
+  writes = ordering.writes(schedule, approved, window, job.rest, job.cap)
   var goal = copy schedule
   for write in writes { goal.apply(write) }
-  Plan { leave: approved, window, writes, goal }
+  held = job.cap.map(cap => ledger.around(goal, window, cap))
+  Plan { leave: approved, window, writes, goal, ledger: held }
 }
 
 // Skipping a misspelled name would remove that person's cover, and could choose them while they're
