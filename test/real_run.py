@@ -32,23 +32,27 @@ def random_leave():
     return [(rng.choice(people), start, start + rng.randrange(14)) for start in starts]
 
 
-def run(leave, is_piped=False):
+def run(leave, is_piped=False, busy=(), options=()):
     rows = [f"{person},{day(first)},{day(last)},approved\n" for person, first, last in leave]
+    rows += [f"{person},{day(n)} 06:00,{day(n)} 18:00,busy\n" for person, n in busy]
     text = "person,first_day,last_day,status\n" + "".join(rows)
     pathlib.Path("leave.csv").write_text(text)
     settings = {"PAGER_URL": os.environ["URL"], "PAGER_TOKEN": "placeholder-token"}
     version, began = schedule["version"], time.monotonic()
-    command = [os.environ["PROGRAM"], "/dev/stdin" if is_piped else "leave.csv", "--days", str(DAYS)]
+    command = [os.environ["PROGRAM"], "/dev/stdin" if is_piped else "leave.csv", "--days", str(DAYS), *options]
     subprocess.run(command, input=text.encode(), env={**os.environ, **settings}, check=True, stdout=subprocess.DEVNULL)
     writes = schedule["version"] - version
-    print(f"{len(leave)} rows of leave, {writes} writes, {time.monotonic() - began:.1f} s")
+    print(f"{len(rows)} rows, {writes} writes, {time.monotonic() - began:.1f} s")
     return writes
 
 
-def check(leave):
-    # Everything starts and ends on a multiple of six hours, so those steps stand for every minute.
+# Everything starts and ends on a multiple of six hours, so those steps stand for every minute.
+def step(text):
     midnight = datetime.datetime.fromisoformat(f"{today}T00:00:00+00:00")
-    step = lambda text: (datetime.datetime.fromisoformat(text[:-1] + "+00:00") - midnight) // datetime.timedelta(hours=6)
+    return (datetime.datetime.fromisoformat(text[:-1] + "+00:00") - midnight) // datetime.timedelta(hours=6)
+
+
+def check(leave):
     on_call = {role: [schedule[role]["people"][at // 2 % 50] for at in range(DAYS * 4)] for role in ["primary", "backup"]}
     for each in schedule["overrides"]:
         for at in range(step(each["start"]), step(each["end"])):
@@ -60,6 +64,17 @@ def check(leave):
     assert all(on_call["backup"][step(each["start"])] == "guest" for each in by_hand)
 
 
+def check_limits(busy, cap):
+    covering = {person: set() for person in people}
+    for each in schedule["overrides"]:
+        if each["person"] != "guest":
+            covering[each["person"]].update(range(step(each["start"]), step(each["end"])))
+
+    assert not any({4 * n + 1, 4 * n + 2} & covering[person] for person, n in busy)
+    for held in covering.values():
+        assert all(6 * len(held.intersection(range(at, at + 28))) <= cap for at in held)
+
+
 first = random_leave()
 for leave in [first, first[::2] + random_leave()[::2], []]:
     assert run(leave) > 0
@@ -68,3 +83,10 @@ for leave in [first, first[::2] + random_leave()[::2], []]:
     assert run(leave, is_piped=True) == 0
 
 assert schedule["overrides"] == by_hand
+
+for _ in range(2):
+    busy = [(rng.choice(people), rng.randrange(2, DAYS)) for _ in range(DAYS)]
+    assert run(first, busy=busy, options=["--cap", "6"]) > 0
+    check(first)
+    check_limits(busy, 6)
+    assert run(first, busy=busy, options=["--cap", "6"]) == 0
