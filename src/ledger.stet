@@ -1,7 +1,9 @@
 // When each person is on cover, and how much more the cap lets them take.
+part proofs/ledger
+
 import ./leave { Leave }
 import ./schedule { ByRole, Duty, Schedule, Span }
-import ./timeline
+import ./timeline { Slot }
 
 // Nobody is given more than `limit` of cover in any `period`, whenever that begins.
 pub data Cap { limit: Duration, period: Duration = 168h } where 1m <= limit <= period
@@ -12,11 +14,18 @@ pub type Ledger { pub readonly cap: Cap, by_person: Map<Text, List<Span>> = Map(
 // The microseconds from `start` up to `end` for which the ledger has a person on cover.
 pub spec fn Ledger.time_held(self, person: Str, start: Moment, end: Moment) -> Int {
   spans = @by_person.get(person) else return 0
-  spans.sum(held => overlap(held, start, end))
+  time_in(spans, start, end)
 }
 
-spec fn overlap(held: Span, start: Moment, end: Moment) -> Int {
-  max(min(held.end.micros(), end.micros()) - max(held.start.micros(), start.micros()), 0)
+// The microseconds from `start` up to `end` in which a person is on call as cover, in either role.
+spec fn time_covering(schedule: Schedule, person: Str, start: Moment, end: Moment) -> Int {
+  decreases max(end.micros() - start.micros(), 0)
+
+  if end <= start { return 0 }
+  last = end - 1us
+  is_cover =
+    covers(schedule.duty(:primary, last), person) or covers(schedule.duty(:backup, last), person)
+  time_covering(schedule, person, start, last) + if is_cover { 1 } else { 0 }
 }
 
 // Whether the person is within the cap in every period that includes `at`.
@@ -40,31 +49,67 @@ pub fn Ledger.new(cap: Cap) -> Ledger { Ledger { cap } }
 
 // Returns the cover that a schedule has in effect, in every period that touches a minute of `span`.
 pub fn around(schedule: Schedule, span: Span, cap: Cap) -> Ledger {
+  claim result.cap == cap
+  claim is_exact(result, schedule, span.start - (cap.period + 1m), span.end + (cap.period + 1m))
+
+  // So whoever the ledger has within the cap really is.
+  claim every person: Text {
+    every at: Moment {
+      every start: Moment {
+        if span.has(at) and result.is_within_at(person, at) and start <= at < start + cap.period {
+          time_covering(schedule, person, start, start + cap.period) <= cap.limit.micros()
+        }
+      }
+    }
+  }
+
   margin = cap.period + 1m
   within(schedule, Span { start: span.start - margin, end: span.end + margin }, cap)
 }
 
 pub fn within(schedule: Schedule, span: Span, cap: Cap) -> Ledger {
+  claim result.cap == cap and is_exact(result, schedule, span.start, span.end)
+
+  slots = timeline.survey(schedule, Leave {}, span)
   var ledger = Ledger.new(cap)
-  for slot in timeline.survey(schedule, Leave {}, span) {
-    for person in people_covering(slot.current) { ledger.push(person, slot.span) }
+  for done, slot in slots {
+    invariant ledger.cap == cap
+    invariant done == 0 or span.start <= slots[done - 1].span.end
+    invariant is_exact(
+      ledger,
+      schedule,
+      span.start,
+      if done == 0 { span.start } else { slots[done - 1].span.end },
+    )
+
+    spec before = ledger
+    ledger.enter(slot)
+    proof stays_exact(before, ledger, schedule, span.start, slot)
   }
 
   ledger
 }
 
-// Someone who covers both roles is only listed once.
-pub fn people_covering(duties: ByRole<Duty>) -> List<Text> {
-  var people = List<Text>()
-  if duties.primary.source is :cover { people.push(duties.primary.person) }
-  if duties.backup.source is :cover and duties.backup != duties.primary {
-    people.push(duties.backup.person)
-  }
+fn Ledger.enter(edit self, slot: Slot) {
+  claim @cap == old @cap and adds_slot(old self, self, slot)
 
-  people
+  ByRole { primary, backup } = slot.current
+  if primary.source is :cover { @push(primary.person, slot.span) }
+  if backup.source is :cover and backup != primary { @push(backup.person, slot.span) }
 }
 
 fn Ledger.push(edit self, person: Str, span: Span) {
+  claim @cap == old @cap
+  claim every other: Text {
+    every start: Moment {
+      every end: Moment {
+        @time_held(other, start, end)
+          == (old self).time_held(other, start, end)
+            + if other == person { overlap(span, start, end) } else { 0 }
+      }
+    }
+  }
+
   @by_person.get_or_insert(person, []).push(span)
 }
 
@@ -87,6 +132,12 @@ pub fn Ledger.remove(edit self, person: Str, span: Span) {
 
 // Returns the person's cover in the periods that begin from `first` to `last`.
 fn Ledger.near(self, person: Str, first: Moment, last: Moment) -> List<Span> {
+  claim every start: Moment {
+    if first <= start <= last {
+      @cap.time_from(result, start) == @time_held(person, start, start + @cap.period)
+    }
+  }
+
   spans = @by_person.get(person) else return []
   end = last + @cap.period
   spans.filter(held => held.end > first and held.start < end)
@@ -94,6 +145,8 @@ fn Ledger.near(self, person: Str, first: Moment, last: Moment) -> List<Span> {
 
 // Returns the microseconds of cover in the period that begins at `start`.
 fn Cap.total(self, spans: [Span], start: Moment) -> Int {
+  claim result == @time_from(spans, start)
+
   end = start + @period
   spans.sum(held => max((min(held.end, end) - max(held.start, start)).micros(), 0))
 }
@@ -101,11 +154,51 @@ fn Cap.total(self, spans: [Span], start: Moment) -> Int {
 // Looks at the periods that begin from `first` to `last`, and returns the start of one in which the
 // person has more than `limit`. It prefers a late one, so that callers can skip further.
 fn Ledger.period_over(self, person: Str, first: Moment, last: Moment, limit: Duration) -> Moment? {
+  claim if result is some(start) {
+    first <= start <= last and @time_held(person, start, start + @cap.period) > limit.micros()
+  }
+
+  claim every start: Moment {
+    if result is none and first <= start <= last {
+      @time_held(person, start, start + @cap.period) <= limit.micros()
+    }
+  }
+
   spans = @near(person, first, last)
 
   // As a period slides, its total only stops rising where it starts or ends with some cover.
   starts = [first, last] + spans.map(held => held.start) + spans.map(held => held.end - @cap.period)
-  starts.filter(start => first <= start <= last and @cap.total(spans, start) > limit.micros()).max()
+  var found: Moment? = none
+  for done, start in starts {
+    invariant if found is some(over) {
+      first <= over <= last and @cap.time_from(spans, over) > limit.micros()
+    }
+
+    invariant every i in 0..done {
+      if found is none and first <= starts[i] <= last {
+        @cap.time_from(spans, starts[i]) <= limit.micros()
+      }
+    }
+
+    if (found else first) <= start <= last and @cap.total(spans, start) > limit.micros() {
+      found = start
+    }
+  }
+
+  prove if found is none { has_low_peaks(@cap, spans, first, last, limit.micros()) } by {
+    prove starts[0] == first and starts[1] == last
+    prove every i, held in spans {
+      starts[2 + i] == held.start and starts[2 + spans.size + i] == held.end - @cap.period
+    }
+  }
+
+  prove every start: Moment {
+    if found is none and first <= start <= last { @cap.time_from(spans, start) <= limit.micros() }
+  } by {
+    peaks_bound_all(@cap, spans, first, last, limit.micros(), start)
+  }
+
+  found
 }
 
 // Whether the person is over the cap in any period that touches `span`.
@@ -125,9 +218,14 @@ pub fn Ledger.is_full(self, person: Str, span: Span) -> Bool {
 
   var minute = span.start.round_down(1m)
   while minute < span.end {
+    invariant minute == minute.round_down(1m)
+    invariant every at: Moment {
+      if span.start <= at < minute { @is_full_at(person, at) }
+    }
+
     start =
       @period_over(person, minute - @cap.period, minute + 1m, @cap.limit - 1m) else return false
-    minute = max(minute + 1m, (start + @cap.period).round_down(1m))
+    minute = max(minute + 1m, start + @cap.period).round_down(1m)
   }
 
   true

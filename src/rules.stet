@@ -115,9 +115,16 @@ pub fn allows(
       }
     }
 
+    invariant every earlier: Moment {
+      if span.start <= earlier < at { keeps_cap_at(before, after, ledger, earlier) }
+    }
+
     limit = min(min(before.next_change(at), after.next_change(at)), goal.next_change(at))
     next = leave.next_change(at, limit)
     part = Span { start: at, end: next }
+    proof stays_steady(before, part)
+    proof stays_steady(after, part)
+    proof stays_steady(goal, part)
     if not passes_at(before, after, leave, now, at) { return false }
     if falls_back_in(before, after, goal, leave, ledger, part) { return false }
     if breaks_cap_in(before, after, ledger, part) { return false }
@@ -127,14 +134,6 @@ pub fn allows(
       safety_lasts(before, after, leave, now, at, later)
     }
 
-    prove every later: Moment {
-      if at <= later < next {
-        has_no_fallback_at(before, after, goal, leave, ledger, later)
-      }
-    } by {
-      no_fallback_lasts(before, after, goal, leave, ledger, at, later)
-    }
-
     at = next
   }
 
@@ -142,6 +141,7 @@ pub fn allows(
     if not span.has(outside) {
       is_safe_at(before, after, leave, now, outside)
         and has_no_fallback_at(before, after, goal, leave, ledger, outside)
+        and keeps_cap_at(before, after, ledger, outside)
     }
   } by {
     unchanged_outside(before, write, span, :primary, outside)
@@ -178,7 +178,6 @@ fn passes_at(before: Schedule, after: Schedule, leave: Leave, now: Moment, at: M
   })
 }
 
-// This and the next two look at a `part` of the time in which no duty and no leave changes.
 fn falls_back_in(
   before: Schedule,
   after: Schedule,
@@ -187,6 +186,14 @@ fn falls_back_in(
   ledger: Ledger?,
   part: Span,
 ) -> Bool {
+  proved require is_steady(before, part), is_steady(after, part), is_steady(goal, part)
+  proved require is_leave_steady(leave, part)
+  claim every later: Moment {
+    if not result and part.has(later) {
+      has_no_fallback_at(before, after, goal, leave, ledger, later)
+    }
+  }
+
   claim if ledger is none {
     result == not has_no_fallback_at(before, after, goal, leave, ledger, part.start)
   }
@@ -201,6 +208,11 @@ fn falls_back_in(
 }
 
 fn has_free_person(schedule: Schedule, leave: Leave, ledger: Ledger?, part: Span) -> Bool {
+  proved require is_steady(schedule, part), is_leave_steady(leave, part)
+  claim every at: Moment {
+    if not result and part.has(at) { is_nobody_free(schedule, leave, ledger, at) }
+  }
+
   claim if ledger is none {
     result == not is_nobody_free(schedule, leave, ledger, part.start)
   }
@@ -217,6 +229,11 @@ fn has_free_person(schedule: Schedule, leave: Leave, ledger: Ledger?, part: Span
 }
 
 fn breaks_cap_in(before: Schedule, after: Schedule, ledger: Ledger?, part: Span) -> Bool {
+  proved require is_steady(before, part), is_steady(after, part)
+  claim every at: Moment {
+    if not result and part.has(at) { keeps_cap_at(before, after, ledger, at) }
+  }
+
   held = ledger else return false
   Role.all.any(role => {
     duty = after.duty(role, part.start)
@@ -248,31 +265,36 @@ proof fn safety_lasts(
   schedule.duty_lasts(after, :backup, at, later)
 }
 
-proof fn no_fallback_lasts(
-  before: Schedule,
-  after: Schedule,
-  goal: Schedule,
-  leave: Leave,
-  ledger: Ledger?,
-  at: Moment,
-  later: Moment,
-) {
-  require has_no_fallback_at(before, after, goal, leave, ledger, at)
-  require at <= later < before.next_change(at), later < after.next_change(at)
-  require later < goal.next_change(at)
-  require every absence in leave.absences {
-    not at < absence.span.start <= later and not at < absence.span.end <= later
+spec fn is_steady(schedule: Schedule, part: Span) -> Bool {
+  every at: Moment {
+    every role: Role {
+      if part.has(at) { schedule.duty(role, at) == schedule.duty(role, part.start) }
+    }
   }
+}
 
-  require every row in leave.busy { not at < row.span.end <= later }
-  claim has_no_fallback_at(before, after, goal, leave, ledger, later)
+spec fn is_leave_steady(leave: Leave, part: Span) -> Bool {
+  every at: Moment {
+    every person: Text {
+      if part.has(at) {
+        is_on_leave(leave, person, at) == is_on_leave(leave, person, part.start)
+          and is_marked_busy(leave, person, at) == is_marked_busy(leave, person, part.start)
+      }
+    }
+  }
+}
 
-  schedule.duty_lasts(before, :primary, at, later)
-  schedule.duty_lasts(before, :backup, at, later)
-  schedule.duty_lasts(after, :primary, at, later)
-  schedule.duty_lasts(after, :backup, at, later)
-  schedule.duty_lasts(goal, :primary, at, later)
-  schedule.duty_lasts(goal, :backup, at, later)
+proof fn stays_steady(steady: Schedule, part: Span) {
+  require part.end <= steady.next_change(part.start)
+  claim is_steady(steady, part)
+
+  prove every at: Moment {
+    every role: Role {
+      if part.has(at) { steady.duty(role, at) == steady.duty(role, part.start) }
+    }
+  } by {
+    schedule.duty_lasts(steady, role, part.start, at)
+  }
 }
 
 proof fn unchanged_outside(before: Schedule, write: Write, span: Span, role: Role, at: Moment) {

@@ -2,7 +2,7 @@
 part proofs/substitutes
 
 import ./leave { Leave, is_marked_busy, is_on_leave }
-import ./ledger { Cap, Ledger, people_covering }
+import ./ledger { Cap, Ledger }
 import ./schedule { ByRole, Duty, Role, Schedule, Span, is_clash, is_in_rotation, is_swap }
 import ./tally { Tally, capped, credit }
 import ./timeline { Slot, has_regulars, is_true_at }
@@ -56,11 +56,12 @@ pub fn assign(
     }
   }
 
-  // A turn in a rotation is only left with someone on leave if nobody is free.
+  // Without a cap, a turn in a rotation is only left with someone on leave if nobody is free.
   claim every each in result {
     every at: Moment {
       every role: Role {
-        if each.slot.span.has(at)
+        if cap is none
+            and each.slot.span.has(at)
             and each.slot.regular.of(role).source is :rotation
             and is_on_leave(leave, each.planned.of(role).person, at) {
           every person: Text {
@@ -77,7 +78,10 @@ pub fn assign(
   }
 
   // These two are what `rerun_changes_nothing` rests on.
-  claim every each in result { is_settled(each.slot, each.planned, schedule.team()) }
+  claim every each in result {
+    if cap is none { is_settled(each.slot, each.planned, schedule.team()) }
+  }
+
   claim every each in result {
     if is_settled(each.slot, each.slot.current, schedule.team()) {
       each.planned == each.slot.current
@@ -90,54 +94,38 @@ pub fn assign(
 
   // Duty just outside the window can't be changed, but it can cut a substitute's rest short.
   later = timeline.survey(schedule, leave, Span { start: window.end, end: window.end + rest + 1m })
-  var board = Board.new(first_drafts(past, slots, later, team), team, rest, cap)
-  first = past.size
+  var board = Board.new(past, slots, later, team, rest, cap)
 
   // The primary goes first, since it matters more when only one person is free.
-  spec kept = board.drafts
   board.fill(:primary, schedule.rotations.primary)
-  spec half = board.drafts
   board.fill(:backup, schedule.rotations.backup)
 
-  end = board.drafts.size - later.size
-  prove every i in first..end {
-    board.drafts[i].slot == slots[i - first] and is_finished(board.drafts[i], board.team)
-  } by {
-    prove is_sound(kept[i], board.team) and has_regulars(kept[i].slot)
-    prove is_filled(kept[i], half[i], :primary, board.team)
-    prove is_filled(half[i], board.drafts[i], :backup, board.team)
-    filling_finishes(kept[i], half[i], board.drafts[i], board.team)
-  }
-
-  assignments = board.drafts[first..end].map(draft => Assignment {
+  assignments = board.drafts[board.first..board.end].map(draft => Assignment {
     slot: draft.slot,
     planned: settle(draft, team),
   })
 
-  prove assignments.map(each => each.slot) == slots
   prove every i, each in assignments {
-    each.slot == slots[i] and is_good_plan(each.slot, each.planned, board.team)
-  } by {
-    settling_is_good(board.drafts[first + i], board.team)
+    each.slot == board.drafts[board.first + i].slot and is_from(each.slot, slots)
   }
 
   prove every i, each in assignments {
-    is_settled(each.slot, each.planned, board.team)
+    is_good_plan(each.slot, each.planned, board.team, cap is not none)
+      and (cap is not none or is_settled(each.slot, each.planned, board.team))
       and (not is_settled(each.slot, each.slot.current, board.team)
         or each.planned == each.slot.current)
   } by {
-    prove kept[first + i].duties == kept_duties(each.slot, each.slot.current, board.team)
-    prove is_filled(kept[first + i], half[first + i], :primary, board.team)
-    prove is_filled(half[first + i], board.drafts[first + i], :backup, board.team)
-    plan_is_settled(board.drafts[first + i], board.team)
-    settled_stays(kept[first + i], half[first + i], board.drafts[first + i], board.team)
+    settling_is_good(board.drafts[board.first + i], board.team, cap is not none)
+    plan_is_settled(board.drafts[board.first + i], board.team, cap is not none)
+    settled_stays(board.drafts[board.first + i], board.team, cap is not none)
   }
 
   assignments
 }
 
-// Where one plan has been carried out, and the team, the regulars and the leave are as they were,
-// another plan changes nothing. That's so whatever its window, its `rest` and the hours covered.
+// Where a plan with no cap has been carried out, and the team, the regulars and the leave are as
+// they were, another plan changes nothing. That's so whatever its window, its `rest`, its cap and
+// the hours covered.
 pub proof fn rerun_changes_nothing(
   first: Schedule,
   second: Schedule,
@@ -146,10 +134,11 @@ pub proof fn rerun_changes_nothing(
   second_window: Span,
   first_rest: Duration,
   second_rest: Duration,
+  second_cap: Cap?,
 ) {
   require first.rotations == second.rotations
   claim every earlier in assign(first, leave, first_window, first_rest) {
-    every later in assign(second, leave, second_window, second_rest) {
+    every later in assign(second, leave, second_window, second_rest, second_cap) {
       if later.slot.current == earlier.planned
           and later.slot.regular == earlier.slot.regular
           and (every person: Text {
@@ -179,7 +168,7 @@ fn first_drafts(past: [Slot], open: [Slot], later: [Slot], team: [Text]) -> List
   }
 
   claim every i in past.size..past.size + open.size {
-    is_sound(result[i], team)
+    is_sound(result[i], team, has_cap: false)
       and result[i].duties == kept_duties(result[i].slot, result[i].slot.current, team)
   }
 
@@ -229,6 +218,10 @@ fn Draft.people_counted(self, team: [Text]) -> List<Text> {
   people
 }
 
+fn people_covering(duties: ByRole<Duty>) -> List<Text> {
+  Role.all.filter(role => duties.of(role).source is :cover).map(role => duties.of(role).person)
+}
+
 // Returns everyone whom the cap counted as on cover in this slot, at any stage of the planning.
 pub fn Assignment.people_counted(self, team: [Text]) -> List<Text> {
   keep_good_cover(@slot, team).people_counted(team) + people_covering(@planned)
@@ -247,7 +240,7 @@ fn needs_cover(slot: Slot, role: Role) -> Bool {
 // Cover stays with its substitute while it's needed and they can still do it, even if someone else
 // would now be a fairer choice. People plan around it, and this is why a rerun changes nothing.
 fn keep_good_cover(slot: Slot, team: [Text]) -> Draft {
-  claim result.slot == slot and is_sound(result, team)
+  claim result.slot == slot and is_sound(result, team, has_cap: false)
   claim result.duties == kept_duties(slot, slot.current, team)
 
   var draft = Draft { slot, duties: ByRole { primary: none, backup: none } }
@@ -287,17 +280,44 @@ fn settle(take draft: Draft, team: [Text]) -> ByRole<Duty> {
   planned
 }
 
-type Board { drafts: List<Draft>, team: List<Text>, rest: Duration, tally: Tally, ledger: Ledger? }
+// The drafts from `first` up to `end` are the ones being planned.
+type Board {
+  drafts: List<Draft>,
+  first: Size,
+  end: Size,
+  team: List<Text>,
+  rest: Duration,
+  tally: Tally,
+  ledger: Ledger?,
+  surveyed: ProofOnly<List<Slot>>,  // their slots, before the cap cut any in two
+}
   // The hours that substitutes are chosen by count each duty once, whether it has been served, is
   // kept from an earlier run or has just been handed out.
   claim counts_once(@tally, @drafts)
   claim every i in 1..@drafts.size { @drafts[i - 1].slot.span.end == @drafts[i].slot.span.start }
+  claim @first < @end <= @drafts.size and @surveyed.size > 0
+  claim @drafts[@first].slot.span.start == @surveyed[0].span.start
+  claim @drafts[@end - 1].slot.span.end == @surveyed[@surveyed.size - 1].span.end
+  claim every i in @first..@end { is_from(@drafts[i].slot, @surveyed) }
+  claim every i in @first..@end { is_sound(@drafts[i], @team, @ledger is not none) }
 
-fn Board.new(take drafts: List<Draft>, take team: List<Text>, rest: Duration, cap: Cap?) -> Board {
-  proved require every i in 1..drafts.size {
-    drafts[i - 1].slot.span.end == drafts[i].slot.span.start
-  }
+fn Board.new(
+  past: [Slot],
+  open: [Slot],
+  later: [Slot],
+  take team: List<Text>,
+  rest: Duration,
+  cap: Cap?,
+) -> Board {
+  proved require past.size > 0 and open.size > 0 and later.size > 0
+  proved require timeline.runs_between(past, past[0].span.start, open[0].span.start)
+  proved require timeline.runs_between(open, open[0].span.start, later[0].span.start)
+  proved require timeline.runs_between(later, later[0].span.start, later[later.size - 1].span.end)
+  claim result.team == old team
+    and result.surveyed == open
+    and (result.ledger is none) == (cap is none)
 
+  drafts = first_drafts(past, open, later, team)
   var hours = Tally.new()
   for done, draft in drafts {
     invariant counts_once(hours, drafts[..done])
@@ -307,7 +327,8 @@ fn Board.new(take drafts: List<Draft>, take team: List<Text>, rest: Duration, ca
   }
 
   ledger = cap.map(each => ledger_of(drafts, team, each))
-  Board { drafts, team, rest, tally: hours, ledger }
+  (first, end) = (past.size, past.size + open.size)
+  Board { drafts, first, end, team, rest, tally: hours, ledger, surveyed: proof_only(open) }
 }
 
 fn ledger_of(drafts: [Draft], team: [Text], cap: Cap) -> Ledger {
@@ -326,18 +347,23 @@ data Offer { person: Text, end: Size, until: Moment, rest: Duration, covered: Du
 // Finds substitutes for a role, in order of time. Each shift is handed out separately, so that long
 // leave is shared.
 fn Board.fill(edit self, role: Role, rotation: schedule.Rotation) {
-  claim @team == old @team and @drafts.size == old @drafts.size
-  claim every i, draft in @drafts { is_filled((old @drafts)[i], draft, role, @team) }
+  proved require role is :primary or is_filled(self, :primary, @end)
+  claim is_same_job(self, old self)
+  claim is_filled(self, role, @end) and is_filled(self, :primary, @end)
 
-  for at in 0..@drafts.size {
-    for either in Role.all { @keep_busy_cover(at, either) }
+  for at in @first..@end {
+    invariant is_same_job(self, old self) and @end == old @end
+    invariant role is :primary or is_filled(self, :primary, @end)
+
+    @keep_busy_cover(at, :primary)
+    @keep_busy_cover(at, :backup)
   }
 
-  var at = 0
-  while at < @drafts.size {
-    // The drafts before `at` are filled as far as they can be, and the rest are untouched.
-    invariant every i in 0..at { is_filled((old @drafts)[i], @drafts[i], role, @team) }
-    invariant every i in at..@drafts.size { @drafts[i] == (old @drafts)[i] }
+  var at = @first
+  while at < @end {
+    invariant is_same_job(self, old self) and @first <= at <= @end
+    invariant role is :primary or is_filled(self, :primary, @end)
+    invariant is_filled(self, role, at)
 
     handoff = rotation.next_handoff(@drafts[at].slot.span.start)
     chosen = @best_offer(role, at, handoff) else {
@@ -352,8 +378,10 @@ fn Board.fill(edit self, role: Role, rotation: schedule.Rotation) {
 
     @split(chosen.end - 1, chosen.until)
     for gap in at..chosen.end {
-      invariant every i in 0..gap { is_filled((old @drafts)[i], @drafts[i], role, @team) }
-      invariant every i in gap..@drafts.size { @drafts[i] == (old @drafts)[i] }
+      invariant is_same_job(self, old self) and chosen.end <= @end
+      invariant role is :primary or is_filled(self, :primary, @end)
+      invariant is_filled(self, role, gap)
+      invariant every i in gap..chosen.end { can_fill(@drafts[i], role, chosen.person) }
 
       @give(gap, role, chosen.person)
     }
@@ -365,6 +393,9 @@ fn Board.fill(edit self, role: Role, rotation: schedule.Rotation) {
 // Leaves cover with its busy holder if nobody can take it. `settle` would do that too, but too late
 // for it to count toward their rest and hours when other gaps are handed out.
 fn Board.keep_busy_cover(edit self, at: Size, role: Role) {
+  proved require @first <= at < @end
+  claim only_fills(self, old self, at, role)
+
   draft = @drafts[at]
   if draft.has_busy_holder(role, @team) and @first_room(at) == draft.slot.span.end {
     @give(at, role, draft.slot.current.of(role).person)
@@ -373,6 +404,10 @@ fn Board.keep_busy_cover(edit self, at: Size, role: Role) {
 
 // Returns the first moment of a draft from which somebody could cover, or its end if there's none.
 fn Board.first_room(self, at: Size) -> Moment {
+  claim if @ledger is none and result == @drafts[at].slot.span.end {
+    has_nobody_free(@drafts[at], @team)
+  }
+
   span = @drafts[at].slot.span
   free = @team.filter(person => @drafts[at].is_free(person))
   if @ledger is some(ledger) { return ledger.first_room(free, span) }
@@ -381,6 +416,11 @@ fn Board.first_room(self, at: Size) -> Moment {
 
 // Cuts a draft in two, if `moment` is inside it.
 fn Board.split(edit self, at: Size, moment: Moment) {
+  proved require @first <= at < @end
+  claim is_same_job(self, old self) and @end >= old @end
+  claim every i in 0..=at { is_same_but_span(@drafts[i], (old @drafts)[i]) }
+  claim if is_filled(old self, :primary, old @end) { is_filled(self, :primary, @end) }
+
   Span { start, end } = @drafts[at].slot.span
   if not start < moment < end { return }
 
@@ -388,14 +428,14 @@ fn Board.split(edit self, at: Size, moment: Moment) {
   second.slot.span = Span { start: moment, end }
   @drafts[at].slot.span = Span { start, end: moment }
   @drafts.insert(at + 1, second)
+  @end += 1
 }
 
 fn Board.give(edit self, at: Size, role: Role, person: Str) {
   require @drafts[at].duties.of(role) is none
-  claim @team == old @team and @drafts.size == old @drafts.size
-  claim every i, draft in @drafts { i == at or draft == (old @drafts)[i] }
-  claim @drafts[at].slot == (old @drafts)[at].slot
-  claim @drafts[at].duties.of(role.other()) == (old @drafts)[at].duties.of(role.other())
+  proved require @first <= at < @end
+  proved require may_hold(@drafts[at], role, person, @team, @ledger is not none)
+  claim only_fills(self, old self, at, role)
   claim @drafts[at].duties.of(role) is some(given)
     and given.person == person
     and given.source is :cover
@@ -414,12 +454,14 @@ fn Board.give(edit self, at: Size, role: Role, person: Str) {
 }
 
 fn Board.best_offer(self, role: Role, first: Size, handoff: Moment) -> Offer? {
-  proved require first < @drafts.size and @drafts[first].slot.span.start < handoff
+  proved require first < @end and @drafts[first].slot.span.start < handoff
   claim if result is some(best) {
-    @team.has(best.person) and can_take(@drafts, best.person, role, first, best.end)
+    @team.has(best.person)
+      and can_take(@drafts, best.person, role, first, best.end)
+      and best.end <= @end
   }
 
-  claim if result is none {
+  claim if result is none and @ledger is none {
     every person in @team { not can_fill(@drafts[first], role, person) }
   }
 
@@ -431,16 +473,19 @@ fn Board.best_offer(self, role: Role, first: Size, handoff: Moment) -> Offer? {
 // Returns none if there's no gap at `first`, or if this person can't take its start.
 fn Board.offer(self, person: Str, role: Role, first: Size, handoff: Moment) -> Offer? {
   claim if result is some(made) {
-    made.person == person and can_take(@drafts, person, role, first, made.end)
+    made.person == person and can_take(@drafts, person, role, first, made.end) and made.end <= @end
   }
 
-  claim if result is none and first < @drafts.size and @drafts[first].slot.span.start < handoff {
+  claim if result is none
+      and @ledger is none
+      and first < @end
+      and @drafts[first].slot.span.start < handoff {
     not can_fill(@drafts[first], role, person)
   }
 
   var end = first
-  while @drafts.get(end) is some(draft) and draft.slot.span.start < handoff {
-    if draft.duties.of(role) is not none or not draft.is_free(person) { break }
+  while end < @end and @drafts[end].slot.span.start < handoff {
+    if @drafts[end].duties.of(role) is not none or not @drafts[end].is_free(person) { break }
     end += 1
   }
 

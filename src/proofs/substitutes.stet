@@ -19,6 +19,7 @@ spec fn holds(duty: Duty?, person: Str) -> Bool { duty is some(held) and held.pe
 spec fn can_fill(draft: Draft, role: Role, person: Str) -> Bool {
   draft.duties.of(role) is none
     and not draft.slot.away.has(person)
+    and not draft.slot.busy.has(person)
     and not holds(draft.duties.of(role.other()), person)
 }
 
@@ -26,54 +27,110 @@ spec fn can_take(drafts: [Draft], person: Str, role: Role, first: Int, end: Int)
   0 <= first < end <= drafts.size and every i in first..end { can_fill(drafts[i], role, person) }
 }
 
-// Whether `after` is `before` with a role's gap filled, if it has one and anyone can fill it.
-spec fn is_filled(before: Draft, after: Draft, role: Role, team: [Text]) -> Bool {
-  if after.slot != before.slot or after.duties.of(role.other()) != before.duties.of(role.other()) {
-    return false
-  }
-
-  if before.duties.of(role) is not none { return after.duties.of(role) == before.duties.of(role) }
-  match after.duties.of(role) {
-    some(duty) =>
-      duty.source is :cover and team.has(duty.person) and can_fill(before, role, duty.person)
-    none => every person in team { not can_fill(before, role, person) }
+spec fn has_nobody_free(draft: Draft, team: [Text]) -> Bool {
+  every person in team {
+    draft.slot.away.has(person)
+      or draft.slot.busy.has(person)
+      or holds(draft.duties.primary, person)
+      or holds(draft.duties.backup, person)
   }
 }
 
-// Each role has its regular if they need no cover, and otherwise a fit substitute or a gap.
-spec fn is_sound(draft: Draft, team: [Text]) -> Bool {
+// Someone who is busy may only keep cover that they already had, and that nobody can take.
+spec fn may_hold(draft: Draft, role: Role, person: Str, team: [Text], has_cap: Bool) -> Bool {
+  current = draft.slot.current.of(role)
+  team.has(person)
+    and not draft.slot.away.has(person)
+    and not holds(draft.duties.of(role.other()), person)
+    and if draft.slot.busy.has(person) {
+      current.person == person
+        and current.source is :cover
+        and (has_cap or has_nobody_free(draft, team))
+    }
+}
+
+// Each role has the duty that the plan started from, and otherwise a fit substitute or a gap.
+spec fn is_sound(draft: Draft, team: [Text], has_cap: Bool) -> Bool {
+  kept = kept_duties(draft.slot, draft.slot.current, team)
   every role: Role {
-    if not needs_cover(draft.slot, role) {
-      draft.duties.of(role) == draft.slot.regular.of(role)
+    if kept.of(role) is not none {
+      draft.duties.of(role) == kept.of(role)
     } else {
       if draft.duties.of(role) is some(duty) {
-        duty.source is :cover
-          and team.has(duty.person)
-          and not draft.slot.away.has(duty.person)
-          and not holds(draft.duties.of(role.other()), duty.person)
+        duty.source is :cover and may_hold(draft, role, duty.person, team, has_cap)
       }
     }
   }
 }
 
-spec fn is_finished(draft: Draft, team: [Text]) -> Bool {
-  has_regulars(draft.slot) and is_sound(draft, team) and every role: Role {
-    every person in team { not can_fill(draft, role, person) }
+spec fn is_finished(draft: Draft, team: [Text], has_cap: Bool) -> Bool {
+  has_regulars(draft.slot) and is_sound(draft, team, has_cap) and every role: Role {
+    has_cap or draft.duties.of(role) is not none or has_nobody_free(draft, team)
   }
 }
 
+// Whether there's a cap, or else nobody could fill any gap that a role has before `end`.
+spec fn is_filled(board: Board, role: Role, end: Int) -> Bool {
+  board.ledger is not none or every i in board.first..min(end, board.drafts.size) {
+    board.drafts[i].duties.of(role) is not none or has_nobody_free(board.drafts[i], board.team)
+  }
+}
+
+spec fn is_same_job(board: Board, before: Board) -> Bool {
+  board.team == before.team
+    and board.first == before.first
+    and board.surveyed == before.surveyed
+    and (board.ledger is none) == (before.ledger is none)
+}
+
+// Whether the drafts are as they were, except that one gap may have been filled.
+spec fn only_fills(board: Board, before: Board, at: Int, role: Role) -> Bool {
+  is_same_job(board, before)
+    and board.end == before.end
+    and board.drafts.size == before.drafts.size
+    and every i, draft in board.drafts {
+      draft == before.drafts[i]
+        or (i == at
+          and draft.slot == before.drafts[i].slot
+          and before.drafts[i].duties.of(role) is none
+          and draft.duties.of(role.other()) == before.drafts[i].duties.of(role.other()))
+    }
+}
+
+spec fn is_part_of(part: Slot, whole: Slot) -> Bool {
+  whole.span.start <= part.span.start
+    and part.span.end <= whole.span.end
+    and part.away == whole.away
+    and part.busy == whole.busy
+    and part.current == whole.current
+    and part.regular == whole.regular
+}
+
+spec fn is_from(slot: Slot, surveyed: [Slot]) -> Bool {
+  any whole in surveyed { is_part_of(slot, whole) }
+}
+
+spec fn is_same_but_span(part: Draft, whole: Draft) -> Bool {
+  part.duties == whole.duties and is_part_of(part.slot, whole.slot)
+}
+
 // What `assign` claims, in terms of one slot.
-spec fn is_good_plan(slot: Slot, planned: ByRole<Duty>, team: [Text]) -> Bool {
+spec fn is_good_plan(slot: Slot, planned: ByRole<Duty>, team: [Text], has_cap: Bool) -> Bool {
   (planned.primary.person != planned.backup.person or planned == slot.current)
     and (every role: Role {
       if planned.of(role).source is :cover and planned.of(role) != slot.current.of(role) {
-        team.has(planned.of(role).person) and not slot.away.has(planned.of(role).person)
+        team.has(planned.of(role).person)
+          and not slot.away.has(planned.of(role).person)
+          and not slot.busy.has(planned.of(role).person)
       }
     })
     and every role: Role {
-      if slot.regular.of(role).source is :rotation and slot.away.has(planned.of(role).person) {
+      if not has_cap
+          and slot.regular.of(role).source is :rotation
+          and slot.away.has(planned.of(role).person) {
         every person in team {
           slot.away.has(person)
+            or slot.busy.has(person)
             or person == planned.primary.person
             or person == planned.backup.person
         }
@@ -90,8 +147,21 @@ spec fn kept_duties(slot: Slot, current: ByRole<Duty>, team: [Text]) -> ByRole<D
 
 spec fn kept_duty(slot: Slot, role: Role, current: Duty, other: Duty?, team: [Text]) -> Duty? {
   if not needs_cover(slot, role) { return slot.regular.of(role) }
-  is_fit = team.has(current.person) and not slot.away.has(current.person)
+  is_fit = team.has(current.person)
+    and not slot.away.has(current.person)
+    and not slot.busy.has(current.person)
   if current.source is :cover and is_fit and not holds(other, current.person) {
+    current
+  } else {
+    none
+  }
+}
+
+// What a gap that nobody fills is left with, unless it goes back to its regular.
+spec fn busy_duty(slot: Slot, current: Duty, other: Duty?, team: [Text]) -> Duty? {
+  is_only_busy =
+    team.has(current.person) and not slot.away.has(current.person) and slot.busy.has(current.person)
+  if current.source is :cover and is_only_busy and not holds(other, current.person) {
     current
   } else {
     none
@@ -101,8 +171,10 @@ spec fn kept_duty(slot: Slot, role: Role, current: Duty, other: Duty?, team: [Te
 // Whether a plan would find nothing to do, if `current` were in effect.
 spec fn is_settled(slot: Slot, current: ByRole<Duty>, team: [Text]) -> Bool {
   kept = kept_duties(slot, current, team)
-  primary = kept.primary else slot.regular.primary
-  backup = kept.backup else slot.regular.backup
+  held_primary = kept.primary else busy_duty(slot, current.primary, kept.backup, team)
+  held_backup = kept.backup else busy_duty(slot, current.backup, held_primary, team)
+  primary = held_primary else slot.regular.primary
+  backup = held_backup else slot.regular.backup
   is_left_alone = if primary.person != backup.person {
     current.primary == primary and current.backup == backup
   } else {
@@ -111,32 +183,26 @@ spec fn is_settled(slot: Slot, current: ByRole<Duty>, team: [Text]) -> Bool {
 
   is_left_alone and every person in team {
     slot.away.has(person)
+      or slot.busy.has(person)
       or holds(kept.primary, person)
       or holds(kept.backup, person)
       or (kept.primary is not none and kept.backup is not none)
   }
 }
 
-proof fn plan_is_settled(draft: Draft, team: [Text]) {
-  require is_finished(draft, team)
-  claim is_settled(draft.slot, settle(draft, team), team)
+proof fn plan_is_settled(draft: Draft, team: [Text], has_cap: Bool) {
+  require is_finished(draft, team, has_cap)
+  claim has_cap or is_settled(draft.slot, settle(draft, team), team)
 }
 
-proof fn settled_stays(kept: Draft, half: Draft, full: Draft, team: [Text]) {
-  require kept.duties == kept_duties(kept.slot, kept.slot.current, team)
-  require is_filled(kept, half, :primary, team), is_filled(half, full, :backup, team)
-  claim if is_settled(kept.slot, kept.slot.current, team) {
-    settle(full, team) == kept.slot.current
+proof fn settled_stays(draft: Draft, team: [Text], has_cap: Bool) {
+  require is_sound(draft, team, has_cap)
+  claim if is_settled(draft.slot, draft.slot.current, team) {
+    settle(draft, team) == draft.slot.current
   }
 }
 
-proof fn filling_finishes(kept: Draft, half: Draft, full: Draft, team: [Text]) {
-  require has_regulars(kept.slot), is_sound(kept, team)
-  require is_filled(kept, half, :primary, team), is_filled(half, full, :backup, team)
-  claim full.slot == kept.slot and is_finished(full, team)
-}
-
-proof fn settling_is_good(draft: Draft, team: [Text]) {
-  require is_finished(draft, team)
-  claim is_good_plan(draft.slot, settle(draft, team), team)
+proof fn settling_is_good(draft: Draft, team: [Text], has_cap: Bool) {
+  require is_finished(draft, team, has_cap)
+  claim is_good_plan(draft.slot, settle(draft, team), team, has_cap)
 }
