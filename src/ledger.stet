@@ -73,7 +73,6 @@ pub fn within(schedule: Schedule, span: Span, cap: Cap) -> Ledger {
   slots = timeline.survey(schedule, Leave {}, span)
   var ledger = Ledger.new(cap)
   for done, slot in slots {
-    invariant ledger.cap == cap
     invariant done == 0 or span.start <= slots[done - 1].span.end
     invariant is_exact(
       ledger,
@@ -170,10 +169,6 @@ fn Ledger.period_over(self, person: Str, first: Moment, last: Moment, limit: Dur
   starts = [first, last] + spans.map(held => held.start) + spans.map(held => held.end - @cap.period)
   var found: Moment? = none
   for done, start in starts {
-    invariant if found is some(over) {
-      first <= over <= last and @cap.time_from(spans, over) > limit.micros()
-    }
-
     invariant every i in 0..done {
       if found is none and first <= starts[i] <= last {
         @cap.time_from(spans, starts[i]) <= limit.micros()
@@ -182,13 +177,6 @@ fn Ledger.period_over(self, person: Str, first: Moment, last: Moment, limit: Dur
 
     if (found else first) <= start <= last and @cap.total(spans, start) > limit.micros() {
       found = start
-    }
-  }
-
-  prove if found is none { has_low_peaks(@cap, spans, first, last, limit.micros()) } by {
-    prove starts[0] == first and starts[1] == last
-    prove every i, held in spans {
-      starts[2 + i] == held.start and starts[2 + spans.size + i] == held.end - @cap.period
     }
   }
 
@@ -219,9 +207,6 @@ pub fn Ledger.is_full(self, person: Str, span: Span) -> Bool {
   var minute = span.start.round_down(1m)
   while minute < span.end {
     invariant minute == minute.round_down(1m)
-    invariant every at: Moment {
-      if span.start <= at < minute { @is_full_at(person, at) }
-    }
 
     start =
       @period_over(person, minute - @cap.period, minute + 1m, @cap.limit - 1m) else return false

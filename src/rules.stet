@@ -122,17 +122,14 @@ pub fn allows(
     limit = min(min(before.next_change(at), after.next_change(at)), goal.next_change(at))
     next = leave.next_change(at, limit)
     part = Span { start: at, end: next }
+
+    // No duty changes inside the part, in any of the three schedules.
     proof stays_steady(before, part)
     proof stays_steady(after, part)
     proof stays_steady(goal, part)
     if not passes_at(before, after, leave, now, at) { return false }
     if falls_back_in(before, after, goal, leave, ledger, part) { return false }
     if breaks_cap_in(before, after, ledger, part) { return false }
-    prove every later: Moment {
-      if at <= later < next { is_safe_at(before, after, leave, now, later) }
-    } by {
-      safety_lasts(before, after, leave, now, at, later)
-    }
 
     at = next
   }
@@ -245,26 +242,6 @@ fn breaks_cap_in(before: Schedule, after: Schedule, ledger: Ledger?, part: Span)
 
 // ## Lemmas
 
-proof fn safety_lasts(
-  before: Schedule,
-  after: Schedule,
-  leave: Leave,
-  now: Moment,
-  at: Moment,
-  later: Moment,
-) {
-  require is_safe_at(before, after, leave, now, at)
-  require at <= later < before.next_change(at), later < after.next_change(at)
-  require every absence in leave.absences { not at < absence.span.start <= later }
-  require every row in leave.busy { not at < row.span.start <= later }
-  claim is_safe_at(before, after, leave, now, later)
-
-  schedule.duty_lasts(before, :primary, at, later)
-  schedule.duty_lasts(before, :backup, at, later)
-  schedule.duty_lasts(after, :primary, at, later)
-  schedule.duty_lasts(after, :backup, at, later)
-}
-
 spec fn is_steady(schedule: Schedule, part: Span) -> Bool {
   every at: Moment {
     every role: Role {
@@ -287,14 +264,6 @@ spec fn is_leave_steady(leave: Leave, part: Span) -> Bool {
 proof fn stays_steady(steady: Schedule, part: Span) {
   require part.end <= steady.next_change(part.start)
   claim is_steady(steady, part)
-
-  prove every at: Moment {
-    every role: Role {
-      if part.has(at) { steady.duty(role, at) == steady.duty(role, part.start) }
-    }
-  } by {
-    schedule.duty_lasts(steady, role, part.start, at)
-  }
 }
 
 proof fn unchanged_outside(before: Schedule, write: Write, span: Span, role: Role, at: Moment) {

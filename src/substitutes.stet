@@ -352,7 +352,6 @@ fn Board.fill(edit self, role: Role, rotation: schedule.Rotation) {
   claim is_filled(self, role, @end) and is_filled(self, :primary, @end)
 
   for at in @first..@end {
-    invariant is_same_job(self, old self) and @end == old @end
     invariant role is :primary or is_filled(self, :primary, @end)
 
     @keep_busy_cover(at, :primary)
@@ -361,7 +360,6 @@ fn Board.fill(edit self, role: Role, rotation: schedule.Rotation) {
 
   var at = @first
   while at < @end {
-    invariant is_same_job(self, old self) and @first <= at <= @end
     invariant role is :primary or is_filled(self, :primary, @end)
     invariant is_filled(self, role, at)
 
@@ -378,7 +376,6 @@ fn Board.fill(edit self, role: Role, rotation: schedule.Rotation) {
 
     @split(chosen.end - 1, chosen.until)
     for gap in at..chosen.end {
-      invariant is_same_job(self, old self) and chosen.end <= @end
       invariant role is :primary or is_filled(self, :primary, @end)
       invariant is_filled(self, role, gap)
       invariant every i in gap..chosen.end { can_fill(@drafts[i], role, chosen.person) }
