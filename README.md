@@ -70,7 +70,8 @@ With `--cap`, what someone can take of a gap ends where they'd pass the cap in a
 and the remainder is handed out in the same way. The cap counts cover in both roles, served or planned,
 before or after the gap. Your own turns and overrides entered by hand don't count. It takes away no
 existing cover, but lists under "Needs attention" any that's still to come in 168 hours that are over it.
-The cap isn't remembered, so give it on every run.
+The cap isn't remembered, so give it on every run. New cover goes in before old cover comes out, so a
+run that's stopped can leave someone over the cap until it's run again.
 
 Busy rows and the cap also bind the third person who stands in while two others swap roles. Where they
 leave nobody, the person on leave stays on call until the first minute that somebody can cover, and
@@ -102,9 +103,10 @@ schedule has changed since. The command knows its own overrides by their `note`.
 **Checked before every write,** by src/rules.stet, which stops the run if the write would:
 
 - give one person both roles at a moment when they didn't have both
-- newly put someone on cover during their own leave
+- newly put someone on cover during their own leave, or while they're busy
+- newly put someone on cover in any 168 hours in which the finished plan has them over the cap
 - let the pager fall back to someone on leave, unless the finished plan has them there too, because
-  nobody is free or by an override entered by hand
+  nobody is free within their limits, or by an override entered by hand
 - change, remove or hide an override entered by hand
 - change who was on call before this minute
 
@@ -115,10 +117,10 @@ The clock is read before a write is first sent, so one that's slow or retried ca
 
 | What | Proved | Only tested |
 |-|-|-|
-| The check | A write that passes does none of those at any moment, though the check only looks at a few. No write is sent without passing it on a fresh reading of the clock, and a dry run sends none. | That a write has the effect on the schedule that the check supposes, that the planned writes pass it, and working out the finished plan that it's given. |
+| The check | A write that passes does none of those at any moment, though the check only looks at a few. It counts the finished plan's cover exactly, in every 168 hours that touch the time being planned. No write is sent without passing it on a fresh reading of the clock, and a dry run sends none. | That a write has the effect on the schedule that the check supposes, that the planned writes pass it and stay within the time being planned, and working out the finished plan that it's given. |
 | Who is on call | It's the newest override that applies. | Whose turn it is in a rotation. |
-| Who is chosen | A new substitute is in a rotation, and is neither on leave nor in the other role at any moment of their cover. The same goes for a stand-in during a swap, if that step is given the right team. The plan only leaves a rotation's turn with someone on leave if nobody is free. | That it's given that team, where else cover is needed, who is preferred, and that the writes carry the plan out. |
-| Reruns | Where a plan is in effect, and the rotations, the overrides entered by hand and the leave are as they were, another plan changes nobody's duty, whatever the time, `--days` or `--rest`. | That such a rerun sends no writes. |
+| Who is chosen | A new substitute is in a rotation, and isn't on leave, busy or in the other role at any moment of their cover. The same goes for a stand-in during a swap, if that step is given the right team. Without a cap, the plan only leaves a rotation's turn with someone on leave if nobody is free. | That it's given that team, where else cover is needed, who is preferred, that a busy person's cover passes on or stays as it should, and that the writes carry the plan out. Under a cap, that choices keep to it without the check's help, that a stand-in's own time fits, and that no gap is left which somebody has room for. |
+| Reruns | Where a plan made without a cap is in effect, and the rotations, the overrides entered by hand, the leave and the busy rows are as they were, another plan changes nobody's duty, whatever the time, `--days`, `--rest` or `--cap`. | That such a rerun sends no writes, and a rerun after a plan made with a cap. |
 | Tallies | "Last 90 days" and "Planned" are each person's exact time on call as cover, however many overrides hold it, and no moment is in both. The hours that substitutes are chosen by count no duty twice. | Printing them and their total, and that the hours used for choosing leave none out. |
 | Requests | Each one has the method, id and version of the write that was checked. None has the id of an override that was read as entered by hand, however the list has shifted since. That an id from the server isn't already in use is checked at run time. | Telling cover by its note, putting an id in a URL, and the JSON that's read and sent. |
 
@@ -127,13 +129,14 @@ return. They rely on the server keeping to the API above.
 
 **Also only tested:**
 
-- reading the leave file, turning its days into times, and stopping if it changes
+- reading the leave file, placing its days and times in the zone, and stopping if it changes
 - the timeline, the list of what needs attention, and the exit codes
-- runs that are killed, lose replies or race each other
+- runs that are killed, lose replies or race each other, and that they still end within the cap
 - runs that come hours or days apart, while leave, rotations and overrides change
 
 Generated teams are compared hour by hour with a model, in src/worlds.tests, src/histories.tests and
 src/fairness.tests.
 
 With 50 people, two shifts a day and 30 years of leave, a run of 4,000 writes to a local server took
-about 5 seconds.
+about 5 seconds. With 11,000 busy rows and `--cap 6` as well, 8,000 writes took about 35. A cap is slow
+if shifts last only a minute or two.
