@@ -1,12 +1,15 @@
 # Notes
 
 ## Open questions
-- **Should two people who are both at the cap trade the hours that each is busy for?** They don't,
-  since cover counts toward its holder's cap until it has passed on. Whoever took the other's first
-  would be over the cap, and would stay so if the second write then fell through. Both are listed as
-  covering while busy.
-- **If only one person is free, should they relieve a busy primary or cover the backup's leave?** The
-  primary goes first, as it does for leave, so the backup stays on call while on leave, and is listed.
+- **If the person I name is already covering the other role, should they move to mine?** They don't,
+  unless that cover is passing to its own named substitute. They can't have both roles (rule 1), and
+  people plan around the cover that they hold. Someone else covers for me, for just that time.
+- **If the backup's named substitute is the only person free, should they cover the primary instead?**
+  They do, since the primary goes first, unless they're already covering the backup. That only applies
+  at the same moment, so under a cap, named cover of the backup can use up room that the primary needed
+  on another day.
+- **Should a run say when the named person can't take the cover?** It doesn't, if someone else can.
+  The timeline shows who has it, and the exit is 0.
 
 ## Rules that must always hold
 1. After each write, every minute has exactly one primary and a different backup.
@@ -18,6 +21,8 @@
 6. The record of who was on call before this minute never changes.
 7. A finished run never gives me cover that takes me over the cap in any 168 hours.
 8. No write newly puts me on cover while I'm busy, or on leave for even part of a day.
+9. Being named only ever gives me cover that somebody would have had to take anyway.
+10. With no substitute named, every answer is as it would be without that column.
 
 ## Other rules
 - The paging server is one that keeps to the API in README.md.
@@ -46,17 +51,30 @@
 - Rest is a preference. Someone with none is chosen if nobody has more.
 - The primary gets a new substitute before the backup does, but doesn't take one who is already
   covering the backup.
+- If only one person is free, they relieve a busy primary before they cover the backup's leave. The
+  backup stays on call, and is listed.
 - Someone who has both roles gives up the backup, unless that was entered by hand.
 - A substitute who is no longer in either rotation loses their future cover.
 - Cover that should go is kept if removing it would give one person both roles and nobody else is free.
   It's listed under "Needs attention".
 - When two people have to swap roles, a third stands in as backup for a few writes. If there's none,
   the two stay as they are, and any cover that should go is listed too.
-- A row that lies wholly in time that the clocks skip is accepted, and has no effect.
+- A row that lies wholly in time that the clocks skip is accepted, whoever it names, and has no effect.
 - Cover that its holder is busy for counts toward their rest and hours once it's clear that nobody can
   take it.
 - Cover that may have to stay, because its holder is busy or may be part of a swap, counts toward their
-  cap until it has passed on. Cover that's simply no longer needed doesn't count.
+  cap until it has passed on. So does cover that's passing to a named substitute. Cover that's simply
+  no longer needed doesn't count.
+- Two people who are both at the cap don't trade the hours that each is busy for, and both are listed
+  as covering while busy. Nor do they trade hours that each is named for, which isn't listed.
+- Someone who is named for both roles at once gets the primary, unless they already cover the backup.
+- Two substitutes who are each named for the other's role swap by way of a stand-in. If there's none,
+  they stay as they are, and that isn't listed.
+- Under a cap, a person's room goes first to the primary cover that they're named for, then to the
+  backup cover, each in order of time, and only then to other new cover. None of the cover that they
+  already hold is taken away to make room.
+- A row may name its own person as the substitute. They're on leave, so someone else is chosen.
+- A column with any other heading, even `Substitute`, is ignored.
 - Time in which one person covers both roles counts once toward the cap.
 - Someone whom the cap leaves less than a minute isn't chosen.
 - Under a cap, a swap's stand-in is whoever can take the most of it, and a long swap is made in parts.
