@@ -31,7 +31,7 @@ Day is FromText {
 }
 
 // A row of the file. A day that has no time is included whole.
-pub data Request { person: Text, first_day: Day, last_day: Day, status: Status }
+pub data Request { person: Text, first_day: Day, last_day: Day, status: Status, substitute: Text? }
   where first_day.date <= last_day.date, "last_day is before first_day",
     first_day.date < last_day.date or is_earlier_in_day(first_day, last_day),
     "the row doesn't end after it starts"
@@ -43,10 +43,10 @@ fn is_earlier_in_day(first: Day, last: Day) -> Bool {
 
 Request is csv.Csv
 
-pub data Absence { person: Text, span: Span }
+pub data Absence { person: Text, span: Span, substitute: Text? = none }
 
 // All of the approved leave, and the times at which people aren't to be chosen. They may overlap,
-// and are in no order.
+// and are in the order of the file.
 pub data Leave { absences: List<Absence> = [], busy: List<Absence> = [] }
 
 // The file as it was read. `text` is none for a pipe, which can't be read again to compare.
@@ -63,7 +63,8 @@ pub fn File.check_unchanged(self) {
 }
 
 fn parse(text: Str) -> List<Request> {
-  csv.decode<Request>(text, ',', csv.RecordOptions { trim_cells: true })
+  options = csv.RecordOptions { allow_missing: ["substitute"], trim_cells: true }
+  csv.decode<Request>(text, ',', options)
 }
 
 // Days and times are in the team's time zone, and a whole day runs from midnight to midnight.
@@ -77,7 +78,8 @@ pub fn approved(requests: [Request], team_zone: zone.Zone) -> Leave {
     // A row has no length if the zone's clocks skipped all of it.
     if start < end {
       edit rows = if request.status is :busy { leave.busy } else { leave.absences }
-      rows.push(Absence { person: request.person, span: Span { start, end } })
+      substitute = if request.status is :busy { none } else { request.substitute }
+      rows.push(Absence { person: request.person, span: Span { start, end }, substitute })
     }
   }
 

@@ -96,6 +96,20 @@ test "a bad row is refused by its line" {
   expect complaint("{header}{row}").contains("line 2")
 }
 
+test "only an approved row names a substitute, and an empty cell names nobody" {
+  (cells, expected) = each<(Str, Text?)>(
+    ("approved,eve", "eve"),
+    ("approved, eve ", "eve"),
+    ("approved,", none),
+    ("approved,  ", none),
+    (`approved,""`, none),
+    ("busy,eve", none),
+  )
+  rows = parse("{header.trim()},substitute\nann,2027-03-02,2027-03-03,{cells}")
+  leave = approved(rows, zone.Zone.new_utc())
+  expect (leave.absences + leave.busy).map(row => row.substitute) == [expected]
+}
+
 test "the next change is the nearest edge of anyone's leave" {
   leave = Leave { absences: [away("ann", 24, 72), away("bob", 0, 48)] }
   expect [0, 24, 48, 72].map(at => leave.next_change(hour(at), hour(99)))

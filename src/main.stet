@@ -12,7 +12,7 @@ import ./timeline
 
 // Turns approved leave into on-call cover, on the paging server at PAGER_URL.
 data Options {
-  file: cli.File,    // a CSV file with the columns person, first_day, last_day and status
+  file: cli.File,    // a CSV file of person, first_day, last_day, status and perhaps substitute
   dry_run: Bool,     // show what would change, and change nothing
   days: Days = 90,   // plan this many days ahead
   rest: Hours = 12,  // hours off call that a substitute should have before and after
@@ -61,6 +61,10 @@ fn report_failure(failure: sync.Failure) -> u8 {
   match failure {
     :unknown_person(name) =>
       io.report(bad_input, "leave-cover: {name} has leave, but isn't on the schedule")
+    :unknown_substitute(name) => io.report(
+      bad_input,
+      "leave-cover: {name} is named as a substitute, but is in neither rotation",
+    )
     :stale_leave(e) =>
       io.report(unfinished, "leave-cover: the leave may have changed, so run this again: {e}")
     :unreadable(e) => io.report(unfinished, "leave-cover: can't read the schedule: {e}")

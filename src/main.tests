@@ -269,8 +269,8 @@ fn in_berlin(story: fn()) {
 data Outcome { exit_code: Int = 0, changes: List<Text> = [], attention: List<Text> = [] }
 
 // Runs the command on these rows. A dry run has to show the same, and a rerun has to write nothing.
-fn outcome_of(rows: Str, options: Str = "") -> Outcome {
-  write_file("leave.csv", "person,first_day,last_day,status\n{rows}")
+fn outcome_of(rows: Str, options: Str = "", more_columns: Str = "") -> Outcome {
+  write_file("leave.csv", "person,first_day,last_day,status{more_columns}\n{rows}")
   writes_before = Peers.writes
   preview = run_command("leave.csv --dry-run {options}")
   run = run_command("leave.csv {options}")
@@ -437,6 +437,52 @@ test "if a substitute takes leave and the rest are at the cap, the pager goes ba
         "Tue 02 09:00  Wed 03 09:00  bob is primary while on leave, and nobody is free within their limits",
       ],
     }
+  })
+}
+
+// ## Named substitutes
+
+const named_header = "person,first_day,last_day,status,substitute\n"
+
+fn named_outcome(rows: Str, options: Str = "") -> Outcome {
+  outcome_of(rows, options, more_columns: ",substitute")
+}
+
+test "the substitute is a column, and not an option" {
+  scenarios.run(main, autostart: false, scene: () => {
+    for (name, options, blamed) in [
+      ("eve", "", "PAGER_URL"),
+      ("", "--dry-run", "PAGER_URL"),
+      ("", "--substitute eve", "--substitute"),
+      ("eve", "--days 0", "--days"),
+    ] {
+      write_file("leave.csv", "{named_header}bob,2027-02-01,2027-02-05,approved,{name}\n")
+      run = run_command("leave.csv {options}")
+      expect run.exit_code == 2 and run.stdout == "" and run.stderr.contains(blamed)
+    }
+  })
+}
+
+test "a substitute has to be in a rotation, even if the row is far off or a later one decides" {
+  in_berlin(() => {
+    Peers.add_by_hand(row(:backup, "zoe", -27 * 24, -26 * 24))
+    (name, days) = (each("zoe", "Eve"), each("2027-02-01,2027-02-05", "2030-02-01,2030-02-05"))
+    write_file("leave.csv", "{named_header}bob,{days},approved,{name}\nbob,{days},approved,fay")
+    for options in ["", "--dry-run"] {
+      run = run_command("leave.csv {options}")
+      expect run.exit_code == 2 and run.stdout == "" and Peers.writes == 0
+      expect run.stderr.contains("{name} is named as a substitute, but is in neither rotation")
+    }
+  })
+}
+
+test "the substitute is ignored in a row that isn't approved, or is over" {
+  in_berlin(() => {
+    for status in ["pending", "busy", "declined", "canceled"] {
+      expect named_outcome("bob,2027-02-01,2027-02-05,{status},zoe") == Outcome {}
+    }
+
+    expect named_outcome("bob,2027-01-04,2027-01-05,approved,zoe") == Outcome {}
   })
 }
 

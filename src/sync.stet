@@ -16,6 +16,7 @@ pub data Job { leave_file: leave.File, days: Size, rest: Duration, cap: Cap? }
 
 pub type Failure =
   | unknown_person(Text)
+  | unknown_substitute(Text)
   | stale_leave(io.Error)
   | unreadable(error.Error)
   | refused(error.Error)
@@ -163,10 +164,13 @@ fn make_plan(snapshot: Snapshot, job: Job, now: Moment, planned_until: Moment? =
 // away. Leave that's over may well belong to someone who has since left the team.
 fn check_names(schedule: Schedule, approved: Leave, now: Moment) {
   by_hand = schedule.without_cover().overrides
-  known = Set.of(schedule.team() + by_hand.map(override => override.person))
+  team = schedule.team()
+  known = Set.of(team + by_hand.map(override => override.person))
   for absence in approved.absences + approved.busy {
-    if absence.span.end > now and not known.has(absence.person) {
-      fail Failure.unknown_person(absence.person)
+    if absence.span.end <= now { continue }
+    if not known.has(absence.person) { fail Failure.unknown_person(absence.person) }
+    if absence.substitute is some(name) and not team.has(name) {
+      fail Failure.unknown_substitute(name)
     }
   }
 }
