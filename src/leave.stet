@@ -129,6 +129,14 @@ pub fn Leave.people_away(self, at: Moment) -> List<Text> {
   @absences.filter(absence => absence.span.has(at)).map(absence => absence.person)
 }
 
+// Returns whoever a person has named to cover for them. The last row that names someone decides.
+pub fn Leave.substitute_for(self, person: Str, at: Moment) -> Text? {
+  deciding = try @absences.last_where(
+    row => row.substitute is not none and row.span.has(at) and row.person == person
+  )
+  deciding.substitute
+}
+
 pub spec fn is_marked_busy(leave: Leave, person: Str, at: Moment) -> Bool {
   any row in leave.busy { row.person == person and row.span.start <= at < row.span.end }
 }

@@ -486,6 +486,94 @@ test "the substitute is ignored in a row that isn't approved, or is over" {
   })
 }
 
+test "the named person covers both roles, gets the credit, and is let off if the leave is canceled" {
+  in_berlin(() => {
+    covers = [
+      "eve as primary, Mon 01 09:00 to Mon 08 09:00",
+      "eve as backup, Mon 08 09:00 to Thu 11 00:00",
+    ]
+    expect named_outcome("bob,2027-02-01,2027-02-10,approved,eve")
+      == Outcome { changes: covers.map(cover => "Add {cover}") }
+
+    shown = run_command("leave.csv").stdout
+    expect shown.count("eve (for bob)") == 2
+    expect shown.contains("eve             0h00   231h00  231h00")
+    expect named_outcome("bob,2027-02-01,2027-02-10,canceled,eve")
+      == Outcome { changes: covers.map(cover => "Remove {cover}") }
+  })
+}
+
+test "cover passes to whoever is named, and stays when the cell is emptied" {
+  in_berlin(() => {
+    (leave, cover) =
+      ("bob,2027-02-01,2027-02-05,approved,", "as primary, Mon 01 09:00 to Sat 06 00:00")
+    expect named_outcome(leave) == Outcome { changes: ["Add cat {cover}"] }
+    expect named_outcome("{leave}eve")
+      == Outcome { changes: ["Add eve {cover}", "Remove cat {cover}"] }
+    expect named_outcome("{leave}fay")
+      == Outcome { changes: ["Add fay {cover}", "Remove eve {cover}"] }
+    expect named_outcome(leave) == Outcome {}
+  })
+}
+
+test "where rows overlap, the last that names someone decides" {
+  in_berlin(() => {
+    rows = """
+      bob,2027-02-01,2027-02-05,approved,eve
+      bob,2027-02-03 18:00,2027-02-03,approved,fay
+      bob,2027-02-04,2027-02-07,approved,
+      """
+    expect named_outcome(rows) == Outcome {
+      changes: [
+        "Add eve as primary, Mon 01 09:00 to Wed 03 18:00",
+        "Add fay as primary, Wed 03 18:00 to Thu 04 00:00",
+        "Add eve as primary, Thu 04 00:00 to Sat 06 00:00",
+        "Add dan as primary, Sat 06 00:00 to Mon 08 00:00",
+      ],
+    }
+  })
+}
+
+test "someone else covers for just the time that the named person is on leave or busy" {
+  in_berlin(() => {
+    rows = "bob,2027-02-01,2027-02-05,approved,eve\n"
+    expect named_outcome("{rows}eve,2027-02-03,2027-02-03,{each("approved", "busy")},") == Outcome {
+      changes: [
+        "Add eve as primary, Mon 01 09:00 to Wed 03 00:00",
+        "Add cat as primary, Wed 03 00:00 to Thu 04 00:00",
+        "Add eve as primary, Thu 04 00:00 to Sat 06 00:00",
+      ],
+    }
+
+    expect named_outcome(rows) == Outcome {
+      changes: [
+        "Add eve as primary, Wed 03 00:00 to Thu 04 00:00",
+        "Remove cat as primary, Wed 03 00:00 to Thu 04 00:00",
+      ],
+    }
+  })
+}
+
+test "naming the backup, or oneself, leaves the choice to the order of preference" {
+  in_berlin(() => {
+    expect named_outcome("bob,2027-02-01,2027-02-05,approved,{each("ann", "bob")}")
+      == Outcome { changes: ["Add cat as primary, Mon 01 09:00 to Sat 06 00:00"] }
+  })
+}
+
+test "the named person stops at the cap, and resumes as soon as they have room" {
+  in_berlin(() => {
+    expect named_outcome("bob,2027-02-02,2027-02-10,approved,eve", "--cap 100") == Outcome {
+      changes: [
+        "Add eve as primary, Tue 02 00:00 to Sat 06 04:00",
+        "Add dan as primary, Sat 06 04:00 to Mon 08 09:00",
+        "Add fay as backup, Mon 08 09:00 to Tue 09 00:00",
+        "Add eve as backup, Tue 09 00:00 to Thu 11 00:00",
+      ],
+    }
+  })
+}
+
 // ## Time passing
 
 // Checks the schedule and the printed tallies against the model, after a run.

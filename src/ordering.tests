@@ -1,5 +1,5 @@
 import ./leave { Absence, Leave }
-import ./samples { away, by_hand, cover, hour, hours, quiet }
+import ./samples { away, by_hand, cover, hour, hours, naming, quiet }
 
 fn writes_for(
   schedule: Schedule,
@@ -107,4 +107,41 @@ test "stand-ins share a swap that's longer than the cap, and those at the cap do
   expect writes_for(quiet(swapped + served[..1]), [], cap: 12h)[..2]
     == [:add(cover(:backup, "dan", 0, 12)), :add(cover(:backup, "eve", 12, 24))]
   expect writes_for(quiet(swapped[..] + served), [], cap: 12h).is_empty()
+}
+
+// ## Named substitutes
+
+test "cover that has begun passes to the named person from this minute" {
+  expect writes_for(quiet([cover(:primary, "cat", -5, 24)]), [naming("eve", away("ann", -5, 24))])
+    == [:add(cover(:primary, "eve", 0, 24)), :cut(0, hours(-5, 0))]
+}
+
+test "two people who are named for each other's role swap by way of a third, or not at all" {
+  schedule = quiet([cover(:primary, "dan", 0, 24), cover(:backup, "eve", 0, 24)])
+  leave = [naming("eve", away("ann", 0, 24)), naming("dan", away("bob", 0, 24))]
+  cap = each<Duration?>(none, 24h)
+  expect writes_for(schedule, copy leave, [], cap).filter(write => write is :add(_)) == [
+    :add(cover(:backup, "cat", 0, 24)),
+    :add(cover(:primary, "eve", 0, 24)),
+    :add(cover(:backup, "dan", 0, 24)),
+  ]
+  expect writes_for(schedule, copy leave, [away("cat", 0, 24)], cap).is_empty()
+}
+
+test "the named person takes only what the cap allows, and the holder keeps the rest" {
+  schedule = quiet([cover(:primary, "cat", 0, 24), cover(:backup, "eve", 48, 62)])
+  expect writes_for(schedule, [naming("eve", away("ann", 0, 24)), away("bob", 48, 62)], cap: 20h)
+    == [:add(cover(:primary, "eve", 0, 6)), :cut(0, hours(6, 24))]
+}
+
+test "room goes to named cover before other new cover" {
+  others = [away("bob", 0, 24), away("dan", 0, 99), away("eve", 0, 99)]
+  expect writes_for(quiet(), others + [naming("cat", away("bob", 48, 72))], cap: 24h)
+    == [:add(cover(:backup, "cat", 48, 72))]
+}
+
+test "two people at the cap don't trade the hours that each is named for" {
+  schedule = quiet([cover(:primary, "cat", 0, 24), cover(:primary, "dan", 48, 72)])
+  leave = [naming("dan", away("ann", 0, 24)), naming("cat", away("ann", 48, 72))]
+  expect writes_for(schedule, copy leave, cap: 24h).is_empty()
 }

@@ -40,3 +40,7 @@ pub fn by_hand(role: Role, person: Str, start: Int, end: Int) -> Override {
 pub fn away(person: Str, start: Int, end: Int) -> Absence {
   Absence { person, span: hours(start, end) }
 }
+
+pub fn naming(substitute: Str, take absence: Absence) -> Absence {
+  Absence { ..absence, substitute }
+}

@@ -154,27 +154,22 @@ pub proof fn rerun_changes_nothing(
 // A slot that's being planned. A duty is none while it needs a substitute.
 data Draft { slot: Slot, duties: ByRole<Duty?> }
 
-fn first_drafts(past: [Slot], open: [Slot], later: [Slot], team: [Text]) -> List<Draft> {
+fn first_drafts(past: [Slot], take open: List<Draft>, later: [Slot]) -> List<Draft> {
   claim result.size == past.size + open.size + later.size
   claim every i, draft in result {
     draft.slot
       == if i < past.size {
         past[i]
       } else if i < past.size + open.size {
-        open[i - past.size]
+        open[i - past.size].slot
       } else {
         later[i - past.size - open.size]
       }
   }
 
-  claim every i in past.size..past.size + open.size {
-    is_sound(result[i], team, has_cap: false)
-      and result[i].duties == kept_duties(result[i].slot, result[i].slot.current, team)
-  }
+  claim every i in past.size..past.size + open.size { result[i] == open[i - past.size] }
 
-  past.map(slot => unchanged(slot))
-    + open.map(slot => keep_good_cover(slot, team))
-    + later.map(slot => unchanged(slot))
+  past.map(slot => unchanged(slot)) + open + later.map(slot => unchanged(slot))
 }
 
 fn unchanged(slot: Slot) -> Draft {
@@ -258,6 +253,79 @@ fn keep_good_cover(slot: Slot, team: [Text]) -> Draft {
   draft
 }
 
+// Returns whoever is named for a role, if it needs cover and they could give it. Nobody is taken
+// off their own duty in the other role, since that would call for more cover.
+fn first_choice(slot: Slot, role: Role, team: [Text]) -> Text? {
+  person = try slot.named.of(role)
+  has_own_duty =
+    slot.regular.of(role.other()).person == person and not needs_cover(slot, role.other())
+  is_able = team.has(person) and slot.is_available(person) and not has_own_duty
+  if needs_cover(slot, role) and is_able { person } else { none }
+}
+
+// Keeps the good cover, apart from what passes to a named substitute. One who is covering the other
+// role stays there, unless that's passing to its own named substitute.
+fn prefer_named(slot: Slot, team: [Text]) -> Draft {
+  var draft = keep_good_cover(slot, team)
+  if first_choice(slot, :primary, team) is some(primary)
+      and first_choice(slot, :backup, team) is some(backup)
+      and primary != backup {
+    draft.duties = ByRole { primary: none, backup: none }
+  }
+
+  for role in Role.all {
+    if first_choice(slot, role, team) is some(person) and not draft.has_on_call(person) {
+      draft.duties.of(role) = Duty { person, source: :cover }
+    }
+  }
+
+  draft
+}
+
+// Hands out the named cover, ahead of any other. The primary's has first call on a person's room.
+fn named_drafts(slots: [Slot], team: [Text], edit ledger: Ledger?) -> List<Draft> {
+  edit held = ledger else return slots.map(slot => prefer_named(slot, team))
+  parts = names_within_cap(slots, :primary, team, edit held)
+  names_within_cap(parts, :backup, team, edit held).map(slot => prefer_named(slot, team))
+}
+
+// Adds as much of a role's named cover to the ledger as the cap allows. Returns the slots, cut
+// where a named person's room ends or resumes, and without the name wherever they have none.
+//
+// Whoever holds that cover stays in the ledger, since the write that relieves them may fall
+// through.
+fn names_within_cap(slots: [Slot], role: Role, team: [Text], edit ledger: Ledger) -> List<Slot> {
+  var parts = List<Slot>()
+  for slot in slots {
+    var start = slot.span.start
+    while start < slot.span.end {
+      var part = Slot { ..slot, span: Span { start, end: slot.span.end } }
+      fit_name(edit part, role, team, edit ledger)
+      start = part.span.end
+      parts.push(part)
+    }
+  }
+
+  parts
+}
+
+// Shortens a slot to the time for which its named person has room, or else for which they have
+// none.
+fn fit_name(edit slot: Slot, role: Role, team: [Text], edit ledger: Ledger) {
+  person = first_choice(slot, role, team) else return
+  if slot.current.of(role) == Duty { person, source: :cover } { return }
+
+  start = slot.span.start
+  reach = ledger.reach(person, slot.span)
+  if reach > start {
+    slot.span = Span { start, end: reach }
+    ledger.add(person, slot.span)
+  } else {
+    slot.span = Span { start, end: ledger.first_room([person], slot.span) }
+    slot.named.of(role) = none
+  }
+}
+
 // A role that found no substitute stays with its holder, if they're only busy. Otherwise it goes
 // back to its regular, unless they'd then have both. In that case, whatever cover is keeping them
 // from it stays.
@@ -317,7 +385,12 @@ fn Board.new(
     and result.surveyed == open
     and (result.ledger is none) == (cap is none)
 
-  drafts = first_drafts(past, open, later, team)
+  var ledger = cap.map(each => {
+    kept = first_drafts(past, open.map(slot => keep_good_cover(slot, team)), later)
+    ledger_of(kept, team, each)
+  })
+
+  drafts = first_drafts(past, named_drafts(open, team, edit ledger), later)
   var hours = Tally.new()
   for done, draft in drafts {
     invariant counts_once(hours, drafts[..done])
@@ -326,8 +399,7 @@ fn Board.new(
     if draft.duties.backup is some(duty) { hours.add(duty, draft.slot.span) }
   }
 
-  ledger = cap.map(each => ledger_of(drafts, team, each))
-  (first, end) = (past.size, past.size + open.size)
+  (first, end) = (past.size, drafts.size - later.size)
   Board { drafts, first, end, team, rest, tally: hours, ledger, surveyed: proof_only(open) }
 }
 

@@ -1,5 +1,5 @@
 import ./leave { Absence }
-import ./samples { away, by_hand, cover, daily, hour, hours, quiet }
+import ./samples { away, by_hand, cover, daily, hour, hours, naming, quiet }
 
 // Lists the cover that's planned for the first six days, as in "primary cat 0-24".
 fn planned_cover(schedule: Schedule, take absences: List<Absence>, rest: Duration = 12h) -> Text {
@@ -117,4 +117,43 @@ test "cover that nobody can take over stays if it keeps the roles apart" {
 test "a clash between two covers isn't traded for one between the regulars" {
   schedule = daily("ann", "ann", [cover(:primary, "zed", 0, 24), cover(:backup, "zed", 0, 24)])
   expect planned_cover(schedule, []) == "backup zed 0-24"
+}
+
+// ## Named substitutes
+
+test "a name calls for no cover of its own" {
+  expect planned_cover(quiet(), [naming("eve", away("cat", 0, 48))]) == ""
+  expect planned_cover(quiet([by_hand(:primary, each("ann", "dan"), 0, 24)]), [
+    naming("eve", away("ann", 0, 48)),
+  ]) == "primary eve 24-48"
+}
+
+test "a substitute's own named person doesn't inherit their cover" {
+  expect planned_cover(quiet([cover(:primary, "dan", 0, 24)]), [
+    away("ann", 0, 24),
+    naming("eve", away("dan", 0, 24)),
+  ]) == "primary cat 0-24"
+}
+
+test "named cover counts toward hours before any other is handed out" {
+  expect planned_cover(quiet([cover(:primary, "dan", 48, 72)]), [
+    away("ann", 0, 24),
+    naming("cat", away("ann", 48, 72)),
+  ]) == "primary dan 0-24, primary cat 48-72"
+}
+
+test "the backup's named person is kept from the primary, unless that names them too" {
+  backup = naming("cat", away("bob", 0, 24))
+  expect planned_cover(quiet(), [away("ann", 0, 24), backup]) == "primary dan 0-24, backup cat 0-24"
+  expect planned_cover(quiet(), [naming("cat", away("ann", 0, 24)), backup])
+    == "primary cat 0-24, backup dan 0-24"
+}
+
+test "a named person only leaves the other role if that passes to its own named person" {
+  schedule = quiet([cover(:backup, "eve", 0, 24)])
+  primary = naming("eve", away("ann", 0, 48))
+  expect planned_cover(schedule, [primary, away("bob", 0, 24)])
+    == "primary cat 0-24, primary eve 24-48, backup eve 0-24"
+  expect planned_cover(schedule, [primary, naming("dan", away("bob", 0, 24))])
+    == "primary eve 0-48, backup dan 0-24"
 }

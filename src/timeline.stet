@@ -12,6 +12,7 @@ pub data Slot {
   busy: List<Text>,
   current: ByRole<Duty>,
   regular: ByRole<Duty>,  // who would be on call without any cover
+  named: ByRole<Text?>,   // whom each regular's leave names as their substitute
 }
 
 pub fn Slot.is_available(self, person: Str) -> Bool {
@@ -58,12 +59,17 @@ pub fn survey(schedule: Schedule, leave: Leave, span: Span) -> List<Slot> {
   var slots = List<Slot>(), start = span.start
   while start < span.end {
     end = leave.next_change(start, limit: min(schedule.next_change(start), span.end))
+    regular = uncovered.duties(start)
     slot = Slot {
       span: Span { start, end },
       away: leave.people_away(start),
       busy: leave.people_busy(start),
       current: schedule.duties(start),
-      regular: uncovered.duties(start),
+      named: ByRole {
+        primary: leave.substitute_for(regular.primary.person, start),
+        backup: leave.substitute_for(regular.backup.person, start),
+      },
+      regular,
     }
 
     prove every at: Moment {
