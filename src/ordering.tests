@@ -145,3 +145,27 @@ test "two people at the cap don't trade the hours that each is named for" {
   leave = [naming("dan", away("ann", 0, 24)), naming("cat", away("ann", 48, 72))]
   expect writes_for(schedule, copy leave, cap: 24h).is_empty()
 }
+
+test "the only free person goes to the primary, even if the backup names them" {
+  leave = [away("ann", 0, 24), naming("eve", away("bob", 0, 48)), away("dan", 0, 48)]
+  adds: List<Write> = [:add(cover(:primary, "eve", 0, 24)), :add(cover(:backup, "eve", 24, 48))]
+  busy = [away("cat", 0, 48)]
+  expect writes_for(quiet(), copy leave, copy busy) == adds
+  expect writes_for(quiet([cover(:primary, "cat", 0, 24)]), copy leave, copy busy)
+    == [adds[0], :remove(0), adds[1]]
+}
+
+test "the backup's named person moves to the primary when the others reach the cap" {
+  leave = [away("ann", 0, 30), naming("eve", away("bob", 20, 30)), away("dan", 0, 48)]
+  expect writes_for(quiet(), copy leave, cap: 24h) == [
+    :add(cover(:primary, "cat", 0, 24)),
+    :add(cover(:primary, "eve", 24, 30)),
+    :add(cover(:backup, "eve", 20, 24)),
+  ]
+}
+
+test "a backup who is over the cap stays, if the primary needs the person who'd relieve them" {
+  leave = [away("ann", 0, 10), naming("eve", away("bob", 0, 30)), away("dan", 0, 48)]
+  expect writes_for(quiet([cover(:backup, "cat", 0, 30)]), copy leave, cap: 10h)
+    == [:add(cover(:primary, "eve", 0, 10))]
+}

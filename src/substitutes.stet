@@ -426,6 +426,7 @@ fn Board.fill(edit self, role: Role, rotation: schedule.Rotation) {
   for at in @first..@end {
     invariant role is :primary or is_filled(self, :primary, @end)
 
+    @put_primary_first(at)
     @keep_busy_cover(at, :primary)
     @keep_busy_cover(at, :backup)
   }
@@ -439,6 +440,7 @@ fn Board.fill(edit self, role: Role, rotation: schedule.Rotation) {
     chosen = @best_offer(role, at, handoff) else {
       if @drafts[at].duties.of(role) is none {
         @split(at, @first_room(at))
+        @put_primary_first(at)
         @keep_busy_cover(at, role)
       }
 
@@ -457,6 +459,20 @@ fn Board.fill(edit self, role: Role, rotation: schedule.Rotation) {
 
     at = chosen.end
   }
+}
+
+// If nobody else can take the primary, it gets the person who was about to cover the backup by
+// name. Whoever they would have relieved stays.
+fn Board.put_primary_first(edit self, at: Size) {
+  proved require @first <= at < @end
+
+  Draft { slot, duties } = @drafts[at]
+  if duties.primary is not none or slot.named.backup is none { return }
+  kept = keep_good_cover(slot, @team).duties.backup
+  if duties.backup == kept or @first_room(at) != slot.span.end { return }
+
+  if kept is some(duty) { @tally.add(duty, slot.span) }
+  @drafts[at].duties = ByRole { primary: duties.backup, backup: kept }
 }
 
 // Leaves cover with its busy holder if nobody can take it. `settle` would do that too, but too late
