@@ -2,10 +2,15 @@
 import ./samples { hour, hours }
 import ./schedule { Role }
 import ./substitutes
-import ./worlds { Holder, World, first_hour, holder, is_busy, names, on_leave }
+import ./worlds { Holder, World, first_hour, holder, is_busy, named_for, names, on_leave }
 
 // Who holds each role in each hour. An hour that still needs a substitute has no entry.
-type Roster { world: World, holders: Map<(Role, Int), Holder> = Map() }
+type Roster {
+  world: World,
+  holders: Map<(Role, Int), Holder> = Map(),
+  counted_at_first: Set<(Text, Int)> = Set(),  // cover that a named person has since taken
+  relieved: Map<Int, Holder?> = Map(),         // whom a named person took the backup from
+}
 
 fn needs_cover(world: World, role: Role, at: Int) -> Bool {
   regular = holder(world.schedule, role, at, skips_cover: true)
@@ -40,6 +45,43 @@ fn Roster.keep(edit self, at: Int) {
   }
 }
 
+// Returns whoever is named for an hour, if they could take it but for the other role.
+fn Roster.first_choice(self, role: Role, at: Int) -> Text? {
+  person = try named_for(@world, role, at)
+  is_away = on_leave(@world, person, at) or is_busy(@world, person, at)
+  if not is_away and @has_room(person, at, at) { person } else { none }
+}
+
+// Gives an hour to whoever is named for it.
+fn Roster.name(edit self, role: Role, at: Int) {
+  person = @first_choice(role, at) else return
+  given = Holder { person, is_cover: true }
+  is_relieved = @holders.get((role.other(), at)) == given
+    and @first_choice(role.other(), at) is some(other)
+    and other != person
+  if not is_relieved and not @is_free(person, at) { return }
+  if role is :backup { @relieved[at] = @holders.get((role, at)) }
+  @hand_over(role, at, given)
+}
+
+// The old holder's cover counts toward their cap until the write has been made.
+fn Roster.hand_over(edit self, role: Role, at: Int, take given: Holder) {
+  before = holder(@world.schedule, role, at).person
+  if @is_counted(before, at) { @counted_at_first.add((before, at)) }
+  @holders[(role, at)] = given
+}
+
+// The only free person goes to the primary, even if the backup names them.
+fn Roster.put_primary_first(edit self, at: Int) {
+  before = copy @relieved.get(at) else return
+  if @holders.has((:primary, at)) or names.any(person => @reach(person, :primary, at) > at) {
+    return
+  }
+
+  @hand_over(:primary, at, @holders.swap_remove((:backup, at)) else panic("it was given"))
+  if before is some(held) { @holders[(:backup, at)] = held }
+}
+
 // Cover that nobody can take stays with its busy holder.
 fn Roster.keep_busy(edit self, role: Role, at: Int) {
   current = holder(@world.schedule, role, at)
@@ -54,6 +96,7 @@ fn Roster.keep_busy(edit self, role: Role, at: Int) {
 
 // Whether the cap counts this hour. Cover that a person is busy for counts until it has passed on.
 fn Roster.is_counted(self, person: Str, at: Int) -> Bool {
+  if @counted_at_first.has(("{person}", at)) { return true }
   at >= first_hour and Role.all.any(role => match @holders.get((role, at)) {
     some(held) => held == Holder { person, is_cover: true }
     none => holder(@world.schedule, role, at) == Holder { person, is_cover: true }
@@ -105,6 +148,7 @@ fn Roster.rank(self, person: Str, role: Role, start: Int) -> (Int, Int, Int) {
 fn Roster.fill(edit self, role: Role, start: Int) {
   able = names.filter(person => @reach(person, role, start) > start)
   person = able.min_by(each => (@rank(each, role, start), each[..])) else {
+    @put_primary_first(start)
     @keep_busy(role, start)
     return
   }
@@ -117,7 +161,12 @@ fn check_choices(world: World) {
   var roster = Roster { world }
   for at in first_hour..=world.end + world.rest / 1h { roster.keep(at) }
   for role in Role.all {
+    for at in world.now..world.end { roster.name(role, at) }
+  }
+
+  for role in Role.all {
     for at in world.now..world.end {
+      roster.put_primary_first(at)
       for either in Role.all { roster.keep_busy(either, at) }
     }
 
@@ -136,8 +185,7 @@ fn check_choices(world: World) {
 
 // The model doesn't know which cover may have to stay to keep the roles apart, and the cap counts
 // that. So a team with a cap starts with none, and worlds.tests checks the teams that have some.
-fn untangled_world(seed: u64) -> World {
-  var world = worlds.limited_world(seed)
+fn untangled(take world: World) -> World {
   if world.cap is none { return world }
   for at in world.now..world.end {
     regulars = Role.all.map(role => holder(world.schedule, role, at, skips_cover: true).person)
@@ -153,13 +201,15 @@ fn untangled_world(seed: u64) -> World {
 
 test "substitutes are chosen in the order of preference" (seed: u64) {
   check_choices(worlds.random_world(seed))
-  check_choices(untangled_world(seed))
+  check_choices(untangled(worlds.limited_world(seed)))
+  check_choices(untangled(worlds.named_world(seed)))
 }
 
 test "the order of preference holds in the same 2,000 teams every time" {
   set_time_limit(120s)
   for seed in 0..2000 {
     check_choices(worlds.random_world(u64(seed)))
-    check_choices(untangled_world(u64(seed)))
+    check_choices(untangled(worlds.limited_world(u64(seed))))
+    check_choices(untangled(worlds.named_world(u64(seed))))
   }
 }

@@ -72,7 +72,7 @@ fn start_run(edit world: World, days: Size, edit rng: random.Rng) {
   expect timeline.window(world.schedule, clock, days) == hours(world.now, world.end)
 }
 
-fn check_history(seed: u64, has_limits: Bool = false) {
+fn check_history(seed: u64, has_limits: Bool = false, has_names: Bool = false) {
   var world = worlds.random_world(seed), rng = random.new(~seed)
 
   // A run has finished the hours before this one, and nothing but the clock has changed since.
@@ -82,6 +82,7 @@ fn check_history(seed: u64, has_limits: Bool = false) {
       happen(edit world, :approve, edit rng)
       happen(edit world, Event.all[rng.below(Event.all.size)], edit rng)
       if has_limits { change_limits(edit world, edit rng) }
+      if has_names { worlds.change_names(edit world, edit rng) }
       settled_until = 0
     }
 
@@ -120,4 +121,9 @@ test "the rules hold in the same 200 histories every time" {
 test "runs keep the rules as busy rows and the cap change too" (seed: u64) {
   set_time_limit(120s)
   check_history(seed, has_limits: true)
+}
+
+test "runs keep the rules as the named substitutes change too" (seed: u64, has_limits: Bool) {
+  set_time_limit(120s)
+  check_history(seed, has_limits, has_names: true)
 }

@@ -728,6 +728,28 @@ test "runs with limits that fail or race keep the rules, and end as one run woul
   })
 }
 
+test "as named substitutes swap roles, runs that fail or race never page someone on leave" {
+  with_pager(() => {
+    (bob, dan) = ("bob,2027-03-02,2027-03-02,approved", "dan,2027-03-02,2027-03-02,approved")
+    command = "leave.csv --days 9"
+    write_file("leave.csv", "{named_header}{bob},ann\n{dan},eve")
+    expect run_command(command).exit_code == 0
+    expect Peers.listing() == "backup eve 24-48, primary ann 24-48"
+
+    write_file("leave.csv", "{named_header}{bob},eve\n{dan},ann")
+    Peers.must_stay_covered = [("bob", 24, 48), ("dan", 24, 48)]
+    if each(true, false) {
+      _ = simulate(() => run_command(command))
+    } else {
+      _ = simulate(only: [], () => tasks.map_index(3, _ => run_command(command)))
+    }
+
+    expect run_command(command).exit_code == 0
+    wait(1m)
+    expect Peers.listing() == "backup ann 24-48, primary eve 24-48"
+  })
+}
+
 // Starts a run on a slow server. After `head_start` the server speeds up, and `meanwhile` happens.
 // Returns the run's result, and how many writes it made after that.
 fn run_overtaken(head_start: Duration, meanwhile: fn()) -> (CommandResult, Int) {

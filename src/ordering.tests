@@ -169,3 +169,9 @@ test "a backup who is over the cap stays, if the primary needs the person who'd 
   expect writes_for(quiet([cover(:backup, "cat", 0, 30)]), copy leave, cap: 10h)
     == [:add(cover(:primary, "eve", 0, 10))]
 }
+
+test "a busy backup who has to stay isn't moved to the primary, whoever is named" {
+  leave = [away("ann", 0, 24), naming(each("cat", "eve"), away("bob", 0, 24))]
+  busy = ["cat", "dan", "eve"].map(name => away(name, 0, 24))
+  expect writes_for(quiet([cover(:backup, "cat", 0, 24)]), copy leave, busy).is_empty()
+}

@@ -467,12 +467,14 @@ fn Board.put_primary_first(edit self, at: Size) {
   proved require @first <= at < @end
 
   Draft { slot, duties } = @drafts[at]
-  if duties.primary is not none or slot.named.backup is none { return }
+  if duties.primary is not none { return }
+  person = first_choice(slot, :backup, @team) else return
+  named = Duty { person, source: :cover }
   kept = keep_good_cover(slot, @team).duties.backup
-  if duties.backup == kept or @first_room(at) != slot.span.end { return }
+  if duties.backup != named or kept == named or @first_room(at) != slot.span.end { return }
 
   if kept is some(duty) { @tally.add(duty, slot.span) }
-  @drafts[at].duties = ByRole { primary: duties.backup, backup: kept }
+  @drafts[at].duties = ByRole { primary: named, backup: kept }
 }
 
 // Leaves cover with its busy holder if nobody can take it. `settle` would do that too, but too late

@@ -82,6 +82,34 @@ pub fn limited_world(seed: u64) -> World {
   world
 }
 
+// Returns the same team and limits, with more leave, most of which names a substitute.
+pub fn named_world(seed: u64) -> World {
+  var world = limited_world(seed), rng = random.new(seed ^ 0x3333_3333)
+  team = world.schedule.team()
+  for _ in 0..rng.below(4) {
+    world.leave.absences.push(Absence {
+      person: team[rng.below(team.size)],
+      span: random_span(edit rng),
+    })
+  }
+
+  // In half of the teams, the cover has already gone to those who were named before.
+  change_names(edit world, edit rng)
+  if rng.below(2) == 0 {
+    for write in plan(world, world.schedule) { world.schedule.apply(write) }
+    change_names(edit world, edit rng)
+  }
+
+  world
+}
+
+pub fn change_names(edit world: World, edit rng: random.Rng) {
+  team = world.schedule.team()
+  for edit absence in world.leave.absences {
+    absence.substitute = if rng.below(4) == 0 { none } else { team[rng.below(team.size)] }
+  }
+}
+
 pub fn random_rotation(edit rng: random.Rng, people: [Text]) -> Rotation {
   Rotation {
     start: hour(rng.below(9) - 4),
@@ -128,6 +156,19 @@ pub fn on_leave(world: World, person: Str, at: Int) -> Bool {
   )
 }
 
+// Returns whoever is named to cover a rotation's turn.
+pub fn named_for(world: World, role: Role, at: Int) -> Text? {
+  regular = holder(world.schedule, role, at, skips_cover: true)
+  var named: Text? = none
+  for each in world.leave.absences {
+    if each.person == regular.person and each.span.start <= hour(at) < each.span.end {
+      named = each.substitute else named
+    }
+  }
+
+  if regular.is_by_hand { none } else { named }
+}
+
 pub fn is_busy(world: World, person: Str, at: Int) -> Bool {
   world.leave.busy.any(
     each => each.person == person and each.span.start <= hour(at) < each.span.end
@@ -152,12 +193,15 @@ fn is_over_cap(world: World, at: Int, is_cover: fn(Int) -> Bool) -> Bool {
 }
 
 fn has_free_person(world: World, schedule: Schedule, at: Int) -> Bool {
-  (schedule.rotations.primary.people + schedule.rotations.backup.people).any(
-    person => not on_leave(world, person, at)
-      and not is_busy(world, person, at)
-      and Role.all.all(role => holder(schedule, role, at).person != person)
-      and not is_over_cap(world, at, other => other == at or is_covering(schedule, person, other))
-  )
+  names.any(person => is_free(world, schedule, person, at))
+}
+
+fn is_free(world: World, schedule: Schedule, person: Str, at: Int) -> Bool {
+  (schedule.rotations.primary.people + schedule.rotations.backup.people).has(person)
+    and not on_leave(world, person, at)
+    and not is_busy(world, person, at)
+    and Role.all.all(role => holder(schedule, role, at).person != person)
+    and not is_over_cap(world, at, other => other == at or is_covering(schedule, person, other))
 }
 
 // Whether an hour leaves nothing for a person to sort out.
@@ -302,10 +346,14 @@ pub fn check_run(world: World, all: [Schedule]) {
       )
       expect copies == if last.is_cover { 1 } else { 0 }
 
-      // While anyone is free, everything that can be mended is, and no other cover is left.
-      if not has_free_person(world, end, at) { continue }
+      // A named person isn't left free, and nobody ends up with new cover that isn't needed.
+      if named_for(world, role, at) is some(person) { expect not is_free(world, end, person, at) }
       other_regular = holder(end, role.other(), at, skips_cover: true)
       is_needed = on_leave(world, regular.person, at) or regular.person == other_regular.person
+      if last.is_cover and last != first { expect is_needed and not regular.is_by_hand }
+
+      // While anyone is free, everything that can be mended is, and no other cover is left.
+      if not has_free_person(world, end, at) { continue }
       if regular.is_by_hand and other_regular.is_by_hand and is_needed { continue }
       expect is_sound(end, at)
       expect last.is_by_hand or not on_leave(world, last.person, at)
@@ -341,8 +389,9 @@ test "the rules hold in the same 2,000 teams every time" {
   }
 }
 
-fn check_limited(seed: u64) {
-  world = limited_world(seed)
+fn check_limited(seed: u64) { check_every_stop(limited_world(seed)) }
+
+fn check_every_stop(world: World) {
   for stopped in states(world, world.schedule) {
     rerun = states(world, stopped)
     check_run(world, rerun)
@@ -371,3 +420,13 @@ test "room that's left by a swap is used in the same run" {
 }
 
 test "a stand-in's room can be used again once the swap is over" { check_limited(103_612) }
+
+test "with names, a run keeps the rules, and so does a rerun from wherever it stopped" (seed: u64) {
+  check_every_stop(named_world(seed))
+}
+
+test "with names, the rules hold in the same 500 teams every time" {
+  set_time_limit(120s)
+  first = 100 * each(0..5)
+  for seed in first..first + 100 { check_every_stop(named_world(u64(seed))) }
+}
