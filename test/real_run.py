@@ -32,10 +32,12 @@ def random_leave():
     return [(rng.choice(people), start, start + rng.randrange(14)) for start in starts]
 
 
-def run(leave, is_piped=False, busy=(), options=()):
+def run(leave, is_piped=False, busy=(), options=(), names=None):
     rows = [f"{person},{day(first)},{day(last)},approved\n" for person, first, last in leave]
     rows += [f"{person},{day(n)} 06:00,{day(n)} 18:00,busy\n" for person, n in busy]
     text = "person,first_day,last_day,status\n" + "".join(rows)
+    if names:
+        text = "".join(f"{line},{name}\n" for line, name in zip(text.splitlines(), ["substitute", *names]))
     pathlib.Path("leave.csv").write_text(text)
     settings = {"PAGER_URL": os.environ["URL"], "PAGER_TOKEN": "placeholder-token"}
     version, began = schedule["version"], time.monotonic()
@@ -62,6 +64,17 @@ def check(leave):
     for at, (primary, backup) in enumerate(zip(on_call["primary"], on_call["backup"])):
         assert primary != backup and (primary, at // 4) not in away and (backup, at // 4) not in away, at
     assert all(on_call["backup"][step(each["start"])] == "guest" for each in by_hand)
+    return on_call, away
+
+
+def check_names(leave, names):
+    on_call, away = check(leave)
+    named = {(person, n): name for (person, first, last), name in zip(leave, names) if name for n in range(first, last + 1)}
+    for role, holders in on_call.items():
+        for at, holder in enumerate(holders):
+            name = named.get((schedule[role]["people"][at // 2 % 50], at // 4))
+            if name and holder != "guest" and (name, at // 4) not in away:
+                assert name in (on_call["primary"][at], on_call["backup"][at]), at
 
 
 def check_limits(busy, cap):
@@ -90,3 +103,15 @@ for _ in range(2):
     check(first)
     check_limits(busy, 6)
     assert run(first, busy=busy, options=["--cap", "6"]) == 0
+
+names = [rng.choice(["", rng.choice(people)]) for _ in first]
+assert run(first, names=names, options=["--cap", "12"]) > 0
+check(first)
+check_limits([], 12)
+assert run(first, names=names, options=["--cap", "12"]) == 0
+
+rng.shuffle(names)
+assert run(first, names=names) > 0
+check_names(first, names)
+assert run(first, names=names) == 0
+assert run(first) == 0
