@@ -129,8 +129,23 @@ pub fn Leave.people_away(self, at: Moment) -> List<Text> {
   @absences.filter(absence => absence.span.has(at)).map(absence => absence.person)
 }
 
-// Returns whoever a person has named to cover for them. The last row that names someone decides.
+// Of a person's rows for one moment, the last that names someone decides.
+pub spec fn has_named(leave: Leave, person: Str, substitute: Str, at: Moment) -> Bool {
+  any i, row in leave.absences {
+    row.person == person
+      and row.span.start <= at < row.span.end
+      and (row.substitute is some(name) and name == substitute)
+      and every j, later in leave.absences {
+        if j > i and later.person == person and later.span.start <= at < later.span.end {
+          later.substitute is none
+        }
+      }
+  }
+}
+
 pub fn Leave.substitute_for(self, person: Str, at: Moment) -> Text? {
+  claim every name: Text { (result == name) == has_named(self, person, name, at) }
+
   deciding = try @absences.last_where(
     row => row.substitute is not none and row.span.has(at) and row.person == person
   )

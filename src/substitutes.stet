@@ -1,11 +1,11 @@
 // Decides who should be on call: where cover is needed, which cover stays, and who takes the rest.
 part proofs/substitutes
 
-import ./leave { Leave, is_marked_busy, is_on_leave }
+import ./leave { Leave, has_named, is_marked_busy, is_on_leave }
 import ./ledger { Cap, Ledger }
 import ./schedule { ByRole, Duty, Role, Schedule, Span, is_clash, is_in_rotation, is_swap }
 import ./tally { Tally, capped, credit }
-import ./timeline { Slot, has_regulars, is_true_at }
+import ./timeline { Slot, has_regulars, has_true_names, is_true_at }
 
 pub data Assignment { slot: Slot, planned: ByRole<Duty> }
 
@@ -25,6 +25,33 @@ spec fn is_safe_choice(
           and not is_marked_busy(leave, planned.of(role).person, at)
       }
     }
+}
+
+spec fn is_called_for(slot: Slot, planned: ByRole<Duty>, role: Role) -> Bool {
+  if planned.of(role).source is :cover and planned.of(role) != slot.current.of(role) {
+    slot.regular.of(role).source is :rotation
+      and (slot.away.has(slot.regular.of(role).person)
+        or slot.regular.primary.person == slot.regular.backup.person)
+  }
+}
+
+// Whether a named person covers a role, or else has the other one for a reason. It's their own, or
+// they already had it, or it's the primary, and that names them too or has nobody else.
+spec fn is_first_choice(
+  slot: Slot,
+  planned: ByRole<Duty>,
+  role: Role,
+  person: Str,
+  team: [Text],
+) -> Bool {
+  other = role.other()
+  is_needed_as_primary = (slot.named.primary is some(name) and name == person)
+    or every each in team { each == person or slot.away.has(each) or slot.busy.has(each) }
+  (planned.of(role).person == person and planned.of(role).source is :cover)
+    or (planned.of(other).person == person
+      and (slot.regular.of(other).person == person
+        or slot.current.of(other).person == person
+        or (other is :primary and is_needed_as_primary)))
 }
 
 // Returns who should hold each role in each slot of `window`. `rest` is the time off call that a
@@ -77,6 +104,30 @@ pub fn assign(
     }
   }
 
+  // Whoever is named, new cover only replaces a rotation's turn that somebody had to take.
+  claim every each in result {
+    every role: Role { is_called_for(each.slot, each.planned, role) }
+  }
+
+  // Without a cap, a turn goes to whoever its leave names, if they can take it.
+  claim every each in result {
+    every at: Moment {
+      every role: Role {
+        every person: Text {
+          if cap is none
+              and each.slot.span.has(at)
+              and each.slot.regular.of(role).source is :rotation
+              and has_named(leave, each.slot.regular.of(role).person, person, at)
+              and is_in_rotation(schedule, person)
+              and not is_on_leave(leave, person, at)
+              and not is_marked_busy(leave, person, at) {
+            is_first_choice(each.slot, each.planned, role, person, schedule.team())
+          }
+        }
+      }
+    }
+  }
+
   // These two are what `rerun_changes_nothing` rests on.
   claim every each in result {
     if cap is none { is_settled(each.slot, each.planned, schedule.team()) }
@@ -106,7 +157,19 @@ pub fn assign(
   })
 
   prove every i, each in assignments {
-    each.slot == board.drafts[board.first + i].slot and is_from(each.slot, slots)
+    each.slot == board.drafts[board.first + i].slot and is_from(each.slot, slots, cap is not none)
+  }
+
+  prove every each in assignments {
+    every at: Moment {
+      if cap is none and each.slot.span.has(at) { has_true_names(each.slot, leave, at) }
+    }
+  }
+
+  prove every i, each in assignments {
+    follows_names(each.slot, each.planned, board.team, cap is not none)
+  } by {
+    names_are_followed(board.drafts[board.first + i], board.team, cap is not none)
   }
 
   prove every i, each in assignments {
@@ -125,7 +188,7 @@ pub fn assign(
 
 // Where a plan with no cap has been carried out, and the team, the regulars and the leave are as
 // they were, another plan changes nothing. That's so whatever its window, its `rest`, its cap and
-// the hours covered.
+// the hours covered, and even if names have been emptied.
 pub proof fn rerun_changes_nothing(
   first: Schedule,
   second: Schedule,
@@ -141,6 +204,7 @@ pub proof fn rerun_changes_nothing(
     every later in assign(second, leave, second_window, second_rest, second_cap) {
       if later.slot.current == earlier.planned
           and later.slot.regular == earlier.slot.regular
+          and has_no_new_name(later.slot, earlier.slot)
           and (every person: Text {
             later.slot.away.has(person) == earlier.slot.away.has(person)
               and later.slot.busy.has(person) == earlier.slot.busy.has(person)
@@ -235,8 +299,7 @@ fn needs_cover(slot: Slot, role: Role) -> Bool {
 // Cover stays with its substitute while it's needed and they can still do it, even if someone else
 // would now be a fairer choice. People plan around it, and this is why a rerun changes nothing.
 fn keep_good_cover(slot: Slot, team: [Text]) -> Draft {
-  claim result.slot == slot and is_sound(result, team, has_cap: false)
-  claim result.duties == kept_duties(slot, slot.current, team)
+  claim result.slot == slot and result.duties == kept_duties(slot, slot.current, team)
 
   var draft = Draft { slot, duties: ByRole { primary: none, backup: none } }
   for role in Role.all {
@@ -266,6 +329,9 @@ fn first_choice(slot: Slot, role: Role, team: [Text]) -> Text? {
 // Keeps the good cover, apart from what passes to a named substitute. One who is covering the other
 // role stays there, unless that's passing to its own named substitute.
 fn prefer_named(slot: Slot, team: [Text]) -> Draft {
+  claim result.slot == slot and is_sound(result, team, has_cap: false)
+  claim result.duties == named_duties(slot, slot.current, team)
+
   var draft = keep_good_cover(slot, team)
   if first_choice(slot, :primary, team) is some(primary)
       and first_choice(slot, :backup, team) is some(backup)
@@ -284,6 +350,11 @@ fn prefer_named(slot: Slot, team: [Text]) -> Draft {
 
 // Hands out the named cover, ahead of any other. The primary's has first call on a person's room.
 fn named_drafts(slots: [Slot], team: [Text], edit ledger: Ledger?) -> List<Draft> {
+  proved require is_unbroken(slots)
+  claim (ledger is none) == (old ledger is none)
+  claim is_cut_from(result.map(draft => draft.slot), slots, ledger is not none)
+  claim every draft in result { is_sound(draft, team, has_cap: false) }
+
   edit held = ledger else return slots.map(slot => prefer_named(slot, team))
   parts = names_within_cap(slots, :primary, team, edit held)
   names_within_cap(parts, :backup, team, edit held).map(slot => prefer_named(slot, team))
@@ -295,10 +366,26 @@ fn named_drafts(slots: [Slot], team: [Text], edit ledger: Ledger?) -> List<Draft
 // Whoever holds that cover stays in the ledger, since the write that relieves them may fall
 // through.
 fn names_within_cap(slots: [Slot], role: Role, team: [Text], edit ledger: Ledger) -> List<Slot> {
+  proved require is_unbroken(slots)
+  claim is_cut_from(result, slots, has_cap: true)
+
   var parts = List<Slot>()
-  for slot in slots {
+  for done, slot in slots {
+    invariant timeline.runs_between(
+      parts,
+      slots[0].span.start,
+      if done == 0 { slots[0].span.start } else { slots[done - 1].span.end },
+    )
+    invariant done == 0 or parts.size > 0
+    invariant every part in parts { is_from(part, slots, has_cap: true) }
+
     var start = slot.span.start
     while start < slot.span.end {
+      invariant slot.span.start <= start <= slot.span.end
+      invariant timeline.runs_between(parts, slots[0].span.start, start)
+      invariant start == slot.span.start or parts.size > 0
+      invariant every each in parts { is_from(each, slots, has_cap: true) }
+
       var part = Slot { ..slot, span: Span { start, end: slot.span.end } }
       fit_name(edit part, role, team, edit ledger)
       start = part.span.end
@@ -312,6 +399,8 @@ fn names_within_cap(slots: [Slot], role: Role, team: [Text], edit ledger: Ledger
 // Shortens a slot to the time for which its named person has room, or else for which they have
 // none.
 fn fit_name(edit slot: Slot, role: Role, team: [Text], edit ledger: Ledger) {
+  claim is_part_of(slot, old slot, has_cap: true) and slot.span.start == old slot.span.start
+
   person = first_choice(slot, role, team) else return
   if slot.current.of(role) == Duty { person, source: :cover } { return }
 
@@ -366,7 +455,7 @@ type Board {
   claim @first < @end <= @drafts.size and @surveyed.size > 0
   claim @drafts[@first].slot.span.start == @surveyed[0].span.start
   claim @drafts[@end - 1].slot.span.end == @surveyed[@surveyed.size - 1].span.end
-  claim every i in @first..@end { is_from(@drafts[i].slot, @surveyed) }
+  claim every i in @first..@end { is_from(@drafts[i].slot, @surveyed, @ledger is not none) }
   claim every i in @first..@end { is_sound(@drafts[i], @team, @ledger is not none) }
 
 fn Board.new(
@@ -465,6 +554,11 @@ fn Board.fill(edit self, role: Role, rotation: schedule.Rotation) {
 // name. Whoever they would have relieved stays.
 fn Board.put_primary_first(edit self, at: Size) {
   proved require @first <= at < @end
+  claim is_same_job(self, old self) and @end == old @end and @drafts.size == old @drafts.size
+  claim every i, draft in @drafts {
+    draft == (old @drafts)[i]
+      or (i == at and (@ledger is not none or has_nobody_free(draft, @team)))
+  }
 
   Draft { slot, duties } = @drafts[at]
   if duties.primary is not none { return }

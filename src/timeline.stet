@@ -1,6 +1,6 @@
 // Cuts time into slots within which nothing changes.
-import ./leave { Leave, is_marked_busy, is_on_leave }
-import ./schedule { ByRole, Duty, Schedule, Span, duty_lasts, regular_lasts }
+import ./leave { Leave, has_named, is_marked_busy, is_on_leave }
+import ./schedule { ByRole, Duty, Role, Schedule, Span, duty_lasts, regular_lasts }
 
 // Cover counts toward someone's tally for this long. Without a limit, a newcomer would be given all
 // of the cover until they had caught up with years of it.
@@ -25,6 +25,14 @@ pub spec fn is_true_at(slot: Slot, schedule: Schedule, leave: Leave, at: Moment)
     and slot.current.backup == schedule.duty(:backup, at)
     and every person: Text { slot.away.has(person) == is_on_leave(leave, person, at) }
     and every person: Text { slot.busy.has(person) == is_marked_busy(leave, person, at) }
+}
+
+pub spec fn has_true_names(slot: Slot, leave: Leave, at: Moment) -> Bool {
+  every role: Role {
+    every name: Text {
+      (slot.named.of(role) == name) == has_named(leave, slot.regular.of(role).person, name, at)
+    }
+  }
 }
 
 pub spec fn has_regulars(slot: Slot) -> Bool {
@@ -55,6 +63,12 @@ pub fn survey(schedule: Schedule, leave: Leave, span: Span) -> List<Slot> {
     }
   }
 
+  claim every slot in result {
+    every at: Moment {
+      if slot.span.has(at) { has_true_names(slot, leave, at) }
+    }
+  }
+
   uncovered = schedule.without_cover()
   var slots = List<Slot>(), start = span.start
   while start < span.end {
@@ -65,11 +79,11 @@ pub fn survey(schedule: Schedule, leave: Leave, span: Span) -> List<Slot> {
       away: leave.people_away(start),
       busy: leave.people_busy(start),
       current: schedule.duties(start),
+      regular,
       named: ByRole {
         primary: leave.substitute_for(regular.primary.person, start),
         backup: leave.substitute_for(regular.backup.person, start),
       },
-      regular,
     }
 
     prove every at: Moment {
@@ -84,6 +98,10 @@ pub fn survey(schedule: Schedule, leave: Leave, span: Span) -> List<Slot> {
     } by {
       regular_lasts(schedule, :primary, start, at)
       regular_lasts(schedule, :backup, start, at)
+    }
+
+    prove every at: Moment {
+      if slot.span.has(at) { has_true_names(slot, leave, at) }
     }
 
     slots.push(slot)

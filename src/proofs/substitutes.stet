@@ -49,12 +49,22 @@ spec fn may_hold(draft: Draft, role: Role, person: Str, team: [Text], has_cap: B
     }
 }
 
-// Each role has the duty that the plan started from, and otherwise a fit substitute or a gap.
+// A plan starts from the named duties, unless the backup's named person has gone to the primary.
 spec fn is_sound(draft: Draft, team: [Text], has_cap: Bool) -> Bool {
-  kept = kept_duties(draft.slot, draft.slot.current, team)
+  slot = draft.slot
+  (kept, named) = (kept_duties(slot, slot.current, team), named_duties(slot, slot.current, team))
+  has_gone_to_primary = named.primary is none
+    and named.backup != kept.backup
+    and draft.duties.primary == named.backup
+    and (has_cap or has_nobody_free(Draft { slot, duties: named }, team))
+  builds_on(draft, if has_gone_to_primary { kept } else { named }, team, has_cap)
+}
+
+// Each role has the duty that the plan started from, and otherwise a fit substitute or a gap.
+spec fn builds_on(draft: Draft, start: ByRole<Duty?>, team: [Text], has_cap: Bool) -> Bool {
   every role: Role {
-    if kept.of(role) is not none {
-      draft.duties.of(role) == kept.of(role)
+    if start.of(role) is not none {
+      draft.duties.of(role) == start.of(role)
     } else {
       if draft.duties.of(role) is some(duty) {
         duty.source is :cover and may_hold(draft, role, duty.person, team, has_cap)
@@ -97,21 +107,40 @@ spec fn only_fills(board: Board, before: Board, at: Int, role: Role) -> Bool {
     }
 }
 
-spec fn is_part_of(part: Slot, whole: Slot) -> Bool {
+// A part loses a name where the cap leaves that person no room.
+spec fn is_part_of(part: Slot, whole: Slot, has_cap: Bool) -> Bool {
   whole.span.start <= part.span.start
     and part.span.end <= whole.span.end
     and part.away == whole.away
     and part.busy == whole.busy
     and part.current == whole.current
     and part.regular == whole.regular
+    and if has_cap { has_no_new_name(part, whole) } else { part.named == whole.named }
 }
 
-spec fn is_from(slot: Slot, surveyed: [Slot]) -> Bool {
-  any whole in surveyed { is_part_of(slot, whole) }
+spec fn has_no_new_name(slot: Slot, before: Slot) -> Bool {
+  (slot.named.primary is none or slot.named.primary == before.named.primary)
+    and (slot.named.backup is none or slot.named.backup == before.named.backup)
+}
+
+spec fn is_from(slot: Slot, surveyed: [Slot], has_cap: Bool) -> Bool {
+  any whole in surveyed { is_part_of(slot, whole, has_cap) }
+}
+
+spec fn is_unbroken(slots: [Slot]) -> Bool {
+  slots.size > 0
+    and timeline.runs_between(slots, slots[0].span.start, slots[slots.size - 1].span.end)
+}
+
+spec fn is_cut_from(parts: [Slot], slots: [Slot], has_cap: Bool) -> Bool {
+  parts.size > 0
+    and slots.size > 0
+    and timeline.runs_between(parts, slots[0].span.start, slots[slots.size - 1].span.end)
+    and every part in parts { is_from(part, slots, has_cap) }
 }
 
 spec fn is_same_but_span(part: Draft, whole: Draft) -> Bool {
-  part.duties == whole.duties and is_part_of(part.slot, whole.slot)
+  part.duties == whole.duties and is_part_of(part.slot, whole.slot, has_cap: false)
 }
 
 // What `assign` claims, in terms of one slot.
@@ -138,7 +167,38 @@ spec fn is_good_plan(slot: Slot, planned: ByRole<Duty>, team: [Text], has_cap: B
     }
 }
 
+// What `assign` claims of names, in terms of one slot.
+spec fn follows_names(slot: Slot, planned: ByRole<Duty>, team: [Text], has_cap: Bool) -> Bool {
+  every role: Role {
+    is_called_for(slot, planned, role)
+      and if not has_cap
+          and slot.regular.of(role).source is :rotation
+          and slot.away.has(slot.regular.of(role).person)
+          and slot.named.of(role) is some(person)
+          and team.has(person)
+          and not slot.away.has(person)
+          and not slot.busy.has(person) {
+            is_first_choice(slot, planned, role, person, team)
+          }
+  }
+}
+
 // The duties that a plan would start from, if `current` were in effect.
+spec fn named_duties(slot: Slot, current: ByRole<Duty>, team: [Text]) -> ByRole<Duty?> {
+  kept = kept_duties(slot, current, team)
+  is_backup_relieved = first_choice(slot, :backup, team) is some(person)
+    and first_choice(slot, :primary, team) != person
+  staying = if is_backup_relieved { none } else { kept.backup }
+  primary = named_duty(slot, :primary, staying, team) else kept.primary
+  ByRole { primary, backup: named_duty(slot, :backup, primary, team) else kept.backup }
+}
+
+spec fn named_duty(slot: Slot, role: Role, other: Duty?, team: [Text]) -> Duty? {
+  person = try first_choice(slot, role, team)
+  if holds(other, person) { none } else { Duty { person, source: :cover } }
+}
+
+// The same, if nobody were named.
 spec fn kept_duties(slot: Slot, current: ByRole<Duty>, team: [Text]) -> ByRole<Duty?> {
   regular_backup: Duty? = if needs_cover(slot, :backup) { none } else { slot.regular.backup }
   primary = kept_duty(slot, :primary, current.primary, regular_backup, team)
@@ -181,7 +241,7 @@ spec fn is_settled(slot: Slot, current: ByRole<Duty>, team: [Text]) -> Bool {
     current.primary == primary or current.backup.person == primary.person
   }
 
-  is_left_alone and every person in team {
+  is_left_alone and named_duties(slot, current, team) == kept and every person in team {
     slot.away.has(person)
       or slot.busy.has(person)
       or holds(kept.primary, person)
@@ -205,4 +265,9 @@ proof fn settled_stays(draft: Draft, team: [Text], has_cap: Bool) {
 proof fn settling_is_good(draft: Draft, team: [Text], has_cap: Bool) {
   require is_finished(draft, team, has_cap)
   claim is_good_plan(draft.slot, settle(draft, team), team, has_cap)
+}
+
+proof fn names_are_followed(draft: Draft, team: [Text], has_cap: Bool) {
+  require is_finished(draft, team, has_cap)
+  claim follows_names(draft.slot, settle(draft, team), team, has_cap)
 }
