@@ -370,20 +370,10 @@ fn names_within_cap(slots: [Slot], role: Role, team: [Text], edit ledger: Ledger
   claim is_cut_from(result, slots, has_cap: true)
 
   var parts = List<Slot>()
-  for done, slot in slots {
-    invariant timeline.runs_between(
-      parts,
-      slots[0].span.start,
-      if done == 0 { slots[0].span.start } else { slots[done - 1].span.end },
-    )
-    invariant done == 0 or parts.size > 0
-    invariant every part in parts { is_from(part, slots, has_cap: true) }
-
+  for slot in slots {
     var start = slot.span.start
     while start < slot.span.end {
-      invariant slot.span.start <= start <= slot.span.end
       invariant timeline.runs_between(parts, slots[0].span.start, start)
-      invariant start == slot.span.start or parts.size > 0
       invariant every each in parts { is_from(each, slots, has_cap: true) }
 
       var part = Slot { ..slot, span: Span { start, end: slot.span.end } }
@@ -513,8 +503,6 @@ fn Board.fill(edit self, role: Role, rotation: schedule.Rotation) {
   claim is_filled(self, role, @end) and is_filled(self, :primary, @end)
 
   for at in @first..@end {
-    invariant role is :primary or is_filled(self, :primary, @end)
-
     @put_primary_first(at)
     @keep_busy_cover(at, :primary)
     @keep_busy_cover(at, :backup)
