@@ -51,20 +51,23 @@ effect. The file has to list all of the leave, because cover that no approved ro
 that you already hold passes to someone else, for just that time. If nobody can take it, it stays with
 you, and is listed under "Needs attention". Where you're both busy and on leave, you're on leave.
 
+The file may have one more column, `substitute`, to [name who covers](#naming-a-substitute).
+
 If the file changes during a run, the run stops before its next write, so that it doesn't undo a
 newer run's work. Leave from a pipe is only read once, so don't let such runs overlap.
 
 ## Who covers
 
 Cover is handed out a shift at a time, to someone in either rotation who isn't on leave, busy or in
-the other role. Among those, it prefers, in this order:
+the other role. Among those, a named substitute comes first. Otherwise it prefers, in this order:
 
 1. the longest break from duty on the shorter side, where any of `--rest` or more is as good as another
 2. whoever can take the most of the gap
 3. the fewest hours of cover, over the last 90 days and all that's planned
 4. the first name in order
 
-Cover then stays with its substitute for as long as it's needed and they can do it.
+Cover then stays with its substitute for as long as it's needed and they can do it, unless
+someone else is named for it.
 
 With `--cap`, what someone can take of a gap ends where they'd pass the cap in any 168 hours in a row,
 and the remainder is handed out in the same way. The cap counts cover in both roles, served or planned,
@@ -76,6 +79,29 @@ run that's stopped can leave someone over the cap until it's run again.
 Busy rows and the cap also bind the third person who stands in while two others swap roles. Where they
 leave nobody, the person on leave stays on call until the first minute that somebody can cover, and
 that's listed with "nobody is free within their limits".
+
+## Naming a substitute
+
+If you've agreed who will cover, put their name in the `substitute` column. An empty cell names nobody.
+
+    person,first_day,last_day,status,substitute
+    bob,2027-02-01,2027-02-05,approved,eve
+    bob,2027-02-03 18:00,2027-02-03,approved,fay
+    cat,2027-02-08,2027-02-12,approved,
+
+- They're the first choice for all of the cover that the row calls for, in either role, whatever their
+  rest or hours. So they may get several shifts in a row.
+- Cover that has already gone to someone else passes to them, and passes on again if you change the
+  name. Emptying the cell leaves it where it is.
+- Where your approved rows overlap, the last one that names someone decides. Above, Fay covers on
+  Wednesday evening, and Eve before and after.
+- In an approved row that isn't over, the name has to be in either rotation, spelled as the server
+  does. Otherwise the run is refused with exit 2, and writes nothing. In any other row, it's ignored.
+- It's ordinary cover: it counts toward their hours and the cap, and is removed if you cancel.
+
+They aren't given it while they're on leave, busy, in the other role or at the cap. That time is covered
+as if you had named nobody, and isn't listed under "Needs attention", so check the timeline. If they're
+named for the backup, but nobody else can cover the primary, they cover the primary.
 
 ## The paging server
 
@@ -120,7 +146,8 @@ The clock is read before a write is first sent, so one that's slow or retried ca
 | The check | A write that passes does none of those at any moment, though the check only looks at a few. It counts the finished plan's cover exactly, in every 168 hours that touch the time being planned. No write is sent without passing it on a fresh reading of the clock, and a dry run sends none. | That a write has the effect on the schedule that the check supposes, that the planned writes pass it and stay within the time being planned, and working out the finished plan that it's given. |
 | Who is on call | It's the newest override that applies. | Whose turn it is in a rotation. |
 | Who is chosen | A new substitute is in a rotation, and isn't on leave, busy or in the other role at any moment of their cover. The same goes for a stand-in during a swap, if that step is given the right team. Without a cap, the plan only leaves a rotation's turn with someone on leave if nobody is free. | That it's given that team, where else cover is needed, who is preferred, that a busy person's cover passes on or stays as it should, and that the writes carry the plan out. Under a cap, that choices keep to it without the check's help, that a stand-in's own time fits, and that no gap is left which somebody has room for. |
-| Reruns | Where a plan made without a cap is in effect, and the rotations, the overrides entered by hand, the leave and the busy rows are as they were, another plan changes nobody's duty, whatever the time, `--days`, `--rest` or `--cap`. | That such a rerun sends no writes, and a rerun after a plan made with a cap. |
+| Named substitutes | Whoever is named, the plan's new cover only replaces a rotation's turn whose person is on leave or has both roles. Without a cap, it gives a turn to whoever is named by the last row that names someone, if they're in a rotation and neither on leave nor busy. The exception is that they have the other role, because it's their own, they already had it, or it's a primary that names them too or has nobody else. | Reading and checking the names, that the writes carry the plan out, that two who are named for each other's role swap, and how much the named person gets under a cap. |
+| Reruns | Where a plan made without a cap is in effect, and the rotations, the overrides entered by hand, the leave and the busy rows are as they were, another plan changes nobody's duty, whatever the time, `--days`, `--rest` or `--cap`, and even if `substitute` cells have been emptied. | That such a rerun sends no writes, and a rerun after a plan made with a cap. |
 | Tallies | "Last 90 days" and "Planned" are each person's exact time on call as cover, however many overrides hold it, and no moment is in both. The hours that substitutes are chosen by count no duty twice. | Printing them and their total, and that the hours used for choosing leave none out. |
 | Requests | Each one has the method, id and version of the write that was checked. None has the id of an override that was read as entered by hand, however the list has shifted since. That an id from the server isn't already in use is checked at run time. | Telling cover by its note, putting an id in a URL, and the JSON that's read and sent. |
 
@@ -132,7 +159,7 @@ return. They rely on the server keeping to the API above.
 - reading the leave file, placing its days and times in the zone, and stopping if it changes
 - the timeline, the list of what needs attention, and the exit codes
 - runs that are killed, lose replies or race each other, and that they still end within the cap
-- runs that come hours or days apart, while leave, rotations and overrides change
+- runs that come hours or days apart, while leave, names, rotations and overrides change
 
 Generated teams are compared hour by hour with a model, in src/worlds.tests, src/histories.tests and
 src/fairness.tests.
