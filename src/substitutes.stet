@@ -83,6 +83,23 @@ pub fn assign(
     }
   }
 
+  // So do its names, except that a cap may leave some out.
+  claim every each in result {
+    every at: Moment {
+      if cap is none and each.slot.span.has(at) { has_true_names(each.slot, leave, at) }
+    }
+  }
+
+  claim every each in result {
+    every at: Moment {
+      every role: Role {
+        if each.slot.span.has(at) and each.slot.named.of(role) is some(name) {
+          has_named(leave, each.slot.regular.of(role).person, name, at)
+        }
+      }
+    }
+  }
+
   // Without a cap, a turn in a rotation is only left with someone on leave if nobody is free.
   claim every each in result {
     every at: Moment {
