@@ -139,26 +139,33 @@ schedule has changed since. The command knows its own overrides by their `note`.
 If a write only fails the check because time has passed since it was planned, the run plans again.
 The clock is read before a write is first sent, so one that's slow or retried can still arrive late.
 
-**Proved,** and where each proof stops:
+A run first makes a *plan* of who should be on call, and then sends the writes that carry it out.
+**The proofs about who covers are about the plan. That the writes carry it out is only tested.**
 
 | What | Proved | Only tested |
 |-|-|-|
-| The check | A write that passes does none of those at any moment, though the check only looks at a few. It counts the finished plan's cover exactly, in every 168 hours that touch the time being planned. No write is sent without passing it on a fresh reading of the clock, and a dry run sends none. | That a write has the effect on the schedule that the check supposes, that the planned writes pass it and stay within the time being planned, and working out the finished plan that it's given. |
+| The check | No write is sent without passing it, and a dry run sends none. A write that passes does none of the things listed above, at any moment. For the cap, it counts the finished plan's cover exactly, in every 168 hours that touch the time being planned. | That a write changes the schedule as the check supposes. That planned writes pass it, and stay within the time being planned. That it's given the right finished plan. |
 | Who is on call | It's the newest override that applies. | Whose turn it is in a rotation. |
-| Who is chosen | A new substitute is in a rotation, and isn't on leave, busy or in the other role at any moment of their cover. The same goes for a stand-in during a swap, if that step is given the right team. Without a cap, the plan only leaves a rotation's turn with someone on leave if nobody is free. | That it's given that team, where else cover is needed, who is preferred, that a busy person's cover passes on or stays as it should, and that the writes carry the plan out. Under a cap, that choices keep to it without the check's help, that a stand-in's own time fits, and that no gap is left which somebody has room for. |
-| Named substitutes | Whoever is named, the plan's new cover only replaces a rotation's turn whose person is on leave or has both roles. Without a cap, it gives a turn to whoever is named by the last row that names someone, if they're in a rotation and neither on leave nor busy. The exception is that they have the other role, because it's their own, they already had it, or it's a primary that names them too or has nobody else. | Reading and checking the names, that the writes carry the plan out, that two who are named for each other's role swap, and how much the named person gets under a cap. |
-| Reruns | Where a plan made without a cap is in effect, and the rotations, the overrides entered by hand, the leave and the busy rows are as they were, another plan changes nobody's duty, whatever the time, `--days`, `--rest` or `--cap`, and even if `substitute` cells have been emptied. | That such a rerun sends no writes, and a rerun after a plan made with a cap. |
-| Tallies | "Last 90 days" and "Planned" are each person's exact time on call as cover, however many overrides hold it, and no moment is in both. The hours that substitutes are chosen by count no duty twice. | Printing them and their total, and that the hours used for choosing leave none out. |
-| Requests | Each one has the method, id and version of the write that was checked. None has the id of an override that was read as entered by hand, however the list has shifted since. That an id from the server isn't already in use is checked at run time. | Telling cover by its note, putting an id in a URL, and the JSON that's read and sent. |
+| Who is chosen | New cover, named or not, only replaces a rotation's turn whose person is on leave or has both roles. A new substitute is in a rotation, and isn't on leave, busy or in the other role at any moment of their cover. Without a cap, a turn only stays with someone on leave if nobody is free. | Who is preferred, and when a busy person's cover passes on. Under a cap, that the plan keeps to it, and leaves no gap that somebody has room for. |
+| Stand-ins | The stand-in for a swap isn't on leave, busy or in the other role. | That they're in a rotation, and that their time fits the cap. |
+| Named substitutes | Without a cap, the person you name gets your turn, if they're in a rotation and neither on leave nor busy. Where your rows overlap, the last name counts. They may have the other role instead, but only if it's their own, they already had it, or it's a primary that names them too or has nobody else. | Reading and checking the names. That two people who are named for each other's role swap. How much the named person gets under a cap. |
+| Reruns | Once a plan made without a cap is carried out, a later plan changes nobody's duty in the time that the first one planned, whatever its options. The rotations, the overrides entered by hand and the leave file have to be as they were. | That such a rerun sends no writes. A rerun after a plan made with a cap. That emptying a `substitute` cell moves no cover, unless an earlier row names someone for the same time. |
+| Tallies | "Last 90 days" and "Planned" are each person's exact time on call as cover, however many overrides hold it, and no moment is in both. The hours that substitutes are chosen by count no duty twice. | Printing them and their total. That the hours used for choosing leave none out. |
+| Requests | Each one has the method, id and version of the write that was checked. None has the id of an override that was read as entered by hand. (That the server's ids are unique is checked at run time.) | Telling cover by its note, putting an id in a URL, and the JSON that's read and sent. |
 
-These proofs are about the schedule and the leave as the program holds them, and about calls that
-return. They rely on the server keeping to the API above.
+The proofs take the schedule and the leave as the program has read them, and rely on the server keeping
+to the API above. They don't say that a run finishes.
+
+**That a whole run ends within the cap isn't proved, and has a known bug.** The check counts on the rest
+of the plan being carried out at once. If a run is slow or stopped, someone can stay on old cover for
+longer than planned and end up over the cap. That's listed under "Needs attention", but running it again
+doesn't mend it ([REVIEWS.md](REVIEWS.md), bug 2).
 
 **Also only tested:**
 
 - reading the leave file, placing its days and times in the zone, and stopping if it changes
 - the timeline, the list of what needs attention, and the exit codes
-- runs that are killed, lose replies or race each other, and that they still end within the cap
+- runs that are killed, lose replies or race each other
 - runs that come hours or days apart, while leave, names, rotations and overrides change
 
 Generated teams are compared hour by hour with a model, in src/worlds.tests, src/histories.tests and
@@ -166,4 +173,5 @@ src/fairness.tests.
 
 With 50 people, two shifts a day and 30 years of leave, a run of 4,000 writes to a local server took
 about 5 seconds. With 11,000 busy rows and `--cap 6` as well, 8,000 writes took about 35. A cap is slow
-if shifts last only a minute or two.
+if shifts last only a minute or two. When two people who are just under the cap trade cover, a run can
+take minutes or give up ([REVIEWS.md](REVIEWS.md), bug 1).
