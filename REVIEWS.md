@@ -86,3 +86,89 @@ I saw each of these, and don't count them as bugs. README.md or NOTES.md names t
    the last row that names someone decides.
 7. **The server's past overrides can stop every run,** with exit 3. One from 2020 that ends as it starts
    does that. So does a schedule of 21 MB (100,000 overrides), though one of 6 MB is read.
+
+## 2027-01-08, second review, at a11efe0
+
+Three more bugs, numbered on from those above. None is fixed yet.
+
+**Tried,** with the built command and a local server:
+
+- 7,900 generated teams of two to seven, each through up to seven runs. Between runs, rotations were
+  edited, time passed and cover was edited by hand. Some handoffs and overrides fell on odd seconds. For
+  half of the teams, each run was stopped partway, run again and compared with its dry run. That showed
+  bug 4, and no other broken rule.
+- Rate limits, redirects, error statuses, a stale read, a server that hangs, and a URL with a path.
+- Leave with no end, planned ten years ahead. With shifts of 8 hours or more, no run took over 8 s. With
+  hourly shifts, one year took up to 6 s, and I stopped ten years after 25 s.
+- The days on which clocks change, in 598 zones, against Python. Thirteen differed, in Canada, Cuba and
+  Morocco. I put that down to the program's newer zone data (2026f against 2025b), but couldn't check it.
+
+The cases use the same team, date and header as above.
+
+### Bug 3: under a cap, a named substitute's room goes to other new cover, which can leave leave uncovered
+
+**Input.** Run `cat,2027-02-09,2027-02-09,approved,ann` with `--cap 24`. Then run this the same way:
+
+    cat,2027-02-09,2027-02-09,approved,fay
+    cat,2027-02-13,2027-02-13,approved,ann
+    dan,2027-02-18,2027-02-18,approved,
+
+**Right answer.** Fay covers the 9th, ann the 13th and bob the 18th. NOTES.md says that a person's room
+goes first to the cover that they're named for, "and only then to other new cover". It also says that the
+9th counts toward ann's cap until it has passed on, but it passes on in this run. The program gives the
+right answer if it starts with no overrides, or if the first row is changed in a run of its own.
+
+**What it did.** It gave the 13th to dan, and the 18th to ann, who wasn't named for it. It exited 0 with
+no warning, and a rerun said "No changes needed".
+
+With dan, eve and fay also busy on the 13th, **cat stays primary for all of that day of leave,** with
+exit 1 and "nobody is free within their limits". A rerun doesn't mend it. Starting with no overrides,
+the same file is fully covered.
+
+### Bug 4: if a swap is interrupted, the stand-in keeps the cover, whatever their rest
+
+**Input.** Run this, with no options. Dan gets the primary, and eve the backup.
+
+    bob,2027-02-02,2027-02-07,approved,
+    ann,2027-02-02,2027-02-07,approved,
+
+Then bob and eve trade places in the primary rotation, which becomes ann, eve, cat, dan, bob, fay. Run it
+again, against a server that makes the first write but answers it with 504. It's the same if someone
+enters an unrelated override, for March 20, just after that write.
+
+**Right answer.** Eve has her own turn, and dan covers the backup, as happens when nothing interrupts.
+NOTES.md says that the third person in a swap stands in "for a few writes". README.md puts rest first,
+and cat would have only 9 of the 12 hours before her own week as primary, while dan has all 12.
+
+**What it did.** Cat, the stand-in, kept all 144 hours of the backup. The run finished with exit 0, and
+listed nothing under "Needs attention". A rerun wrote nothing.
+
+### Bug 5: a refused write is sent again after the leave file changes, and removes cover that's needed
+
+**Input.** Run `bob,2027-02-01,2027-02-05,approved,eve`. Change it to `canceled`, and run it against a
+server that answers the first DELETE with 429 (or 503) and `Retry-After: 10`. Two seconds later, change it
+back to `approved` and start a second run, which shows eve covering and exits 0.
+
+**Right answer.** The first run stops, and eve keeps the cover. README.md says "If the file changes
+during a run, the run stops before its next write, so that it doesn't undo a newer run's work."
+
+**What it did.** Eight seconds after the file changed, the first run sent the DELETE again, and so left
+bob primary for 111 hours of approved leave. It did then exit 3 with "the leave may have changed, so run
+this again", and another run mends it. But whoever ran the newer one was told that all was covered.
+
+### For the owner to decide
+
+I saw each of these, and don't count them as bugs.
+
+1. **A name doesn't apply to cover that you hold for someone else.** Cat is covering for bob from February
+   1 to 5, and adds `cat,2027-02-03,2027-02-03,approved,fay`. That day goes to dan, with exit 0, though fay
+   is free. Is that "cover that the row calls for"? Neither README.md nor NOTES.md says.
+2. **Nor does it apply to a turn that you took by hand.** You stay on call during your leave. NOTES.md says
+   so, and it's listed, with exit 1.
+3. **A row that has no effect can still stop every run,** with exit 2. A `pending` row with no last day
+   does that, and so does a `canceled` one whose days are the wrong way round.
+4. **Two slips in the file lose leave with exit 0.** If two rows each have a ditto mark (`"`) in an extra
+   column, such as `reason`, CSV makes the second row part of the first one's cell. And a row with the
+   year 0027 for 2027 is taken as over. Either way, any cover for that row is removed.
+5. **A limit on requests per minute stops a long run.** It waits out a `Retry-After` of 25 s, but not one of
+   60. At 20 requests a minute, it made 19 writes and exited 3 after a second.
