@@ -1,13 +1,6 @@
 # Notes
 
 ## Open questions
-- **If the person I name is already covering the other role, should they move to mine?** They don't,
-  unless that cover is passing to its own named substitute. They can't have both roles (rule 1), and
-  people plan around the cover that they hold. Someone else covers for me, for just that time.
-- **If the backup's named substitute is the only person free, should they cover the primary instead?**
-  They do, since the primary goes first, unless they're already covering the backup. That only applies
-  at the same moment, so under a cap, named cover of the backup can use up room that the primary needed
-  on another day.
 - **Should a run say when the named person can't take the cover?** It doesn't, if someone else can.
   The timeline shows who has it, and the exit is 0.
 
@@ -67,6 +60,11 @@
   no longer needed doesn't count.
 - Two people who are both at the cap don't trade the hours that each is busy for, and both are listed
   as covering while busy. Nor do they trade hours that each is named for, which isn't listed.
+- If the person I name is already covering the other role, they don't move to mine, unless that cover
+  is passing to its own named substitute. Someone else covers for me, for just that time.
+- If the backup's named substitute is the only person free, they cover the primary, unless they're
+  already covering the backup. That only applies at the same moment, so under a cap, named cover of the
+  backup can use up room that the primary needed on another day.
 - Someone who is named for both roles at once gets the primary, unless they already cover the backup.
 - Two substitutes who are each named for the other's role swap by way of a stand-in. If there's none,
   they stay as they are, and that isn't listed.

@@ -78,7 +78,8 @@ run that's stopped can leave someone over the cap until it's run again.
 
 Busy rows and the cap also bind the third person who stands in while two others swap roles. Where they
 leave nobody, the person on leave stays on call until the first minute that somebody can cover, and
-that's listed with "nobody is free within their limits".
+that's listed with "nobody is free within their limits". A swap that's interrupted, as by a lost reply
+or someone else's edit, may leave its stand-in with the cover.
 
 ## Naming a substitute
 
@@ -92,7 +93,9 @@ If you've agreed who will cover, put their name in the `substitute` column. An e
 - They're the first choice for all of the cover that the row calls for, in either role, whatever their
   rest or hours. So they may get several shifts in a row.
 - Cover that has already gone to someone else passes to them, and passes on again if you change the
-  name. Emptying the cell leaves it where it is.
+  name. Emptying the cell leaves it where it is, unless an earlier row names someone for that time.
+  Then it passes to them.
+- A name applies to your own turns, and not to cover that you hold for someone else.
 - Where your approved rows overlap, the last one that names someone decides. Above, Fay covers on
   Wednesday evening, and Eve before and after.
 - In an approved row that isn't over, the name has to be in either rotation, spelled as the server
