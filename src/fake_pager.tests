@@ -27,6 +27,12 @@ pub shared type FakePager {
   pub is_forgetful: Bool = false,
   pub reply_delay: Duration = 0s,
 
+  // The next writes get these replies, and aren't made.
+  pub refusals: List<FakeResponse> = [],
+
+  // When each write arrived, whether or not it was made.
+  pub arrivals: List<Moment> = [],
+
   // People on leave, and the hours in which no write may put them back on call.
   pub must_stay_covered: List<(Text, Int, Int)> = [],
 
@@ -46,6 +52,8 @@ pub FakePager is Peers {
       return FakeResponse { body, delay_ms: @reply_delay.ms() }
     }
 
+    @arrivals.push(Clock.now())
+    if not @refusals.is_empty() { return @refusals.remove(0) }
     if request.header("if-match") != "\"{@version}\"" { return FakeResponse { status: 412 } }
     before = @schedule()
     new_id = "cover/{@version}"

@@ -4,8 +4,8 @@
 import random
 import tasks
 import server/scenarios {
-  Behavior, CommandResult, Peers, peer_address, run_command, set_peer, set_peer_behavior, wait,
-  write_file,
+  Behavior, CommandResult, FakeResponse, Peers, peer_address, run_command, set_peer,
+  set_peer_behavior, wait, write_file,
 }
 import ./fake_pager { FakePager, Row, row, this_hour }
 import ./samples { hour }
@@ -813,5 +813,31 @@ test "whenever the leave changes, no run goes on to write or report by the old l
     if has_newer_run or later == earlier {
       expect run_command("leave.csv --days 9").stdout.starts_with("No changes needed.\n")
     }
+  })
+}
+
+// Replaces the leave file's rows partway through a run. Returns the result, and when that happened.
+fn run_while_leave_changes(head_start: Duration, rows: Str) -> (CommandResult, Moment) {
+  tasks.all(
+    () => run_command("leave.csv"),
+    () => {
+      wait(head_start)
+      write_file("leave.csv", "{named_header}{rows}")
+      Clock.now()
+    },
+  )
+}
+
+test "a write that was told to wait isn't sent again once the leave has changed" {
+  in_berlin(() => {
+    rows = "bob,2027-02-01,2027-02-05,approved,eve"
+    expect named_outcome(rows).exit_code == 0
+    write_file("leave.csv", "{named_header}{rows.replace("approved", "canceled")}")
+    Peers.arrivals = []
+    Peers.refusals = [FakeResponse { status: each(429, 503), headers: [("retry-after", "6")] }]
+    (run, _) = run_while_leave_changes(2s, rows)
+    expect run.exit_code == 3 and run.stderr.contains("the leave may have changed")
+    expect Peers.arrivals.size == 1
+    expect Peers.rows.map(each => (each.person, each.end - each.start)) == [("eve", 111h)]
   })
 }
