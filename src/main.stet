@@ -3,6 +3,7 @@
 // PAGER_URL says where the paging server is, and PAGER_TOKEN is its token.
 import cli
 import io
+import web
 import ./leave
 import ./ledger { Cap }
 import ./pager
@@ -36,6 +37,16 @@ const unfinished: u8 = 3
 // Every write goes through the check in rules.stet, and nothing else reaches the server.
 claim never uses pager.Pager.write except [sync.checked_write]
 claim never uses network except [pager.Pager.read, pager.Pager.write]
+
+// Each time that a write is sent, the leave file has been found unchanged since the last request.
+// And the client never sends it again by itself.
+claim before web.Http.send(_, _, request) {
+  if request.method != "GET" {
+    request.effect is :once
+      and last leave.File.check_unchanged returned _
+      and after web.Http.send returned _ { leave.File.check_unchanged returned _ }
+  }
+}
 
 fn main() -> u8 {
   options = cli.read<Options>("leave-cover") catch e { return cli.report(e) }

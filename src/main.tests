@@ -841,3 +841,32 @@ test "a write that was told to wait isn't sent again once the leave has changed"
     expect Peers.rows.map(each => (each.person, each.end - each.start)) == [("eve", 111h)]
   })
 }
+
+// A status of 0 closes the connection with no reply.
+test "however writes fail, none is sent once the leave has changed" (seed: u64) {
+  in_berlin(() => {
+    var rng = random.new(seed)
+    write_file("leave.csv", "{named_header}bob,2027-02-01,2027-02-10,approved,eve")
+    statuses = [0, 408, 409, 412, 429, 500, 502, 503, 504]
+    Peers.refusals = List.filled_by(20, _ => FakeResponse {
+      status: statuses[rng.below(statuses.size)],
+      headers: [("retry-after", "{rng.below(4)}")],
+      delay_ms: [3000, 4000, 15_000][rng.below(3)],
+    })
+
+    (run, changed) = run_while_leave_changes(1s * (1 + rng.below(20)), "")
+    expect run.exit_code == 3 and run.stderr.contains("the leave may have changed")
+
+    // One that was already on its way takes a moment to arrive.
+    expect Peers.arrivals.all(arrival => arrival < changed + 10ms)
+  })
+}
+
+test "while the leave is unchanged, a write waits as it's told to and is sent again" {
+  in_berlin(() => {
+    Peers.refusals = [FakeResponse { status: each(429, 503), headers: [("retry-after", "25")] }]
+    expect named_outcome("bob,2027-02-01,2027-02-05,approved,eve")
+      == Outcome { changes: ["Add eve as primary, Mon 01 09:00 to Sat 06 00:00"] }
+    expect Peers.arrivals is [first, second] and second - first >= 25s
+  })
+}
