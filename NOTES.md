@@ -16,6 +16,8 @@
 8. No write newly puts me on cover while I'm busy, or on leave for even part of a day.
 9. Being named only ever gives me cover that somebody would have had to take anyway.
 10. With no substitute named, every answer is as it would be without that column.
+11. No write is sent, for the first time or again, unless the run has just found the leave file
+    unchanged. A pipe is only read once.
 
 ## Other rules
 - The paging server is one that keeps to the API in README.md.

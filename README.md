@@ -53,8 +53,9 @@ you, and is listed under "Needs attention". Where you're both busy and on leave,
 
 The file may have one more column, `substitute`, to [name who covers](#naming-a-substitute).
 
-If the file changes during a run, the run stops before its next write, so that it doesn't undo a
-newer run's work. Leave from a pipe is only read once, so don't let such runs overlap.
+If the file changes during a run, the run stops before it sends another write, or sends one again, so
+that it doesn't undo a newer run's work. Leave from a pipe is only read once, so don't let such runs
+overlap.
 
 ## Who covers
 
@@ -148,6 +149,7 @@ A run first makes a *plan* of who should be on call, and then sends the writes t
 | What | Proved | Only tested |
 |-|-|-|
 | The check | No write is sent without passing it, and a dry run sends none. A write that passes does none of the things listed above, at any moment. For the cap, it counts the finished plan's cover exactly, in every 168 hours that touch the time being planned. | That a write changes the schedule as the check supposes. That planned writes pass it, and stay within the time being planned. That it's given the right finished plan. |
+| The leave file | Each time that a write is sent, or sent again, the file has passed its check for changes since the request before. | That the check notices a change, and that no wait comes between it and the write. |
 | Who is on call | It's the newest override that applies. | Whose turn it is in a rotation. |
 | Who is chosen | New cover, named or not, only replaces a rotation's turn whose person is on leave or has both roles. A new substitute is in a rotation, and isn't on leave, busy or in the other role at any moment of their cover. Without a cap, a turn only stays with someone on leave if nobody is free. | Who is preferred, and when a busy person's cover passes on. Under a cap, that the plan keeps to it, and leaves no gap that somebody has room for. |
 | Stand-ins | The stand-in for a swap isn't on leave, busy or in the other role. | That they're in a rotation, and that their time fits the cap. |
@@ -166,7 +168,7 @@ doesn't mend it ([REVIEWS.md](REVIEWS.md), bug 2).
 
 **Also only tested:**
 
-- reading the leave file, placing its days and times in the zone, and stopping if it changes
+- reading the leave file, and placing its days and times in the zone
 - the timeline, the list of what needs attention, and the exit codes
 - runs that are killed, lose replies or race each other
 - runs that come hours or days apart, while leave, names, rotations and overrides change

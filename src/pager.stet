@@ -1,10 +1,12 @@
 // The paging server's HTTP API, which README.md describes.
 import error
+import io
 import json { Json }
 import time { Timestamp }
 import tzdata
 import web
 import zone
+import ./leave
 import ./schedule { ByRole, Override, Role, Rotation, Schedule, Span, Write, applied, is_of_cover }
 
 pub type Pager { api: web.Client }
@@ -85,8 +87,9 @@ fn snapshot_of(body: ScheduleBody) -> Snapshot {
 // still at the snapshot's version. So a write only ever lands on the schedule that it was checked
 // against, however late it arrives or however often it's sent.
 //
-// If this fails, the write may still have been made, and the snapshot is of no more use.
-pub fn Pager.write(self, edit snapshot: Snapshot, write: Write) {
+// It fails with an `io.Error` once `leave_file` has changed. However it fails, the write may still
+// have been made, and the snapshot is of no more use.
+pub fn Pager.write(self, edit snapshot: Snapshot, write: Write, leave_file: leave.File) {
   proved require is_of_cover(write, snapshot.schedule)
   claim never uses network except [Pager.send]
   claim never uses Pager.send except [Pager.post, Pager.put, Pager.delete]
@@ -123,7 +126,7 @@ pub fn Pager.write(self, edit snapshot: Snapshot, write: Write) {
 
   match write {
     :add(cover) => {
-      created = @post(snapshot.version, cover)
+      created = @post(snapshot.version, cover, leave_file)
       if snapshot.ids.has(created.id) {
         fail error.other("the new override's id is already in use")
       }
@@ -133,10 +136,10 @@ pub fn Pager.write(self, edit snapshot: Snapshot, write: Write) {
     }
     :cut(at, keep) => {
       cover = Override { ..snapshot.schedule.overrides[at], span: keep }
-      snapshot.version = @put(snapshot.version, snapshot.ids[at], cover).version
+      snapshot.version = @put(snapshot.version, snapshot.ids[at], cover, leave_file).version
     }
     :remove(at) => {
-      snapshot.version = @delete(snapshot.version, snapshot.ids[at]).version
+      snapshot.version = @delete(snapshot.version, snapshot.ids[at], leave_file).version
       _ = snapshot.ids.remove(at)
     }
   }
@@ -144,40 +147,60 @@ pub fn Pager.write(self, edit snapshot: Snapshot, write: Write) {
   snapshot.schedule.apply(write)
 }
 
-fn Pager.post(self, version: Int, cover: Override) -> Created {
+fn Pager.post(self, version: Int, cover: Override, leave_file: leave.File) -> Created {
   claim before Pager.send(_, method, path, sent_version, _) {
     method == "POST" and path == "/overrides" and sent_version == version
   }
 
-  @send("POST", "/overrides", version, :json(cover_json(cover))).parse_json<Created>()
+  @send("POST", "/overrides", version, :json(cover_json(cover)), leave_file).parse_json<Created>()
 }
 
-fn Pager.put(self, version: Int, id: Str, cover: Override) -> Receipt {
+fn Pager.put(self, version: Int, id: Str, cover: Override, leave_file: leave.File) -> Receipt {
   claim before Pager.send(_, method, path, sent_version, _) {
     method == "PUT" and path == path_of(id) and sent_version == version
   }
 
-  @send("PUT", path_of(id), version, :json(cover_json(cover))).parse_json<Receipt>()
+  @send("PUT", path_of(id), version, :json(cover_json(cover)), leave_file).parse_json<Receipt>()
 }
 
-fn Pager.delete(self, version: Int, id: Str) -> Receipt {
+fn Pager.delete(self, version: Int, id: Str, leave_file: leave.File) -> Receipt {
   claim before Pager.send(_, method, path, sent_version, _) {
     method == "DELETE" and path == path_of(id) and sent_version == version
   }
 
-  @send("DELETE", path_of(id), version, :empty).parse_json<Receipt>()
+  @send("DELETE", path_of(id), version, :empty, leave_file).parse_json<Receipt>()
 }
 
 fn path_of(id: Str) -> Url { "/overrides/{id}" }
 
-fn Pager.send(self, method: Str, path: Url, version: Int, body: web.Body) -> web.Response {
-  claim never uses network except [web.Client.request]
-  claim before web.Client.request(_, sent_path, call) {
+fn Pager.send(
+  self,
+  method: Str,
+  path: Url,
+  version: Int,
+  body: web.Body,
+  leave_file: leave.File,
+) -> web.Response {
+  claim never uses network except [web.Client.send]
+  claim before web.Client.send(_, sent_path, call) {
     sent_path == path and call.method == method and call.headers == [("if-match", "\"{version}\"")]
   }
 
   headers: [(Str, Str)] = [("if-match", "\"{version}\"")]
-  @api.request(path, web.Request { method, headers, body, effect: :repeatable })
+  call = web.Request { method, headers, body, effect: :repeatable }
+  var stale: io.Error? = none
+  reply = web.with_retries(call, web.Retry { keep_last_response: true }, () => {
+    leave_file.check_unchanged() catch e {
+      stale = e
+      return :canceled(none)
+    }
+
+    // Otherwise the client would send it again by itself, with no look at the file.
+    @api.send(path, web.Request { ..call, effect: :once })
+  })
+
+  if stale is some(e) { fail e }
+  reply.require_success(call)
 }
 
 // Whether the server turned a write down for a reason that reading the schedule again won't mend.

@@ -1,4 +1,7 @@
+import system { FakeDisk }
 import ./samples { by_hand, cover, daily, hours }
+
+with Fs, Disk, FileInfo, FileControl = FakeDisk.new()
 
 const sample = `
   {"version": 7, "time_zone": "UTC",
@@ -50,13 +53,15 @@ test "a schedule that makes no sense is refused" {
 
 // Makes the writes on the sample, and lists the requests. The server gives each new override `id`.
 fn requests_for(writes: [Write], id: Str) -> List<Text> {
+  io.save("leave.csv", "person,first_day,last_day,status")
+  leave_file = leave.read("leave.csv")
   var snapshot = read_from(sample)
   replies = List.filled_by(
     writes.size,
     i => web.reply(200, json.object().put("id", id).put("version", 20 + i).finish()),
   )
   with Http = web.FakeHttp { replies } {
-    for write in writes { test_pager().write(edit snapshot, write) }
+    for write in writes { test_pager().write(edit snapshot, write, leave_file) }
     Http.sent.map(sent => "{sent.method} {sent.url} {sent.header("if-match") else ""}")
   }
 }

@@ -32,6 +32,7 @@ const max_stalls = 5
 pub fn apply(server: Pager, job: Job) -> Summary {
   var shortest: Int? = none, stalls = 0, planned_until: Moment? = none
   loop {
+    check_leave(job)
     var snapshot = server.read() catch e { fail Failure.unreadable(e) }
     plan = make_plan(snapshot, job, Clock.now(), planned_until)
     planned_until = plan.window.end
@@ -50,11 +51,18 @@ pub fn apply(server: Pager, job: Job) -> Summary {
     }
 
     for write in plan.writes {
-      check_leave(job)
       line = report.change(snapshot.schedule, write, snapshot.team_zone)
-      outcome = checked_write(server, edit snapshot, write, plan) catch e {
-        if pager.is_refusal(e) { fail Failure.refused(e) }
-        Log.line("leave-cover: a change wasn't confirmed, so the schedule will be read again: {e}")
+      outcome = checked_write(server, edit snapshot, write, plan, job.leave_file) catch failure {
+        match failure {
+          io.Error(e) => fail Failure.stale_leave(e)
+          error.Error(e) => {
+            if pager.is_refusal(e) { fail Failure.refused(e) }
+            Log.line(
+              "leave-cover: a change wasn't confirmed, so the schedule will be read again: {e}"
+            )
+          }
+        }
+
         _ = tasks.sleep(1s * (stalls + 1))
         break
       }
@@ -74,7 +82,13 @@ fn check_leave(job: Job) {
 // A write is too late if it would change a minute that has passed since it was planned.
 type Outcome = made | too_late
 
-fn checked_write(server: Pager, edit snapshot: Snapshot, write: Write, plan: Plan) -> Outcome {
+fn checked_write(
+  server: Pager,
+  edit snapshot: Snapshot,
+  write: Write,
+  plan: Plan,
+  leave_file: leave.File,
+) -> Outcome {
   // However old the plan is, the past is what the clock says for this write.
   claim before Pager.write(_, seen, sent) {
     last current_minute(plan.window.start) returned now
@@ -83,7 +97,7 @@ fn checked_write(server: Pager, edit snapshot: Snapshot, write: Write, plan: Pla
 
   minute = current_minute(plan.window.start)
   if rules.allows(snapshot.schedule, write, plan.goal, plan.leave, minute, plan.ledger) {
-    server.write(edit snapshot, write)
+    server.write(edit snapshot, write, leave_file)
     return :made
   }
 
