@@ -106,7 +106,7 @@ fn FakePager.check_write(self, before: Schedule, after: Schedule, now: Int) {
 
 pub fn FakePager.schedule(self) -> Schedule {
   rotations = ByRole { primary: @rotation_of(@primary), backup: @rotation_of(@backup) }
-  overrides = @rows.map(row => Override {
+  overrides = @rows.filter(row => row.start < row.end).map(row => Override {
     role: row.role,
     person: row.person,
     span: Span { start: row.start, end: row.end },

@@ -3,6 +3,7 @@
 // backup is Cat, Dan, Eve, Ann, Bob.
 import random
 import tasks
+import time
 import server/scenarios {
   Behavior, CommandResult, FakeResponse, Peers, peer_address, run_command, set_peer,
   set_peer_behavior, wait, write_file,
@@ -358,6 +359,17 @@ test "a busy row that isn't over has to name someone on the schedule" {
   in_berlin(() => {
     expect outcome_of("Cat,2027-02-02,2027-02-02,busy") == Outcome { exit_code: 2 }
     expect outcome_of("gone,2027-01-02,2027-01-19,busy") == Outcome {}
+  })
+}
+
+test "an override that ends as it starts stays on the server, and stops nothing" {
+  in_berlin(() => {
+    at = time.parse("2020-06-01T08:00:00Z") else panic("that's a time")
+    Peers.add_by_hand(Row { role: :primary, person: "dan", start: at, end: at })
+    entered = copy Peers.rows[0]
+    expect outcome_of("bob,2027-02-01,2027-02-05,approved")
+      == Outcome { changes: ["Add cat as primary, Mon 01 09:00 to Sat 06 00:00"] }
+    expect Peers.rows[0] == entered
   })
 }
 
