@@ -1,5 +1,6 @@
+import random
 import system { FakeDisk }
-import ./samples { by_hand, cover, daily, hours }
+import ./samples { by_hand, cover, daily, hour, hours }
 
 with Fs, Disk, FileInfo, FileControl = FakeDisk.new()
 
@@ -45,10 +46,34 @@ test "a schedule that makes no sense is refused" {
     ("UTC", "Mars/Olympus"),
     (`"id": "b"`, `"id": "a"`),
     (`"role": "backup"`, `"role": "third"`),
-    (`"end": "2027-03-01T01`, `"end": "2027-03-01T00`),
+    (`"end": "2027-03-01T01`, `"end": "2027-02-28T23`),
     (`"overrides"`, `"others"`),
   )
   expect read_from(sample.replace(was, becomes)) fails error.Error { .. }
+}
+
+test "overrides that put nobody on call make no difference to what's read" (seed: u64) {
+  var rng = random.new(seed), body = json.decode<ScheduleBody>(sample)
+  for i in 0..=rng.below(4) {
+    // They fall among the sample's overrides, or centuries away.
+    at = Timestamp.of(hour((rng.below(12) - 4) * [1, 4_000_000][rng.below(2)]))
+    (role, person) = (Role.all[rng.below(2)], ["cat", "zed"][rng.below(2)])
+    like_cover = "leave-cover: {person} as {role.name} from {at} to {at}"
+    note: Text? = if rng.below(2) == 0 { like_cover } else { none }
+    row = StoredOverride { id: "{i}", role, person, start: at, end: at, note }
+    body.overrides.insert(rng.below(body.overrides.size + 1), row)
+  }
+
+  (found, expected) = (read_from(json.encode(body)), read_from(sample))
+  expect found.schedule == expected.schedule and found.ids == expected.ids
+}
+
+test "less than a microsecond is no time, unless it's backward" {
+  (start, end) = (`"2027-03-01T00:00:00Z", "end"`, `"2027-03-01T01:00:00Z"`)
+  expect read_from(sample.replace(end, `"2027-03-01T00:00:00.000000001Z"`)).ids == ["b"]
+  expect read_from(
+    sample.replace(start, `"2027-03-01T01:00:00.000000001Z", "end"`)
+  ) fails error.Error { .. }
 }
 
 // Makes the writes on the sample, and lists the requests. The server gives each new override `id`.
