@@ -117,7 +117,8 @@ Every request has `Authorization: Bearer $PAGER_TOKEN`. Times are RFC 3339. `GET
      "overrides": [{"id": "o1", "role": "primary", "person": "dan",
                     "start": "2027-01-05T08:00:00Z", "end": "2027-01-06T08:00:00Z", "note": "swap"}]}
 
-Overrides are listed oldest first, past ones included, and where they overlap the newest wins.
+Overrides are listed oldest first, past ones included, and where they overlap the newest wins. One that
+ends as it starts is ignored, and left on the server. One that ends before it starts stops the run.
 
 | Write | Body | Reply |
 |-|-|-|

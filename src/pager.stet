@@ -45,15 +45,15 @@ pub fn Pager.read(self) -> Snapshot {
   snapshot_of(@api.get_json<ScheduleBody>("/schedule"))
 }
 
-// Whether each position has the id and the override of the same row of the server's list.
+// Whether each position has the id and the override of the same row of the server's list. Only the
+// rows that end as they start are left out.
 spec fn is_snapshot_of(snapshot: Snapshot, body: ScheduleBody) -> Bool {
-  snapshot.version == body.version
-    and snapshot.ids.size == body.overrides.size
-    and every i, row in body.overrides {
-      snapshot.ids[i] == row.id
-        and is_read_from(snapshot.schedule.overrides[i], row)
-        and (snapshot.schedule.overrides[i].is_cover or snapshot.by_hand_ids.has(row.id))
-    }
+  rows = body.overrides.filter(row => not row.is_empty())
+  snapshot.version == body.version and snapshot.ids.size == rows.size and every i, row in rows {
+    snapshot.ids[i] == row.id
+      and is_read_from(snapshot.schedule.overrides[i], row)
+      and (snapshot.schedule.overrides[i].is_cover or snapshot.by_hand_ids.has(row.id))
+  }
 }
 
 spec fn is_read_from(override: Override, row: StoredOverride) -> Bool {
@@ -68,11 +68,17 @@ fn snapshot_of(body: ScheduleBody) -> Snapshot {
 
   team_zone =
     tzdata.load(body.time_zone) else fail error.other("unknown time zone {body.time_zone}")
-  ids = body.overrides.map(each => each.id)
-  if Set.of(ids).size != ids.size { fail error.other("two overrides have the same id") }
+  rows = body.overrides.filter(row => not row.is_empty())
+  ids = rows.map(each => each.id)
+
+  // A write mustn't be able to land on a row that's left out, either.
+  known = Set.of(ids)
+  if known.size != ids.size or body.overrides.any(row => row.is_empty() and known.has(row.id)) {
+    fail error.other("two overrides have the same id")
+  }
 
   rotations = ByRole { primary: body.primary.rotation(), backup: body.backup.rotation() }
-  overrides = body.overrides.map(each => each.override())
+  overrides = rows.map(each => each.override())
   spec by_hand = range_list(0, ids.size).filter(i => not overrides[i].is_cover).map(i => ids[i])
   Snapshot {
     schedule: Schedule { rotations, overrides },
@@ -259,6 +265,9 @@ data StoredOverride is Json {
   end: Timestamp,
   note: Text?,
 }
+
+// Whether it ends as it starts, to the microsecond, and so puts nobody on call.
+fn StoredOverride.is_empty(self) -> Bool { @start <= @end and @start.moment() == @end.moment() }
 
 fn StoredOverride.override(self) -> Override {
   claim if succeeds { is_read_from(result, self) }

@@ -68,6 +68,11 @@ test "overrides that put nobody on call make no difference to what's read" (seed
   expect found.schedule == expected.schedule and found.ids == expected.ids
 }
 
+test "an override that's left out still can't share its id" {
+  emptied = sample.replace(`"end": "2027-03-01T01`, `"end": "2027-03-01T00`)
+  expect read_from(emptied.replace(`"id": "b"`, `"id": "a"`)) fails error.Error { .. }
+}
+
 test "less than a microsecond is no time, unless it's backward" {
   (start, end) = (`"2027-03-01T00:00:00Z", "end"`, `"2027-03-01T01:00:00Z"`)
   expect read_from(sample.replace(end, `"2027-03-01T00:00:00.000000001Z"`)).ids == ["b"]
