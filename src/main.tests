@@ -266,8 +266,13 @@ fn in_berlin(story: fn()) {
   })
 }
 
-// What a run did. `changes` and `attention` leave out the year, the month and the zone.
-data Outcome { exit_code: Int = 0, changes: List<Text> = [], attention: List<Text> = [] }
+// What a run did. Its lines leave out the year, the month and the zone.
+data Outcome {
+  exit_code: Int = 0,
+  changes: List<Text> = [],
+  passed_over: List<Text> = [],
+  attention: List<Text> = [],
+}
 
 // Runs the command on these rows. A dry run has to show the same, and a rerun has to write nothing.
 fn outcome_of(rows: Str, options: Str = "", more_columns: Str = "") -> Outcome {
@@ -284,8 +289,9 @@ fn outcome_of(rows: Str, options: Str = "", more_columns: Str = "") -> Outcome {
   changes = short_lines(run.stdout.cut_text("Timeline").0.trim_prefix("No changes needed."))
   expect short_lines(preview.stdout.cut_text("Dry run").0) == changes
   expect Peers.writes - writes_before == changes.size
-  attention = short_lines(run.stdout.cut_text("Needs attention").1 else "")
-  Outcome { exit_code: run.exit_code, changes, attention }
+  (above, below) = run.stdout.cut_text("Needs attention")
+  passed_over = short_lines(above.cut_text("Named, but not covering").1 else "")
+  Outcome { exit_code: run.exit_code, changes, passed_over, attention: short_lines(below else "") }
 }
 
 fn short_lines(text: Str) -> List<Text> {
@@ -555,6 +561,9 @@ test "someone else covers for just the time that the named person is on leave or
         "Add cat as primary, Wed 03 00:00 to Thu 04 00:00",
         "Add eve as primary, Thu 04 00:00 to Sat 06 00:00",
       ],
+      passed_over: [
+        "Wed 03 00:00  Thu 04 00:00  eve is named for bob, but cat is covering primary",
+      ],
     }
 
     expect named_outcome(rows) == Outcome {
@@ -568,8 +577,32 @@ test "someone else covers for just the time that the named person is on leave or
 
 test "naming the backup, or oneself, leaves the choice to the order of preference" {
   in_berlin(() => {
-    expect named_outcome("bob,2027-02-01,2027-02-05,approved,{each("ann", "bob")}")
-      == Outcome { changes: ["Add cat as primary, Mon 01 09:00 to Sat 06 00:00"] }
+    name = each("ann", "bob")
+    expect named_outcome("bob,2027-02-01,2027-02-05,approved,{name}") == Outcome {
+      changes: ["Add cat as primary, Mon 01 09:00 to Sat 06 00:00"],
+      passed_over: [
+        "Mon 01 09:00  Sat 06 00:00  {name} is named for bob, but cat is covering primary",
+      ],
+    }
+  })
+}
+
+test "a name that's passed over comes after the tallies, unless nobody covers that time" {
+  in_berlin(() => {
+    var rows = "bob,2027-02-01,2027-02-05,approved,eve\neve,2027-02-03,2027-02-03,busy,\n"
+    write_file("leave.csv", "{named_header}{rows}")
+    expect run_command("leave.csv --dry-run").stdout.ends_with("""
+      0h00
+
+      Named, but not covering
+      Wed 2027-02-03 00:00 CET  Thu 2027-02-04 00:00 CET  eve is named for bob, but cat is covering primary
+
+      """)
+
+    for name in ["cat", "dan", "fay"] { rows.add("{name},2027-02-03,2027-02-03,busy,\n") }
+    outcome = named_outcome(rows)
+    expect outcome.exit_code == 1 and outcome.attention.size == 1
+    expect not run_command("leave.csv").stdout.contains("Named, but not covering")
   })
 }
 
@@ -581,6 +614,10 @@ test "the named person stops at the cap, and resumes as soon as they have room" 
         "Add dan as primary, Sat 06 04:00 to Mon 08 09:00",
         "Add fay as backup, Mon 08 09:00 to Tue 09 00:00",
         "Add eve as backup, Tue 09 00:00 to Thu 11 00:00",
+      ],
+      passed_over: [
+        "Sat 06 04:00  Mon 08 09:00  eve is named for bob, but dan is covering primary",
+        "Mon 08 09:00  Tue 09 00:00  eve is named for bob, but fay is covering backup",
       ],
     }
   })
