@@ -223,6 +223,36 @@ fn is_all_well(world: World, schedule: Schedule, at: Int) -> Bool {
   })
 }
 
+// Returns what a run has to say, if another substitute covers an hour that someone is named for.
+fn passed_over_at(world: World, schedule: Schedule, role: Role, at: Int) -> Text? {
+  named = try named_for(world, role, at)
+  (on_call, regular) = (holder(schedule, role, at), holder(schedule, role, at, skips_cover: true))
+  if not world.now <= at < world.end or not on_call.is_cover or on_call.person == named {
+    return none
+  }
+
+  "{named} is named for {regular.person}, but {on_call.person} is covering {role.name}"
+}
+
+fn passed_over_lines(world: World, schedule: Schedule) -> Text {
+  var lines = ""
+  for start in world.now..world.end {
+    for role in [Role.primary, :backup] {
+      words = passed_over_at(world, schedule, role, start) else continue
+      if passed_over_at(world, schedule, role, start - 1) == words { continue }
+      var end = start
+      while passed_over_at(world, schedule, role, end) == words { end += 1 }
+      for at in [start, end] {
+        lines.add(zone.Zone.new_utc().format("%a %F %H:%M UTC  ", hour(at)))
+      }
+
+      lines.add("{words}\n")
+    }
+  }
+
+  lines
+}
+
 pub fn hours_covered(schedule: Schedule, person: Str, start: Int, end: Int) -> Int {
   var covered = 0
   for at in start..end {
@@ -369,6 +399,10 @@ pub fn check_run(world: World, all: [Schedule]) {
   shown =
     report.summary(end, world.leave, hours(world.now, world.end), zone.Zone.new_utc(), world.cap)
   expect shown.needs_attention == needs_attention
+
+  lines = passed_over_lines(world, end)
+  section = shown.text.cut_text("\nNeeds attention").0.cut_text("\nNamed, but not covering\n").1
+  expect if lines.is_empty() { section is none } else { section == lines }
 
   total = tally.within(end, hours(first_hour, world.end))
   for person in names {
