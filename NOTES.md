@@ -1,8 +1,7 @@
 # Notes
 
 ## Open questions
-- **Should a run say when the named person can't take the cover?** It doesn't, if someone else can.
-  The timeline shows who has it, and the exit is 0.
+None.
 
 ## Rules that must always hold
 1. After each write, every minute has exactly one primary and a different backup.
@@ -18,6 +17,7 @@
 10. With no substitute named, every answer is as it would be without that column.
 11. No write is sent, for the first time or again, unless the run has just found the leave file
     unchanged. A pipe is only read once.
+12. If another substitute covers a turn that I named someone for, the run says so.
 
 ## Other rules
 - The paging server is one that keeps to the API in README.md.

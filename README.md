@@ -104,8 +104,14 @@ If you've agreed who will cover, put their name in the `substitute` column. An e
 - It's ordinary cover: it counts toward their hours and the cap, and is removed if you cancel.
 
 They aren't given it while they're on leave, busy, in the other role or at the cap. That time is covered
-as if you had named nobody, and isn't listed under "Needs attention", so check the timeline. If they're
-named for the backup, but nobody else can cover the primary, they cover the primary.
+as if you had named nobody. If they're named for the backup, but nobody else can cover the primary, they
+cover the primary.
+
+After the tallies, a run lists each stretch in which another substitute covers a turn that someone is
+named for. That doesn't change the exit code. If nobody covers it, it's under "Needs attention" instead.
+
+    Named, but not covering
+    Wed 2027-02-03 00:00 CET  Thu 2027-02-04 00:00 CET  eve is named for bob, but cat is covering primary
 
 ## The paging server
 
@@ -170,7 +176,7 @@ doesn't mend it ([REVIEWS.md](REVIEWS.md), bug 2).
 **Also only tested:**
 
 - reading the leave file, and placing its days and times in the zone
-- the timeline, the list of what needs attention, and the exit codes
+- the timeline, the lists of names that were passed over and of what needs attention, and the exit codes
 - runs that are killed, lose replies or race each other
 - runs that come hours or days apart, while leave, names, rotations and overrides change
 

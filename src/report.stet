@@ -35,7 +35,8 @@ fn local_time(at: Moment, team_zone: zone.Zone) -> Text {
 
 pub data Summary { text: Text, needs_attention: Bool }
 
-// Returns the timeline, the tallies, and anything that a person still has to sort out.
+// Returns the timeline, the tallies, the names that were passed over, and anything that a person
+// still has to sort out.
 pub fn summary(
   schedule: Schedule,
   leave: Leave,
@@ -62,6 +63,11 @@ pub fn summary(
   }
 
   text.add("\nCover\n{tally_table(schedule.team(), served, to_come)}")
+  names = passed_over(slots, team_zone)
+  if not names.is_empty() {
+    text.add("\nNamed, but not covering\n{unicode.format_table(names, [])}")
+  }
+
   held = cap.map(each => ledger.around(schedule, window, each))
   rows = problems(slots, schedule.team(), held, team_zone)
   if not rows.is_empty() {
@@ -107,6 +113,29 @@ fn tally_table(team: [Text], served: Tally, to_come: Tally) -> Text {
 }
 
 fn hours_text(length: Duration) -> Text { "{length / 1h}h{(length / 1m % 60).zero_pad(2)}" }
+
+// The rows are in order of start, with the primary first on a tie.
+fn passed_over(slots: [Slot], team_zone: zone.Zone) -> List<List<Text>> {
+  var rows = List<(Moment, List<Text>)>()
+  for role in Role.all {
+    for run in slots.chunks_by(slot => passed_over_in(slot, role)) {
+      words = passed_over_in(run[0], role) else continue
+      rows.push((run[0].span.start, from_and_to(run, team_zone) + [words]))
+    }
+  }
+
+  rows.sorted_by(((start, _)) => start).map(((_, cells)) => cells)
+}
+
+fn passed_over_in(slot: Slot, role: Role) -> Text? {
+  named = try slot.named.of(role)
+  (duty, regular) = (slot.current.of(role), slot.regular.of(role))
+  if regular.source is not :rotation or duty.source is not :cover or duty.person == named {
+    return none
+  }
+
+  "{named} is named for {regular.person}, but {duty.person} is covering {role.name}"
+}
 
 fn problems(
   slots: [Slot],
