@@ -27,8 +27,8 @@ pub shared type FakePager {
   pub is_forgetful: Bool = false,
   pub reply_delay: Duration = 0s,
 
-  // The next writes get these replies, and aren't made.
-  pub refusals: List<FakeResponse> = [],
+  // The next writes get these replies, and aren't made. Where there's none, that write is made.
+  pub refusals: List<FakeResponse?> = [],
 
   // When each write arrived, whether or not it was made.
   pub arrivals: List<Moment> = [],
@@ -53,7 +53,7 @@ pub FakePager is Peers {
     }
 
     @arrivals.push(Clock.now())
-    if not @refusals.is_empty() { return @refusals.remove(0) }
+    if not @refusals.is_empty() and @refusals.remove(0) is some(refusal) { return refusal }
     if request.header("if-match") != "\"{@version}\"" { return FakeResponse { status: 412 } }
     before = @schedule()
     new_id = "cover/{@version}"

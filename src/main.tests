@@ -704,6 +704,34 @@ test "cover that's served while a slow run is under way stays on the record" {
   })
 }
 
+fn time_covered_by(person: Str) -> Duration {
+  1s * Peers.rows.filter(each => each.person == person).sum(each => (each.end - each.start) / 1s)
+}
+
+test "a slow or stopped run leaves someone whose cover is being cut within the cap" {
+  in_berlin(() => {
+    Peers.time_zone = "UTC"
+    Peers.first_hour = -56 * 24 + 9
+    friday = hour(-52 * 24)
+    scenarios.move_clock(friday + 3h - Clock.now())
+    expect named_outcome("ann,2027-01-08 03:45,2027-01-08 06:45,approved,eve").exit_code == 0
+
+    write_file("leave.csv", "{named_header}ann,2027-01-10,2027-01-11,approved,eve")
+    scenarios.move_clock(friday + 4h + 45m + 55s - Clock.now())
+    if each(true, false) {
+      Peers.reply_delay = 3s
+    } else {
+      Peers.refusals = [none, FakeResponse { status: 403 }]
+      expect run_command("leave.csv --cap 24").exit_code == 3
+      wait(10s)
+    }
+
+    expect run_command("leave.csv --cap 24").exit_code == 0
+    expect time_covered_by("eve") == 24h
+    expect run_command("leave.csv --cap 24").stdout.starts_with("No changes needed.\n")
+  })
+}
+
 // ## Failures and races
 
 // Sets up a run that has to add, copy, cut and remove. Dan's four days as primary are covered by
@@ -897,11 +925,11 @@ test "however writes fail, none is sent once the leave has changed" (seed: u64) 
     var rng = random.new(seed)
     write_file("leave.csv", "{named_header}bob,2027-02-01,2027-02-10,approved,eve")
     statuses = [0, 408, 409, 412, 429, 500, 502, 503, 504]
-    Peers.refusals = List.filled_by(20, _ => FakeResponse {
+    Peers.refusals = List.filled_by(20, _ => some(FakeResponse {
       status: statuses[rng.below(statuses.size)],
       headers: [("retry-after", "{rng.below(4)}")],
       delay_ms: [3000, 4000, 15_000][rng.below(3)],
-    })
+    }))
 
     (run, changed) = run_while_leave_changes(1s * (1 + rng.below(20)), "")
     expect run.exit_code == 3 and run.stderr.contains("the leave may have changed")
