@@ -103,6 +103,48 @@ pub fn named_world(seed: u64) -> World {
   world
 }
 
+// Returns a team whose substitutes are at or near the cap, just after some of their cover has been
+// canceled, or has become due to pass on. Ann is primary and Bob is backup throughout.
+pub fn crowded_world(seed: u64) -> World {
+  var rng = random.new(seed), schedule = samples.quiet()
+  schedule.rotations.primary.people.push("fay")
+  others: List<Text> = ["cat", "dan", "eve", "fay"]
+  size = 2 + rng.below(3)
+  schedule.rotations.primary.people.truncate(1 + size)
+  limit = 1 + rng.below(4)
+  cap = Cap { limit: 1h * limit, period: 1h * (6 + rng.below(12)) }
+  var world = World { schedule, leave: Leave {}, rest: 1h * rng.below(3), cap }
+  for _ in 0..2 + rng.below(4) { add_short_leave(edit world, others[..size], limit, edit rng) }
+  for write in plan(world, world.schedule) { world.schedule.apply(write) }
+
+  for cover in world.schedule.overrides {
+    row = Absence { person: cover.person, span: cover.span }
+    match rng.below(8) {
+      0 => world.leave.absences.push(row)
+      1..=3 => world.leave.busy.push(row)
+      else => {}
+    }
+  }
+
+  world.leave.absences.retain(_ => rng.below(8) > 0)
+  for edit absence in world.leave.absences {
+    absence.substitute = others[..size].get(rng.below(size + 1))
+  }
+
+  for _ in 0..rng.below(3) { add_short_leave(edit world, others[..size], limit, edit rng) }
+  world
+}
+
+fn add_short_leave(edit world: World, others: [Text], longest: Int, edit rng: random.Rng) {
+  length = 1 + rng.below(longest)
+  start = rng.below(end_hour - length + 1)
+  world.leave.absences.push(Absence {
+    person: if rng.below(3) == 0 { "bob" } else { "ann" },
+    span: hours(start, start + length),
+    substitute: others.get(rng.below(others.size + 1)),
+  })
+}
+
 pub fn change_names(edit world: World, edit rng: random.Rng) {
   team = world.schedule.team()
   for edit absence in world.leave.absences {
@@ -193,7 +235,7 @@ fn is_over_cap(world: World, at: Int, is_cover: fn(Int) -> Bool) -> Bool {
 }
 
 fn has_free_person(world: World, schedule: Schedule, at: Int) -> Bool {
-  names.any(person => is_free(world, schedule, person, at))
+  schedule.team().any(person => is_free(world, schedule, person, at))
 }
 
 fn is_free(world: World, schedule: Schedule, person: Str, at: Int) -> Bool {
@@ -301,6 +343,40 @@ pub fn keeps_rules(world: World, before: Schedule, after: Schedule, goal: Schedu
   true
 }
 
+// Whether going from `before` to `after` gives a person cover that has them over the cap.
+fn takes_over_cap(world: World, before: Schedule, after: Schedule, person: Str) -> Bool {
+  if world.cap is none { return false }
+  for at in world.now..world.end {
+    if is_covering(after, person, at)
+        and not is_covering(before, person, at)
+        and is_over_cap(world, at, other => is_covering(after, person, other)) {
+      return true
+    }
+  }
+
+  false
+}
+
+// Whether a person's cover passes to someone whose own passes back to them, perhaps through others.
+fn is_trading(world: World, start: Schedule, end: Schedule, person: Str) -> Bool {
+  var takers = Set<Text>()
+  for _ in start.team() {
+    for at in world.now..world.end {
+      for role in Role.all {
+        (was, now) = (holder(start, role, at), holder(end, role, at))
+        if was.is_cover
+            and now.is_cover
+            and was != now
+            and (was.person == person or takers.has(was.person)) {
+          takers.add(now.person)
+        }
+      }
+    }
+  }
+
+  takers.has(person)
+}
+
 // ## Running the planner
 
 pub fn plan(world: World, schedule: Schedule) -> List<Write> {
@@ -328,6 +404,11 @@ pub fn check_run(world: World, all: [Schedule]) {
   for i, write in plan(world, start) {
     expect keeps_rules(world, all[i], all[i + 1], end)
     expect rules.allows(all[i], write, end, world.leave, hour(world.now), ledger_of(world, end))
+
+    // A run may stop here for any length of time, so only a trade may count on a later write.
+    if write is :add(cover) and takes_over_cap(world, all[i], all[i + 1], cover.person) {
+      expect is_trading(world, start, end, cover.person)
+    }
   }
 
   expect plan(world, end).is_empty()
@@ -463,4 +544,16 @@ test "with names, the rules hold in the same 500 teams every time" {
   set_time_limit(120s)
   first = 100 * each(0..5)
   for seed in first..first + 100 { check_every_stop(named_world(u64(seed))) }
+}
+
+test "near the cap, a run keeps the rules, and so does a rerun from wherever it stopped" (
+  seed: u64,
+) {
+  check_every_stop(crowded_world(seed))
+}
+
+test "near the cap, the rules hold in the same 500 teams every time" {
+  set_time_limit(120s)
+  first = 100 * each(0..5)
+  for seed in first..first + 100 { check_every_stop(crowded_world(u64(seed))) }
 }
