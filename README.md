@@ -74,8 +74,8 @@ With `--cap`, what someone can take of a gap ends where they'd pass the cap in a
 and the remainder is handed out in the same way. The cap counts cover in both roles, served or planned,
 before or after the gap. Your own turns and overrides entered by hand don't count. It takes away no
 existing cover, but lists under "Needs attention" any that's still to come in 168 hours that are over it.
-The cap isn't remembered, so give it on every run. New cover goes in before old cover comes out, so a
-run that's stopped can leave someone over the cap until it's run again.
+The cap isn't remembered, so give it on every run. Where new cover needs the room that someone's old
+cover takes, the old cover goes first, so a run can be slow or stopped without taking them over the cap.
 
 Busy rows and the cap also bind the third person who stands in while two others swap roles. Where they
 leave nobody, the person on leave stays on call until the first minute that somebody can cover, and

@@ -8,6 +8,11 @@ import ./timeline { Slot }
 // Nobody is given more than `limit` of cover in any `period`, whenever that begins.
 pub data Cap { limit: Duration, period: Duration = 168h } where 1m <= limit <= period
 
+// Whether some period includes part of each span.
+pub fn Cap.is_near(self, one: Span, other: Span) -> Bool {
+  one.start - other.end < @period and other.start - one.end < @period
+}
+
 // A person's spans are in no order, and don't overlap.
 pub type Ledger { pub readonly cap: Cap, by_person: Map<Text, List<Span>> = Map() }
 

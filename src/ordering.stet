@@ -7,6 +7,8 @@ import ./leave { Leave }
 import ./ledger { Cap }
 import ./routes { Route }
 import ./schedule { Duty, Override, Role, Schedule, Span, Write, is_clash, is_swap }
+import ./stages
+import ./timeline
 
 // Plans the cover for `window`, and returns the writes that take `schedule` there.
 pub fn writes(
@@ -18,14 +20,9 @@ pub fn writes(
 ) -> List<Write> {
   var editor = Editor { schedule, now: window.start }
   var all = routes.plan(schedule, leave, window, rest, cap)
-
-  // Under a cap, cover that passes on leaves its old holder with room for more. So cover is added
-  // until nobody can take any more, and only then does the pager go back to anyone on leave.
-  while cap is not none {
-    made = editor.writes.size
-    editor.follow(all.map(each => each.only_adding()), is_last: false)
-    if editor.writes.size == made { break }
-    all = routes.plan(editor.schedule, leave, window, rest, cap)
+  if cap is some(limit) {
+    served = ledger.within(schedule, timeline.history(window), limit)
+    stages.for_each(edit all, served, stage => editor.follow(stage, is_last: false))
   }
 
   editor.follow(all, is_last: true)

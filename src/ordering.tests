@@ -82,7 +82,7 @@ test "cover that's no longer needed leaves room, and cover that has to stay does
   schedule = quiet([cover(:primary, "cat", 48, 72)])
   leave = [away("ann", 0, 24), away("dan", 0, 99), away("eve", 0, 99)]
   expect writes_for(schedule, copy leave, cap: 24h)
-    == [:add(cover(:primary, "cat", 0, 24)), :remove(0)]
+    == [:remove(0), :add(cover(:primary, "cat", 0, 24))]
   expect writes_for(schedule, leave + [away("ann", 48, 72)], [away("cat", 48, 72)], 24h).is_empty()
 }
 

@@ -1,7 +1,7 @@
 // Works out where each slot should end up, and who stands in while two people swap roles.
 import ./leave { Leave }
 import ./ledger { Cap, Ledger }
-import ./schedule { ByRole, Duty, Role, Schedule, Span, is_clash, is_swap }
+import ./schedule { ByRole, Duty, Override, Role, Schedule, Span, is_clash, is_swap }
 import ./substitutes { Assignment }
 import ./timeline { Slot }
 
@@ -20,6 +20,58 @@ pub fn Route.only_adding(self) -> Route {
   Route { ..self, interim_backup: @current.backup, planned: added }
 }
 
+// Puts off the `waiting` cover, and any change in the other role that depends on it.
+pub fn Route.without(self, waiting: [Override]) -> Route {
+  var step = copy @planned
+  for role in Role.all {
+    if step.of(role) != @current.of(role)
+        and waiting.any(cover => cover.applies(role, @span.start)) {
+      step.of(role) = @current.of(role)
+    }
+  }
+
+  if step == @planned { return self }
+  if is_clash(step) and not is_clash(@current) { step = @current }
+  Route { ..self, interim_backup: @current.backup, planned: step }
+}
+
+// Leaves what remains of the route once a step along it has been taken.
+pub fn Route.advance(edit self, step: Route) {
+  if step.planned.backup != @current.backup { @interim_backup = step.planned.backup }
+  @current = step.planned
+}
+
+// Returns the cover that the routes newly give, with one override for each stretch.
+pub fn new_cover(all: [Route]) -> List<Override> {
+  Role.all.flat_map(role => stretches(all, role, each => {
+    if each.planned.of(role) == each.current.of(role) { none } else { each.planned.of(role) }
+  }))
+}
+
+// The parts of a swap aren't joined, since a stand-in may only have room for one at a time.
+pub fn stand_in_cover(all: [Route]) -> List<Override> {
+  all.filter(each => is_swap(each.current, each.planned)).map(each => Override {
+    role: :backup,
+    person: each.interim_backup.person,
+    span: each.span,
+    is_cover: true,
+  })
+}
+
+fn stretches(all: [Route], role: Role, duty_of: fn(Route) -> Duty?) -> List<Override> {
+  var found = List<Override>()
+  for run in all.chunks_by(duty_of) {
+    duty = duty_of(run[0]) else continue
+    span = Span { start: run[0].span.start, end: run[run.size - 1].span.end }
+    if duty.source is :cover {
+      found.push(Override { role, person: duty.person, span, is_cover: true })
+    }
+  }
+
+  found
+}
+
+// Returns routes that fill `window`, in order.
 pub fn plan(
   schedule: Schedule,
   leave: Leave,
@@ -27,23 +79,98 @@ pub fn plan(
   rest: Duration,
   cap: Cap?,
 ) -> List<Route> {
-  assignments = substitutes.assign(schedule, leave, window, rest, cap)
   team = schedule.team()
-  limit = cap else return assignments.map(assignment => route(assignment, team))
+  limit =
+    cap else return substitutes.assign(schedule, leave, window, rest).map(each => route(each, team))
+
+  search = Search { start: schedule, leave, window, rest, cap: limit, team }
+  search.routes_to(search.run())
+}
+
+// Under a cap, cover that passes on leaves its old holder with room for more, so a plan takes
+// several rounds. Only where they end up is written.
+data Search {
+  start: Schedule,
+  leave: Leave,
+  window: Span,
+  rest: Duration,
+  cap: Cap,
+  team: List<Text>,
+}
+
+// `given` is all of the cover that was handed out on the way to `goal`.
+data Outcome { goal: Schedule, given: List<Override> = [] }
+
+// Hands out cover until nobody can take any more, and only then gives any role back to its regular.
+fn Search.run(self) -> Outcome {
+  var outcome = Outcome { goal: @start }
+  loop {
+    all = @next_round(outcome.goal)
+    given = stand_in_cover(all) + new_cover(all)
+    if given.is_empty() {
+      carry_out(edit outcome.goal, all)
+      return outcome
+    }
+
+    carry_out(edit outcome.goal, all.map(each => each.only_adding()))
+    outcome.given += given
+  }
+}
+
+fn Search.next_round(self, schedule: Schedule) -> List<Route> {
+  assignments = substitutes.assign(schedule, @leave, @window, @rest, @cap)
 
   // A stand-in may keep the role if the run stops, so it has to fit with all else that they may
   // hold.
-  var held = ledger.within(schedule, timeline.history(window), limit)
+  var held = ledger.within(schedule, timeline.history(@window), @cap)
   for assignment in assignments {
-    for person in assignment.people_counted(team) { held.add(person, assignment.slot.span) }
+    for person in assignment.people_counted(@team) { held.add(person, assignment.slot.span) }
   }
 
   var all = List<Route>()
   for assignment in assignments {
     if is_swap(assignment.slot.current, assignment.planned) {
-      all += swap_in_parts(assignment, team, edit held)
+      all += swap_in_parts(assignment, @team, edit held)
     } else {
-      all.push(route(assignment, team))
+      all.push(route(assignment, @team))
+    }
+  }
+
+  all
+}
+
+// Puts the same people on call as following the routes would, with no thought for the writes.
+fn carry_out(edit schedule: Schedule, all: [Route]) {
+  now = all[0].span.start
+  schedule.overrides.retain(each => not each.is_cover or each.span.start < now)
+  for edit each in schedule.overrides {
+    if each.is_cover {
+      each.span = Span { ..each.span, end: min(each.span.end, now) }
+    }
+  }
+
+  for role in Role.all {
+    schedule.overrides += stretches(all, role, each => each.planned.of(role))
+  }
+}
+
+// Returns routes that go straight to the goal. A swap's stand-in is someone who had that time on
+// the way there, and so has room for it.
+fn Search.routes_to(self, outcome: Outcome) -> List<Route> {
+  on_the_way = Schedule { rotations: @start.rotations, overrides: outcome.given }
+  var all = List<Route>()
+  for slot in timeline.survey(@start, @leave, @window) {
+    var start = slot.span.start
+    while start < slot.span.end {
+      end = min(slot.span.end, min(outcome.goal.next_change(start), on_the_way.next_change(start)))
+      part = Assignment {
+        slot: Slot { ..slot, span: Span { start, end } },
+        planned: outcome.goal.duties(start),
+      }
+
+      stand_ins = outcome.given.filter(cover => cover.span.has(start)).map(cover => cover.person)
+      all.push(route(part, stand_ins))
+      start = end
     }
   }
 

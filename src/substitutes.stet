@@ -294,7 +294,7 @@ fn Draft.people_counted(self, team: [Text]) -> List<Text> {
   people
 }
 
-fn people_covering(duties: ByRole<Duty>) -> List<Text> {
+pub fn people_covering(duties: ByRole<Duty>) -> List<Text> {
   Role.all.filter(role => duties.of(role).source is :cover).map(role => duties.of(role).person)
 }
 

@@ -218,7 +218,9 @@ pub fn is_busy(world: World, person: Str, at: Int) -> Bool {
 }
 
 fn is_covering(schedule: Schedule, person: Str, at: Int) -> Bool {
-  at >= first_hour and hours_covered(schedule, person, at, at + 1) > 0
+  schedule.overrides.any(
+    each => each.span.start <= hour(at) < each.span.end and each.person == person
+  ) and hours_covered(schedule, person, at, at + 1) > 0
 }
 
 // Whether any of an hour is in a period that's over the cap. One that only touches the hour stands
@@ -358,17 +360,17 @@ fn takes_over_cap(world: World, before: Schedule, after: Schedule, person: Str) 
 }
 
 // Whether a person's cover passes to someone whose own passes back to them, perhaps through others.
-fn is_trading(world: World, start: Schedule, end: Schedule, person: Str) -> Bool {
+fn is_trading(world: World, all: [Schedule], person: Str) -> Bool {
+  (start, end) = (all[0], all[all.size - 1])
   var takers = Set<Text>()
   for _ in start.team() {
     for at in world.now..world.end {
+      givers =
+        start.team().filter(each => is_covering(start, each, at) and not is_covering(end, each, at))
+      if not givers.any(giver => giver == person or takers.has(giver)) { continue }
       for role in Role.all {
-        (was, now) = (holder(start, role, at), holder(end, role, at))
-        if was.is_cover
-            and now.is_cover
-            and was != now
-            and (was.person == person or takers.has(was.person)) {
-          takers.add(now.person)
+        for held in all.map(state => holder(state, role, at)) {
+          if held.is_cover and held != holder(start, role, at) { takers.add(held.person) }
         }
       }
     }
@@ -407,7 +409,7 @@ pub fn check_run(world: World, all: [Schedule]) {
 
     // A run may stop here for any length of time, so only a trade may count on a later write.
     if write is :add(cover) and takes_over_cap(world, all[i], all[i + 1], cover.person) {
-      expect is_trading(world, start, end, cover.person)
+      expect is_trading(world, all, cover.person)
     }
   }
 

@@ -1,0 +1,104 @@
+// Under a cap, splits a plan into stages, so that nobody gets new cover until the old cover whose
+// room it needs has gone. They would go on serving that if the run were slow or stopped.
+import ./ledger { Cap, Ledger }
+import ./routes { Route }
+import ./schedule { Duty, Override }
+import ./substitutes { people_covering }
+
+// Passes each stage to `follow`, until all of the new cover is in. Leaves what remains of the
+// routes. `served` has the cover from before they begin.
+pub fn for_each(edit all: List<Route>, served: Ledger, follow: fn([Route])) {
+  var waiting = routes.new_cover(all)
+  if not admit(edit waiting, all, served).is_empty() {
+    // Cover that's no longer needed goes first, before any more of it is served.
+    additions = routes.stand_in_cover(all) + routes.new_cover(all)
+    follow(next_stage(edit all, each => each.without(additions)))
+  }
+
+  loop {
+    put_off = admit(edit waiting, all, served)
+    if put_off.is_empty() { break }
+    stage = next_stage(edit all, each => each.without(put_off))
+    if stage.any(each => each.planned != each.current) {
+      follow(stage)
+    } else if waiting.is_empty() {
+      break
+    } else {
+      begin_trade(edit waiting, all, served.cap)
+    }
+  }
+
+  follow(next_stage(edit all, each => each.only_adding()))
+}
+
+fn next_stage(edit all: List<Route>, step: fn(Route) -> Route) -> List<Route> {
+  stage = all.map(step)
+  for i, edit each in all { each.advance(stage[i]) }
+  stage
+}
+
+// Takes out of `waiting` the cover that fits beside all that its person holds, or is about to.
+// Returns the rest, along with the stand-ins who don't fit.
+fn admit(edit waiting: List<Override>, all: [Route], take held: Ledger) -> List<Override> {
+  for each in all {
+    for person in people_covering(each.current) { held.add(person, each.span) }
+  }
+
+  for cover in routes.new_cover(all) {
+    if not waiting.has(cover) { held.add(cover.person, cover.span) }
+  }
+
+  // A stand-in's room is kept for them, since the plan may use it again after the swap.
+  stand_ins = routes.stand_in_cover(all).filter(cover => not add_if_room(edit held, cover))
+  for cover in stand_ins { held.add(cover.person, cover.span) }
+  waiting.retain(cover => not add_if_room(edit held, cover))
+  stand_ins + waiting
+}
+
+fn add_if_room(edit held: Ledger, cover: Override) -> Bool {
+  has_room = held.reach(cover.person, cover.span) == cover.span.end
+  if has_room { held.add(cover.person, cover.span) }
+  has_room
+}
+
+// In a trade, each stretch waits for the others, so one has to go in before there's room. That's
+// the earliest, so that whatever its person is giving up hasn't begun.
+fn begin_trade(edit waiting: List<Override>, all: [Route], cap: Cap) {
+  waiting.sort_by(cover => cover.span.start)
+  var at = 0
+  while not awaited(at, waiting, all, cap).all(other => awaited(other, waiting, all, cap).has(at)) {
+    at += 1
+  }
+
+  _ = waiting.remove(at)
+}
+
+// Returns the position of some waiting cover, and of all that it waits for, however indirectly.
+fn awaited(first: Int, waiting: [Override], all: [Route], cap: Cap) -> List<Int> {
+  var found: List<Int> = [first], done = 0
+  while done < found.size {
+    for at, other in waiting {
+      if makes_room(other, waiting[found[done]], all, cap) { _ = found.push_unique(at) }
+    }
+
+    done += 1
+  }
+
+  found
+}
+
+// Whether the person who is waiting for `cover` can't give up some near it until `relief` goes in.
+fn makes_room(relief: Override, cover: Override, all: [Route], cap: Cap) -> Bool {
+  if not cap.is_near(relief.span, cover.span) { return false }
+  (role, held) = (relief.role, Duty { person: cover.person, source: :cover })
+  for each in all[all.partition_point(each => each.span.start < relief.span.start)..] {
+    if each.span.start >= relief.span.end { break }
+    frees_other_role = each.planned.of(role.other()).person == each.current.of(role).person
+    if each.current.of(role) == held
+        or (frees_other_role and each.current.of(role.other()) == held) {
+      return true
+    }
+  }
+
+  false
+}
