@@ -623,6 +623,26 @@ test "the named person stops at the cap, and resumes as soon as they have room" 
   })
 }
 
+test "room that a run frees goes first to the cover that its person is named for" {
+  in_berlin(() => {
+    expect named_outcome("cat,2027-02-09,2027-02-09,approved,ann", "--cap 24").exit_code == 0
+    var rows = """
+      cat,2027-02-09,2027-02-09,approved,fay
+      cat,2027-02-13,2027-02-13,approved,ann
+      dan,2027-02-18,2027-02-18,approved,
+      """
+    for name in each("", "dan eve fay").words() { rows.add("\n{name},2027-02-13,2027-02-13,busy,") }
+    outcome = named_outcome(rows, "--cap 24")
+    expect outcome.exit_code == 0
+      and outcome.changes.sorted() == [
+        "Add ann as primary, Sat 13 00:00 to Sun 14 00:00",
+        "Add bob as primary, Thu 18 00:00 to Fri 19 00:00",
+        "Add fay as primary, Tue 09 00:00 to Wed 10 00:00",
+        "Remove ann as primary, Tue 09 00:00 to Wed 10 00:00",
+      ]
+  })
+}
+
 // ## Time passing
 
 // Checks the schedule and the printed tallies against the model, after a run.
