@@ -248,6 +248,19 @@ fn is_free(world: World, schedule: Schedule, person: Str, at: Int) -> Bool {
     and not is_over_cap(world, at, other => other == at or is_covering(schedule, person, other))
 }
 
+// Whether a person would be free, but for cover that they were just given and aren't named for.
+fn is_crowded_out(world: World, start: Schedule, end: Schedule, person: Str, at: Int) -> Bool {
+  is_free(World { ..world, cap: none }, end, person, at)
+    and not is_over_cap(
+      world,
+      at,
+      other => other == at
+        or (is_covering(end, person, other)
+          and (is_covering(start, person, other)
+            or Role.all.any(role => named_for(world, role, other) == person))),
+    )
+}
+
 // Whether an hour leaves nothing for a person to sort out.
 fn is_all_well(world: World, schedule: Schedule, at: Int) -> Bool {
   team = schedule.rotations.primary.people + schedule.rotations.backup.people
@@ -460,7 +473,11 @@ pub fn check_run(world: World, all: [Schedule]) {
       expect copies == if last.is_cover { 1 } else { 0 }
 
       // A named person isn't left free, and nobody ends up with new cover that isn't needed.
-      if named_for(world, role, at) is some(person) { expect not is_free(world, end, person, at) }
+      if named_for(world, role, at) is some(person) {
+        expect not is_free(world, end, person, at)
+        expect not is_crowded_out(world, start, end, person, at)
+      }
+
       other_regular = holder(end, role.other(), at, skips_cover: true)
       is_needed = on_leave(world, regular.person, at) or regular.person == other_regular.person
       if last.is_cover and last != first { expect is_needed and not regular.is_by_hand }
