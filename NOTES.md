@@ -58,8 +58,9 @@ None.
 - Cover that its holder is busy for counts toward their rest and hours once it's clear that nobody can
   take it.
 - Cover that may have to stay, because its holder is busy or may be part of a swap, counts toward their
-  cap until it has passed on. So does cover that's passing to a named substitute. Cover that's simply
-  no longer needed doesn't count.
+  cap until it has passed on. So does cover that's passing to a named substitute. So in that run, its
+  room only goes to cover that they're named for, and then to what nobody else could take. Cover
+  that's simply no longer needed doesn't count.
 - Two people who are both at the cap don't trade the hours that each is busy for, and both are listed
   as covering while busy. Nor do they trade hours that each is named for, which isn't listed.
 - If the person I name is already covering the other role, they don't move to mine, unless that cover

@@ -101,7 +101,8 @@ If you've agreed who will cover, put their name in the `substitute` column. An e
   Wednesday evening, and Eve before and after.
 - In an approved row that isn't over, the name has to be in either rotation, spelled as the server
   does. Otherwise the run is refused with exit 2, and writes nothing. In any other row, it's ignored.
-- It's ordinary cover: it counts toward their hours and the cap, and is removed if you cancel.
+- It's ordinary cover: it counts toward their hours and the cap, and is removed if you cancel. It has
+  first call on their room under the cap, including any that the same run frees.
 
 They aren't given it while they're on leave, busy, in the other role or at the cap. That time is covered
 as if you had named nobody. If they're named for the backup, but nobody else can cover the primary, they

@@ -6,7 +6,7 @@
 import ./leave { Leave }
 import ./ledger { Cap }
 import ./routes { Route }
-import ./schedule { Duty, Override, Role, Schedule, Span, Write, is_clash, is_swap }
+import ./schedule { Duty, Override, Role, Schedule, Span, Write, joined, is_clash, is_swap }
 import ./stages
 import ./timeline
 
@@ -106,18 +106,4 @@ fn Editor.parts_to_keep(self, at: Size, goals: [Goal]) -> List<Span> {
   }
 
   joined(parts)
-}
-
-// Joins each span to the one before it, if they touch.
-fn joined(spans: [Span]) -> List<Span> {
-  var result = List<Span>()
-  for span in spans {
-    if edit result.last() is some(last) and last.end == span.start {
-      last = Span { start: last.start, end: span.end }
-    } else {
-      result.push(span)
-    }
-  }
-
-  result
 }

@@ -1,8 +1,8 @@
 // Works out where each slot should end up, and who stands in while two people swap roles.
 import ./leave { Leave }
 import ./ledger { Cap, Ledger }
-import ./schedule { ByRole, Duty, Override, Role, Schedule, Span, is_clash, is_swap }
-import ./substitutes { Assignment }
+import ./schedule { ByRole, Duty, Override, Role, Schedule, Span, is_clash, is_swap, joined }
+import ./substitutes { Assignment, people_covering }
 import ./timeline { Slot }
 
 // How one slot gets to its plan. `interim_backup` is the backup while the primary changes.
@@ -84,7 +84,7 @@ pub fn plan(
     cap else return substitutes.assign(schedule, leave, window, rest).map(each => route(each, team))
 
   search = Search { start: schedule, leave, window, rest, cap: limit, team }
-  search.routes_to(search.run())
+  search.routes_to(search.with_names_first())
 }
 
 // Under a cap, cover that passes on leaves its old holder with room for more, so a plan takes
@@ -101,11 +101,59 @@ data Search {
 // `given` is all of the cover that was handed out on the way to `goal`.
 data Outcome { goal: Schedule, given: List<Override> = [] }
 
+// Gives the room that a plan frees to named cover first. Which cover passes on is only known at the
+// end, so this supposes that all that's due to will, and starts again without any that didn't.
+fn Search.with_names_first(self) -> Outcome {
+  slots = timeline.survey(@start, @leave, @window)
+  named = Set.of(@leave.absences.filter_map(absence => absence.substitute))
+  var freed = List<Override>()
+  for slot in slots {
+    for role in Role.all {
+      person = slot.current.of(role).person
+      if named.has(person) and substitutes.is_due_to_pass(slot, role, @team) {
+        freed.push(Override { role, person, span: slot.span, is_cover: true })
+      }
+    }
+  }
+
+  // A rerun always stops here, and so can't come on a different plan.
+  plain = @run([])
+  if freed.all(cover => parts_gone(cover, plain.goal).is_empty()) { return plain }
+
+  var tries = 0
+  loop {
+    outcome = @run(freed)
+    wholly_gone = freed.filter(cover => parts_gone(cover, outcome.goal) == [cover])
+    if wholly_gone.size == freed.size { return outcome }
+    tries += 1
+    freed = if tries <= max_trims {
+      freed.flat_map(cover => parts_gone(cover, outcome.goal))
+    } else {
+      wholly_gone
+    }
+  }
+}
+
+// In a trade that almost fits, each try would only trim another minute from what's freed.
+const max_trims = 8
+
+// Returns the parts of some cover in which `goal` doesn't have its person covering.
+fn parts_gone(cover: Override, goal: Schedule) -> List<Override> {
+  var parts = List<Span>(), start = cover.span.start
+  while start < cover.span.end {
+    end = min(goal.next_change(start), cover.span.end)
+    if not people_covering(goal.duties(start)).has(cover.person) { parts.push(Span { start, end }) }
+    start = end
+  }
+
+  joined(parts).map(span => Override { ..cover, span })
+}
+
 // Hands out cover until nobody can take any more, and only then gives any role back to its regular.
-fn Search.run(self) -> Outcome {
+fn Search.run(self, freed: [Override]) -> Outcome {
   var outcome = Outcome { goal: @start }
   loop {
-    all = @next_round(outcome.goal)
+    all = @next_round(outcome.goal, freed)
     given = stand_in_cover(all) + new_cover(all)
     if given.is_empty() {
       carry_out(edit outcome.goal, all)
@@ -117,8 +165,8 @@ fn Search.run(self) -> Outcome {
   }
 }
 
-fn Search.next_round(self, schedule: Schedule) -> List<Route> {
-  assignments = substitutes.assign(schedule, @leave, @window, @rest, @cap)
+fn Search.next_round(self, schedule: Schedule, freed: [Override]) -> List<Route> {
+  assignments = substitutes.assign(schedule, @leave, @window, @rest, @cap, freed)
 
   // A stand-in may keep the role if the run stops, so it has to fit with all else that they may
   // hold.

@@ -7,6 +7,20 @@ pub fn Span.has(self, time: Moment) -> Bool { @start <= time < @end }
 
 pub fn Span.length(self) -> Duration { @end - @start }
 
+// Joins each span to the one before it, if they touch.
+pub fn joined(spans: [Span]) -> List<Span> {
+  var result = List<Span>()
+  for span in spans {
+    if edit result.last() is some(last) and last.end == span.start {
+      last = Span { start: last.start, end: span.end }
+    } else {
+      result.push(span)
+    }
+  }
+
+  result
+}
+
 pub type Role = primary | backup
 
 pub fn Role.other(self) -> Role {

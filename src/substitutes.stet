@@ -3,7 +3,9 @@ part proofs/substitutes
 
 import ./leave { Leave, has_named, is_marked_busy, is_on_leave }
 import ./ledger { Cap, Ledger }
-import ./schedule { ByRole, Duty, Role, Schedule, Span, is_clash, is_in_rotation, is_swap }
+import ./schedule {
+  ByRole, Duty, Override, Role, Schedule, Span, is_clash, is_in_rotation, is_swap,
+}
 import ./tally { Tally, capped, credit }
 import ./timeline { Slot, has_regulars, has_true_names, is_true_at }
 
@@ -58,13 +60,15 @@ spec fn is_first_choice(
 // substitute should have on each side of their cover.
 //
 // Under a cap, cover that passes on can leave its old holder with room for a gap that has already
-// been passed over, so planning again may fill more.
+// been passed over, so planning again may fill more. Named cover doesn't wait for the room that
+// `freed` takes up, so the plan only keeps to the cap if all of that does pass on.
 pub fn assign(
   schedule: Schedule,
   leave: Leave,
   window: Span,
   rest: Duration,
   cap: Cap? = none,
+  freed: [Override] = [],
 ) -> List<Assignment> {
   claim timeline.runs_between(result.map(each => each.slot), window.start, window.end)
   claim every each in result {
@@ -162,7 +166,7 @@ pub fn assign(
 
   // Duty just outside the window can't be changed, but it can cut a substitute's rest short.
   later = timeline.survey(schedule, leave, Span { start: window.end, end: window.end + rest + 1m })
-  var board = Board.new(past, slots, later, team, rest, cap)
+  var board = Board.new(past, slots, later, team, rest, cap, freed)
 
   // The primary goes first, since it matters more when only one person is free.
   board.fill(:primary, schedule.rotations.primary)
@@ -215,10 +219,11 @@ pub proof fn rerun_changes_nothing(
   first_rest: Duration,
   second_rest: Duration,
   second_cap: Cap?,
+  freed: [Override],
 ) {
   require first.rotations == second.rotations
   claim every earlier in assign(first, leave, first_window, first_rest) {
-    every later in assign(second, leave, second_window, second_rest, second_cap) {
+    every later in assign(second, leave, second_window, second_rest, second_cap, freed) {
       if later.slot.current == earlier.planned
           and later.slot.regular == earlier.slot.regular
           and has_no_new_name(later.slot, earlier.slot)
@@ -365,6 +370,14 @@ fn prefer_named(slot: Slot, team: [Text]) -> Draft {
   draft
 }
 
+// Whether a role's cover counts toward its holder's cap, though it would go if others had room.
+pub fn is_due_to_pass(slot: Slot, role: Role, team: [Text]) -> Bool {
+  held = slot.current.of(role)
+  held.source is :cover
+    and Role.all.all(either => prefer_named(slot, team).duties.of(either) != held)
+    and keep_good_cover(slot, team).people_counted(team).has(held.person)
+}
+
 // Hands out the named cover, ahead of any other. The primary's has first call on a person's room.
 fn named_drafts(slots: [Slot], team: [Text], edit ledger: Ledger?) -> List<Draft> {
   proved require is_unbroken(slots)
@@ -472,6 +485,7 @@ fn Board.new(
   take team: List<Text>,
   rest: Duration,
   cap: Cap?,
+  freed: [Override],
 ) -> Board {
   proved require past.size > 0 and open.size > 0 and later.size > 0
   proved require timeline.runs_between(past, past[0].span.start, open[0].span.start)
@@ -481,12 +495,17 @@ fn Board.new(
     and result.surveyed == open
     and (result.ledger is none) == (cap is none)
 
-  var ledger = cap.map(each => {
-    kept = first_drafts(past, open.map(slot => keep_good_cover(slot, team)), later)
-    ledger_of(kept, team, each)
-  })
+  var ledger = cap.map(each => Ledger.new(each))
+  if edit ledger is some(held) {
+    count(edit held, first_drafts(past, open.map(slot => keep_good_cover(slot, team)), later), team)
+    for cover in freed { held.remove(cover.person, cover.span) }
+  }
 
   drafts = first_drafts(past, named_drafts(open, team, edit ledger), later)
+  if edit ledger is some(held) and not freed.is_empty() {
+    count(edit held, open.map(slot => keep_good_cover(slot, team)), team)
+  }
+
   var hours = Tally.new()
   for done, draft in drafts {
     invariant counts_once(hours, drafts[..done])
@@ -499,13 +518,10 @@ fn Board.new(
   Board { drafts, first, end, team, rest, tally: hours, ledger, surveyed: proof_only(open) }
 }
 
-fn ledger_of(drafts: [Draft], team: [Text], cap: Cap) -> Ledger {
-  var ledger = Ledger.new(cap)
+fn count(edit ledger: Ledger, drafts: [Draft], team: [Text]) {
   for draft in drafts {
     for person in draft.people_counted(team) { ledger.add(person, draft.slot.span) }
   }
-
-  ledger
 }
 
 // What one person could do about a gap: cover the drafts from its start up to `end`. They'd stop
