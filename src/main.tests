@@ -386,7 +386,11 @@ test "the cap is a whole number of hours from 1 to 168" {
       ("0", "--cap"),
       ("169", "--cap"),
       ("1.5", "--cap"),
+      ("23:59", "--cap"),
+      ("", "--cap"),
       ("1", "PAGER_URL"),
+      ("1 --dry-run", "PAGER_URL"),
+      ("24", "PAGER_URL"),
       ("168", "PAGER_URL"),
     ] {
       run = run_command("leave.csv --cap {cap}")
@@ -640,6 +644,31 @@ test "room that a run frees goes first to the cover that its person is named for
         "Add fay as primary, Tue 09 00:00 to Wed 10 00:00",
         "Remove ann as primary, Tue 09 00:00 to Wed 10 00:00",
       ]
+  })
+}
+
+test "two people at or near the cap trade cover in four writes" {
+  in_berlin(() => {
+    (from, to) = each(("", ""), (" 00:00", " 23:59"))
+    second = "2027-02-02{from},2027-02-02{to}"
+    fourth = "2027-02-04{from},2027-02-04{to}"
+    unnamed = "bob,{second},approved,\nbob,{fourth},approved,\n"
+    others_busy = "eve,2027-02-01,2027-02-05,busy,\nfay,2027-02-01,2027-02-05,busy,"
+    (before, after, people) = each(
+      (
+        "bob,{second},approved,eve\nbob,{fourth},approved,fay",
+        "bob,{second},approved,fay\nbob,{fourth},approved,eve",
+        "fay eve",
+      ),
+      (unnamed, "{unnamed}cat,{second},busy,\ndan,{fourth},busy,\n{others_busy}", "dan cat"),
+    )
+    expect named_outcome(before, "--cap 24").exit_code == 0
+    times = Peers.rows.map(each => (each.start, each.end))
+
+    outcome = named_outcome(after, "--cap 24")
+    expect outcome.exit_code == 0 and outcome.changes.size == 4
+    expect Peers.rows.map(each => (each.start, each.end)) == times
+    expect Peers.rows.map(each => each.person).join(" ") == people
   })
 }
 
