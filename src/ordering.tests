@@ -1,3 +1,4 @@
+import random
 import ./leave { Absence, Leave }
 import ./samples { away, by_hand, cover, hour, hours, naming, quiet }
 
@@ -140,10 +141,15 @@ test "room goes to named cover before other new cover" {
     == [:add(cover(:backup, "cat", 48, 72))]
 }
 
-test "two people at the cap don't trade the hours that each is named for" {
+test "two people at the cap trade the hours that each is named for" {
   schedule = quiet([cover(:primary, "cat", 0, 24), cover(:primary, "dan", 48, 72)])
   leave = [naming("dan", away("ann", 0, 24)), naming("cat", away("ann", 48, 72))]
-  expect writes_for(schedule, copy leave, cap: 24h).is_empty()
+  expect writes_for(schedule, copy leave, cap: 24h) == [
+    :add(cover(:primary, "dan", 0, 24)),
+    :add(cover(:primary, "cat", 48, 72)),
+    :remove(0),
+    :remove(0),
+  ]
 }
 
 test "the only free person goes to the primary, even if the backup names them" {
@@ -174,4 +180,39 @@ test "a busy backup who has to stay isn't moved to the primary, whoever is named
   leave = [away("ann", 0, 24), naming(each("cat", "eve"), away("bob", 0, 24))]
   busy = ["cat", "dan", "eve"].map(name => away(name, 0, 24))
   expect writes_for(quiet([cover(:backup, "cat", 0, 24)]), copy leave, busy).is_empty()
+}
+
+// ## Trades
+
+// Each person has the same time to cover, in one or two stretches. The next person is named for
+// each stretch, or else is the only one who isn't busy then.
+test "however little room there is, a ring of people trades with two writes for each stretch" (
+  seed: u64,
+) {
+  var rng = random.new(seed), schedule = quiet(), leave = Leave {}, expected = List<Override>()
+  schedule.rotations.primary.people.push("fay")
+  people = ["cat", "dan", "eve", "fay"]
+  (size, parts) = (2 + rng.below(3), 1 + rng.below(2))
+  length = (24h - [0s, 1s, 2m, 1m * rng.below(600)][rng.below(4)]) / parts
+  var start = hour(0)
+  for i in 0..size * parts {
+    (person, next) = (people[i % size], people[(i + 1) % size])
+    (role, span) = (Role.all[rng.below(2)], Span { start, end: start + length })
+    schedule.overrides.push(Override { role, person, span, is_cover: true })
+    expected.push(Override { role, person: next, span, is_cover: true })
+    start = span.end + 1m * rng.below(3) * rng.below(100)
+
+    absence = Absence { person: if role is :primary { "ann" } else { "bob" }, span }
+    if rng.below(2) == 0 {
+      leave.absences.push(naming(next, absence))
+    } else {
+      leave.absences.push(absence)
+      leave.busy += people.filter(each => each != next).map(each => Absence { person: each, span })
+    }
+  }
+
+  planned = writes(schedule, leave, hours(0, 144), 0s, Cap { limit: 24h })
+  expect planned.size == 2 * expected.size
+  for write in planned { schedule.apply(write) }
+  expect schedule.overrides.sorted_by(each => each.span.start) == expected
 }

@@ -261,6 +261,32 @@ fn is_crowded_out(world: World, start: Schedule, end: Schedule, person: Str, at:
     )
 }
 
+// Whether all of some cover should pass to a person, and could if they gave up `theirs` for it.
+fn could_take_for(world: World, schedule: Schedule, cover: Override, theirs: Override) -> Bool {
+  person = theirs.person
+  if not cover.is_cover or cover.span.start < hour(world.now) { return false }
+  for at in world.now..world.end {
+    if not cover.span.has(hour(at)) { continue }
+    regular = holder(schedule, cover.role, at, skips_cover: true)
+    is_due = on_leave(world, regular.person, at)
+      and not regular.is_by_hand
+      and (is_busy(world, cover.person, at) or named_for(world, cover.role, at) == person)
+    if not is_due or not is_free(World { ..world, cap: none }, schedule, person, at) {
+      return false
+    }
+
+    is_over = is_over_cap(
+      world,
+      at,
+      other => cover.span.has(hour(other))
+        or (is_covering(schedule, person, other) and not theirs.span.has(hour(other))),
+    )
+    if is_over { return false }
+  }
+
+  true
+}
+
 // Whether an hour leaves nothing for a person to sort out.
 fn is_all_well(world: World, schedule: Schedule, at: Int) -> Bool {
   team = schedule.rotations.primary.people + schedule.rotations.backup.people
@@ -431,6 +457,13 @@ pub fn check_run(world: World, all: [Schedule]) {
     state => state.overrides.all(each => not each.is_cover or each.span.end <= hour(world.end))
   )
 
+  // No two people are left with cover that they could trade.
+  for one in end.overrides {
+    expect not end.overrides.any(
+      other => could_take_for(world, end, one, other) and could_take_for(world, end, other, one)
+    )
+  }
+
   for at in world.now..world.end {
     for role in Role.all {
       last = holder(end, role, at)
@@ -472,6 +505,17 @@ pub fn check_run(world: World, all: [Schedule]) {
       )
       expect copies == if last.is_cover { 1 } else { 0 }
 
+      // Under a cap, a stretch of new cover is one override.
+      is_new = last.is_cover and last != first
+      if world.cap is not none
+          and is_new
+          and holder(end, role, at + 1) == last
+          and holder(start, role, at + 1) != last {
+        expect not end.overrides.any(
+          each => each.is_cover and each.role == role and each.span.end == hour(at + 1)
+        )
+      }
+
       // A named person isn't left free, and nobody ends up with new cover that isn't needed.
       if named_for(world, role, at) is some(person) {
         expect not is_free(world, end, person, at)
@@ -480,7 +524,7 @@ pub fn check_run(world: World, all: [Schedule]) {
 
       other_regular = holder(end, role.other(), at, skips_cover: true)
       is_needed = on_leave(world, regular.person, at) or regular.person == other_regular.person
-      if last.is_cover and last != first { expect is_needed and not regular.is_by_hand }
+      if is_new { expect is_needed and not regular.is_by_hand }
 
       // While anyone is free, everything that can be mended is, and no other cover is left.
       if not has_free_person(world, end, at) { continue }
