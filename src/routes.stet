@@ -102,40 +102,40 @@ data Search {
 data Outcome { goal: Schedule, given: List<Override> = [] }
 
 // Gives the room that a plan frees to named cover first. Which cover passes on is only known at the
-// end, so this supposes that all that's due to will, and starts again without any that didn't.
+// end, so this supposes that all that's due to will, and starts again with whatever really did.
 fn Search.with_names_first(self) -> Outcome {
-  slots = timeline.survey(@start, @leave, @window)
   named = Set.of(@leave.absences.filter_map(absence => absence.substitute))
-  var freed = List<Override>()
-  for slot in slots {
+  var due = List<Override>()
+  for slot in timeline.survey(@start, @leave, @window) {
     for role in Role.all {
       person = slot.current.of(role).person
       if named.has(person) and substitutes.is_due_to_pass(slot, role, @team) {
-        freed.push(Override { role, person, span: slot.span, is_cover: true })
+        due.push(Override { role, person, span: slot.span, is_cover: true })
       }
     }
   }
 
   // A rerun always stops here, and so can't come on a different plan.
   plain = @run([])
-  if freed.all(cover => parts_gone(cover, plain.goal).is_empty()) { return plain }
+  if due.all(cover => parts_gone(cover, plain.goal).is_empty()) { return plain }
 
-  var tries = 0
+  var freed = copy due, tries = 0
   loop {
     outcome = @run(freed)
-    wholly_gone = freed.filter(cover => parts_gone(cover, outcome.goal) == [cover])
-    if wholly_gone.size == freed.size { return outcome }
     tries += 1
-    freed = if tries <= max_trims {
-      freed.flat_map(cover => parts_gone(cover, outcome.goal))
+    gone = if tries < max_tries {
+      due.flat_map(cover => parts_gone(cover, outcome.goal))
     } else {
-      wholly_gone
+      freed.filter(cover => parts_gone(cover, outcome.goal) == [cover])
     }
+
+    if gone == freed { return outcome }
+    freed = gone
   }
 }
 
-// In a trade that almost fits, each try would only trim another minute from what's freed.
-const max_trims = 8
+// The tries can go in circles, or a minute at a time. After this many, each only supposes less.
+const max_tries = 6
 
 // Returns the parts of some cover in which `goal` doesn't have its person covering.
 fn parts_gone(cover: Override, goal: Schedule) -> List<Override> {

@@ -615,6 +615,10 @@ test "near the cap, a run keeps the rules, and so does a rerun from wherever it 
   check_every_stop(crowded_world(seed))
 }
 
+test "room goes to named cover even if a first try didn't free it" {
+  check_every_stop(crowded_world(6055))
+}
+
 test "near the cap, the rules hold in the same 500 teams every time" {
   set_time_limit(120s)
   first = 100 * each(0..5)
