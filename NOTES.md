@@ -61,8 +61,11 @@ None.
   cap until it has passed on. So does cover that's passing to a named substitute. So in that run, its
   room only goes to cover that they're named for, and then to what nobody else could take. Cover
   that's simply no longer needed doesn't count.
-- Two people who are both at the cap don't trade the hours that each is busy for, and both are listed
-  as covering while busy. Nor do they trade hours that each is named for, which isn't listed.
+- People only trade a stretch of cover that couldn't all be passed on without that. Each part goes to
+  the named person, or else to whoever can take the most of it, whatever their rest or hours.
+- The room that someone only gets by trading goes to that trade, even if they're named for other cover.
+- If someone is over the cap, and would be within it once the cover that they're busy for or that names
+  someone else had passed on, that has first call on the others' room. It may be half of a trade.
 - If the person I name is already covering the other role, they don't move to mine, unless that cover
   is passing to its own named substitute. Someone else covers for me, for just that time.
 - If the backup's named substitute is the only person free, they cover the primary, unless they're

@@ -77,6 +77,9 @@ existing cover, but lists under "Needs attention" any that's still to come in 16
 The cap isn't remembered, so give it on every run. Where new cover needs the room that someone's old
 cover takes, the old cover goes first, so a run can be slow or stopped without taking them over the cap.
 
+If people are busy for their own cover or named for each other's, and only have room once they give
+theirs up, they trade all at once, even if they're exactly at the cap.
+
 Busy rows and the cap also bind the third person who stands in while two others swap roles. Where they
 leave nobody, the person on leave stays on call until the first minute that somebody can cover, and
 that's listed with "nobody is free within their limits". A swap that's interrupted, as by a lost reply

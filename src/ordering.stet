@@ -21,6 +21,7 @@ pub fn writes(
   var editor = Editor { schedule, now: window.start }
   var all = routes.plan(schedule, leave, window, rest, cap)
   if cap is some(limit) {
+    editor.stretches = routes.new_cover(all)
     served = ledger.within(schedule, timeline.history(window), limit)
     stages.for_each(edit all, served, stage => editor.follow(stage, is_last: false))
   }
@@ -33,7 +34,13 @@ pub fn writes(
 data Goal { span: Span, duty: Duty }
 
 // Collects writes, and keeps the schedule as they will leave it.
-data Editor { schedule: Schedule, now: Moment, writes: List<Write> = [] }
+data Editor {
+  schedule: Schedule,
+  now: Moment,
+  writes: List<Write> = [],
+  // new cover that has to end up whole, even if it goes in by parts
+  stretches: List<Override> = [],
+}
 
 fn Editor.write(edit self, take write: Write) {
   @schedule.apply(write)
@@ -63,9 +70,27 @@ fn Editor.add_cover(edit self, role: Role, goals: [Goal]) {
   missing = goals.filter(goal => goal.duty.source is :cover and not @has_reached(role, goal))
   for run in missing.chunks_by(goal => goal.duty.person) {
     for span in joined(run.map(goal => goal.span)) {
-      @write(:add(Override { role, person: run[0].duty.person, span, is_cover: true }))
+      part = Override { role, person: run[0].duty.person, span, is_cover: true }
+      if @schedule.duty(role, span.start) != run[0].duty {
+        @write(:add(@whole_of(part, goals) else part))
+      }
     }
   }
+}
+
+// Returns the stretch that a part belongs to, if all of it is now wanted. It goes on top of the
+// earlier parts, and they're removed at the end.
+fn Editor.whole_of(self, part: Override, goals: [Goal]) -> Override? {
+  whole = try @stretches.first_where(
+    each => each.applies(part.role, part.span.start) and part.span.end <= each.span.end
+  )
+  duty = Duty { person: whole.person, source: :cover }
+  if goals_in(goals, whole.span).all(goal => goal.duty == duty) { whole } else { none }
+}
+
+fn goals_in(goals: [Goal], span: Span) -> [Goal] {
+  first = goals.partition_point(goal => goal.span.start < span.start)
+  goals[first..goals.partition_point(goal => goal.span.start < span.end)]
 }
 
 // Cuts each cover down to the parts that are wanted and in effect. The oldest goes first, so that
@@ -99,8 +124,7 @@ fn Editor.parts_to_keep(self, at: Size, goals: [Goal]) -> List<Span> {
     parts.push(Span { ..cover.span, end: min(cover.span.end, @now) })
   }
 
-  for goal in goals[goals.partition_point(goal => goal.span.start < cover.span.start)..] {
-    if goal.span.start >= cover.span.end { break }
+  for goal in goals_in(goals, cover.span) {
     is_in_effect = @schedule.winner(cover.role, goal.span.start) == at
     if is_in_effect and goal.duty.source is :cover { parts.push(goal.span) }
   }

@@ -216,3 +216,65 @@ test "however little room there is, a ring of people trades with two writes for 
   for write in planned { schedule.apply(write) }
   expect schedule.overrides.sorted_by(each => each.span.start) == expected
 }
+
+// Returns the overrides after a run with a cap of 24 hours, in order of time. Eve is never free.
+fn after_trading(
+  take overrides: List<Override>,
+  take absences: List<Absence>,
+  take busy: List<Absence> = [],
+) -> List<Override> {
+  var schedule = quiet(overrides)
+  planned = writes_for(schedule, absences + [away("eve", 0, 144)], busy, 24h)
+  for write in planned { schedule.apply(write) }
+  schedule.overrides.sorted_by(each => each.span.start)
+}
+
+test "a trade goes as far as the cap allows" {
+  other = cover(:backup, "dan", 100, 104)
+  expect after_trading(
+    [cover(:primary, "cat", 0, 24), cover(:primary, "dan", 48, 68), other],
+    [naming("dan", away("ann", 0, 24)), naming("cat", away("ann", 48, 68)), away("bob", 100, 104)],
+  )
+    == [
+      cover(:primary, "dan", 0, 20),
+      cover(:primary, "cat", 20, 24),
+      cover(:primary, "cat", 48, 68),
+      other,
+    ]
+}
+
+test "other cover doesn't get a trade's room, even if the trade was stopped halfway" {
+  held = [cover(:primary, each("cat", "dan"), 48, 72), cover(:primary, "dan", 96, 120)]
+  gap = each(away("ann", 0, 24), naming("cat", away("ann", 0, 24)))
+  expect after_trading(
+    copy held,
+    [gap, away("ann", 48, 72), away("ann", 96, 120)],
+    [away("cat", 48, 72), away("dan", 96, 120)],
+  ) == [cover(:primary, "dan", 48, 72), cover(:primary, "cat", 96, 120)]
+}
+
+test "a trade begins with its earliest part, and ends whole even if the middle is a swap" {
+  held = [cover(:backup, "cat", 0, 24), cover(:primary, "dan", 12, 36)]
+  var schedule = quiet(copy held)
+  planned = writes_for(
+    schedule,
+    [naming("dan", away("bob", 0, 24)), naming("cat", away("ann", 12, 36))],
+    cap: 24h,
+  )
+  expect planned[0] == :add(cover(:backup, "dan", 0, 12)) and planned.size == 8
+  for write in planned { schedule.apply(write) }
+  expect schedule.overrides == [cover(:primary, "cat", 12, 36), cover(:backup, "dan", 0, 24)]
+}
+
+test "a trade that's over the cap by a hair isn't made" {
+  hair = Override {
+    ..cover(:backup, "dan", -2, -1),
+    span: Span { start: hour(-2), end: hour(-2) + each(1us, 1m) },
+  }
+
+  held: List<Override> = [hair, cover(:primary, "cat", 0, 24), cover(:primary, "dan", 48, 72)]
+  expect after_trading(copy held, [
+    naming("dan", away("ann", 0, 24)),
+    naming("cat", away("ann", 48, 72)),
+  ]) == held
+}

@@ -4,6 +4,7 @@ import ./ledger { Cap, Ledger }
 import ./schedule { ByRole, Duty, Override, Role, Schedule, Span, is_clash, is_swap, joined }
 import ./substitutes { Assignment, people_covering }
 import ./timeline { Slot }
+import ./trades
 
 // How one slot gets to its plan. `interim_backup` is the backup while the primary changes.
 pub data Route { span: Span, current: ByRole<Duty>, interim_backup: Duty, planned: ByRole<Duty> }
@@ -153,34 +154,43 @@ fn parts_gone(cover: Override, goal: Schedule) -> List<Override> {
 fn Search.run(self, freed: [Override]) -> Outcome {
   var outcome = Outcome { goal: @start }
   loop {
-    all = @next_round(outcome.goal, freed)
-    given = stand_in_cover(all) + new_cover(all)
-    if given.is_empty() {
-      carry_out(edit outcome.goal, all)
-      return outcome
+    assignments = substitutes.assign(outcome.goal, @leave, @window, @rest, @cap, freed)
+    var held = ledger.within(@start, timeline.history(@window), @cap)
+    for each in assignments {
+      for person in substitutes.people_kept(each.slot, @team) { held.add(person, each.slot.span) }
     }
 
-    carry_out(edit outcome.goal, all.map(each => each.only_adding()))
+    kept = copy held
+    for each in assignments {
+      for person in people_covering(each.planned) { held.add(person, each.slot.span) }
+    }
+
+    traded = trades.find(assignments, @leave, @team, kept, held)
+    if not traded.is_empty() {
+      outcome.goal.overrides += traded
+      outcome.given += traded
+      continue
+    }
+
+    all = with_stand_ins(assignments, @team, held)
+    if all.all(each => each.planned == each.current) { return outcome }
+    given = stand_in_cover(all) + new_cover(all)
+    carry_out(
+      edit outcome.goal,
+      if given.is_empty() { all } else { all.map(each => each.only_adding()) },
+    )
     outcome.given += given
   }
 }
 
-fn Search.next_round(self, schedule: Schedule, freed: [Override]) -> List<Route> {
-  assignments = substitutes.assign(schedule, @leave, @window, @rest, @cap, freed)
-
-  // A stand-in may keep the role if the run stops, so it has to fit with all else that they may
-  // hold.
-  var held = ledger.within(schedule, timeline.history(@window), @cap)
-  for assignment in assignments {
-    for person in assignment.people_counted(@team) { held.add(person, assignment.slot.span) }
-  }
-
+// A stand-in may keep the role if the run stops, so it has to fit with all else that they may hold.
+fn with_stand_ins(assignments: [Assignment], team: [Text], take held: Ledger) -> List<Route> {
   var all = List<Route>()
   for assignment in assignments {
     if is_swap(assignment.slot.current, assignment.planned) {
-      all += swap_in_parts(assignment, @team, edit held)
+      all += swap_in_parts(assignment, team, edit held)
     } else {
-      all.push(route(assignment, @team))
+      all.push(route(assignment, team))
     }
   }
 

@@ -303,9 +303,9 @@ pub fn people_covering(duties: ByRole<Duty>) -> List<Text> {
   Role.all.filter(role => duties.of(role).source is :cover).map(role => duties.of(role).person)
 }
 
-// Returns everyone whom the cap counted as on cover in this slot, at any stage of the planning.
-pub fn Assignment.people_counted(self, team: [Text]) -> List<Text> {
-  keep_good_cover(@slot, team).people_counted(team) + people_covering(@planned)
+// Returns those whom the cap counts as on cover in a slot, before any is handed out.
+pub fn people_kept(slot: Slot, team: [Text]) -> List<Text> {
+  keep_good_cover(slot, team).people_counted(team)
 }
 
 // Only a rotation's turn is ever covered, since an override entered by hand stays in effect.
@@ -375,7 +375,21 @@ pub fn is_due_to_pass(slot: Slot, role: Role, team: [Text]) -> Bool {
   held = slot.current.of(role)
   held.source is :cover
     and Role.all.all(either => prefer_named(slot, team).duties.of(either) != held)
-    and keep_good_cover(slot, team).people_counted(team).has(held.person)
+    and people_kept(slot, team).has(held.person)
+}
+
+// Returns those who should relieve a role's substitute, if they have room. That's anyone who is
+// free if the substitute is busy, and otherwise only the named person.
+pub fn takers(slot: Slot, role: Role, team: [Text]) -> List<Text> {
+  draft = keep_good_cover(slot, team)
+  is_busy = draft.has_busy_holder(role, team)
+  if is_clash(slot.current) or not (is_busy or draft.duties.of(role) == slot.current.of(role)) {
+    return []
+  }
+
+  named = first_choice(slot, role, team)
+  other = slot.current.of(role.other()).person
+  team.filter(person => (is_busy or named == person) and draft.is_free(person) and person != other)
 }
 
 // Hands out the named cover, ahead of any other. The primary's has first call on a person's room.

@@ -249,15 +249,28 @@ fn is_free(world: World, schedule: Schedule, person: Str, at: Int) -> Bool {
 }
 
 // Whether a person would be free, but for cover that they were just given and aren't named for.
+// Cover that they had to take to keep its old holder within the cap, as in a trade, is let off.
 fn is_crowded_out(world: World, start: Schedule, end: Schedule, person: Str, at: Int) -> Bool {
-  is_free(World { ..world, cap: none }, end, person, at)
-    and not is_over_cap(
+  if not is_free(World { ..world, cap: none }, end, person, at) { return false }
+  not is_over_cap(
+    world,
+    at,
+    other => other == at or Role.all.any(role => {
+      if holder(end, role, other) != Holder { person, is_cover: true } { return false }
+      is_covering(start, person, other)
+        or Role.all.any(either => named_for(world, either, other) == person)
+        or had_to_pass(world, start, end, role, other)
+    }),
+  )
+}
+
+fn had_to_pass(world: World, start: Schedule, end: Schedule, role: Role, at: Int) -> Bool {
+  was = holder(start, role, at)
+  was.is_cover
+    and is_over_cap(
       world,
       at,
-      other => other == at
-        or (is_covering(end, person, other)
-          and (is_covering(start, person, other)
-            or Role.all.any(role => named_for(world, role, other) == person))),
+      other => is_covering(start, was.person, other) or is_covering(end, was.person, other),
     )
 }
 
@@ -574,9 +587,12 @@ fn check_every_stop(world: World) {
     rerun = states(world, stopped)
     check_run(world, rerun)
 
-    // A run that loses a reply plans again, and the two plans together have to keep the cap.
+    // The two plans together have to keep the cap, unless the first stopped halfway through a
+    // trade.
     end = rerun[rerun.size - 1]
-    expect keeps_rules(world, world.schedule, end, end)
+    is_halfway =
+      stopped.team().any(person => takes_over_cap(world, world.schedule, stopped, person))
+    if not is_halfway { expect keeps_rules(world, world.schedule, end, end) }
   }
 }
 
@@ -617,6 +633,10 @@ test "near the cap, a run keeps the rules, and so does a rerun from wherever it 
 
 test "room goes to named cover even if a first try didn't free it" {
   check_every_stop(crowded_world(6055))
+}
+
+test "a trade that canceled cover was in the way of is made in the same run" {
+  check_every_stop(crowded_world(each<u64>(16_924, 30_017, 40_922, 60_028)))
 }
 
 test "near the cap, the rules hold in the same 500 teams every time" {
