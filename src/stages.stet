@@ -93,6 +93,7 @@ fn makes_room(relief: Override, cover: Override, all: [Route], cap: Cap) -> Bool
   (role, held) = (relief.role, Duty { person: cover.person, source: :cover })
   for each in all[all.partition_point(each => each.span.start < relief.span.start)..] {
     if each.span.start >= relief.span.end { break }
+    if people_covering(each.planned).has(cover.person) { continue }
     frees_other_role = each.planned.of(role.other()).person == each.current.of(role).person
     if each.current.of(role) == held
         or (frees_other_role and each.current.of(role.other()) == held) {

@@ -639,6 +639,10 @@ test "a trade that canceled cover was in the way of is made in the same run" {
   check_every_stop(crowded_world(each<u64>(16_924, 30_017, 40_922, 60_028)))
 }
 
+test "moving to the other role makes no room, so it's no part of a trade" {
+  check_every_stop(crowded_world(each<u64>(25_793, 101_198)))
+}
+
 test "near the cap, the rules hold in the same 500 teams every time" {
   set_time_limit(120s)
   first = 100 * each(0..5)
