@@ -117,12 +117,12 @@ fn Search.with_names_first(self) -> Outcome {
   }
 
   // A rerun always stops here, and so can't come on a different plan.
-  plain = @run([])
+  plain = @run(Outcome { goal: @start })
   if due.all(cover => parts_gone(cover, plain.goal).is_empty()) { return plain }
 
   var freed = copy due, tries = 0
   loop {
-    outcome = @run(freed)
+    outcome = @run(Outcome { goal: @start }, freed)
     tries += 1
     gone = if tries < max_tries {
       due.flat_map(cover => parts_gone(cover, outcome.goal))
@@ -130,13 +130,62 @@ fn Search.with_names_first(self) -> Outcome {
       freed.filter(cover => parts_gone(cover, outcome.goal) == [cover])
     }
 
-    if gone == freed { return outcome }
+    if gone == freed { return @uncrowded(outcome) }
     freed = gone
   }
 }
 
 // The tries can go in circles, or a minute at a time. After this many, each only supposes less.
 const max_tries = 6
+
+// If a plan freed more than it supposed, some of that room may have gone to unnamed cover. This
+// takes that back from anyone whose named cover it crowds out.
+fn Search.uncrowded(self, take outcome: Outcome) -> Outcome {
+  for _ in 0..max_tries {
+    all = @routes_to(outcome)
+    spare = @spare_cover(all)
+    person = @crowded_out(outcome.goal, spare) else break
+    theirs = spare.filter(cover => cover.person == person)
+    carry_out(edit outcome.goal, all.map(each => each.without(theirs)))
+    outcome = @run(outcome)
+  }
+
+  outcome
+}
+
+// Returns the new cover that isn't named, and that could be left as it was at the start.
+fn Search.spare_cover(self, all: [Route]) -> List<Override> {
+  var held = ledger.around(@start, @window, @cap), spare = List<Override>()
+  for cover in new_cover(all) { held.add(cover.person, cover.span) }
+  regulars = @start.without_cover()
+  for each in all {
+    for cover in new_cover([each]) {
+      (was, at) = (each.current.of(cover.role), each.span.start)
+      is_named = @leave.substitute_for(regulars.duty(cover.role, at).person, at) == cover.person
+      had_to_pass = was.person == each.planned.of(cover.role.other()).person
+        or (was.source is :cover and held.is_over(was.person, each.span))
+      if not is_named and not had_to_pass { spare.push(cover) }
+    }
+  }
+
+  spare
+}
+
+// Returns someone who would have room for more named cover, but for their `spare` cover.
+fn Search.crowded_out(self, goal: Schedule, spare: [Override]) -> Text? {
+  var held = ledger.around(goal, @window, @cap)
+  for cover in spare { held.remove(cover.person, cover.span) }
+  for slot in timeline.survey(goal, @leave, @window) {
+    for role in Role.all {
+      person = substitutes.first_choice(slot, role, @team) else continue
+      if can_stand_in(slot, person) and held.first_room([person], slot.span) < slot.span.end {
+        return person
+      }
+    }
+  }
+
+  none
+}
 
 // Returns the parts of some cover in which `goal` doesn't have its person covering.
 fn parts_gone(cover: Override, goal: Schedule) -> List<Override> {
@@ -151,8 +200,7 @@ fn parts_gone(cover: Override, goal: Schedule) -> List<Override> {
 }
 
 // Hands out cover until nobody can take any more, and only then gives any role back to its regular.
-fn Search.run(self, freed: [Override]) -> Outcome {
-  var outcome = Outcome { goal: @start }
+fn Search.run(self, take outcome: Outcome, freed: [Override] = []) -> Outcome {
   loop {
     assignments = substitutes.assign(outcome.goal, @leave, @window, @rest, @cap, freed)
     var held = ledger.within(@start, timeline.history(@window), @cap)

@@ -340,7 +340,7 @@ fn keep_good_cover(slot: Slot, team: [Text]) -> Draft {
 
 // Returns whoever is named for a role, if it needs cover and they could give it. Nobody is taken
 // off their own duty in the other role, since that would call for more cover.
-fn first_choice(slot: Slot, role: Role, team: [Text]) -> Text? {
+pub fn first_choice(slot: Slot, role: Role, team: [Text]) -> Text? {
   person = try slot.named.of(role)
   has_own_duty =
     slot.regular.of(role.other()).person == person and not needs_cover(slot, role.other())
