@@ -11,6 +11,7 @@ import server/scenarios {
 import ./fake_pager { FakePager, Row, row, this_hour }
 import ./samples { hour }
 import ./schedule { Role }
+import ./tally
 import ./worlds { holder, hours_covered, names }
 
 with scenarios
@@ -754,7 +755,7 @@ test "cover that's served while a slow run is under way stays on the record" {
 }
 
 fn time_covered_by(person: Str) -> Duration {
-  1s * Peers.rows.filter(each => each.person == person).sum(each => (each.end - each.start) / 1s)
+  tally.within(Peers.schedule(), samples.hours(-60 * 24, 0)).of(person)
 }
 
 test "a slow or stopped run leaves someone whose cover is being cut within the cap" {
@@ -778,6 +779,49 @@ test "a slow or stopped run leaves someone whose cover is being cut within the c
     expect run_command("leave.csv --cap 24").exit_code == 0
     expect time_covered_by("eve") == 24h
     expect run_command("leave.csv --cap 24").stdout.starts_with("No changes needed.\n")
+  })
+}
+
+// Eve and Fay each cover a day for Bob, and then trade the two minutes on each side of midnight.
+// That's 65 seconds away.
+fn prepare_late_trade() {
+  rows = "bob,2027-02-02,2027-02-02,approved,eve\nbob,2027-02-03,2027-02-03,approved,fay\n"
+  expect named_outcome(rows, "--cap 24").exit_code == 0
+  traded = """
+    bob,2027-02-02 23:58,2027-02-02,approved,fay
+    bob,2027-02-03,2027-02-03 00:02,approved,eve
+    """
+  write_file("leave.csv", "{named_header}{rows}{traded}")
+  scenarios.move_clock(Peers.rows[0].end - 65s - Clock.now())
+}
+
+test "a slow trade of cover that's under way keeps the cap" {
+  in_berlin(() => {
+    prepare_late_trade()
+    Peers.reply_delay = 1s * each(0..10)
+    expect run_command("leave.csv --cap 24").exit_code == 0 and Peers.writes > 2
+    expect time_covered_by("eve") == 24h and time_covered_by("fay") == 24h
+  })
+}
+
+test "a run that's held up in a trade until it can't keep the cap doesn't finish" {
+  in_berlin(() => {
+    prepare_late_trade()
+    Peers.reply_delay = 3s
+    (run, _) = tasks.all(
+      () => run_command("leave.csv --cap 24"),
+      () => {
+        wait(4s)  // The first write has been made.
+        scenarios.move_clock(10m)
+      },
+    )
+
+    expect run.exit_code == 3 and run.stderr.contains("has left fay over the cap")
+    rerun = run_command("leave.csv --cap 24")
+    expect rerun.exit_code == 1 and rerun.stdout.starts_with("No changes needed.\n")
+    for shown in [run, rerun] {
+      expect shown.stdout.contains("fay is covering primary over the cap")
+    }
   })
 }
 
