@@ -592,7 +592,19 @@ fn check_every_stop(world: World) {
     end = rerun[rerun.size - 1]
     is_halfway =
       stopped.team().any(person => takes_over_cap(world, world.schedule, stopped, person))
-    if not is_halfway { expect keeps_rules(world, world.schedule, end, end) }
+    if not is_halfway {
+      expect keeps_rules(world, world.schedule, end, end)
+      continue
+    }
+
+    // Even then they do if it's the same run, which has lost a reply or seen the clock move on.
+    for now in world.now..=world.now + 1 {
+      later = World { ..world, now }
+      resumed = states(later, stopped)
+      check_run(later, resumed)
+      last = resumed[resumed.size - 1]
+      expect not stopped.team().any(person => takes_over_cap(world, world.schedule, last, person))
+    }
   }
 }
 
@@ -653,4 +665,8 @@ test "near the cap, the rules hold in the same 500 teams every time" {
   set_time_limit(120s)
   first = 100 * each(0..5)
   for seed in first..first + 100 { check_every_stop(crowded_world(u64(seed))) }
+}
+
+test "a run that plans again finishes its trade, though a fresh plan wouldn't" {
+  check_every_stop(crowded_world(each<u64>(611, 2026, 4592, 6186)))
 }
