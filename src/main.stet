@@ -80,6 +80,8 @@ fn report_failure(failure: sync.Failure) -> u8 {
       io.report(unfinished, "leave-cover: the leave may have changed, so run this again: {e}")
     :unreadable(e) => io.report(unfinished, "leave-cover: can't read the schedule: {e}")
     :refused(e) => io.report(unfinished, "leave-cover: the server refused a change: {e}")
+    :over_cap(name) =>
+      io.report(unfinished, "leave-cover: a trade was held up, and has left {name} over the cap")
     :stalled => io.report(
       unfinished,
       "leave-cover: the changes aren't getting through. It's safe to run this again.",

@@ -17,9 +17,10 @@ pub fn writes(
   window: Span,
   rest: Duration,
   cap: Cap?,
+  unfinished: Schedule? = none,
 ) -> List<Write> {
   var editor = Editor { schedule, now: window.start }
-  var all = routes.plan(schedule, leave, window, rest, cap)
+  var all = routes.plan(schedule, leave, window, rest, cap, unfinished)
   if cap is some(limit) {
     editor.stretches = routes.new_cover(all)
     served = ledger.within(schedule, timeline.history(window), limit)

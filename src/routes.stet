@@ -72,19 +72,25 @@ fn stretches(all: [Route], role: Role, duty_of: fn(Route) -> Duty?) -> List<Over
   found
 }
 
-// Returns routes that fill `window`, in order.
+// Returns routes that fill `window`, in order. `unfinished` is the goal of a plan for the same
+// leave, if that got halfway through a trade.
 pub fn plan(
   schedule: Schedule,
   leave: Leave,
   window: Span,
   rest: Duration,
   cap: Cap?,
+  unfinished: Schedule?,
 ) -> List<Route> {
   team = schedule.team()
   limit =
     cap else return substitutes.assign(schedule, leave, window, rest).map(each => route(each, team))
 
   search = Search { start: schedule, leave, window, rest, cap: limit, team }
+  if unfinished is some(goal) and search.resumed(goal) is some(outcome) {
+    return search.routes_to(outcome)
+  }
+
   search.routes_to(search.with_names_first())
 }
 
@@ -101,6 +107,29 @@ data Search {
 
 // `given` is all of the cover that was handed out on the way to `goal`.
 data Outcome { goal: Schedule, given: List<Override> = [] }
+
+// Goes on from an earlier goal, since a fresh plan might give a trade's room to other cover.
+// Returns none if what's left of it no longer fits the cap.
+fn Search.resumed(self, earlier: Schedule) -> Outcome? {
+  (old_regulars, regulars) = (earlier.without_cover(), @start.without_cover())
+  var all = @routes_to(Outcome { goal: earlier }), goal = copy @start
+  for edit each in all {
+    // Other people and other runs may have changed the schedule since.
+    at = each.span.start
+    is_still_good = old_regulars.duties(at) == regulars.duties(at)
+      and new_cover([each]).all(
+        cover => @team.has(cover.person)
+          and @leave.is_available(cover.person, at)
+          and regulars.duty(cover.role, at).source is :rotation
+      )
+    if not is_still_good { each.planned = each.current }
+  }
+
+  carry_out(edit goal, all)
+  held = ledger.around(goal, @window, @cap)
+  if new_cover(all).any(cover => held.is_over(cover.person, cover.span)) { return none }
+  @run(Outcome { goal })
+}
 
 // Gives the room that a plan frees to named cover first. Which cover passes on is only known at the
 // end, so this supposes that all that's due to will, and starts again with whatever really did.

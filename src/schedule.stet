@@ -77,7 +77,7 @@ pub fn Override.applies(self, role: Role, time: Moment) -> Bool {
 pub data Duty { person: Text, source: Source }
 pub type Source = rotation | hand | cover
 
-fn Override.duty(self) -> Duty {
+pub fn Override.duty(self) -> Duty {
   Duty { person: @person, source: if @is_cover { :cover } else { :hand } }
 }
 

@@ -8,7 +8,7 @@ import ./ordering
 import ./pager { Pager, Snapshot }
 import ./report { Summary }
 import ./rules
-import ./schedule { Schedule, Span, Write }
+import ./schedule { Override, Schedule, Span, Write }
 import ./timeline
 
 // What the user asked for.
@@ -21,25 +21,38 @@ pub type Failure =
   | unreadable(error.Error)
   | refused(error.Error)
   | stalled
+  | over_cap(Text)
 
 // A run gives up after this many plans in a row that are no shorter than an earlier one.
 const max_stalls = 5
 
 // Makes writes until the server's schedule needs no more, and returns a summary of it.
 //
-// No write is remembered between plans, or between runs. After any doubt, the schedule is read
-// again and planned afresh, so a write whose reply was lost is found there and isn't made twice.
+// No write is taken as made. After any doubt, the schedule is read and planned again, so a write
+// whose reply was lost is found there and isn't made twice.
 pub fn apply(server: Pager, job: Job) -> Summary {
   var shortest: Int? = none, stalls = 0, planned_until: Moment? = none
+  var last_goal: Schedule? = none, given = List<Override>()
   loop {
     check_leave(job)
     var snapshot = server.read() catch e { fail Failure.unreadable(e) }
-    plan = make_plan(snapshot, job, Clock.now(), planned_until)
+    overloaded = taken_over_cap(snapshot.schedule, given, job.cap)
+    unfinished = if overloaded is none { none } else { last_goal }
+    plan = make_plan(snapshot, job, Clock.now(), planned_until, unfinished)
     planned_until = plan.window.end
     if plan.writes.is_empty() {
       check_leave(job)
       Console.print(if shortest is none { "No changes needed.\n" } else { "" })
-      return report.summary(snapshot.schedule, plan.leave, plan.window, snapshot.team_zone, job.cap)
+      summary =
+        report.summary(snapshot.schedule, plan.leave, plan.window, snapshot.team_zone, job.cap)
+      person = overloaded else return summary
+      Console.print(summary.text.trim_end())
+      fail Failure.over_cap(person)
+    }
+
+    last_goal = plan.goal
+    for write in plan.writes {
+      if write is :add(cover) and not is_in_effect(cover, snapshot.schedule) { given.push(cover) }
     }
 
     if shortest is some(size) and plan.writes.size >= size {
@@ -71,6 +84,21 @@ pub fn apply(server: Pager, job: Job) -> Summary {
       Console.print(line)
     }
   }
+}
+
+// Returns someone who holds cover that this run planned for them, and is over the cap with it. That
+// means that a trade is only half made.
+fn taken_over_cap(schedule: Schedule, given: [Override], cap: Cap?) -> Text? {
+  start = try given.map(cover => cover.span.start).min()
+  end = try given.map(cover => cover.span.end).max()
+  held = ledger.around(schedule, Span { start, end }, try cap)
+  given.first_where(
+    cover => held.is_over(cover.person, cover.span) and is_in_effect(cover, schedule)
+  )?.person
+}
+
+fn is_in_effect(cover: Override, schedule: Schedule) -> Bool {
+  schedule.duty(cover.role, cover.span.start) == cover.duty()
 }
 
 // With old leave, a run would take a newer run's cover for canceled, and remove it. It doesn't go
@@ -144,7 +172,13 @@ data Plan { leave: Leave, window: Span, writes: List<Write>, goal: Schedule, led
 
 // The window reaches at least to `planned_until`, where this run's last one ended. Removing cover
 // would otherwise shorten it, and leave that had just lost its cover could go unreported.
-fn make_plan(snapshot: Snapshot, job: Job, now: Moment, planned_until: Moment? = none) -> Plan {
+fn make_plan(
+  snapshot: Snapshot,
+  job: Job,
+  now: Moment,
+  planned_until: Moment? = none,
+  unfinished: Schedule? = none,
+) -> Plan {
   // The check on each write takes the leave, the cap and the plan's own minute from here.
   claim if succeeds {
     result.leave == leave.approved(job.leave_file.requests, snapshot.team_zone)
@@ -167,7 +201,7 @@ fn make_plan(snapshot: Snapshot, job: Job, now: Moment, planned_until: Moment? =
   ahead = timeline.window(schedule, now, job.days)
   window = Span { ..ahead, end: max(ahead.end, planned_until else ahead.end) }
   check_names(schedule, approved, window.start)
-  writes = ordering.writes(schedule, approved, window, job.rest, job.cap)
+  writes = ordering.writes(schedule, approved, window, job.rest, job.cap, unfinished)
   var goal = copy schedule
   for write in writes { goal.apply(write) }
   held = job.cap.map(cap => ledger.around(goal, window, cap))

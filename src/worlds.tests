@@ -24,6 +24,7 @@ pub data World {
   cap: Cap? = none,
   now: Int = 0,
   end: Int = end_hour,
+  unfinished: Schedule? = none,  // where the same run was heading when it left a trade halfway
 }
 
 // The teams are small and busy, so that clashes, swaps and shortages are all common.
@@ -434,7 +435,14 @@ fn is_trading(world: World, all: [Schedule], person: Str) -> Bool {
 // ## Running the planner
 
 pub fn plan(world: World, schedule: Schedule) -> List<Write> {
-  ordering.writes(schedule, world.leave, hours(world.now, world.end), world.rest, world.cap)
+  ordering.writes(
+    schedule,
+    world.leave,
+    hours(world.now, world.end),
+    world.rest,
+    world.cap,
+    world.unfinished,
+  )
 }
 
 pub fn ledger_of(world: World, goal: Schedule) -> Ledger? {
@@ -583,7 +591,8 @@ test "the rules hold in the same 2,000 teams every time" {
 fn check_limited(seed: u64) { check_every_stop(limited_world(seed)) }
 
 fn check_every_stop(world: World) {
-  for stopped in states(world, world.schedule) {
+  all = states(world, world.schedule)
+  for stopped in all {
     rerun = states(world, stopped)
     check_run(world, rerun)
 
@@ -599,7 +608,7 @@ fn check_every_stop(world: World) {
 
     // Even then they do if it's the same run, which has lost a reply or seen the clock move on.
     for now in world.now..=world.now + 1 {
-      later = World { ..world, now }
+      later = World { ..world, now, unfinished: all[all.size - 1] }
       resumed = states(later, stopped)
       check_run(later, resumed)
       last = resumed[resumed.size - 1]
