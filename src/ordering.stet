@@ -5,7 +5,7 @@
 // they're about to become primary. Then the primary changes, and then the rest of the backup.
 import ./leave { Leave }
 import ./ledger { Cap }
-import ./routes { Route }
+import ./routes { Route, Unfinished }
 import ./schedule { Duty, Override, Role, Schedule, Span, Write, joined, is_clash, is_swap }
 import ./stages
 import ./timeline
@@ -17,7 +17,7 @@ pub fn writes(
   window: Span,
   rest: Duration,
   cap: Cap?,
-  unfinished: Schedule? = none,
+  unfinished: Unfinished? = none,
 ) -> List<Write> {
   var editor = Editor { schedule, now: window.start }
   var all = routes.plan(schedule, leave, window, rest, cap, unfinished)

@@ -1,5 +1,5 @@
 // Works out where each slot should end up, and who stands in while two people swap roles.
-import ./leave { Leave }
+import ./leave { Absence, Leave }
 import ./ledger { Cap, Ledger }
 import ./schedule { ByRole, Duty, Override, Role, Schedule, Span, is_clash, is_swap, joined }
 import ./substitutes { Assignment, people_covering }
@@ -72,26 +72,30 @@ fn stretches(all: [Route], role: Role, duty_of: fn(Route) -> Duty?) -> List<Over
   found
 }
 
-// Returns routes that fill `window`, in order. `unfinished` is the goal of a plan for the same
-// leave, if that got halfway through a trade.
+// What a run knows when it plans again halfway through a trade: the goal of its last plan, and the
+// cover that it has given.
+pub data Unfinished { goal: Schedule, given: List<Override> }
+
+// Returns routes that fill `window`, in order.
 pub fn plan(
   schedule: Schedule,
   leave: Leave,
   window: Span,
   rest: Duration,
   cap: Cap?,
-  unfinished: Schedule?,
+  unfinished: Unfinished?,
 ) -> List<Route> {
   team = schedule.team()
   limit =
     cap else return substitutes.assign(schedule, leave, window, rest).map(each => route(each, team))
 
-  search = Search { start: schedule, leave, window, rest, cap: limit, team }
-  if unfinished is some(goal) and search.resumed(goal) is some(outcome) {
-    return search.routes_to(outcome)
-  }
+  var search = Search { start: schedule, leave, window, rest, cap: limit, team }
+  earlier = unfinished else return search.routes_to(search.with_names_first())
+  outcome = search.resumed(earlier.goal) else search.with_names_first()
 
-  search.routes_to(search.with_names_first())
+  // What the run gave but no longer fits passes on if it can, just as if its holder were busy.
+  search.leave.busy += search.excess(outcome.goal, earlier.given)
+  search.routes_to(search.run(outcome))
 }
 
 // Under a cap, cover that passes on leaves its old holder with room for more, so a plan takes
@@ -129,6 +133,27 @@ fn Search.resumed(self, earlier: Schedule) -> Outcome? {
   held = ledger.around(goal, @window, @cap)
   if new_cover(all).any(cover => held.is_over(cover.person, cover.span)) { return none }
   @run(Outcome { goal })
+}
+
+// Returns the end of any `given` cover that's still to come, from where it passes the cap.
+fn Search.excess(self, goal: Schedule, given: [Override]) -> List<Absence> {
+  var held = ledger.around(goal, @window, @cap), found = List<Absence>()
+  for cover in given.filter(each => each.span.end > @window.start) {
+    (person, span) =
+      (cover.person, Span { ..cover.span, start: max(cover.span.start, @window.start) })
+    if goal.duty(cover.role, span.start) != cover.duty() or not held.is_over(person, span) {
+      continue
+    }
+
+    held.remove(person, span)
+    reach = held.reach(person, span)
+    if reach > span.start { held.add(person, Span { ..span, end: reach }) }
+    if reach < span.end {
+      found.push(Absence { person, span: Span { ..span, start: reach } })
+    }
+  }
+
+  found
 }
 
 // Gives the room that a plan frees to named cover first. Which cover passes on is only known at the

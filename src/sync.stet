@@ -7,6 +7,7 @@ import ./ledger { Cap, Ledger }
 import ./ordering
 import ./pager { Pager, Snapshot }
 import ./report { Summary }
+import ./routes { Unfinished }
 import ./rules
 import ./schedule { Override, Schedule, Span, Write }
 import ./timeline
@@ -37,7 +38,12 @@ pub fn apply(server: Pager, job: Job) -> Summary {
     check_leave(job)
     var snapshot = server.read() catch e { fail Failure.unreadable(e) }
     overloaded = taken_over_cap(snapshot.schedule, given, job.cap)
-    unfinished = if overloaded is none { none } else { last_goal }
+    unfinished = if overloaded is none {
+      none
+    } else {
+      last_goal.map(goal => Unfinished { goal, given })
+    }
+
     plan = make_plan(snapshot, job, Clock.now(), planned_until, unfinished)
     planned_until = plan.window.end
     if plan.writes.is_empty() {
@@ -177,7 +183,7 @@ fn make_plan(
   job: Job,
   now: Moment,
   planned_until: Moment? = none,
-  unfinished: Schedule? = none,
+  unfinished: Unfinished? = none,
 ) -> Plan {
   // The check on each write takes the leave, the cap and the plan's own minute from here.
   claim if succeeds {

@@ -7,6 +7,7 @@ import ./leave { Absence, Leave }
 import ./ledger { Cap, Ledger }
 import ./ordering
 import ./report
+import ./routes { Unfinished }
 import ./rules
 import ./samples { hour, hours }
 import ./schedule { ByRole, Override, Role, Rotation, Schedule, Write }
@@ -24,7 +25,7 @@ pub data World {
   cap: Cap? = none,
   now: Int = 0,
   end: Int = end_hour,
-  unfinished: Schedule? = none,  // where the same run was heading when it left a trade halfway
+  unfinished: Unfinished? = none,
 }
 
 // The teams are small and busy, so that clashes, swaps and shortages are all common.
@@ -278,7 +279,12 @@ fn had_to_pass(world: World, start: Schedule, end: Schedule, role: Role, at: Int
 // Whether all of some cover should pass to a person, and could if they gave up `theirs` for it.
 fn could_take_for(world: World, schedule: Schedule, cover: Override, theirs: Override) -> Bool {
   person = theirs.person
-  if not cover.is_cover or cover.span.start < hour(world.now) { return false }
+  is_whole_stretch =
+    [cover.span.start - 1h, cover.span.end].all(at => schedule.duty(cover.role, at) != cover.duty())
+  if not cover.is_cover or cover.span.start < hour(world.now) or not is_whole_stretch {
+    return false
+  }
+
   for at in world.now..world.end {
     if not cover.span.has(hour(at)) { continue }
     regular = holder(schedule, cover.role, at, skips_cover: true)
@@ -601,18 +607,38 @@ fn check_every_stop(world: World) {
     end = rerun[rerun.size - 1]
     is_halfway =
       stopped.team().any(person => takes_over_cap(world, world.schedule, stopped, person))
-    if not is_halfway {
+    if is_halfway {
+      check_going_on(world, stopped, all[all.size - 1])
+    } else {
       expect keeps_rules(world, world.schedule, end, end)
-      continue
     }
+  }
+}
 
-    // Even then they do if it's the same run, which has lost a reply or seen the clock move on.
-    for now in world.now..=world.now + 1 {
-      later = World { ..world, now, unfinished: all[all.size - 1] }
-      resumed = states(later, stopped)
-      check_run(later, resumed)
-      last = resumed[resumed.size - 1]
-      expect not stopped.team().any(person => takes_over_cap(world, world.schedule, last, person))
+// A run that plans again in a trade, as it does after a lost reply or once the clock has moved on,
+// still has to keep the cap.
+fn check_going_on(world: World, halfway: Schedule, goal: Schedule) {
+  start = world.schedule
+  given = goal.overrides.filter(
+    each => start.duty(each.role, each.span.start) != each.duty()
+      and each.is_cover
+      and each.span.start >= hour(world.now)
+  )
+  for now in world.now..=world.now + 1 {
+    later = World { ..world, now, unfinished: Unfinished { goal, given } }
+    resumed = states(later, halfway)
+    check_run(later, resumed)
+    end = resumed[resumed.size - 1]
+    for person in start.team().filter(each => takes_over_cap(world, start, end, each)) {
+      // It can't if the clock came between two changes to the first hour, and nobody can take any
+      // of what the person was given.
+      at_first = [start, halfway, goal].map(state => state.duties(hour(world.now)))
+      expect now > world.now and at_first[0] != at_first[1] and at_first[1] != at_first[2]
+      for at in now..world.end {
+        if is_covering(end, person, at) and not is_covering(start, person, at) {
+          expect not has_free_person(world, end, at)
+        }
+      }
     }
   }
 }
@@ -678,4 +704,8 @@ test "near the cap, the rules hold in the same 500 teams every time" {
 
 test "a run that plans again finishes its trade, though a fresh plan wouldn't" {
   check_every_stop(crowded_world(each<u64>(611, 2026, 4592, 6186)))
+}
+
+test "cover that a slow run gave passes on, where it no longer fits" {
+  check_every_stop(crowded_world(each<u64>(23_813, 43_588, 58_802)))
 }
