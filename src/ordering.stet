@@ -5,7 +5,8 @@
 // they're about to become primary. Then the primary changes, and then the rest of the backup.
 import ./leave { Leave }
 import ./ledger { Cap }
-import ./routes { Route, Unfinished }
+import ./planner { Unfinished }
+import ./routes { Route }
 import ./schedule { Duty, Override, Role, Schedule, Span, Write, joined, is_clash, is_swap }
 import ./stages
 import ./timeline
@@ -20,7 +21,7 @@ pub fn writes(
   unfinished: Unfinished? = none,
 ) -> List<Write> {
   var editor = Editor { schedule, now: window.start }
-  var all = routes.plan(schedule, leave, window, rest, cap, unfinished)
+  var all = planner.plan(schedule, leave, window, rest, cap, unfinished)
   if cap is some(limit) {
     editor.stretches = routes.new_cover(all)
     served = ledger.within(schedule, timeline.history(window), limit)

@@ -6,8 +6,8 @@ import ./leave { Leave }
 import ./ledger { Cap, Ledger }
 import ./ordering
 import ./pager { Pager, Snapshot }
+import ./planner { Unfinished }
 import ./report { Summary }
-import ./routes { Unfinished }
 import ./rules
 import ./schedule { Override, Schedule, Span, Write }
 import ./timeline

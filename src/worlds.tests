@@ -6,8 +6,8 @@ import zone
 import ./leave { Absence, Leave }
 import ./ledger { Cap, Ledger }
 import ./ordering
+import ./planner { Unfinished }
 import ./report
-import ./routes { Unfinished }
 import ./rules
 import ./samples { hour, hours }
 import ./schedule { ByRole, Override, Role, Rotation, Schedule, Write }
