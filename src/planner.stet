@@ -95,19 +95,22 @@ fn Search.excess(self, goal: Schedule, given: [Override]) -> List<Absence> {
 // Gives the room that a plan frees to named cover first. Which cover passes on is only known at the
 // end, so this supposes that all that's due to will, and starts again with whatever really did.
 fn Search.with_names_first(self) -> Outcome {
-  named = Set.of(@leave.absences.filter_map(absence => absence.substitute))
+  // A rerun always stops here, and so can't come on a different plan.
+  plain = @run(Outcome { goal: @start })
+  naming = @leave.absences.filter(absence => absence.substitute is not none)
+  if naming.is_empty() or plain.given.is_empty() { return plain }
+
   var due = List<Override>()
   for slot in timeline.survey(@start, @leave, @window) {
     for role in Role.all {
       person = slot.current.of(role).person
-      if named.has(person) and substitutes.is_due_to_pass(slot, role, @team) {
+      if substitutes.is_due_to_pass(slot, role, @team)
+          and naming.any(row => @cap.is_near(row.span, slot.span) and row.substitute == person) {
         due.push(Override { role, person, span: slot.span, is_cover: true })
       }
     }
   }
 
-  // A rerun always stops here, and so can't come on a different plan.
-  plain = @run(Outcome { goal: @start })
   if due.all(cover => parts_gone(cover, plain.goal).is_empty()) { return plain }
 
   var freed = copy due, tries = 0
@@ -207,6 +210,7 @@ fn Search.run(self, take outcome: Outcome, freed: [Override] = []) -> Outcome {
     if not traded.is_empty() {
       outcome.goal.overrides += traded
       outcome.given += traded
+      carry_out(edit outcome.goal, @routes_to(outcome))  // This joins up the parts.
       continue
     }
 
@@ -225,20 +229,22 @@ fn Search.run(self, take outcome: Outcome, freed: [Override] = []) -> Outcome {
 // the way there, and so has room for it.
 fn Search.routes_to(self, outcome: Outcome) -> List<Route> {
   on_the_way = Schedule { rotations: @start.rotations, overrides: outcome.given }
-  var all = List<Route>()
-  for slot in timeline.survey(@start, @leave, @window) {
-    var start = slot.span.start
-    while start < slot.span.end {
-      end = min(slot.span.end, min(outcome.goal.next_change(start), on_the_way.next_change(start)))
-      part = Assignment {
-        slot: Slot { ..slot, span: Span { start, end } },
-        planned: outcome.goal.duties(start),
-      }
-
+  var all = List<Route>(), start = @window.start
+  while start < @window.end {
+    next = min(@start.next_change(start), outcome.goal.next_change(start))
+    span = Span { start, end: min(@window.end, min(next, on_the_way.next_change(start))) }
+    (current, planned) = (@start.duties(start), outcome.goal.duties(start))
+    if planned == current {
+      // Most of the time is like this, and a survey of the leave is slow.
+      all.push(Route { span, current, interim_backup: current.backup, planned })
+    } else {
       stand_ins = outcome.given.filter(cover => cover.span.has(start)).map(cover => cover.person)
-      all.push(route(part, stand_ins))
-      start = end
+      for slot in timeline.survey(@start, @leave, span) {
+        all.push(route(Assignment { slot, planned }, stand_ins))
+      }
     }
+
+    start = span.end
   }
 
   all
