@@ -123,6 +123,13 @@ pub fn Ledger.add(edit self, person: Str, span: Span) {
   @push(person, span)
 }
 
+// Adds as much from the start of `span` as the cap allows, and returns where that ends.
+pub fn Ledger.add_what_fits(edit self, person: Str, span: Span) -> Moment {
+  end = @reach(person, span)
+  if end > span.start { @add(person, Span { ..span, end }) }
+  end
+}
+
 pub fn Ledger.remove(edit self, person: Str, span: Span) {
   edit spans = @by_person.get(person) else return
   var kept = List<Span>()

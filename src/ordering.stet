@@ -7,7 +7,7 @@ import ./leave { Leave }
 import ./ledger { Cap }
 import ./planner { Unfinished }
 import ./routes { Route }
-import ./schedule { Duty, Override, Role, Schedule, Span, Write, joined, is_clash, is_swap }
+import ./schedule { Duty, Override, Role, Schedule, Span, Write, joined }
 import ./stages
 import ./timeline
 

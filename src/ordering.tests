@@ -278,3 +278,19 @@ test "a trade that's over the cap by a hair isn't made" {
     naming("cat", away("ann", 48, 72)),
   ]) == held
 }
+
+test "other cover only gets the minutes that a trade has to spare" {
+  short = [(48, "cat"), (96, "dan")].map(((start, person)) => Override {
+    ..cover(:primary, person, 0, 1),
+    span: Span { start: hour(start), end: hour(start + 24) - 1m },
+  })
+
+  leave = short.map(each => Absence { person: "ann", span: each.span }) + [away("ann", 120, 144)]
+  after = after_trading(copy short, leave, short.map(each => Absence {
+    person: each.person,
+    span: each.span,
+  }))
+
+  expect after.map(each => (each.person, each.span.length()))
+    == [("dan", 24h - 1m), ("cat", 24h - 1m), ("cat", 1m), ("dan", 1m)]
+}

@@ -82,8 +82,7 @@ fn Search.excess(self, goal: Schedule, given: [Override]) -> List<Absence> {
     }
 
     held.remove(person, span)
-    reach = held.reach(person, span)
-    if reach > span.start { held.add(person, Span { ..span, end: reach }) }
+    reach = held.add_what_fits(person, span)
     if reach < span.end {
       found.push(Absence { person, span: Span { ..span, start: reach } })
     }
@@ -194,6 +193,7 @@ fn parts_gone(cover: Override, goal: Schedule) -> List<Override> {
 
 // Hands out cover until nobody can take any more, and only then gives any role back to its regular.
 fn Search.run(self, take outcome: Outcome, freed: [Override] = []) -> Outcome {
+  var trades_made = 0
   loop {
     assignments = substitutes.assign(outcome.goal, @leave, @window, @rest, @cap, freed)
     var held = ledger.within(@start, timeline.history(@window), @cap)
@@ -201,21 +201,22 @@ fn Search.run(self, take outcome: Outcome, freed: [Override] = []) -> Outcome {
       for person in substitutes.people_kept(each.slot, @team) { held.add(person, each.slot.span) }
     }
 
-    kept = copy held
-    for each in assignments {
-      for person in people_covering(each.planned) { held.add(person, each.slot.span) }
-    }
-
-    traded = trades.find(assignments, @leave, @team, kept, held)
-    if not traded.is_empty() {
-      outcome.goal.overrides += traded
-      outcome.given += traded
-      carry_out(edit outcome.goal, @routes_to(outcome))  // This joins up the parts.
-      continue
-    }
-
     all = routes.with_stand_ins(assignments, @team, held)
-    if all.all(each => each.planned == each.current) { return outcome }
+    is_settled = all.all(each => each.planned == each.current)
+
+    // Trades go first, but not for ever, or they could win the plan's room a minute at a time.
+    if is_settled or trades_made < max_tries {
+      traded = trades.find(assignments, @leave, @team, held)
+      if not traded.is_empty() {
+        trades_made += 1
+        outcome.goal.overrides += traded
+        outcome.given += traded
+        carry_out(edit outcome.goal, @routes_to(outcome))  // This joins up the parts.
+        continue
+      }
+    }
+
+    if is_settled { return outcome }
     given = stand_in_cover(all) + new_cover(all)
     carry_out(
       edit outcome.goal,

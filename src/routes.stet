@@ -1,7 +1,7 @@
 // How each slot gets from who is on call now to who should be, and who stands in on the way.
 import ./ledger { Ledger }
 import ./schedule { ByRole, Duty, Override, Role, Schedule, Span, is_clash, is_swap }
-import ./substitutes { Assignment }
+import ./substitutes { Assignment, people_covering }
 import ./timeline { Slot }
 
 // How one slot gets to its plan. `interim_backup` is the backup while the primary changes.
@@ -87,6 +87,10 @@ pub fn carry_out(edit schedule: Schedule, all: [Route]) {
 
 // A stand-in may keep the role if the run stops, so it has to fit with all else that they may hold.
 pub fn with_stand_ins(assignments: [Assignment], team: [Text], take held: Ledger) -> List<Route> {
+  for each in assignments {
+    for person in people_covering(each.planned) { held.add(person, each.slot.span) }
+  }
+
   var all = List<Route>()
   for assignment in assignments {
     if is_swap(assignment.slot.current, assignment.planned) {

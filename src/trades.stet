@@ -16,20 +16,25 @@ data Handover {
 // One person's handovers that follow each other. It's stuck if the plan leaves them with any of it.
 data Stretch { parts: List<Handover>, is_stuck: Bool }
 
-// Returns the new cover that makes up some trades, if the assignments leave any to be made. `kept`
-// has what the cap counted before those were planned, and `held` has their new cover too.
+// Returns the new cover that makes up some trades, if the assignments leave any to be made. `held`
+// has what the cap counted before those were planned.
 pub fn find(
   assignments: [Assignment],
   leave: Leave,
   team: [Text],
-  kept: Ledger,
-  held: Ledger,
+  take held: Ledger,
 ) -> List<Override> {
   all = stretches(assignments, leave, team)
-  finished = trade(left_halfway(all, kept), kept)
+  finished = trade(left_halfway(all, held), held)
   if not finished.is_empty() { return finished }
 
-  // A new trade takes nobody away from the rest of the plan.
+  // The rest of the plan keeps its people, and whatever room they have to spare without a trade.
+  for each in assignments {
+    for person in substitutes.people_covering(each.planned) {
+      _ = held.add_what_fits(person, each.slot.span)
+    }
+  }
+
   var stuck = all.filter(stretch => stretch.is_stuck)
   for edit stretch in stuck {
     for edit part in stretch.parts { part.takers.retain(person => person != part.other_role) }
