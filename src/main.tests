@@ -920,6 +920,27 @@ test "as named substitutes swap roles, runs that fail or race never page someone
   })
 }
 
+test "as two people at the cap trade, runs that fail or race end as one run would" {
+  with_pager(() => {
+    (second, seventh) = ("bob,2027-03-02,2027-03-02,approved", "bob,2027-03-07,2027-03-07,approved")
+    command = "leave.csv --days 9 --cap 24"
+    write_file("leave.csv", "{named_header}{second},ann\n{seventh},eve")
+    expect run_command(command).exit_code == 0
+
+    write_file("leave.csv", "{named_header}{second},eve\n{seventh},ann")
+    Peers.must_stay_covered = [("bob", 24, 48), ("bob", 144, 168)]
+    if each(true, false) {
+      _ = simulate(() => run_command(command))
+    } else {
+      _ = simulate(only: [], () => tasks.map_index(3, _ => run_command(command)))
+    }
+
+    expect run_command(command).exit_code == 0
+    wait(1m)
+    expect Peers.listing() == "primary eve 24-48, primary ann 144-168"
+  })
+}
+
 // Starts a run on a slow server. After `head_start` the server speeds up, and `meanwhile` happens.
 // Returns the run's result, and how many writes it made after that.
 fn run_overtaken(head_start: Duration, meanwhile: fn()) -> (CommandResult, Int) {

@@ -115,3 +115,14 @@ assert run(first, names=names) > 0
 check_names(first, names)
 assert run(first, names=names) == 0
 assert run(first) == 0
+
+# Every fortnight, two people who are exactly at the cap trade a shift.
+run([])
+leave = [(people[2 * n % 50], n, n) for start in range(2, DAYS - 2, 14) for n in (start, start + 2)]
+pairs = [[people[(2 * n + 20) % 50], people[(2 * n + 30) % 50]] for _, n, _ in leave[::2]]
+assert run(leave, names=[name for pair in pairs for name in pair], options=["--cap", "12"]) == len(leave)
+names = [name for pair in pairs for name in reversed(pair)]
+assert run(leave, names=names, options=["--cap", "12"]) == 2 * len(leave)
+check_names(leave, names)
+check_limits([], 12)
+assert len(schedule["overrides"]) == len(by_hand) + len(leave)
