@@ -33,7 +33,11 @@ pub fn writes(
 }
 
 // Who should hold one role in one slot.
-data Goal { span: Span, duty: Duty }
+data Goal { span: Span, duty: Duty, is_changing: Bool }
+
+fn Goal.new(route: Route, take duty: Duty) -> Goal {
+  Goal { span: route.span, duty, is_changing: route.planned != route.current }
+}
 
 // Collects writes, and keeps the schedule as they will leave it.
 data Editor {
@@ -52,9 +56,9 @@ fn Editor.write(edit self, take write: Write) {
 // Takes each slot along its route. Cutting away cover that's only hidden is put off until the last
 // step, since it may copy cover that's about to be replaced.
 fn Editor.follow(edit self, all: [Route], is_last: Bool) {
-  @reach(:backup, all.map(each => Goal { span: each.span, duty: each.interim_backup }), false)
+  @reach(:backup, all.map(each => Goal(each, each.interim_backup)), false)
   for role in Role.all {
-    @reach(role, all.map(each => Goal { span: each.span, duty: each.planned.of(role) }), is_last)
+    @reach(role, all.map(each => Goal(each, each.planned.of(role))), is_last)
   }
 }
 
@@ -64,7 +68,7 @@ fn Editor.reach(edit self, role: Role, goals: [Goal], is_last: Bool) {
 }
 
 fn Editor.has_reached(self, role: Role, goal: Goal) -> Bool {
-  @schedule.duty(role, goal.span.start) == goal.duty
+  not goal.is_changing or @schedule.duty(role, goal.span.start) == goal.duty
 }
 
 // Adds the cover that's missing, with one override for each stretch that goes to one person.
