@@ -1,7 +1,13 @@
 # Notes
 
 ## Open questions
-None.
+- **If two people swap roles, and the only stand-in is minutes from the cap, should the swap be made?**
+  It is, a few minutes at a time, since the cap binds a stand-in too. That leaves one override for each
+  stretch, but can take thousands of writes. The alternatives are to leave the two as they are, or to
+  let the stand-in pass the cap for a moment.
+- **What should a run do if it's held up in a trade for so long that the cap can't be kept?** It passes
+  the excess on, if it gave that and somebody has room. Otherwise it doesn't count as finished (rule 7):
+  it lists the excess and exits with 3. The pager doesn't go back to the person on leave (rule 5).
 
 ## Rules that must always hold
 1. After each write, every minute has exactly one primary and a different backup.
@@ -11,7 +17,7 @@ None.
 5. While the cover for my leave passes from one substitute to another, the pager never falls back to
    me, even if the command dies halfway.
 6. The record of who was on call before this minute never changes.
-7. A finished run never gives me cover that takes me over the cap in any 168 hours.
+7. However slow it is, a finished run never gives me cover that takes me over the cap in any 168 hours.
 8. No write newly puts me on cover while I'm busy, or on leave for even part of a day.
 9. Being named only ever gives me cover that somebody would have had to take anyway.
 10. With no substitute named, every answer is as it would be without that column.
@@ -58,9 +64,9 @@ None.
 - Cover that its holder is busy for counts toward their rest and hours once it's clear that nobody can
   take it.
 - Cover that may have to stay, because its holder is busy or may be part of a swap, counts toward their
-  cap until it has passed on. So does cover that's passing to a named substitute. So in that run, its
-  room only goes to cover that they're named for, and then to what nobody else could take. Cover
-  that's simply no longer needed doesn't count.
+  cap until it has passed on. So does cover that's passing to a named substitute. Other new cover may go
+  to someone else meanwhile, but not cover that they're named for. Cover that's simply no longer needed
+  doesn't count.
 - People only trade a stretch of cover that couldn't all be passed on without that. Each part goes to
   the named person, or else to whoever can take the most of it, whatever their rest or hours.
 - The room that someone only gets by trading goes to that trade, even if they're named for other cover.
@@ -73,7 +79,7 @@ None.
   backup can use up room that the primary needed on another day.
 - Someone who is named for both roles at once gets the primary, unless they already cover the backup.
 - Two substitutes who are each named for the other's role swap by way of a stand-in. If there's none,
-  they stay as they are, and that isn't listed.
+  they stay as they are, and are listed under "Named, but not covering".
 - Under a cap, a person's room goes first to the primary cover that they're named for, then to the
   backup cover, each in order of time, and only then to other new cover. None of the cover that they
   already hold is taken away to make room.
@@ -89,4 +95,5 @@ None.
 - After a write that isn't confirmed, the schedule is read and planned again. A run gives up after
   five plans in a row that are no shorter than its shortest, even if some writes got through, or at
   once if the server refuses a write outright.
+- An override that ends as it starts still stops the run if it has the id of one that doesn't.
 - A write whose reply was lost isn't in the printed list of changes, though the timeline shows it.

@@ -28,7 +28,7 @@ after ten minutes.
 | 0 | Everything is covered, as far ahead as it planned. |
 | 1 | It did what it could, and lists the rest under "Needs attention". |
 | 2 | An option, a setting or the leave file is wrong. |
-| 3 | The server couldn't be read or didn't take the changes, or the leave file changed during the run. Some changes may have been made. |
+| 3 | The server couldn't be read or didn't take the changes, the leave file changed during the run, or a trade was held up and left someone over the cap. Some changes may have been made. |
 | 101 | The output couldn't be written, or a write failed the check below. Some changes may have been made. |
 
 ## The leave file
@@ -78,7 +78,11 @@ The cap isn't remembered, so give it on every run. Where new cover needs the roo
 cover takes, the old cover goes first, so a run can be slow or stopped without taking them over the cap.
 
 If people are busy for their own cover or named for each other's, and only have room once they give
-theirs up, they trade all at once, even if they're exactly at the cap.
+theirs up, they trade all at once, even if they're exactly at the cap. Halfway through a trade, one of them
+holds both stretches. If the run stops there, run it again soon, which usually finishes the trade. **A trade
+that's stopped halfway can't always be put right later,** as when both stretches have been served, or
+several people's cover is tangled. The excess is then listed under "Needs attention", and stays. A run
+that's held up in a trade for that long exits with 3.
 
 Busy rows and the cap also bind the third person who stands in while two others swap roles. Where they
 leave nobody, the person on leave stays on call until the first minute that somebody can cover, and
@@ -155,27 +159,28 @@ If a write only fails the check because time has passed since it was planned, th
 The clock is read before a write is first sent, so one that's slow or retried can still arrive late.
 
 A run first makes a *plan* of who should be on call, and then sends the writes that carry it out.
-**The proofs about who covers are about the plan. That the writes carry it out is only tested.**
+**The proofs about who covers are about the plan. That the writes carry it out is only tested.** Under a
+cap, a plan takes several rounds, and the proofs are about each round's choices. Trades, and how the rounds
+are put together, are only tested, though their writes pass the same check.
 
 | What | Proved | Only tested |
 |-|-|-|
 | The check | No write is sent without passing it, and a dry run sends none. A write that passes does none of the things listed above, at any moment. For the cap, it counts the finished plan's cover exactly, in every 168 hours that touch the time being planned. | That a write changes the schedule as the check supposes. That planned writes pass it, and stay within the time being planned. That it's given the right finished plan. |
 | The leave file | Each time that a write is sent, or sent again, the file has passed its check for changes since the request before. | That the check notices a change, and that no wait comes between it and the write. |
 | Who is on call | It's the newest override that applies. | Whose turn it is in a rotation. |
-| Who is chosen | New cover, named or not, only replaces a rotation's turn whose person is on leave or has both roles. A new substitute is in a rotation, and isn't on leave, busy or in the other role at any moment of their cover. Without a cap, a turn only stays with someone on leave if nobody is free. | Who is preferred, and when a busy person's cover passes on. Under a cap, that the plan keeps to it, and leaves no gap that somebody has room for. |
+| Who is chosen | Outside a trade, new cover, named or not, only replaces a rotation's turn whose person is on leave or has both roles. A new substitute is in a rotation, and isn't on leave, busy or in the other role at any moment of their cover. Without a cap, a turn only stays with someone on leave if nobody is free. | Who is preferred, and when a busy person's cover passes on. Who takes what in a trade. Under a cap, that the plan keeps to it, and leaves no gap that somebody has room for. |
 | Stand-ins | The stand-in for a swap isn't on leave, busy or in the other role. | That they're in a rotation, and that their time fits the cap. |
 | Named substitutes | Without a cap, the person you name gets your turn, if they're in a rotation and neither on leave nor busy. Where your rows overlap, the last name counts. They may have the other role instead, but only if it's their own, they already had it, or it's a primary that names them too or has nobody else. | Reading and checking the names. That two people who are named for each other's role swap. How much the named person gets under a cap. |
-| Reruns | Once a plan made without a cap is carried out, a later plan changes nobody's duty in the time that the first one planned, whatever its options. The rotations, the overrides entered by hand and the leave file have to be as they were. | That such a rerun sends no writes. A rerun after a plan made with a cap. That emptying a `substitute` cell moves no cover, unless an earlier row names someone for the same time. |
+| Reruns | Once a plan made without a cap is carried out, a later plan changes nobody's duty in the time that the first one planned, whatever its options. The rotations, the overrides entered by hand and the leave file have to be as they were. | That such a rerun finds no trade to make, and sends no writes. A rerun after a plan made with a cap. That emptying a `substitute` cell moves no cover, unless an earlier row names someone for the same time. |
 | Tallies | "Last 90 days" and "Planned" are each person's exact time on call as cover, however many overrides hold it, and no moment is in both. The hours that substitutes are chosen by count no duty twice. | Printing them and their total. That the hours used for choosing leave none out. |
-| Requests | Each one has the method, id and version of the write that was checked. None has the id of an override that was read as entered by hand. (That the server's ids are unique is checked at run time.) | Telling cover by its note, putting an id in a URL, and the JSON that's read and sent. |
+| Requests | Each one has the method, id and version of the write that was checked. None has the id of an override that was read as entered by hand, which leaves out those that end as they start. (That the server's ids are unique is checked at run time.) | Telling cover by its note, putting an id in a URL, and the JSON that's read and sent. |
 
 The proofs take the schedule and the leave as the program has read them, and rely on the server keeping
 to the API above. They don't say that a run finishes.
 
-**That a whole run ends within the cap isn't proved, and has a known bug.** The check counts on the rest
-of the plan being carried out at once. If a run is slow or stopped, someone can stay on old cover for
-longer than planned and end up over the cap. That's listed under "Needs attention", but running it again
-doesn't mend it ([REVIEWS.md](REVIEWS.md), bug 2).
+**That a whole run ends within the cap isn't proved.** The check on each write counts on the rest of the
+plan being carried out. It's tested that no write outside a trade takes anyone over the cap, and every run
+checks the cover that it gave before it finishes.
 
 **Also only tested:**
 
@@ -189,5 +194,6 @@ src/fairness.tests.
 
 With 50 people, two shifts a day and 30 years of leave, a run of 4,000 writes to a local server took
 about 5 seconds. With 11,000 busy rows and `--cap 6` as well, 8,000 writes took about 35. A cap is slow
-if shifts last only a minute or two. When two people who are just under the cap trade cover, a run can
-take minutes or give up ([REVIEWS.md](REVIEWS.md), bug 1).
+if shifts last only a minute or two. Under a cap, adding names to half of those 30 years took about two
+minutes, and three years with a trade every fortnight took under a second. Three people who are minutes
+from the cap, and have to change roles as they trade, can take a few seconds.

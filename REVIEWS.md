@@ -2,7 +2,7 @@
 
 ## 2027-01-08, at cdac85d
 
-Two bugs, both under `--cap`. Neither is fixed yet.
+Two bugs, both under `--cap`. Both have since been fixed.
 
 **Tried,** with the built command and a local server:
 
@@ -89,7 +89,8 @@ I saw each of these, and don't count them as bugs. README.md or NOTES.md names t
 
 ## 2027-01-08, second review, at a11efe0
 
-Three more bugs, numbered on from those above. None is fixed yet.
+Three more bugs, numbered on from those above. Bugs 3 and 5 have since been fixed, and the owner has
+accepted bug 4 as a limit.
 
 **Tried,** with the built command and a local server:
 
