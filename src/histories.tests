@@ -127,3 +127,7 @@ test "runs keep the rules as the named substitutes change too" (seed: u64, has_l
   set_time_limit(120s)
   check_history(seed, has_limits, has_names: true)
 }
+
+test "a swap that adds no hours doesn't wait until its stand-in's room has gone" {
+  check_history(1145, has_limits: true, has_names: true)
+}

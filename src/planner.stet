@@ -3,7 +3,7 @@
 import ./leave { Absence, Leave }
 import ./ledger { Cap }
 import ./routes { Route, can_stand_in, carry_out, new_cover, route, stand_in_cover }
-import ./schedule { Override, Role, Schedule, Span, joined }
+import ./schedule { Override, Role, Schedule, Span, is_swap, joined }
 import ./substitutes { Assignment, people_covering }
 import ./timeline { Slot }
 import ./trades
@@ -241,7 +241,9 @@ fn Search.routes_to(self, outcome: Outcome) -> List<Route> {
     } else {
       stand_ins = outcome.given.filter(cover => cover.span.has(start)).map(cover => cover.person)
       for slot in timeline.survey(@start, @leave, span) {
-        all.push(route(Assignment { slot, planned }, stand_ins))
+        var found = route(Assignment { slot, planned }, stand_ins)
+        if is_swap(current, found.planned) { found.after_swap = @cover_after(found, outcome) }
+        all.push(found)
       }
     }
 
@@ -249,4 +251,17 @@ fn Search.routes_to(self, outcome: Outcome) -> List<Route> {
   }
 
   all
+}
+
+// Returns the cover that a stand-in was given after a swap, if they haven't room for both at once.
+fn Search.cover_after(self, swap: Route, outcome: Outcome) -> List<Override> {
+  (person, goal) = (swap.interim_backup.person, outcome.goal)
+  if ledger.around(goal, swap.span, @cap).reach(person, swap.span) == swap.span.end { return [] }
+  last = outcome.given.find_last_where(cover => cover.span.has(swap.span.start))
+    else panic("the stand-in was given this time")
+  outcome.given[last + 1..].filter(
+    cover => cover.person == person
+      and @cap.is_near(cover.span, swap.span)
+      and goal.duty(cover.role, cover.span.start) == cover.duty()
+  )
 }

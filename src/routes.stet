@@ -5,7 +5,13 @@ import ./substitutes { Assignment, people_covering }
 import ./timeline { Slot }
 
 // How one slot gets to its plan. `interim_backup` is the backup while the primary changes.
-pub data Route { span: Span, current: ByRole<Duty>, interim_backup: Duty, planned: ByRole<Duty> }
+pub data Route {
+  span: Span,
+  current: ByRole<Duty>,
+  interim_backup: Duty,
+  planned: ByRole<Duty>,
+  after_swap: List<Override> = [],  // cover that uses the stand-in's room again
+}
 
 // Puts off giving a role back to its regular, unless a swap or the new cover depends on that.
 pub fn Route.only_adding(self) -> Route {

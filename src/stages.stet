@@ -2,13 +2,13 @@
 // room it needs has gone. They would go on serving that if the run were slow or stopped.
 import ./ledger { Cap, Ledger }
 import ./routes { Route }
-import ./schedule { Duty, Override }
+import ./schedule { Duty, Override, Role, is_swap }
 import ./substitutes { people_covering }
 
 // Passes each stage to `follow`, until all of the new cover is in. Leaves what remains of the
 // routes. `served` has the cover from before they begin.
 pub fn for_each(edit all: List<Route>, served: Ledger, follow: fn([Route])) {
-  var waiting = routes.new_cover(all)
+  var waiting = in_pieces(all)
   if not admit(edit waiting, all, served).is_empty() {
     // Cover that's no longer needed goes first, before any more of it is served.
     additions = routes.stand_in_cover(all) + routes.new_cover(all)
@@ -31,6 +31,20 @@ pub fn for_each(edit all: List<Route>, served: Ledger, follow: fn([Route])) {
   follow(next_stage(edit all, each => each.only_adding()))
 }
 
+// Returns the new cover, with any that has to follow a swap cut off from the rest of its stretch.
+fn in_pieces(all: [Route]) -> List<Override> {
+  later = after_swaps(all)
+  Role.all.flat_map(
+    role => all
+      .chunks_by(each => later.any(cover => cover.applies(role, each.span.start)))
+      .flat_map(run => routes.new_cover(run).filter(cover => cover.role == role))
+  )
+}
+
+fn after_swaps(all: [Route]) -> List<Override> {
+  all.filter(each => is_swap(each.current, each.planned)).flat_map(each => each.after_swap)
+}
+
 fn next_stage(edit all: List<Route>, step: fn(Route) -> Route) -> List<Route> {
   stage = all.map(step)
   for i, edit each in all { each.advance(stage[i]) }
@@ -44,14 +58,25 @@ fn admit(edit waiting: List<Override>, all: [Route], take held: Ledger) -> List<
     for person in people_covering(each.current) { held.add(person, each.span) }
   }
 
-  for cover in routes.new_cover(all) {
-    if not waiting.has(cover) { held.add(cover.person, cover.span) }
+  for role in Role.all {
+    for each in all {
+      duty = each.planned.of(role)
+      if duty.source is :cover
+          and duty != each.current.of(role)
+          and not waiting.any(cover => cover.applies(role, each.span.start)) {
+        held.add(duty.person, each.span)
+      }
+    }
   }
 
-  // A stand-in's room is kept for them, since the plan may use it again after the swap.
+  // A stand-in's room is kept for them until the swap is over.
   stand_ins = routes.stand_in_cover(all).filter(cover => not add_if_room(edit held, cover))
   for cover in stand_ins { held.add(cover.person, cover.span) }
-  waiting.retain(cover => not add_if_room(edit held, cover))
+  later = after_swaps(all)
+  waiting.retain(
+    cover => later.any(each => each.applies(cover.role, cover.span.start))
+      or not add_if_room(edit held, cover)
+  )
   stand_ins + waiting
 }
 
@@ -64,7 +89,10 @@ fn add_if_room(edit held: Ledger, cover: Override) -> Bool {
 // In a trade, each stretch waits for the others, so one has to go in before there's room. That's
 // the earliest, so that whatever its person is giving up hasn't begun.
 fn begin_trade(edit waiting: List<Override>, all: [Route], cap: Cap) {
-  waiting.sort_by(cover => cover.span.start)
+  later = after_swaps(all)
+  waiting.sort_by(
+    cover => (later.any(each => each.applies(cover.role, cover.span.start)), cover.span.start)
+  )
   var at = 0
   while not awaited(at, waiting, all, cap).all(other => awaited(other, waiting, all, cap).has(at)) {
     at += 1

@@ -546,7 +546,9 @@ pub fn check_run(world: World, all: [Schedule]) {
       // A named person isn't left free, and nobody ends up with new cover that isn't needed.
       if named_for(world, role, at) is some(person) {
         expect not is_free(world, end, person, at)
-        expect not is_crowded_out(world, start, end, person, at)
+
+        // A run that's finishing a trade shared out the room when it began.
+        if world.unfinished is none { expect not is_crowded_out(world, start, end, person, at) }
       }
 
       other_regular = holder(end, role.other(), at, skips_cover: true)
@@ -703,7 +705,7 @@ test "near the cap, the rules hold in the same 500 teams every time" {
 }
 
 test "a run that plans again finishes its trade, though a fresh plan wouldn't" {
-  check_every_stop(crowded_world(each<u64>(611, 2026, 4592, 6186)))
+  check_every_stop(crowded_world(each<u64>(611, 2026, 4592, 6186, 237_244)))
 }
 
 test "cover that a slow run gave passes on, where it no longer fits" {
