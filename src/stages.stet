@@ -69,9 +69,7 @@ fn admit(edit waiting: List<Override>, all: [Route], take held: Ledger) -> List<
     }
   }
 
-  // A stand-in's room is kept for them until the swap is over.
   stand_ins = routes.stand_in_cover(all).filter(cover => not add_if_room(edit held, cover))
-  for cover in stand_ins { held.add(cover.person, cover.span) }
   later = after_swaps(all)
   waiting.retain(
     cover => later.any(each => each.applies(cover.role, cover.span.start))

@@ -664,6 +664,8 @@ test "room that's left by a swap is used in the same run" {
 
 test "a stand-in's room can be used again once the swap is over" { check_limited(103_612) }
 
+test "one swap doesn't wait for the room of another's stand-in" { check_limited(265_650) }
+
 test "with names, a run keeps the rules, and so does a rerun from wherever it stopped" (seed: u64) {
   check_every_stop(named_world(seed))
 }
