@@ -372,8 +372,8 @@ fn last_hour(schedule: Schedule) -> Int {
   schedule.overrides.map(each => (each.span.end - hour(0)) / 1h).max() else first_hour
 }
 
-// Whether one write, which took `before` to `after` on the way to `goal`, kept all of the rules
-// but 4.
+// Whether one write, which took `before` to `after` on the way to `goal`, kept rules 1 to 3 and
+// 5 to 7.
 pub fn keeps_rules(world: World, before: Schedule, after: Schedule, goal: Schedule) -> Bool {
   if before.overrides.filter(each => not each.is_cover)
       != after.overrides.filter(each => not each.is_cover) {
