@@ -276,8 +276,12 @@ data Outcome {
 }
 
 // Runs the command on these rows. A dry run has to show the same, and a rerun has to write nothing.
-fn outcome_of(rows: Str, options: Str = "", more_columns: Str = "") -> Outcome {
-  write_file("leave.csv", "person,first_day,last_day,status{more_columns}\n{rows}")
+fn outcome_of(
+  rows: Str,
+  options: Str = "",
+  header: Str = "person,first_day,last_day,status",
+) -> Outcome {
+  write_file("leave.csv", "{header}\n{rows}")
   writes_before = Peers.writes
   preview = run_command("leave.csv --dry-run {options}")
   run = run_command("leave.csv {options}")
@@ -400,6 +404,74 @@ test "the cap is a whole number of hours from 1 to 168" {
   })
 }
 
+test "the rest is at most 2,160 hours, and the days at most 36,600" {
+  scenarios.run(main, autostart: false, scene: () => {
+    approve([("bob", 1, 7)])
+    for (options, blamed) in [
+      ("--rest 2160 --days 36600", "PAGER_URL"),
+      ("--rest 2161", "--rest"),
+      ("--days 36601", "--days"),
+    ] {
+      run = run_command("leave.csv {options}")
+      expect run.exit_code == 2 and run.stdout == "" and run.stderr.contains(blamed)
+    }
+  })
+}
+
+test "the help lists every option" {
+  scenarios.run(main, autostart: false, scene: () => {
+    run = run_command("--help")
+    expect run.exit_code == 0
+    expect run.stdout == """
+      usage: leave-cover [options] LEAVE_FILE
+      Turns approved leave into on-call cover, on the paging server at PAGER_URL.
+        LEAVE_FILE    a CSV file of person, first_day, last_day, status and perhaps substitute
+        --dry-run     show what would change, and change nothing
+        --days N      plan this many days ahead (1 to 36600) (90 by default)
+        --rest HOURS  hours off call that a substitute should have before and after (0 to 2160) (12 by default)
+        --cap HOURS   the most hours of cover to give anyone in any 168 hours in a row (1 to 168)
+        -h, --help
+
+      """
+  })
+}
+
+test "a break is enough if it's as long as the rest that's asked for" {
+  in_berlin(() => {
+    // Cat's own week begins 9 hours after this leave ends.
+    (options, person) = each(("--rest 9", "cat"), ("--rest 10", "dan"), ("", "dan"))
+    expect named_outcome("bob,2027-02-01,2027-02-07,approved,", options)
+      == Outcome { changes: ["Add {person} as primary, Mon 01 09:00 to Mon 08 00:00"] }
+  })
+}
+
+test "a canceled row doesn't undo an approved one for the same days" {
+  in_berlin(() => {
+    rows = "bob,2027-02-01,2027-02-05,approved,\nbob,2027-02-01,2027-02-05,canceled,"
+    expect named_outcome(rows)
+      == Outcome { changes: ["Add cat as primary, Mon 01 09:00 to Sat 06 00:00"] }
+  })
+}
+
+test "columns are found by their exact headings, in any order" {
+  in_berlin(() => {
+    (header, rows, person) = each(
+      (
+        "status,substitute,last_day,first_day,person",
+        "approved,eve,2027-02-05,2027-02-01,bob",
+        "eve",
+      ),
+      (
+        "person,first_day,last_day,status,Substitute,reason",
+        "bob,2027-02-01,2027-02-05,approved,eve,ski",
+        "cat",
+      ),
+    )
+    expect outcome_of(rows, header: header)
+      == Outcome { changes: ["Add {person} as primary, Mon 01 09:00 to Sat 06 00:00"] }
+  })
+}
+
 test "a cap shares out a gap, and a lower one takes nothing away" {
   in_berlin(() => {
     rows = "bob,2027-02-01,2027-02-07,approved"
@@ -468,7 +540,7 @@ test "if a substitute takes leave and the rest are at the cap, the pager goes ba
 const named_header = "person,first_day,last_day,status,substitute\n"
 
 fn named_outcome(rows: Str, options: Str = "") -> Outcome {
-  outcome_of(rows, options, more_columns: ",substitute")
+  outcome_of(rows, options, named_header.trim())
 }
 
 test "the substitute is a column, and not an option" {
@@ -536,6 +608,15 @@ test "cover passes to whoever is named, and stays when the cell is emptied" {
     expect named_outcome("{leave}fay")
       == Outcome { changes: ["Add fay {cover}", "Remove eve {cover}"] }
     expect named_outcome(leave) == Outcome {}
+  })
+}
+
+test "emptying a cell passes its cover to whoever an earlier row names" {
+  in_berlin(() => {
+    rows = "bob,2027-02-01,2027-02-05,approved,eve\nbob,2027-02-03 18:00,2027-02-03,approved,"
+    cover = "as primary, Wed 03 18:00 to Thu 04 00:00"
+    expect named_outcome("{rows}fay").exit_code == 0
+    expect named_outcome(rows) == Outcome { changes: ["Add eve {cover}", "Remove fay {cover}"] }
   })
 }
 
