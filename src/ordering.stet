@@ -5,7 +5,8 @@
 // they're about to become primary. Then the primary changes, and then the rest of the backup.
 import ./leave { Leave }
 import ./ledger { Cap }
-import ./planner { Unfinished }
+import ./planner
+import ./resuming { Unfinished }
 import ./routes { Route }
 import ./schedule { Duty, Override, Role, Schedule, Span, Write, joined }
 import ./stages

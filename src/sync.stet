@@ -6,7 +6,7 @@ import ./leave { Leave }
 import ./ledger { Cap, Ledger }
 import ./ordering
 import ./pager { Pager, Snapshot }
-import ./planner { Unfinished }
+import ./resuming { Unfinished }
 import ./report { Summary }
 import ./rules
 import ./schedule { Override, Schedule, Span, Write }

@@ -6,7 +6,7 @@ import zone
 import ./leave { Absence, Leave }
 import ./ledger { Cap, Ledger }
 import ./ordering
-import ./planner { Unfinished }
+import ./resuming { Unfinished }
 import ./report
 import ./rules
 import ./samples { hour, hours }

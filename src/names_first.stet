@@ -1,0 +1,116 @@
+// One rule of a plan under a cap: the room that the plan frees for someone goes to the cover that
+// they're named for, ahead of any other.
+import ./ledger
+import ./routes { Route, can_stand_in, carry_out, new_cover }
+import ./schedule { Override, Role, Schedule, Span, joined }
+import ./search { Outcome, Search }
+import ./substitutes { people_covering }
+import ./timeline
+
+// Guesses at what a plan frees can go in circles, or a minute at a time. After this many, each one
+// only drops cover from the one before.
+const max_fresh_guesses = 6
+
+// Cover that's taken back is handed out again, and may crowd out a name again. After this many
+// times, the plan stands as it is.
+const max_take_backs = 6
+
+// Gives the room that a plan frees to named cover first. Which cover passes on is only known at the
+// end, so this supposes that all that's due to will, and starts again with whatever really did.
+pub fn propose(search: Search) -> Outcome {
+  // A rerun always stops here, and so can't come on a different plan.
+  plain = search.run(Outcome { goal: search.start })
+  naming = search.leave.absences.filter(absence => absence.substitute is not none)
+  if naming.is_empty() or plain.given.is_empty() { return plain }
+
+  var due = List<Override>()
+  for slot in timeline.survey(search.start, search.leave, search.window) {
+    for role in Role.all {
+      person = slot.current.of(role).person
+      if substitutes.is_due_to_pass(slot, role, search.team)
+          and naming.any(
+            row => search.cap.is_near(row.span, slot.span) and row.substitute == person
+          ) {
+        due.push(Override { role, person, span: slot.span, is_cover: true })
+      }
+    }
+  }
+
+  if due.all(cover => parts_gone(cover, plain.goal).is_empty()) { return plain }
+
+  var freed = copy due, tries = 0
+  loop {
+    outcome = search.run(Outcome { goal: search.start }, freed)
+    tries += 1
+    gone = if tries < max_fresh_guesses {
+      due.flat_map(cover => parts_gone(cover, outcome.goal))
+    } else {
+      freed.filter(cover => parts_gone(cover, outcome.goal) == [cover])
+    }
+
+    if gone == freed { return uncrowded(search, outcome) }
+    freed = gone
+  }
+}
+
+// If a plan freed more than it supposed, some of that room may have gone to unnamed cover. This
+// takes that back from anyone whose named cover it crowds out.
+fn uncrowded(search: Search, take outcome: Outcome) -> Outcome {
+  for _ in 0..max_take_backs {
+    all = search.routes_to(outcome)
+    spare = spare_cover(search, all)
+    person = crowded_out(search, outcome.goal, spare) else break
+    theirs = spare.filter(cover => cover.person == person)
+    carry_out(edit outcome.goal, all.map(each => each.without(theirs)))
+    outcome = search.run(outcome)
+  }
+
+  outcome
+}
+
+// Returns the new cover that isn't named, and that could be left as it was at the start.
+fn spare_cover(search: Search, all: [Route]) -> List<Override> {
+  var held = ledger.around(search.start, search.window, search.cap), spare = List<Override>()
+  for cover in new_cover(all) { held.add(cover.person, cover.span) }
+  regulars = search.start.without_cover()
+  for each in all {
+    for cover in new_cover([each]) {
+      (was, at) = (each.current.of(cover.role), each.span.start)
+      is_named =
+        search.leave.substitute_for(regulars.duty(cover.role, at).person, at) == cover.person
+      had_to_pass = was.person == each.planned.of(cover.role.other()).person
+        or (was.source is :cover and held.is_over(was.person, each.span))
+      if not is_named and not had_to_pass { spare.push(cover) }
+    }
+  }
+
+  spare
+}
+
+// Returns someone who would have room for more named cover, but for their `spare` cover.
+fn crowded_out(search: Search, goal: Schedule, spare: [Override]) -> Text? {
+  var held = ledger.around(goal, search.window, search.cap)
+  for cover in spare { held.remove(cover.person, cover.span) }
+  for slot in timeline.survey(goal, search.leave, search.window) {
+    for role in Role.all {
+      person = substitutes.first_choice(slot, role, search.team) else continue
+      if can_stand_in(slot, person) and held.first_room([person], slot.span) < slot.span.end {
+        return person
+      }
+    }
+  }
+
+  none
+}
+
+// Returns the parts of some cover in which `goal` doesn't have its person covering.
+fn parts_gone(cover: Override, goal: Schedule) -> List<Override> {
+  var parts = List<Span>(), start = cover.span.start
+  while start < cover.span.end {
+    end = min(goal.next_change(start), cover.span.end)
+    if not people_covering(goal.duties(start)).has(cover.person) { parts.push(Span { start, end }) }
+    start = end
+  }
+
+  joined(parts).map(span => Override { ..cover, span })
+}
