@@ -1,9 +1,10 @@
 // One rule of a plan under a cap: the room that the plan frees for someone goes to the cover that
 // they're named for, ahead of any other.
+import ./leave { Absence }
 import ./ledger
 import ./routes { Route, can_stand_in, carry_out, new_cover }
 import ./schedule { Override, Role, Schedule, Span, joined }
-import ./search { Outcome, Search }
+import ./search { Proposal, Search }
 import ./substitutes { people_covering }
 import ./timeline
 
@@ -15,14 +16,25 @@ const max_fresh_guesses = 6
 // times, the plan stands as it is.
 const max_take_backs = 6
 
-// Gives the room that a plan frees to named cover first. Which cover passes on is only known at the
-// end, so this supposes that all that's due to will, and starts again with whatever really did.
-pub fn propose(search: Search) -> Outcome {
-  // A rerun always stops here, and so can't come on a different plan.
-  plain = search.run(Outcome { goal: search.start })
+// Searches from the start. Cover counts toward its holder's cap until it has passed on, so a plain
+// search can pass over their name for want of room, and then give that room to other cover.
+pub fn propose(search: Search) -> Proposal {
+  plain = search.complete(Proposal { goal: search.start })
   naming = search.leave.absences.filter(absence => absence.substitute is not none)
-  if naming.is_empty() or plain.given.is_empty() { return plain }
 
+  // A rerun always stops here, and so can't come on a different plan.
+  if naming.is_empty() or plain.handed_out.is_empty() { return plain }
+
+  due = due_to_pass(search, naming)
+  if due.all(cover => parts_gone(cover, plain.goal).is_empty()) { return plain }
+  uncrowded(search, with_freed_room(search, due))
+}
+
+// ## Giving names the room in advance
+
+// Returns the cover that's due to pass on, and whose room its holder may need for one of the rows
+// that name them.
+fn due_to_pass(search: Search, naming: [Absence]) -> List<Override> {
   var due = List<Override>()
   for slot in timeline.survey(search.start, search.leave, search.window) {
     for role in Role.all {
@@ -36,44 +48,63 @@ pub fn propose(search: Search) -> Outcome {
     }
   }
 
-  if due.all(cover => parts_gone(cover, plain.goal).is_empty()) { return plain }
+  due
+}
 
-  var freed = copy due, tries = 0
+// Which cover passes on is only known at the end of a search. So this guesses that all that's `due`
+// will, and searches again with whatever really did, until a guess is right. That ends, since the
+// later guesses only get shorter.
+fn with_freed_room(search: Search, due: [Override]) -> Proposal {
+  var freed = copy due, guesses = 0
   loop {
-    outcome = search.run(Outcome { goal: search.start }, freed)
-    tries += 1
-    gone = if tries < max_fresh_guesses {
-      due.flat_map(cover => parts_gone(cover, outcome.goal))
+    proposal = search.complete(Proposal { goal: search.start }, freed)
+    guesses += 1
+    gone = if guesses < max_fresh_guesses {
+      due.flat_map(cover => parts_gone(cover, proposal.goal))
     } else {
-      freed.filter(cover => parts_gone(cover, outcome.goal) == [cover])
+      freed.filter(cover => parts_gone(cover, proposal.goal) == [cover])
     }
 
-    if gone == freed { return uncrowded(search, outcome) }
+    if gone == freed { return proposal }
     freed = gone
   }
 }
 
-// If a plan freed more than it supposed, some of that room may have gone to unnamed cover. This
-// takes that back from anyone whose named cover it crowds out.
-fn uncrowded(search: Search, take outcome: Outcome) -> Outcome {
-  for _ in 0..max_take_backs {
-    all = search.routes_to(outcome)
-    spare = spare_cover(search, all)
-    person = crowded_out(search, outcome.goal, spare) else break
-    theirs = spare.filter(cover => cover.person == person)
-    carry_out(edit outcome.goal, all.map(each => each.without(theirs)))
-    outcome = search.run(outcome)
+// Returns the parts of some cover in which `goal` doesn't have its person covering.
+fn parts_gone(cover: Override, goal: Schedule) -> List<Override> {
+  var parts = List<Span>(), start = cover.span.start
+  while start < cover.span.end {
+    end = min(goal.next_change(start), cover.span.end)
+    if not people_covering(goal.duties(start)).has(cover.person) { parts.push(Span { start, end }) }
+    start = end
   }
 
-  outcome
+  joined(parts).map(span => Override { ..cover, span })
+}
+
+// ## Taking back room that went to other cover
+
+// If a plan freed more than was guessed, some of that room may have gone to unnamed cover. This
+// takes that back from anyone whose named cover it crowds out.
+fn uncrowded(search: Search, take proposal: Proposal) -> Proposal {
+  for _ in 0..max_take_backs {
+    routes = search.routes_to(proposal)
+    spare = spare_cover(search, routes)
+    person = crowded_out(search, proposal.goal, spare) else break
+    theirs = spare.filter(cover => cover.person == person)
+    carry_out(edit proposal.goal, routes.map(each => each.without(theirs)))
+    proposal = search.complete(proposal)
+  }
+
+  proposal
 }
 
 // Returns the new cover that isn't named, and that could be left as it was at the start.
-fn spare_cover(search: Search, all: [Route]) -> List<Override> {
+fn spare_cover(search: Search, routes: [Route]) -> List<Override> {
   var held = ledger.around(search.start, search.window, search.cap), spare = List<Override>()
-  for cover in new_cover(all) { held.add(cover.person, cover.span) }
+  for cover in new_cover(routes) { held.add(cover.person, cover.span) }
   regulars = search.start.without_cover()
-  for each in all {
+  for each in routes {
     for cover in new_cover([each]) {
       (was, at) = (each.current.of(cover.role), each.span.start)
       is_named =
@@ -101,16 +132,4 @@ fn crowded_out(search: Search, goal: Schedule, spare: [Override]) -> Text? {
   }
 
   none
-}
-
-// Returns the parts of some cover in which `goal` doesn't have its person covering.
-fn parts_gone(cover: Override, goal: Schedule) -> List<Override> {
-  var parts = List<Span>(), start = cover.span.start
-  while start < cover.span.end {
-    end = min(goal.next_change(start), cover.span.end)
-    if not people_covering(goal.duties(start)).has(cover.person) { parts.push(Span { start, end }) }
-    start = end
-  }
-
-  joined(parts).map(span => Override { ..cover, span })
 }

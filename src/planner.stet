@@ -1,5 +1,11 @@
-// Works out where each slot should end up. That takes one pass without a cap, and a search with
-// one.
+// Works out where each slot should end up. Without a cap, that's one call of `substitutes.assign`.
+//
+// Under a cap, it's a search, and only where the search ends is written:
+// - search.stet repeats `assign` in rounds, until nothing more can change.
+// - trades.stet finds the cover that people can only pass to each other all at once. A round makes
+//   either trades or other changes.
+// - names_first.stet searches again, if the plan frees room that named cover may need.
+// - resuming.stet goes on from the last plan instead, if a run is halfway through a trade.
 import ./leave { Leave }
 import ./ledger { Cap }
 import ./names_first
@@ -22,11 +28,9 @@ pub fn plan(
   limit =
     cap else return substitutes.assign(schedule, leave, window, rest).map(each => route(each, team))
 
-  var search = Search { start: schedule, leave, window, rest, cap: limit, team }
-  earlier = unfinished else return search.routes_to(names_first.propose(search))
-  outcome = resuming.propose(search, earlier.goal) else names_first.propose(search)
-
-  // What the run gave but no longer fits passes on if it can, just as if its holder were busy.
-  search.leave.busy += resuming.excess(search, outcome.goal, earlier.given)
-  search.routes_to(search.run(outcome))
+  search = Search { start: schedule, leave, window, rest, cap: limit, team }
+  match unfinished {
+    some(earlier) => resuming.finish_trade(search, earlier)
+    none => search.routes_to(names_first.propose(search))
+  }
 }

@@ -1,14 +1,23 @@
-// The rounds in which a plan under a cap is found, and the routes that lead to where they end.
+// Finds a plan under a cap. Cover that passes on leaves its old holder with room for more, so the
+// search goes in rounds, each of which starts from the schedule that the last one left.
+//
+// The rounds end because each one but the last moves some time in a role along this list, and none
+// moves any back:
+// 1. with a substitute who has to give it up
+// 2. with a regular who needs cover
+// 3. with a substitute who can keep it
+// 4. with the named substitute, or a regular who needs no cover
+//
+// That isn't proved, and a round may move as little as a minute.
 import ./leave { Leave }
-import ./ledger { Cap }
-import ./routes { Route, carry_out, new_cover, route, stand_in_cover }
+import ./ledger { Cap, Ledger }
+import ./routes { Route, carry_out, new_cover, route, stand_in_cover, with_stand_ins }
 import ./schedule { Override, Schedule, Span, is_swap }
 import ./substitutes { Assignment }
 import ./timeline
 import ./trades
 
-// Under a cap, cover that passes on leaves its old holder with room for more, so a plan takes
-// several rounds. Only where they end up is written.
+// What stays the same in every round. `start` is the schedule as the server has it.
 pub data Search {
   start: Schedule,
   leave: Leave,
@@ -18,81 +27,102 @@ pub data Search {
   team: List<Text>,
 }
 
-// `given` is all of the cover that was handed out on the way to `goal`.
-pub data Outcome { goal: Schedule, given: List<Override> = [] }
+// How far a search has got: its goal so far, and all of the cover that it handed out on the way.
+pub data Proposal { goal: Schedule, handed_out: List<Override> = [] }
 
 // Trades go ahead of other cover in this many rounds, and then wait until nothing else changes.
 // Otherwise they could win the rest of the plan's room a minute at a time.
 const max_early_trades = 6
 
-// Hands out cover until nobody can take any more, and only then gives any role back to its regular.
-pub fn Search.run(self, take outcome: Outcome, freed: [Override] = []) -> Outcome {
-  var trades_made = 0
+// Takes rounds until nothing more can change. `freed` is as for `substitutes.assign`.
+pub fn Search.complete(self, take proposal: Proposal, freed: [Override] = []) -> Proposal {
+  var trading_rounds = 0
   loop {
-    assignments = substitutes.assign(outcome.goal, @leave, @window, @rest, @cap, freed)
-    var held = ledger.within(@start, timeline.history(@window), @cap)
-    for each in assignments {
-      for person in substitutes.people_kept(each.slot, @team) { held.add(person, each.slot.span) }
+    round = @next_round(proposal.goal, freed)
+    changes_nothing = round.routes.all(each => each.planned == each.current)
+    may_trade = changes_nothing or trading_rounds < max_early_trades
+    if may_trade and @make_trades(edit proposal, round) {
+      trading_rounds += 1
+    } else if changes_nothing {
+      return proposal
+    } else {
+      proposal.follow(round.routes)
     }
+  }
+}
 
-    all = routes.with_stand_ins(assignments, @team, held)
-    is_settled = all.all(each => each.planned == each.current)
+// What one round could do without a trade. `kept` has the cover that the cap counts before that.
+data Round { assignments: List<Assignment>, routes: List<Route>, kept: Ledger }
 
-    if is_settled or trades_made < max_early_trades {
-      traded = trades.find(assignments, @leave, @team, held)
-      if not traded.is_empty() {
-        trades_made += 1
-        outcome.goal.overrides += traded
-        outcome.given += traded
-        carry_out(edit outcome.goal, @routes_to(outcome))  // This joins up the parts.
-        continue
-      }
-    }
+fn Search.next_round(self, goal: Schedule, freed: [Override]) -> Round {
+  assignments = substitutes.assign(goal, @leave, @window, @rest, @cap, freed)
+  var kept = ledger.within(@start, timeline.history(@window), @cap)
+  for each in assignments {
+    for person in substitutes.people_kept(each.slot, @team) { kept.add(person, each.slot.span) }
+  }
 
-    if is_settled { return outcome }
-    given = stand_in_cover(all) + new_cover(all)
-    carry_out(
-      edit outcome.goal,
-      if given.is_empty() { all } else { all.map(each => each.only_adding()) },
-    )
-    outcome.given += given
+  routes = with_stand_ins(assignments, @team, kept)
+  Round { assignments, routes, kept }
+}
+
+// Returns whether there were any to make.
+fn Search.make_trades(self, edit proposal: Proposal, round: Round) -> Bool {
+  traded = trades.find(round.assignments, @leave, @team, round.kept)
+  if traded.is_empty() { return false }
+
+  proposal.goal.overrides += traded
+  proposal.handed_out += traded
+  carry_out(edit proposal.goal, @routes_to(proposal))  // This joins up the parts.
+  true
+}
+
+// Roles only go back to their regulars once there's no more cover to hand out, since a later round
+// may still find someone with room for them.
+fn Proposal.follow(edit self, routes: [Route]) {
+  cover = stand_in_cover(routes) + new_cover(routes)
+  if cover.is_empty() {
+    carry_out(edit @goal, routes)
+  } else {
+    carry_out(edit @goal, routes.map(each => each.only_adding()))
+    @handed_out += cover
   }
 }
 
 // Returns routes that go straight to the goal. A swap's stand-in is someone who had that time on
 // the way there, and so has room for it.
-pub fn Search.routes_to(self, outcome: Outcome) -> List<Route> {
-  on_the_way = Schedule { rotations: @start.rotations, overrides: outcome.given }
-  var all = List<Route>(), start = @window.start
+pub fn Search.routes_to(self, proposal: Proposal) -> List<Route> {
+  on_the_way = Schedule { rotations: @start.rotations, overrides: proposal.handed_out }
+  var routes = List<Route>(), start = @window.start
   while start < @window.end {
-    next = min(@start.next_change(start), outcome.goal.next_change(start))
+    next = min(@start.next_change(start), proposal.goal.next_change(start))
     span = Span { start, end: min(@window.end, min(next, on_the_way.next_change(start))) }
-    (current, planned) = (@start.duties(start), outcome.goal.duties(start))
+    (current, planned) = (@start.duties(start), proposal.goal.duties(start))
     if planned == current {
       // Most of the time is like this, and a survey of the leave is slow.
-      all.push(Route { span, current, interim_backup: current.backup, planned })
+      routes.push(Route { span, current, interim_backup: current.backup, planned })
     } else {
-      stand_ins = outcome.given.filter(cover => cover.span.has(start)).map(cover => cover.person)
+      stand_ins =
+        proposal.handed_out.filter(cover => cover.span.has(start)).map(cover => cover.person)
       for slot in timeline.survey(@start, @leave, span) {
         var found = route(Assignment { slot, planned }, stand_ins)
-        if is_swap(current, found.planned) { found.after_swap = @cover_after(found, outcome) }
-        all.push(found)
+        if is_swap(current, found.planned) { found.after_swap = @cover_after(found, proposal) }
+        routes.push(found)
       }
     }
 
     start = span.end
   }
 
-  all
+  routes
 }
 
 // Returns the cover that a stand-in was given after a swap, if they haven't room for both at once.
-fn Search.cover_after(self, swap: Route, outcome: Outcome) -> List<Override> {
-  (person, goal) = (swap.interim_backup.person, outcome.goal)
+fn Search.cover_after(self, swap: Route, proposal: Proposal) -> List<Override> {
+  (person, goal) = (swap.interim_backup.person, proposal.goal)
   if ledger.around(goal, swap.span, @cap).reach(person, swap.span) == swap.span.end { return [] }
-  last = outcome.given.find_last_where(cover => cover.span.has(swap.span.start))
+  last = proposal.handed_out.find_last_where(cover => cover.span.has(swap.span.start))
     else panic("the stand-in was given this time")
-  outcome.given[last + 1..].filter(
+  proposal.handed_out[last + 1..].filter(
     cover => cover.person == person
       and @cap.is_near(cover.span, swap.span)
       and goal.duty(cover.role, cover.span.start) == cover.duty()
