@@ -6,7 +6,7 @@
 import ./leave { Leave }
 import ./ledger { Cap }
 import ./planner
-import ./resuming { Unfinished }
+import ./resuming { Progress }
 import ./routes { Route }
 import ./schedule { Duty, Override, Role, Schedule, Span, Write, joined }
 import ./stages
@@ -19,10 +19,10 @@ pub fn writes(
   window: Span,
   rest: Duration,
   cap: Cap?,
-  unfinished: Unfinished? = none,
+  resume_from: Progress? = none,
 ) -> List<Write> {
   var editor = Editor { schedule, now: window.start }
-  var all = planner.plan(schedule, leave, window, rest, cap, unfinished)
+  var all = planner.plan(schedule, leave, window, rest, cap, resume_from)
   if cap is some(limit) {
     editor.stretches = routes.new_cover(all)
     served = ledger.within(schedule, timeline.history(window), limit)

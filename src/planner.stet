@@ -9,28 +9,29 @@
 import ./leave { Leave }
 import ./ledger { Cap }
 import ./names_first
-import ./resuming { Unfinished }
+import ./resuming { Progress }
 import ./routes { Route, route }
 import ./schedule { Schedule, Span }
 import ./search { Search }
 import ./substitutes
 
-// Returns routes that fill `window`, in order.
+// Returns routes that fill `window`, in order. `resume_from` is only for a run that's halfway
+// through a trade.
 pub fn plan(
   schedule: Schedule,
   leave: Leave,
   window: Span,
   rest: Duration,
   cap: Cap?,
-  unfinished: Unfinished?,
+  resume_from: Progress?,
 ) -> List<Route> {
   team = schedule.team()
   limit =
     cap else return substitutes.assign(schedule, leave, window, rest).map(each => route(each, team))
 
   search = Search { start: schedule, leave, window, rest, cap: limit, team }
-  match unfinished {
-    some(earlier) => resuming.finish_trade(search, earlier)
+  match resume_from {
+    some(progress) => resuming.finish_trade(search, progress)
     none => search.routes_to(names_first.propose(search))
   }
 }

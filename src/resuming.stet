@@ -1,22 +1,50 @@
 // Planning again halfway through a trade, as a run does after a lost reply or once the clock has
 // moved on.
 import ./leave { Absence }
-import ./ledger
+import ./ledger { Cap }
 import ./names_first
 import ./routes { Route, carry_out, new_cover }
-import ./schedule { Override, Schedule, Span }
+import ./schedule { Override, Schedule, Span, Write }
 import ./search { Proposal, Search }
 
-// What a run knows when it plans again halfway through a trade: the goal of its last plan, and the
-// cover that it has given.
-pub data Unfinished { goal: Schedule, given: List<Override> }
+// What a run remembers of its plans so far: the goal of the last one, and the new cover in all of
+// them, whether or not that reached the server.
+pub data Progress { goal: Schedule, given: List<Override> }
+
+// Returns the progress once a run has planned the `writes` that take `start` to `goal`.
+pub fn after_plan(
+  earlier: Progress?,
+  start: Schedule,
+  writes: [Write],
+  take goal: Schedule,
+) -> Progress {
+  var given = List<Override>()
+  if earlier is some(progress) { given += progress.given }
+  for write in writes {
+    if write is :add(cover) and not start.has_in_effect(cover) { given.push(cover) }
+  }
+
+  Progress { goal, given }
+}
+
+// Returns someone who holds cover that this run gave them, and is over the cap with it. That means
+// that a trade is only half made.
+pub fn taken_over_cap(progress: Progress?, schedule: Schedule, cap: Cap?) -> Text? {
+  given = try progress?.given
+  start = try given.map(cover => cover.span.start).min()
+  end = try given.map(cover => cover.span.end).max()
+  held = ledger.around(schedule, Span { start, end }, try cap)
+  given.first_where(
+    cover => held.is_over(cover.person, cover.span) and schedule.has_in_effect(cover)
+  )?.person
+}
 
 // Returns routes that finish the trade if they can, and pass on whatever no longer fits the cap.
-pub fn finish_trade(take search: Search, earlier: Unfinished) -> List<Route> {
-  proposal = toward_goal(search, earlier.goal) else names_first.propose(search)
+pub fn finish_trade(take search: Search, progress: Progress) -> List<Route> {
+  proposal = toward_goal(search, progress.goal) else names_first.propose(search)
 
   // What the run gave but no longer fits passes on if it can, just as if its holder were busy.
-  search.leave.busy += excess(search, proposal.goal, earlier.given)
+  search.leave.busy += excess(search, proposal.goal, progress.given)
   search.routes_to(search.complete(proposal))
 }
 
@@ -45,11 +73,11 @@ fn toward_goal(search: Search, earlier: Schedule) -> Proposal? {
 
 // Returns the end of any `given` cover that's still to come, from where it passes the cap.
 fn excess(search: Search, goal: Schedule, given: [Override]) -> List<Absence> {
+  now = search.window.start
   var held = ledger.around(goal, search.window, search.cap), found = List<Absence>()
-  for cover in given.filter(each => each.span.end > search.window.start) {
-    (person, span) =
-      (cover.person, Span { ..cover.span, start: max(cover.span.start, search.window.start) })
-    if goal.duty(cover.role, span.start) != cover.duty() or not held.is_over(person, span) {
+  for cover in given.filter(each => each.span.end > now) {
+    (person, span) = (cover.person, Span { ..cover.span, start: max(cover.span.start, now) })
+    if not goal.has_in_effect(Override { ..cover, span }) or not held.is_over(person, span) {
       continue
     }
 

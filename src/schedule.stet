@@ -120,6 +120,11 @@ pub fn Schedule.duties(self, time: Moment) -> ByRole<Duty> {
   ByRole { primary: @duty(:primary, time), backup: @duty(:backup, time) }
 }
 
+// Whether some cover's person is on call as cover in its role, at the moment that it starts.
+pub fn Schedule.has_in_effect(self, cover: Override) -> Bool {
+  @duty(cover.role, cover.span.start) == cover.duty()
+}
+
 // Whether one person is both primary and backup.
 pub fn is_clash(duties: ByRole<Duty>) -> Bool { duties.primary.person == duties.backup.person }
 

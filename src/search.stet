@@ -125,6 +125,6 @@ fn Search.cover_after(self, swap: Route, proposal: Proposal) -> List<Override> {
   proposal.handed_out[last + 1..].filter(
     cover => cover.person == person
       and @cap.is_near(cover.span, swap.span)
-      and goal.duty(cover.role, cover.span.start) == cover.duty()
+      and goal.has_in_effect(cover)
   )
 }

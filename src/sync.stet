@@ -6,10 +6,10 @@ import ./leave { Leave }
 import ./ledger { Cap, Ledger }
 import ./ordering
 import ./pager { Pager, Snapshot }
-import ./resuming { Unfinished }
+import ./resuming { Progress }
 import ./report { Summary }
 import ./rules
-import ./schedule { Override, Schedule, Span, Write }
+import ./schedule { Schedule, Span, Write }
 import ./timeline
 
 // What the user asked for.
@@ -24,87 +24,86 @@ pub type Failure =
   | stalled
   | over_cap(Text)
 
-// A run gives up after this many plans in a row that are no shorter than an earlier one.
-const max_stalls = 5
-
 // Makes writes until the server's schedule needs no more, and returns a summary of it.
 //
 // No write is taken as made. After any doubt, the schedule is read and planned again, so a write
 // whose reply was lost is found there and isn't made twice.
 pub fn apply(server: Pager, job: Job) -> Summary {
-  var shortest: Int? = none, stalls = 0, planned_until: Moment? = none
-  var last_goal: Schedule? = none, given = List<Override>()
+  var progress: Progress? = none, planned_until: Moment? = none, stalls = Stalls {}
   loop {
     check_leave(job)
     var snapshot = server.read() catch e { fail Failure.unreadable(e) }
-    overloaded = taken_over_cap(snapshot.schedule, given, job.cap)
-    unfinished = if overloaded is none {
-      none
-    } else {
-      last_goal.map(goal => Unfinished { goal, given })
-    }
-
-    plan = make_plan(snapshot, job, Clock.now(), planned_until, unfinished)
-    planned_until = plan.window.end
+    overloaded = resuming.taken_over_cap(progress, snapshot.schedule, job.cap)
+    resume_from = if overloaded is none { none } else { copy progress }
+    plan = make_plan(snapshot, job, Clock.now(), planned_until, resume_from)
     if plan.writes.is_empty() {
-      check_leave(job)
-      Console.print(if shortest is none { "No changes needed.\n" } else { "" })
-      summary =
-        report.summary(snapshot.schedule, plan.leave, plan.window, snapshot.team_zone, job.cap)
-      person = overloaded else return summary
-      Console.print(summary.text.trim_end())
-      fail Failure.over_cap(person)
+      return finish(snapshot, plan, job, overloaded, is_first_plan: progress is none)
     }
 
-    last_goal = plan.goal
-    for write in plan.writes {
-      if write is :add(cover) and not is_in_effect(cover, snapshot.schedule) { given.push(cover) }
-    }
-
-    if shortest is some(size) and plan.writes.size >= size {
-      stalls += 1
-      if stalls == max_stalls { fail Failure.stalled }
-    } else {
-      shortest = plan.writes.size
-      stalls = 0
-    }
-
-    for write in plan.writes {
-      line = report.change(snapshot.schedule, write, snapshot.team_zone)
-      outcome = checked_write(server, edit snapshot, write, plan, job.leave_file) catch failure {
-        match failure {
-          io.Error(e) => fail Failure.stale_leave(e)
-          error.Error(e) => {
-            if pager.is_refusal(e) { fail Failure.refused(e) }
-            Log.line(
-              "leave-cover: a change wasn't confirmed, so the schedule will be read again: {e}"
-            )
-          }
-        }
-
-        _ = tasks.sleep(1s * (stalls + 1))
-        break
-      }
-
-      if outcome is :too_late { break }
-      Console.print(line)
-    }
+    planned_until = plan.window.end
+    progress = resuming.after_plan(progress, snapshot.schedule, plan.writes, plan.goal)
+    stalls.count_plan(plan.writes.size)
+    send_writes(server, edit snapshot, plan, job, pause: stalls.pause())
   }
 }
 
-// Returns someone who holds cover that this run planned for them, and is over the cap with it. That
-// means that a trade is only half made.
-fn taken_over_cap(schedule: Schedule, given: [Override], cap: Cap?) -> Text? {
-  start = try given.map(cover => cover.span.start).min()
-  end = try given.map(cover => cover.span.end).max()
-  held = ledger.around(schedule, Span { start, end }, try cap)
-  given.first_where(
-    cover => held.is_over(cover.person, cover.span) and is_in_effect(cover, schedule)
-  )?.person
+// Ends a run whose latest plan needs no writes. It fails if the run has left someone `overloaded`.
+fn finish(
+  snapshot: Snapshot,
+  plan: Plan,
+  job: Job,
+  overloaded: Text?,
+  is_first_plan: Bool,
+) -> Summary {
+  check_leave(job)
+  Console.print(if is_first_plan { "No changes needed.\n" } else { "" })
+  summary = report.summary(snapshot.schedule, plan.leave, plan.window, snapshot.team_zone, job.cap)
+  person = overloaded else return summary
+  Console.print(summary.text.trim_end())
+  fail Failure.over_cap(person)
 }
 
-fn is_in_effect(cover: Override, schedule: Schedule) -> Bool {
-  schedule.duty(cover.role, cover.span.start) == cover.duty()
+// A stall is a plan that has no fewer writes than an earlier one.
+data Stalls { fewest_writes: Int? = none, in_a_row: Int = 0 }
+
+const max_stalls = 5
+
+// Fails once the run should give up.
+fn Stalls.count_plan(edit self, writes: Int) {
+  if @fewest_writes is some(fewest) and writes >= fewest {
+    @in_a_row += 1
+    if @in_a_row == max_stalls { fail Failure.stalled }
+  } else {
+    @fewest_writes = writes
+    @in_a_row = 0
+  }
+}
+
+fn Stalls.pause(self) -> Duration { 1s * (@in_a_row + 1) }
+
+// Sends a plan's writes in order, and prints those that are made. It stops at one that's too late,
+// or after a `pause` at one that isn't confirmed.
+fn send_writes(server: Pager, edit snapshot: Snapshot, plan: Plan, job: Job, pause: Duration) {
+  for write in plan.writes {
+    line = report.change(snapshot.schedule, write, snapshot.team_zone)
+    status = checked_write(server, edit snapshot, write, plan, job.leave_file) catch failure {
+      match failure {
+        io.Error(e) => fail Failure.stale_leave(e)
+        error.Error(e) => {
+          if pager.is_refusal(e) { fail Failure.refused(e) }
+          Log.line(
+            "leave-cover: a change wasn't confirmed, so the schedule will be read again: {e}"
+          )
+        }
+      }
+
+      _ = tasks.sleep(pause)
+      return
+    }
+
+    if status is :too_late { return }
+    Console.print(line)
+  }
 }
 
 // With old leave, a run would take a newer run's cover for canceled, and remove it. It doesn't go
@@ -114,7 +113,7 @@ fn check_leave(job: Job) {
 }
 
 // A write is too late if it would change a minute that has passed since it was planned.
-type Outcome = made | too_late
+type WriteStatus = made | too_late
 
 fn checked_write(
   server: Pager,
@@ -122,7 +121,7 @@ fn checked_write(
   write: Write,
   plan: Plan,
   leave_file: leave.File,
-) -> Outcome {
+) -> WriteStatus {
   // However old the plan is, the past is what the clock says for this write.
   claim before Pager.write(_, seen, sent) {
     last current_minute(plan.window.start) returned now
@@ -183,7 +182,7 @@ fn make_plan(
   job: Job,
   now: Moment,
   planned_until: Moment? = none,
-  unfinished: Unfinished? = none,
+  resume_from: Progress? = none,
 ) -> Plan {
   // The check on each write takes the leave, the cap and the plan's own minute from here.
   claim if succeeds {
@@ -207,7 +206,7 @@ fn make_plan(
   ahead = timeline.window(schedule, now, job.days)
   window = Span { ..ahead, end: max(ahead.end, planned_until else ahead.end) }
   check_names(schedule, approved, window.start)
-  writes = ordering.writes(schedule, approved, window, job.rest, job.cap, unfinished)
+  writes = ordering.writes(schedule, approved, window, job.rest, job.cap, resume_from)
   var goal = copy schedule
   for write in writes { goal.apply(write) }
   held = job.cap.map(cap => ledger.around(goal, window, cap))

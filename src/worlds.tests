@@ -6,7 +6,7 @@ import zone
 import ./leave { Absence, Leave }
 import ./ledger { Cap, Ledger }
 import ./ordering
-import ./resuming { Unfinished }
+import ./resuming { Progress }
 import ./report
 import ./rules
 import ./samples { hour, hours }
@@ -25,7 +25,7 @@ pub data World {
   cap: Cap? = none,
   now: Int = 0,
   end: Int = end_hour,
-  unfinished: Unfinished? = none,
+  resume_from: Progress? = none,
 }
 
 // The teams are small and busy, so that clashes, swaps and shortages are all common.
@@ -447,7 +447,7 @@ pub fn plan(world: World, schedule: Schedule) -> List<Write> {
     hours(world.now, world.end),
     world.rest,
     world.cap,
-    world.unfinished,
+    world.resume_from,
   )
 }
 
@@ -548,7 +548,7 @@ pub fn check_run(world: World, all: [Schedule]) {
         expect not is_free(world, end, person, at)
 
         // A run that's finishing a trade shared out the room when it began.
-        if world.unfinished is none { expect not is_crowded_out(world, start, end, person, at) }
+        if world.resume_from is none { expect not is_crowded_out(world, start, end, person, at) }
       }
 
       other_regular = holder(end, role.other(), at, skips_cover: true)
@@ -627,7 +627,7 @@ fn check_going_on(world: World, halfway: Schedule, goal: Schedule) {
       and each.span.start >= hour(world.now)
   )
   for now in world.now..=world.now + 1 {
-    later = World { ..world, now, unfinished: Unfinished { goal, given } }
+    later = World { ..world, now, resume_from: Progress { goal, given } }
     resumed = states(later, halfway)
     check_run(later, resumed)
     end = resumed[resumed.size - 1]
