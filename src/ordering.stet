@@ -7,7 +7,7 @@ import ./leave { Leave }
 import ./ledger { Cap }
 import ./planner
 import ./resuming { Progress }
-import ./routes { Route }
+import ./routes { Route, new_cover }
 import ./schedule { Duty, Override, Role, Schedule, Span, Write, joined }
 import ./stages
 import ./timeline
@@ -22,22 +22,22 @@ pub fn writes(
   resume_from: Progress? = none,
 ) -> List<Write> {
   var editor = Editor { schedule, now: window.start }
-  var all = planner.plan(schedule, leave, window, rest, cap, resume_from)
+  var routes = planner.plan(schedule, leave, window, rest, cap, resume_from)
   if cap is some(limit) {
-    editor.stretches = routes.new_cover(all)
+    editor.stretches = new_cover(routes)
     served = ledger.within(schedule, timeline.history(window), limit)
-    stages.for_each(edit all, served, stage => editor.follow(stage, is_last: false))
+    stages.for_each(edit routes, served, stage => editor.follow(stage, is_last: false))
   }
 
-  editor.follow(all, is_last: true)
+  editor.follow(routes, is_last: true)
   editor.writes
 }
 
 // Who should hold one role in one slot.
-data Goal { span: Span, duty: Duty, is_changing: Bool }
+data Target { span: Span, duty: Duty, is_changing: Bool }
 
-fn Goal.new(route: Route, take duty: Duty) -> Goal {
-  Goal { span: route.span, duty, is_changing: route.planned != route.current }
+fn Target.new(route: Route, take duty: Duty) -> Target {
+  Target { span: route.span, duty, is_changing: route.planned != route.current }
 }
 
 // Collects writes, and keeps the schedule as they will leave it.
@@ -56,30 +56,30 @@ fn Editor.write(edit self, take write: Write) {
 
 // Takes each slot along its route. Cutting away cover that's only hidden is put off until the last
 // step, since it may copy cover that's about to be replaced.
-fn Editor.follow(edit self, all: [Route], is_last: Bool) {
-  @reach(:backup, all.map(each => Goal(each, each.interim_backup)), false)
+fn Editor.follow(edit self, routes: [Route], is_last: Bool) {
+  @meet(:backup, routes.map(each => Target(each, each.interim_backup)), false)
   for role in Role.all {
-    @reach(role, all.map(each => Goal(each, each.planned.of(role))), is_last)
+    @meet(role, routes.map(each => Target(each, each.planned.of(role))), is_last)
   }
 }
 
-fn Editor.reach(edit self, role: Role, goals: [Goal], is_last: Bool) {
-  @add_cover(role, goals)
-  if is_last or goals.any(goal => not @has_reached(role, goal)) { @cut_cover(role, goals) }
+fn Editor.meet(edit self, role: Role, targets: [Target], is_last: Bool) {
+  @add_cover(role, targets)
+  if is_last or targets.any(target => not @has_met(role, target)) { @cut_cover(role, targets) }
 }
 
-fn Editor.has_reached(self, role: Role, goal: Goal) -> Bool {
-  not goal.is_changing or @schedule.duty(role, goal.span.start) == goal.duty
+fn Editor.has_met(self, role: Role, target: Target) -> Bool {
+  not target.is_changing or @schedule.duty(role, target.span.start) == target.duty
 }
 
 // Adds the cover that's missing, with one override for each stretch that goes to one person.
-fn Editor.add_cover(edit self, role: Role, goals: [Goal]) {
-  missing = goals.filter(goal => goal.duty.source is :cover and not @has_reached(role, goal))
-  for run in missing.chunks_by(goal => goal.duty.person) {
-    for span in joined(run.map(goal => goal.span)) {
+fn Editor.add_cover(edit self, role: Role, targets: [Target]) {
+  missing = targets.filter(target => target.duty.source is :cover and not @has_met(role, target))
+  for run in missing.chunks_by(target => target.duty.person) {
+    for span in joined(run.map(target => target.span)) {
       part = Override { role, person: run[0].duty.person, span, is_cover: true }
       if @schedule.duty(role, span.start) != run[0].duty {
-        @write(:add(@whole_of(part, goals) else part))
+        @write(:add(@whole_of(part, targets) else part))
       }
     }
   }
@@ -87,22 +87,22 @@ fn Editor.add_cover(edit self, role: Role, goals: [Goal]) {
 
 // Returns the stretch that a part belongs to, if all of it is now wanted. It goes on top of the
 // earlier parts, and they're removed at the end.
-fn Editor.whole_of(self, part: Override, goals: [Goal]) -> Override? {
+fn Editor.whole_of(self, part: Override, targets: [Target]) -> Override? {
   whole = try @stretches.first_where(
     each => each.applies(part.role, part.span.start) and part.span.end <= each.span.end
   )
   duty = Duty { person: whole.person, source: :cover }
-  if goals_in(goals, whole.span).all(goal => goal.duty == duty) { whole } else { none }
+  if targets_in(targets, whole.span).all(target => target.duty == duty) { whole } else { none }
 }
 
-fn goals_in(goals: [Goal], span: Span) -> [Goal] {
-  first = goals.partition_point(goal => goal.span.start < span.start)
-  goals[first..goals.partition_point(goal => goal.span.start < span.end)]
+fn targets_in(targets: [Target], span: Span) -> [Target] {
+  first = targets.partition_point(target => target.span.start < span.start)
+  targets[first..targets.partition_point(target => target.span.start < span.end)]
 }
 
 // Cuts each cover down to the parts that are wanted and in effect. The oldest goes first, so that
 // cutting one never brings back another that it was hiding.
-fn Editor.cut_cover(edit self, role: Role, goals: [Goal]) {
+fn Editor.cut_cover(edit self, role: Role, targets: [Target]) {
   var at = 0
   while at < @schedule.overrides.size {
     cover = @schedule.overrides[at]
@@ -111,7 +111,7 @@ fn Editor.cut_cover(edit self, role: Role, goals: [Goal]) {
       continue
     }
 
-    parts = @parts_to_keep(at, goals)
+    parts = @parts_to_keep(at, targets)
     first = parts.first() else {
       @write(:remove(at))
       continue
@@ -124,16 +124,16 @@ fn Editor.cut_cover(edit self, role: Role, goals: [Goal]) {
   }
 }
 
-fn Editor.parts_to_keep(self, at: Size, goals: [Goal]) -> List<Span> {
+fn Editor.parts_to_keep(self, at: Size, targets: [Target]) -> List<Span> {
   cover = @schedule.overrides[at]
   var parts = List<Span>()
   if cover.span.start < @now {
     parts.push(Span { ..cover.span, end: min(cover.span.end, @now) })
   }
 
-  for goal in goals_in(goals, cover.span) {
-    is_in_effect = @schedule.winner(cover.role, goal.span.start) == at
-    if is_in_effect and goal.duty.source is :cover { parts.push(goal.span) }
+  for target in targets_in(targets, cover.span) {
+    is_on_top = @schedule.winner(cover.role, target.span.start) == at
+    if is_on_top and target.duty.source is :cover { parts.push(target.span) }
   }
 
   joined(parts)

@@ -47,15 +47,15 @@ pub fn Route.advance(edit self, step: Route) {
 }
 
 // Returns the cover that the routes newly give, with one override for each stretch.
-pub fn new_cover(all: [Route]) -> List<Override> {
-  Role.all.flat_map(role => stretches(all, role, each => {
+pub fn new_cover(routes: [Route]) -> List<Override> {
+  Role.all.flat_map(role => stretches(routes, role, each => {
     if each.planned.of(role) == each.current.of(role) { none } else { each.planned.of(role) }
   }))
 }
 
 // The parts of a swap aren't joined, since a stand-in may only have room for one at a time.
-pub fn stand_in_cover(all: [Route]) -> List<Override> {
-  all.filter(each => is_swap(each.current, each.planned)).map(each => Override {
+pub fn stand_in_cover(routes: [Route]) -> List<Override> {
+  routes.filter(each => is_swap(each.current, each.planned)).map(each => Override {
     role: :backup,
     person: each.interim_backup.person,
     span: each.span,
@@ -63,9 +63,11 @@ pub fn stand_in_cover(all: [Route]) -> List<Override> {
   })
 }
 
-fn stretches(all: [Route], role: Role, duty_of: fn(Route) -> Duty?) -> List<Override> {
+// Returns an override for each stretch, which is an unbroken time in which one person covers a
+// role.
+fn stretches(routes: [Route], role: Role, duty_of: fn(Route) -> Duty?) -> List<Override> {
   var found = List<Override>()
-  for run in all.chunks_by(duty_of) {
+  for run in routes.chunks_by(duty_of) {
     duty = duty_of(run[0]) else continue
     span = Span { start: run[0].span.start, end: run[run.size - 1].span.end }
     if duty.source is :cover {
@@ -77,8 +79,8 @@ fn stretches(all: [Route], role: Role, duty_of: fn(Route) -> Duty?) -> List<Over
 }
 
 // Puts the same people on call as following the routes would, with no thought for the writes.
-pub fn carry_out(edit schedule: Schedule, all: [Route]) {
-  now = all[0].span.start
+pub fn carry_out(edit schedule: Schedule, routes: [Route]) {
+  now = routes[0].span.start
   schedule.overrides.retain(each => not each.is_cover or each.span.start < now)
   for edit each in schedule.overrides {
     if each.is_cover {
@@ -87,7 +89,7 @@ pub fn carry_out(edit schedule: Schedule, all: [Route]) {
   }
 
   for role in Role.all {
-    schedule.overrides += stretches(all, role, each => each.planned.of(role))
+    schedule.overrides += stretches(routes, role, each => each.planned.of(role))
   }
 }
 
@@ -97,16 +99,16 @@ pub fn with_stand_ins(assignments: [Assignment], team: [Text], take held: Ledger
     for person in people_covering(each.planned) { held.add(person, each.slot.span) }
   }
 
-  var all = List<Route>()
+  var routes = List<Route>()
   for assignment in assignments {
     if is_swap(assignment.slot.current, assignment.planned) {
-      all += swap_in_parts(assignment, team, edit held)
+      routes += swap_in_parts(assignment, team, edit held)
     } else {
-      all.push(route(assignment, team))
+      routes.push(route(assignment, team))
     }
   }
 
-  all
+  routes
 }
 
 // Gives each part of a swap to the stand-in whom the cap lets take the most of it.

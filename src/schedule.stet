@@ -1,6 +1,6 @@
 // The paging server's schedule, and who it puts on call at each moment.
 
-// A stretch of time, which includes its start and not its end.
+// An interval of time, which includes its start and not its end.
 pub data Span { start: Moment, end: Moment } where start < end
 
 pub fn Span.has(self, time: Moment) -> Bool { @start <= time < @end }

@@ -1,65 +1,65 @@
 // Under a cap, splits a plan into stages, so that nobody gets new cover until the old cover whose
 // room it needs has gone. They would go on serving that if the run were slow or stopped.
 import ./ledger { Cap, Ledger }
-import ./routes { Route }
+import ./routes { Route, new_cover, stand_in_cover }
 import ./schedule { Duty, Override, Role, is_swap }
 import ./substitutes { people_covering }
 
 // Passes each stage to `follow`, until all of the new cover is in. Leaves what remains of the
 // routes. `served` has the cover from before they begin.
-pub fn for_each(edit all: List<Route>, served: Ledger, follow: fn([Route])) {
-  var waiting = in_pieces(all)
-  if not admit(edit waiting, all, served).is_empty() {
+pub fn for_each(edit routes: List<Route>, served: Ledger, follow: fn([Route])) {
+  var waiting = in_pieces(routes)
+  if not admit(edit waiting, routes, served).is_empty() {
     // Cover that's no longer needed goes first, before any more of it is served.
-    additions = routes.stand_in_cover(all) + routes.new_cover(all)
-    follow(next_stage(edit all, each => each.without(additions)))
+    additions = stand_in_cover(routes) + new_cover(routes)
+    follow(next_stage(edit routes, each => each.without(additions)))
   }
 
   loop {
-    put_off = admit(edit waiting, all, served)
+    put_off = admit(edit waiting, routes, served)
     if put_off.is_empty() { break }
-    stage = next_stage(edit all, each => each.without(put_off))
+    stage = next_stage(edit routes, each => each.without(put_off))
     if stage.any(each => each.planned != each.current) {
       follow(stage)
     } else if waiting.is_empty() {
       break
     } else {
-      begin_trade(edit waiting, all, served.cap)
+      begin_trade(edit waiting, routes, served.cap)
     }
   }
 
-  follow(next_stage(edit all, each => each.only_adding()))
+  follow(next_stage(edit routes, each => each.only_adding()))
 }
 
 // Returns the new cover, with any that has to follow a swap cut off from the rest of its stretch.
-fn in_pieces(all: [Route]) -> List<Override> {
-  later = after_swaps(all)
+fn in_pieces(routes: [Route]) -> List<Override> {
+  later = after_swaps(routes)
   Role.all.flat_map(
-    role => all
+    role => routes
       .chunks_by(each => later.any(cover => cover.applies(role, each.span.start)))
-      .flat_map(run => routes.new_cover(run).filter(cover => cover.role == role))
+      .flat_map(run => new_cover(run).filter(cover => cover.role == role))
   )
 }
 
-fn after_swaps(all: [Route]) -> List<Override> {
-  all.filter(each => is_swap(each.current, each.planned)).flat_map(each => each.after_swap)
+fn after_swaps(routes: [Route]) -> List<Override> {
+  routes.filter(each => is_swap(each.current, each.planned)).flat_map(each => each.after_swap)
 }
 
-fn next_stage(edit all: List<Route>, step: fn(Route) -> Route) -> List<Route> {
-  stage = all.map(step)
-  for i, edit each in all { each.advance(stage[i]) }
+fn next_stage(edit routes: List<Route>, step: fn(Route) -> Route) -> List<Route> {
+  stage = routes.map(step)
+  for i, edit each in routes { each.advance(stage[i]) }
   stage
 }
 
 // Takes out of `waiting` the cover that fits beside all that its person holds, or is about to.
 // Returns the rest, along with the stand-ins who don't fit.
-fn admit(edit waiting: List<Override>, all: [Route], take held: Ledger) -> List<Override> {
-  for each in all {
+fn admit(edit waiting: List<Override>, routes: [Route], take held: Ledger) -> List<Override> {
+  for each in routes {
     for person in people_covering(each.current) { held.add(person, each.span) }
   }
 
   for role in Role.all {
-    for each in all {
+    for each in routes {
       duty = each.planned.of(role)
       if duty.source is :cover
           and duty != each.current.of(role)
@@ -69,8 +69,8 @@ fn admit(edit waiting: List<Override>, all: [Route], take held: Ledger) -> List<
     }
   }
 
-  stand_ins = routes.stand_in_cover(all).filter(cover => not add_if_room(edit held, cover))
-  later = after_swaps(all)
+  stand_ins = stand_in_cover(routes).filter(cover => not add_if_room(edit held, cover))
+  later = after_swaps(routes)
   waiting.retain(
     cover => later.any(each => each.applies(cover.role, cover.span.start))
       or not add_if_room(edit held, cover)
@@ -86,13 +86,14 @@ fn add_if_room(edit held: Ledger, cover: Override) -> Bool {
 
 // In a trade, each stretch waits for the others, so one has to go in before there's room. That's
 // the earliest, so that whatever its person is giving up hasn't begun.
-fn begin_trade(edit waiting: List<Override>, all: [Route], cap: Cap) {
-  later = after_swaps(all)
+fn begin_trade(edit waiting: List<Override>, routes: [Route], cap: Cap) {
+  later = after_swaps(routes)
   waiting.sort_by(
     cover => (later.any(each => each.applies(cover.role, cover.span.start)), cover.span.start)
   )
   var at = 0
-  while not awaited(at, waiting, all, cap).all(other => awaited(other, waiting, all, cap).has(at)) {
+  while not awaited(at, waiting, routes, cap)
+      .all(other => awaited(other, waiting, routes, cap).has(at)) {
     at += 1
   }
 
@@ -100,11 +101,11 @@ fn begin_trade(edit waiting: List<Override>, all: [Route], cap: Cap) {
 }
 
 // Returns the position of some waiting cover, and of all that it waits for, however indirectly.
-fn awaited(first: Int, waiting: [Override], all: [Route], cap: Cap) -> List<Int> {
+fn awaited(first: Int, waiting: [Override], routes: [Route], cap: Cap) -> List<Int> {
   var found: List<Int> = [first], done = 0
   while done < found.size {
     for at, other in waiting {
-      if makes_room(other, waiting[found[done]], all, cap) { _ = found.push_unique(at) }
+      if makes_room(other, waiting[found[done]], routes, cap) { _ = found.push_unique(at) }
     }
 
     done += 1
@@ -114,10 +115,10 @@ fn awaited(first: Int, waiting: [Override], all: [Route], cap: Cap) -> List<Int>
 }
 
 // Whether the person who is waiting for `cover` can't give up some near it until `relief` goes in.
-fn makes_room(relief: Override, cover: Override, all: [Route], cap: Cap) -> Bool {
+fn makes_room(relief: Override, cover: Override, routes: [Route], cap: Cap) -> Bool {
   if not cap.is_near(relief.span, cover.span) { return false }
   (role, held) = (relief.role, Duty { person: cover.person, source: :cover })
-  for each in all[all.partition_point(each => each.span.start < relief.span.start)..] {
+  for each in routes[routes.partition_point(each => each.span.start < relief.span.start)..] {
     if each.span.start >= relief.span.end { break }
     if people_covering(each.planned).has(cover.person) { continue }
     frees_other_role = each.planned.of(role.other()).person == each.current.of(role).person

@@ -13,8 +13,9 @@ data Handover {
   other_role: Text,  // whom the plan would have in the other role
 }
 
-// One person's handovers that follow each other. It's stuck if the plan leaves them with any of it.
-data Stretch { parts: List<Handover>, is_stuck: Bool }
+// One person's handovers that follow each other in a role. The group is stuck if the plan leaves
+// them with any of it.
+data HandoverGroup { parts: List<Handover>, is_stuck: Bool }
 
 // Returns the new cover that makes up some trades, if the assignments leave any to be made. `held`
 // has what the cap counted before those were planned.
@@ -24,8 +25,8 @@ pub fn find(
   team: [Text],
   take held: Ledger,
 ) -> List<Override> {
-  all = stretches(assignments, leave, team)
-  finished = trade(left_halfway(all, held), held)
+  groups = handover_groups(assignments, leave, team)
+  finished = trade(left_halfway(groups, held), held)
   if not finished.is_empty() { return finished }
 
   // The rest of the plan keeps its people, and whatever room they have to spare without a trade.
@@ -35,15 +36,15 @@ pub fn find(
     }
   }
 
-  var stuck = all.filter(stretch => stretch.is_stuck)
-  for edit stretch in stuck {
-    for edit part in stretch.parts { part.takers.retain(person => person != part.other_role) }
+  var stuck = groups.filter(group => group.is_stuck)
+  for edit group in stuck {
+    for edit part in group.parts { part.takers.retain(person => person != part.other_role) }
   }
 
-  among_all = trade(stuck.flat_map(stretch => stretch.parts), held)
+  among_all = trade(stuck.flat_map(group => group.parts), held)
   if not among_all.is_empty() { return among_all }
 
-  // Two people's room may have gone to other stretches, in a trade that then fell through.
+  // Two people's room may have gone to other groups, in a trade that then fell through.
   for at, one in stuck {
     for other in stuck[at + 1..] {
       if not is_wanted_by(one, other, held.cap) or not is_wanted_by(other, one, held.cap) {
@@ -59,8 +60,8 @@ pub fn find(
 }
 
 // Returns the primary's and then the backup's, each in order of time.
-fn stretches(assignments: [Assignment], leave: Leave, team: [Text]) -> List<Stretch> {
-  var found = List<Stretch>()
+fn handover_groups(assignments: [Assignment], leave: Leave, team: [Text]) -> List<HandoverGroup> {
+  var found = List<HandoverGroup>()
   for role in Role.all {
     var last_holder: Text? = none
     for each in assignments {
@@ -69,11 +70,14 @@ fn stretches(assignments: [Assignment], leave: Leave, team: [Text]) -> List<Stre
         continue
       }
 
-      if last_holder != part.cover.person { found.push(Stretch { parts: [], is_stuck: false }) }
+      if last_holder != part.cover.person {
+        found.push(HandoverGroup { parts: [], is_stuck: false })
+      }
+
       last_holder = part.cover.person
-      edit stretch = found[found.size - 1]
-      stretch.parts.push(part)
-      if each.planned.of(role) == each.slot.current.of(role) { stretch.is_stuck = true }
+      edit group = found[found.size - 1]
+      group.parts.push(part)
+      if each.planned.of(role) == each.slot.current.of(role) { group.is_stuck = true }
     }
   }
 
@@ -99,24 +103,24 @@ fn handover(assignment: Assignment, role: Role, leave: Leave, team: [Text]) -> H
 
 // A trade that's stopped halfway leaves someone over the cap, and the room that would mend that
 // mustn't go to other cover. Returns what they're stuck with, and all that would make room for it.
-fn left_halfway(all: [Stretch], kept: Ledger) -> List<Handover> {
-  var needed = all.filter(each => each.is_stuck and each.parts.any(part => part.is_over(kept)))
+fn left_halfway(groups: [HandoverGroup], kept: Ledger) -> List<Handover> {
+  var needed = groups.filter(each => each.is_stuck and each.parts.any(part => part.is_over(kept)))
   var done = 0
   while done < needed.size {
-    for other in all {
+    for other in groups {
       if is_wanted_by(needed[done], other, kept.cap) { _ = needed.push_unique(other) }
     }
 
     done += 1
   }
 
-  needed.flat_map(stretch => stretch.parts)
+  needed.flat_map(group => group.parts)
 }
 
 fn Handover.is_over(self, held: Ledger) -> Bool { held.is_over(@cover.person, @cover.span) }
 
 // Whether the holder of `other` could use its room for some of `one`.
-fn is_wanted_by(one: Stretch, other: Stretch, cap: Cap) -> Bool {
+fn is_wanted_by(one: HandoverGroup, other: HandoverGroup, cap: Cap) -> Bool {
   one.parts.any(
     part => other.parts.any(
       theirs => cap.is_near(part.cover.span, theirs.cover.span)
