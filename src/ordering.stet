@@ -22,14 +22,14 @@ pub fn writes(
   resume_from: Progress? = none,
 ) -> List<Write> {
   var editor = Editor { schedule, now: window.start }
-  var routes = planner.plan(schedule, leave, window, rest, cap, resume_from)
+  var course = planner.plan(schedule, leave, window, rest, cap, resume_from)
   if cap is some(limit) {
-    editor.stretches = new_cover(routes)
+    editor.stretches = new_cover(course.routes)
     served = ledger.within(schedule, timeline.history(window), limit)
-    stages.for_each(edit routes, served, stage => editor.follow(stage, is_last: false))
+    stages.for_each(edit course, served, stage => editor.follow(stage, is_last: false))
   }
 
-  editor.follow(routes, is_last: true)
+  editor.follow(course.routes, is_last: true)
   editor.writes
 }
 

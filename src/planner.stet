@@ -10,13 +10,12 @@ import ./leave { Leave }
 import ./ledger { Cap }
 import ./names_first
 import ./resuming { Progress }
-import ./routes { Route, route }
+import ./routes { Course, route }
 import ./schedule { Schedule, Span }
 import ./search { Search }
 import ./substitutes
 
-// Returns routes that fill `window`, in order. `resume_from` is only for a run that's halfway
-// through a trade.
+// `resume_from` is only for a run that's halfway through a trade.
 pub fn plan(
   schedule: Schedule,
   leave: Leave,
@@ -24,14 +23,16 @@ pub fn plan(
   rest: Duration,
   cap: Cap?,
   resume_from: Progress?,
-) -> List<Route> {
+) -> Course {
   team = schedule.team()
-  limit =
-    cap else return substitutes.assign(schedule, leave, window, rest).map(each => route(each, team))
+  limit = cap else {
+    assignments = substitutes.assign(schedule, leave, window, rest)
+    return Course { routes: assignments.map(each => route(each, team)) }
+  }
 
   search = Search { start: schedule, leave, window, rest, cap: limit, team }
   match resume_from {
     some(progress) => resuming.finish_trade(search, progress)
-    none => search.routes_to(names_first.propose(search))
+    none => search.course_to(names_first.propose(search))
   }
 }

@@ -3,7 +3,7 @@
 import ./leave { Absence }
 import ./ledger { Cap }
 import ./names_first
-import ./routes { Route, carry_out, new_cover }
+import ./routes { Course, carry_out, new_cover }
 import ./schedule { Override, Schedule, Span, Write }
 import ./search { Proposal, Search }
 
@@ -39,13 +39,14 @@ pub fn taken_over_cap(progress: Progress?, schedule: Schedule, cap: Cap?) -> Tex
   )?.person
 }
 
-// Returns routes that finish the trade if they can, and pass on whatever no longer fits the cap.
-pub fn finish_trade(take search: Search, progress: Progress) -> List<Route> {
+// Returns a course that finishes the trade if it can, and passes on whatever no longer fits the
+// cap.
+pub fn finish_trade(take search: Search, progress: Progress) -> Course {
   proposal = toward_goal(search, progress.goal) else names_first.propose(search)
 
   // What the run gave but no longer fits passes on if it can, just as if its holder were busy.
   search.leave.busy += excess(search, proposal.goal, progress.given)
-  search.routes_to(search.complete(proposal))
+  search.course_to(search.complete(proposal))
 }
 
 // Goes on from an earlier goal, since a fresh plan might give a trade's room to other cover.

@@ -5,13 +5,9 @@ import ./substitutes { Assignment, people_covering }
 import ./timeline { Slot }
 
 // How one slot gets to its plan. `interim_backup` is the backup while the primary changes.
-pub data Route {
-  span: Span,
-  current: ByRole<Duty>,
-  interim_backup: Duty,
-  planned: ByRole<Duty>,
-  after_swap: List<Override> = [],  // cover that uses the stand-in's room again
-}
+pub data Route { span: Span, current: ByRole<Duty>, interim_backup: Duty, planned: ByRole<Duty> }
+
+pub fn Route.is_swap(self) -> Bool { is_swap(@current, @planned) }
 
 // Puts off giving a role back to its regular, unless a swap or the new cover depends on that.
 pub fn Route.only_adding(self) -> Route {
@@ -20,7 +16,7 @@ pub fn Route.only_adding(self) -> Route {
     if @planned.of(role).source is :cover { added.of(role) = @planned.of(role) }
   }
 
-  cant_wait = is_swap(@current, @planned) or (is_clash(added) and added != @current)
+  cant_wait = @is_swap() or (is_clash(added) and added != @current)
   if cant_wait or added == @planned { return self }
   Route { ..self, interim_backup: @current.backup, planned: added }
 }
@@ -41,9 +37,30 @@ pub fn Route.without(self, waiting: [Override]) -> Route {
 }
 
 // Leaves what remains of the route once a step along it has been taken.
-pub fn Route.advance(edit self, step: Route) {
+fn Route.advance(edit self, step: Route) {
   if step.planned.backup != @current.backup { @interim_backup = step.planned.backup }
   @current = step.planned
+}
+
+// Cover that uses a stand-in's room again, and so has to wait until their swap is over. `swap` is
+// the position of that swap's route.
+pub data AfterSwap { swap: Size, cover: Override }
+
+// The way to a goal: routes that fill the window in order, and the cover that waits for any of
+// them.
+pub data Course { routes: List<Route>, after_swaps: List<AfterSwap> = [] }
+
+// Whether a role's new cover at some moment is waiting for a swap.
+pub fn Course.waits_for_swap(self, role: Role, at: Moment) -> Bool {
+  @after_swaps.any(each => each.cover.applies(role, at))
+}
+
+// Takes a step along each route, and returns the steps.
+pub fn Course.advance(edit self, step: fn(Route) -> Route) -> List<Route> {
+  steps = @routes.map(step)
+  for i, edit each in @routes { each.advance(steps[i]) }
+  @after_swaps.retain(each => @routes[each.swap].is_swap())
+  steps
 }
 
 // Returns the cover that the routes newly give, with one override for each stretch.
@@ -55,7 +72,7 @@ pub fn new_cover(routes: [Route]) -> List<Override> {
 
 // The parts of a swap aren't joined, since a stand-in may only have room for one at a time.
 pub fn stand_in_cover(routes: [Route]) -> List<Override> {
-  routes.filter(each => is_swap(each.current, each.planned)).map(each => Override {
+  routes.filter(each => each.is_swap()).map(each => Override {
     role: :backup,
     person: each.interim_backup.person,
     span: each.span,

@@ -11,8 +11,10 @@
 // That isn't proved, and a round may move as little as a minute.
 import ./leave { Leave }
 import ./ledger { Cap, Ledger }
-import ./routes { Route, carry_out, new_cover, route, stand_in_cover, with_stand_ins }
-import ./schedule { Override, Schedule, Span, is_swap }
+import ./routes {
+  AfterSwap, Course, Route, carry_out, new_cover, route, stand_in_cover, with_stand_ins,
+}
+import ./schedule { Override, Schedule, Span }
 import ./substitutes { Assignment }
 import ./timeline
 import ./trades
@@ -104,9 +106,7 @@ pub fn Search.routes_to(self, proposal: Proposal) -> List<Route> {
       stand_ins =
         proposal.handed_out.filter(cover => cover.span.has(start)).map(cover => cover.person)
       for slot in timeline.survey(@start, @leave, span) {
-        var found = route(Assignment { slot, planned }, stand_ins)
-        if is_swap(current, found.planned) { found.after_swap = @cover_after(found, proposal) }
-        routes.push(found)
+        routes.push(route(Assignment { slot, planned }, stand_ins))
       }
     }
 
@@ -114,6 +114,19 @@ pub fn Search.routes_to(self, proposal: Proposal) -> List<Route> {
   }
 
   routes
+}
+
+// Returns those routes, along with the cover that has to wait for their swaps.
+pub fn Search.course_to(self, proposal: Proposal) -> Course {
+  routes = @routes_to(proposal)
+  var after_swaps = List<AfterSwap>()
+  for swap, each in routes {
+    if each.is_swap() {
+      after_swaps += @cover_after(each, proposal).map(cover => AfterSwap { swap, cover })
+    }
+  }
+
+  Course { routes, after_swaps }
 }
 
 // Returns the cover that a stand-in was given after a swap, if they haven't room for both at once.

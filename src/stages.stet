@@ -1,65 +1,54 @@
 // Under a cap, splits a plan into stages, so that nobody gets new cover until the old cover whose
 // room it needs has gone. They would go on serving that if the run were slow or stopped.
 import ./ledger { Cap, Ledger }
-import ./routes { Route, new_cover, stand_in_cover }
-import ./schedule { Duty, Override, Role, is_swap }
+import ./routes { Course, Route, new_cover, stand_in_cover }
+import ./schedule { Duty, Override, Role }
 import ./substitutes { people_covering }
 
 // Passes each stage to `follow`, until all of the new cover is in. Leaves what remains of the
-// routes. `served` has the cover from before they begin.
-pub fn for_each(edit routes: List<Route>, served: Ledger, follow: fn([Route])) {
-  var waiting = in_pieces(routes)
-  if not admit(edit waiting, routes, served).is_empty() {
+// course. `served` has the cover from before it begins.
+pub fn for_each(edit course: Course, served: Ledger, follow: fn([Route])) {
+  var waiting = in_pieces(course)
+  if not admit(edit waiting, course, served).is_empty() {
     // Cover that's no longer needed goes first, before any more of it is served.
-    additions = stand_in_cover(routes) + new_cover(routes)
-    follow(next_stage(edit routes, each => each.without(additions)))
+    additions = stand_in_cover(course.routes) + new_cover(course.routes)
+    follow(course.advance(each => each.without(additions)))
   }
 
   loop {
-    put_off = admit(edit waiting, routes, served)
+    put_off = admit(edit waiting, course, served)
     if put_off.is_empty() { break }
-    stage = next_stage(edit routes, each => each.without(put_off))
+    stage = course.advance(each => each.without(put_off))
     if stage.any(each => each.planned != each.current) {
       follow(stage)
     } else if waiting.is_empty() {
       break
     } else {
-      begin_trade(edit waiting, routes, served.cap)
+      begin_trade(edit waiting, course, served.cap)
     }
   }
 
-  follow(next_stage(edit routes, each => each.only_adding()))
+  follow(course.advance(each => each.only_adding()))
 }
 
 // Returns the new cover, with any that has to follow a swap cut off from the rest of its stretch.
-fn in_pieces(routes: [Route]) -> List<Override> {
-  later = after_swaps(routes)
+fn in_pieces(course: Course) -> List<Override> {
   Role.all.flat_map(
-    role => routes
-      .chunks_by(each => later.any(cover => cover.applies(role, each.span.start)))
+    role => course.routes
+      .chunks_by(each => course.waits_for_swap(role, each.span.start))
       .flat_map(run => new_cover(run).filter(cover => cover.role == role))
   )
 }
 
-fn after_swaps(routes: [Route]) -> List<Override> {
-  routes.filter(each => is_swap(each.current, each.planned)).flat_map(each => each.after_swap)
-}
-
-fn next_stage(edit routes: List<Route>, step: fn(Route) -> Route) -> List<Route> {
-  stage = routes.map(step)
-  for i, edit each in routes { each.advance(stage[i]) }
-  stage
-}
-
 // Takes out of `waiting` the cover that fits beside all that its person holds, or is about to.
 // Returns the rest, along with the stand-ins who don't fit.
-fn admit(edit waiting: List<Override>, routes: [Route], take held: Ledger) -> List<Override> {
-  for each in routes {
+fn admit(edit waiting: List<Override>, course: Course, take held: Ledger) -> List<Override> {
+  for each in course.routes {
     for person in people_covering(each.current) { held.add(person, each.span) }
   }
 
   for role in Role.all {
-    for each in routes {
+    for each in course.routes {
       duty = each.planned.of(role)
       if duty.source is :cover
           and duty != each.current.of(role)
@@ -69,10 +58,9 @@ fn admit(edit waiting: List<Override>, routes: [Route], take held: Ledger) -> Li
     }
   }
 
-  stand_ins = stand_in_cover(routes).filter(cover => not add_if_room(edit held, cover))
-  later = after_swaps(routes)
+  stand_ins = stand_in_cover(course.routes).filter(cover => not add_if_room(edit held, cover))
   waiting.retain(
-    cover => later.any(each => each.applies(cover.role, cover.span.start))
+    cover => course.waits_for_swap(cover.role, cover.span.start)
       or not add_if_room(edit held, cover)
   )
   stand_ins + waiting
@@ -86,11 +74,9 @@ fn add_if_room(edit held: Ledger, cover: Override) -> Bool {
 
 // In a trade, each stretch waits for the others, so one has to go in before there's room. That's
 // the earliest, so that whatever its person is giving up hasn't begun.
-fn begin_trade(edit waiting: List<Override>, routes: [Route], cap: Cap) {
-  later = after_swaps(routes)
-  waiting.sort_by(
-    cover => (later.any(each => each.applies(cover.role, cover.span.start)), cover.span.start)
-  )
+fn begin_trade(edit waiting: List<Override>, course: Course, cap: Cap) {
+  waiting.sort_by(cover => (course.waits_for_swap(cover.role, cover.span.start), cover.span.start))
+  routes = course.routes
   var at = 0
   while not awaited(at, waiting, routes, cap)
       .all(other => awaited(other, waiting, routes, cap).has(at)) {
