@@ -1,7 +1,7 @@
 // Follows generated teams for days. Time passes, leave and the schedule change, runs are killed,
 // and each run plans the window that the clock, its `--days` and the existing cover give it.
 import random
-import ./leave { Absence }
+import ./leave { Absence, BusyTime }
 import ./ledger { Cap }
 import ./samples { hour, hours }
 import ./schedule { Override, Role, Schedule, Span }
@@ -40,7 +40,7 @@ fn change_limits(edit world: World, edit rng: random.Rng) {
   team = world.schedule.team()
   world.leave.busy.retain(_ => rng.below(3) > 0)
   for _ in 0..rng.below(3) {
-    world.leave.busy.push(Absence {
+    world.leave.busy.push(BusyTime {
       person: team[rng.below(team.size)],
       span: soon(world.now, edit rng),
     })

@@ -43,11 +43,14 @@ fn is_earlier_in_day(first: Day, last: Day) -> Bool {
 
 Request is csv.Csv
 
+// An approved row.
 pub data Absence { person: Text, span: Span, substitute: Text? = none }
 
-// All of the approved leave, and the times at which people aren't to be chosen. They may overlap,
-// and are in the order of the file.
-pub data Leave { absences: List<Absence> = [], busy: List<Absence> = [] }
+// A time at which a person keeps their own turns, but isn't to be chosen as cover.
+pub data BusyTime { person: Text, span: Span }
+
+// The rows that have an effect. They may overlap, and are in the order of the file.
+pub data Leave { absences: List<Absence> = [], busy: List<BusyTime> = [] }
 
 // The file as it was read. `text` is none for a pipe, which can't be read again to compare.
 pub type File { pub readonly requests: List<Request>, path: Path, text: Text? }
@@ -68,7 +71,7 @@ fn parse(text: Str) -> List<Request> {
 }
 
 // Days and times are in the team's time zone, and a whole day runs from midnight to midnight.
-pub fn approved(requests: [Request], team_zone: zone.Zone) -> Leave {
+pub fn from_requests(requests: [Request], team_zone: zone.Zone) -> Leave {
   var leave = Leave {}
   for request in requests {
     if request.status is not :approved | :busy { continue }
@@ -76,10 +79,12 @@ pub fn approved(requests: [Request], team_zone: zone.Zone) -> Leave {
     end = end_of(request.last_day, team_zone)
 
     // A row has no length if the zone's clocks skipped all of it.
-    if start < end {
-      edit rows = if request.status is :busy { leave.busy } else { leave.absences }
-      substitute = if request.status is :busy { none } else { request.substitute }
-      rows.push(Absence { person: request.person, span: Span { start, end }, substitute })
+    if start >= end { continue }
+    span = Span { start, end }
+    if request.status is :busy {
+      leave.busy.push(BusyTime { person: request.person, span })
+    } else {
+      leave.absences.push(Absence { person: request.person, span, substitute: request.substitute })
     }
   }
 
@@ -178,15 +183,18 @@ pub fn Leave.next_change(self, at: Moment, limit: Moment) -> Moment {
     not at < row.span.start < result and not at < row.span.end < result
   }
 
-  next_edge(@busy, at, next_edge(@absences, at, limit))
+  var next = limit
+  for absence in @absences { next = next_edge(absence.span, at, next) }
+  for row in @busy { next = next_edge(row.span, at, next) }
+  next
 }
 
-fn next_edge(absences: [Absence], at: Moment, limit: Moment) -> Moment {
-  var next = limit
-  for absence in absences {
-    if at < absence.span.start < next { next = absence.span.start }
-    if at < absence.span.end < next { next = absence.span.end }
+fn next_edge(span: Span, at: Moment, limit: Moment) -> Moment {
+  if at < span.start < limit {
+    span.start
+  } else if at < span.end < limit {
+    span.end
+  } else {
+    limit
   }
-
-  next
 }

@@ -1,10 +1,10 @@
 import tzdata
-import ./samples { away, hour, hours }
+import ./samples { away, busy_time, hour, hours }
 
 const header = "person,first_day,last_day,status\n"
 
 fn read_in(zone_name: Str, rows: Str) -> Leave {
-  approved(parse("{header}{rows}"), tzdata.load(zone_name) else panic("that's a zone"))
+  from_requests(parse("{header}{rows}"), tzdata.load(zone_name) else panic("that's a zone"))
 }
 
 fn complaint(text: Str) -> Text {
@@ -103,11 +103,13 @@ test "only an approved row names a substitute, and an empty cell names nobody" {
     ("approved,", none),
     ("approved,  ", none),
     (`approved,""`, none),
-    ("busy,eve", none),
   )
   rows = parse("{header.trim()},substitute\nann,2027-03-02,2027-03-03,{cells}")
-  leave = approved(rows, zone.Zone.new_utc())
-  expect (leave.absences + leave.busy).map(row => row.substitute) == [expected]
+  leave = from_requests(rows, zone.Zone.new_utc())
+  expect leave.absences.map(row => row.substitute) == [expected] and leave.busy.is_empty()
+
+  busy_rows = parse("{header.trim()},substitute\nann,2027-03-02,2027-03-03,busy,eve")
+  expect from_requests(busy_rows, zone.Zone.new_utc()) == Leave { busy: [busy_time("ann", 24, 72)] }
 }
 
 test "the next change is the nearest edge of anyone's leave" {

@@ -1,11 +1,11 @@
 import random
-import ./leave { Absence, Leave }
-import ./samples { away, by_hand, cover, hour, hours, naming, quiet }
+import ./leave { Absence, BusyTime, Leave }
+import ./samples { away, busy_time, by_hand, cover, hour, hours, naming, quiet }
 
 fn writes_for(
   schedule: Schedule,
   take absences: List<Absence>,
-  take busy: List<Absence> = [],
+  take busy: List<BusyTime> = [],
   cap: Duration? = none,
 ) -> List<Write> {
   writes(schedule, Leave { absences, busy }, hours(0, 144), 0s, cap.map(limit => Cap { limit }))
@@ -62,14 +62,14 @@ test "two people swap roles by way of a third, or not at all" {
 
 test "someone who is busy doesn't stand in" {
   swapped = quiet([cover(:primary, "bob", 0, 24), cover(:backup, "ann", 0, 24)])
-  expect writes_for(swapped, [], busy: [away("cat", 0, 24)])[0]
+  expect writes_for(swapped, [], busy: [busy_time("cat", 0, 24)])[0]
     == :add(cover(:backup, "dan", 0, 24))
-  expect writes_for(swapped, [], busy: ["cat", "dan", "eve"].map(name => away(name, 0, 24)))
+  expect writes_for(swapped, [], busy: ["cat", "dan", "eve"].map(name => busy_time(name, 0, 24)))
     .is_empty()
 }
 
 test "cover that stays with someone who is busy still counts toward their hours" {
-  busy = ["cat", "dan", "eve"].map(name => away(name, 48, 72))
+  busy = ["cat", "dan", "eve"].map(name => busy_time(name, 48, 72))
   expect writes_for(
     quiet([cover(:primary, "cat", 48, 72)]),
     [away("ann", 0, 24), away("ann", 48, 72)],
@@ -84,13 +84,14 @@ test "cover that's no longer needed leaves room, and cover that has to stay does
   leave = [away("ann", 0, 24), away("dan", 0, 99), away("eve", 0, 99)]
   expect writes_for(schedule, copy leave, cap: 24h)
     == [:remove(0), :add(cover(:primary, "cat", 0, 24))]
-  expect writes_for(schedule, leave + [away("ann", 48, 72)], [away("cat", 48, 72)], 24h).is_empty()
+  expect writes_for(schedule, leave + [away("ann", 48, 72)], [busy_time("cat", 48, 72)], 24h)
+    .is_empty()
 }
 
 test "room that's left by passing cover on is used before the pager falls back" {
   schedule = quiet([cover(:primary, "eve", 0, 24), cover(:primary, "cat", 48, 72)])
   leave = [away("ann", 0, 24), away("ann", 48, 72), away("dan", 0, 24), away("eve", 0, 99)]
-  expect writes_for(schedule, copy leave, [away("cat", 48, 72)], 24h) == [
+  expect writes_for(schedule, copy leave, [busy_time("cat", 48, 72)], 24h) == [
     :add(cover(:primary, "dan", 48, 72)),
     :add(cover(:primary, "cat", 0, 24)),
     :remove(0),
@@ -126,7 +127,7 @@ test "two people who are named for each other's role swap by way of a third, or 
     :add(cover(:primary, "eve", 0, 24)),
     :add(cover(:backup, "dan", 0, 24)),
   ]
-  expect writes_for(schedule, copy leave, [away("cat", 0, 24)], cap).is_empty()
+  expect writes_for(schedule, copy leave, [busy_time("cat", 0, 24)], cap).is_empty()
 }
 
 test "the named person takes only what the cap allows, and the holder keeps the rest" {
@@ -155,7 +156,7 @@ test "two people at the cap trade the hours that each is named for" {
 test "the only free person goes to the primary, even if the backup names them" {
   leave = [away("ann", 0, 24), naming("eve", away("bob", 0, 48)), away("dan", 0, 48)]
   adds: List<Write> = [:add(cover(:primary, "eve", 0, 24)), :add(cover(:backup, "eve", 24, 48))]
-  busy = [away("cat", 0, 48)]
+  busy = [busy_time("cat", 0, 48)]
   expect writes_for(quiet(), copy leave, copy busy) == adds
   expect writes_for(quiet([cover(:primary, "cat", 0, 24)]), copy leave, copy busy)
     == [adds[0], :remove(0), adds[1]]
@@ -178,7 +179,7 @@ test "a backup who is over the cap stays, if the primary needs the person who'd 
 
 test "a busy backup who has to stay isn't moved to the primary, whoever is named" {
   leave = [away("ann", 0, 24), naming(each("cat", "eve"), away("bob", 0, 24))]
-  busy = ["cat", "dan", "eve"].map(name => away(name, 0, 24))
+  busy = ["cat", "dan", "eve"].map(name => busy_time(name, 0, 24))
   expect writes_for(quiet([cover(:backup, "cat", 0, 24)]), copy leave, busy).is_empty()
 }
 
@@ -207,7 +208,7 @@ test "however little room there is, a ring of people trades with two writes for 
       leave.absences.push(naming(next, absence))
     } else {
       leave.absences.push(absence)
-      leave.busy += people.filter(each => each != next).map(each => Absence { person: each, span })
+      leave.busy += people.filter(each => each != next).map(each => BusyTime { person: each, span })
     }
   }
 
@@ -221,7 +222,7 @@ test "however little room there is, a ring of people trades with two writes for 
 fn after_trading(
   take overrides: List<Override>,
   take absences: List<Absence>,
-  take busy: List<Absence> = [],
+  take busy: List<BusyTime> = [],
 ) -> List<Override> {
   var schedule = quiet(overrides)
   planned = writes_for(schedule, absences + [away("eve", 0, 144)], busy, 24h)
@@ -249,7 +250,7 @@ test "other cover doesn't get a trade's room, even if the trade was stopped half
   expect after_trading(
     copy held,
     [gap, away("ann", 48, 72), away("ann", 96, 120)],
-    [away("cat", 48, 72), away("dan", 96, 120)],
+    [busy_time("cat", 48, 72), busy_time("dan", 96, 120)],
   ) == [cover(:primary, "dan", 48, 72), cover(:primary, "cat", 96, 120)]
 }
 
@@ -286,7 +287,7 @@ test "other cover only gets the minutes that a trade has to spare" {
   })
 
   leave = short.map(each => Absence { person: "ann", span: each.span }) + [away("ann", 120, 144)]
-  after = after_trading(copy short, leave, short.map(each => Absence {
+  after = after_trading(copy short, leave, short.map(each => BusyTime {
     person: each.person,
     span: each.span,
   }))

@@ -1,6 +1,6 @@
 // Planning again halfway through a trade, as a run does after a lost reply or once the clock has
 // moved on.
-import ./leave { Absence }
+import ./leave { BusyTime }
 import ./ledger { Cap }
 import ./names_first
 import ./routes { Course, carry_out, new_cover }
@@ -73,9 +73,9 @@ fn toward_goal(search: Search, earlier: Schedule) -> Proposal? {
 }
 
 // Returns the end of any `given` cover that's still to come, from where it passes the cap.
-fn excess(search: Search, goal: Schedule, given: [Override]) -> List<Absence> {
+fn excess(search: Search, goal: Schedule, given: [Override]) -> List<BusyTime> {
   now = search.window.start
-  var held = ledger.around(goal, search.window, search.cap), found = List<Absence>()
+  var held = ledger.around(goal, search.window, search.cap), found = List<BusyTime>()
   for cover in given.filter(each => each.span.end > now) {
     (person, span) = (cover.person, Span { ..cover.span, start: max(cover.span.start, now) })
     if not goal.has_in_effect(Override { ..cover, span }) or not held.is_over(person, span) {
@@ -85,7 +85,7 @@ fn excess(search: Search, goal: Schedule, given: [Override]) -> List<Absence> {
     held.remove(person, span)
     reach = held.add_what_fits(person, span)
     if reach < span.end {
-      found.push(Absence { person, span: Span { ..span, start: reach } })
+      found.push(BusyTime { person, span: Span { ..span, start: reach } })
     }
   }
 

@@ -1,7 +1,7 @@
 import random
 import ./leave { Absence }
 import ./ledger { Cap }
-import ./samples { away, by_hand, cover, daily, hour, hours }
+import ./samples { away, busy_time, by_hand, cover, daily, hour, hours }
 import ./worlds
 
 fn is_allowed(take overrides: List<Override>, write: Write) -> Bool {
@@ -27,7 +27,7 @@ test "a write mustn't have someone cover during their leave" {
 }
 
 test "a write mustn't newly have someone cover while they're busy" {
-  leave = Leave { busy: [away("eve", 10, 11)] }
+  leave = Leave { busy: [busy_time("eve", 10, 11)] }
   write = Write.add(cover(:primary, "eve", 0, 12))
   before = daily("ann", "bob cat")
   expect not allows(before, write, goal: before, leave, hour(0))

@@ -1,6 +1,6 @@
 // Short ways to write schedules in tests. Times are hours since Monday 2027-03-01, 00:00 UTC.
 import time
-import ./leave { Absence }
+import ./leave { Absence, BusyTime }
 import ./schedule { ByRole, Override, Role, Rotation, Schedule, Span }
 
 const hour_zero: Moment = time.parse("2027-03-01T00:00:00Z") else panic("that's a time")
@@ -39,6 +39,10 @@ pub fn by_hand(role: Role, person: Str, start: Int, end: Int) -> Override {
 
 pub fn away(person: Str, start: Int, end: Int) -> Absence {
   Absence { person, span: hours(start, end) }
+}
+
+pub fn busy_time(person: Str, start: Int, end: Int) -> BusyTime {
+  BusyTime { person, span: hours(start, end) }
 }
 
 pub fn naming(substitute: Str, take absence: Absence) -> Absence {

@@ -186,7 +186,7 @@ fn make_plan(
 ) -> Plan {
   // The check on each write takes the leave, the cap and the plan's own minute from here.
   claim if succeeds {
-    result.leave == leave.approved(job.leave_file.requests, snapshot.team_zone)
+    result.leave == leave.from_requests(job.leave_file.requests, snapshot.team_zone)
   }
 
   claim if succeeds {
@@ -202,28 +202,32 @@ fn make_plan(
   }
 
   schedule = snapshot.schedule
-  approved = leave.approved(job.leave_file.requests, snapshot.team_zone)
+  team_leave = leave.from_requests(job.leave_file.requests, snapshot.team_zone)
   ahead = timeline.window(schedule, now, job.days)
   window = Span { ..ahead, end: max(ahead.end, planned_until else ahead.end) }
-  check_names(schedule, approved, window.start)
-  writes = ordering.writes(schedule, approved, window, job.rest, job.cap, resume_from)
+  check_names(schedule, team_leave, window.start)
+  writes = ordering.writes(schedule, team_leave, window, job.rest, job.cap, resume_from)
   var goal = copy schedule
   for write in writes { goal.apply(write) }
   held = job.cap.map(cap => ledger.around(goal, window, cap))
-  Plan { leave: approved, window, writes, goal, ledger: held }
+  Plan { leave: team_leave, window, writes, goal, ledger: held }
 }
 
 // Skipping a misspelled name would remove that person's cover, and could choose them while they're
 // away. Leave that's over may well belong to someone who has since left the team.
-fn check_names(schedule: Schedule, approved: Leave, now: Moment) {
+fn check_names(schedule: Schedule, leave: Leave, now: Moment) {
   by_hand = schedule.without_cover().overrides
   team = schedule.team()
   known = Set.of(team + by_hand.map(override => override.person))
-  for absence in approved.absences + approved.busy {
+  for absence in leave.absences {
     if absence.span.end <= now { continue }
     if not known.has(absence.person) { fail Failure.unknown_person(absence.person) }
     if absence.substitute is some(name) and not team.has(name) {
       fail Failure.unknown_substitute(name)
     }
+  }
+
+  for row in leave.busy {
+    if row.span.end > now and not known.has(row.person) { fail Failure.unknown_person(row.person) }
   }
 }

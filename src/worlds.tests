@@ -3,7 +3,7 @@
 // planned write also has to pass the program's own check, or a real run would stop at it.
 import random
 import zone
-import ./leave { Absence, Leave }
+import ./leave { Absence, BusyTime, Leave }
 import ./ledger { Cap, Ledger }
 import ./ordering
 import ./resuming { Progress }
@@ -60,7 +60,7 @@ pub fn random_world(seed: u64) -> World {
 pub fn limited_world(seed: u64) -> World {
   var world = random_world(seed), rng = random.new(seed ^ 0x5555_5555)
   team = world.schedule.team()
-  world.leave.busy = List.filled_by(rng.below(5), _ => Absence {
+  world.leave.busy = List.filled_by(rng.below(5), _ => BusyTime {
     person: team[rng.below(team.size)],
     span: random_span(edit rng),
   })
@@ -120,10 +120,10 @@ pub fn crowded_world(seed: u64) -> World {
   for write in plan(world, world.schedule) { world.schedule.apply(write) }
 
   for cover in world.schedule.overrides {
-    row = Absence { person: cover.person, span: cover.span }
+    (person, span) = (cover.person, cover.span)
     match rng.below(8) {
-      0 => world.leave.absences.push(row)
-      1..=3 => world.leave.busy.push(row)
+      0 => world.leave.absences.push(Absence { person, span })
+      1..=3 => world.leave.busy.push(BusyTime { person, span })
       else => {}
     }
   }
