@@ -3,9 +3,9 @@
 import ./leave { Absence }
 import ./ledger
 import ./routes { Route, can_stand_in, carry_out, new_cover }
-import ./schedule { Override, Role, Schedule, Span, joined }
+import ./schedule { Override, Role, Schedule, Span, joined, people_covering }
 import ./search { Proposal, Search }
-import ./substitutes { people_covering }
+import ./substitutes
 import ./timeline
 
 // Guesses at what a plan frees can go in circles, or a minute at a time. After this many, each one

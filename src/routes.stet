@@ -1,7 +1,9 @@
 // How each slot gets from who is on call now to who should be, and who stands in on the way.
 import ./ledger { Ledger }
-import ./schedule { ByRole, Duty, Override, Role, Schedule, Span, is_clash, is_swap }
-import ./substitutes { Assignment, people_covering }
+import ./schedule {
+  ByRole, Duty, Override, Role, Schedule, Span, is_clash, is_swap, people_covering,
+}
+import ./substitutes { Assignment }
 import ./timeline { Slot }
 
 // How one slot gets to its plan. `interim_backup` is the backup while the primary changes.

@@ -125,6 +125,10 @@ pub fn Schedule.has_in_effect(self, cover: Override) -> Bool {
   @duty(cover.role, cover.span.start) == cover.duty()
 }
 
+pub fn people_covering(duties: ByRole<Duty>) -> List<Text> {
+  Role.all.filter(role => duties.of(role).source is :cover).map(role => duties.of(role).person)
+}
+
 // Whether one person is both primary and backup.
 pub fn is_clash(duties: ByRole<Duty>) -> Bool { duties.primary.person == duties.backup.person }
 

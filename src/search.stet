@@ -9,6 +9,7 @@
 // 4. with the named substitute, or a regular who needs no cover
 //
 // That isn't proved, and a round may move as little as a minute.
+import ./drafts { people_kept }
 import ./leave { Leave }
 import ./ledger { Cap, Ledger }
 import ./routes {
@@ -60,7 +61,7 @@ fn Search.next_round(self, goal: Schedule, freed: [Override]) -> Round {
   assignments = substitutes.assign(goal, @leave, @window, @rest, @cap, freed)
   var kept = ledger.within(@start, timeline.history(@window), @cap)
   for each in assignments {
-    for person in substitutes.people_kept(each.slot, @team) { kept.add(person, each.slot.span) }
+    for person in people_kept(each.slot, @team) { kept.add(person, each.slot.span) }
   }
 
   routes = with_stand_ins(assignments, @team, kept)

@@ -2,8 +2,7 @@
 // room it needs has gone. They would go on serving that if the run were slow or stopped.
 import ./ledger { Cap, Ledger }
 import ./routes { Course, Route, new_cover, stand_in_cover }
-import ./schedule { Duty, Override, Role }
-import ./substitutes { people_covering }
+import ./schedule { Duty, Override, Role, people_covering }
 
 // Passes each stage to `follow`, until all of the new cover is in. Leaves what remains of the
 // course. `served` has the cover from before it begins.

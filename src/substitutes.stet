@@ -1,11 +1,13 @@
 // Decides who should be on call: where cover is needed, which cover stays, and who takes the rest.
 part proofs/substitutes
 
+import ./drafts {
+  Draft, builds_on, has_nobody_free, holds, keep_good_cover, kept_duties, may_hold, needs_cover,
+  people_kept, settle,
+}
 import ./leave { Leave, has_named, is_marked_busy, is_on_leave }
 import ./ledger { Cap, Ledger }
-import ./schedule {
-  ByRole, Duty, Override, Role, Schedule, Span, is_clash, is_in_rotation, is_swap,
-}
+import ./schedule { ByRole, Duty, Override, Role, Schedule, Span, is_clash, is_in_rotation }
 import ./tally { Tally, capped, credit }
 import ./timeline { Slot, has_regulars, has_true_names, is_true_at }
 
@@ -237,9 +239,6 @@ pub proof fn rerun_changes_nothing(
   }
 }
 
-// A slot that's being planned. A duty is none while it needs a substitute.
-data Draft { slot: Slot, duties: ByRole<Duty?> }
-
 fn first_drafts(past: [Slot], take open: List<Draft>, later: [Slot]) -> List<Draft> {
   claim result.size == past.size + open.size + later.size
   claim every i, draft in result {
@@ -260,82 +259,6 @@ fn first_drafts(past: [Slot], take open: List<Draft>, later: [Slot]) -> List<Dra
 
 fn unchanged(slot: Slot) -> Draft {
   Draft { slot, duties: ByRole { primary: slot.current.primary, backup: slot.current.backup } }
-}
-
-fn Draft.has_on_call(self, person: Str) -> Bool {
-  Role.all.any(role => @duties.of(role) is some(duty) and duty.person == person)
-}
-
-fn Draft.is_free(self, person: Str) -> Bool {
-  @slot.is_available(person) and not @has_on_call(person)
-}
-
-// Whether a role only has a gap because the person who is covering it is busy.
-fn Draft.has_busy_holder(self, role: Role, team: [Text]) -> Bool {
-  Duty { person, source } = @slot.current.of(role)
-  @duties.of(role) is none
-    and source is :cover
-    and @slot.busy.has(person)
-    and team.has(person)
-    and not @slot.away.has(person)
-    and not @has_on_call(person)
-}
-
-// Whether two people would swap roles, if the cap let one of them take the gap. Nobody else could
-// take it either, so there's no stand-in, and the two stay as they are.
-fn Draft.is_half_a_swap(self, team: [Text]) -> Bool {
-  Role.all.any(role => {
-    (leaving, coming) = (@slot.current.of(role).person, @slot.current.of(role.other()).person)
-    @duties.of(role) is none and @has_on_call(leaving) and team.has(coming) and @is_free(coming)
-  })
-}
-
-// Returns those whom the cap counts as on cover: everyone who may be, if the draft's gaps stay open
-// and a swap finds no stand-in. Filling a gap only ever adds the person who takes it.
-fn Draft.people_counted(self, team: [Text]) -> List<Text> {
-  planned = settle(self, team)
-  var people = people_covering(planned)
-  if is_swap(@slot.current, planned) { people += people_covering(@slot.current) }
-  people
-}
-
-pub fn people_covering(duties: ByRole<Duty>) -> List<Text> {
-  Role.all.filter(role => duties.of(role).source is :cover).map(role => duties.of(role).person)
-}
-
-// Returns those whom the cap counts as on cover in a slot, before any is handed out.
-pub fn people_kept(slot: Slot, team: [Text]) -> List<Text> {
-  keep_good_cover(slot, team).people_counted(team)
-}
-
-// Only a rotation's turn is ever covered, since an override entered by hand stays in effect.
-fn needs_cover(slot: Slot, role: Role) -> Bool {
-  regular = slot.regular.of(role)
-  if regular.source is not :rotation { return false }
-  if slot.away.has(regular.person) { return true }
-
-  // Someone who has both roles gives up the backup, unless that was entered by hand.
-  is_clash(slot.regular) and (role is :backup or slot.regular.backup.source is :hand)
-}
-
-// Cover stays with its substitute while it's needed and they can still do it, even if someone else
-// would now be a fairer choice. People plan around it, and this is why a rerun changes nothing.
-fn keep_good_cover(slot: Slot, team: [Text]) -> Draft {
-  claim result.slot == slot and result.duties == kept_duties(slot, slot.current, team)
-
-  var draft = Draft { slot, duties: ByRole { primary: none, backup: none } }
-  for role in Role.all {
-    if not needs_cover(slot, role) { draft.duties.of(role) = slot.regular.of(role) }
-  }
-
-  for role in Role.all {
-    current = slot.current.of(role)
-    is_good =
-      current.source is :cover and team.has(current.person) and draft.is_free(current.person)
-    if needs_cover(slot, role) and is_good { draft.duties.of(role) = current }
-  }
-
-  draft
 }
 
 // Returns whoever is named for a role, if it needs cover and they could give it. Nobody is taken
@@ -447,28 +370,6 @@ fn fit_name(edit slot: Slot, role: Role, team: [Text], edit ledger: Ledger) {
     slot.span = Span { start, end: ledger.first_room([person], slot.span) }
     slot.named.of(role) = none
   }
-}
-
-// A role that found no substitute stays with its holder, if they're only busy. Otherwise it goes
-// back to its regular, unless they'd then have both. In that case, whatever cover is keeping them
-// from it stays.
-fn settle(take draft: Draft, team: [Text]) -> ByRole<Duty> {
-  if draft.is_half_a_swap(team) { return draft.slot.current }
-  for role in Role.all {
-    if draft.has_busy_holder(role, team) { draft.duties.of(role) = draft.slot.current.of(role) }
-  }
-
-  slot = draft.slot
-  var planned = ByRole {
-    primary: draft.duties.primary else slot.regular.primary,
-    backup: draft.duties.backup else slot.regular.backup,
-  }
-
-  for role in reverse Role.all {
-    if is_clash(planned) { planned.of(role) = slot.current.of(role) }
-  }
-
-  planned
 }
 
 // The drafts from `first` up to `end` are the ones being planned.

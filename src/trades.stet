@@ -2,7 +2,7 @@
 // the room that they're giving up.
 import ./leave { Leave }
 import ./ledger { Cap, Ledger }
-import ./schedule { Override, Role, Span, joined }
+import ./schedule { Override, Role, Span, joined, people_covering }
 import ./substitutes { Assignment }
 
 // Cover that's due to pass on, and who could take it if they had room.
@@ -31,9 +31,7 @@ pub fn find(
 
   // The rest of the plan keeps its people, and whatever room they have to spare without a trade.
   for each in assignments {
-    for person in substitutes.people_covering(each.planned) {
-      _ = held.add_what_fits(person, each.slot.span)
-    }
+    for person in people_covering(each.planned) { _ = held.add_what_fits(person, each.slot.span) }
   }
 
   var stuck = groups.filter(group => group.is_stuck)

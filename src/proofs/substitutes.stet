@@ -14,8 +14,6 @@ spec fn draft_credit(draft: Draft, person: Str) -> Int {
     + (if draft.duties.backup is some(duty) { credit(duty, draft.slot.span, person) } else { 0 })
 }
 
-spec fn holds(duty: Duty?, person: Str) -> Bool { duty is some(held) and held.person == person }
-
 spec fn can_fill(draft: Draft, role: Role, person: Str) -> Bool {
   draft.duties.of(role) is none
     and not draft.slot.away.has(person)
@@ -27,28 +25,6 @@ spec fn can_take(drafts: [Draft], person: Str, role: Role, first: Int, end: Int)
   0 <= first < end <= drafts.size and every i in first..end { can_fill(drafts[i], role, person) }
 }
 
-spec fn has_nobody_free(draft: Draft, team: [Text]) -> Bool {
-  every person in team {
-    draft.slot.away.has(person)
-      or draft.slot.busy.has(person)
-      or holds(draft.duties.primary, person)
-      or holds(draft.duties.backup, person)
-  }
-}
-
-// Someone who is busy may only keep cover that they already had, and that nobody can take.
-spec fn may_hold(draft: Draft, role: Role, person: Str, team: [Text], has_cap: Bool) -> Bool {
-  current = draft.slot.current.of(role)
-  team.has(person)
-    and not draft.slot.away.has(person)
-    and not holds(draft.duties.of(role.other()), person)
-    and if draft.slot.busy.has(person) {
-      current.person == person
-        and current.source is :cover
-        and (has_cap or has_nobody_free(draft, team))
-    }
-}
-
 // A plan starts from the named duties, unless the backup's named person has gone to the primary.
 spec fn is_sound(draft: Draft, team: [Text], has_cap: Bool) -> Bool {
   slot = draft.slot
@@ -58,19 +34,6 @@ spec fn is_sound(draft: Draft, team: [Text], has_cap: Bool) -> Bool {
     and draft.duties.primary == named.backup
     and (has_cap or has_nobody_free(Draft { slot, duties: named }, team))
   builds_on(draft, if has_gone_to_primary { kept } else { named }, team, has_cap)
-}
-
-// Each role has the duty that the plan started from, and otherwise a fit substitute or a gap.
-spec fn builds_on(draft: Draft, start: ByRole<Duty?>, team: [Text], has_cap: Bool) -> Bool {
-  every role: Role {
-    if start.of(role) is not none {
-      draft.duties.of(role) == start.of(role)
-    } else {
-      if draft.duties.of(role) is some(duty) {
-        duty.source is :cover and may_hold(draft, role, duty.person, team, has_cap)
-      }
-    }
-  }
 }
 
 spec fn is_finished(draft: Draft, team: [Text], has_cap: Bool) -> Bool {
@@ -196,25 +159,6 @@ spec fn named_duties(slot: Slot, current: ByRole<Duty>, team: [Text]) -> ByRole<
 spec fn named_duty(slot: Slot, role: Role, other: Duty?, team: [Text]) -> Duty? {
   person = try first_choice(slot, role, team)
   if holds(other, person) { none } else { Duty { person, source: :cover } }
-}
-
-// The same, if nobody were named.
-spec fn kept_duties(slot: Slot, current: ByRole<Duty>, team: [Text]) -> ByRole<Duty?> {
-  regular_backup: Duty? = if needs_cover(slot, :backup) { none } else { slot.regular.backup }
-  primary = kept_duty(slot, :primary, current.primary, regular_backup, team)
-  ByRole { primary, backup: kept_duty(slot, :backup, current.backup, primary, team) }
-}
-
-spec fn kept_duty(slot: Slot, role: Role, current: Duty, other: Duty?, team: [Text]) -> Duty? {
-  if not needs_cover(slot, role) { return slot.regular.of(role) }
-  is_fit = team.has(current.person)
-    and not slot.away.has(current.person)
-    and not slot.busy.has(current.person)
-  if current.source is :cover and is_fit and not holds(other, current.person) {
-    current
-  } else {
-    none
-  }
 }
 
 // What a gap that nobody fills is left with, unless it goes back to its regular.
