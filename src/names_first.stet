@@ -1,12 +1,13 @@
 // One rule of a plan under a cap: the room that the plan frees for someone goes to the cover that
 // they're named for, ahead of any other.
+import ./drafts { people_kept }
 import ./leave { Absence }
 import ./ledger
+import ./named_cover { first_choice, prefer_named }
 import ./routes { Route, can_stand_in, carry_out, new_cover }
 import ./schedule { Override, Role, Schedule, Span, joined, people_covering }
 import ./search { Proposal, Search }
-import ./substitutes
-import ./timeline
+import ./timeline { Slot }
 
 // Guesses at what a plan frees can go in circles, or a minute at a time. After this many, each one
 // only drops cover from the one before.
@@ -39,7 +40,7 @@ fn due_to_pass(search: Search, naming: [Absence]) -> List<Override> {
   for slot in timeline.survey(search.start, search.leave, search.window) {
     for role in Role.all {
       person = slot.current.of(role).person
-      if substitutes.is_due_to_pass(slot, role, search.team)
+      if is_due_to_pass(slot, role, search.team)
           and naming.any(
             row => search.cap.is_near(row.span, slot.span) and row.substitute == person
           ) {
@@ -49,6 +50,14 @@ fn due_to_pass(search: Search, naming: [Absence]) -> List<Override> {
   }
 
   due
+}
+
+// Whether a role's cover counts toward its holder's cap, though it would go if others had room.
+fn is_due_to_pass(slot: Slot, role: Role, team: [Text]) -> Bool {
+  held = slot.current.of(role)
+  held.source is :cover
+    and Role.all.all(either => prefer_named(slot, team).duties.of(either) != held)
+    and people_kept(slot, team).has(held.person)
 }
 
 // Which cover passes on is only known at the end of a search. So this guesses that all that's `due`
@@ -124,7 +133,7 @@ fn crowded_out(search: Search, goal: Schedule, spare: [Override]) -> Text? {
   for cover in spare { held.remove(cover.person, cover.span) }
   for slot in timeline.survey(goal, search.leave, search.window) {
     for role in Role.all {
-      person = substitutes.first_choice(slot, role, search.team) else continue
+      person = first_choice(slot, role, search.team) else continue
       if can_stand_in(slot, person) and held.first_room([person], slot.span) < slot.span.end {
         return person
       }

@@ -1,13 +1,13 @@
 // Decides who should be on call: where cover is needed, which cover stays, and who takes the rest.
 part proofs/substitutes
 
-import ./drafts {
-  Draft, builds_on, has_nobody_free, holds, keep_good_cover, kept_duties, may_hold, needs_cover,
-  people_kept, settle,
-}
+import ./drafts { Draft, has_nobody_free, holds, keep_good_cover, kept_duties, may_hold, settle }
 import ./leave { Leave, has_named, is_marked_busy, is_on_leave }
 import ./ledger { Cap, Ledger }
-import ./schedule { ByRole, Duty, Override, Role, Schedule, Span, is_clash, is_in_rotation }
+import ./named_cover {
+  first_choice, has_no_new_name, is_from, is_part_of, is_sound, named_drafts, named_duties,
+}
+import ./schedule { ByRole, Duty, Override, Role, Schedule, Span, is_in_rotation }
 import ./tally { Tally, capped, credit }
 import ./timeline { Slot, has_regulars, has_true_names, is_true_at }
 
@@ -259,117 +259,6 @@ fn first_drafts(past: [Slot], take open: List<Draft>, later: [Slot]) -> List<Dra
 
 fn unchanged(slot: Slot) -> Draft {
   Draft { slot, duties: ByRole { primary: slot.current.primary, backup: slot.current.backup } }
-}
-
-// Returns whoever is named for a role, if it needs cover and they could give it. Nobody is taken
-// off their own duty in the other role, since that would call for more cover.
-pub fn first_choice(slot: Slot, role: Role, team: [Text]) -> Text? {
-  person = try slot.named.of(role)
-  has_own_duty =
-    slot.regular.of(role.other()).person == person and not needs_cover(slot, role.other())
-  is_able = team.has(person) and slot.is_available(person) and not has_own_duty
-  if needs_cover(slot, role) and is_able { person } else { none }
-}
-
-// Keeps the good cover, apart from what passes to a named substitute. One who is covering the other
-// role stays there, unless that's passing to its own named substitute.
-fn prefer_named(slot: Slot, team: [Text]) -> Draft {
-  claim result.slot == slot and is_sound(result, team, has_cap: false)
-  claim result.duties == named_duties(slot, slot.current, team)
-
-  var draft = keep_good_cover(slot, team)
-  if first_choice(slot, :primary, team) is some(primary)
-      and first_choice(slot, :backup, team) is some(backup)
-      and primary != backup {
-    draft.duties = ByRole { primary: none, backup: none }
-  }
-
-  for role in Role.all {
-    if first_choice(slot, role, team) is some(person) and not draft.has_on_call(person) {
-      draft.duties.of(role) = Duty { person, source: :cover }
-    }
-  }
-
-  draft
-}
-
-// Whether a role's cover counts toward its holder's cap, though it would go if others had room.
-pub fn is_due_to_pass(slot: Slot, role: Role, team: [Text]) -> Bool {
-  held = slot.current.of(role)
-  held.source is :cover
-    and Role.all.all(either => prefer_named(slot, team).duties.of(either) != held)
-    and people_kept(slot, team).has(held.person)
-}
-
-// Returns those who should relieve a role's substitute, if they have room. That's anyone who is
-// free if the substitute is busy, and otherwise only the named person.
-pub fn takers(slot: Slot, role: Role, team: [Text]) -> List<Text> {
-  draft = keep_good_cover(slot, team)
-  is_busy = draft.has_busy_holder(role, team)
-  if is_clash(slot.current) or not (is_busy or draft.duties.of(role) == slot.current.of(role)) {
-    return []
-  }
-
-  named = first_choice(slot, role, team)
-  other = slot.current.of(role.other()).person
-  team.filter(person => (is_busy or named == person) and draft.is_free(person) and person != other)
-}
-
-// Hands out the named cover, ahead of any other. The primary's has first call on a person's room.
-fn named_drafts(slots: [Slot], team: [Text], edit ledger: Ledger?) -> List<Draft> {
-  proved require is_unbroken(slots)
-  claim (ledger is none) == (old ledger is none)
-  claim is_cut_from(result.map(draft => draft.slot), slots, ledger is not none)
-  claim every draft in result { is_sound(draft, team, has_cap: false) }
-
-  edit held = ledger else return slots.map(slot => prefer_named(slot, team))
-  parts = names_within_cap(slots, :primary, team, edit held)
-  names_within_cap(parts, :backup, team, edit held).map(slot => prefer_named(slot, team))
-}
-
-// Adds as much of a role's named cover to the ledger as the cap allows. Returns the slots, cut
-// where a named person's room ends or resumes, and without the name wherever they have none.
-//
-// Whoever holds that cover stays in the ledger, since the write that relieves them may fall
-// through.
-fn names_within_cap(slots: [Slot], role: Role, team: [Text], edit ledger: Ledger) -> List<Slot> {
-  proved require is_unbroken(slots)
-  claim is_cut_from(result, slots, has_cap: true)
-
-  var parts = List<Slot>()
-  for slot in slots {
-    var start = slot.span.start
-    while start < slot.span.end {
-      invariant timeline.runs_between(parts, slots[0].span.start, start)
-      invariant every each in parts { is_from(each, slots, has_cap: true) }
-
-      var part = Slot { ..slot, span: Span { start, end: slot.span.end } }
-      fit_name(edit part, role, team, edit ledger)
-      start = part.span.end
-      parts.push(part)
-    }
-  }
-
-  parts
-}
-
-// Shortens a slot to the time for which its named person has room, or else for which they have
-// none.
-fn fit_name(edit slot: Slot, role: Role, team: [Text], edit ledger: Ledger) {
-  claim is_part_of(slot, old slot, has_cap: true) and slot.span.start == old slot.span.start
-
-  person = first_choice(slot, role, team) else return
-  if slot.current.of(role) == Duty { person, source: :cover } { return }
-
-  start = slot.span.start
-  reach = ledger.reach(person, slot.span)
-  if reach > start {
-    slot.span = Span { start, end: reach }
-    ledger.add(person, slot.span)
-  } else {
-    slot.span = Span { start, end: ledger.first_room([person], slot.span) }
-    slot.named.of(role) = none
-  }
 }
 
 // The drafts from `first` up to `end` are the ones being planned.

@@ -1,9 +1,12 @@
 // Finds cover that people can only pass to each other all at once, since under the cap each needs
 // the room that they're giving up.
+import ./drafts { keep_good_cover }
 import ./leave { Leave }
 import ./ledger { Cap, Ledger }
-import ./schedule { Override, Role, Span, joined, people_covering }
+import ./named_cover { first_choice }
+import ./schedule { Override, Role, Span, is_clash, joined, people_covering }
 import ./substitutes { Assignment }
+import ./timeline { Slot }
 
 // Cover that's due to pass on, and who could take it if they had room.
 data Handover {
@@ -89,7 +92,7 @@ fn handover(assignment: Assignment, role: Role, leave: Leave, team: [Text]) -> H
   // The plan leaves a name out wherever its person had no room.
   var slot = copy assignment.slot
   slot.named.of(role) = leave.substitute_for(slot.regular.of(role).person, slot.span.start)
-  takers = substitutes.takers(slot, role, team)
+  takers = takers_of(slot, role, team)
   if takers.is_empty() { return none }
   Handover {
     cover: Override { role, person: holder.person, span: slot.span, is_cover: true },
@@ -97,6 +100,20 @@ fn handover(assignment: Assignment, role: Role, leave: Leave, team: [Text]) -> H
     takers,
     other_role: assignment.planned.of(role.other()).person,
   }
+}
+
+// Returns those who should relieve a role's substitute, if they have room. That's anyone who is
+// free if the substitute is busy, and otherwise only the named person.
+fn takers_of(slot: Slot, role: Role, team: [Text]) -> List<Text> {
+  draft = keep_good_cover(slot, team)
+  is_busy = draft.has_busy_holder(role, team)
+  if is_clash(slot.current) or not (is_busy or draft.duties.of(role) == slot.current.of(role)) {
+    return []
+  }
+
+  named = first_choice(slot, role, team)
+  other = slot.current.of(role.other()).person
+  team.filter(person => (is_busy or named == person) and draft.is_free(person) and person != other)
 }
 
 // A trade that's stopped halfway leaves someone over the cap, and the room that would mend that
