@@ -46,17 +46,8 @@ pub fn Board.new(
     and result.surveyed == open
     and (result.ledger is none) == (cap is none)
 
-  var ledger = cap.map(each => Ledger.new(each))
-  if edit ledger is some(held) {
-    count(edit held, first_drafts(past, open.map(slot => keep_good_cover(slot, team)), later), team)
-    for cover in freed { held.remove(cover.person, cover.span) }
-  }
-
-  drafts = first_drafts(past, named_drafts(open, team, edit ledger), later)
-  if edit ledger is some(held) and not freed.is_empty() {
-    count(edit held, open.map(slot => keep_good_cover(slot, team)), team)
-  }
-
+  var ledger = cap.map(each => kept_cover(past, open, later, team, each))
+  drafts = first_drafts(past, named_drafts(open, team, edit ledger, freed), later)
   var hours = Tally.new()
   for done, draft in drafts {
     invariant counts_once(hours, drafts[..done])
@@ -67,6 +58,16 @@ pub fn Board.new(
 
   (first, end) = (past.size, drafts.size - later.size)
   Board { drafts, first, end, team, rest, tally: hours, ledger, surveyed: proof_only(open) }
+}
+
+// Returns the cover that the cap counts before any is handed out.
+fn kept_cover(past: [Slot], open: [Slot], later: [Slot], team: [Text], cap: Cap) -> Ledger {
+  var ledger = Ledger.new(cap)
+  for draft in first_drafts(past, open.map(slot => keep_good_cover(slot, team)), later) {
+    draft.add_to(edit ledger, team)
+  }
+
+  ledger
 }
 
 fn first_drafts(past: [Slot], take open: List<Draft>, later: [Slot]) -> List<Draft> {
@@ -89,12 +90,6 @@ fn first_drafts(past: [Slot], take open: List<Draft>, later: [Slot]) -> List<Dra
 
 fn unchanged(slot: Slot) -> Draft {
   Draft { slot, duties: ByRole { primary: slot.current.primary, backup: slot.current.backup } }
-}
-
-fn count(edit ledger: Ledger, drafts: [Draft], team: [Text]) {
-  for draft in drafts {
-    for person in draft.people_counted(team) { ledger.add(person, draft.slot.span) }
-  }
 }
 
 // What one person could do about a gap: cover the drafts from its start up to `end`. They'd stop
@@ -223,9 +218,7 @@ fn Board.give(edit self, at: Size, role: Role, person: Str) {
 
   @tally.add(duty, span)
   @drafts[at].duties.of(role) = duty
-  if edit @ledger is some(ledger) {
-    for counted in @drafts[at].people_counted(@team) { ledger.add(counted, span) }
-  }
+  if edit @ledger is some(ledger) { @drafts[at].add_to(edit ledger, @team) }
 }
 
 fn Board.best_offer(self, role: Role, first: Size, handoff: Moment) -> Offer? {

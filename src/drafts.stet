@@ -2,6 +2,7 @@
 // nobody fills.
 part proofs/drafts
 
+import ./ledger { Ledger }
 import ./schedule { ByRole, Duty, Role, is_clash, is_swap, people_covering }
 import ./timeline { Slot }
 
@@ -97,7 +98,6 @@ pub fn Draft.people_counted(self, team: [Text]) -> List<Text> {
   people
 }
 
-// Returns those whom the cap counts as on cover in a slot, before any is handed out.
-pub fn people_kept(slot: Slot, team: [Text]) -> List<Text> {
-  keep_good_cover(slot, team).people_counted(team)
+pub fn Draft.add_to(self, edit ledger: Ledger, team: [Text]) {
+  for person in @people_counted(team) { ledger.add(person, @slot.span) }
 }

@@ -5,7 +5,7 @@ import ./drafts {
   Draft, builds_on, has_nobody_free, holds, keep_good_cover, kept_duties, needs_cover,
 }
 import ./ledger { Ledger }
-import ./schedule { ByRole, Duty, Role, Span }
+import ./schedule { ByRole, Duty, Override, Role, Span }
 import ./timeline { Slot }
 
 // Returns whoever is named for a role, if it needs cover and they could give it. Nobody is taken
@@ -41,15 +41,30 @@ pub fn prefer_named(slot: Slot, team: [Text]) -> Draft {
 }
 
 // Hands out the named cover, ahead of any other. The primary's has first call on a person's room.
-pub fn named_drafts(slots: [Slot], team: [Text], edit ledger: Ledger?) -> List<Draft> {
+// `freed` is cover that's expected to pass on, and only named cover may use its room before it has.
+pub fn named_drafts(
+  slots: [Slot],
+  team: [Text],
+  edit ledger: Ledger?,
+  freed: [Override],
+) -> List<Draft> {
   proved require is_unbroken(slots)
   claim (ledger is none) == (old ledger is none)
   claim is_cut_from(result.map(draft => draft.slot), slots, ledger is not none)
   claim every draft in result { is_sound(draft, team, has_cap: false) }
 
   edit held = ledger else return slots.map(slot => prefer_named(slot, team))
-  parts = names_within_cap(slots, :primary, team, edit held)
-  names_within_cap(parts, :backup, team, edit held).map(slot => prefer_named(slot, team))
+  for cover in freed { held.remove(cover.person, cover.span) }
+  with_primary = names_within_cap(slots, :primary, team, edit held)
+  with_both = names_within_cap(with_primary, :backup, team, edit held)
+
+  // What's still held has to count against other cover. Adding `freed` back would count too much,
+  // since an earlier round may already have passed some of it on.
+  if not freed.is_empty() {
+    for slot in slots { keep_good_cover(slot, team).add_to(edit held, team) }
+  }
+
+  with_both.map(slot => prefer_named(slot, team))
 }
 
 // Adds as much of a role's named cover to the ledger as the cap allows. Returns the slots, cut

@@ -1,6 +1,6 @@
 // One rule of a plan under a cap: the room that the plan frees for someone goes to the cover that
 // they're named for, ahead of any other.
-import ./drafts { people_kept }
+import ./drafts { keep_good_cover }
 import ./leave { Absence }
 import ./ledger
 import ./named_cover { first_choice, prefer_named }
@@ -57,7 +57,7 @@ fn is_due_to_pass(slot: Slot, role: Role, team: [Text]) -> Bool {
   held = slot.current.of(role)
   held.source is :cover
     and Role.all.all(either => prefer_named(slot, team).duties.of(either) != held)
-    and people_kept(slot, team).has(held.person)
+    and keep_good_cover(slot, team).people_counted(team).has(held.person)
 }
 
 // Which cover passes on is only known at the end of a search. So this guesses that all that's `due`

@@ -9,7 +9,7 @@
 // 4. with the named substitute, or a regular who needs no cover
 //
 // That isn't proved, and a round may move as little as a minute.
-import ./drafts { people_kept }
+import ./drafts { keep_good_cover }
 import ./leave { Leave }
 import ./ledger { Cap, Ledger }
 import ./routes {
@@ -60,10 +60,7 @@ data Round { assignments: List<Assignment>, routes: List<Route>, kept: Ledger }
 fn Search.next_round(self, goal: Schedule, freed: [Override]) -> Round {
   assignments = substitutes.assign(goal, @leave, @window, @rest, @cap, freed)
   var kept = ledger.within(@start, timeline.history(@window), @cap)
-  for each in assignments {
-    for person in people_kept(each.slot, @team) { kept.add(person, each.slot.span) }
-  }
-
+  for each in assignments { keep_good_cover(each.slot, @team).add_to(edit kept, @team) }
   routes = with_stand_ins(assignments, @team, kept)
   Round { assignments, routes, kept }
 }

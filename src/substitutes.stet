@@ -211,7 +211,8 @@ pub fn assign(
 
 // Where a plan with no cap has been carried out, and the team, the regulars and the leave are as
 // they were, another plan changes nothing. That's so whatever its window, its `rest`, its cap and
-// the hours covered, and even if names have been emptied.
+// the hours covered. A slot may lose its name, as it does under a cap, but mustn't get another. So
+// this says nothing of emptying a cell, which can leave an earlier row's name to decide.
 pub proof fn rerun_changes_nothing(
   first: Schedule,
   second: Schedule,
