@@ -22,16 +22,24 @@ fn with_pager(story: fn()) {
   scenarios.run(main, autostart: false, settings: settings, story)
 }
 
-// Replaces the leave file. Each entry is a name, and the first and last day of leave in March.
-fn approve(entries: [(Str, Int, Int)]) {
-  rows = entries.map(
-    ((
-      person,
-      first,
-      last,
-    )) => "{person},2027-03-{first.zero_pad(2)},2027-03-{last.zero_pad(2)},approved\n"
-  )
-  write_file("leave.csv", "person,first_day,last_day,status\n{rows.join("")}")
+const plain_header = "person,first_day,last_day,status"
+const named_header = "person,first_day,last_day,status,substitute"
+
+fn write_leave(rows: Str, header: Str = plain_header) {
+  write_file("leave.csv", "{header}\n{rows}")
+}
+
+// A name, and the first and last day of their leave in March.
+type MarchLeave = (Str, Int, Int)
+
+// Replaces the leave file with one that approves just this leave.
+fn approve(leave: [MarchLeave]) {
+  var rows = ""
+  for (person, first, last) in leave {
+    rows.add("{person},2027-03-{first.zero_pad(2)},2027-03-{last.zero_pad(2)},approved\n")
+  }
+
+  write_leave(rows)
 }
 
 test "a dry run shows the changes and their result" {
@@ -82,7 +90,7 @@ test "leave that can't be trusted is refused" {
     expect run.exit_code == 2 and run.stderr.contains("Ann has leave, but isn't on the schedule")
     expect Peers.rows.is_empty()
 
-    write_file("leave.csv", "person,first_day,last_day,status\ngone,2027-02-01,2027-02-28,approved")
+    write_leave("gone,2027-02-01,2027-02-28,approved")
     expect run_command("leave.csv").exit_code == 0
   })
 }
@@ -121,7 +129,7 @@ test "canceled leave loses its cover, but the hours that were served still count
     approve([("bob", 2, 5)])
     expect run_command("leave.csv").exit_code == 0
     wait(21h)
-    write_file("leave.csv", "person,first_day,last_day,status\nbob,2027-03-02,2027-03-05,canceled")
+    write_leave("bob,2027-03-02,2027-03-05,canceled")
     run = run_command("leave.csv")
     expect run.exit_code == 0 and Peers.listing() == "primary ann 24-30"
     expect run.stdout.contains("ann             6h00     0h00   6h00")
@@ -281,7 +289,7 @@ fn outcome_of(
   options: Str = "",
   header: Str = "person,first_day,last_day,status",
 ) -> Outcome {
-  write_file("leave.csv", "{header}\n{rows}")
+  write_leave(rows, header)
   writes_before = Peers.writes
   preview = run_command("leave.csv --dry-run {options}")
   run = run_command("leave.csv {options}")
@@ -537,8 +545,6 @@ test "if a substitute takes leave and the rest are at the cap, the pager goes ba
 
 // ## Named substitutes
 
-const named_header = "person,first_day,last_day,status,substitute\n"
-
 fn named_outcome(rows: Str, options: Str = "") -> Outcome {
   outcome_of(rows, options, named_header.trim())
 }
@@ -551,7 +557,7 @@ test "the substitute is a column, and not an option" {
       ("", "--substitute eve", "--substitute"),
       ("eve", "--days 0", "--days"),
     ] {
-      write_file("leave.csv", "{named_header}bob,2027-02-01,2027-02-05,approved,{name}\n")
+      write_leave("bob,2027-02-01,2027-02-05,approved,{name}\n", named_header)
       run = run_command("leave.csv {options}")
       expect run.exit_code == 2 and run.stdout == "" and run.stderr.contains(blamed)
     }
@@ -562,7 +568,7 @@ test "a substitute has to be in a rotation, even if the row is far off or a late
   in_berlin(() => {
     Peers.add_by_hand(row(:backup, "zoe", -27 * 24, -26 * 24))
     (name, days) = (each("zoe", "Eve"), each("2027-02-01,2027-02-05", "2030-02-01,2030-02-05"))
-    write_file("leave.csv", "{named_header}bob,{days},approved,{name}\nbob,{days},approved,fay")
+    write_leave("bob,{days},approved,{name}\nbob,{days},approved,fay", named_header)
     for options in ["", "--dry-run"] {
       run = run_command("leave.csv {options}")
       expect run.exit_code == 2 and run.stdout == "" and Peers.writes == 0
@@ -676,7 +682,7 @@ test "naming the backup, or oneself, leaves the choice to the order of preferenc
 test "a name that's passed over comes after the tallies, unless nobody covers that time" {
   in_berlin(() => {
     var rows = "bob,2027-02-01,2027-02-05,approved,eve\neve,2027-02-03,2027-02-03,busy,\n"
-    write_file("leave.csv", "{named_header}{rows}")
+    write_leave(rows, named_header)
     expect run_command("leave.csv --dry-run").stdout.ends_with("""
       0h00
 
@@ -757,14 +763,14 @@ test "two people at or near the cap trade cover in four writes" {
 // ## Time passing
 
 // Checks the schedule and the printed tallies against the model, after a run.
-fn check_result(stdout: Str, leave: [(Str, Int, Int)], days: Int) {
+fn check_result(stdout: Str, leave: [MarchLeave], days: Int) {
   (schedule, now) = (Peers.schedule(), this_hour())
   for at in now..now + 24 * days {
-    busy = Role.all.map(role => holder(schedule, role, at).person)
+    on_call = Role.all.map(role => holder(schedule, role, at).person)
     absent = names.filter(
       name => leave.any(((person, first, last)) => person == name and first <= 1 + at / 24 <= last)
     )
-    if names.all(name => busy.has(name) or absent.has(name)) { continue }
+    if names.all(name => on_call.has(name) or absent.has(name)) { continue }
     for role in Role.all {
       expect holder(schedule, role, at).is_by_hand
         or not absent.has(holder(schedule, role, at).person)
@@ -781,7 +787,7 @@ fn check_result(stdout: Str, leave: [(Str, Int, Int)], days: Int) {
 
 test "as days pass and leave changes, each run covers what it sees and counts it once" (seed: u64) {
   with_pager(() => {
-    var rng = random.new(seed), leave = List<(Str, Int, Int)>()
+    var rng = random.new(seed), leave = List<MarchLeave>()
     for _ in 0..4 {
       leave.retain(_ => rng.below(3) > 0)
       for _ in 0..rng.below(4) {
@@ -847,7 +853,7 @@ test "a slow or stopped run leaves someone whose cover is being cut within the c
     scenarios.move_clock(friday + 3h - Clock.now())
     expect named_outcome("ann,2027-01-08 03:45,2027-01-08 06:45,approved,eve").exit_code == 0
 
-    write_file("leave.csv", "{named_header}ann,2027-01-10,2027-01-11,approved,eve")
+    write_leave("ann,2027-01-10,2027-01-11,approved,eve", named_header)
     scenarios.move_clock(friday + 4h + 45m + 55s - Clock.now())
     if each(true, false) {
       Peers.reply_delay = 3s
@@ -872,7 +878,7 @@ fn prepare_late_trade() {
     bob,2027-02-02 23:58,2027-02-02,approved,fay
     bob,2027-02-03,2027-02-03 00:02,approved,eve
     """
-  write_file("leave.csv", "{named_header}{rows}{traded}")
+  write_leave("{rows}{traded}", named_header)
   scenarios.move_clock(Peers.rows[0].end - 65s - Clock.now())
 }
 
@@ -889,14 +895,9 @@ test "a run that's held up in a trade until it can't keep the cap doesn't finish
   in_berlin(() => {
     prepare_late_trade()
     Peers.reply_delay = 3s
-    (run, _) = tasks.all(
-      () => run_command("leave.csv --cap 24"),
-      () => {
-        wait(4s)  // The first write has been made.
-        scenarios.move_clock(10m)
-      },
-    )
 
+    // The clock jumps once the first write has been made.
+    run = run_overtaken("leave.csv --cap 24", 4s, () => scenarios.move_clock(10m)).run
     expect run.exit_code == 3 and run.stderr.contains("has left fay over the cap")
     rerun = run_command("leave.csv --cap 24")
     expect rerun.exit_code == 1 and rerun.stdout.starts_with("No changes needed.\n")
@@ -948,13 +949,25 @@ test "several runs at once, on a flaky server, make each change once" {
   })
 }
 
+// Tries both one run that meets faults, and three runs that race. A rerun then has to succeed.
+fn fail_or_race_then_rerun(command: Str) {
+  if each(true, false) {
+    _ = simulate(() => run_command(command))
+  } else {
+    _ = simulate(only: [], () => tasks.map_index(3, _ => run_command(command)))
+  }
+
+  expect run_command(command).exit_code == 0
+  wait(1m)  // Any write that's still on its way arrives now.
+}
+
 test "runs with limits that fail or race keep the rules, and end as one run would" {
   with_pager(() => {
     Peers.primary = "dan"
     Peers.backup = "bob bob bob bob bob bob bob bob bob bob bob bob ann cat eve"
-    rows = "person,first_day,last_day,status\ndan,2027-03-02,2027-03-03,approved\n"
+    rows = "dan,2027-03-02,2027-03-03,approved\n"
     command = "leave.csv --days 9 --cap 24"
-    write_file("leave.csv", rows)
+    write_leave(rows)
     expect run_command(command).exit_code == 0
     expect Peers.listing() == "primary ann 24-48, primary cat 48-72"
 
@@ -964,16 +977,9 @@ test "runs with limits that fail or race keep the rules, and end as one run woul
       eve,2027-03-02,2027-03-02,busy
       cat,2027-03-03 12:00,2027-03-03,busy
       """
-    write_file("leave.csv", rows + changes)
+    write_leave(rows + changes)
     Peers.must_stay_covered = [("dan", 24, 72)]
-    if each(true, false) {
-      _ = simulate(() => run_command(command))
-    } else {
-      _ = simulate(only: [], () => tasks.map_index(3, _ => run_command(command)))
-    }
-
-    expect run_command(command).exit_code == 0
-    wait(1m)
+    fail_or_race_then_rerun(command)
     expect Peers.listing()
       == "primary cat 24-36, primary ann 36-48, primary cat 48-60, primary eve 60-72"
   })
@@ -983,20 +989,13 @@ test "as named substitutes swap roles, runs that fail or race never page someone
   with_pager(() => {
     (bob, dan) = ("bob,2027-03-02,2027-03-02,approved", "dan,2027-03-02,2027-03-02,approved")
     command = "leave.csv --days 9"
-    write_file("leave.csv", "{named_header}{bob},ann\n{dan},eve")
+    write_leave("{bob},ann\n{dan},eve", named_header)
     expect run_command(command).exit_code == 0
     expect Peers.listing() == "backup eve 24-48, primary ann 24-48"
 
-    write_file("leave.csv", "{named_header}{bob},eve\n{dan},ann")
+    write_leave("{bob},eve\n{dan},ann", named_header)
     Peers.must_stay_covered = [("bob", 24, 48), ("dan", 24, 48)]
-    if each(true, false) {
-      _ = simulate(() => run_command(command))
-    } else {
-      _ = simulate(only: [], () => tasks.map_index(3, _ => run_command(command)))
-    }
-
-    expect run_command(command).exit_code == 0
-    wait(1m)
+    fail_or_race_then_rerun(command)
     expect Peers.listing() == "backup ann 24-48, primary eve 24-48"
   })
 }
@@ -1005,53 +1004,48 @@ test "as two people at the cap trade, runs that fail or race end as one run woul
   with_pager(() => {
     (second, seventh) = ("bob,2027-03-02,2027-03-02,approved", "bob,2027-03-07,2027-03-07,approved")
     command = "leave.csv --days 9 --cap 24"
-    write_file("leave.csv", "{named_header}{second},ann\n{seventh},eve")
+    write_leave("{second},ann\n{seventh},eve", named_header)
     expect run_command(command).exit_code == 0
 
-    write_file("leave.csv", "{named_header}{second},eve\n{seventh},ann")
+    write_leave("{second},eve\n{seventh},ann", named_header)
     Peers.must_stay_covered = [("bob", 24, 48), ("bob", 144, 168)]
-    if each(true, false) {
-      _ = simulate(() => run_command(command))
-    } else {
-      _ = simulate(only: [], () => tasks.map_index(3, _ => run_command(command)))
-    }
-
-    expect run_command(command).exit_code == 0
-    wait(1m)
+    fail_or_race_then_rerun(command)
     expect Peers.listing() == "primary eve 24-48, primary ann 144-168"
   })
 }
 
-// Starts a run on a slow server. After `head_start` the server speeds up, and `meanwhile` happens.
-// Returns the run's result, and how many writes it made after that.
-fn run_overtaken(head_start: Duration, meanwhile: fn()) -> (CommandResult, Int) {
-  Peers.reply_delay = 5s
-  (run, writes) = tasks.all(
-    () => run_command("leave.csv --days 9"),
+// How a run ended, when it was overtaken, and how many writes it made after that.
+data Overtaken { run: CommandResult, at: Moment, later_writes: Int }
+
+// Starts a run, and has `meanwhile` happen after `head_start`.
+fn run_overtaken(command: Str, head_start: Duration, meanwhile: fn()) -> Overtaken {
+  (run, (at, writes)) = tasks.all(
+    () => run_command(command),
     () => {
       wait(head_start)
-      Peers.reply_delay = 0s
       meanwhile()
-      Peers.writes
+      (Clock.now(), Peers.writes)
     },
   )
-  (run, Peers.writes - writes)
+  Overtaken { run, at, later_writes: Peers.writes - writes }
 }
 
 test "a run that began before my leave was approved doesn't remove its cover" {
   with_pager(() => {
     approve([("bob", 2, 2)])
-    (older, _) = run_overtaken(1s, () => {
+    Peers.reply_delay = 5s
+    older = run_overtaken("leave.csv --days 9", 1s, () => {
+      Peers.reply_delay = 0s
       approve([("bob", 2, 5)])
       expect run_command("leave.csv --days 9").exit_code == 0
     })
 
     expect Peers.listing() == "primary ann 24-48, backup cat 96-120"
-    expect older.exit_code == 3 and older.stderr.contains("the leave may have changed")
+    expect older.run.exit_code == 3 and older.run.stderr.contains("the leave may have changed")
   })
 }
 
-fn random_leave(edit rng: random.Rng) -> List<(Str, Int, Int)> {
+fn random_leave(edit rng: random.Rng) -> List<MarchLeave> {
   List.filled_by(rng.below(4), _ => {
     first = 1 + rng.below(6)
     (names[rng.below(5)][..], first, first + rng.below(3))
@@ -1070,16 +1064,18 @@ test "whenever the leave changes, no run goes on to write or report by the old l
     requests = if adds == 0 { 1 } else { adds + 2 }
     head_start = 5s * rng.below(requests) + 1s
     has_newer_run = rng.below(2) == 0
-    (older, later_writes) = run_overtaken(head_start, () => {
+    Peers.reply_delay = 5s
+    older = run_overtaken("leave.csv --days 9", head_start, () => {
+      Peers.reply_delay = 0s
       approve(later)
       if has_newer_run { expect run_command("leave.csv --days 9").stderr == "" }
     })
 
     if later == earlier {
-      expect older.stdout.contains("Timeline")
+      expect older.run.stdout.contains("Timeline")
     } else {
-      expect later_writes == 0
-      expect older.exit_code == 3 and not older.stdout.contains("Timeline")
+      expect older.later_writes == 0
+      expect older.run.exit_code == 3 and not older.run.stdout.contains("Timeline")
     }
 
     if has_newer_run or later == earlier {
@@ -1088,26 +1084,14 @@ test "whenever the leave changes, no run goes on to write or report by the old l
   })
 }
 
-// Replaces the leave file's rows partway through a run. Returns the result, and when that happened.
-fn run_while_leave_changes(head_start: Duration, rows: Str) -> (CommandResult, Moment) {
-  tasks.all(
-    () => run_command("leave.csv"),
-    () => {
-      wait(head_start)
-      write_file("leave.csv", "{named_header}{rows}")
-      Clock.now()
-    },
-  )
-}
-
 test "a write that was told to wait isn't sent again once the leave has changed" {
   in_berlin(() => {
     rows = "bob,2027-02-01,2027-02-05,approved,eve"
     expect named_outcome(rows).exit_code == 0
-    write_file("leave.csv", "{named_header}{rows.replace("approved", "canceled")}")
+    write_leave(rows.replace("approved", "canceled"), named_header)
     Peers.arrivals = []
     Peers.refusals = [FakeResponse { status: each(429, 503), headers: [("retry-after", "6")] }]
-    (run, _) = run_while_leave_changes(2s, rows)
+    run = run_overtaken("leave.csv", 2s, () => write_leave(rows, named_header)).run
     expect run.exit_code == 3 and run.stderr.contains("the leave may have changed")
     expect Peers.arrivals.size == 1
     expect Peers.rows.map(each => (each.person, each.end - each.start)) == [("eve", 111h)]
@@ -1118,7 +1102,7 @@ test "a write that was told to wait isn't sent again once the leave has changed"
 test "however writes fail, none is sent once the leave has changed" (seed: u64) {
   in_berlin(() => {
     var rng = random.new(seed)
-    write_file("leave.csv", "{named_header}bob,2027-02-01,2027-02-10,approved,eve")
+    write_leave("bob,2027-02-01,2027-02-10,approved,eve", named_header)
     statuses = [0, 408, 409, 412, 429, 500, 502, 503, 504]
     Peers.refusals = List.filled_by(20, _ => some(FakeResponse {
       status: statuses[rng.below(statuses.size)],
@@ -1126,11 +1110,13 @@ test "however writes fail, none is sent once the leave has changed" (seed: u64) 
       delay_ms: [3000, 4000, 15_000][rng.below(3)],
     }))
 
-    (run, changed) = run_while_leave_changes(1s * (1 + rng.below(20)), "")
+    head_start = 1s * (1 + rng.below(20))
+    overtaken = run_overtaken("leave.csv", head_start, () => write_leave("", named_header))
+    run = overtaken.run
     expect run.exit_code == 3 and run.stderr.contains("the leave may have changed")
 
     // One that was already on its way takes a moment to arrive.
-    expect Peers.arrivals.all(arrival => arrival < changed + 10ms)
+    expect Peers.arrivals.all(arrival => arrival < overtaken.at + 10ms)
   })
 }
 
