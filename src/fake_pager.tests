@@ -19,7 +19,7 @@ pub shared type FakePager {
   pub primary: Text = "ann bob cat dan eve",
   pub backup: Text = "cat dan eve ann bob",
   pub time_zone: Text = "UTC",
-  pub first_hour: Int = 0,
+  pub first_handoff: Moment = hour(0),
   pub shift_hours: Int = 24,
   pub rows: List<Row> = [],
   pub version: Int = 1,
@@ -92,7 +92,8 @@ fn FakePager.position(self, id: Str) -> Size {
 pub fn this_hour() -> Int { (Clock.now() - hour(0)) / 1h }
 
 fn FakePager.check_write(self, before: Schedule, after: Schedule, now: Int) {
-  for at in @first_hour..@first_hour + 10 * @shift_hours by 3 {
+  first_hour = (@first_handoff - hour(0)) / 1h
+  for at in first_hour..first_hour + 10 * @shift_hours by 3 {
     if holder(before, :primary, at).person != holder(before, :backup, at).person {
       expect holder(after, :primary, at).person != holder(after, :backup, at).person
     }
@@ -117,7 +118,7 @@ pub fn FakePager.schedule(self) -> Schedule {
 }
 
 fn FakePager.rotation_of(self, names: Str) -> Rotation {
-  Rotation { ..rotation(names, 1h * @shift_hours), start: hour(@first_hour) }
+  Rotation { ..rotation(names, 1h * @shift_hours), start: @first_handoff }
 }
 
 // Lists the overrides in order of time, as in "primary ann 24-48".

@@ -1,26 +1,27 @@
-// These tests run the real main against a fake paging server. Each begins at hour 9, which is
-// 09:00 UTC on Monday 2027-03-01. From that day on, the primary is Ann, Bob, Cat, Dan, Eve, and the
-// backup is Cat, Dan, Eve, Ann, Bob.
+// These tests run the real main, most of them against a fake paging server.
 import random
 import tasks
-import time
 import server/scenarios {
   Behavior, CommandResult, FakeResponse, Peers, peer_address, run_command, set_peer,
   set_peer_behavior, wait, write_file,
 }
 import ./fake_pager { FakePager, Row, row, this_hour }
-import ./samples { hour }
-import ./schedule { Role }
+import ./samples { hour, moment }
+import ./schedule { Role, Span }
 import ./tally
 import ./worlds { holder, hours_covered, names }
 
 with scenarios
 with Peers = FakePager {}
 
+// It's hour 9, which is 09:00 UTC on Monday 2027-03-01, and shifts last a day. From that day on,
+// the primary is Ann, Bob, Cat, Dan, Eve, and the backup is Cat, Dan, Eve, Ann, Bob.
 fn with_pager(story: fn()) {
   settings: [Str] = ["PAGER_URL={peer_address("pager")}", "PAGER_TOKEN=placeholder-token"]
   scenarios.run(main, autostart: false, settings: settings, story)
 }
+
+fn set_clock(rfc_3339: Str) { scenarios.move_clock(moment(rfc_3339) - Clock.now()) }
 
 const plain_header = "person,first_day,last_day,status"
 const named_header = "person,first_day,last_day,status,substitute"
@@ -265,9 +266,9 @@ test "a write that's confirmed by an unreadable reply isn't made twice" {
 // primary and Ann is backup. From February 8, Cat is primary and Bob is backup.
 fn in_berlin(story: fn()) {
   with_pager(() => {
-    scenarios.move_clock(-24h * 40)
+    set_clock("2027-01-20T10:00:00+01:00")
     Peers.time_zone = "Europe/Berlin"
-    Peers.first_hour = -35 * 24 + 8
+    Peers.first_handoff = moment("2027-01-25T09:00:00+01:00")
     Peers.shift_hours = 168
     Peers.primary = "ann bob cat dan eve fay"
     Peers.backup = "fay ann bob cat dan eve"
@@ -350,7 +351,8 @@ test "cover passes on for just the time that its holder is busy, or stays and is
 
 test "a busy person keeps their turns and overrides entered by hand, unless they're on leave too" {
   in_berlin(() => {
-    Peers.add_by_hand(row(:backup, "eve", -27 * 24, -26 * 24))
+    (start, end) = (moment("2027-02-02T00:00:00Z"), moment("2027-02-03T00:00:00Z"))
+    Peers.add_by_hand(Row { role: :backup, person: "eve", start, end })
     busy = "bob,2027-02-01,2027-12-31,busy\neve,2027-02-01,2027-02-07,busy\n"
     expect outcome_of(busy) == Outcome {}
     expect outcome_of("{busy}bob,2027-02-04,2027-02-04,approved")
@@ -383,7 +385,7 @@ test "a busy row that isn't over has to name someone on the schedule" {
 
 test "an override that ends as it starts stays on the server, and stops nothing" {
   in_berlin(() => {
-    at = time.parse("2020-06-01T08:00:00Z") else panic("that's a time")
+    at = moment("2020-06-01T08:00:00Z")
     Peers.add_by_hand(Row { role: :primary, person: "dan", start: at, end: at })
     entered = copy Peers.rows[0]
     expect outcome_of("bob,2027-02-01,2027-02-05,approved")
@@ -524,7 +526,7 @@ test "where the cap leaves nobody, cover resumes at the first minute that somebo
     }
 
     // The first four still count once they've been served.
-    scenarios.move_clock(24h * 17)
+    set_clock("2027-02-06T10:00:00+01:00")
     expect outcome_of(rows, "--cap 24").changes.is_empty()
   })
 }
@@ -566,7 +568,8 @@ test "the substitute is a column, and not an option" {
 
 test "a substitute has to be in a rotation, even if the row is far off or a later one decides" {
   in_berlin(() => {
-    Peers.add_by_hand(row(:backup, "zoe", -27 * 24, -26 * 24))
+    (start, end) = (moment("2027-02-02T00:00:00Z"), moment("2027-02-03T00:00:00Z"))
+    Peers.add_by_hand(Row { role: :backup, person: "zoe", start, end })
     (name, days) = (each("zoe", "Eve"), each("2027-02-01,2027-02-05", "2030-02-01,2030-02-05"))
     write_leave("bob,{days},approved,{name}\nbob,{days},approved,fay", named_header)
     for options in ["", "--dry-run"] {
@@ -842,19 +845,19 @@ test "cover that's served while a slow run is under way stays on the record" {
 }
 
 fn time_covered_by(person: Str) -> Duration {
-  tally.within(Peers.schedule(), samples.hours(-60 * 24, 0)).of(person)
+  winter = Span { start: moment("2026-12-31T00:00:00Z"), end: moment("2027-03-01T00:00:00Z") }
+  tally.within(Peers.schedule(), winter).of(person)
 }
 
 test "a slow or stopped run leaves someone whose cover is being cut within the cap" {
   in_berlin(() => {
     Peers.time_zone = "UTC"
-    Peers.first_hour = -56 * 24 + 9
-    friday = hour(-52 * 24)
-    scenarios.move_clock(friday + 3h - Clock.now())
+    Peers.first_handoff = moment("2027-01-04T09:00:00Z")
+    set_clock("2027-01-08T03:00:00Z")
     expect named_outcome("ann,2027-01-08 03:45,2027-01-08 06:45,approved,eve").exit_code == 0
 
     write_leave("ann,2027-01-10,2027-01-11,approved,eve", named_header)
-    scenarios.move_clock(friday + 4h + 45m + 55s - Clock.now())
+    set_clock("2027-01-08T04:45:55Z")
     if each(true, false) {
       Peers.reply_delay = 3s
     } else {

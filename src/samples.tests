@@ -3,7 +3,9 @@ import time
 import ./leave { Absence, BusyTime }
 import ./schedule { ByRole, Override, Role, Rotation, Schedule, Span }
 
-const hour_zero: Moment = time.parse("2027-03-01T00:00:00Z") else panic("that's a time")
+pub fn moment(rfc_3339: Str) -> Moment { time.parse(rfc_3339) else panic("that's a time") }
+
+const hour_zero: Moment = moment("2027-03-01T00:00:00Z")
 
 pub fn hour(hours: Int) -> Moment { hour_zero + 1h * hours }
 
