@@ -48,7 +48,7 @@ claim before web.Http.send(_, _, request) {
   }
 }
 
-fn main() -> u8 {
+pub fn main() -> u8 {
   options = cli.read<Options>("leave-cover") catch e { return cli.report(e) }
   server = pager.from_env() catch e { return io.report(bad_input, "leave-cover: {e}") }
   leave_file = leave.read(options.file.path()) catch e {

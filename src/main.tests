@@ -1,11 +1,11 @@
 // These tests run the real main, most of them against a fake paging server.
 import random
-import tasks
-import server/scenarios {
-  Behavior, CommandResult, FakeResponse, Peers, peer_address, run_command, set_peer,
-  set_peer_behavior, wait, write_file,
+import server/scenarios { FakeResponse, Peers, run_command, wait, write_file }
+import ./end_to_end/fake_pager { FakePager, Row, row, this_hour }
+import ./end_to_end/harness {
+  MarchLeave, Outcome, approve, in_berlin, named_header, named_outcome, outcome_of, run_overtaken,
+  set_clock, with_pager, write_leave,
 }
-import ./fake_pager { FakePager, Row, row, this_hour }
 import ./samples { hour, moment }
 import ./schedule { Role, Span }
 import ./tally
@@ -13,35 +13,6 @@ import ./worlds { holder, hours_covered, names }
 
 with scenarios
 with Peers = FakePager {}
-
-// It's hour 9, which is 09:00 UTC on Monday 2027-03-01, and shifts last a day. From that day on,
-// the primary is Ann, Bob, Cat, Dan, Eve, and the backup is Cat, Dan, Eve, Ann, Bob.
-fn with_pager(story: fn()) {
-  settings: [Str] = ["PAGER_URL={peer_address("pager")}", "PAGER_TOKEN=placeholder-token"]
-  scenarios.run(main, autostart: false, settings: settings, story)
-}
-
-fn set_clock(rfc_3339: Str) { scenarios.move_clock(moment(rfc_3339) - Clock.now()) }
-
-const plain_header = "person,first_day,last_day,status"
-const named_header = "person,first_day,last_day,status,substitute"
-
-fn write_leave(rows: Str, header: Str = plain_header) {
-  write_file("leave.csv", "{header}\n{rows}")
-}
-
-// A name, and the first and last day of their leave in March.
-type MarchLeave = (Str, Int, Int)
-
-// Replaces the leave file with one that approves just this leave.
-fn approve(leave: [MarchLeave]) {
-  var rows = ""
-  for (person, first, last) in leave {
-    rows.add("{person},2027-03-{first.zero_pad(2)},2027-03-{last.zero_pad(2)},approved\n")
-  }
-
-  write_leave(rows)
-}
 
 test "a dry run shows the changes and their result" {
   with_pager(() => {
@@ -93,17 +64,6 @@ test "leave that can't be trusted is refused" {
 
     write_leave("gone,2027-02-01,2027-02-28,approved")
     expect run_command("leave.csv").exit_code == 0
-  })
-}
-
-test "a server that can't be read is reported" {
-  with_pager(() => {
-    approve([])
-    set_peer("pager", each(:down, :stall, :status(401), :status(503)))
-    run = run_command("leave.csv")
-    expect run.exit_code == 3
-      and run.stdout == ""
-      and run.stderr.contains("can't read the schedule")
   })
 }
 
@@ -220,97 +180,7 @@ test "leave for a substitute who has left the team is refused before anything is
   })
 }
 
-test "an override that's entered by hand during a run is planned around" {
-  with_pager(() => {
-    approve([("bob", 2, 2)])
-    Peers.next_by_hand = row(:backup, "ann", 24, 48)
-    expect run_command("leave.csv").exit_code == 0
-    expect Peers.listing() == "backup ann 24-48, primary dan 24-48"
-  })
-}
-
-test "a run stops if its writes are refused or keep failing" {
-  with_pager(() => {
-    approve([("bob", 2, 2)])
-    (behavior, message) = each(
-      (Behavior { response: :status(403) }, "the server refused a change"),
-      (Behavior { response: :status(412) }, "aren't getting through"),
-      (Behavior { response: :stall }, "aren't getting through"),
-    )
-    set_peer_behavior("pager", Behavior { ..behavior, path: "/overrides" })
-    run = run_command("leave.csv")
-    expect run.exit_code == 3 and run.stderr.contains(message)
-  })
-}
-
-test "a run stops if the server confirms writes and then forgets them" {
-  with_pager(() => {
-    approve([("bob", 2, 2)])
-    Peers.is_forgetful = true
-    run = run_command("leave.csv")
-    expect run.exit_code == 3 and run.stderr.contains("aren't getting through")
-  })
-}
-
-test "a write that's confirmed by an unreadable reply isn't made twice" {
-  with_pager(() => {
-    approve([("bob", 2, 2)])
-    set_peer_behavior("pager", Behavior { path: "/overrides", body: "<html>" })
-    expect run_command("leave.csv").exit_code == 0 and Peers.writes == 1
-  })
-}
-
 // ## Times and limits
-
-// It's 2027-01-20, and shifts last a week from Monday 09:00 in Berlin. From February 1, Bob is
-// primary and Ann is backup. From February 8, Cat is primary and Bob is backup.
-fn in_berlin(story: fn()) {
-  with_pager(() => {
-    set_clock("2027-01-20T10:00:00+01:00")
-    Peers.time_zone = "Europe/Berlin"
-    Peers.first_handoff = moment("2027-01-25T09:00:00+01:00")
-    Peers.shift_hours = 168
-    Peers.primary = "ann bob cat dan eve fay"
-    Peers.backup = "fay ann bob cat dan eve"
-    story()
-  })
-}
-
-// What a run did. Its lines leave out the year, the month and the zone.
-data Outcome {
-  exit_code: Int = 0,
-  changes: List<Text> = [],
-  passed_over: List<Text> = [],
-  attention: List<Text> = [],
-}
-
-// Runs the command on these rows. A dry run has to show the same, and a rerun has to write nothing.
-fn outcome_of(
-  rows: Str,
-  options: Str = "",
-  header: Str = "person,first_day,last_day,status",
-) -> Outcome {
-  write_leave(rows, header)
-  writes_before = Peers.writes
-  preview = run_command("leave.csv --dry-run {options}")
-  run = run_command("leave.csv {options}")
-  rerun = run_command("leave.csv {options}")
-  for other in [preview, rerun] {
-    expect other.exit_code == run.exit_code
-    expect other.stdout.cut_text("Timeline").1 == run.stdout.cut_text("Timeline").1
-  }
-
-  changes = short_lines(run.stdout.cut_text("Timeline").0.trim_prefix("No changes needed."))
-  expect short_lines(preview.stdout.cut_text("Dry run").0) == changes
-  expect Peers.writes - writes_before == changes.size
-  (above, below) = run.stdout.cut_text("Needs attention")
-  passed_over = short_lines(above.cut_text("Named, but not covering").1 else "")
-  Outcome { exit_code: run.exit_code, changes, passed_over, attention: short_lines(below else "") }
-}
-
-fn short_lines(text: Str) -> List<Text> {
-  text.trim().lines().map(line => line.replace("2027-02-", "").replace(" CET", ""))
-}
 
 test "leave for part of a day is covered for just that time, and a bad time writes nothing" {
   in_berlin(() => {
@@ -546,10 +416,6 @@ test "if a substitute takes leave and the rest are at the cap, the pager goes ba
 }
 
 // ## Named substitutes
-
-fn named_outcome(rows: Str, options: Str = "") -> Outcome {
-  outcome_of(rows, options, named_header.trim())
-}
 
 test "the substitute is a column, and not an option" {
   scenarios.run(main, autostart: false, scene: () => {
@@ -907,227 +773,5 @@ test "a run that's held up in a trade until it can't keep the cap doesn't finish
     for shown in [run, rerun] {
       expect shown.stdout.contains("fay is covering primary over the cap")
     }
-  })
-}
-
-// ## Failures and races
-
-// Sets up a run that has to add, copy, cut and remove. Dan's four days as primary are covered by
-// Ann. Then he cancels the second, Ann takes leave on the fourth, and Bob cancels his own leave.
-fn prepare_tangle() {
-  Peers.primary = "dan"
-  Peers.backup = "bob bob bob bob bob bob bob bob bob bob bob bob ann cat eve"
-  approve([("dan", 2, 5), ("cat", 2, 5), ("eve", 2, 5), ("bob", 7, 7)])
-  expect run_command("leave.csv --days 9").exit_code == 0
-  Peers.add_by_hand(row(:backup, "eve", 192, 198))
-  expect Peers.listing() == "primary ann 24-120, backup cat 144-168, backup eve 192-198"
-
-  approve([("dan", 2, 2), ("dan", 4, 5), ("ann", 5, 5)])
-  Peers.must_stay_covered = [("dan", 24, 48), ("dan", 72, 120)]
-}
-
-const untangled = "primary ann 24-48, primary ann 72-96, primary cat 96-120, backup eve 192-198"
-
-test "whatever fails, the rules hold, and a rerun finishes the job" {
-  with_pager(() => {
-    prepare_tangle()
-    _ = simulate(() => run_command("leave.csv --days 9"))
-    expect run_command("leave.csv --days 9").exit_code == 0
-    wait(1m)  // Any write that's still on its way arrives now.
-    expect Peers.listing() == untangled
-  })
-}
-
-test "several runs at once, on a flaky server, make each change once" {
-  with_pager(() => {
-    prepare_tangle()
-    writes_before = Peers.writes
-    set_peer("pager", :flaky(each(0, 30)))
-    _ = simulate(only: [], () => tasks.map_index(3, _ => run_command("leave.csv --days 9")))
-
-    set_peer("pager", :ok)
-    expect run_command("leave.csv --days 9").exit_code == 0
-    wait(1m)
-    expect Peers.listing() == untangled and Peers.writes - writes_before == 4
-  })
-}
-
-// Tries both one run that meets faults, and three runs that race. A rerun then has to succeed.
-fn fail_or_race_then_rerun(command: Str) {
-  if each(true, false) {
-    _ = simulate(() => run_command(command))
-  } else {
-    _ = simulate(only: [], () => tasks.map_index(3, _ => run_command(command)))
-  }
-
-  expect run_command(command).exit_code == 0
-  wait(1m)  // Any write that's still on its way arrives now.
-}
-
-test "runs with limits that fail or race keep the rules, and end as one run would" {
-  with_pager(() => {
-    Peers.primary = "dan"
-    Peers.backup = "bob bob bob bob bob bob bob bob bob bob bob bob ann cat eve"
-    rows = "dan,2027-03-02,2027-03-03,approved\n"
-    command = "leave.csv --days 9 --cap 24"
-    write_leave(rows)
-    expect run_command(command).exit_code == 0
-    expect Peers.listing() == "primary ann 24-48, primary cat 48-72"
-
-    // Only Cat can replace Ann, and she only has room once Eve has taken her busy hours.
-    changes = """
-      ann,2027-03-02,2027-03-02 12:00,approved
-      eve,2027-03-02,2027-03-02,busy
-      cat,2027-03-03 12:00,2027-03-03,busy
-      """
-    write_leave(rows + changes)
-    Peers.must_stay_covered = [("dan", 24, 72)]
-    fail_or_race_then_rerun(command)
-    expect Peers.listing()
-      == "primary cat 24-36, primary ann 36-48, primary cat 48-60, primary eve 60-72"
-  })
-}
-
-test "as named substitutes swap roles, runs that fail or race never page someone on leave" {
-  with_pager(() => {
-    (bob, dan) = ("bob,2027-03-02,2027-03-02,approved", "dan,2027-03-02,2027-03-02,approved")
-    command = "leave.csv --days 9"
-    write_leave("{bob},ann\n{dan},eve", named_header)
-    expect run_command(command).exit_code == 0
-    expect Peers.listing() == "backup eve 24-48, primary ann 24-48"
-
-    write_leave("{bob},eve\n{dan},ann", named_header)
-    Peers.must_stay_covered = [("bob", 24, 48), ("dan", 24, 48)]
-    fail_or_race_then_rerun(command)
-    expect Peers.listing() == "backup ann 24-48, primary eve 24-48"
-  })
-}
-
-test "as two people at the cap trade, runs that fail or race end as one run would" {
-  with_pager(() => {
-    (second, seventh) = ("bob,2027-03-02,2027-03-02,approved", "bob,2027-03-07,2027-03-07,approved")
-    command = "leave.csv --days 9 --cap 24"
-    write_leave("{second},ann\n{seventh},eve", named_header)
-    expect run_command(command).exit_code == 0
-
-    write_leave("{second},eve\n{seventh},ann", named_header)
-    Peers.must_stay_covered = [("bob", 24, 48), ("bob", 144, 168)]
-    fail_or_race_then_rerun(command)
-    expect Peers.listing() == "primary eve 24-48, primary ann 144-168"
-  })
-}
-
-// How a run ended, when it was overtaken, and how many writes it made after that.
-data Overtaken { run: CommandResult, at: Moment, later_writes: Int }
-
-// Starts a run, and has `meanwhile` happen after `head_start`.
-fn run_overtaken(command: Str, head_start: Duration, meanwhile: fn()) -> Overtaken {
-  (run, (at, writes)) = tasks.all(
-    () => run_command(command),
-    () => {
-      wait(head_start)
-      meanwhile()
-      (Clock.now(), Peers.writes)
-    },
-  )
-  Overtaken { run, at, later_writes: Peers.writes - writes }
-}
-
-test "a run that began before my leave was approved doesn't remove its cover" {
-  with_pager(() => {
-    approve([("bob", 2, 2)])
-    Peers.reply_delay = 5s
-    older = run_overtaken("leave.csv --days 9", 1s, () => {
-      Peers.reply_delay = 0s
-      approve([("bob", 2, 5)])
-      expect run_command("leave.csv --days 9").exit_code == 0
-    })
-
-    expect Peers.listing() == "primary ann 24-48, backup cat 96-120"
-    expect older.run.exit_code == 3 and older.run.stderr.contains("the leave may have changed")
-  })
-}
-
-fn random_leave(edit rng: random.Rng) -> List<MarchLeave> {
-  List.filled_by(rng.below(4), _ => {
-    first = 1 + rng.below(6)
-    (names[rng.below(5)][..], first, first + rng.below(3))
-  })
-}
-
-test "whenever the leave changes, no run goes on to write or report by the old leave" (seed: u64) {
-  with_pager(() => {
-    var rng = random.new(seed)
-    (earlier, later) = (random_leave(edit rng), random_leave(edit rng))
-    approve(earlier)
-
-    // The change comes during any one of the run's requests.
-    plan = run_command("leave.csv --days 9 --dry-run").stdout
-    adds = plan.lines().count(line => line.starts_with("Add "))
-    requests = if adds == 0 { 1 } else { adds + 2 }
-    head_start = 5s * rng.below(requests) + 1s
-    has_newer_run = rng.below(2) == 0
-    Peers.reply_delay = 5s
-    older = run_overtaken("leave.csv --days 9", head_start, () => {
-      Peers.reply_delay = 0s
-      approve(later)
-      if has_newer_run { expect run_command("leave.csv --days 9").stderr == "" }
-    })
-
-    if later == earlier {
-      expect older.run.stdout.contains("Timeline")
-    } else {
-      expect older.later_writes == 0
-      expect older.run.exit_code == 3 and not older.run.stdout.contains("Timeline")
-    }
-
-    if has_newer_run or later == earlier {
-      expect run_command("leave.csv --days 9").stdout.starts_with("No changes needed.\n")
-    }
-  })
-}
-
-test "a write that was told to wait isn't sent again once the leave has changed" {
-  in_berlin(() => {
-    rows = "bob,2027-02-01,2027-02-05,approved,eve"
-    expect named_outcome(rows).exit_code == 0
-    write_leave(rows.replace("approved", "canceled"), named_header)
-    Peers.arrivals = []
-    Peers.refusals = [FakeResponse { status: each(429, 503), headers: [("retry-after", "6")] }]
-    run = run_overtaken("leave.csv", 2s, () => write_leave(rows, named_header)).run
-    expect run.exit_code == 3 and run.stderr.contains("the leave may have changed")
-    expect Peers.arrivals.size == 1
-    expect Peers.rows.map(each => (each.person, each.end - each.start)) == [("eve", 111h)]
-  })
-}
-
-// A status of 0 closes the connection with no reply.
-test "however writes fail, none is sent once the leave has changed" (seed: u64) {
-  in_berlin(() => {
-    var rng = random.new(seed)
-    write_leave("bob,2027-02-01,2027-02-10,approved,eve", named_header)
-    statuses = [0, 408, 409, 412, 429, 500, 502, 503, 504]
-    Peers.refusals = List.filled_by(20, _ => some(FakeResponse {
-      status: statuses[rng.below(statuses.size)],
-      headers: [("retry-after", "{rng.below(4)}")],
-      delay_ms: [3000, 4000, 15_000][rng.below(3)],
-    }))
-
-    head_start = 1s * (1 + rng.below(20))
-    overtaken = run_overtaken("leave.csv", head_start, () => write_leave("", named_header))
-    run = overtaken.run
-    expect run.exit_code == 3 and run.stderr.contains("the leave may have changed")
-
-    // One that was already on its way takes a moment to arrive.
-    expect Peers.arrivals.all(arrival => arrival < overtaken.at + 10ms)
-  })
-}
-
-test "while the leave is unchanged, a write waits as it's told to and is sent again" {
-  in_berlin(() => {
-    Peers.refusals = [FakeResponse { status: each(429, 503), headers: [("retry-after", "25")] }]
-    expect named_outcome("bob,2027-02-01,2027-02-05,approved,eve")
-      == Outcome { changes: ["Add eve as primary, Mon 01 09:00 to Sat 06 00:00"] }
-    expect Peers.arrivals is [first, second] and second - first >= 25s
   })
 }
