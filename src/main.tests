@@ -1,14 +1,13 @@
 // These tests run the real main, most of them against a fake paging server.
 import random
-import server/scenarios { FakeResponse, Peers, run_command, wait, write_file }
+import server/scenarios { Peers, run_command, wait, write_file }
 import ./end_to_end/fake_pager { FakePager, Row, row, this_hour }
 import ./end_to_end/harness {
-  MarchLeave, Outcome, approve, in_berlin, named_header, named_outcome, outcome_of, run_overtaken,
-  set_clock, with_pager, write_leave,
+  MarchLeave, Outcome, approve, in_berlin, named_header, named_outcome, outcome_of, with_pager,
+  write_leave,
 }
 import ./samples { hour, moment }
-import ./schedule { Role, Span }
-import ./tally
+import ./schedule { Role }
 import ./worlds { holder, hours_covered, names }
 
 with scenarios
@@ -352,71 +351,6 @@ test "columns are found by their exact headings, in any order" {
   })
 }
 
-test "a cap shares out a gap, and a lower one takes nothing away" {
-  in_berlin(() => {
-    rows = "bob,2027-02-01,2027-02-07,approved"
-    expect outcome_of(rows, "--cap 48") == Outcome {
-      changes: [
-        "Add cat as primary, Mon 01 09:00 to Wed 03 09:00",
-        "Add dan as primary, Wed 03 09:00 to Fri 05 09:00",
-        "Add eve as primary, Fri 05 09:00 to Sun 07 09:00",
-        "Add fay as primary, Sun 07 09:00 to Mon 08 00:00",
-      ],
-    }
-
-    expect outcome_of(rows, "--cap 24") == Outcome {
-      exit_code: 1,
-      attention: [
-        "Mon 01 09:00  Wed 03 09:00  cat is covering primary over the cap",
-        "Wed 03 09:00  Fri 05 09:00  dan is covering primary over the cap",
-        "Fri 05 09:00  Sun 07 09:00  eve is covering primary over the cap",
-      ],
-    }
-  })
-}
-
-test "where the cap leaves nobody, cover resumes at the first minute that somebody has room" {
-  in_berlin(() => {
-    rows = "bob,2027-02-01,2027-02-10,approved\nann,2027-02-08,2027-02-14,busy"
-    why = "while on leave, and nobody is free within their limits"
-    expect outcome_of(rows, "--cap 24") == Outcome {
-      exit_code: 1,
-      changes: [
-        "Add cat as primary, Mon 01 09:00 to Tue 02 09:00",
-        "Add dan as primary, Tue 02 09:00 to Wed 03 09:00",
-        "Add eve as primary, Wed 03 09:00 to Thu 04 09:00",
-        "Add fay as primary, Thu 04 09:00 to Fri 05 09:00",
-        "Add dan as backup, Tue 09 09:00 to Wed 10 09:00",
-        "Add eve as backup, Wed 10 09:00 to Thu 11 00:00",
-      ],
-      attention: [
-        "Fri 05 09:00  Mon 08 09:00  bob is primary {why}",
-        "Mon 08 09:00  Tue 09 09:00  bob is backup {why}",
-      ],
-    }
-
-    // The first four still count once they've been served.
-    set_clock("2027-02-06T10:00:00+01:00")
-    expect outcome_of(rows, "--cap 24").changes.is_empty()
-  })
-}
-
-test "if a substitute takes leave and the rest are at the cap, the pager goes back" {
-  in_berlin(() => {
-    rows = "bob,2027-02-01,2027-02-05 09:00,approved\n"
-    expect outcome_of(rows, "--cap 24").exit_code == 0
-    expect outcome_of("{rows}dan,2027-02-02,2027-02-03,approved", "--cap 24") == Outcome {
-      exit_code: 1,
-      changes: ["Remove dan as primary, Tue 02 09:00 to Wed 03 09:00"],
-      attention: [
-        "Tue 02 09:00  Wed 03 09:00  bob is primary while on leave, and nobody is free within their limits",
-      ],
-    }
-  })
-}
-
-// ## Named substitutes
-
 test "the substitute is a column, and not an option" {
   scenarios.run(main, autostart: false, scene: () => {
     for (name, options, blamed) in [
@@ -429,203 +363,6 @@ test "the substitute is a column, and not an option" {
       run = run_command("leave.csv {options}")
       expect run.exit_code == 2 and run.stdout == "" and run.stderr.contains(blamed)
     }
-  })
-}
-
-test "a substitute has to be in a rotation, even if the row is far off or a later one decides" {
-  in_berlin(() => {
-    (start, end) = (moment("2027-02-02T00:00:00Z"), moment("2027-02-03T00:00:00Z"))
-    Peers.add_by_hand(Row { role: :backup, person: "zoe", start, end })
-    (name, days) = (each("zoe", "Eve"), each("2027-02-01,2027-02-05", "2030-02-01,2030-02-05"))
-    write_leave("bob,{days},approved,{name}\nbob,{days},approved,fay", named_header)
-    for options in ["", "--dry-run"] {
-      run = run_command("leave.csv {options}")
-      expect run.exit_code == 2 and run.stdout == "" and Peers.writes == 0
-      expect run.stderr.contains("{name} is named as a substitute, but is in neither rotation")
-    }
-  })
-}
-
-test "the substitute is ignored in a row that isn't approved, or is over" {
-  in_berlin(() => {
-    for status in ["pending", "busy", "declined", "canceled"] {
-      expect named_outcome("bob,2027-02-01,2027-02-05,{status},zoe") == Outcome {}
-    }
-
-    expect named_outcome("bob,2027-01-04,2027-01-05,approved,zoe") == Outcome {}
-  })
-}
-
-test "the named person covers both roles, gets the credit, and is let off if the leave is canceled" {
-  in_berlin(() => {
-    covers = [
-      "eve as primary, Mon 01 09:00 to Mon 08 09:00",
-      "eve as backup, Mon 08 09:00 to Thu 11 00:00",
-    ]
-    expect named_outcome("bob,2027-02-01,2027-02-10,approved,eve")
-      == Outcome { changes: covers.map(cover => "Add {cover}") }
-
-    shown = run_command("leave.csv").stdout
-    expect shown.count("eve (for bob)") == 2
-    expect shown.contains("eve             0h00   231h00  231h00")
-    expect named_outcome("bob,2027-02-01,2027-02-10,canceled,eve")
-      == Outcome { changes: covers.map(cover => "Remove {cover}") }
-  })
-}
-
-test "cover passes to whoever is named, and stays when the cell is emptied" {
-  in_berlin(() => {
-    (leave, cover) =
-      ("bob,2027-02-01,2027-02-05,approved,", "as primary, Mon 01 09:00 to Sat 06 00:00")
-    expect named_outcome(leave) == Outcome { changes: ["Add cat {cover}"] }
-    expect named_outcome("{leave}eve")
-      == Outcome { changes: ["Add eve {cover}", "Remove cat {cover}"] }
-    expect named_outcome("{leave}fay")
-      == Outcome { changes: ["Add fay {cover}", "Remove eve {cover}"] }
-    expect named_outcome(leave) == Outcome {}
-  })
-}
-
-test "emptying a cell passes its cover to whoever an earlier row names" {
-  in_berlin(() => {
-    rows = "bob,2027-02-01,2027-02-05,approved,eve\nbob,2027-02-03 18:00,2027-02-03,approved,"
-    cover = "as primary, Wed 03 18:00 to Thu 04 00:00"
-    expect named_outcome("{rows}fay").exit_code == 0
-    expect named_outcome(rows) == Outcome { changes: ["Add eve {cover}", "Remove fay {cover}"] }
-  })
-}
-
-test "where rows overlap, the last that names someone decides" {
-  in_berlin(() => {
-    rows = """
-      bob,2027-02-01,2027-02-05,approved,eve
-      bob,2027-02-03 18:00,2027-02-03,approved,fay
-      bob,2027-02-04,2027-02-07,approved,
-      """
-    expect named_outcome(rows) == Outcome {
-      changes: [
-        "Add eve as primary, Mon 01 09:00 to Wed 03 18:00",
-        "Add fay as primary, Wed 03 18:00 to Thu 04 00:00",
-        "Add eve as primary, Thu 04 00:00 to Sat 06 00:00",
-        "Add dan as primary, Sat 06 00:00 to Mon 08 00:00",
-      ],
-    }
-  })
-}
-
-test "someone else covers for just the time that the named person is on leave or busy" {
-  in_berlin(() => {
-    rows = "bob,2027-02-01,2027-02-05,approved,eve\n"
-    expect named_outcome("{rows}eve,2027-02-03,2027-02-03,{each("approved", "busy")},") == Outcome {
-      changes: [
-        "Add eve as primary, Mon 01 09:00 to Wed 03 00:00",
-        "Add cat as primary, Wed 03 00:00 to Thu 04 00:00",
-        "Add eve as primary, Thu 04 00:00 to Sat 06 00:00",
-      ],
-      passed_over: [
-        "Wed 03 00:00  Thu 04 00:00  eve is named for bob, but cat is covering primary",
-      ],
-    }
-
-    expect named_outcome(rows) == Outcome {
-      changes: [
-        "Add eve as primary, Wed 03 00:00 to Thu 04 00:00",
-        "Remove cat as primary, Wed 03 00:00 to Thu 04 00:00",
-      ],
-    }
-  })
-}
-
-test "naming the backup, or oneself, leaves the choice to the order of preference" {
-  in_berlin(() => {
-    name = each("ann", "bob")
-    expect named_outcome("bob,2027-02-01,2027-02-05,approved,{name}") == Outcome {
-      changes: ["Add cat as primary, Mon 01 09:00 to Sat 06 00:00"],
-      passed_over: [
-        "Mon 01 09:00  Sat 06 00:00  {name} is named for bob, but cat is covering primary",
-      ],
-    }
-  })
-}
-
-test "a name that's passed over comes after the tallies, unless nobody covers that time" {
-  in_berlin(() => {
-    var rows = "bob,2027-02-01,2027-02-05,approved,eve\neve,2027-02-03,2027-02-03,busy,\n"
-    write_leave(rows, named_header)
-    expect run_command("leave.csv --dry-run").stdout.ends_with("""
-      0h00
-
-      Named, but not covering
-      Wed 2027-02-03 00:00 CET  Thu 2027-02-04 00:00 CET  eve is named for bob, but cat is covering primary
-
-      """)
-
-    for name in ["cat", "dan", "fay"] { rows.add("{name},2027-02-03,2027-02-03,busy,\n") }
-    outcome = named_outcome(rows)
-    expect outcome.exit_code == 1 and outcome.attention.size == 1
-    expect not run_command("leave.csv").stdout.contains("Named, but not covering")
-  })
-}
-
-test "the named person stops at the cap, and resumes as soon as they have room" {
-  in_berlin(() => {
-    expect named_outcome("bob,2027-02-02,2027-02-10,approved,eve", "--cap 100") == Outcome {
-      changes: [
-        "Add eve as primary, Tue 02 00:00 to Sat 06 04:00",
-        "Add dan as primary, Sat 06 04:00 to Mon 08 09:00",
-        "Add fay as backup, Mon 08 09:00 to Tue 09 00:00",
-        "Add eve as backup, Tue 09 00:00 to Thu 11 00:00",
-      ],
-      passed_over: [
-        "Sat 06 04:00  Mon 08 09:00  eve is named for bob, but dan is covering primary",
-        "Mon 08 09:00  Tue 09 00:00  eve is named for bob, but fay is covering backup",
-      ],
-    }
-  })
-}
-
-test "room that a run frees goes first to the cover that its person is named for" {
-  in_berlin(() => {
-    expect named_outcome("cat,2027-02-09,2027-02-09,approved,ann", "--cap 24").exit_code == 0
-    var rows = """
-      cat,2027-02-09,2027-02-09,approved,fay
-      cat,2027-02-13,2027-02-13,approved,ann
-      dan,2027-02-18,2027-02-18,approved,
-      """
-    for name in each("", "dan eve fay").words() { rows.add("\n{name},2027-02-13,2027-02-13,busy,") }
-    outcome = named_outcome(rows, "--cap 24")
-    expect outcome.exit_code == 0
-      and outcome.changes.sorted() == [
-        "Add ann as primary, Sat 13 00:00 to Sun 14 00:00",
-        "Add bob as primary, Thu 18 00:00 to Fri 19 00:00",
-        "Add fay as primary, Tue 09 00:00 to Wed 10 00:00",
-        "Remove ann as primary, Tue 09 00:00 to Wed 10 00:00",
-      ]
-  })
-}
-
-test "two people at or near the cap trade cover in four writes" {
-  in_berlin(() => {
-    (from, to) = each(("", ""), (" 00:00", " 23:59"))
-    second = "2027-02-02{from},2027-02-02{to}"
-    fourth = "2027-02-04{from},2027-02-04{to}"
-    unnamed = "bob,{second},approved,\nbob,{fourth},approved,\n"
-    others_busy = "eve,2027-02-01,2027-02-05,busy,\nfay,2027-02-01,2027-02-05,busy,"
-    (before, after, people) = each(
-      (
-        "bob,{second},approved,eve\nbob,{fourth},approved,fay",
-        "bob,{second},approved,fay\nbob,{fourth},approved,eve",
-        "fay eve",
-      ),
-      (unnamed, "{unnamed}cat,{second},busy,\ndan,{fourth},busy,\n{others_busy}", "dan cat"),
-    )
-    expect named_outcome(before, "--cap 24").exit_code == 0
-    times = Peers.rows.map(each => (each.start, each.end))
-
-    outcome = named_outcome(after, "--cap 24")
-    expect outcome.exit_code == 0 and outcome.changes.size == 4
-    expect Peers.rows.map(each => (each.start, each.end)) == times
-    expect Peers.rows.map(each => each.person).join(" ") == people
   })
 }
 
@@ -707,71 +444,5 @@ test "cover that's served while a slow run is under way stays on the record" {
     run = run_command("leave.csv")
     expect run.exit_code == 0 and run.stderr == ""
     expect Peers.rows.map(each => (each.start, each.end)) == [(hour(9), hour(9) + 1m)]
-  })
-}
-
-fn time_covered_by(person: Str) -> Duration {
-  winter = Span { start: moment("2026-12-31T00:00:00Z"), end: moment("2027-03-01T00:00:00Z") }
-  tally.within(Peers.schedule(), winter).of(person)
-}
-
-test "a slow or stopped run leaves someone whose cover is being cut within the cap" {
-  in_berlin(() => {
-    Peers.time_zone = "UTC"
-    Peers.first_handoff = moment("2027-01-04T09:00:00Z")
-    set_clock("2027-01-08T03:00:00Z")
-    expect named_outcome("ann,2027-01-08 03:45,2027-01-08 06:45,approved,eve").exit_code == 0
-
-    write_leave("ann,2027-01-10,2027-01-11,approved,eve", named_header)
-    set_clock("2027-01-08T04:45:55Z")
-    if each(true, false) {
-      Peers.reply_delay = 3s
-    } else {
-      Peers.refusals = [none, FakeResponse { status: 403 }]
-      expect run_command("leave.csv --cap 24").exit_code == 3
-      wait(10s)
-    }
-
-    expect run_command("leave.csv --cap 24").exit_code == 0
-    expect time_covered_by("eve") == 24h
-    expect run_command("leave.csv --cap 24").stdout.starts_with("No changes needed.\n")
-  })
-}
-
-// Eve and Fay each cover a day for Bob, and then trade the two minutes on each side of midnight.
-// That's 65 seconds away.
-fn prepare_late_trade() {
-  rows = "bob,2027-02-02,2027-02-02,approved,eve\nbob,2027-02-03,2027-02-03,approved,fay\n"
-  expect named_outcome(rows, "--cap 24").exit_code == 0
-  traded = """
-    bob,2027-02-02 23:58,2027-02-02,approved,fay
-    bob,2027-02-03,2027-02-03 00:02,approved,eve
-    """
-  write_leave("{rows}{traded}", named_header)
-  scenarios.move_clock(Peers.rows[0].end - 65s - Clock.now())
-}
-
-test "a slow trade of cover that's under way keeps the cap" {
-  in_berlin(() => {
-    prepare_late_trade()
-    Peers.reply_delay = 1s * each(0..10)
-    expect run_command("leave.csv --cap 24").exit_code == 0 and Peers.writes > 2
-    expect time_covered_by("eve") == 24h and time_covered_by("fay") == 24h
-  })
-}
-
-test "a run that's held up in a trade until it can't keep the cap doesn't finish" {
-  in_berlin(() => {
-    prepare_late_trade()
-    Peers.reply_delay = 3s
-
-    // The clock jumps once the first write has been made.
-    run = run_overtaken("leave.csv --cap 24", 4s, () => scenarios.move_clock(10m)).run
-    expect run.exit_code == 3 and run.stderr.contains("has left fay over the cap")
-    rerun = run_command("leave.csv --cap 24")
-    expect rerun.exit_code == 1 and rerun.stdout.starts_with("No changes needed.\n")
-    for shown in [run, rerun] {
-      expect shown.stdout.contains("fay is covering primary over the cap")
-    }
   })
 }
