@@ -189,8 +189,7 @@ checks the cover that it gave before it finishes.
 - runs that are killed, lose replies or race each other
 - runs that come hours or days apart, while leave, names, rotations and overrides change
 
-Generated teams are compared hour by hour with a model, in src/worlds.tests, src/histories.tests and
-src/fairness.tests.
+Generated teams are compared hour by hour with a model, in src/generated/.
 
 With 50 people, two shifts a day and 30 years of leave, a run of 4,000 writes to a local server took
 about 5 seconds. With 11,000 busy rows and `--cap 6` as well, 8,000 writes took about 35. A cap is slow

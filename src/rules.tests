@@ -1,8 +1,10 @@
 import random
+import ./generated/generators
+import ./generated/model
+import ./generated/worlds
 import ./leave { Absence }
 import ./ledger { Cap }
 import ./samples { away, busy_time, by_hand, cover, daily, hour, hours }
-import ./worlds
 
 fn is_allowed(take overrides: List<Override>, write: Write) -> Bool {
   leave = Leave { absences: [away("eve", 10, 11)] }
@@ -125,16 +127,16 @@ test "a cut mustn't lengthen a cover, and a write has to name one that exists" {
 }
 
 test "the check allows exactly the writes that the model does" (seed: u64) {
-  world = each(worlds.random_world(seed), worlds.limited_world(seed))
+  world = each(generators.random_world(seed), generators.limited_world(seed))
   var rng = random.new(~seed), writes = List<Write>()
   for person in world.schedule.team() {
-    span = worlds.random_span(edit rng)
+    span = generators.random_span(edit rng)
     writes.push(:add(Override { role: Role.all[rng.below(2)], person, span, is_cover: true }))
   }
 
   for at, override in world.schedule.overrides {
     writes.push(:remove(at))
-    keep = worlds.random_span(edit rng)
+    keep = generators.random_span(edit rng)
     if override.is_cover and override.span.start <= keep.start and keep.end <= override.span.end {
       writes.push(:cut(at, keep))
     }
@@ -150,7 +152,7 @@ test "the check allows exactly the writes that the model does" (seed: u64) {
         world.leave,
         hour(0),
         worlds.ledger_of(world, goal),
-      ) == worlds.keeps_rules(world, world.schedule, after, goal)
+      ) == model.keeps_rules(world, world.schedule, after, goal)
     }
   }
 }

@@ -1,9 +1,10 @@
 // What runs do as time passes, and cover is served.
 import random
 import server/scenarios { Peers, run_command, wait }
+import ../generated/model { holder, hours_covered }
+import ../generated/worlds { names }
 import ../samples { hour }
 import ../schedule { Role }
-import ../worlds { holder, hours_covered, names }
 import ./fake_pager { FakePager, row, this_hour }
 import ./harness { MarchLeave, approve, with_pager, write_leave }
 

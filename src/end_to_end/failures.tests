@@ -4,7 +4,7 @@ import tasks
 import server/scenarios {
   Behavior, FakeResponse, Peers, run_command, set_peer, set_peer_behavior, wait,
 }
-import ../worlds { names }
+import ../generated/worlds { names }
 import ./fake_pager { FakePager, row }
 import ./harness {
   MarchLeave, Outcome, approve, in_berlin, named_header, named_outcome, run_overtaken, with_pager,

@@ -2,9 +2,9 @@
 // accepts any override, as a real one would, but fails the test if a write breaks a rule.
 import json { Json }
 import server/scenarios { FakeResponse, PeerRequest, Peers }
+import ../generated/model { holder }
 import ../samples { hour, rotation }
 import ../schedule { ByRole, Override, Role, Rotation, Schedule, Span }
-import ../worlds { holder }
 
 pub data Row is Json {
   id: Text = "",

@@ -1,8 +1,10 @@
 // Checks who is chosen against "Who covers" in README.md, with a model that goes hour by hour.
-import ./samples { hour, hours }
-import ./schedule { Role }
-import ./substitutes
-import ./worlds { Holder, World, first_hour, holder, is_busy, named_for, names, on_leave }
+import ../samples { hour, hours }
+import ../schedule { Role }
+import ../substitutes
+import ./generators { limited_world, named_world, random_world }
+import ./model { Holder, holder, is_busy, named_for, on_leave }
+import ./worlds { World, first_hour, names }
 
 // Who holds each role in each hour. An hour that still needs a substitute has no entry.
 type Roster {
@@ -184,7 +186,7 @@ fn check_choices(world: World) {
 }
 
 // The model doesn't know which cover may have to stay to keep the roles apart, and the cap counts
-// that. So a team with a cap starts with none, and worlds.tests checks the teams that have some.
+// that. So a team with a cap starts with none, and runs.tests checks the teams that have some.
 fn untangled(take world: World) -> World {
   if world.cap is none { return world }
   for at in world.now..world.end {
@@ -200,16 +202,16 @@ fn untangled(take world: World) -> World {
 }
 
 test "substitutes are chosen in the order of preference" (seed: u64) {
-  check_choices(worlds.random_world(seed))
-  check_choices(untangled(worlds.limited_world(seed)))
-  check_choices(untangled(worlds.named_world(seed)))
+  check_choices(random_world(seed))
+  check_choices(untangled(limited_world(seed)))
+  check_choices(untangled(named_world(seed)))
 }
 
 test "the order of preference holds in the same 2,000 teams every time" {
   set_time_limit(120s)
   for seed in 0..2000 {
-    check_choices(worlds.random_world(u64(seed)))
-    check_choices(untangled(worlds.limited_world(u64(seed))))
-    check_choices(untangled(worlds.named_world(u64(seed))))
+    check_choices(random_world(u64(seed)))
+    check_choices(untangled(limited_world(u64(seed))))
+    check_choices(untangled(named_world(u64(seed))))
   }
 }

@@ -1,12 +1,14 @@
 // Follows generated teams for days. Time passes, leave and the schedule change, runs are killed,
 // and each run plans the window that the clock, its `--days` and the existing cover give it.
 import random
-import ./leave { Absence, BusyTime }
-import ./ledger { Cap }
-import ./samples { hour, hours }
-import ./schedule { Override, Role, Schedule, Span }
-import ./timeline
-import ./worlds { World, check_run, holder, names, plan, states }
+import ../leave { Absence, BusyTime }
+import ../ledger { Cap }
+import ../samples { hour, hours }
+import ../schedule { Override, Role, Schedule, Span }
+import ../timeline
+import ./checks { check_run }
+import ./generators { change_names, random_rotation, random_world }
+import ./worlds { World, names, plan, states }
 
 type Event = approve | cancel | enter_by_hand | edit_by_hand | delete_by_hand | new_rotation
 
@@ -32,7 +34,7 @@ fn happen(edit world: World, event: Event, edit rng: random.Rng) {
     :delete_by_hand => if not overrides.is_empty() {
       _ = overrides.remove(rng.below(overrides.size))
     }
-    :new_rotation => world.schedule.rotations.of(role) = worlds.random_rotation(edit rng, names)
+    :new_rotation => world.schedule.rotations.of(role) = random_rotation(edit rng, names)
   }
 }
 
@@ -73,7 +75,7 @@ fn start_run(edit world: World, days: Size, edit rng: random.Rng) {
 }
 
 fn check_history(seed: u64, has_limits: Bool = false, has_names: Bool = false) {
-  var world = worlds.random_world(seed), rng = random.new(~seed)
+  var world = random_world(seed), rng = random.new(~seed)
 
   // A run has finished the hours before this one, and nothing but the clock has changed since.
   var settled_until = 0
@@ -82,7 +84,7 @@ fn check_history(seed: u64, has_limits: Bool = false, has_names: Bool = false) {
       happen(edit world, :approve, edit rng)
       happen(edit world, Event.all[rng.below(Event.all.size)], edit rng)
       if has_limits { change_limits(edit world, edit rng) }
-      if has_names { worlds.change_names(edit world, edit rng) }
+      if has_names { change_names(edit world, edit rng) }
       settled_until = 0
     }
 

@@ -1,0 +1,88 @@
+// Checks single runs in each kind of generated world.
+import ./checks { check_every_stop, check_run }
+import ./generators { crowded_world, limited_world, named_world, random_world }
+import ./worlds { states }
+
+test "a run keeps the rules, and so does a rerun from wherever it was stopped" (seed: u64) {
+  world = random_world(seed)
+  for stopped in states(world, world.schedule) { check_run(world, states(world, stopped)) }
+}
+
+test "the rules hold in the same 2,000 teams every time" {
+  set_time_limit(120s)
+  for seed in 0..2000 {
+    world = random_world(u64(seed))
+    check_run(world, states(world, world.schedule))
+  }
+}
+
+fn check_limited(seed: u64) { check_every_stop(limited_world(seed)) }
+
+test "with limits, a run keeps the rules, and so does a rerun from wherever it stopped" (
+  seed: u64,
+) {
+  check_limited(seed)
+}
+
+test "with limits, the rules hold in the same 1,000 teams every time" {
+  set_time_limit(120s)
+  first = 100 * each(0..10)
+  for seed in first..first + 100 { check_limited(u64(seed)) }
+}
+
+// In these, a stand-in only has room because other cover of theirs is about to be removed.
+test "room that's left by a swap is used in the same run" {
+  check_limited(each<u64>(6584, 11930, 20763, 21326))
+}
+
+test "a stand-in's room can be used again once the swap is over" { check_limited(103_612) }
+
+test "one swap doesn't wait for the room of another's stand-in" { check_limited(265_650) }
+
+test "with names, a run keeps the rules, and so does a rerun from wherever it stopped" (seed: u64) {
+  check_every_stop(named_world(seed))
+}
+
+test "with names, the rules hold in the same 500 teams every time" {
+  set_time_limit(120s)
+  first = 100 * each(0..5)
+  for seed in first..first + 100 { check_every_stop(named_world(u64(seed))) }
+}
+
+test "near the cap, a run keeps the rules, and so does a rerun from wherever it stopped" (
+  seed: u64,
+) {
+  check_every_stop(crowded_world(seed))
+}
+
+test "room goes to named cover even if a first try didn't free it" {
+  check_every_stop(crowded_world(6055))
+}
+
+test "room goes to named cover even if the tries go in circles" {
+  check_every_stop(
+    crowded_world(each<u64>(1819, 5681, 20_764, 62_074, 78_538, 128_389, 151_452, 175_853))
+  )
+}
+
+test "a trade that canceled cover was in the way of is made in the same run" {
+  check_every_stop(crowded_world(each<u64>(16_924, 30_017, 40_922, 60_028)))
+}
+
+test "moving to the other role makes no room, so it's no part of a trade" {
+  check_every_stop(crowded_world(each<u64>(25_793, 101_198)))
+}
+
+test "near the cap, the rules hold in the same 500 teams every time" {
+  set_time_limit(120s)
+  first = 100 * each(0..5)
+  for seed in first..first + 100 { check_every_stop(crowded_world(u64(seed))) }
+}
+
+test "a run that plans again finishes its trade, though a fresh plan wouldn't" {
+  check_every_stop(crowded_world(each<u64>(611, 2026, 4592, 6186, 237_244)))
+}
+
+test "cover that a slow run gave passes on, where it no longer fits" {
+  check_every_stop(crowded_world(each<u64>(23_813, 43_588, 58_802)))
+}
