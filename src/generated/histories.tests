@@ -90,8 +90,8 @@ fn check_history(seed: u64, has_limits: Bool = false, has_names: Bool = false) {
 
     days = 1 + rng.below(3)
     start_run(edit world, days, edit rng)
-    all = states(world, world.schedule)
-    check_run(world, all)
+    schedules = states(world, world.schedule)
+    check_run(world, schedules)
 
     // A later run only adds cover for the hours that have come into view.
     for write in plan(world, world.schedule) {
@@ -100,7 +100,8 @@ fn check_history(seed: u64, has_limits: Bool = false, has_names: Bool = false) {
     }
 
     is_killed = rng.below(3) == 0
-    world.schedule = all[if is_killed { rng.below(all.size) } else { all.size - 1 }]
+    world.schedule =
+      schedules[if is_killed { rng.below(schedules.size) } else { schedules.size - 1 }]
     if not is_killed {
       settled_until = max(settled_until, world.end)
 

@@ -1,15 +1,20 @@
-// A slow model of the rules in NOTES.md, which goes hour by hour.
+// A slow model of the rules in NOTES.md, which goes hour by hour. It uses the program's types, but
+// calls none of its functions, so that a slip in one of those can't be in both.
 import zone
 import ../samples { hour }
-import ../schedule { Override, Role, Schedule }
+import ../schedule { Override, Role, Schedule, Span }
 import ./worlds { World, first_hour }
 
 pub data Holder { person: Text, is_cover: Bool = false, is_by_hand: Bool = false }
 
 pub fn holder(schedule: Schedule, role: Role, at: Int, skips_cover: Bool = false) -> Holder {
+  holder_at(schedule, role, hour(at), skips_cover)
+}
+
+fn holder_at(schedule: Schedule, role: Role, time: Moment, skips_cover: Bool = false) -> Holder {
   rotation = if role is :primary { schedule.rotations.primary } else { schedule.rotations.backup }
   var shift_start = rotation.start - rotation.shift * rotation.people.size * 5, turn = 0
-  while shift_start + rotation.shift <= hour(at) {
+  while shift_start + rotation.shift <= time {
     shift_start += rotation.shift
     turn = (turn + 1) % rotation.people.size
   }
@@ -17,7 +22,7 @@ pub fn holder(schedule: Schedule, role: Role, at: Int, skips_cover: Bool = false
   var found = Holder { person: rotation.people[turn] }
   for each in schedule.overrides {
     if each.is_cover and skips_cover { continue }
-    if each.role == role and each.span.start <= hour(at) < each.span.end {
+    if each.role == role and each.span.start <= time < each.span.end {
       found = Holder { person: each.person, is_cover: each.is_cover, is_by_hand: not each.is_cover }
     }
   }
@@ -25,14 +30,32 @@ pub fn holder(schedule: Schedule, role: Role, at: Int, skips_cover: Bool = false
   found
 }
 
+fn includes(span: Span, at: Int) -> Bool { span.start <= hour(at) < span.end }
+
+// Returns everyone who is in a rotation, once each.
+pub fn team_of(schedule: Schedule) -> List<Text> {
+  var team = List<Text>()
+  for person in schedule.rotations.primary.people + schedule.rotations.backup.people {
+    _ = team.push_unique(person)
+  }
+
+  team
+}
+
 pub fn is_sound(schedule: Schedule, at: Int) -> Bool {
   holder(schedule, :primary, at).person != holder(schedule, :backup, at).person
 }
 
 pub fn on_leave(world: World, person: Str, at: Int) -> Bool {
-  world.leave.absences.any(
-    each => each.person == person and each.span.start <= hour(at) < each.span.end
-  )
+  world.leave.absences.any(each => each.person == person and includes(each.span, at))
+}
+
+// Whether a role's regular is on leave or has both roles.
+pub fn calls_for_cover(world: World, role: Role, at: Int) -> Bool {
+  regular = holder(world.schedule, role, at, skips_cover: true).person
+  other: Role = if role is :primary { :backup } else { :primary }
+  on_leave(world, regular, at)
+    or holder(world.schedule, other, at, skips_cover: true).person == regular
 }
 
 // Returns whoever is named to cover a rotation's turn.
@@ -40,7 +63,7 @@ pub fn named_for(world: World, role: Role, at: Int) -> Text? {
   regular = holder(world.schedule, role, at, skips_cover: true)
   var named: Text? = none
   for each in world.leave.absences {
-    if each.person == regular.person and each.span.start <= hour(at) < each.span.end {
+    if each.person == regular.person and includes(each.span, at) {
       named = each.substitute else named
     }
   }
@@ -49,15 +72,12 @@ pub fn named_for(world: World, role: Role, at: Int) -> Text? {
 }
 
 pub fn is_busy(world: World, person: Str, at: Int) -> Bool {
-  world.leave.busy.any(
-    each => each.person == person and each.span.start <= hour(at) < each.span.end
-  )
+  world.leave.busy.any(each => each.person == person and includes(each.span, at))
 }
 
 pub fn is_covering(schedule: Schedule, person: Str, at: Int) -> Bool {
-  schedule.overrides.any(
-    each => each.span.start <= hour(at) < each.span.end and each.person == person
-  ) and hours_covered(schedule, person, at, at + 1) > 0
+  schedule.overrides.any(each => includes(each.span, at) and each.person == person)
+    and hours_covered(schedule, person, at, at + 1) > 0
 }
 
 // Whether any of an hour is in a period that's over the cap. One that only touches the hour stands
@@ -74,11 +94,11 @@ pub fn is_over_cap(world: World, at: Int, is_cover: fn(Int) -> Bool) -> Bool {
 }
 
 pub fn has_free_person(world: World, schedule: Schedule, at: Int) -> Bool {
-  schedule.team().any(person => is_free(world, schedule, person, at))
+  team_of(schedule).any(person => is_free(world, schedule, person, at))
 }
 
 pub fn is_free(world: World, schedule: Schedule, person: Str, at: Int) -> Bool {
-  (schedule.rotations.primary.people + schedule.rotations.backup.people).has(person)
+  team_of(schedule).has(person)
     and not on_leave(world, person, at)
     and not is_busy(world, person, at)
     and Role.all.all(role => holder(schedule, role, at).person != person)
@@ -114,14 +134,14 @@ fn had_to_pass(world: World, start: Schedule, end: Schedule, role: Role, at: Int
 // Whether all of some cover should pass to a person, and could if they gave up `theirs` for it.
 pub fn could_take_for(world: World, schedule: Schedule, cover: Override, theirs: Override) -> Bool {
   person = theirs.person
-  is_whole_stretch =
-    [cover.span.start - 1h, cover.span.end].all(at => schedule.duty(cover.role, at) != cover.duty())
-  if not cover.is_cover or cover.span.start < hour(world.now) or not is_whole_stretch {
-    return false
-  }
+  if not cover.is_cover or cover.span.start < hour(world.now) { return false }
+  is_whole_stretch = [cover.span.start - 1h, cover.span.end].all(
+    time => holder_at(schedule, cover.role, time) != Holder { person: cover.person, is_cover: true }
+  )
+  if not is_whole_stretch { return false }
 
   for at in world.now..world.end {
-    if not cover.span.has(hour(at)) { continue }
+    if not includes(cover.span, at) { continue }
     regular = holder(schedule, cover.role, at, skips_cover: true)
     is_due = on_leave(world, regular.person, at)
       and not regular.is_by_hand
@@ -133,8 +153,8 @@ pub fn could_take_for(world: World, schedule: Schedule, cover: Override, theirs:
     is_over = is_over_cap(
       world,
       at,
-      other => cover.span.has(hour(other))
-        or (is_covering(schedule, person, other) and not theirs.span.has(hour(other))),
+      other => includes(cover.span, other)
+        or (is_covering(schedule, person, other) and not includes(theirs.span, other)),
     )
     if is_over { return false }
   }
@@ -144,13 +164,11 @@ pub fn could_take_for(world: World, schedule: Schedule, cover: Override, theirs:
 
 // Whether an hour leaves nothing for a person to sort out.
 pub fn is_all_well(world: World, schedule: Schedule, at: Int) -> Bool {
-  team = schedule.rotations.primary.people + schedule.rotations.backup.people
+  team = team_of(schedule)
   is_sound(schedule, at) and Role.all.all(role => {
     on_call = holder(schedule, role, at)
     regular = holder(schedule, role, at, skips_cover: true)
-    other_regular = holder(schedule, role.other(), at, skips_cover: true)
-    is_needed = on_leave(world, regular.person, at) or regular.person == other_regular.person
-    is_good_cover = is_needed
+    is_good_cover = calls_for_cover(world, role, at)
       and not regular.is_by_hand
       and team.has(on_call.person)
       and not is_busy(world, on_call.person, at)
@@ -254,16 +272,16 @@ pub fn takes_over_cap(world: World, before: Schedule, after: Schedule, person: S
 }
 
 // Whether a person's cover passes to someone whose own passes back to them, perhaps through others.
-pub fn is_trading(world: World, all: [Schedule], person: Str) -> Bool {
-  (start, end) = (all[0], all[all.size - 1])
+pub fn is_trading(world: World, schedules: [Schedule], person: Str) -> Bool {
+  (start, end) = (schedules[0], schedules[schedules.size - 1])
   var takers = Set<Text>()
-  for _ in start.team() {
+  for _ in team_of(start) {
     for at in world.now..world.end {
-      givers =
-        start.team().filter(each => is_covering(start, each, at) and not is_covering(end, each, at))
+      givers = team_of(start)
+        .filter(each => is_covering(start, each, at) and not is_covering(end, each, at))
       if not givers.any(giver => giver == person or takers.has(giver)) { continue }
       for role in Role.all {
-        for held in all.map(state => holder(state, role, at)) {
+        for held in schedules.map(state => holder(state, role, at)) {
           if held.is_cover and held != holder(start, role, at) { takers.add(held.person) }
         }
       }

@@ -40,11 +40,11 @@ pub fn ledger_of(world: World, goal: Schedule) -> Ledger? {
 
 // Returns the schedule before the first write and after each one.
 pub fn states(world: World, start: Schedule) -> List<Schedule> {
-  var schedule = copy start, all: List<Schedule> = [start]
+  var schedule = copy start, schedules: List<Schedule> = [start]
   for write in plan(world, start) {
     schedule.apply(write)
-    all.push(schedule)
+    schedules.push(schedule)
   }
 
-  all
+  schedules
 }
