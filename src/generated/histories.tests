@@ -131,6 +131,6 @@ test "runs keep the rules as the named substitutes change too" (seed: u64, has_l
   check_history(seed, has_limits, has_names: true)
 }
 
-test "a swap that adds no hours doesn't wait until its stand-in's room has gone" {
+test "with limits and names, the rules hold in the same history every time" {
   check_history(1145, has_limits: true, has_names: true)
 }

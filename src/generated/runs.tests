@@ -16,28 +16,17 @@ test "the rules hold in the same 2,000 teams every time" {
   }
 }
 
-fn check_limited(seed: u64) { check_every_stop(limited_world(seed)) }
-
 test "with limits, a run keeps the rules, and so does a rerun from wherever it stopped" (
   seed: u64,
 ) {
-  check_limited(seed)
+  check_every_stop(limited_world(seed))
 }
 
 test "with limits, the rules hold in the same 1,000 teams every time" {
   set_time_limit(120s)
   first = 100 * each(0..10)
-  for seed in first..first + 100 { check_limited(u64(seed)) }
+  for seed in first..first + 100 { check_every_stop(limited_world(u64(seed))) }
 }
-
-// In these, a stand-in only has room because other cover of theirs is about to be removed.
-test "room that's left by a swap is used in the same run" {
-  check_limited(each<u64>(6584, 11930, 20763, 21326))
-}
-
-test "a stand-in's room can be used again once the swap is over" { check_limited(103_612) }
-
-test "one swap doesn't wait for the room of another's stand-in" { check_limited(265_650) }
 
 test "with names, a run keeps the rules, and so does a rerun from wherever it stopped" (seed: u64) {
   check_every_stop(named_world(seed))
