@@ -2,7 +2,7 @@
 // stay the same when a generator changes.
 import ../leave { Leave }
 import ../ledger { Cap }
-import ../samples { away, busy_time, by_hand, cover, hour, naming, rotation }
+import ../samples { away, busy_time, by_hand, cover, hour, naming, quiet, rotation }
 import ../schedule { ByRole, Override, Rotation, Schedule }
 import ./checks { check_every_stop, check_run }
 import ./worlds { World, states }
@@ -18,6 +18,13 @@ fn schedule_of(
   take overrides: List<Override>,
 ) -> Schedule {
   Schedule { rotations: ByRole { primary, backup }, overrides }
+}
+
+// Ann is primary and Bob is backup throughout, and the `others` have no turns.
+fn ann_and_bob(others: Str, take overrides: List<Override>) -> Schedule {
+  var schedule = quiet(overrides)
+  schedule.rotations.primary.people = rotation("ann {others}").people
+  schedule
 }
 
 // ## Swaps
@@ -177,4 +184,205 @@ test "a swap that adds no hours doesn't wait until its stand-in's room has gone"
   }
 
   check_run(world, states(world, world.schedule))
+}
+
+// ## Room for named cover
+
+test "room goes to named cover even if a first guess didn't free it" {
+  check_every_stop(World {
+    schedule: ann_and_bob("cat dan eve fay", [
+      cover(:primary, "dan", 0, 1),
+      cover(:primary, "cat", 6, 7),
+      cover(:primary, "fay", 10, 11),
+      cover(:backup, "eve", 8, 9),
+    ]),
+    leave: Leave {
+      absences: [
+        away("ann", 10, 11),
+        naming("eve", away("ann", 6, 7)),
+        naming("fay", away("bob", 8, 9)),
+        naming("eve", away("ann", 0, 1)),
+        naming("fay", away("bob", 5, 6)),
+        naming("dan", away("bob", 2, 3)),
+      ],
+      busy: [busy_time("cat", 6, 7), busy_time("fay", 10, 11)],
+    },
+    rest: 0h,
+    cap: Cap { limit: 1h, period: 9h },
+  })
+}
+
+test "room goes to named cover even if the guesses go in circles" {
+  check_every_stop(World {
+    schedule: ann_and_bob("cat dan eve", [
+      cover(:primary, "cat", 0, 1),
+      cover(:primary, "dan", 9, 10),
+      cover(:primary, "eve", 10, 11),
+    ]),
+    leave: Leave {
+      absences: [
+        away("ann", 9, 10),
+        naming("cat", away("bob", 7, 8)),
+        naming("dan", away("ann", 4, 5)),
+        naming("dan", away("ann", 10, 11)),
+        naming("cat", away("ann", 0, 1)),
+        away("bob", 11, 12),
+        naming("eve", away("ann", 5, 6)),
+      ],
+      busy: [busy_time("cat", 0, 1), busy_time("dan", 9, 10), busy_time("eve", 10, 11)],
+    },
+    rest: 2h,
+    cap: Cap { limit: 1h, period: 8h },
+  })
+
+  check_every_stop(World {
+    schedule: ann_and_bob("cat dan", [cover(:primary, "dan", 2, 5), cover(:primary, "cat", 8, 11)]),
+    leave: Leave {
+      absences: [
+        away("ann", 2, 4),
+        naming("dan", away("ann", 8, 11)),
+        naming("cat", away("ann", 3, 6)),
+        naming("dan", away("ann", 7, 10)),
+      ],
+      busy: [busy_time("dan", 2, 5), busy_time("cat", 8, 11)],
+    },
+    rest: 2h,
+    cap: Cap { limit: 3h, period: 8h },
+  })
+
+  check_every_stop(World {
+    schedule: ann_and_bob("cat dan eve", [
+      cover(:primary, "cat", 8, 9),
+      cover(:backup, "eve", 0, 1),
+      cover(:backup, "dan", 9, 10),
+    ]),
+    leave: Leave {
+      absences: [
+        naming("eve", away("bob", 0, 1)),
+        naming("dan", away("ann", 8, 9)),
+        naming("eve", away("bob", 9, 10)),
+        naming("cat", away("eve", 0, 1)),
+        away("ann", 9, 10),
+        naming("cat", away("bob", 4, 5)),
+      ],
+      busy: [busy_time("dan", 9, 10)],
+    },
+    rest: 1h,
+    cap: Cap { limit: 1h, period: 17h },
+  })
+
+  check_every_stop(World {
+    schedule: ann_and_bob("cat dan eve", [
+      cover(:primary, "eve", 1, 2),
+      cover(:primary, "cat", 3, 4),
+      cover(:primary, "dan", 10, 11),
+    ]),
+    leave: Leave {
+      absences: [
+        naming("eve", away("ann", 10, 11)),
+        naming("eve", away("ann", 4, 5)),
+        naming("eve", away("ann", 10, 11)),
+        away("ann", 3, 4),
+        naming("cat", away("ann", 1, 2)),
+        naming("dan", away("bob", 4, 5)),
+      ],
+      busy: [busy_time("eve", 1, 2)],
+    },
+    rest: 0h,
+    cap: Cap { limit: 1h, period: 7h },
+  })
+
+  check_every_stop(World {
+    schedule: ann_and_bob("cat dan eve fay", [
+      cover(:primary, "dan", 3, 4),
+      cover(:primary, "eve", 9, 10),
+      cover(:primary, "cat", 10, 12),
+      cover(:backup, "eve", 7, 8),
+      cover(:backup, "fay", 8, 9),
+    ]),
+    leave: Leave {
+      absences: [
+        naming("dan", away("bob", 7, 9)),
+        naming("cat", away("ann", 3, 4)),
+        naming("fay", away("ann", 10, 12)),
+        away("ann", 9, 10),
+        naming("eve", away("ann", 7, 9)),
+        naming("cat", away("ann", 3, 5)),
+      ],
+      busy: [
+        busy_time("dan", 3, 4),
+        busy_time("cat", 10, 12),
+        busy_time("eve", 7, 8),
+        busy_time("fay", 8, 9),
+      ],
+    },
+    rest: 2h,
+    cap: Cap { limit: 2h, period: 8h },
+  })
+
+  check_every_stop(World {
+    schedule: ann_and_bob("cat dan", [
+      cover(:primary, "cat", 6, 7),
+      cover(:backup, "dan", 0, 2),
+      cover(:backup, "cat", 10, 11),
+    ]),
+    leave: Leave {
+      absences: [
+        naming("cat", away("ann", 6, 8)),
+        naming("cat", away("bob", 0, 2)),
+        naming("cat", away("bob", 10, 11)),
+        naming("dan", away("bob", 7, 9)),
+        away("bob", 8, 10),
+      ],
+      busy: [busy_time("cat", 10, 11)],
+    },
+    rest: 1h,
+    cap: Cap { limit: 2h, period: 10h },
+  })
+
+  check_every_stop(World {
+    schedule: ann_and_bob("cat dan eve", [
+      cover(:primary, "eve", 4, 5),
+      cover(:primary, "cat", 5, 7),
+      cover(:primary, "eve", 8, 9),
+      cover(:backup, "dan", 1, 3),
+    ]),
+    leave: Leave {
+      absences: [
+        naming("eve", away("ann", 4, 6)),
+        naming("eve", away("ann", 8, 9)),
+        naming("eve", away("ann", 5, 7)),
+        naming("cat", away("bob", 1, 3)),
+        naming("dan", away("bob", 5, 6)),
+        naming("dan", away("ann", 1, 2)),
+      ],
+      busy: [
+        busy_time("eve", 4, 5),
+        busy_time("cat", 5, 7),
+        busy_time("eve", 8, 9),
+        busy_time("dan", 1, 3),
+      ],
+    },
+    rest: 2h,
+    cap: Cap { limit: 2h, period: 6h },
+  })
+
+  check_every_stop(World {
+    schedule: ann_and_bob("cat dan eve", [
+      cover(:primary, "eve", 9, 12),
+      cover(:backup, "dan", 0, 3),
+    ]),
+    leave: Leave {
+      absences: [
+        naming("cat", away("ann", 10, 12)),
+        naming("eve", away("ann", 9, 12)),
+        naming("cat", away("bob", 0, 3)),
+        naming("dan", away("ann", 1, 3)),
+        naming("eve", away("bob", 7, 9)),
+      ],
+      busy: [busy_time("eve", 9, 12), busy_time("dan", 0, 3)],
+    },
+    rest: 2h,
+    cap: Cap { limit: 3h, period: 10h },
+  })
 }

@@ -44,16 +44,6 @@ test "near the cap, a run keeps the rules, and so does a rerun from wherever it 
   check_every_stop(crowded_world(seed))
 }
 
-test "room goes to named cover even if a first try didn't free it" {
-  check_every_stop(crowded_world(6055))
-}
-
-test "room goes to named cover even if the tries go in circles" {
-  check_every_stop(
-    crowded_world(each<u64>(1819, 5681, 20_764, 62_074, 78_538, 128_389, 151_452, 175_853))
-  )
-}
-
 test "a trade that canceled cover was in the way of is made in the same run" {
   check_every_stop(crowded_world(each<u64>(16_924, 30_017, 40_922, 60_028)))
 }
