@@ -386,3 +386,327 @@ test "room goes to named cover even if the guesses go in circles" {
     cap: Cap { limit: 3h, period: 10h },
   })
 }
+
+// ## Trades
+
+test "a trade that canceled cover was in the way of is made in the same run" {
+  check_every_stop(World {
+    schedule: ann_and_bob("cat dan eve", [
+      cover(:primary, "dan", 1, 2),
+      cover(:primary, "dan", 5, 6),
+      cover(:primary, "eve", 6, 7),
+      cover(:primary, "cat", 10, 12),
+      cover(:backup, "eve", 11, 12),
+    ]),
+    leave: Leave {
+      absences: [
+        naming("cat", away("ann", 1, 2)),
+        naming("eve", away("ann", 10, 12)),
+        naming("cat", away("ann", 5, 7)),
+      ],
+      busy: [busy_time("dan", 5, 6)],
+    },
+    rest: 0h,
+    cap: Cap { limit: 2h, period: 14h },
+  })
+
+  check_every_stop(World {
+    schedule: ann_and_bob("cat dan", [
+      cover(:primary, "cat", 2, 3),
+      cover(:primary, "dan", 7, 9),
+      cover(:backup, "dan", 1, 3),
+      cover(:backup, "cat", 5, 6),
+    ]),
+    leave: Leave {
+      absences: [
+        naming("cat", away("bob", 1, 2)),
+        away("bob", 2, 3),
+        naming("cat", away("bob", 5, 6)),
+        naming("dan", away("bob", 3, 4)),
+      ],
+      busy: [busy_time("dan", 7, 9), busy_time("dan", 1, 3), busy_time("cat", 5, 6)],
+    },
+    rest: 1h,
+    cap: Cap { limit: 2h, period: 6h },
+  })
+
+  check_every_stop(World {
+    schedule: ann_and_bob("cat dan", [
+      cover(:primary, "cat", 4, 6),
+      cover(:primary, "cat", 8, 10),
+      cover(:backup, "dan", 3, 7),
+    ]),
+    leave: Leave {
+      absences: [
+        naming("dan", away("ann", 8, 12)),
+        naming("cat", away("bob", 10, 11)),
+        naming("cat", away("bob", 3, 4)),
+        naming("dan", away("bob", 4, 8)),
+        away("bob", 6, 9),
+      ],
+      busy: [busy_time("dan", 3, 7)],
+    },
+    rest: 1h,
+    cap: Cap { limit: 4h, period: 11h },
+  })
+
+  check_every_stop(World {
+    schedule: ann_and_bob("cat dan", [
+      cover(:primary, "dan", 6, 7),
+      cover(:primary, "cat", 7, 9),
+      cover(:backup, "cat", 6, 7),
+      cover(:backup, "dan", 8, 10),
+    ]),
+    leave: Leave {
+      absences: [
+        naming("cat", away("bob", 6, 9)),
+        naming("cat", away("bob", 7, 10)),
+        naming("cat", away("ann", 7, 9)),
+        away("bob", 8, 10),
+        away("cat", 7, 9),
+        naming("cat", away("ann", 7, 9)),
+        naming("cat", away("ann", 2, 5)),
+      ],
+      busy: [busy_time("cat", 6, 7)],
+    },
+    rest: 0h,
+    cap: Cap { limit: 3h, period: 10h },
+  })
+}
+
+test "moving to the other role makes no room, so it's no part of a trade" {
+  check_every_stop(World {
+    schedule: ann_and_bob("cat dan eve", [
+      cover(:primary, "cat", 3, 5),
+      cover(:primary, "eve", 5, 7),
+      cover(:primary, "dan", 7, 9),
+      cover(:primary, "cat", 9, 11),
+      cover(:primary, "dan", 11, 12),
+    ]),
+    leave: Leave {
+      absences: [
+        naming("cat", away("ann", 5, 8)),
+        naming("eve", away("ann", 9, 12)),
+        naming("dan", away("ann", 3, 5)),
+        away("ann", 7, 9),
+        naming("cat", away("eve", 5, 7)),
+        away("bob", 2, 4),
+        naming("cat", away("bob", 1, 5)),
+      ],
+      busy: [busy_time("dan", 7, 9), busy_time("cat", 9, 11)],
+    },
+    rest: 1h,
+    cap: Cap { limit: 4h, period: 16h },
+  })
+
+  check_every_stop(World {
+    schedule: ann_and_bob("cat dan eve", [
+      cover(:primary, "cat", 2, 5),
+      cover(:primary, "cat", 6, 7),
+      cover(:primary, "dan", 7, 8),
+      cover(:primary, "eve", 9, 11),
+      cover(:backup, "dan", 6, 7),
+    ]),
+    leave: Leave {
+      absences: [
+        naming("dan", away("ann", 2, 5)),
+        naming("eve", away("ann", 9, 11)),
+        naming("eve", away("bob", 6, 7)),
+        away("ann", 6, 8),
+        naming("eve", away("ann", 6, 8)),
+        away("dan", 6, 7),
+        naming("eve", away("ann", 7, 11)),
+        naming("dan", away("bob", 1, 5)),
+      ],
+      busy: [busy_time("cat", 6, 7), busy_time("dan", 7, 8), busy_time("eve", 9, 11)],
+    },
+    rest: 0h,
+    cap: Cap { limit: 4h, period: 8h },
+  })
+}
+
+test "a run that plans again finishes its trade, though a fresh plan wouldn't" {
+  check_every_stop(World {
+    schedule: ann_and_bob("cat dan eve", [
+      cover(:primary, "cat", 9, 10),
+      cover(:backup, "eve", 2, 4),
+      cover(:backup, "dan", 5, 6),
+      cover(:backup, "cat", 6, 7),
+      cover(:backup, "dan", 7, 8),
+    ]),
+    leave: Leave {
+      absences: [
+        naming("cat", away("bob", 6, 8)),
+        naming("eve", away("bob", 5, 6)),
+        away("bob", 2, 4),
+        naming("dan", away("bob", 6, 8)),
+        away("ann", 9, 10),
+        naming("dan", away("ann", 7, 9)),
+      ],
+      busy: [
+        busy_time("cat", 9, 10),
+        busy_time("eve", 2, 4),
+        busy_time("dan", 5, 6),
+        busy_time("dan", 7, 8),
+      ],
+    },
+    rest: 0h,
+    cap: Cap { limit: 2h, period: 11h },
+  })
+
+  check_every_stop(World {
+    schedule: ann_and_bob("cat dan eve", [
+      cover(:primary, "cat", 5, 7),
+      cover(:primary, "dan", 8, 10),
+      cover(:primary, "eve", 10, 11),
+      cover(:backup, "eve", 8, 9),
+    ]),
+    leave: Leave {
+      absences: [
+        naming("cat", away("ann", 9, 11)),
+        naming("cat", away("bob", 11, 12)),
+        naming("eve", away("ann", 5, 7)),
+        naming("cat", away("ann", 8, 9)),
+        naming("dan", away("bob", 8, 9)),
+        away("ann", 7, 8),
+      ],
+      busy: [busy_time("cat", 5, 7), busy_time("eve", 10, 11)],
+    },
+    rest: 2h,
+    cap: Cap { limit: 2h, period: 15h },
+  })
+
+  check_every_stop(World {
+    schedule: ann_and_bob("cat dan", [
+      cover(:primary, "cat", 8, 9),
+      cover(:primary, "cat", 10, 11),
+      cover(:backup, "dan", 3, 5),
+    ]),
+    leave: Leave {
+      absences: [
+        naming("dan", away("ann", 8, 9)),
+        naming("cat", away("bob", 3, 5)),
+        away("ann", 10, 11),
+        naming("cat", away("ann", 0, 1)),
+        naming("cat", away("bob", 1, 2)),
+      ],
+      busy: [busy_time("cat", 10, 11)],
+    },
+    rest: 1h,
+    cap: Cap { limit: 2h, period: 16h },
+  })
+
+  check_every_stop(World {
+    schedule: ann_and_bob("cat dan eve fay", [
+      cover(:primary, "cat", 2, 3),
+      cover(:primary, "eve", 10, 12),
+      cover(:backup, "fay", 0, 3),
+      cover(:backup, "cat", 6, 7),
+      cover(:backup, "dan", 10, 12),
+    ]),
+    leave: Leave {
+      absences: [
+        naming("dan", away("ann", 10, 12)),
+        away("bob", 6, 7),
+        naming("eve", away("ann", 2, 3)),
+        naming("fay", away("bob", 10, 12)),
+        naming("fay", away("bob", 0, 3)),
+        naming("fay", away("cat", 2, 3)),
+        away("ann", 8, 11),
+        naming("dan", away("ann", 0, 2)),
+      ],
+      busy: [busy_time("fay", 0, 3), busy_time("cat", 6, 7)],
+    },
+    rest: 2h,
+    cap: Cap { limit: 3h, period: 14h },
+  })
+
+  check_every_stop(World {
+    schedule: ann_and_bob("cat dan eve", [
+      cover(:primary, "dan", 0, 2),
+      cover(:primary, "eve", 2, 4),
+      cover(:primary, "cat", 6, 7),
+      cover(:primary, "dan", 7, 8),
+      cover(:primary, "cat", 8, 10),
+    ]),
+    leave: Leave {
+      absences: [
+        naming("cat", away("ann", 6, 8)),
+        naming("dan", away("ann", 8, 9)),
+        naming("cat", away("ann", 7, 10)),
+        naming("eve", away("ann", 1, 4)),
+        naming("eve", away("ann", 0, 2)),
+        naming("eve", away("ann", 0, 3)),
+      ],
+      busy: [busy_time("eve", 2, 4), busy_time("cat", 6, 7), busy_time("dan", 7, 8)],
+    },
+    rest: 1h,
+    cap: Cap { limit: 3h, period: 16h },
+  })
+}
+
+test "cover that a slow run gave passes on, where it no longer fits" {
+  check_every_stop(World {
+    schedule: ann_and_bob("cat dan eve", [
+      cover(:primary, "dan", 0, 1),
+      cover(:primary, "cat", 5, 6),
+      cover(:backup, "eve", 0, 1),
+    ]),
+    leave: Leave {
+      absences: [
+        naming("eve", away("ann", 5, 6)),
+        naming("cat", away("ann", 0, 1)),
+        naming("cat", away("bob", 0, 1)),
+        away("ann", 5, 6),
+        naming("eve", away("ann", 11, 12)),
+        away("ann", 9, 10),
+      ],
+      busy: [busy_time("eve", 0, 1)],
+    },
+    rest: 2h,
+    cap: Cap { limit: 1h, period: 16h },
+  })
+
+  check_every_stop(World {
+    schedule: ann_and_bob("cat dan eve", [
+      cover(:primary, "dan", 0, 3),
+      cover(:primary, "cat", 6, 9),
+      cover(:backup, "eve", 0, 3),
+    ]),
+    leave: Leave {
+      absences: [
+        naming("eve", away("ann", 6, 9)),
+        naming("dan", away("bob", 0, 2)),
+        naming("dan", away("bob", 2, 3)),
+        naming("cat", away("ann", 0, 2)),
+        away("ann", 2, 3),
+        away("bob", 5, 7),
+        away("bob", 8, 9),
+      ],
+      busy: [busy_time("eve", 0, 3)],
+    },
+    rest: 1h,
+    cap: Cap { limit: 3h, period: 13h },
+  })
+
+  check_every_stop(World {
+    schedule: ann_and_bob("cat dan eve fay", [
+      cover(:primary, "fay", 0, 2),
+      cover(:primary, "dan", 2, 3),
+      cover(:primary, "cat", 3, 5),
+      cover(:backup, "eve", 0, 2),
+      cover(:backup, "dan", 3, 4),
+    ]),
+    leave: Leave {
+      absences: [
+        away("bob", 2, 4),
+        naming("cat", away("bob", 0, 2)),
+        naming("cat", away("ann", 0, 2)),
+        naming("eve", away("ann", 3, 5)),
+      ],
+      busy: [busy_time("dan", 2, 3), busy_time("eve", 0, 2)],
+    },
+    rest: 1h,
+    cap: Cap { limit: 2h, period: 14h },
+  })
+}

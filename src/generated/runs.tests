@@ -44,24 +44,8 @@ test "near the cap, a run keeps the rules, and so does a rerun from wherever it 
   check_every_stop(crowded_world(seed))
 }
 
-test "a trade that canceled cover was in the way of is made in the same run" {
-  check_every_stop(crowded_world(each<u64>(16_924, 30_017, 40_922, 60_028)))
-}
-
-test "moving to the other role makes no room, so it's no part of a trade" {
-  check_every_stop(crowded_world(each<u64>(25_793, 101_198)))
-}
-
 test "near the cap, the rules hold in the same 500 teams every time" {
   set_time_limit(120s)
   first = 100 * each(0..5)
   for seed in first..first + 100 { check_every_stop(crowded_world(u64(seed))) }
-}
-
-test "a run that plans again finishes its trade, though a fresh plan wouldn't" {
-  check_every_stop(crowded_world(each<u64>(611, 2026, 4592, 6186, 237_244)))
-}
-
-test "cover that a slow run gave passes on, where it no longer fits" {
-  check_every_stop(crowded_world(each<u64>(23_813, 43_588, 58_802)))
 }
