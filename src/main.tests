@@ -123,6 +123,13 @@ test "leave that can't be trusted is refused" {
   })
 }
 
+test "a malformed row stops the run, whatever its status" {
+  in_berlin(() => {
+    bad_row = each("cat,2027-02-01,,pending", "cat,2027-02-05,2027-02-01,canceled")
+    expect outcome_of("bob,2027-02-01,2027-02-05,approved\n{bad_row}") == Outcome { exit_code: 2 }
+  })
+}
+
 test "a busy row that isn't over has to name someone on the schedule" {
   in_berlin(() => {
     expect outcome_of("Cat,2027-02-02,2027-02-02,busy") == Outcome { exit_code: 2 }

@@ -67,6 +67,18 @@ test "while the leave is unchanged, a write waits as it's told to and is sent ag
   })
 }
 
+test "a run stops if its writes keep being told to wait 60 seconds" {
+  with_pager(() => {
+    approve([("bob", 2, 2)])
+    Peers.refusals =
+      List.filled_by(20, _ => some(FakeResponse { status: 429, headers: [("retry-after", "60")] }))
+    began = Clock.now()
+    run = run_command("leave.csv")
+    expect run.exit_code == 3 and run.stderr.contains("aren't getting through")
+    expect Peers.writes == 0 and Clock.now() - began < 60s
+  })
+}
+
 // ## Faults and races
 
 test "an override that's entered by hand during a run is planned around" {
