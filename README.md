@@ -1,20 +1,47 @@
 # On-Call Leave Cover
 
-A command that turns approved leave into on-call cover. It reads a leave file and a paging server's
-schedule, chooses substitutes, and adds, cuts and removes its own overrides until the two agree.
-Then it prints the timeline and each person's hours of cover. It keeps no state of its own, so run
-it as often as you like, and run it again if it was stopped.
+This command finds substitutes for people whose leave falls on their on-call shifts. It's for a team
+whose paging server has a primary and a backup rotation, along with *overrides*, which put someone else
+on call for a while.
+
+It reads a leave file and the server's schedule, and chooses substitutes by their rest and the hours that
+they've already covered. The time that it gives them is called *cover*. It adds, shortens and removes
+its own overrides until the server agrees with the file, and leaves alone any that were entered by hand.
+It keeps no state of its own, so run it as often as you like, and run it again if it was stopped.
 
 ## Try it
 
-Build it with `stet build`. The demo server has a team of five, writes some sample leave, and stops
-after ten minutes.
+Run these lines from the project's folder. They build the command and start a demo server, which has a
+team of five, writes some sample leave for Bob and Eve, and stops after ten minutes.
 
+    stet build
     python3 demo/pager.py 8080 tmp/leave.csv &
     sleep 1
     export PAGER_URL=http://127.0.0.1:8080 PAGER_TOKEN=demo
-    tmp/main tmp/leave.csv --days 14 --dry-run
-    tmp/main tmp/leave.csv --days 14
+    tmp/main tmp/leave.csv --days 21
+
+The command prints the changes that it made, who is now on call, and each person's hours of cover. The
+demo's dates follow the day that you run it. This is part of what it printed on 2027-01-08:
+
+    Add ann as primary, Wed 2027-01-13 00:00 UTC to Sat 2027-01-16 00:00 UTC
+    Add bob as backup, Tue 2027-01-19 00:00 UTC to Thu 2027-01-21 00:00 UTC
+
+    Timeline
+    From                      To                        Primary        Backup
+    ...
+    Mon 2027-01-11 09:00 UTC  Wed 2027-01-13 00:00 UTC  bob            dan
+    Wed 2027-01-13 00:00 UTC  Sat 2027-01-16 00:00 UTC  ann (for bob)  dan
+    Sat 2027-01-16 00:00 UTC  Mon 2027-01-18 09:00 UTC  bob            dan
+    ...
+
+    Cover
+    Person  Last 90 days  Planned  Total
+    ann             0h00    72h00  72h00
+    bob             0h00    48h00  48h00
+    ...
+
+Run the last line again, and it says "No changes needed." For your own team, set `PAGER_URL` and
+`PAGER_TOKEN` to those of [your server](#the-paging-server), and begin with `--dry-run`.
 
 | Option | Meaning |
 |-|-|
@@ -28,10 +55,12 @@ after ten minutes.
 | 0 | Everything is covered, as far ahead as it planned. |
 | 1 | It did what it could, and lists the rest under "Needs attention". |
 | 2 | An option, a setting or the leave file is wrong. |
-| 3 | The server couldn't be read or didn't take the changes, the leave file changed during the run, or a trade was held up and left someone over the cap. Some changes may have been made. |
-| 101 | The output couldn't be written, or a write failed the check below. Some changes may have been made. |
+| 3 | The server couldn't be read or didn't take the changes, the leave file changed during the run, or the run was held up and left someone over the cap. Some changes may have been made. |
+| 101 | The output couldn't be written, or a write failed [its check](#the-check-before-every-write). Some changes may have been made. |
 
 ## The leave file
+
+The leave file is CSV, with a row for each time that someone is away or busy.
 
     person,first_day,last_day,status
     bob,2027-01-13,2027-01-15,approved
@@ -54,8 +83,7 @@ you, and is listed under "Needs attention". Where you're both busy and on leave,
 The file may have one more column, `substitute`, to [name who covers](#naming-a-substitute).
 
 If the file changes during a run, the run stops before it sends another write, or sends one again, so
-that it doesn't undo a newer run's work. Leave from a pipe is only read once, so don't let such runs
-overlap.
+that it doesn't undo a newer run's work.
 
 ## Who covers
 
@@ -70,24 +98,27 @@ the other role. Among those, a named substitute comes first. Otherwise it prefer
 Cover then stays with its substitute for as long as it's needed and they can do it, unless
 someone else is named for it.
 
+Sometimes the primary and the backup have to exchange roles, which is called a *swap*. The server takes
+one change at a time, so whichever of them moved first would have both roles. To avoid that, a third
+person holds the backup while the two change over. That person is the *stand-in*.
+
+## The cap
+
 With `--cap`, what someone can take of a gap ends where they'd pass the cap in any 168 hours in a row,
-and the remainder is handed out in the same way. The cap counts cover in both roles, served or planned,
-before or after the gap. Your own turns and overrides entered by hand don't count. It takes away no
-existing cover, but lists under "Needs attention" any that's still to come in 168 hours that are over it.
-The cap isn't remembered, so give it on every run. Where new cover needs the room that someone's old
-cover takes, the old cover goes first, so a run can be slow or stopped without taking them over the cap.
+and the remainder is handed out in the same way. The hours that the cap still allows someone are their
+*room*. The cap counts cover in both roles, served or planned, before or after the gap. Your own turns and
+overrides entered by hand don't count. It takes away no existing cover, but lists under "Needs attention"
+any that's still to come in 168 hours that are over it. The cap isn't remembered, so give it on every run.
 
-If people are busy for their own cover or named for each other's, and only have room once they give
-theirs up, they trade all at once, even if they're exactly at the cap. Halfway through a trade, one of them
-holds both stretches. If the run stops there, run it again soon, which usually finishes the trade. **A trade
-that's stopped halfway can't always be put right later,** as when both stretches have been served, or
-several people's cover is tangled. The excess is then listed under "Needs attention", and stays. A run
-that's held up in a trade for that long exits with 3.
+Where new cover needs the room that someone's old cover takes, the old cover goes first, so a run can be
+slow or stopped without taking them over the cap. That can't be done if people are busy for their own
+cover or named for each other's, and each only has room once they give theirs up. They then exchange it all
+at once, even if they're exactly at the cap, which is called a *trade*. Halfway through a trade, one of
+them holds both their old cover and their new.
 
-Busy rows and the cap also bind the third person who stands in while two others swap roles. Where they
-leave nobody, the person on leave stays on call until the first minute that somebody can cover, and
-that's listed with "nobody is free within their limits". A swap that's interrupted, as by a lost reply
-or someone else's edit, may leave its stand-in with the cover.
+Busy rows and the cap bind stand-ins as well as substitutes. Where they leave nobody, the person on leave
+stays on call until the first minute that somebody can cover, and that's listed with "nobody is free
+within their limits".
 
 ## Naming a substitute
 
@@ -143,9 +174,52 @@ ends as it starts is ignored, and left on the server. One that ends before it st
 Each write has `If-Match: "VERSION"`, and the server must refuse it with 412 if anything in the
 schedule has changed since. The command knows its own overrides by their `note`.
 
-## What's proved, and what isn't
+## Known limits
 
-**Checked before every write,** by src/rules.stet, which stops the run if the write would:
+**The leave file**
+
+- A malformed row stops the run with exit 2, whatever its status. A `pending` row with no last day does
+  that, and so does a `canceled` one whose days are the wrong way round.
+- Some slips lose leave with no warning, and its cover is then removed. The file may be cut off at the end
+  of a row, a year may be typed as 0027, or a stray `"` in each of two rows may join them into one.
+- Leave from a pipe is only read once, so a run can't notice that it has changed. Don't let such runs
+  overlap.
+
+**The server**
+
+- A `Retry-After` of 60 seconds stops the run with exit 3, because the command doesn't wait that long.
+  It does wait out one of 25 seconds. So a limit on requests per minute can stop a long run.
+- A very large schedule stops the run with exit 3. One of 6 MB is read, but one of 21 MB isn't.
+- The clock is read before a write is first sent, so one that's slow or retried can arrive late, and
+  change minutes that have passed by then.
+
+**Runs that are interrupted**
+
+- If a run stops halfway through a trade, run it again soon, which usually finishes the trade. **A trade
+  that's stopped halfway can't always be put right later,** as when both its old and its new cover have
+  been served, or several people's cover is tangled. The excess is then listed under "Needs attention",
+  and stays. A run that's held up in a trade for that long exits with 3.
+- A swap that's interrupted, as by a lost reply or someone else's edit, may leave its stand-in with the
+  cover.
+
+**Speed**
+
+- A cap makes a large run slower. With 50 people, two shifts a day and 30 years of leave, a run of 4,000
+  writes to a local server took about 5 seconds. With 11,000 busy rows and `--cap 6` as well, 8,000 writes
+  took about 35. Under a cap, adding names to half of those 30 years took about two minutes, though three
+  years with a trade every fortnight took under a second.
+- A cap is slow if shifts last only a minute or two.
+- Three people who are minutes from the cap, and have to change roles as they trade, can take a few
+  seconds. A swap whose only stand-in is minutes from the cap can take thousands of writes.
+
+## What's proved, and what's only tested
+
+The proofs take the schedule and the leave as the program has read them, and rely on the server keeping
+to the API above. They don't say that a run finishes.
+
+### The check before every write
+
+Before each write, src/rules.stet checks it, and stops the run if it would:
 
 - give one person both roles at a moment when they didn't have both
 - newly put someone on cover during their own leave, or while they're busy
@@ -156,43 +230,78 @@ schedule has changed since. The command knows its own overrides by their `note`.
 - change who was on call before this minute
 
 If a write only fails the check because time has passed since it was planned, the run plans again.
-The clock is read before a write is first sent, so one that's slow or retried can still arrive late.
+
+It's proved that no write is sent without passing this check, and that a dry run sends none. It's also
+proved that a write that passes does none of those things at any moment, and that the check counts the
+finished plan's cover exactly, in every 168 hours that touch the time being planned.
+
+It's only tested that a write changes the schedule as the check supposes, that planned writes pass the
+check and stay within the time being planned, and that the check is given the right finished plan.
+
+**That a whole run ends within the cap isn't proved.** The check on each write counts on the rest of the
+plan being carried out. It's tested that no write outside a trade takes anyone over the cap, and every run
+checks the cover that it gave before it finishes.
+
+### The plan
 
 A run first makes a *plan* of who should be on call, and then sends the writes that carry it out.
 **The proofs about who covers are about the plan. That the writes carry it out is only tested.** Under a
 cap, a plan takes several rounds, and the proofs are about each round's choices. Trades, and how the rounds
 are put together, are only tested, though their writes pass the same check.
 
-| What | Proved | Only tested |
-|-|-|-|
-| The check | No write is sent without passing it, and a dry run sends none. A write that passes does none of the things listed above, at any moment. For the cap, it counts the finished plan's cover exactly, in every 168 hours that touch the time being planned. | That a write changes the schedule as the check supposes. That planned writes pass it, and stay within the time being planned. That it's given the right finished plan. |
-| The leave file | Each time that a write is sent, or sent again, the file has passed its check for changes since the request before. | That the check notices a change, and that no wait comes between it and the write. |
-| Who is on call | It's the newest override that applies. | Whose turn it is in a rotation. |
-| Who is chosen | Outside a trade, new cover, named or not, only replaces a rotation's turn whose person is on leave or has both roles. A new substitute is in a rotation, and isn't on leave, busy or in the other role at any moment of their cover. Without a cap, a turn only stays with someone on leave if nobody is free. | Who is preferred, and when a busy person's cover passes on. Who takes what in a trade. Under a cap, that the plan keeps to it, and leaves no gap that somebody has room for. |
-| Stand-ins | The stand-in for a swap isn't on leave, busy or in the other role. | That they're in a rotation, and that their time fits the cap. |
-| Named substitutes | Without a cap, the person you name gets your turn, if they're in a rotation and neither on leave nor busy. Where your rows overlap, the last name counts. They may have the other role instead, but only if it's their own, they already had it, or it's a primary that names them too or has nobody else. | Reading and checking the names. That two people who are named for each other's role swap. How much the named person gets under a cap. |
-| Reruns | Once a plan made without a cap is carried out, a later plan changes nobody's duty in the time that the first one planned, whatever its options. The rotations, the overrides entered by hand and the leave file have to be as they were. | That such a rerun finds no trade to make, and sends no writes. A rerun after a plan made with a cap. That emptying a `substitute` cell moves no cover, unless an earlier row names someone for the same time. |
-| Tallies | "Last 90 days" and "Planned" are each person's exact time on call as cover, however many overrides hold it, and no moment is in both. The hours that substitutes are chosen by count no duty twice. | Printing them and their total. That the hours used for choosing leave none out. |
-| Requests | Each one has the method, id and version of the write that was checked. None has the id of an override that was read as entered by hand, which leaves out those that end as they start. (That the server's ids are unique is checked at run time.) | Telling cover by its note, putting an id in a URL, and the JSON that's read and sent. |
+- **Who is on call.** It's proved that the newest override that applies decides. Working out whose turn
+  it is in a rotation is only tested.
+- **Who is chosen.** It's proved that, outside a trade, new cover only replaces a rotation's turn whose
+  person is on leave or has both roles, whether or not anyone is named. The substitute for that cover is in
+  a rotation, and isn't on leave, busy or in the other role at any moment of it. Without a cap, a turn only
+  stays with someone on leave if nobody is free.
 
-The proofs take the schedule and the leave as the program has read them, and rely on the server keeping
-to the API above. They don't say that a run finishes.
+  It's only tested who is preferred, when a busy person's cover passes on, and who takes what in a trade.
+  It's also only tested that a plan under a cap keeps to it, and leaves no gap that somebody has room for.
+- **Stand-ins.** It's proved that a stand-in isn't on leave, busy or in the other role. It's only tested
+  that they're in a rotation, and that their time fits the cap.
+- **Named substitutes.** It's proved that, without a cap, the person you name gets your turn if they're in
+  a rotation and neither on leave nor busy. Where your rows overlap, the last name counts. They may have
+  the other role instead, but only if it's their own, they already had it, or it's a primary that names
+  them too or has nobody else.
 
-**That a whole run ends within the cap isn't proved.** The check on each write counts on the rest of the
-plan being carried out. It's tested that no write outside a trade takes anyone over the cap, and every run
-checks the cover that it gave before it finishes.
+  Reading and checking the names is only tested. So are how much the named person gets under a cap, and
+  that two people who are named for each other's role swap.
+- **Reruns.** It's proved that once a plan made without a cap is carried out, a later plan changes nobody's
+  duty in the time that the first one planned, whatever its options. The rotations, the overrides entered
+  by hand and the leave file have to be as they were.
 
-**Also only tested:**
+  It's only tested that such a rerun finds no trade to make, and sends no writes. A rerun after a plan made
+  with a cap is only tested too. So is the rule that emptying a `substitute` cell moves no cover, unless
+  an earlier row names someone for the same time.
 
-- reading the leave file, and placing its days and times in the zone
-- the timeline, the lists of names that were passed over and of what needs attention, and the exit codes
-- runs that are killed, lose replies or race each other
-- runs that come hours or days apart, while leave, names, rotations and overrides change
+### Requests and tallies
 
-Generated teams are compared hour by hour with a model, in src/generated/.
+- **Requests.** It's proved that each request to write has the method, id and version of the write that was
+  checked. None has the id of an override that was read as entered by hand, which leaves out those that end
+  as they start. That the server's ids are unique is checked as the program runs.
 
-With 50 people, two shifts a day and 30 years of leave, a run of 4,000 writes to a local server took
-about 5 seconds. With 11,000 busy rows and `--cap 6` as well, 8,000 writes took about 35. A cap is slow
-if shifts last only a minute or two. Under a cap, adding names to half of those 30 years took about two
-minutes, and three years with a trade every fortnight took under a second. Three people who are minutes
-from the cap, and have to change roles as they trade, can take a few seconds.
+  Telling cover by its note, putting an id in a URL, and the JSON that's read and sent are only tested.
+- **A leave file that changes.** It's proved that each time a write is sent, or sent again, the file has
+  passed its check for changes since the request before. It's only tested that this check notices a change,
+  and that no wait comes between it and the write.
+- **Tallies.** It's proved that "Last 90 days" and "Planned" are each person's exact time on call as cover,
+  however many overrides hold it, and that no moment is in both. It's also proved that the hours that
+  substitutes are chosen by count no duty twice. It's only tested that those hours leave none out, and that
+  the tallies and their total are printed correctly.
+
+### Everything else
+
+The rest is only tested. That includes reading the leave file and placing its days and times in the zone,
+as well as the timeline, the lists of names that were passed over and of what needs attention, and the exit
+codes. The tests have runs that are killed, lose replies or race each other. Others come hours or days
+apart, while leave, names, rotations and overrides change.
+
+## Working on the code
+
+NOTES.md has the rules that must always hold, and the finer ones that this page leaves out. To check a
+change, run `stet prove --thorough` and then `stet test --thorough --scripts`.
+
+Start reading at src/sync.stet, which is one whole run. src/planner.stet says how a plan is made, and
+src/ordering.stet turns the plan into writes. The tests in src/end_to_end/ run the command against a fake
+server, and those in src/generated/ compare generated teams hour by hour with a model.
