@@ -183,18 +183,15 @@ pub fn Leave.next_change(self, at: Moment, limit: Moment) -> Moment {
     not at < row.span.start < result and not at < row.span.end < result
   }
 
+  // A large run spends much of its time in these two loops.
   var next = limit
-  for absence in @absences { next = next_edge(absence.span, at, next) }
-  for row in @busy { next = next_edge(row.span, at, next) }
+  for absence in @absences { next = min(next, next_edge(absence.span, at, limit)) }
+  for row in @busy { next = min(next, next_edge(row.span, at, limit)) }
   next
 }
 
-fn next_edge(span: Span, at: Moment, limit: Moment) -> Moment {
-  if at < span.start < limit {
-    span.start
-  } else if at < span.end < limit {
-    span.end
-  } else {
-    limit
-  }
+// Returns the span's first edge after `at`, or `otherwise` if it's over by then.
+fn next_edge(span: Span, at: Moment, otherwise: Moment) -> Moment {
+  edge = if at < span.start { span.start } else { span.end }
+  if at < edge { edge } else { otherwise }
 }

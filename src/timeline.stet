@@ -74,15 +74,16 @@ pub fn survey(schedule: Schedule, leave: Leave, span: Span) -> List<Slot> {
   while start < span.end {
     end = leave.next_change(start, limit: min(schedule.next_change(start), span.end))
     regular = uncovered.duties(start)
+    away = leave.people_away(start)
     slot = Slot {
       span: Span { start, end },
-      away: leave.people_away(start),
+      away,
       busy: leave.people_busy(start),
       current: schedule.duties(start),
       regular,
       named: ByRole {
-        primary: leave.substitute_for(regular.primary.person, start),
-        backup: leave.substitute_for(regular.backup.person, start),
+        primary: named_by(regular.primary.person, away, leave, start),
+        backup: named_by(regular.backup.person, away, leave, start),
       },
     }
 
@@ -109,6 +110,11 @@ pub fn survey(schedule: Schedule, leave: Leave, span: Span) -> List<Slot> {
   }
 
   slots
+}
+
+// Searching the leave is slow, and only those who are `away` can have named anyone.
+fn named_by(person: Str, away: [Text], leave: Leave, at: Moment) -> Text? {
+  if away.has(person) { leave.substitute_for(person, at) } else { none }
 }
 
 // Returns the time that a run may change. It begins with the current minute, and looks `days`
